@@ -1,0 +1,51 @@
+# Notes
+
+## Open questions
+The brief leaves these open. Each says what the app does today.
+
+- **Which quarter does a call count in?** The calendar quarter of the day that it's booked for, whenever it was approved. There are no fiscal quarters.
+- **What if a customer wants fewer calls than are already booked?** The lower limit is refused until enough calls are canceled. If they've been held already, the manager can pause the customer until the next quarter. A quarter that has ended doesn't stand in the way of a lower limit.
+- **What is a match?** The same industry and the same product. Customers who share only one are offered after those, product first.
+- **How long does a salesperson keep the contact details?** While their call is approved, and for good once it's completed. Canceling it hides them again.
+- **Who helped win a deal?** Every customer who completed a call for it. Each is credited with its whole value.
+- **May an account manager sell too?** Yes, and they approve a call with their own customer even if the deal is theirs.
+
+## Rules that always hold
+1. Only a customer's account manager approves a call, or moves it to another day. Not even an admin can do it for them.
+2. A customer's approved and completed calls in a quarter never exceed their limit.
+3. A canceled call gives its place back. A request takes no place until it's approved.
+4. A call is completed only after it was approved. One that's completed, declined or canceled never changes again, and no call is ever erased.
+5. A customer's contact details are shown only to their account manager, and to a salesperson who has an approved or completed call with them.
+6. Only its account manager changes a customer, though an admin can hand one over to another manager.
+7. Only its salesperson changes a deal or requests a call for it, though an admin can record how it ended.
+8. A customer is thanked only for a completed call on a deal that was won, only once for it, and only by their account manager.
+
+## Other rules
+### Who sees and does what
+- Nobody joins without an admin's invitation, and a visitor sees nothing.
+- **Everyone** sees the book without its contact details: each customer's places, rest and wins, with the buyer and value of those wins.
+- **A salesperson** adds deals, requests calls for them and records how they ended. They don't see other people's open or lost deals.
+- **An account manager** also lists customers, and sees every call with them, including its buyer and the deal's value.
+- **An admin** also invites people, gives roles, sets the time zone, and sees every deal and its calls. They can hand a customer to themselves, and are then that customer's manager.
+
+### Customers
+- No two customers have the same name. Names, industries and products are compared without regard to case or surrounding spaces.
+- A paused customer isn't suggested, and no call with them can be requested or approved. Calls that were approved already stand.
+- A customer or a deal can be deleted only if no call was ever requested for it.
+- A customer is handed only to an account manager or an admin who can sign in, and their waiting requests go with them. Someone who still has customers can't be made a salesperson.
+
+### Calls
+- A call is requested for, approved for or moved to a day from today until the end of next quarter. "Today" is in the company's time zone, which is UTC until an admin sets it.
+- A request is refused if that quarter is already full, or if the deal already has a waiting, approved or completed call with that customer.
+- The salesperson or the account manager marks a call as completed, on its day or later.
+- Either can cancel an approved call. Once its day has passed only the account manager can, so that a salesperson can't free a place that was used.
+- The account manager is emailed about a request, and the salesperson about its answer or a new day. A cancellation is emailed to whichever of them didn't make it. No email has contact details.
+
+### Suggestions
+- Rest is counted from a customer's latest approved or completed call. Someone who has never had one comes first, and someone with a call still to come goes last.
+- Between two who have rested equally long, the one with fewer waiting requests comes first, and then they go by name.
+
+### Deals
+- Values are in whole US dollars.
+- Closing a deal cancels its waiting requests, and its approved calls after today. An approved call for today or earlier stays, since it may have been held. Reopening a deal brings no call back.
+- A deal's buyer can't be changed while it has an approved or completed call, since that's who the customer agreed to talk to.
