@@ -1,0 +1,29 @@
+// What account managers do to the book of customers.
+import calls
+import unicode
+import server/backend { Tx, User }
+import server/private_rows { Private }
+import ./access
+import ./records { Contact, Customer, Profile }
+import ./state { State }
+
+// All that an account manager types about a customer.
+pub data Listing { profile: Profile, contact: Contact }
+
+// allow(mass-assignment): The account manager types every field of a contact.
+export mutation add(user: User, edit db: State, edit tx: Tx, listing: Listing) -> Text {
+  access.check_may_list_customers(user)
+  id = tx.new_id()
+  check_name_is_free(db, id, listing.profile.name)
+  db.customers.insert(id, Customer { profile: listing.profile, manager_id: user.id })
+  db.contacts.insert(id, Private(id, listing.contact))
+  id
+}
+
+// A customer who was listed twice would have two limits, and could be called twice as often.
+fn check_name_is_free(db: State, id: Str, name: Str) {
+  (other_id, other) = db.customers.find(it => it.name, unicode.name_key(name)) else return
+  if other_id != id {
+    fail calls.invalid("{other.profile.name} is already in the book.", field: "profile.name")
+  }
+}

@@ -1,0 +1,31 @@
+// The rows that the server saves. A form shows the message that follows each `where`.
+import email { Email }
+import json { Json }
+
+pub type Name = Text
+  where not it.is_blank() and it.char_count() <= 100, "Enter a name of up to 100 characters."
+
+// An industry or a product.
+pub type Category = Text
+  where not it.is_blank() and it.char_count() <= 50, "Choose one, or type up to 50 characters."
+
+pub type Line = Text where it.char_count() <= 100, "Keep this to 100 characters."
+pub type Note = Text where it.char_count() <= 1_000, "Keep this to 1,000 characters."
+pub type CallLimit = Int where 1 <= it <= 99, "Choose a number from 1 to 99."
+
+// What everyone in the company may know about a customer.
+pub data Profile {
+  name: Name,
+  industry: Category,
+  product: Category,
+  limit: CallLimit = 2,
+  talking_points: Note = "",
+}
+
+pub data Customer { profile: Profile, manager_id: Text, is_paused: Bool = false }
+
+// The person at a customer who takes the calls.
+pub data Contact { name: Name, job_title: Line = "", email: Email, phone: Line = "" }
+
+// Whoever may see any of a contact may see all of it.
+pub Contact is Json

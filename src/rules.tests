@@ -1,0 +1,52 @@
+// These tests break each rule in `State.rules` on purpose. The mutations never do, so nothing else
+// would notice if a rule were weakened or removed.
+import server/private_rows { Private }
+import server/saved_state
+import ./helpers { dana, listing }
+import ./records { Customer }
+import ./roles { Role }
+
+table role_of(user_id: Str) -> Role {
+  "admin"        => :admin
+  "mia" or "max" => :account_manager
+  else           => :salesperson
+}
+
+// Mia manages Acme, who take one call a quarter.
+fn sample() -> State {
+  var db = State {}
+  db.customers.insert("acme", customer("Acme", "mia"))
+  db.contacts.insert("acme", Private("acme", dana()))
+  db
+}
+
+fn customer(name: Str, manager_id: Str, limit: Int = 1) -> Customer {
+  Customer { profile: listing(name, limit).profile, manager_id }
+}
+
+// Returns everyone whom the rules would let make this edit.
+fn who_may(before: State, make_edit: fn(edit State)) -> List<Text> {
+  everyone: List<Text> = ["admin", "max", "mia", "sam", "sue"]
+  everyone.filter(user_id => {
+    var after = copy before
+    var tx = saved_state.fake_tx(user_id, Moment.epoch(), role_of(user_id).rank())
+    make_edit(edit after)
+    saved_state.run_rules(before, after, edit tx)
+    tx.broken_rule is none
+  })
+}
+
+test "only an admin sets someone else's name" {
+  expect who_may(sample(), db => db.names.put("sam", "Sam")) == ["admin", "sam"]
+}
+
+test "only an account manager lists a customer, and only as their own" {
+  expect who_may(sample(), db => db.customers.put("birch", customer("Birch", "max"))) == ["max"]
+  expect who_may(sample(), db => db.customers.put("birch", customer("Birch", "sam"))).is_empty()
+}
+
+test "only its account manager changes a customer or its contact" {
+  expect who_may(sample(), db => db.customers.put("acme", customer("Acme", "mia", 9))) == ["mia"]
+  expect who_may(sample(), db => db.customers.remove("acme")) == ["mia"]
+  expect who_may(sample(), db => db.contacts.remove("acme")) == ["mia"]
+}
