@@ -33,3 +33,7 @@ h2 { font-size: 1.35rem }
 .sign-in-again > .row { order: -1 }
 .sign-in-again::backdrop { background: var(--background) }
 fieldset[name=code] { display: contents }
+
+/* Parts that several screens use */
+.named { display: inline-flex; align-items: center; gap: .6rem; font-weight: 600 }
+.short-form { max-width: 28rem }

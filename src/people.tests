@@ -1,4 +1,4 @@
-import test_tabs { open_tab }
+import test_tabs { css }
 import server/scenarios { TestClient, anonymous, checkpoint }
 import ./account { mailed_code, signed_in }
 import ./main { play }
@@ -25,17 +25,21 @@ test "an admin invites someone as an admin, demotes them, and disables them"
   play(() => {
     (office, since) = (signed_in("admin").open_tab("/account"), checkpoint())
     office.click("People")
+    office.click("Invite someone")
     office.type("Their name", "ann")
     office.type("Their email", "ann@example.com")
-    office.type("Their role", "admin")
+    office.type("Their role", "Admin")
     office.click("Invite")
     anonymous().send(Server.reset.set_password(mailed_code("ann", since), "a-password"))
 
     ann = signed_in("ann")
     expect ann.send(Server.people.list()).size == 2
-    office.click("Make ann@example.com salesperson")
+    office.click("Change ann")
+    office.click("Salesperson")
     expect ann.send(Server.people.list()) fails e and e.kind is :forbidden
-    office.click("Disable ann@example.com")
+    office.click("Change ann")
+    office.click("Disable")
+    expect office.texts(css("tbody tr"))[1].ends_with("ann@example.com Salesperson Disabled")
     expect ann.send(Server.people.list()) fails e and e.kind is :signed_out
   })
 }

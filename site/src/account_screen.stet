@@ -1,14 +1,18 @@
 // A user's own account.
 import ../../src/account
 import ./layout { Field, Shell }
+import ./wording
 
 view AccountScreen() at "/account" in Shell {
+  live me = await Server.account.me()
   var is_changed = false
 
   <title>"Your account"</title>
-  <h1>"Your account"</h1>
+  <header>
+    <hgroup><h1>"Your account"</h1><p>"{@me.name} · {wording.role(@me.role)}"</p></hgroup>
+  </header>
   <form
-    class="card"
+    class="card short-form"
     on.submit={
       @is_changed = false
       await Server.account.change_password(form)
