@@ -40,6 +40,10 @@ test "only an admin sets someone else's name" {
   expect who_may(sample(), db => db.names.put("sam", "Sam")) == ["admin", "sam"]
 }
 
+test "only an admin sets the time zone" {
+  expect who_may(sample(), db => { db.time_zone = "Asia/Tokyo" }) == ["admin"]
+}
+
 test "only an account manager lists a customer, and only as their own" {
   expect who_may(sample(), db => db.customers.put("birch", customer("Birch", "max"))) == ["max"]
   expect who_may(sample(), db => db.customers.put("birch", customer("Birch", "sam"))).is_empty()

@@ -1,5 +1,7 @@
 // What the server saves, and the rules that every change has to keep. Rows are held in memory, and
 // each change is synced to a log on disk before the reply is sent.
+import time { Date }
+import tzdata
 import unicode
 import server/members
 import server/private_rows { Private }
@@ -10,6 +12,8 @@ import ./roles { Role }
 import ./rules
 
 pub type State {
+  pub time_zone: Text = "UTC",
+
   // By user id. Show these to others, and not email addresses.
   pub names: store.Table<Text, Name> = store.Table(),
   pub customers: store.Table<Text, Customer, store.InMemory, CustomerIndexes> = store.Table(),
@@ -19,6 +23,13 @@ pub type State {
 }
 
 pub State is store.Tables
+
+// The date where the company is.
+pub fn State.today(self, now: Moment) -> Date { date_in(@time_zone, now) }
+
+fn date_in(time_zone: Str, now: Moment) -> Date {
+  tzdata.load(time_zone)?.to_local(now).date else panic("only a known time zone is saved")
+}
 
 pub data CustomerIndexes { name: store.Index<Text>, manager: store.Index<Text> }
 
@@ -50,9 +61,13 @@ pub State is saved_state.Stored {
   // also has `stet prove` show that no mutation can break that rule.
   fn rules(before: State, after: State, edit tx: saved_state.Tx) {
     // A new table won't compile until it's listed here, which is the time to give it a rule.
-    State { names: _, customers: _, contacts: _ } = after
+    State { time_zone, names: _, customers: _, contacts: _ } = after
     by = rules.Author { id: tx.user_id, rank: tx.role }
 
+    tx.guard_rule(
+      "only an admin sets the time zone",
+      time_zone == before.time_zone or roles.is_admin(by.rank),
+    )
     tx.guard_rule("only an admin sets someone else's name", rules.own_name(before, after, by))
 
     kept_customers = tx.keeps_rule(

@@ -51,6 +51,7 @@ pub view Shell(children: view()) in Layout {
         <NavLink section=""><Icon name={icons.book_heart}/>"Customers"</NavLink>
         if @me.role is :admin {
           <NavLink section="people"><Icon name={icons.users}/>"People"</NavLink>
+          <NavLink section="settings"><Icon name={icons.settings}/>"Settings"</NavLink>
         }
       </nav>
       <div class="row whoami">
