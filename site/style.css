@@ -37,3 +37,12 @@ fieldset[name=code] { display: contents }
 /* Parts that several screens use */
 .named { display: inline-flex; align-items: center; gap: .6rem; font-weight: 600 }
 .short-form { max-width: 28rem }
+.long-form { max-width: 44rem }
+.field-grid { display: grid; grid-template-columns: repeat(auto-fit, minmax(min(14rem, 100%), 1fr)); gap: 1rem; align-items: start }
+.prose { white-space: pre-line; overflow-wrap: anywhere }
+.card h2 { font-size: 1.15rem }
+.card.stack { align-content: start }
+
+.contact { display: flex; flex-wrap: wrap; gap: .35rem 1.25rem; font-style: normal; overflow-wrap: anywhere }
+.contact > *, .with-icon { display: flex; align-items: center; gap: .45rem }
+.contact svg, .with-icon svg { flex: none; width: 1rem; height: 1rem; color: var(--muted-foreground) }

@@ -12,7 +12,20 @@ import ./state { State }
 // Everyone who is signed in may read the whole book. Each customer comes with its id.
 pub fn customers(db: State, _user: User) -> List<(Text, Customer)> { db.customers.all().to_list() }
 
-pub fn manages(user: User, customer: Customer) -> Bool { customer.manager_id == user.id }
+pub fn customer(db: State, _user: User, id: Str) -> Customer {
+  db.customers.get(id) else fail calls.not_found("That customer isn't in the book.")
+}
+
+pub fn own_customer(db: State, user: User, id: Str) -> Customer {
+  saved = customer(db, user, id)
+  if not manages(user, saved) {
+    fail calls.forbidden("Only this customer's account manager can do that.")
+  }
+
+  saved
+}
+
+pub fn manages(user: User, saved: Customer) -> Bool { saved.manager_id == user.id }
 
 pub fn may_list_customers(user: User) -> Bool { roles.may_have_customers(user.role) }
 

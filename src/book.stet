@@ -1,14 +1,46 @@
 // The book of customers, as everyone in the company reads it.
+import unicode
 import server/backend { User }
 import ./access
 import ./account
-import ./records { Customer, Profile }
+import ./records { Contact, Customer, Profile }
 import ./state { State }
 
 pub data Entry { key id: Text, profile: Profile, manager: Text, is_mine: Bool, is_paused: Bool }
 
 export query list(user: User, db: State) -> List<Entry> {
   access.customers(db, user).map(((id, customer)) => entry(db, user, id, customer))
+}
+
+// `contact` is none for anyone who may not see it.
+pub data CustomerPage { entry: Entry, contact: Contact? }
+
+export query page(user: User, db: State, id: Text) -> CustomerPage {
+  CustomerPage {
+    entry: entry(db, user, id, access.customer(db, user, id)),
+    contact: access.contact(db, user, id),
+  }
+}
+
+pub data Categories { industries: List<Text>, products: List<Text> }
+
+// The forms offer these, so that a deal and a customer are likely to use the same words.
+export query categories(user: User, db: State) -> Categories {
+  profiles = access.customers(db, user).map(((_, customer)) => customer.profile)
+  Categories {
+    industries: distinct(profiles.map(profile => profile.industry)),
+    products: distinct(profiles.map(profile => profile.product)),
+  }
+}
+
+// Returns the first spelling of each name, in alphabetical order.
+fn distinct(names: [Text]) -> List<Text> {
+  var spellings = Map<Text, Text>()
+  for name in names {
+    _ = spellings.get_or_insert(unicode.name_key(name), unicode.trim(name))
+  }
+
+  spellings.values().sorted_by(name => unicode.name_key(name))
 }
 
 pub fn entry(db: State, user: User, id: Str, customer: Customer) -> Entry {

@@ -1,5 +1,5 @@
 // What account managers do to the book of customers.
-import calls
+import calls { Edit, Seen }
 import unicode
 import server/backend { Tx, User }
 import server/private_rows { Private }
@@ -18,6 +18,35 @@ export mutation add(user: User, edit db: State, edit tx: Tx, listing: Listing) -
   db.customers.insert(id, Customer { profile: listing.profile, manager_id: user.id })
   db.contacts.insert(id, Private(id, listing.contact))
   id
+}
+
+export query get(user: User, db: State, id: Text) -> Listing { own_listing(db, user, id) }
+
+// allow(mass-assignment): The account manager types every field of a contact.
+export mutation update(user: User, edit db: State, id: Text, change: Edit<Listing>) -> Listing {
+  saved = access.own_customer(db, user, id)
+  listing = change.over(own_listing(db, user, id))
+  check_name_is_free(db, id, listing.profile.name)
+  db.customers.put(id, Customer { ..saved, profile: listing.profile })
+  db.contacts.put(id, Private(id, listing.contact))
+  listing
+}
+
+export mutation set_paused(user: User, edit db: State, id: Text, is_paused: Bool) {
+  saved = access.own_customer(db, user, id)
+  db.customers.put(id, Customer { ..saved, is_paused })
+}
+
+export mutation delete(user: User, edit db: State, id: Text, seen: Seen<Profile>) {
+  seen.check_unchanged(access.own_customer(db, user, id).profile)
+  db.customers.remove(id)
+  db.contacts.remove(id)
+}
+
+fn own_listing(db: State, user: User, id: Str) -> Listing {
+  saved = access.own_customer(db, user, id)
+  contact = access.contact(db, user, id) else panic("every customer has a contact")
+  Listing { profile: saved.profile, contact }
 }
 
 // A customer who was listed twice would have two limits, and could be called twice as often.

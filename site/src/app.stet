@@ -5,6 +5,8 @@ import site
 import ./layout { Doorway }
 import ./account_screen
 import ./book_screen
+import ./customer_forms
+import ./customer_screen
 import ./people_screen
 import ./reset_screens
 import ./settings_screen

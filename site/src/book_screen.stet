@@ -1,6 +1,9 @@
 // The book: every customer who takes reference calls.
+import avatar { Avatar }
 import fields
+import icons { Icon }
 import extra/data_table { DataTable }
+import ../../src/account
 import ../../src/book { Entry }
 import ./layout { Shell }
 
@@ -20,6 +23,7 @@ fn Row.new(entry: Entry) -> Row {
 }
 
 view BookScreen() at "/" in Shell {
+  live me = await Server.account.me()
   live entries = await Server.book.list()
   live columns = [
     data_table.column("name", "Customer"),
@@ -33,6 +37,18 @@ view BookScreen() at "/" in Shell {
   <title>"Customers"</title>
   <header>
     <hgroup><h1>"Customers"</h1><p>"Everyone who has agreed to vouch for us."</p></hgroup>
+    if @me.may_list_customers {
+      <a class="button primary" href="/customers/new"><Icon name={icons.plus}/>"Add a customer"</a>
+    }
   </header>
-  <DataTable table={@table} label="Customers" empty="Nobody is in the book yet."/>
+  <DataTable table={@table} label="Customers" empty="Nobody is in the book yet.">
+    view cell(row, field) {
+      match field {
+        "name" => <a class="row-link named" href="/customers/{row.id}">
+          <Avatar name={row.name}/><span>{row.name}</span>
+        </a>
+        else => "{@table.cell_text(row, field)}"
+      }
+    }
+  </DataTable>
 }

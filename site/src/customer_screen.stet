@@ -1,0 +1,74 @@
+// One customer's page in the book.
+import calls
+import icons { Icon }
+import router
+import widgets/dialog
+import ../../src/book { Entry }
+import ../../src/customers
+import ./contact_details { ContactDetails }
+import ./layout { Shell }
+
+view CustomerScreen(id: Text) at "/customers/{id}" in Shell {
+  live page = await Server.book.page(id)
+  live entry = @page.entry
+  live profile = @entry.profile
+
+  <title>{@profile.name}</title>
+  <header>
+    <hgroup>
+      <h1>{@profile.name}</h1>
+      <p>"{@profile.industry} · {@profile.product} · Managed by {@entry.manager}"</p>
+    </hgroup>
+    if @entry.is_mine { <ManagerButtons entry={@entry}/> }
+  </header>
+  if @entry.is_paused {
+    <p class="alert warning">
+      "{@profile.name} is paused, so no call can be requested or approved."
+    </p>
+  }
+  <div class="columns">
+    <div class="card stack">
+      <h2>"Happy to talk about"</h2>
+      if @profile.talking_points.is_blank() {
+        <p class="muted">"Nothing has been noted."</p>
+      } else {
+        <p class="prose">{@profile.talking_points}</p>
+      }
+    </div>
+    <div class="card stack">
+      <h2>"Who takes the calls"</h2>
+      if @page.contact is some(contact) {
+        <ContactDetails contact={contact}/>
+      } else {
+        <p class="muted with-icon">
+          <Icon name={icons.lock}/>"You'll see this once {@entry.manager} approves a call for you."
+        </p>
+      }
+    </div>
+  </div>
+}
+
+view ManagerButtons(entry: Entry) {
+  live decision = calls.deciding_on(entry.profile)
+
+  <a class="button" href="/customers/{entry.id}/edit">"Edit"</a>
+  <button on.click={await Server.customers.set_paused(entry.id, not entry.is_paused)}>
+    if entry.is_paused { "Resume" } else { "Pause" }
+  </button>
+  <button
+    class="ghost icon"
+    aria-label="Delete {entry.profile.name}"
+    on.click={
+      if await dialog.confirm(
+        "Delete {entry.profile.name}?",
+        accept: "Delete",
+        is_destructive: true,
+      ) {
+        await Server.customers.delete(entry.id, @decision.seen)
+        router.push("/")
+      }
+    }
+  >
+    <Icon name={icons.trash}/>
+  </button>
+}
