@@ -46,3 +46,4 @@ fieldset[name=code] { display: contents }
 .contact { display: flex; flex-wrap: wrap; gap: .35rem 1.25rem; font-style: normal; overflow-wrap: anywhere }
 .contact > *, .with-icon { display: flex; align-items: center; gap: .45rem }
 .contact svg, .with-icon svg { flex: none; width: 1rem; height: 1rem; color: var(--muted-foreground) }
+h1 .badge { font-family: var(--font-sans); letter-spacing: 0; vertical-align: middle }

@@ -3,7 +3,7 @@
 import calls
 import server/backend { User }
 import server/private_rows
-import ./records { Contact, Customer }
+import ./records { Contact, Customer, Deal }
 import ./roles
 import ./state { State }
 
@@ -41,3 +41,31 @@ pub fn contact(db: State, user: User, customer_id: Str) -> Contact? {
   stored = try db.contacts.get(customer_id)
   stored.read(private_rows.read_as(customer_id))
 }
+
+// ## Deals
+
+// The deals that the user may see, oldest first. Each comes with its id.
+pub fn deals(db: State, user: User) -> List<(Text, Deal)> {
+  if roles.is_admin(user.role) { return db.deals.all().to_list() }
+  db.deals.all_with_key(it => it.owner, user.id).to_list()
+}
+
+// Returns a deal that the user may see, and close or reopen.
+pub fn deal(db: State, user: User, id: Str) -> Deal {
+  if db.deals.get(id) is some(saved) and (owns(user, saved) or roles.is_admin(user.role)) {
+    return saved
+  }
+
+  fail calls.not_found("That isn't one of your deals.")
+}
+
+pub fn own_deal(db: State, user: User, id: Str) -> Deal {
+  saved = deal(db, user, id)
+  if not owns(user, saved) {
+    fail calls.forbidden("Only this deal's salesperson can do that.")
+  }
+
+  saved
+}
+
+pub fn owns(user: User, saved: Deal) -> Bool { saved.owner_id == user.id }

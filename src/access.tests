@@ -2,7 +2,7 @@ import server/access_test
 import server/scenarios { anonymous }
 import server/two_worlds
 import ./account { joined, signed_in }
-import ./helpers { add_customer, manager }
+import ./helpers { add_customer, add_deal, manager }
 import ./main { play }
 import ./people { invited }
 
@@ -39,6 +39,7 @@ fn set_up_users(name: Str) -> access_test.Customer {
   expect signed_out.post("/_calls/sign_out", "").status() == 204
   (leaver, leaver_id) = invited("left-{name}", :admin)
   _ = add_customer(user, "Customer of {name}")
+  _ = add_deal(user, "Buyer of {name}")
   access_test.Customer {
     people: [user],
     staff: [copy admin],

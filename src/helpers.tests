@@ -1,9 +1,11 @@
 // The people and the steps that scenes share. A scene starts on Monday, March 1, 2027.
+import calls { Seen }
 import email { Email }
 import server/scenarios { TestClient }
 import ./customers { Listing }
+import ./deals
 import ./people { invited }
-import ./records { Contact, Profile }
+import ./records { Contact, Pitch, Profile, Stage }
 
 pub fn manager(name: Str) -> TestClient { invited(name, :account_manager).0 }
 pub fn salesperson(name: Str) -> TestClient { invited(name).0 }
@@ -31,4 +33,17 @@ pub fn add_customer(
   product: Str = "Payroll",
 ) -> Text {
   by.send(Server.customers.add(listing(name, limit, industry, product)))
+}
+
+pub fn pitch(buyer: Str, value: Int = 50_000) -> Pitch {
+  Pitch { buyer, industry: "Retail", product: "Payroll", value }
+}
+
+// Returns the new deal's id.
+pub fn add_deal(by: TestClient, buyer: Str, value: Int = 50_000) -> Text {
+  by.send(Server.deals.add(pitch(buyer, value)))
+}
+
+pub fn close_deal(by: TestClient, id: Str, stage: Stage) {
+  by.send(Server.deals.set_stage(id, Seen.of(Stage.open), stage))
 }

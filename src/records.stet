@@ -13,6 +13,9 @@ pub type Line = Text where it.char_count() <= 100, "Keep this to 100 characters.
 pub type Note = Text where it.char_count() <= 1_000, "Keep this to 1,000 characters."
 pub type CallLimit = Int where 1 <= it <= 99, "Choose a number from 1 to 99."
 
+pub type Dollars = Int
+  where 0 <= it <= 1_000_000_000_000, "Enter whole dollars, from 0 to a trillion."
+
 // What everyone in the company may know about a customer.
 pub data Profile {
   name: Name,
@@ -29,3 +32,10 @@ pub data Contact { name: Name, job_title: Line = "", email: Email, phone: Line =
 
 // Whoever may see any of a contact may see all of it.
 pub Contact is Json
+
+// What a salesperson is selling, and to whom.
+pub data Pitch { buyer: Name, industry: Category, product: Category, value: Dollars }
+
+pub type Stage = open | won | lost
+
+pub data Deal { pitch: Pitch, owner_id: Text, stage: Stage = :open }

@@ -6,6 +6,7 @@ import ./account_mail
 import ./book
 import ./company
 import ./customers
+import ./deals
 import ./people
 import ./reset
 import ./state { database }
@@ -23,6 +24,7 @@ pub fn add(edit router: backend.Router) {
   book.add_routes(edit router)
   company.add_routes(edit router)
   customers.add_routes(edit router)
+  deals.add_routes(edit router)
   people.add_routes(edit router)
   reset.add_routes(edit router)
   backend.add_sign_out(edit router, database)

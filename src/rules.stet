@@ -29,3 +29,13 @@ pub fn own_contacts(before: State, after: State, by: Author) -> Bool {
     if before.customers.has(id) { by.manages(before, id) } else { by.manages(after, id) }
   })
 }
+
+// An admin may record how a deal ended, as when its salesperson has left.
+pub fn own_deals(before: State, after: State, by: Author) -> Bool {
+  after.deals.all_changes(before.deals, (_, was, now) => match (was, now) {
+    (some(deal), none) | (none, some(deal)) => deal.owner_id == by.id
+    (some(saved), some(edited)) => edited.owner_id == saved.owner_id
+      and (saved.owner_id == by.id or (roles.is_admin(by.rank) and edited.pitch == saved.pitch))
+    (none, none) => true
+  })
+}

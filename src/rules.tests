@@ -2,8 +2,8 @@
 // would notice if a rule were weakened or removed.
 import server/private_rows { Private }
 import server/saved_state
-import ./helpers { dana, listing }
-import ./records { Customer }
+import ./helpers { dana, listing, pitch }
+import ./records { Customer, Deal }
 import ./roles { Role }
 
 table role_of(user_id: Str) -> Role {
@@ -12,13 +12,16 @@ table role_of(user_id: Str) -> Role {
   else           => :salesperson
 }
 
-// Mia manages Acme, who take one call a quarter.
+// Mia manages Acme, who take one call a quarter. Sam is selling to Globex.
 fn sample() -> State {
   var db = State {}
   db.customers.insert("acme", customer("Acme", "mia"))
   db.contacts.insert("acme", Private("acme", dana()))
+  db.deals.insert("globex", deal("sam"))
   db
 }
+
+fn deal(owner_id: Str) -> Deal { Deal { pitch: pitch("Globex"), owner_id } }
 
 fn customer(name: Str, manager_id: Str, limit: Int = 1) -> Customer {
   Customer { profile: listing(name, limit).profile, manager_id }
@@ -53,4 +56,15 @@ test "only its account manager changes a customer or its contact" {
   expect who_may(sample(), db => db.customers.put("acme", customer("Acme", "mia", 9))) == ["mia"]
   expect who_may(sample(), db => db.customers.remove("acme")) == ["mia"]
   expect who_may(sample(), db => db.contacts.remove("acme")) == ["mia"]
+}
+
+test "only its salesperson changes a deal, though an admin can close it" {
+  expect who_may(sample(), db => db.deals.put("new", deal("sue"))) == ["sue"]
+  expect who_may(sample(), db => db.deals.put("globex", deal("sue"))).is_empty()
+  expect who_may(sample(), db => db.deals.remove("globex")) == ["sam"]
+
+  (renamed, won) =
+    (Deal { ..deal("sam"), pitch: pitch("Hooli") }, Deal { ..deal("sam"), stage: :won })
+  expect who_may(sample(), db => db.deals.put("globex", renamed)) == ["sam"]
+  expect who_may(sample(), db => db.deals.put("globex", won)) == ["admin", "sam"]
 }

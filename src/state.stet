@@ -7,7 +7,7 @@ import server/members
 import server/private_rows { Private }
 import server/saved_state
 import server/store
-import ./records { Contact, Customer, Name }
+import ./records { Contact, Customer, Deal, Name }
 import ./roles { Role }
 import ./rules
 
@@ -20,6 +20,7 @@ pub type State {
 
   // The key and the owner are both the customer's id. Only `access.contact` can look inside one.
   pub contacts: store.Table<Text, Private<Contact>> = store.Table(),
+  pub deals: store.Table<Text, Deal, store.InMemory, DealIndexes> = store.Table(),
 }
 
 pub State is store.Tables
@@ -38,6 +39,12 @@ pub CustomerIndexes is store.Indexes<Text, Customer> {
     @name.add_unique(unicode.name_key(customer.profile.name))
     @manager.add(customer.manager_id)
   }
+}
+
+pub data DealIndexes { owner: store.Index<Text> }
+
+pub DealIndexes is store.Indexes<Text, Deal> {
+  fn add_keys(edit self, _id: Text, deal: Deal) { @owner.add(deal.owner_id) }
 }
 
 pub const database = saved_state.Database<State>.new()
@@ -61,7 +68,7 @@ pub State is saved_state.Stored {
   // also has `stet prove` show that no mutation can break that rule.
   fn rules(before: State, after: State, edit tx: saved_state.Tx) {
     // A new table won't compile until it's listed here, which is the time to give it a rule.
-    State { time_zone, names: _, customers: _, contacts: _ } = after
+    State { time_zone, names: _, customers: _, contacts: _, deals: _ } = after
     by = rules.Author { id: tx.user_id, rank: tx.role }
 
     tx.guard_rule(
@@ -75,5 +82,9 @@ pub State is saved_state.Stored {
       rules.own_customers(before, after, by) and rules.own_contacts(before, after, by),
     )
     proved require kept_customers
+
+    kept_deals =
+      tx.keeps_rule("only its salesperson changes a deal", rules.own_deals(before, after, by))
+    proved require kept_deals
   }
 }

@@ -7,6 +7,8 @@ import ./account_screen
 import ./book_screen
 import ./customer_forms
 import ./customer_screen
+import ./deal_screen
+import ./deals_screen
 import ./people_screen
 import ./reset_screens
 import ./settings_screen

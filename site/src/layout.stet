@@ -49,6 +49,7 @@ pub view Shell(children: view()) in Layout {
       </a>
       <nav>
         <NavLink section=""><Icon name={icons.book_heart}/>"Customers"</NavLink>
+        <NavLink section="deals"><Icon name={icons.briefcase}/>"Deals"</NavLink>
         if @me.role is :admin {
           <NavLink section="people"><Icon name={icons.users}/>"People"</NavLink>
           <NavLink section="settings"><Icon name={icons.settings}/>"Settings"</NavLink>

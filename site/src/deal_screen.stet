@@ -1,0 +1,72 @@
+// One deal, where its salesperson finds references and records how it ended.
+import calls
+import icons { Icon }
+import router
+import widgets/dialog
+import ../../src/deals { ShownDeal }
+import ../../src/records { Stage }
+import ./badges { StageBadge }
+import ./deal_forms { EditDealDialog }
+import ./layout { Shell }
+import ./wording
+
+view DealScreen(id: Text) at "/deals/{id}" in Shell {
+  live deal = await Server.deals.get(id)
+  live pitch = @deal.pitch
+
+  <title>{@pitch.buyer}</title>
+  <header>
+    <hgroup>
+      <h1>"{@pitch.buyer} " <StageBadge stage={@deal.stage}/></h1>
+      <p>
+        "{@pitch.industry} · {@pitch.product} · {wording.dollars(@pitch.value)} · {@deal.salesperson}"
+      </p>
+    </hgroup>
+    <StageButtons deal={@deal}/>
+    if @deal.is_mine { <OwnerButtons deal={@deal}/> }
+  </header>
+}
+
+view StageButtons(deal: ShownDeal) {
+  live decision = calls.deciding_on(deal.stage)
+
+  fn close_as(stage: Stage) {
+    if await dialog.confirm(
+      "Mark {deal.pitch.buyer} as {stage.name}?",
+      accept: "Mark as {stage.name}",
+    ) {
+      await Server.deals.set_stage(deal.id, @decision.seen, stage)
+    }
+  }
+
+  if deal.stage is :open {
+    <button on.click={await close_as(:won)}><Icon name={icons.trophy}/>"We won"</button>
+    <button on.click={await close_as(:lost)}>"We lost"</button>
+  } else {
+    <button on.click={await Server.deals.set_stage(deal.id, @decision.seen, :open)}>
+      "Reopen"
+    </button>
+  }
+}
+
+view OwnerButtons(deal: ShownDeal) {
+  live decision = calls.deciding_on(deal.pitch)
+  var is_editing = false
+
+  <button class="ghost" on.click={@is_editing = true}>"Edit"</button>
+  <button
+    class="ghost icon"
+    aria-label="Delete {deal.pitch.buyer}"
+    on.click={
+      if await dialog.confirm("Delete this deal?", accept: "Delete", is_destructive: true) {
+        await Server.deals.delete(deal.id, @decision.seen)
+        router.push("/deals")
+      }
+    }
+  >
+    <Icon name={icons.trash}/>
+  </button>
+  if @is_editing {
+    <EditDealDialog deal={deal} on.close={@is_editing = false}/>
+  }
+}

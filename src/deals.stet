@@ -1,0 +1,52 @@
+// The deals that salespeople are working on, and how they ended.
+import calls { Edit, Seen }
+import server/backend { Tx, User }
+import ./access
+import ./account
+import ./records { Deal, Pitch, Stage }
+import ./state { State }
+
+pub data ShownDeal { key id: Text, pitch: Pitch, stage: Stage, salesperson: Text, is_mine: Bool }
+
+// The newest come first.
+export query list(user: User, db: State) -> List<ShownDeal> {
+  access.deals(db, user).reversed().map(((id, deal)) => shown(db, user, id, deal))
+}
+
+export query get(user: User, db: State, id: Text) -> ShownDeal {
+  shown(db, user, id, access.deal(db, user, id))
+}
+
+fn shown(db: State, user: User, id: Str, deal: Deal) -> ShownDeal {
+  ShownDeal {
+    id,
+    pitch: deal.pitch,
+    stage: deal.stage,
+    salesperson: account.name_of(db, deal.owner_id),
+    is_mine: access.owns(user, deal),
+  }
+}
+
+export mutation add(user: User, edit db: State, edit tx: Tx, pitch: Pitch) -> Text {
+  id = tx.new_id()
+  db.deals.insert(id, Deal { pitch, owner_id: user.id })
+  id
+}
+
+export mutation update(user: User, edit db: State, id: Text, change: Edit<Pitch>) -> Pitch {
+  saved = access.own_deal(db, user, id)
+  pitch = change.over(saved.pitch)
+  db.deals.put(id, Deal { ..saved, pitch })
+  pitch
+}
+
+export mutation set_stage(user: User, edit db: State, id: Text, seen: Seen<Stage>, stage: Stage) {
+  saved = access.deal(db, user, id)
+  seen.check_unchanged(saved.stage)
+  db.deals.put(id, Deal { ..saved, stage })
+}
+
+export mutation delete(user: User, edit db: State, id: Text, seen: Seen<Pitch>) {
+  seen.check_unchanged(access.own_deal(db, user, id).pitch)
+  db.deals.remove(id)
+}
