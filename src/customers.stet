@@ -1,9 +1,11 @@
 // What account managers do to the book of customers.
 import calls { Edit, Seen }
 import unicode
-import server/backend { Tx, User }
+import server/backend { Now, Tx, User }
 import server/private_rows { Private }
+import ../share/quarters
 import ./access
+import ./places
 import ./records { Contact, Customer, Profile }
 import ./state { State }
 
@@ -23,10 +25,17 @@ export mutation add(user: User, edit db: State, edit tx: Tx, listing: Listing) -
 export query get(user: User, db: State, id: Text) -> Listing { own_listing(db, user, id) }
 
 // allow(mass-assignment): The account manager types every field of a contact.
-export mutation update(user: User, edit db: State, id: Text, change: Edit<Listing>) -> Listing {
+export mutation update(
+  user: User,
+  edit db: State,
+  now: Now,
+  id: Text,
+  change: Edit<Listing>,
+) -> Listing {
   saved = access.own_customer(db, user, id)
   listing = change.over(own_listing(db, user, id))
   check_name_is_free(db, id, listing.profile.name)
+  check_limit_covers_bookings(db, id, listing.profile.limit, now)
   db.customers.put(id, Customer { ..saved, profile: listing.profile })
   db.contacts.put(id, Private(id, listing.contact))
   listing
@@ -39,6 +48,10 @@ export mutation set_paused(user: User, edit db: State, id: Text, is_paused: Bool
 
 export mutation delete(user: User, edit db: State, id: Text, seen: Seen<Profile>) {
   seen.check_unchanged(access.own_customer(db, user, id).profile)
+  if db.calls.count_by(it => it.customer, id) > 0 {
+    fail calls.invalid("A customer with a history of calls can't be deleted. Pause them instead.")
+  }
+
   db.customers.remove(id)
   db.contacts.remove(id)
 }
@@ -55,4 +68,13 @@ fn check_name_is_free(db: State, id: Str, name: Str) {
   if other_id != id {
     fail calls.invalid("{other.profile.name} is already in the book.", field: "profile.name")
   }
+}
+
+fn check_limit_covers_bookings(db: State, id: Str, limit: Int, now: Moment) {
+  quarter = places.quarter_over(db.calls, id, limit, from: quarters.of(db.today(now))) else return
+  booked = places.taken(db.calls, id, quarter)
+  fail calls.invalid(
+    "{booked} calls are already approved or completed in {quarters.label(quarter)}. Cancel some first, or pause this customer.",
+    field: "profile.limit",
+  )
 }

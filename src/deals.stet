@@ -48,5 +48,9 @@ export mutation set_stage(user: User, edit db: State, id: Text, seen: Seen<Stage
 
 export mutation delete(user: User, edit db: State, id: Text, seen: Seen<Pitch>) {
   seen.check_unchanged(access.own_deal(db, user, id).pitch)
+  if db.calls.count_by(it => it.deal, id) > 0 {
+    fail calls.invalid("A deal with a history of calls can't be deleted. Mark it as lost instead.")
+  }
+
   db.deals.remove(id)
 }

@@ -1,6 +1,7 @@
 // The people and the steps that scenes share. A scene starts on Monday, March 1, 2027.
 import calls { Seen }
 import email { Email }
+import time { Date }
 import server/scenarios { TestClient }
 import ./customers { Listing }
 import ./deals
@@ -9,6 +10,8 @@ import ./records { Contact, Pitch, Profile, Stage }
 
 pub fn manager(name: Str) -> TestClient { invited(name, :account_manager).0 }
 pub fn salesperson(name: Str) -> TestClient { invited(name).0 }
+
+pub fn date(text: Str) -> Date { Date.parse(text) else panic("that's a date") }
 
 pub fn listing(
   name: Str,

@@ -1,6 +1,8 @@
 // The rows that the server saves. A form shows the message that follows each `where`.
 import email { Email }
 import json { Json }
+import time { Date }
+import ../share/quarters { Quarter }
 
 pub type Name = Text
   where not it.is_blank() and it.char_count() <= 100, "Enter a name of up to 100 characters."
@@ -39,3 +41,24 @@ pub data Pitch { buyer: Name, industry: Category, product: Category, value: Doll
 pub type Stage = open | won | lost
 
 pub data Deal { pitch: Pitch, owner_id: Text, stage: Stage = :open }
+
+pub type Status = requested | approved | completed | declined | canceled
+
+// A reference call between a deal's buyer and a customer. `note` is what the last person to
+// approve, move, decline or cancel it had to say, and `note_by_id` is who that was.
+pub data Call {
+  deal_id: Text,
+  customer_id: Text,
+  day: Date,
+  topic: Note,
+  status: Status = :requested,
+  note: Note = "",
+  note_by_id: Text = "",
+}
+
+pub fn Call.is_booked(self) -> Bool { @status is :approved | :completed }
+
+// The customer and the quarter whose limit this call counts toward, if it counts.
+pub fn Call.place(self) -> (Text, Quarter)? {
+  if @is_booked() { (@customer_id, quarters.of(@day)) } else { none }
+}

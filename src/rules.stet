@@ -1,6 +1,9 @@
 // The rules that `State.rules` holds every change to. Each compares the State before a change with
 // the State after it. They share no test of who may do what with access.stet, so that one slip
 // can't get past both.
+import ../share/quarters
+import ./places
+import ./records { Status }
 import ./roles
 import ./state { State }
 
@@ -9,6 +12,10 @@ pub data Author { id: Text, rank: Int }
 
 fn Author.manages(self, db: State, customer_id: Str) -> Bool {
   db.customers.get(customer_id) is some(customer) and customer.manager_id == @id
+}
+
+fn Author.owns(self, db: State, deal_id: Str) -> Bool {
+  db.deals.get(deal_id) is some(deal) and deal.owner_id == @id
 }
 
 pub fn own_name(before: State, after: State, by: Author) -> Bool {
@@ -38,4 +45,73 @@ pub fn own_deals(before: State, after: State, by: Author) -> Bool {
       and (saved.owner_id == by.id or (roles.is_admin(by.rank) and edited.pitch == saved.pitch))
     (none, none) => true
   })
+}
+
+pub fn calls_in_order(before: State, after: State, by: Author) -> Bool {
+  after.calls.all_changes(before.calls, (_, was, now) => match (was, now) {
+    (none, some(added)) => added.status is :requested and by.owns(before, added.deal_id)
+    (some(saved), some(edited)) => edited.deal_id == saved.deal_id
+      and edited.customer_id == saved.customer_id
+      and is_step(
+        saved.status,
+        edited.status,
+        by.manages(before, saved.customer_id),
+        by.owns(before, saved.deal_id),
+      )
+    (_, none) => false
+  })
+}
+
+table is_step(from: Status, to: Status, is_manager: Bool, is_salesperson: Bool) -> Bool {
+  :requested              | :approved or :declined | true | _    => true
+  :approved               | :approved              | true | _    => true
+  :approved               | :completed             | true | _    => true
+  :approved               | :completed             | _    | true => true
+  :requested or :approved | :canceled              | true | _    => true
+  :requested or :approved | :canceled              | _    | true => true
+  _                       | _                      | _    | _    => false
+}
+
+// Whatever the steps allow, a customer is never committed to a day unless their manager does it.
+pub fn booked_by_manager(before: State, after: State, by: Author) -> Bool {
+  after.calls.all_new_values(
+    before.calls,
+    call => (call.status is :approved | :completed, call.customer_id, call.day),
+    ((is_booked, customer_id, _)) => not is_booked or by.manages(before, customer_id),
+  )
+}
+
+// A limit can be broken by booking a call or by lowering the limit, so it takes this rule and the
+// next.
+pub fn booked_within_limit(before: State, after: State) -> Bool {
+  after.calls.all_new_values(
+    before.calls,
+    call => call.place(),
+    place => {
+      (customer_id, quarter) = place else return true
+      customer = after.customers.get(customer_id) else return false
+      places.taken(after.calls, customer_id, quarter) <= customer.profile.limit
+    },
+  )
+}
+
+pub fn limit_covers_bookings(before: State, after: State, at: Moment) -> Bool {
+  after.customers.all_changes(before.customers, (id, was, now) => {
+    (some(saved), some(edited)) = (was, now) else return true
+    limit = edited.profile.limit
+    limit >= saved.profile.limit
+      or places.quarter_over(after.calls, id, limit, from: quarters.of(before.today(at))) is none
+  })
+}
+
+pub fn calls_keep_their_parties(before: State, after: State) -> Bool {
+  keeps_customers = after.customers.all_changes(before.customers, (id, _, now) => {
+    now is not none or after.calls.count_by(it => it.customer, id) == 0
+  })
+
+  keeps_deals = after.deals.all_changes(before.deals, (id, _, now) => {
+    now is not none or after.calls.count_by(it => it.deal, id) == 0
+  })
+
+  keeps_customers and keeps_deals
 }

@@ -2,8 +2,8 @@
 // would notice if a rule were weakened or removed.
 import server/private_rows { Private }
 import server/saved_state
-import ./helpers { dana, listing, pitch }
-import ./records { Customer, Deal }
+import ./helpers { dana, date, listing, pitch }
+import ./records { Call, Customer, Deal }
 import ./roles { Role }
 
 table role_of(user_id: Str) -> Role {
@@ -32,7 +32,8 @@ fn who_may(before: State, make_edit: fn(edit State)) -> List<Text> {
   everyone: List<Text> = ["admin", "max", "mia", "sam", "sue"]
   everyone.filter(user_id => {
     var after = copy before
-    var tx = saved_state.fake_tx(user_id, Moment.epoch(), role_of(user_id).rank())
+    var tx =
+      saved_state.fake_tx(user_id, date("2027-03-01").start_of_day(), role_of(user_id).rank())
     make_edit(edit after)
     saved_state.run_rules(before, after, edit tx)
     tx.broken_rule is none
@@ -67,4 +68,72 @@ test "only its salesperson changes a deal, though an admin can close it" {
     (Deal { ..deal("sam"), pitch: pitch("Hooli") }, Deal { ..deal("sam"), stage: :won })
   expect who_may(sample(), db => db.deals.put("globex", renamed)) == ["sam"]
   expect who_may(sample(), db => db.deals.put("globex", won)) == ["admin", "sam"]
+}
+
+// ## Calls
+
+fn call(status: Status, day: Str = "2027-03-10") -> Call {
+  Call { deal_id: "globex", customer_id: "acme", day: date(day), topic: "", status }
+}
+
+// The calls get the ids "0", "1" and so on.
+fn with_calls(saved: [Call]) -> State {
+  var db = sample()
+  for number, one in saved { db.calls.insert("{number}", one) }
+  db
+}
+
+test "a call begins as a request from its deal's salesperson" {
+  status = each(Status.all)
+  expect who_may(sample(), db => db.calls.put("0", call(status))).join(" ")
+    == if status is :requested { "sam" } else { "" }
+}
+
+test "each step of a call is open to just the right people" {
+  (from, to) = (each(Status.all), each(Status.all))
+  if from == to { return }
+  expected = match (from, to) {
+    (:requested, :approved | :declined) => "mia"
+    (:requested | :approved, :canceled) | (:approved, :completed) => "mia sam"
+    else => ""
+  }
+
+  expect who_may(with_calls([call(from)]), db => db.calls.put("0", call(to))).join(" ") == expected
+}
+
+test "only the manager changes a booked call's day, even as it's completed" {
+  moved = call(each(Status.approved, Status.completed), "2027-03-11")
+  expect who_may(with_calls([call(:approved)]), db => db.calls.put("0", moved)) == ["mia"]
+}
+
+test "a call isn't erased or given to another deal, and keeps its customer and its deal" {
+  before = with_calls([call(:approved)])
+  expect who_may(before, db => db.calls.remove("0")).is_empty()
+  expect who_may(before, db => db.calls.put("0", Call { ..call(:approved), deal_id: "other" }))
+    .is_empty()
+  expect who_may(before, db => db.customers.remove("acme")).is_empty()
+  expect who_may(before, db => db.deals.remove("globex")).is_empty()
+}
+
+test "just the approved and completed calls in the same quarter count toward a limit" {
+  (status, day) = (each(Status.all), each("2026-03-10", "2026-12-31", "2027-01-01", "2027-04-01"))
+  before = with_calls([call(:requested), call(status, day)])
+  is_full = status is :approved | :completed and day == "2027-01-01"
+  expect who_may(before, db => db.calls.put("0", call(:approved))).is_empty() == is_full
+}
+
+test "a call isn't moved into a full quarter" {
+  before = with_calls([call(:approved, "2027-04-01"), call(:approved)])
+  expect who_may(before, db => db.calls.put("0", call(:approved))).is_empty()
+}
+
+test "a limit isn't lowered below what's booked, unless that quarter has ended" {
+  day = each("2026-12-31", "2027-01-01", "2027-04-01", "2999-01-01")
+  var before = with_calls([call(:approved, day), call(:completed, day)])
+  before.customers.put("acme", customer("Acme", "mia", limit: 3))
+  expect who_may(before, db => db.customers.put("acme", customer("Acme", "mia", limit: 2)))
+    == ["mia"]
+  lowered_too_far =
+    who_may(before, db => db.customers.put("acme", customer("Acme", "mia", limit: 1)))
+  expect lowered_too_far.is_empty() == (day != "2026-12-31")
 }

@@ -7,7 +7,8 @@ import server/members
 import server/private_rows { Private }
 import server/saved_state
 import server/store
-import ./records { Contact, Customer, Deal, Name }
+import ../share/quarters { Quarter }
+import ./records { Call, Contact, Customer, Deal, Name }
 import ./roles { Role }
 import ./rules
 
@@ -21,6 +22,7 @@ pub type State {
   // The key and the owner are both the customer's id. Only `access.contact` can look inside one.
   pub contacts: store.Table<Text, Private<Contact>> = store.Table(),
   pub deals: store.Table<Text, Deal, store.InMemory, DealIndexes> = store.Table(),
+  pub calls: Calls = store.Table(),
 }
 
 pub State is store.Tables
@@ -47,6 +49,22 @@ pub DealIndexes is store.Indexes<Text, Deal> {
   fn add_keys(edit self, _id: Text, deal: Deal) { @owner.add(deal.owner_id) }
 }
 
+pub type Calls = store.Table<Text, Call, store.InMemory, CallIndexes>
+
+pub data CallIndexes {
+  customer: store.Index<Text>,
+  deal: store.Index<Text>,
+  place: store.Index<(Text, Quarter)>,
+}
+
+pub CallIndexes is store.Indexes<Text, Call> {
+  fn add_keys(edit self, _id: Text, call: Call) {
+    @customer.add(call.customer_id)
+    @deal.add(call.deal_id)
+    if call.place() is some(place) { @place.add(place) }
+  }
+}
+
 pub const database = saved_state.Database<State>.new()
 
 // Users sign in with an email address that they've shown is theirs. Their session is in a cookie.
@@ -68,7 +86,7 @@ pub State is saved_state.Stored {
   // also has `stet prove` show that no mutation can break that rule.
   fn rules(before: State, after: State, edit tx: saved_state.Tx) {
     // A new table won't compile until it's listed here, which is the time to give it a rule.
-    State { time_zone, names: _, customers: _, contacts: _, deals: _ } = after
+    State { time_zone, names: _, customers: _, contacts: _, deals: _, calls: _ } = after
     by = rules.Author { id: tx.user_id, rank: tx.role }
 
     tx.guard_rule(
@@ -86,5 +104,33 @@ pub State is saved_state.Stored {
     kept_deals =
       tx.keeps_rule("only its salesperson changes a deal", rules.own_deals(before, after, by))
     proved require kept_deals
+
+    kept_steps = tx.keeps_rule(
+      "a call goes by steps, each taken by the right person",
+      rules.calls_in_order(before, after, by),
+    )
+    proved require kept_steps
+
+    kept_approvals = tx.keeps_rule(
+      "only a customer's account manager approves a call",
+      rules.booked_by_manager(before, after, by),
+    )
+    proved require kept_approvals
+
+    kept_limits =
+      tx.keeps_rule("no call is booked past a limit", rules.booked_within_limit(before, after))
+    proved require kept_limits
+
+    kept_bookings = tx.keeps_rule(
+      "no limit is lowered below what's booked",
+      rules.limit_covers_bookings(before, after, tx.now),
+    )
+    proved require kept_bookings
+
+    kept_history = tx.keeps_rule(
+      "a customer or a deal that has calls isn't removed",
+      rules.calls_keep_their_parties(before, after),
+    )
+    proved require kept_history
   }
 }

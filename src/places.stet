@@ -1,0 +1,16 @@
+// A customer has as many places in each quarter as their limit, and each booked call takes one.
+import ../share/quarters { Quarter }
+import ./state { Calls }
+
+// The store counts these from the calls themselves, so there's no total that could drift.
+pub fn taken(calls: Calls, customer_id: Str, quarter: Quarter) -> Int {
+  calls.count_by(it => it.place, (customer_id, quarter))
+}
+
+// Returns a quarter, `from` or later, in which the customer has more than `limit` calls booked.
+pub fn quarter_over(calls: Calls, customer_id: Str, limit: Int, from: Quarter) -> Quarter? {
+  theirs = calls.all_with_key(it => it.customer, customer_id).values()
+  theirs
+    .map(call => quarters.of(call.day))
+    .first_where(quarter => quarter >= from and taken(calls, customer_id, quarter) > limit)
+}
