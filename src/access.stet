@@ -1,9 +1,10 @@
 // Who may see and do what. Queries and mutations get their rows from these functions, and don't
 // test the user themselves.
 import calls
+import time { Date }
 import server/backend { User }
 import server/private_rows
-import ./records { Contact, Customer, Deal }
+import ./records { Call, Contact, Customer, Deal, Status }
 import ./roles
 import ./state { State }
 
@@ -37,9 +38,17 @@ pub fn check_may_list_customers(user: User) {
 
 // Returns none if the user may not see this customer's contact details.
 pub fn contact(db: State, user: User, customer_id: Str) -> Contact? {
-  if not manages(user, try db.customers.get(customer_id)) { return none }
+  is_manager = manages(user, try db.customers.get(customer_id))
+  if not is_manager and not has_booked_call(db, user, customer_id) { return none }
   stored = try db.contacts.get(customer_id)
   stored.read(private_rows.read_as(customer_id))
+}
+
+fn has_booked_call(db: State, user: User, customer_id: Str) -> Bool {
+  db.calls
+    .all_with_key(it => it.customer, customer_id)
+    .values()
+    .any(saved => saved.is_booked() and requested(db, user, saved))
 }
 
 // ## Deals
@@ -69,3 +78,79 @@ pub fn own_deal(db: State, user: User, id: Str) -> Deal {
 }
 
 pub fn owns(user: User, saved: Deal) -> Bool { saved.owner_id == user.id }
+
+// ## Calls
+
+pub type CallAction = approve | decline | move | complete | cancel
+
+// When a call is, compared with today.
+type Timing = past | today | future
+
+// Whether the call is for one of the user's deals.
+pub fn requested(db: State, user: User, saved: Call) -> Bool {
+  db.deals.get(saved.deal_id) is some(its_deal) and owns(user, its_deal)
+}
+
+// Whether the call is with one of the user's customers.
+pub fn answers_for(db: State, user: User, saved: Call) -> Bool {
+  db.customers.get(saved.customer_id) is some(its_customer) and manages(user, its_customer)
+}
+
+pub fn may_see_call(db: State, user: User, saved: Call) -> Bool {
+  requested(db, user, saved) or answers_for(db, user, saved) or roles.is_admin(user.role)
+}
+
+pub fn call(db: State, user: User, id: Str) -> Call {
+  if db.calls.get(id) is some(saved) and may_see_call(db, user, saved) { return saved }
+  fail calls.not_found("That isn't one of your calls.")
+}
+
+pub fn calls_for_deal(db: State, user: User, deal_id: Str) -> List<(Text, Call)> {
+  _ = deal(db, user, deal_id)
+  db.calls.all_with_key(it => it.deal, deal_id).to_list()
+}
+
+// Returns why the user may not do `action` to this call, or none if they may. The page's buttons
+// come from this too.
+pub fn call_refusal(db: State, user: User, saved: Call, action: CallAction, today: Date) -> Text? {
+  timing: Timing = if saved.day < today {
+    :past
+  } else if saved.day == today {
+    :today
+  } else {
+    :future
+  }
+
+  refusal_by_person(
+    action,
+    timing,
+    saved.status,
+    answers_for(db, user, saved),
+    requested(db, user, saved),
+  ) else refusal_by_status(action, timing, saved.status)
+}
+
+// In these two tables, the first row that matches wins.
+table refusal_by_person(
+  action: CallAction,
+  timing: Timing,
+  status: Status,
+  is_manager: Bool,
+  is_salesperson: Bool,
+) -> Str? {
+  _                             | _     | _         | true | _     => none
+  :approve or :decline or :move | _     | _         | _    | _     => "Only this customer's account manager can do that."
+  _                             | _     | _         | _    | false => "Only this call's salesperson or account manager can do that."
+  :cancel                       | :past | :approved | _    | _     => "Its day has passed, so ask the account manager to cancel it."
+  _                             | _     | _         | _    | _     => none
+}
+
+table refusal_by_status(action: CallAction, timing: Timing, status: Status) -> Str? {
+  _                    | _       | :completed => "That call has already been completed."
+  _                    | _       | :declined  => "That request was declined."
+  _                    | _       | :canceled  => "That call was canceled."
+  :approve or :decline | _       | :approved  => "That call has already been approved."
+  :move or :complete   | _       | :requested => "That call hasn't been approved yet."
+  :complete            | :future | _          => "That call's day hasn't come yet."
+  _                    | _       | _          => none
+}

@@ -2,7 +2,7 @@ import server/access_test
 import server/scenarios { anonymous }
 import server/two_worlds
 import ./account { joined, signed_in }
-import ./helpers { add_customer, add_deal, manager }
+import ./helpers { add_customer, add_deal, approve_call, manager, request_call }
 import ./main { play }
 import ./people { invited }
 
@@ -14,6 +14,10 @@ test "each route keeps users apart" with scenarios {
     :shared("/_calls/account/join"),
     :shared("/_calls/reset/*"),
     :shared("/_calls/book/*"),
+
+    // Anyone may ask for any customer, and their call then shows that customer's name.
+    :shared_input("/_calls/references/request", "customer_id"),
+    :shared_reply("/_calls/references/get"),
   ])
 }
 
@@ -38,8 +42,14 @@ fn set_up_users(name: Str) -> access_test.Customer {
   (user, signed_out, admin) = (manager(name), joined("old-{name}"), signed_in("admin"))
   expect signed_out.post("/_calls/sign_out", "").status() == 204
   (leaver, leaver_id) = invited("left-{name}", :admin)
-  _ = add_customer(user, "Customer of {name}")
-  _ = add_deal(user, "Buyer of {name}")
+  customer_id = add_customer(user, "Customer of {name}", limit: 9)
+  _ = request_call(user, add_deal(user, "Waiting buyer of {name}"), customer_id)
+  approve_call(
+    user,
+    request_call(user, add_deal(user, "Buyer of {name}"), customer_id, "2027-03-01"),
+  )
+  _ = add_customer(user, "New customer of {name}")
+  _ = add_deal(user, "New buyer of {name}")
   access_test.Customer {
     people: [user],
     staff: [copy admin],

@@ -1,9 +1,10 @@
 // The deals that salespeople are working on, and how they ended.
 import calls { Edit, Seen }
-import server/backend { Tx, User }
+import time { Date }
+import server/backend { Now, Tx, User }
 import ./access
 import ./account
-import ./records { Deal, Pitch, Stage }
+import ./records { Call, Deal, Pitch, Stage }
 import ./state { State }
 
 pub data ShownDeal { key id: Text, pitch: Pitch, stage: Stage, salesperson: Text, is_mine: Bool }
@@ -36,14 +37,45 @@ export mutation add(user: User, edit db: State, edit tx: Tx, pitch: Pitch) -> Te
 export mutation update(user: User, edit db: State, id: Text, change: Edit<Pitch>) -> Pitch {
   saved = access.own_deal(db, user, id)
   pitch = change.over(saved.pitch)
+  is_promised = access.calls_for_deal(db, user, id).any(((_, call)) => call.is_booked())
+  if is_promised and pitch.buyer != saved.pitch.buyer {
+    fail calls.invalid(
+      "A call with this buyer has been approved. Add a new deal for another.",
+      field: "buyer",
+    )
+  }
+
   db.deals.put(id, Deal { ..saved, pitch })
   pitch
 }
 
-export mutation set_stage(user: User, edit db: State, id: Text, seen: Seen<Stage>, stage: Stage) {
+export mutation set_stage(
+  user: User,
+  edit db: State,
+  now: Now,
+  id: Text,
+  seen: Seen<Stage>,
+  stage: Stage,
+) {
   saved = access.deal(db, user, id)
   seen.check_unchanged(saved.stage)
   db.deals.put(id, Deal { ..saved, stage })
+  if stage is not :open { cancel_unneeded_calls(edit db, user, id, db.today(now)) }
+}
+
+// A call that's approved for today or earlier may have been held, so it keeps its place.
+fn cancel_unneeded_calls(edit db: State, user: User, deal_id: Str, today: Date) {
+  for id in db.calls.all_with_key(it => it.deal, deal_id).keys() {
+    call = db.calls.get(id) else continue
+    if call.status is :requested or (call.status is :approved and call.day > today) {
+      db.calls.put(id, Call {
+        ..call,
+        status: :canceled,
+        note: "The deal has closed.",
+        note_by_id: user.id,
+      })
+    }
+  }
 }
 
 export mutation delete(user: User, edit db: State, id: Text, seen: Seen<Pitch>) {

@@ -6,7 +6,9 @@ import server/scenarios { TestClient }
 import ./customers { Listing }
 import ./deals
 import ./people { invited }
-import ./records { Contact, Pitch, Profile, Stage }
+import ./records { Contact, Pitch, Profile, Stage, Status }
+import ./references
+import ./shown_calls { Terms }
 
 pub fn manager(name: Str) -> TestClient { invited(name, :account_manager).0 }
 pub fn salesperson(name: Str) -> TestClient { invited(name).0 }
@@ -49,4 +51,68 @@ pub fn add_deal(by: TestClient, buyer: Str, value: Int = 50_000) -> Text {
 
 pub fn close_deal(by: TestClient, id: Str, stage: Stage) {
   by.send(Server.deals.set_stage(id, Seen.of(Stage.open), stage))
+}
+
+// Returns the new call's id.
+pub fn request_call(
+  by: TestClient,
+  deal_id: Str,
+  customer_id: Str,
+  day: Str = "2027-03-10",
+) -> Text {
+  by.send(Server.references.request(deal_id, customer_id, date(day), ""))
+}
+
+// The call as this person's screen would show it now.
+pub fn seen_by(viewer: TestClient, call_id: Str) -> Seen<Terms> {
+  Seen.of(viewer.send(Server.references.get(call_id)).terms)
+}
+
+pub fn approve_call(by: TestClient, id: Str) {
+  seen = seen_by(by, id)
+  by.send(Server.references.approve(seen, seen.value.day, ""))
+}
+
+pub fn complete_call(by: TestClient, id: Str) {
+  by.send(Server.references.complete(seen_by(by, id)))
+}
+
+pub fn cancel_call(by: TestClient, id: Str) {
+  by.send(Server.references.cancel(seen_by(by, id), ""))
+}
+
+// Mia manages the customer Acme, and Sam sells.
+pub data Office { mia: TestClient, sam: TestClient, acme: Text }
+
+pub fn Office.new(limit: Int = 2) -> Office {
+  mia = manager("Mia")
+  Office { acme: add_customer(mia, "Acme", limit), mia, sam: salesperson("Sam") }
+}
+
+// Has Sam add a deal and request a call for it, with Acme by default. Returns the call's id.
+pub fn Office.requested(
+  self,
+  day: Str = "2027-03-10",
+  buyer: Str = "Globex",
+  customer_id: Str? = none,
+) -> Text {
+  request_call(@sam, add_deal(@sam, buyer), customer_id else @acme, day)
+}
+
+// Does the same, and has Mia approve it.
+pub fn Office.approved(
+  self,
+  day: Str = "2027-03-10",
+  buyer: Str = "Globex",
+  customer_id: Str? = none,
+) -> Text {
+  id = @requested(day, buyer, customer_id)
+  approve_call(@mia, id)
+  id
+}
+
+pub fn Office.status_of(self, call_id: Str) -> Status { seen_by(@sam, call_id).value.status }
+
+pub fn Office.deal_of(self, call_id: Str) -> Text {
+  @sam.send(Server.references.get(call_id)).deal_id
 }

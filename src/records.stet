@@ -57,6 +57,7 @@ pub data Call {
 }
 
 pub fn Call.is_booked(self) -> Bool { @status is :approved | :completed }
+pub fn Call.is_called_off(self) -> Bool { @status is :declined | :canceled }
 
 // The customer and the quarter whose limit this call counts toward, if it counts.
 pub fn Call.place(self) -> (Text, Quarter)? {

@@ -3,7 +3,7 @@
 // can't get past both.
 import ../share/quarters
 import ./places
-import ./records { Status }
+import ./records { Call, Status }
 import ./roles
 import ./state { State }
 
@@ -56,10 +56,17 @@ pub fn calls_in_order(before: State, after: State, by: Author) -> Bool {
         saved.status,
         edited.status,
         by.manages(before, saved.customer_id),
-        by.owns(before, saved.deal_id),
+        by.owns(before, saved.deal_id) or by.is_closing_deal_of(after, edited),
       )
     (_, none) => false
   })
+}
+
+// An admin who closes someone's deal cancels its calls, as its salesperson would.
+fn Author.is_closing_deal_of(self, after: State, call: Call) -> Bool {
+  roles.is_admin(@rank)
+    and call.status is :canceled
+    and after.deals.get(call.deal_id)?.stage != :open
 }
 
 table is_step(from: Status, to: Status, is_manager: Bool, is_salesperson: Bool) -> Bool {

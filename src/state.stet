@@ -27,6 +27,14 @@ pub type State {
 
 pub State is store.Tables
 
+pub fn State.customer_of(self, call: Call) -> Customer {
+  @customers.get(call.customer_id) else panic("a customer that has calls isn't removed")
+}
+
+pub fn State.deal_of(self, call: Call) -> Deal {
+  @deals.get(call.deal_id) else panic("a deal that has calls isn't removed")
+}
+
 // The date where the company is.
 pub fn State.today(self, now: Moment) -> Date { date_in(@time_zone, now) }
 

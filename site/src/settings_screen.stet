@@ -18,6 +18,7 @@ view SettingsScreen() at "/settings" in Shell {
   <form
     class="card short-form"
     on.submit={
+      // allow(unchecked-edit): This is the only field, and saving it is meant to replace the old zone.
       await Server.company.set_time_zone(form)
       toasts.show("The time zone has been saved.", kind: :success)
     }

@@ -1,0 +1,134 @@
+// The life of a reference call, from a salesperson's request until it's completed or called off.
+import calls { Seen }
+import time { Date }
+import server/backend { Now, Tx, User }
+import ../share/quarters
+import ./access { CallAction }
+import ./places
+import ./records { Call, Customer, Note }
+import ./shown_calls { ShownCall, Terms }
+import ./state { State }
+
+export query get(user: User, db: State, now: Now, id: Text) -> ShownCall {
+  shown_calls.shown(db, user, id, access.call(db, user, id), db.today(now))
+}
+
+export mutation request(
+  user: User,
+  edit db: State,
+  edit tx: Tx,
+  deal_id: Text,
+  customer_id: Text,
+  day: Date,
+  topic: Note,
+) -> Text {
+  deal = access.own_deal(db, user, deal_id)
+  customer = access.customer(db, user, customer_id)
+  if deal.stage is not :open { fail calls.invalid(deal_is_closed) }
+  if access.calls_for_deal(db, user, deal_id)
+      .any(((_, call)) => call.customer_id == customer_id and not call.is_called_off()) {
+    fail calls.invalid("{customer.profile.name} has already been asked about this deal.")
+  }
+
+  check_not_paused(customer)
+  check_day(day, db.today(tx.now))
+  check_room(db, customer_id, customer, day)
+
+  id = tx.new_id()
+  db.calls.insert(id, Call { deal_id, customer_id, day, topic })
+  id
+}
+
+// The manager may approve it for another day than the one that was asked for.
+export mutation approve(
+  user: User,
+  edit db: State,
+  edit tx: Tx,
+  seen: Seen<Terms>,
+  day: Date,
+  note: Note,
+) {
+  today = db.today(tx.now)
+  call = call_to(:approve, db, user, seen, today)
+  customer = db.customer_of(call)
+  check_not_paused(customer)
+  check_day(day, today)
+  check_room(db, call.customer_id, customer, day)
+  db.calls.put(seen.value.id, Call { ..call, status: :approved, day, note, note_by_id: user.id })
+}
+
+export mutation move(
+  user: User,
+  edit db: State,
+  edit tx: Tx,
+  seen: Seen<Terms>,
+  day: Date,
+  note: Note,
+) {
+  today = db.today(tx.now)
+  call = call_to(:move, db, user, seen, today)
+  if db.deal_of(call).stage is not :open { fail calls.invalid(deal_is_closed) }
+  check_day(day, today)
+
+  // Within a quarter, the call keeps the place that it has.
+  if quarters.of(day) != quarters.of(call.day) {
+    check_room(db, call.customer_id, db.customer_of(call), day)
+  }
+
+  db.calls.put(seen.value.id, Call { ..call, day, note, note_by_id: user.id })
+}
+
+export mutation decline(user: User, edit db: State, edit tx: Tx, seen: Seen<Terms>, note: Note) {
+  call = call_to(:decline, db, user, seen, db.today(tx.now))
+  db.calls.put(seen.value.id, Call { ..call, status: :declined, note, note_by_id: user.id })
+}
+
+export mutation cancel(user: User, edit db: State, edit tx: Tx, seen: Seen<Terms>, note: Note) {
+  call = call_to(:cancel, db, user, seen, db.today(tx.now))
+  db.calls.put(seen.value.id, Call { ..call, status: :canceled, note, note_by_id: user.id })
+}
+
+export mutation complete(user: User, edit db: State, now: Now, seen: Seen<Terms>) {
+  call = call_to(:complete, db, user, seen, db.today(now))
+  db.calls.put(seen.value.id, Call { ..call, status: :completed })
+}
+
+const deal_is_closed = "This deal has closed, so it needs no more calls."
+
+// Returns the call, if the user may do `action` to it and it's still as they saw it.
+fn call_to(action: CallAction, db: State, user: User, seen: Seen<Terms>, today: Date) -> Call {
+  call = access.call(db, user, seen.value.id)
+  if access.call_refusal(db, user, call, action, today) is some(reason) {
+    fail calls.forbidden(reason)
+  }
+
+  seen.check_unchanged(shown_calls.terms(db, seen.value.id, call))
+  call
+}
+
+fn check_not_paused(customer: Customer) {
+  if customer.is_paused {
+    fail calls.invalid("{customer.profile.name} is paused, and isn't taking calls.")
+  }
+}
+
+// A call that could be booked in the past could use a place that was left over from an old quarter.
+fn check_day(day: Date, today: Date) {
+  if day < today {
+    fail calls.invalid("That day has passed. Choose today or later.", field: "day")
+  }
+
+  if quarters.of(day) > quarters.of(today) + 1 {
+    fail calls.invalid("Choose a day in this quarter or the next.", field: "day")
+  }
+}
+
+fn check_room(db: State, customer_id: Str, customer: Customer, day: Date) {
+  quarter = quarters.of(day)
+  if places.taken(db.calls, customer_id, quarter) >= customer.profile.limit {
+    fail calls.invalid(
+      "{customer.profile.name} has no calls left in {quarters.label(quarter)}.",
+      field: "day",
+    )
+  }
+}
