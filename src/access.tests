@@ -1,10 +1,16 @@
+import calls { Seen }
 import server/access_test
-import server/scenarios { anonymous }
+import server/scenarios { TestClient, anonymous }
 import server/two_worlds
 import ./account { joined, signed_in }
-import ./helpers { add_customer, add_deal, approve_call, manager, request_call }
+import ./helpers {
+  add_customer, add_deal, approve_call, complete_call, date, listing, manager, request_call,
+  seen_by,
+}
 import ./main { play }
 import ./people { invited }
+import ./references
+import ./customers
 
 // This fails if a user can see or change what's another's, or use what's only for admins. It finds
 // each export by itself, so only what's meant for everyone is listed.
@@ -42,14 +48,8 @@ fn set_up_users(name: Str) -> access_test.Customer {
   (user, signed_out, admin) = (manager(name), joined("old-{name}"), signed_in("admin"))
   expect signed_out.post("/_calls/sign_out", "").status() == 204
   (leaver, leaver_id) = invited("left-{name}", :admin)
-  customer_id = add_customer(user, "Customer of {name}", limit: 9)
-  _ = request_call(user, add_deal(user, "Waiting buyer of {name}"), customer_id)
-  approve_call(
-    user,
-    request_call(user, add_deal(user, "Buyer of {name}"), customer_id, "2027-03-01"),
-  )
-  _ = add_customer(user, "New customer of {name}")
-  _ = add_deal(user, "New buyer of {name}")
+  add_records(user, name)
+
   access_test.Customer {
     people: [user],
     staff: [copy admin],
@@ -57,4 +57,20 @@ fn set_up_users(name: Str) -> access_test.Customer {
     refused: [(signed_out, "/_calls/account/me")],
     leavers: [(leaver, admin.new_call(Server.people.set_disabled(leaver_id, true)))],
   }
+}
+
+// Leaves a record for each export to work on, and sends the calls that the test can't make up.
+fn add_records(user: TestClient, name: Str) {
+  customer_id = add_customer(user, "Customer of {name}", limit: 9)
+  deal_ids =
+    ["Waiting", "Booked", "Held", "New"].map(kind => add_deal(user, "{kind} buyer of {name}"))
+  call_ids = deal_ids[..3].map(deal_id => request_call(user, deal_id, customer_id, "2027-03-01"))
+  for id in call_ids[1..] { approve_call(user, id) }
+  user.send(Server.references.move(seen_by(user, call_ids[1]), date("2027-03-01"), ""))
+  complete_call(user, call_ids[2])
+
+  mistake = listing("Mistake of {name}")
+  user.send(
+    Server.customers.delete(user.send(Server.customers.add(mistake)), Seen.of(mistake.profile))
+  )
 }

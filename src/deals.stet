@@ -5,7 +5,7 @@ import server/backend { Now, Tx, User }
 import ./access
 import ./account
 import ./records { Call, Deal, Pitch, Stage }
-import ./state { State }
+import ./state { Calls, State }
 
 pub data ShownDeal { key id: Text, pitch: Pitch, stage: Stage, salesperson: Text, is_mine: Bool }
 
@@ -60,21 +60,41 @@ export mutation set_stage(
   saved = access.deal(db, user, id)
   seen.check_unchanged(saved.stage)
   db.deals.put(id, Deal { ..saved, stage })
-  if stage is not :open { cancel_unneeded_calls(edit db, user, id, db.today(now)) }
+  if stage is not :open {
+    cancel_unneeded_calls(edit db.calls, user, id, db.today(now))
+  }
 }
 
 // A call that's approved for today or earlier may have been held, so it keeps its place.
-fn cancel_unneeded_calls(edit db: State, user: User, deal_id: Str, today: Date) {
-  for id in db.calls.all_with_key(it => it.deal, deal_id).keys() {
-    call = db.calls.get(id) else continue
+fn cancel_unneeded_calls(edit saved: Calls, user: User, deal_id: Str, today: Date) {
+  claim only_cancels(old saved, saved, deal_id)
+
+  for id in saved.all_with_key(it => it.deal, deal_id).keys() {
+    invariant only_cancels(old saved, saved, deal_id)
+
+    call = saved.get(id) else continue
     if call.status is :requested or (call.status is :approved and call.day > today) {
-      db.calls.put(id, Call {
+      saved.put(id, Call {
         ..call,
         status: :canceled,
         note: "The deal has closed.",
         note_by_id: user.id,
       })
     }
+  }
+}
+
+// Each call is as it was, or else it was one of this deal's unfinished calls and is now canceled.
+spec fn only_cancels(before: Calls, after: Calls, deal_id: Str) -> Bool {
+  every id: Text {
+    identical(after.row(id), before.row(id))
+      or (before.row(id) is some(was)
+        and after.row(id) is some(now)
+        and was.deal_id == deal_id
+        and was.status is :requested | :approved
+        and now.status is :canceled
+        and now.deal_id == deal_id
+        and now.customer_id == was.customer_id)
   }
 }
 

@@ -9,6 +9,12 @@ pub fn taken(calls: Calls, customer_id: Str, quarter: Quarter) -> Int {
 
 // Returns a quarter, `from` or later, in which the customer has more than `limit` calls booked.
 pub fn quarter_over(calls: Calls, customer_id: Str, limit: Int, from: Quarter) -> Quarter? {
+  claim if result is none and limit >= 0 {
+    every quarter: Quarter {
+      quarter < from or taken(calls, customer_id, quarter) <= limit
+    }
+  }
+
   theirs = calls.all_with_key(it => it.customer, customer_id).values()
   theirs
     .map(call => quarters.of(call.day))
