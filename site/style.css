@@ -47,3 +47,12 @@ fieldset[name=code] { display: contents }
 .contact > *, .with-icon { display: flex; align-items: center; gap: .45rem }
 .contact svg, .with-icon svg { flex: none; width: 1rem; height: 1rem; color: var(--muted-foreground) }
 h1 .badge { font-family: var(--font-sans); letter-spacing: 0; vertical-align: middle }
+
+/* A customer's places. A free one is an empty ring, so they differ by more than color. */
+.places { display: inline-flex; align-items: center; gap: .5em; white-space: nowrap; font-variant-numeric: tabular-nums }
+.places.full { color: var(--warning) }
+.pips { display: inline-flex; gap: .2em }
+.pips i { width: .75em; height: .75em; border: 1.5px solid var(--primary-text); border-radius: 50% }
+.pips .completed { background: var(--primary-text) }
+.pips .approved { background: linear-gradient(90deg, var(--primary-text) 50%, transparent 50%) }
+.pips .free { border-color: var(--input) }

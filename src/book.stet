@@ -1,23 +1,33 @@
 // The book of customers, as everyone in the company reads it.
+import time { Date }
 import unicode
-import server/backend { User }
+import server/backend { Now, User }
 import ./access
 import ./account
 import ./records { Contact, Customer, Profile }
 import ./state { State }
+import ./workload { Workload }
 
-pub data Entry { key id: Text, profile: Profile, manager: Text, is_mine: Bool, is_paused: Bool }
+pub data Entry {
+  key id: Text,
+  profile: Profile,
+  manager: Text,
+  is_mine: Bool,
+  is_paused: Bool,
+  workload: Workload,
+}
 
-export query list(user: User, db: State) -> List<Entry> {
-  access.customers(db, user).map(((id, customer)) => entry(db, user, id, customer))
+export query list(user: User, db: State, now: Now) -> List<Entry> {
+  today = db.today(now)
+  access.customers(db, user).map(((id, customer)) => entry(db, user, id, customer, today))
 }
 
 // `contact` is none for anyone who may not see it.
 pub data CustomerPage { entry: Entry, contact: Contact? }
 
-export query page(user: User, db: State, id: Text) -> CustomerPage {
+export query page(user: User, db: State, now: Now, id: Text) -> CustomerPage {
   CustomerPage {
-    entry: entry(db, user, id, access.customer(db, user, id)),
+    entry: entry(db, user, id, access.customer(db, user, id), db.today(now)),
     contact: access.contact(db, user, id),
   }
 }
@@ -43,12 +53,13 @@ fn distinct(names: [Text]) -> List<Text> {
   spellings.values().sorted_by(name => unicode.name_key(name))
 }
 
-pub fn entry(db: State, user: User, id: Str, customer: Customer) -> Entry {
+pub fn entry(db: State, user: User, id: Str, customer: Customer, today: Date) -> Entry {
   Entry {
     id,
     profile: customer.profile,
     manager: account.name_of(db, customer.manager_id),
     is_mine: access.manages(user, customer),
     is_paused: customer.is_paused,
+    workload: workload.of(db, id, customer.profile.limit, today),
   }
 }

@@ -6,19 +6,19 @@ import extra/data_table { DataTable }
 import ../../src/account
 import ../../src/book { Entry }
 import ./layout { Shell }
+import ./places_meter { PlacesMeter }
+import ./wording
 
-// An entry, flattened so that the table can sort, search and filter by each column.
-data Row { id: Text, name: Text, industry: Text, product: Text, manager: Text }
+// `left` and `rest` are what those two columns sort by.
+data Row { entry: Entry, left: Int, rest: Int }
 
 Row is fields.Fields
 
 fn Row.new(entry: Entry) -> Row {
   Row {
-    id: entry.id,
-    name: entry.profile.name,
-    industry: entry.profile.industry,
-    product: entry.profile.product,
-    manager: entry.manager,
+    entry,
+    left: if entry.is_paused { 0 } else { entry.workload.this_quarter.left },
+    rest: entry.workload.days_rested else Int.max_value(),
   }
 }
 
@@ -26,13 +26,16 @@ view BookScreen() at "/" in Shell {
   live me = await Server.account.me()
   live entries = await Server.book.list()
   live columns = [
-    data_table.column("name", "Customer"),
-    data_table.column("industry", "Industry", filter: true),
-    data_table.column("product", "Product", filter: true),
-    data_table.column("manager", "Account manager", filter: true),
+    data_table.column("entry.profile.name", "Customer"),
+    data_table.column("entry.profile.industry", "Industry", filter: true),
+    data_table.column("entry.profile.product", "Product", filter: true),
+    data_table.column("entry.manager", "Manager", filter: true),
+    data_table.column("left", "This quarter", searchable: false),
+    data_table.column("rest", "Rest", searchable: false),
   ]
   live rows = @entries.map(entry => Row(entry))
-  live table = data_table.table(@rows, row => row.id, @columns, default_sort: "name")
+  live table =
+    data_table.table(@rows, row => row.entry.id, @columns, default_sort: "entry.profile.name")
 
   <title>"Customers"</title>
   <header>
@@ -44,9 +47,12 @@ view BookScreen() at "/" in Shell {
   <DataTable table={@table} label="Customers" empty="Nobody is in the book yet.">
     view cell(row, field) {
       match field {
-        "name" => <a class="row-link named" href="/customers/{row.id}">
-          <Avatar name={row.name}/><span>{row.name}</span>
+        "entry.profile.name" => <a class="row-link named" href="/customers/{row.entry.id}">
+          <Avatar name={row.entry.profile.name}/><span>{row.entry.profile.name}</span>
         </a>
+        "left" if row.entry.is_paused => <span class="badge warning">"Paused"</span>
+        "left" => <PlacesMeter usage={row.entry.workload.this_quarter}/>
+        "rest" => "{wording.rest(row.entry.workload.days_rested)}"
         else => "{@table.cell_text(row, field)}"
       }
     }

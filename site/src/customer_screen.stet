@@ -3,10 +3,14 @@ import calls
 import icons { Icon }
 import router
 import widgets/dialog
+import ../../share/quarters
 import ../../src/book { Entry }
 import ../../src/customers
+import ../../src/workload { Workload }
 import ./contact_details { ContactDetails }
 import ./layout { Shell }
+import ./places_meter { PlacesMeter }
+import ./wording
 
 view CustomerScreen(id: Text) at "/customers/{id}" in Shell {
   live page = await Server.book.page(id)
@@ -26,6 +30,7 @@ view CustomerScreen(id: Text) at "/customers/{id}" in Shell {
       "{@profile.name} is paused, so no call can be requested or approved."
     </p>
   }
+  <WorkloadStats load={@entry.workload}/>
   <div class="columns">
     <div class="card stack">
       <h2>"Happy to talk about"</h2>
@@ -46,6 +51,23 @@ view CustomerScreen(id: Text) at "/customers/{id}" in Shell {
       }
     </div>
   </div>
+}
+
+view WorkloadStats(load: Workload) {
+  <dl class="stats">
+    for usage in [load.this_quarter, load.next_quarter] key usage.quarter {
+      <div>
+        <dt>"Calls in {quarters.label(usage.quarter)}"</dt>
+        <dd><PlacesMeter usage={usage}/></dd>
+        <dd>"{usage.completed} completed, {usage.approved} approved"</dd>
+      </div>
+    }
+    <div>
+      <dt>"Rest"</dt>
+      <dd>{wording.rest(load.days_rested)}</dd>
+      <dd>"{load.waiting.with_noun("request", "requests")} waiting"</dd>
+    </div>
+  </dl>
 }
 
 view ManagerButtons(entry: Entry) {

@@ -16,3 +16,10 @@ pub table stage(of: Stage) -> Str {
 }
 
 pub fn dollars(amount: Int) -> Text { locale.money(amount, "USD", decimals: 0) }
+
+pub fn rest(days_rested: Int?) -> Text {
+  days = days_rested else return "Never called"
+  if days == 0 { return "Has a call today" }
+  if days < 0 { return "Has a call in {(-days).with_noun("day", "days")}" }
+  "Rested {days.with_noun("day", "days")}"
+}
