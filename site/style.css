@@ -56,3 +56,19 @@ h1 .badge { font-family: var(--font-sans); letter-spacing: 0; vertical-align: mi
 .pips .completed { background: var(--primary-text) }
 .pips .approved { background: linear-gradient(90deg, var(--primary-text) 50%, transparent 50%) }
 .pips .free { border-color: var(--input) }
+
+/* Lists of cards. Each card has a picture, its details, and then whatever else. */
+.cards { display: grid; gap: .75rem; margin: 0; padding: 0; list-style: none }
+.cards > .card { display: flex; flex-wrap: wrap; align-items: flex-start; gap: .75rem 1rem; margin: 0; padding: 1rem }
+.cards > .card > .avatar { width: 2.75rem; height: 2.75rem; font-size: 1rem }
+.cards .details { display: grid; flex: 1 1 14rem; gap: .3rem; min-width: 0; overflow-wrap: anywhere }
+.cards h3 { display: flex; flex-wrap: wrap; align-items: center; gap: .25rem .6rem; font: 600 1rem/1.4 var(--font-sans) }
+.cards h3 a { color: inherit; text-decoration: none }
+.cards h3 a:hover { text-decoration: underline }
+
+/* Suggestions */
+.suggestion.best { border-color: var(--primary-text); background: color-mix(in oklab, var(--selected) 45%, var(--card)) }
+.suggestion .workload { display: grid; gap: .2rem; min-width: 10.5rem }
+.spared { padding: 1rem; border-radius: var(--radius); background: var(--muted) }
+.spared h3 { font: 600 .95rem var(--font-sans) }
+.spared ul { display: grid; gap: .25rem; margin: .5rem 0 0; padding: 0; list-style: none; color: var(--muted-foreground) }

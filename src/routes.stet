@@ -7,6 +7,7 @@ import ./book
 import ./company
 import ./customers
 import ./deals
+import ./matching
 import ./people
 import ./references
 import ./reset
@@ -26,6 +27,7 @@ pub fn add(edit router: backend.Router) {
   company.add_routes(edit router)
   customers.add_routes(edit router)
   deals.add_routes(edit router)
+  matching.add_routes(edit router)
   people.add_routes(edit router)
   references.add_routes(edit router)
   reset.add_routes(edit router)

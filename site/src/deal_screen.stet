@@ -3,15 +3,20 @@ import calls
 import icons { Icon }
 import router
 import widgets/dialog
+import ../../src/company
 import ../../src/deals { ShownDeal }
+import ../../src/matching
 import ../../src/records { Stage }
 import ./badges { StageBadge }
 import ./deal_forms { EditDealDialog }
 import ./layout { Shell }
+import ./suggestions { Suggestions }
 import ./wording
 
-view DealScreen(id: Text) at "/deals/{id}" in Shell {
+view DealScreen(id: Text, edit next_quarter: Bool = false) at "/deals/{id}" in Shell {
   live deal = await Server.deals.get(id)
+  live matches = await Server.matching.for_deal(id, @next_quarter)
+  live calendar = await Server.company.calendar()
   live pitch = @deal.pitch
 
   <title>{@pitch.buyer}</title>
@@ -25,6 +30,14 @@ view DealScreen(id: Text) at "/deals/{id}" in Shell {
     <StageButtons deal={@deal}/>
     if @deal.is_mine { <OwnerButtons deal={@deal}/> }
   </header>
+  if @deal.is_mine and @deal.stage is :open {
+    <Suggestions
+      deal_id={id}
+      matches={@matches}
+      today={@calendar.today}
+      is_next_quarter={edit @next_quarter}
+    />
+  }
 }
 
 view StageButtons(deal: ShownDeal) {

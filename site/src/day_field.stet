@@ -1,0 +1,16 @@
+// The field for a call's day, which offers only the days that can be booked.
+import time { Date }
+import ../../share/quarters
+import ./layout { Field }
+
+pub view DayField(initial: Date, today: Date) {
+  <Field
+    label="Day of the call"
+    name="day"
+    type="date"
+    value={max(initial, today)}
+    min={today}
+    max={quarters.last_day(quarters.of(today) + 1)}
+    required
+  />
+}
