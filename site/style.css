@@ -72,3 +72,17 @@ h1 .badge { font-family: var(--font-sans); letter-spacing: 0; vertical-align: mi
 .spared { padding: 1rem; border-radius: var(--radius); background: var(--muted) }
 .spared h3 { font: 600 .95rem var(--font-sans) }
 .spared ul { display: grid; gap: .25rem; margin: .5rem 0 0; padding: 0; list-style: none; color: var(--muted-foreground) }
+
+/* Calls */
+.day-tile {
+  display: grid; flex: none; width: 3.25rem; padding-block: .35rem; border-radius: var(--radius);
+  background: var(--selected); color: var(--primary-text); line-height: 1.15; text-align: center;
+}
+.day-tile strong { font: 700 1.45rem/1.1 var(--font-heading) }
+.day-tile small { color: inherit }
+.call h3 .muted { font-weight: 400 }
+.call .contact, .burden { justify-self: start; margin-top: .3rem; padding: .5rem .75rem; border-radius: var(--radius); background: var(--muted) }
+.burden { display: flex; flex-wrap: wrap; gap: .25rem 1.25rem }
+.note { padding-inline-start: .6rem; border-inline-start: 2px solid var(--border) }
+.called-off { background: none; box-shadow: none; color: var(--muted-foreground) }
+.called-off .day-tile { background: var(--muted); color: inherit }

@@ -91,7 +91,7 @@ pub fn owns(user: User, saved: Deal) -> Bool { saved.owner_id == user.id }
 
 // ## Calls
 
-pub type CallAction = approve | decline | move | complete | cancel
+pub type CallAction = approve | decline | complete | move | cancel
 
 // When a call is, compared with today.
 type Timing = past | today | future
@@ -148,11 +148,12 @@ table refusal_by_person(
   is_manager: Bool,
   is_salesperson: Bool,
 ) -> Str? {
-  _                             | _     | _         | true | _     => none
-  :approve or :decline or :move | _     | _         | _    | _     => "Only this customer's account manager can do that."
-  _                             | _     | _         | _    | false => "Only this call's salesperson or account manager can do that."
-  :cancel                       | :past | :approved | _    | _     => "Its day has passed, so ask the account manager to cancel it."
-  _                             | _     | _         | _    | _     => none
+  :cancel                       | _     | :requested | true | false => "To turn down a request, decline it."
+  _                             | _     | _          | true | _     => none
+  :approve or :decline or :move | _     | _          | _    | _     => "Only this customer's account manager can do that."
+  _                             | _     | _          | _    | false => "Only this call's salesperson or account manager can do that."
+  :cancel                       | :past | :approved  | _    | _     => "Its day has passed, so ask the account manager to cancel it."
+  _                             | _     | _          | _    | _     => none
 }
 
 table refusal_by_status(action: CallAction, timing: Timing, status: Status) -> Str? {

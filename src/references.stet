@@ -13,6 +13,11 @@ export query get(user: User, db: State, now: Now, id: Text) -> ShownCall {
   shown_calls.shown(db, user, id, access.call(db, user, id), db.today(now))
 }
 
+// The newest come first.
+export query for_deal(user: User, db: State, now: Now, id: Text) -> List<ShownCall> {
+  shown_calls.all(db, user, access.calls_for_deal(db, user, id).reversed(), db.today(now))
+}
+
 export mutation request(
   user: User,
   edit db: State,

@@ -5,6 +5,7 @@ import ./access { CallAction }
 import ./account
 import ./records { Call, Contact, Pitch, Status }
 import ./state { State }
+import ./workload { Workload }
 
 // What a decision about a call rests on. The page passes this back in place of an id, and the
 // mutation refuses if any of it has changed since the person saw it.
@@ -16,6 +17,7 @@ pub data ShownCall {
   customer_id: Text,
   customer: Text,
   manager: Text,
+  workload: Workload,
   salesperson: Text,
   topic: Text,
   note: Text,
@@ -38,6 +40,7 @@ pub fn shown(db: State, user: User, id: Str, call: Call, today: Date) -> ShownCa
     customer_id: call.customer_id,
     customer: customer.profile.name,
     manager: account.name_of(db, customer.manager_id),
+    workload: workload.of(db, call.customer_id, customer.profile.limit, today),
     salesperson: account.name_of(db, db.deal_of(call).owner_id),
     topic: call.topic,
     note: call.note,
@@ -48,4 +51,8 @@ pub fn shown(db: State, user: User, id: Str, call: Call, today: Date) -> ShownCa
       action => access.call_refusal(db, user, call, action, today) is none
     ),
   }
+}
+
+pub fn all(db: State, user: User, calls: [(Text, Call)], today: Date) -> List<ShownCall> {
+  calls.map(((id, call)) => shown(db, user, id, call, today))
 }

@@ -5,6 +5,7 @@ import site
 import ./layout { Doorway }
 import ./account_screen
 import ./book_screen
+import ./call_screen
 import ./customer_forms
 import ./customer_screen
 import ./deal_screen

@@ -7,7 +7,9 @@ import ../../src/company
 import ../../src/deals { ShownDeal }
 import ../../src/matching
 import ../../src/records { Stage }
+import ../../src/references
 import ./badges { StageBadge }
+import ./call_card { CallCards }
 import ./deal_forms { EditDealDialog }
 import ./layout { Shell }
 import ./suggestions { Suggestions }
@@ -15,9 +17,11 @@ import ./wording
 
 view DealScreen(id: Text, edit next_quarter: Bool = false) at "/deals/{id}" in Shell {
   live deal = await Server.deals.get(id)
+  live its_calls = await Server.references.for_deal(id)
   live matches = await Server.matching.for_deal(id, @next_quarter)
   live calendar = await Server.company.calendar()
   live pitch = @deal.pitch
+  live can_request = @deal.is_mine and @deal.stage is :open
 
   <title>{@pitch.buyer}</title>
   <header>
@@ -30,7 +34,14 @@ view DealScreen(id: Text, edit next_quarter: Bool = false) at "/deals/{id}" in S
     <StageButtons deal={@deal}/>
     if @deal.is_mine { <OwnerButtons deal={@deal}/> }
   </header>
-  if @deal.is_mine and @deal.stage is :open {
+  if not @its_calls.is_empty() {
+    <section>
+      <h2>"Calls for this deal"</h2><CallCards listed={@its_calls} today={@calendar.today}/>
+    </section>
+  } else if not @can_request {
+    <p class="empty">"No call has been requested for this deal."</p>
+  }
+  if @can_request {
     <Suggestions
       deal_id={id}
       matches={@matches}
@@ -46,6 +57,7 @@ view StageButtons(deal: ShownDeal) {
   fn close_as(stage: Stage) {
     if await dialog.confirm(
       "Mark {deal.pitch.buyer} as {stage.name}?",
+      detail: "Its waiting requests and any calls after today will be canceled.",
       accept: "Mark as {stage.name}",
     ) {
       await Server.deals.set_stage(deal.id, @decision.seen, stage)

@@ -1,6 +1,6 @@
 // The words that several screens use for the same thing.
 import locale
-import ../../src/records { Stage }
+import ../../src/records { Stage, Status }
 import ../../src/roles { Role }
 
 pub table role(of: Role) -> Str {
@@ -13,6 +13,14 @@ pub table stage(of: Stage) -> Str {
   :open => "Open"
   :won  => "Won"
   :lost => "Lost"
+}
+
+pub table status(of: Status) -> Str {
+  :requested => "Requested"
+  :approved  => "Approved"
+  :completed => "Completed"
+  :declined  => "Declined"
+  :canceled  => "Canceled"
 }
 
 pub fn dollars(amount: Int) -> Text { locale.money(amount, "USD", decimals: 0) }

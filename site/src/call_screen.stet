@@ -1,0 +1,14 @@
+// One call by itself, for links to lead to.
+import ../../src/company
+import ../../src/references
+import ./call_card { CallCards }
+import ./layout { Shell }
+
+view CallScreen(id: Text) at "/calls/{id}" in Shell {
+  live call = await Server.references.get(id)
+  live calendar = await Server.company.calendar()
+
+  <title>"{@call.customer} with {@call.terms.pitch.buyer}"</title>
+  <header><h1>"A reference call"</h1></header>
+  <CallCards listed={[@call]} today={@calendar.today}/>
+}

@@ -1,0 +1,81 @@
+// These read a call's card, and press its buttons.
+import test_tabs { BrowserTab, css }
+import server/scenarios { becomes_true }
+import ./account { signed_in }
+import ./helpers { Office }
+import ./main { play }
+
+with scenarios, test_tabs
+
+fn buttons(tab: BrowserTab) -> List<Text> { tab.texts(css(".call-buttons button")) }
+
+test "the manager approves a request, and the contact appears on the salesperson's open page" {
+  play(() => {
+    office = Office(limit: 3)
+    _ = office.approved("2027-04-05", buyer: "Hooli")
+    id = office.requested("2027-03-10")
+    (mia, sam) =
+      (office.mia.open_tab("/calls/{id}"), office.sam.open_tab("/deals/{office.deal_of(id)}"))
+    expect sam.texts(css(".call")) == [
+      "Mar 10 Wed Acme with Globex Requested Payroll · $50,000 · Requested by Sam · Managed by Mia Cancel",
+    ]
+    expect buttons(mia) == ["Approve", "Decline"]
+    expect buttons(signed_in("admin").open_tab("/calls/{id}")).is_empty()
+    expect mia.texts(css(".burden"))
+      == ["Has a call in 35 days Q1 2027: 3 of 3 left Q2 2027: 2 of 3 left"]
+
+    mia.click("Approve")
+    mia.type("Add a note, if you like", "Mornings are best.")
+    mia.click("Yes, approve it")
+    expect becomes_true(15s, () => sam.is_visible("dana@customer.example"))
+    expect sam.texts(css(".note")) == ["Mia: Mornings are best."]
+    expect buttons(mia) == ["Move", "Cancel"] and buttons(sam) == ["Cancel"]
+  })
+}
+
+test "the manager moves a call to today, and the salesperson completes it" {
+  play(() => {
+    office = Office()
+    id = office.approved("2027-03-10")
+    mia = office.mia.open_tab("/calls/{id}")
+    mia.click("Move")
+    mia.type("Day of the call", "2027-03-01")
+    mia.click("Yes, move it")
+    sam = office.sam.open_tab("/calls/{id}")
+    expect sam.texts(css(".day-tile")) == ["Mar 1 Mon"]
+    sam.click("Mark completed")
+    sam.click("Yes, complete it")
+    expect sam.texts(css(".call .badge")) == ["Completed"] and buttons(sam).is_empty()
+  })
+}
+
+test "one request is declined, and a call is canceled, which hides the contact" {
+  play(() => {
+    office = Office()
+    mia = office.mia.open_tab("/calls/{office.requested()}")
+    mia.click("Decline")
+    mia.click("Yes, decline it")
+    expect mia.texts(css(".call .badge")) == ["Declined"]
+
+    sam = office.sam.open_tab("/calls/{office.approved()}")
+    expect sam.is_visible("555-0142")
+    sam.click("Cancel")
+    sam.click("Yes, cancel it")
+    expect sam.texts(css(".call .badge")) == ["Canceled"] and not sam.is_visible("555-0142")
+  })
+}
+
+test "a request that's withdrawn while the manager is approving it stays canceled" {
+  play(() => {
+    office = Office()
+    id = office.requested()
+    (mia, sam) = (office.mia.open_tab("/calls/{id}"), office.sam.open_tab("/calls/{id}"))
+    mia.click("Approve")
+    sam.click("Cancel")
+    mia.set_network(:late_request(2s))
+    mia.click("Yes, approve it")
+    sam.click("Yes, cancel it")
+    expect becomes_true(10s, () => mia.has_text(css("dialog"), "That call was canceled."))
+    expect office.status_of(id) is :canceled
+  })
+}
