@@ -120,6 +120,25 @@ pub fn calls_for_deal(db: State, user: User, deal_id: Str) -> List<(Text, Call)>
   db.calls.all_with_key(it => it.deal, deal_id).to_list()
 }
 
+// Those of a customer's calls that the user may see, in order of their days.
+pub fn calls_with_customer(db: State, user: User, customer_id: Str) -> List<(Text, Call)> {
+  all = db.calls.all_with_key(it => it.customer, customer_id).to_list()
+  by_day(all.filter(((_, saved)) => may_see_call(db, user, saved)))
+}
+
+// The calls for the user's deals and with the user's customers, in order of their days.
+pub fn own_calls(db: State, user: User) -> List<(Text, Call)> {
+  deal_ids = db.deals.all_with_key(it => it.owner, user.id).keys()
+  customer_ids = db.customers.all_with_key(it => it.manager, user.id).keys()
+  as_salesperson = deal_ids.flat_map(id => db.calls.all_with_key(it => it.deal, id).to_list())
+  as_manager = customer_ids.flat_map(id => db.calls.all_with_key(it => it.customer, id).to_list())
+  by_day(as_salesperson + as_manager.filter(((_, saved)) => not requested(db, user, saved)))
+}
+
+fn by_day(unsorted: [(Text, Call)]) -> List<(Text, Call)> {
+  unsorted.sorted_by(((id, saved)) => (saved.day, id[..]))
+}
+
 // Returns why the user may not do `action` to this call, or none if they may. The page's buttons
 // come from this too.
 pub fn call_refusal(db: State, user: User, saved: Call, action: CallAction, today: Date) -> Text? {

@@ -23,6 +23,8 @@ test "each route keeps users apart" with scenarios {
 
     // Anyone may ask for any customer, and their call then shows that customer's name.
     :shared_input("/_calls/references/request", "customer_id"),
+    :shared_input("/_calls/references/with_customer", "id"),
+    :shared_reply("/_calls/agenda/* /_calls/references/with_customer"),
     :shared_reply("/_calls/matching/for_deal /_calls/references/get /_calls/references/for_deal"),
   ])
 }

@@ -30,7 +30,7 @@ test "the book lists customers by name" with test_tabs {
   play(() => {
     _ = add_customer(manager("Mia"), "Birch", industry: "Health")
     _ = add_customer(manager("Max"), "Acme")
-    tab = salesperson("Sam").open_tab("/")
+    tab = salesperson("Sam").open_tab("/customers")
     expect tab.texts(css("tbody tr")) == [
       "A Acme Retail Payroll Max 2 of 2 left Never called",
       "B Birch Health Payroll Mia 2 of 2 left Never called",

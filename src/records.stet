@@ -58,6 +58,7 @@ pub data Call {
 
 pub fn Call.is_booked(self) -> Bool { @status is :approved | :completed }
 pub fn Call.is_called_off(self) -> Bool { @status is :declined | :canceled }
+pub fn Call.is_finished(self) -> Bool { @status is :completed or @is_called_off() }
 
 // The customer and the quarter whose limit this call counts toward, if it counts.
 pub fn Call.place(self) -> (Text, Quarter)? {

@@ -18,6 +18,11 @@ export query for_deal(user: User, db: State, now: Now, id: Text) -> List<ShownCa
   shown_calls.all(db, user, access.calls_for_deal(db, user, id).reversed(), db.today(now))
 }
 
+// The latest day comes first.
+export query with_customer(user: User, db: State, now: Now, id: Text) -> List<ShownCall> {
+  shown_calls.all(db, user, access.calls_with_customer(db, user, id).reversed(), db.today(now))
+}
+
 export mutation request(
   user: User,
   edit db: State,

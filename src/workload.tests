@@ -32,7 +32,7 @@ test "the book and the customer's page show each quarter's places, and roll over
     _ = (office.approved(), office.approved(), office.approved("2027-04-01"), office.requested())
     cancel_call(office.mia, office.approved("2027-04-20"))
 
-    tab = office.sam.open_tab("/")
+    tab = office.sam.open_tab("/customers")
     expect tab.texts(css("tbody tr")) == [
       "A Acme Retail Payroll Mia 1 of 4 left Has a call in 31 days",
       "B Birch Retail Payroll Mia 1 of 1 left Never called",
@@ -43,13 +43,13 @@ test "the book and the customer's page show each quarter's places, and roll over
       "Calls in Q2 2027 3 of 4 left 0 completed, 1 approved",
       "Rest Has a call in 31 days 1 request waiting",
     ]
-    expect [".completed", ".approved", ".free"].map(kind => tab.count(css(".pips {kind}")))
+    expect [".completed", ".approved", ".free"].map(kind => tab.count(css(".stats .pips {kind}")))
       == [1, 3, 4]
 
     tab.close()
     wait(33 * 24h)
     expect signed_in("Sam")
-      .open_tab("/", browser: "later")
+      .open_tab("/customers", browser: "later")
       .texts(css("tbody tr"))[0]
       .ends_with("3 of 4 left Rested 2 days")
   })

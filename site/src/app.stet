@@ -4,12 +4,14 @@ import calls { CallError }
 import site
 import ./layout { Doorway }
 import ./account_screen
+import ./agenda_screen
 import ./book_screen
 import ./call_screen
 import ./customer_forms
 import ./customer_screen
 import ./deal_screen
 import ./deals_screen
+import ./history_screen
 import ./people_screen
 import ./reset_screens
 import ./settings_screen
@@ -26,6 +28,6 @@ view ErrorPage(error: CallError) at else in Doorway {
     <SignInForm/>
   } else {
     <h1>{error.message}</h1>
-    <a href="/">"Go to the first page"</a>
+    <a href="/">"Go to your calls"</a>
   }
 }

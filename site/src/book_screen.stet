@@ -22,7 +22,7 @@ fn Row.new(entry: Entry) -> Row {
   }
 }
 
-view BookScreen() at "/" in Shell {
+view BookScreen() at "/customers" in Shell {
   live me = await Server.account.me()
   live entries = await Server.book.list()
   live columns = [

@@ -23,7 +23,7 @@ view NewCustomer() at "/customers/new" in Shell {
   >
     <ListingFields listing={edit @draft} known={@known}/>
     <footer>
-      <button type="button" on.click={router.push("/")}>"Cancel"</button>
+      <button type="button" on.click={router.push("/customers")}>"Cancel"</button>
       <button class="primary">"Add to the book"</button>
     </footer>
   </form>

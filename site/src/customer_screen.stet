@@ -5,8 +5,11 @@ import router
 import widgets/dialog
 import ../../share/quarters
 import ../../src/book { Entry }
+import ../../src/company
 import ../../src/customers
+import ../../src/references
 import ../../src/workload { Workload }
+import ./call_card { CallCards }
 import ./contact_details { ContactDetails }
 import ./layout { Shell }
 import ./places_meter { PlacesMeter }
@@ -14,6 +17,8 @@ import ./wording
 
 view CustomerScreen(id: Text) at "/customers/{id}" in Shell {
   live page = await Server.book.page(id)
+  live its_calls = await Server.references.with_customer(id)
+  live calendar = await Server.company.calendar()
   live entry = @page.entry
   live profile = @entry.profile
 
@@ -51,6 +56,9 @@ view CustomerScreen(id: Text) at "/customers/{id}" in Shell {
       }
     </div>
   </div>
+  if not @its_calls.is_empty() {
+    <section><h2>"Calls"</h2><CallCards listed={@its_calls} today={@calendar.today}/></section>
+  }
 }
 
 view WorkloadStats(load: Workload) {
@@ -87,7 +95,7 @@ view ManagerButtons(entry: Entry) {
         is_destructive: true,
       ) {
         await Server.customers.delete(entry.id, @decision.seen)
-        router.push("/")
+        router.push("/customers")
       }
     }
   >

@@ -6,6 +6,7 @@ import widgets/dialog
 import widgets/toasts
 import widgets/tooltips
 import ../../src/account
+import ../../src/agenda
 import ./sign_in { SignInAgain }
 
 // Goes around every screen.
@@ -40,6 +41,7 @@ pub view Doorway(children: view()) in Layout {
 // Goes around the screens that need an account.
 pub view Shell(children: view()) in Layout {
   live me = await Server.account.me()
+  live mine = await Server.agenda.current()
 
   task live { await Server.follow_changes() }
 
@@ -50,8 +52,13 @@ pub view Shell(children: view()) in Layout {
         <span>"Spare Our Happy Customers"</span>
       </a>
       <nav>
-        <NavLink section=""><Icon name={icons.book_heart}/>"Customers"</NavLink>
+        <NavLink section="">
+          <Icon name={icons.phone}/>
+          "Calls"
+          <ToDo count={@mine.to_answer.size + @mine.to_complete.size}/>
+        </NavLink>
         <NavLink section="deals"><Icon name={icons.briefcase}/>"Deals"</NavLink>
+        <NavLink section="customers"><Icon name={icons.book_heart}/>"Customers"</NavLink>
         if @me.role is :admin {
           <NavLink section="people"><Icon name={icons.users}/>"People"</NavLink>
           <NavLink section="settings"><Icon name={icons.settings}/>"Settings"</NavLink>
@@ -82,6 +89,12 @@ view NavLink(section: Str, children: view()) {
   <a href="/{section}" aria-current={if @is_current { "page" }}>
     children()
   </a>
+}
+
+view ToDo(count: Int) {
+  if count > 0 {
+    <span class="badge primary" aria-label="{count} to do">"{count}"</span>
+  }
 }
 
 // An input and its label. If what's typed is refused, Stet puts the reason after the label, inside
