@@ -86,3 +86,9 @@ h1 .badge { font-family: var(--font-sans); letter-spacing: 0; vertical-align: mi
 .note { padding-inline-start: .6rem; border-inline-start: 2px solid var(--border) }
 .called-off { background: none; box-shadow: none; color: var(--muted-foreground) }
 .called-off .day-tile { background: var(--muted); color: inherit }
+
+/* Thanks */
+.wins { display: grid; gap: .3rem; margin: .3rem 0 0; padding: 0; list-style: none }
+.wins li { display: flex; gap: .5rem; margin: 0 }
+.wins svg { flex: none; width: 1rem; height: 1lh; color: var(--success) }
+.wins .owed svg { color: var(--warning-mark) }

@@ -26,6 +26,10 @@ pub fn own_customer(db: State, user: User, id: Str) -> Customer {
   saved
 }
 
+pub fn own_customer_ids(db: State, user: User) -> List<Text> {
+  db.customers.all_with_key(it => it.manager, user.id).keys()
+}
+
 pub fn manages(user: User, saved: Customer) -> Bool { saved.manager_id == user.id }
 
 pub fn may_list_customers(user: User) -> Bool { roles.may_have_customers(user.role) }
@@ -129,10 +133,16 @@ pub fn calls_with_customer(db: State, user: User, customer_id: Str) -> List<(Tex
 // The calls for the user's deals and with the user's customers, in order of their days.
 pub fn own_calls(db: State, user: User) -> List<(Text, Call)> {
   deal_ids = db.deals.all_with_key(it => it.owner, user.id).keys()
-  customer_ids = db.customers.all_with_key(it => it.manager, user.id).keys()
+  customer_ids = own_customer_ids(db, user)
   as_salesperson = deal_ids.flat_map(id => db.calls.all_with_key(it => it.deal, id).to_list())
   as_manager = customer_ids.flat_map(id => db.calls.all_with_key(it => it.customer, id).to_list())
   by_day(as_salesperson + as_manager.filter(((_, saved)) => not requested(db, user, saved)))
+}
+
+// A customer's completed calls on deals that were won. Everyone may know of these.
+pub fn winning_calls(db: State, _user: User, customer_id: Str) -> List<(Text, Call)> {
+  all = db.calls.all_with_key(it => it.customer, customer_id).to_list()
+  all.filter(((_, saved)) => saved.status is :completed and db.deal_of(saved).stage is :won)
 }
 
 fn by_day(unsorted: [(Text, Call)]) -> List<(Text, Call)> {

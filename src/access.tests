@@ -4,13 +4,14 @@ import server/scenarios { TestClient, anonymous }
 import server/two_worlds
 import ./account { joined, signed_in }
 import ./helpers {
-  add_customer, add_deal, approve_call, complete_call, date, listing, manager, request_call,
-  seen_by,
+  add_customer, add_deal, approve_call, close_deal, complete_call, date, listing, manager,
+  request_call, seen_by,
 }
 import ./main { play }
 import ./people { invited }
 import ./references
 import ./customers
+import ./thanks
 
 // This fails if a user can see or change what's another's, or use what's only for admins. It finds
 // each export by itself, so only what's meant for everyone is listed.
@@ -20,6 +21,7 @@ test "each route keeps users apart" with scenarios {
     :shared("/_calls/account/join"),
     :shared("/_calls/reset/*"),
     :shared("/_calls/book/*"),
+    :shared("/_calls/thanks/board"),
 
     // Anyone may ask for any customer, and their call then shows that customer's name.
     :shared_input("/_calls/references/request", "customer_id"),
@@ -70,6 +72,8 @@ fn add_records(user: TestClient, name: Str) {
   for id in call_ids[1..] { approve_call(user, id) }
   user.send(Server.references.move(seen_by(user, call_ids[1]), date("2027-03-01"), ""))
   complete_call(user, call_ids[2])
+  close_deal(user, deal_ids[2], :won)
+  user.send(Server.thanks.record(customer_id, Seen.of(List.filled(1, call_ids[2])), ""))
 
   mistake = listing("Mistake of {name}")
   user.send(

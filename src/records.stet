@@ -64,3 +64,6 @@ pub fn Call.is_finished(self) -> Bool { @status is :completed or @is_called_off(
 pub fn Call.place(self) -> (Text, Quarter)? {
   if @is_booked() { (@customer_id, quarters.of(@day)) } else { none }
 }
+
+// That a customer has been thanked for a call, and how.
+pub data ThankYou { by_id: Text, day: Date, note: Note }

@@ -122,3 +122,13 @@ pub fn calls_keep_their_parties(before: State, after: State) -> Bool {
 
   keeps_customers and keeps_deals
 }
+
+pub fn thanks_are_earned(before: State, after: State, by: Author) -> Bool {
+  after.thanks.all_changes(before.thanks, (call_id, was, _) => {
+    call = before.calls.get(call_id) else return false
+    was is none
+      and call.status is :completed
+      and before.deals.get(call.deal_id)?.stage == :won
+      and by.manages(before, call.customer_id)
+  })
+}

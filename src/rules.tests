@@ -3,7 +3,7 @@
 import server/private_rows { Private }
 import server/saved_state
 import ./helpers { dana, date, listing, pitch }
-import ./records { Call, Customer, Deal }
+import ./records { Call, Customer, Deal, Stage, ThankYou }
 import ./roles { Role }
 
 table role_of(user_id: Str) -> Role {
@@ -136,4 +136,17 @@ test "a limit isn't lowered below what's booked, unless that quarter has ended" 
   lowered_too_far =
     who_may(before, db => db.customers.put("acme", customer("Acme", "mia", limit: 1)))
   expect lowered_too_far.is_empty() == (day != "2026-12-31")
+}
+
+test "thanks are for a completed call on a won deal, by the manager, and stay as they are" {
+  (status, stage) = (each(Status.all), each(Stage.all))
+  var before = with_calls([call(status)])
+  before.deals.put("globex", Deal { ..deal("sam"), stage })
+  card = ThankYou { by_id: "mia", day: date("2027-03-01"), note: "A card" }
+  expected = if status is :completed and stage is :won { "mia" } else { "" }
+  expect who_may(before, db => db.thanks.put("0", card)).join(" ") == expected
+
+  before.thanks.put("0", card)
+  expect who_may(before, db => db.thanks.put("0", ThankYou { ..card, note: "Again" })).is_empty()
+  expect who_may(before, db => db.thanks.remove("0")).is_empty()
 }

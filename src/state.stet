@@ -8,7 +8,7 @@ import server/private_rows { Private }
 import server/saved_state
 import server/store
 import ../share/quarters { Quarter }
-import ./records { Call, Contact, Customer, Deal, Name }
+import ./records { Call, Contact, Customer, Deal, Name, ThankYou }
 import ./roles { Role }
 import ./rules
 
@@ -23,6 +23,7 @@ pub type State {
   pub contacts: store.Table<Text, Private<Contact>> = store.Table(),
   pub deals: store.Table<Text, Deal, store.InMemory, DealIndexes> = store.Table(),
   pub calls: Calls = store.Table(),
+  pub thanks: store.Table<Text, ThankYou> = store.Table(),  // by call id
 }
 
 pub State is store.Tables
@@ -94,7 +95,7 @@ pub State is saved_state.Stored {
   // also has `stet prove` show that no mutation can break that rule.
   fn rules(before: State, after: State, edit tx: saved_state.Tx) {
     // A new table won't compile until it's listed here, which is the time to give it a rule.
-    State { time_zone, names: _, customers: _, contacts: _, deals: _, calls: _ } = after
+    State { time_zone, names: _, customers: _, contacts: _, deals: _, calls: _, thanks: _ } = after
     by = rules.Author { id: tx.user_id, rank: tx.role }
 
     tx.guard_rule(
@@ -140,5 +141,11 @@ pub State is saved_state.Stored {
       rules.calls_keep_their_parties(before, after),
     )
     proved require kept_history
+
+    kept_thanks = tx.keeps_rule(
+      "a manager thanks a customer once for each win",
+      rules.thanks_are_earned(before, after, by),
+    )
+    proved require kept_thanks
   }
 }

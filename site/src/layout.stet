@@ -7,6 +7,7 @@ import widgets/toasts
 import widgets/tooltips
 import ../../src/account
 import ../../src/agenda
+import ../../src/thanks
 import ./sign_in { SignInAgain }
 
 // Goes around every screen.
@@ -42,6 +43,7 @@ pub view Doorway(children: view()) in Layout {
 pub view Shell(children: view()) in Layout {
   live me = await Server.account.me()
   live mine = await Server.agenda.current()
+  live thanks_owed = await Server.thanks.count_owed()
 
   task live { await Server.follow_changes() }
 
@@ -59,6 +61,9 @@ pub view Shell(children: view()) in Layout {
         </NavLink>
         <NavLink section="deals"><Icon name={icons.briefcase}/>"Deals"</NavLink>
         <NavLink section="customers"><Icon name={icons.book_heart}/>"Customers"</NavLink>
+        <NavLink section="thanks">
+          <Icon name={icons.gift}/>"Thanks"<ToDo count={@thanks_owed}/>
+        </NavLink>
         if @me.role is :admin {
           <NavLink section="people"><Icon name={icons.users}/>"People"</NavLink>
           <NavLink section="settings"><Icon name={icons.settings}/>"Settings"</NavLink>
