@@ -51,6 +51,8 @@ h1 .badge { font-family: var(--font-sans); letter-spacing: 0; vertical-align: mi
 /* A customer's places. A free one is an empty ring, so they differ by more than color. */
 .places { display: inline-flex; align-items: center; gap: .5em; white-space: nowrap; font-variant-numeric: tabular-nums }
 .places.full { color: var(--warning) }
+.stats .places { flex-wrap: wrap; row-gap: 0 }
+.stats .pips { font-size: .6em }
 .pips { display: inline-flex; gap: .2em }
 .pips i { width: .75em; height: .75em; border: 1.5px solid var(--primary-text); border-radius: 50% }
 .pips .completed { background: var(--primary-text) }

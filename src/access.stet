@@ -142,7 +142,9 @@ pub fn own_calls(db: State, user: User) -> List<(Text, Call)> {
 // A customer's completed calls on deals that were won. Everyone may know of these.
 pub fn winning_calls(db: State, _user: User, customer_id: Str) -> List<(Text, Call)> {
   all = db.calls.all_with_key(it => it.customer, customer_id).to_list()
-  all.filter(((_, saved)) => saved.status is :completed and db.deal_of(saved).stage is :won)
+  all.filter(
+    ((_, saved)) => saved.status is :completed and db.deals.get(saved.deal_id)?.stage == :won
+  )
 }
 
 fn by_day(unsorted: [(Text, Call)]) -> List<(Text, Call)> {

@@ -1,6 +1,8 @@
 // Scenes run the real main on a simulated network, disk and clock.
+import test_tabs { css }
 import server/scenarios
-import ./account { joined }  // so that stet eval has it
+import ./account { signed_in }
+import ./sample_company
 
 // Starts the server and runs a scene. Put any settings that the server needs here, as in "LIMIT=5".
 pub fn play(scene: fn()) {
@@ -13,4 +15,35 @@ pub fn play(scene: fn()) {
   ]
 
   scenarios.run(main, settings: settings, scene)
+}
+
+test "every screen fits a phone" with scenarios, test_tabs {
+  set_time_limit(3m)
+  play(() => {
+    company = sample_company.create()
+    screens: List<(scenarios.TestClient, List<Text>)> = [
+      (
+        company.mia,
+        [
+          "/",
+          "/history",
+          "/customers",
+          "/customers/new",
+          "/customers/{company.customer_id}",
+          "/thanks",
+        ],
+      ),
+      (company.sam, ["/deals", "/deals/{company.deal_id}"]),
+      (signed_in("admin"), ["/people", "/settings"]),
+    ]
+
+    for (person, addresses) in screens {
+      tab = person.open_tab("/")
+      tab.resize(360, 800)
+      for address in addresses {
+        tab.visit(address)
+        expect tab.is_visible("Sign out") and not tab.overflows_horizontally(css("html"))
+      }
+    }
+  })
 }

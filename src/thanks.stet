@@ -72,10 +72,24 @@ export mutation record(
   seen.check_unchanged(call_ids)
 
   thank_you = ThankYou { by_id: user.id, day: db.today(now), note }
-  for call_id in call_ids { db.thanks.insert(call_id, thank_you) }
+  for call_id in call_ids {
+    invariant every other: Text {
+      call_ids.has(other) or identical(db.thanks.row(other), (old db.thanks).row(other))
+    }
+
+    db.thanks.insert(call_id, thank_you)
+  }
 }
 
 fn owed(db: State, user: User, customer_id: Str) -> List<Text> {
+  claim every id in result {
+    db.calls.row(id) is some(call)
+      and call.customer_id == customer_id
+      and call.status is :completed
+      and db.deals.row(call.deal_id)?.stage == :won
+      and db.thanks.row(id) is none
+  }
+
   access.winning_calls(db, user, customer_id)
     .map(((id, _)) => id)
     .filter(id => not db.thanks.has(id))

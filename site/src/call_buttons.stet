@@ -79,6 +79,7 @@ pub view CallButtons(call: ShownCall, today: Date) {
 
 view StepDialog(call: ShownCall, step: CallAction, today: Date, on.answer: Answer, on.close) {
   <dialog.Dialog aria-label={question(step)} on.close={on.close()}>
+    // allow(unchecked-edit): The saved day is in the Seen that goes with the answer.
     <form on.submit={await on.answer(form)}>
       <hgroup>
         <h2>{question(step)}</h2><p>"{call.customer} with {call.terms.pitch.buyer}"</p>

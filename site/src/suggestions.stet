@@ -119,6 +119,7 @@ view RequestDialog(deal_id: Text, offer: Match, today: Date, on.close) {
   <dialog.Dialog aria-label="Request" on.close={on.close()}>
     <form
       on.submit={
+        // allow(unchecked-edit): This adds a call, and its day is only a proposal.
         _ = await Server.references.request(deal_id, offer.entry.id, form)
         toasts.show("Your request has gone to {offer.entry.manager}.", kind: :success)
         on.close()
