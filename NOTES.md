@@ -38,12 +38,14 @@ The brief leaves these open. Each says what the app does today.
 - A call is requested for, approved for or moved to a day from today until the end of next quarter. "Today" is in the company's time zone, which is UTC until an admin sets it.
 - A request is refused if that quarter is already full, or if the deal already has a waiting, approved or completed call with that customer.
 - The salesperson or the account manager marks a call as completed, on its day or later.
+- A waiting request is declined by the account manager, or canceled by its salesperson.
 - Either can cancel an approved call. Once its day has passed only the account manager can, so that a salesperson can't free a place that was used.
 - The account manager is emailed about a request, and the salesperson about its answer or a new day. A cancellation is emailed to whichever of them didn't make it. No email has contact details.
 
 ### Suggestions
 - Rest is counted from a customer's latest approved or completed call. Someone who has never had one comes first, and someone with a call still to come goes last.
 - Between two who have rested equally long, the one with fewer waiting requests comes first, and then they go by name.
+- Someone who was declined for a deal keeps their position for it, but is marked, and the next one is highlighted.
 
 ### Deals
 - Values are in whole US dollars.

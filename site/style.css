@@ -1,7 +1,7 @@
 @import "stet/look";
 
 /* The build works out the page's colors from this one. */
-@palette { color: #8a3a64; gray: warm }
+@palette { color: #54479e; gray: warm }
 
 :root {
   --radius: 10px;
@@ -9,7 +9,9 @@
 }
 
 h1 { font-size: 2.1rem; overflow-wrap: anywhere }
-h2 { font-size: 1.35rem }
+h2 { font-family: var(--font-heading); font-size: 1.4rem }
+main > section { padding-top: 0; border-top: 0 }
+form hr, form > p, .details > *, .contact > * { margin-block: 0 }
 
 /* The frame */
 .logo {
@@ -18,6 +20,7 @@ h2 { font-size: 1.35rem }
 }
 .logo svg { width: 1.35em; height: 1.35em; color: inherit }
 .brand { height: auto; font: 700 1.05rem/1.1 var(--font-heading); white-space: normal }
+nav .badge { background: var(--primary); color: var(--primary-foreground) }
 .whoami { flex-wrap: nowrap }
 .whoami > a { display: flex; flex: 1; align-items: center; gap: .6rem; min-width: 0; color: inherit; text-decoration: none }
 
@@ -40,8 +43,10 @@ fieldset[name=code] { display: contents }
 .long-form { max-width: 44rem }
 .field-grid { display: grid; grid-template-columns: repeat(auto-fit, minmax(min(14rem, 100%), 1fr)); gap: 1rem; align-items: start }
 .prose { white-space: pre-line; overflow-wrap: anywhere }
-.card h2 { font-size: 1.15rem }
-.card.stack { align-content: start }
+.card h2 { font-size: 1.25rem }
+.columns > .card { align-content: start; --gap: .6rem }
+.stats { margin-bottom: 1.75rem }
+td .named { padding-block: .3rem; vertical-align: middle }
 
 .contact { display: flex; flex-wrap: wrap; gap: .35rem 1.25rem; font-style: normal; overflow-wrap: anywhere }
 .contact > *, .with-icon { display: flex; align-items: center; gap: .45rem }
@@ -60,7 +65,7 @@ h1 .badge { font-family: var(--font-sans); letter-spacing: 0; vertical-align: mi
 .pips .free { border-color: var(--input) }
 
 /* Lists of cards. Each card has a picture, its details, and then whatever else. */
-.cards { display: grid; gap: .75rem; margin: 0; padding: 0; list-style: none }
+.cards { display: grid; gap: .75rem; margin: 0 0 .75rem; padding: 0; list-style: none }
 .cards > .card { display: flex; flex-wrap: wrap; align-items: flex-start; gap: .75rem 1rem; margin: 0; padding: 1rem }
 .cards > .card > .avatar { width: 2.75rem; height: 2.75rem; font-size: 1rem }
 .cards .details { display: grid; flex: 1 1 14rem; gap: .3rem; min-width: 0; overflow-wrap: anywhere }
@@ -71,6 +76,7 @@ h1 .badge { font-family: var(--font-sans); letter-spacing: 0; vertical-align: mi
 /* Suggestions */
 .suggestion.best { border-color: var(--primary-text); background: color-mix(in oklab, var(--selected) 45%, var(--card)) }
 .suggestion .workload { display: grid; gap: .2rem; min-width: 10.5rem }
+.suggestion > button, .call-buttons { margin-inline-start: auto }
 .spared { padding: 1rem; border-radius: var(--radius); background: var(--muted) }
 .spared h3 { font: 600 .95rem var(--font-sans) }
 .spared ul { display: grid; gap: .25rem; margin: .5rem 0 0; padding: 0; list-style: none; color: var(--muted-foreground) }

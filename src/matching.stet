@@ -11,24 +11,24 @@ import ./workload { Usage }
 pub type Fit = both | product | industry
 
 // `usage` is for the quarter in which the call is wanted.
-pub data Match { entry: Entry, fit: Fit, usage: Usage }
+pub data Match { entry: Entry, fit: Fit, usage: Usage, has_declined: Bool }
 
 // Those who are `spared` would fit, but are paused or have no calls left.
 pub data Matches { suggested: List<Match>, spared: List<Match> }
 
 export query for_deal(user: User, db: State, now: Now, id: Text, is_next_quarter: Bool) -> Matches {
   (pitch, today) = (access.deal(db, user, id).pitch, db.today(now))
-  asked = access.calls_for_deal(db, user, id)
-    .filter(((_, call)) => not call.is_called_off())
-    .map(((_, call)) => call.customer_id)
+  its_calls = access.calls_for_deal(db, user, id).map(((_, call)) => call)
 
   var matches = List<Match>()
   for (customer_id, customer) in access.customers(db, user) {
-    if asked.has(customer_id) { continue }
+    earlier = its_calls.filter(call => call.customer_id == customer_id)
+    if earlier.any(call => not call.is_called_off()) { continue }
     fit = fit_of(customer.profile, pitch) else continue
     entry = book.entry(db, user, customer_id, customer, today)
     usage = if is_next_quarter { entry.workload.next_quarter } else { entry.workload.this_quarter }
-    matches.push(Match { entry, fit, usage })
+    has_declined = earlier.any(call => call.status is :declined)
+    matches.push(Match { entry, fit, usage, has_declined })
   }
 
   matches.sort_by(it => unicode.name_key(it.entry.profile.name))

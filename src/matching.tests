@@ -1,8 +1,9 @@
 import test_tabs { css }
 import server/scenarios { wait }
 import ./customers
-import ./helpers { Office, add_customer, add_deal, cancel_call, request_call }
+import ./helpers { Office, add_customer, add_deal, cancel_call, request_call, seen_by }
 import ./main { play }
+import ./references
 
 with scenarios, test_tabs
 
@@ -63,6 +64,19 @@ test "a customer who has been asked about a deal isn't suggested for it, until t
     expect office.sam.send(Server.matching.for_deal(deal_id, false)).suggested.is_empty()
     cancel_call(office.sam, id)
     expect office.sam.send(Server.matching.for_deal(deal_id, false)).suggested.size == 1
+  })
+}
+
+test "a customer who has declined can be asked again, but isn't the one that's recommended" {
+  play(() => {
+    office = Office()
+    _ = add_customer(office.mia, "Birch")
+    id = office.requested()
+    office.mia.send(Server.references.decline(seen_by(office.mia, id), ""))
+    tab = office.sam.open_tab("/deals/{office.deal_of(id)}")
+    expect tab.texts(css(".suggestion h3"))[0]
+      == "Acme Same industry and product Declined for this deal"
+    expect tab.texts(css(".best h3 a")) == ["Birch"]
   })
 }
 

@@ -13,9 +13,10 @@ export query get(user: User, db: State, now: Now, id: Text) -> ShownCall {
   shown_calls.shown(db, user, id, access.call(db, user, id), db.today(now))
 }
 
-// The newest come first.
+// The newest come first, but those that were called off go last.
 export query for_deal(user: User, db: State, now: Now, id: Text) -> List<ShownCall> {
-  shown_calls.all(db, user, access.calls_for_deal(db, user, id).reversed(), db.today(now))
+  newest_first = access.calls_for_deal(db, user, id).reversed()
+  shown_calls.all(db, user, newest_first.sorted_by(((_, it)) => it.is_called_off()), db.today(now))
 }
 
 // The latest day comes first.

@@ -55,12 +55,7 @@ pub view CallButtons(call: ShownCall, today: Date) {
   if not call.actions.is_empty() {
     <div class="row call-buttons">
       for step in call.actions key step {
-        <button
-          class="small"
-          class.primary={step is :approve}
-          class.ghost={step is :move | :cancel}
-          on.click={@asking = step}
-        >
+        <button class.primary={step is :approve} on.click={@asking = step}>
           {button_label(step)}
         </button>
       }

@@ -28,7 +28,9 @@ view CustomerScreen(id: Text) at "/customers/{id}" in Shell {
       <h1>{@profile.name}</h1>
       <p>"{@profile.industry} · {@profile.product} · Managed by {@entry.manager}"</p>
     </hgroup>
-    if @entry.is_mine { <ManagerButtons entry={@entry}/> }
+    if @entry.is_mine {
+      <ManagerButtons entry={@entry} can_delete={@its_calls.is_empty()}/>
+    }
   </header>
   if @entry.is_paused {
     <p class="alert warning">
@@ -78,7 +80,7 @@ view WorkloadStats(load: Workload) {
   </dl>
 }
 
-view ManagerButtons(entry: Entry) {
+view ManagerButtons(entry: Entry, can_delete: Bool) {
   live decision = calls.deciding_on(entry.profile)
 
   <a class="button" href="/customers/{entry.id}/edit">"Edit"</a>
@@ -86,6 +88,7 @@ view ManagerButtons(entry: Entry) {
     if entry.is_paused { "Resume" } else { "Pause" }
   </button>
   <button
+    hidden={not can_delete}
     class="ghost icon"
     aria-label="Delete {entry.profile.name}"
     on.click={

@@ -32,7 +32,9 @@ view DealScreen(id: Text, edit next_quarter: Bool = false) at "/deals/{id}" in S
       </p>
     </hgroup>
     <StageButtons deal={@deal}/>
-    if @deal.is_mine { <OwnerButtons deal={@deal}/> }
+    if @deal.is_mine {
+      <OwnerButtons deal={@deal} can_delete={@its_calls.is_empty()}/>
+    }
   </header>
   if not @its_calls.is_empty() {
     <section>
@@ -74,12 +76,13 @@ view StageButtons(deal: ShownDeal) {
   }
 }
 
-view OwnerButtons(deal: ShownDeal) {
+view OwnerButtons(deal: ShownDeal, can_delete: Bool) {
   live decision = calls.deciding_on(deal.pitch)
   var is_editing = false
 
   <button class="ghost" on.click={@is_editing = true}>"Edit"</button>
   <button
+    hidden={not can_delete}
     class="ghost icon"
     aria-label="Delete {deal.pitch.buyer}"
     on.click={

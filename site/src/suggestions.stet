@@ -21,6 +21,8 @@ pub view Suggestions(deal_id: Text, matches: Matches, today: Date, edit is_next_
     min(matches.suggested.size, shown_at_first)
   }
 
+  live best = matches.suggested.find_where(offer => not offer.has_declined)
+
   // This is a copy, so that the dialog stays to explain if the customer fills up meanwhile.
   var chosen: Match? = none
 
@@ -44,7 +46,7 @@ pub view Suggestions(deal_id: Text, matches: Matches, today: Date, edit is_next_
     } else {
       <ol class="cards suggestions">
         for i, offer in matches.suggested[..@count] key offer.entry.id {
-          <Suggestion offer={offer} is_best={i == 0} on.choose={@chosen = offer}/>
+          <Suggestion offer={offer} is_best={@best == i} on.choose={@chosen = offer}/>
         }
       </ol>
     }
@@ -74,6 +76,7 @@ view Suggestion(offer: Match, is_best: Bool, on.choose) {
       <h3>
         <a href="/customers/{offer.entry.id}">{@profile.name}</a>
         <span class="badge" class.success={offer.fit is :both}>{fit_label(offer.fit)}</span>
+        if offer.has_declined { <span class="badge warning">"Declined for this deal"</span> }
       </h3>
       <p class="muted">
         "{@profile.industry} · {@profile.product} · Managed by {offer.entry.manager}"
