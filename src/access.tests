@@ -57,7 +57,10 @@ fn set_up_users(name: Str) -> access_test.Customer {
   access_test.Customer {
     people: [user],
     staff: [copy admin],
-    staff_only: ["/_calls/people/*", "/_calls/company/time_zones", "/_calls/company/set_time_zone"],
+    staff_only: [
+      "/_calls/people/*", "/_calls/handover/*", "/_calls/company/time_zones",
+      "/_calls/company/set_time_zone",
+    ],
     refused: [(signed_out, "/_calls/account/me")],
     leavers: [(leaver, admin.new_call(Server.people.set_disabled(leaver_id, true)))],
   }

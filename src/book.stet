@@ -11,6 +11,7 @@ import ./workload { Workload }
 pub data Entry {
   key id: Text,
   profile: Profile,
+  manager_id: Text,
   manager: Text,
   is_mine: Bool,
   is_paused: Bool,
@@ -57,6 +58,7 @@ pub fn entry(db: State, user: User, id: Str, customer: Customer, today: Date) ->
   Entry {
     id,
     profile: customer.profile,
+    manager_id: customer.manager_id,
     manager: account.name_of(db, customer.manager_id),
     is_mine: access.manages(user, customer),
     is_paused: customer.is_paused,

@@ -8,6 +8,7 @@ import ./book
 import ./company
 import ./customers
 import ./deals
+import ./handover
 import ./matching
 import ./people
 import ./references
@@ -30,6 +31,7 @@ pub fn add(edit router: backend.Router) {
   company.add_routes(edit router)
   customers.add_routes(edit router)
   deals.add_routes(edit router)
+  handover.add_routes(edit router)
   matching.add_routes(edit router)
   people.add_routes(edit router)
   references.add_routes(edit router)

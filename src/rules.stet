@@ -22,10 +22,14 @@ pub fn own_name(before: State, after: State, by: Author) -> Bool {
   roles.is_admin(by.rank) or after.names.all_changes(before.names, (id, _, _) => id == by.id)
 }
 
+// An admin may change who manages a customer, and nothing else about them.
 pub fn own_customers(before: State, after: State, by: Author) -> Bool {
   after.customers.all_changes(before.customers, (_, was, now) => match (was, now) {
     (none, some(added)) => added.manager_id == by.id and roles.may_have_customers(by.rank)
-    (some(saved), some(edited)) => saved.manager_id == by.id and edited.manager_id == by.id
+    (some(saved), some(edited)) => (saved.manager_id == by.id and edited.manager_id == by.id)
+      or (roles.is_admin(by.rank)
+        and edited.profile == saved.profile
+        and edited.is_paused == saved.is_paused)
     (some(removed), none) => removed.manager_id == by.id
     (none, none) => true
   })

@@ -59,6 +59,11 @@ test "only its account manager changes a customer or its contact" {
   expect who_may(sample(), db => db.contacts.remove("acme")) == ["mia"]
 }
 
+test "only an admin hands a customer over, and can't change them on the way" {
+  expect who_may(sample(), db => db.customers.put("acme", customer("Acme", "max"))) == ["admin"]
+  expect who_may(sample(), db => db.customers.put("acme", customer("Acme", "max", 9))).is_empty()
+}
+
 test "only its salesperson changes a deal, though an admin can close it" {
   expect who_may(sample(), db => db.deals.put("new", deal("sue"))) == ["sue"]
   expect who_may(sample(), db => db.deals.put("globex", deal("sue"))).is_empty()

@@ -5,6 +5,7 @@ import icons { Icon }
 import extra/data_table { DataTable }
 import ../../src/account
 import ../../src/book { Entry }
+import ./handover_dialog { HandoverDialog }
 import ./layout { Shell }
 import ./places_meter { PlacesMeter }
 import ./wording
@@ -34,12 +35,24 @@ view BookScreen() at "/customers" in Shell {
     data_table.column("rest", "Rest", searchable: false),
   ]
   live rows = @entries.map(entry => Row(entry))
-  live table =
-    data_table.table(@rows, row => row.entry.id, @columns, default_sort: "entry.profile.name")
+  live table = data_table.table(
+    @rows,
+    row => row.entry.id,
+    @columns,
+    default_sort: "entry.profile.name",
+    selectable: @me.role is :admin,
+  )
+  var is_handing_over = false
 
   <title>"Customers"</title>
   <header>
-    <hgroup><h1>"Customers"</h1><p>"Everyone who has agreed to vouch for us."</p></hgroup>
+    <hgroup>
+      <h1>"Customers"</h1>
+      <p>
+        "Everyone who has agreed to vouch for us."
+        if @me.role is :admin { " Tick some to hand them to another manager." }
+      </p>
+    </hgroup>
     if @me.may_list_customers {
       <a class="button primary" href="/customers/new"><Icon name={icons.plus}/>"Add a customer"</a>
     }
@@ -56,5 +69,20 @@ view BookScreen() at "/customers" in Shell {
         else => "{@table.cell_text(row, field)}"
       }
     }
+    view buttons() {
+      if not @table.selected.is_empty() {
+        <button on.click={@is_handing_over = true}>"Hand over…"</button>
+      }
+    }
   </DataTable>
+  if @is_handing_over {
+    <HandoverDialog
+      chosen={@table.selected_rows().map(row => row.entry)}
+      on.close={@is_handing_over = false}
+      on.done={
+        @is_handing_over = false
+        @table.clear_selection()
+      }
+    />
+  }
 }

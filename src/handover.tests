@@ -1,0 +1,65 @@
+import test_tabs { css }
+import server/scenarios { TestClient }
+import ./account { signed_in }
+import ./book
+import ./helpers { Office, add_customer, approve_call, dana, seen_by }
+import ./main { play }
+import ./people { invited }
+import ./references
+
+with scenarios
+
+// Every customer in the book, with the manager that they have now.
+fn everyone(admin: TestClient) -> Seen<List<Assignment>> {
+  entries = admin.send(Server.book.list())
+  Seen.of(entries.map(entry => Assignment { customer_id: entry.id, manager_id: entry.manager_id }))
+}
+
+test "a customer's requests and contact go with them to their new manager" with test_tabs {
+  play(() => {
+    (office, (max, _)) = (Office(), invited("Max", :account_manager))
+    _ = add_customer(office.mia, "Birch")
+    id = office.requested()
+    seen = seen_by(office.mia, id)
+    tab = signed_in("admin").open_tab("/customers")
+    tab.click(css("tbody tr:first-child input"))
+    tab.click("Hand over…")
+    tab.type("New account manager", "Max (max@example.com)")
+    tab.click("Hand over")
+
+    expect max.send(Server.book.list()).map(entry => entry.manager) == ["Max", "Mia"]
+    expect office.mia.send(Server.references.approve(seen, seen.value.day, "")) fails e
+      and e.message == "That isn't one of your calls."
+    page = Server.book.page(office.acme)
+    expect office.mia.send(page).contact is none and max.send(page).contact == dana()
+    approve_call(max, id)
+  })
+}
+
+test "only an admin hands over, only to a manager who can sign in, and not from a stale screen" {
+  play(() => {
+    (_, admin) = (Office(), signed_in("admin"))
+    ((max, max_id), (_, sue_id)) = (invited("Max", :account_manager), invited("Sue"))
+    (_, gone_id) = invited("Gus", :account_manager)
+    admin.send(Server.people.set_disabled(gone_id, true))
+    for id in [sue_id, gone_id, "nobody"] {
+      expect admin.send(Server.handover.give(everyone(admin), id)) fails e and e.field == "to_id"
+    }
+
+    to_max = Server.handover.give(everyone(admin), max_id)
+    expect max.send(to_max) fails e and e.kind is :forbidden
+    admin.send(to_max)
+    expect admin.send(to_max) fails e and e.code == "changed_elsewhere"
+  })
+}
+
+test "a manager is made a salesperson only once they have no customers" {
+  play(() => {
+    (admin, (mia, mia_id)) = (signed_in("admin"), invited("Mia", :account_manager))
+    _ = add_customer(mia, "Acme")
+    demoting = Server.people.set_role(mia_id, :salesperson)
+    expect admin.send(demoting) fails e and e.message.starts_with("They still have customers.")
+    admin.send(Server.handover.give(everyone(admin), invited("Max", :account_manager).1))
+    admin.send(demoting)
+  })
+}
