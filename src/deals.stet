@@ -1,9 +1,10 @@
 // The deals that salespeople are working on, and how they ended.
 import calls { Edit, Seen }
 import time { Date }
-import server/backend { Now, Tx, User }
+import server/backend { Tx, User }
 import ./access
 import ./account
+import ./call_mail
 import ./records { Call, Deal, Pitch, Stage }
 import ./state { Calls, State }
 
@@ -52,7 +53,7 @@ export mutation update(user: User, edit db: State, id: Text, change: Edit<Pitch>
 export mutation set_stage(
   user: User,
   edit db: State,
-  now: Now,
+  edit tx: Tx,
   id: Text,
   seen: Seen<Stage>,
   stage: Stage,
@@ -60,12 +61,21 @@ export mutation set_stage(
   saved = access.deal(db, user, id)
   seen.check_unchanged(saved.stage)
   db.deals.put(id, Deal { ..saved, stage })
-  if stage is not :open {
-    cancel_unneeded_calls(edit db.calls, user, id, db.today(now))
+  if stage is :open { return }
+
+  today = db.today(tx.now)
+  for (call_id, call) in access.calls_for_deal(db, user, id) {
+    if ends_with_deal(call, today) { call_mail.announce(db, edit tx, :canceled, call_id, call) }
   }
+
+  cancel_unneeded_calls(edit db.calls, user, id, today)
 }
 
 // A call that's approved for today or earlier may have been held, so it keeps its place.
+fn ends_with_deal(call: Call, today: Date) -> Bool {
+  call.status is :requested or (call.status is :approved and call.day > today)
+}
+
 fn cancel_unneeded_calls(edit saved: Calls, user: User, deal_id: Str, today: Date) {
   claim only_cancels(old saved, saved, deal_id)
 
@@ -73,7 +83,7 @@ fn cancel_unneeded_calls(edit saved: Calls, user: User, deal_id: Str, today: Dat
     invariant only_cancels(old saved, saved, deal_id)
 
     call = saved.get(id) else continue
-    if call.status is :requested or (call.status is :approved and call.day > today) {
+    if ends_with_deal(call, today) {
       saved.put(id, Call {
         ..call,
         status: :canceled,

@@ -4,6 +4,7 @@ import time { Date }
 import server/backend { Now, Tx, User }
 import ../share/quarters
 import ./access { CallAction }
+import ./call_mail
 import ./places
 import ./records { Call, Customer, Note }
 import ./shown_calls { ShownCall, Terms }
@@ -46,7 +47,9 @@ export mutation request(
   check_room(db, customer_id, customer, day)
 
   id = tx.new_id()
-  db.calls.insert(id, Call { deal_id, customer_id, day, topic })
+  call = Call { deal_id, customer_id, day, topic }
+  db.calls.insert(id, call)
+  call_mail.announce(db, edit tx, :requested, id, call)
   id
 }
 
@@ -65,7 +68,7 @@ export mutation approve(
   check_not_paused(customer)
   check_day(day, today)
   check_room(db, call.customer_id, customer, day)
-  db.calls.put(seen.value.id, Call { ..call, status: :approved, day, note, note_by_id: user.id })
+  save(edit db, edit tx, :approved, seen.value.id, Call { ..call, status: :approved, day, note })
 }
 
 export mutation move(
@@ -86,17 +89,17 @@ export mutation move(
     check_room(db, call.customer_id, db.customer_of(call), day)
   }
 
-  db.calls.put(seen.value.id, Call { ..call, day, note, note_by_id: user.id })
+  save(edit db, edit tx, :moved, seen.value.id, Call { ..call, day, note })
 }
 
 export mutation decline(user: User, edit db: State, edit tx: Tx, seen: Seen<Terms>, note: Note) {
   call = call_to(:decline, db, user, seen, db.today(tx.now))
-  db.calls.put(seen.value.id, Call { ..call, status: :declined, note, note_by_id: user.id })
+  save(edit db, edit tx, :declined, seen.value.id, Call { ..call, status: :declined, note })
 }
 
 export mutation cancel(user: User, edit db: State, edit tx: Tx, seen: Seen<Terms>, note: Note) {
   call = call_to(:cancel, db, user, seen, db.today(tx.now))
-  db.calls.put(seen.value.id, Call { ..call, status: :canceled, note, note_by_id: user.id })
+  save(edit db, edit tx, :canceled, seen.value.id, Call { ..call, status: :canceled, note })
 }
 
 export mutation complete(user: User, edit db: State, now: Now, seen: Seen<Terms>) {
@@ -115,6 +118,12 @@ fn call_to(action: CallAction, db: State, user: User, seen: Seen<Terms>, today: 
 
   seen.check_unchanged(shown_calls.terms(db, seen.value.id, call))
   call
+}
+
+// Saves the call with its note signed, and tells the other side.
+fn save(edit db: State, edit tx: Tx, event: call_mail.Event, id: Str, call: Call) {
+  db.calls.put(id, Call { ..call, note_by_id: tx.user_id })
+  call_mail.announce(db, edit tx, event, id, call)
 }
 
 fn check_not_paused(customer: Customer) {

@@ -5,6 +5,7 @@ import ./account
 import ./account_mail
 import ./agenda
 import ./book
+import ./call_mail
 import ./company
 import ./customers
 import ./deals
@@ -40,6 +41,7 @@ pub fn add(edit router: backend.Router) {
   backend.add_sign_out(edit router, database)
   router.background(() => account_mail.send_codes(database))
   router.background(() => account_mail.send_links(database))
+  router.background(() => call_mail.send_notices())
 }
 
 // Says who sent each request.

@@ -1,4 +1,4 @@
-// One call by itself, for links to lead to.
+// One call by itself, where an email or a row of past calls leads.
 import ../../src/company
 import ../../src/references
 import ./call_card { CallCards }

@@ -1,0 +1,65 @@
+// Emails a call's salesperson and account manager about what the other has done to it.
+import error
+import json { Json }
+import smtp
+import zone
+import server/backend { Tx }
+import server/jobs
+import server/mail
+import ./account
+import ./mail_settings { Mailer }
+import ./records { Call }
+import ./state { database, State }
+
+pub type Event = requested | approved | moved | declined | canceled
+
+// A notice has no contact details and nobody's note, since mail gets forwarded. Its link leads to
+// those.
+data Notice { to_id: Text, call_id: Text, news: Text }
+
+Notice is Json { is_saved = true }
+
+data Notices {}
+
+Notices is jobs.Queue {
+  name = "call_notices"
+  Value = Notice
+}
+
+// Call this in the change that it tells of, so that both are saved or neither is.
+pub fn announce(db: State, edit tx: Tx, event: Event, call_id: Str, call: Call) {
+  (customer, deal) = (db.customer_of(call), db.deal_of(call))
+  who = account.name_of(db, tx.user_id)
+  day = zone.format("%b %-d", call.day.start_of_day())
+  news = "{who} {event.name} a call: {customer.profile.name} with {deal.pitch.buyer} on {day}"
+  for to_id in Set.of([customer.manager_id, deal.owner_id]) {
+    if to_id != tx.user_id {
+      Notices {}.add(edit tx, to_id, Notice { to_id, call_id, news })
+    }
+  }
+}
+
+// Sends notices until the server stops. account_mail.stet logs what's wrong with the settings.
+pub fn send_notices() {
+  (mailer, site_url) = (mail_settings.mailer(), mail_settings.site_url()) catch _ { return }
+  Notices {}.run_calls(database, :one_peer, job => send(mailer, site_url, job))
+}
+
+// If this fails, it's called again later.
+fn send(mailer: Mailer, site_url: Href, job: jobs.Job<Notice>) {
+  notice = job.value
+  member = database.members().get(notice.to_id) else return
+  if member.disabled { return }
+
+  address =
+    smtp.Address.parse_international(member.name) else fail jobs.give_up(error.other("bad address"))
+  link: Href = "{site_url}/calls/{notice.call_id}"
+  message = smtp.Mail {
+    sender: smtp.Mailbox { name: "Spare Our Happy Customers", address: mailer.sender },
+    to: [smtp.Mailbox { name: "", address }],
+    subject: notice.news,
+    text: "{notice.news}.\n\n{link}\n",
+  }
+
+  jobs.require_sent(mail.try_send_smtp(mailer.relay, job.idempotency_key, message))
+}
