@@ -3,15 +3,18 @@ import server/access_test
 import server/scenarios { TestClient, anonymous }
 import server/two_worlds
 import ./account { joined, signed_in }
+import ./handover
 import ./helpers {
-  add_customer, add_deal, approve_call, close_deal, complete_call, date, listing, manager,
-  request_call, seen_by,
+  Office, add_customer, cancel_call, pitch, add_deal, approve_call, close_deal, complete_call, date,
+  listing, manager, request_call, seen_by,
 }
 import ./main { play }
-import ./people { invited }
+import ./people { id_of, invited }
 import ./references
 import ./customers
 import ./thanks
+import ./deals
+import ./company
 
 // This fails if a user can see or change what's another's, or use what's only for admins. It finds
 // each export by itself, so only what's meant for everyone is listed.
@@ -43,7 +46,65 @@ test "only an admin can tell what a colleague's email address is" with scenarios
       () => admin.post_call(Server.people.invite("Ann", "ann@example.com", :salesperson)),
       () => admin.post_call(Server.people.invite("Ann", "amy@example.com", :salesperson)),
     )
+    try_handover(bo)
   })
+}
+
+test "nobody without a booked call can tell anything about a contact" with scenarios {
+  set_time_limit(8m)
+  two_worlds.run(play, worlds => {
+    (office, max, admin) = (Office(), manager("Max"), signed_in("admin"))
+    (mia, sam) = (office.mia, office.sam)
+    _ = office.requested()
+    _ = office.approved(customer_id: add_customer(mia, "Birch"))
+    cancel_call(mia, office.approved())
+    _ = worlds.secretly_either(
+      owner: mia,
+      outsiders: [sam, max, admin],
+      () => mia.post_call(new_phone(office.acme, "555-0111")),
+      () => mia.post_call(new_phone(office.acme, "555-0222")),
+    )
+
+    // two_worlds can't make up these calls by itself.
+    max_id = id_of(admin, "max")
+    for outsider in [sam, max, admin] {
+      _ = outsider.post_call(Server.company.set_time_zone("UTC"))
+      _ = outsider.post_call(Server.customers.delete(office.acme, Seen.of(listing("Acme").profile)))
+      _ = outsider.post_call(Server.handover.give(Seen.of(List<handover.Assignment>()), max_id))
+    }
+  })
+}
+
+fn new_phone(acme_id: Str, phone: Str) -> calls.ExportCall<customers.Listing> {
+  var edited = listing("Acme")
+  edited.contact.phone = phone
+  Server.customers.update(acme_id, calls.Edit.of(listing("Acme"), edited))
+}
+
+test "a colleague can't tell who an open deal is with, or what it's worth" with scenarios {
+  set_time_limit(5m)
+  two_worlds.run(play, worlds => {
+    (office, max) = (Office(limit: 5), manager("Max"))
+    id = office.approved("2027-03-01")
+    complete_call(office.sam, id)
+    approve_call(office.mia, request_call(max, add_deal(max, "Hooli"), office.acme))
+    (held, waiting) = (office.deal_of(id), office.deal_of(office.requested()))
+    _ = worlds.secretly(owner: office.sam, outsiders: [max], () => {
+      _ = office.sam.send(
+        Server.deals.update(held, calls.Edit.of(pitch("Globex"), pitch("Globex", 7)))
+      )
+      office.sam.post_call(
+        Server.deals.update(waiting, calls.Edit.of(pitch("Globex"), pitch("Initech")))
+      )
+    })
+
+    try_handover(max)
+  })
+}
+
+// two_worlds can't make up this call by itself. It compares the replies.
+fn try_handover(outsider: TestClient) {
+  _ = outsider.post_call(Server.handover.give(handover.everyone(outsider), "nobody"))
 }
 
 // This is called for each of two users, on one server. Each is an account manager, since they can
@@ -78,6 +139,14 @@ fn add_records(user: TestClient, name: Str) {
   close_deal(user, deal_ids[2], :won)
   user.send(Server.thanks.record(customer_id, Seen.of(List.filled(1, call_ids[2])), ""))
 
+  to_thank = add_deal(user, "Happy buyer of {name}")
+  call_id = request_call(user, to_thank, customer_id, "2027-03-01")
+  approve_call(user, call_id)
+  complete_call(user, call_id)
+  close_deal(user, to_thank, :won)
+
+  stray = pitch("Stray buyer of {name}")
+  user.send(Server.deals.delete(user.send(Server.deals.add(stray)), Seen.of(stray)))
   mistake = listing("Mistake of {name}")
   user.send(
     Server.customers.delete(user.send(Server.customers.add(mistake)), Seen.of(mistake.profile))

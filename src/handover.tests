@@ -10,7 +10,7 @@ import ./references
 with scenarios
 
 // Every customer in the book, with the manager that they have now.
-fn everyone(admin: TestClient) -> Seen<List<Assignment>> {
+pub fn everyone(admin: TestClient) -> Seen<List<Assignment>> {
   entries = admin.send(Server.book.list())
   Seen.of(entries.map(entry => Assignment { customer_id: entry.id, manager_id: entry.manager_id }))
 }
