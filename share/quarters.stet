@@ -17,3 +17,10 @@ pub fn first_day(quarter: Quarter) -> Date {
 pub fn last_day(quarter: Quarter) -> Date {
   first_day(quarter + 1).plus_days(-1) else panic("only quarters near today's are asked for")
 }
+
+pub proof fn counts_calendar_quarters(first: Date, second: Date) {
+  claim (of(first) == of(second))
+    == (first.year == second.year and every last_month in [3, 6, 9] {
+      (first.month <= last_month) == (second.month <= last_month)
+    })
+}

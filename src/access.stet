@@ -154,6 +154,12 @@ fn by_day(unsorted: [(Text, Call)]) -> List<(Text, Call)> {
 // Returns why the user may not do `action` to this call, or none if they may. The page's buttons
 // come from this too.
 pub fn call_refusal(db: State, user: User, saved: Call, action: CallAction, today: Date) -> Text? {
+  // The rules would all hold if nobody could approve anything, so this says just who can.
+  claim if action is :approve {
+    (result is none)
+      == (saved.status is :requested and db.customers.row(saved.customer_id)?.manager_id == user.id)
+  }
+
   timing: Timing = if saved.day < today {
     :past
   } else if saved.day == today {

@@ -62,6 +62,13 @@ pub fn Call.is_finished(self) -> Bool { @status is :completed or @is_called_off(
 
 // The customer and the quarter whose limit this call counts toward, if it counts.
 pub fn Call.place(self) -> (Text, Quarter)? {
+  // The index and the rules both call this, so only this claim would notice a slip in it.
+  claim if @status is :approved | :completed {
+    result == (@customer_id, quarters.of(@day))
+  } else {
+    result is none
+  }
+
   if @is_booked() { (@customer_id, quarters.of(@day)) } else { none }
 }
 

@@ -98,6 +98,14 @@ export mutation decline(user: User, edit db: State, edit tx: Tx, seen: Seen<Term
 }
 
 export mutation cancel(user: User, edit db: State, edit tx: Tx, seen: Seen<Terms>, note: Note) {
+  // Canceling a booked call gives exactly one place back. The store counts only up to 2^50.
+  claim if succeeds
+      and (old db.calls).row(seen.value.id) is some(was)
+      and was.place() is some(place)
+      and places.taken(old db.calls, place.0, place.1) < 1 << 50 {
+    places.taken(db.calls, place.0, place.1) == places.taken(old db.calls, place.0, place.1) - 1
+  }
+
   call = call_to(:cancel, db, user, seen, db.today(tx.now))
   save(edit db, edit tx, :canceled, seen.value.id, Call { ..call, status: :canceled, note })
 }
@@ -111,6 +119,10 @@ const deal_is_closed = "This deal has closed, so it needs no more calls."
 
 // Returns the call, if the user may do `action` to it and it's still as they saw it.
 fn call_to(action: CallAction, db: State, user: User, seen: Seen<Terms>, today: Date) -> Call {
+  claim if succeeds {
+    db.calls.row(seen.value.id) is some(saved) and identical(saved, result)
+  }
+
   call = access.call(db, user, seen.value.id)
   if access.call_refusal(db, user, call, action, today) is some(reason) {
     fail calls.forbidden(reason)
@@ -122,6 +134,13 @@ fn call_to(action: CallAction, db: State, user: User, seen: Seen<Terms>, today: 
 
 // Saves the call with its note signed, and tells the other side.
 fn save(edit db: State, edit tx: Tx, event: call_mail.Event, id: Str, call: Call) {
+  claim if call.place() is none
+      and (old db.calls).row(id) is some(was)
+      and was.place() is some(place)
+      and places.taken(old db.calls, place.0, place.1) < 1 << 50 {
+    places.taken(db.calls, place.0, place.1) == places.taken(old db.calls, place.0, place.1) - 1
+  }
+
   db.calls.put(id, Call { ..call, note_by_id: tx.user_id })
   call_mail.announce(db, edit tx, event, id, call)
 }
