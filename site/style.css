@@ -28,6 +28,7 @@ nav .badge { background: var(--primary); color: var(--primary-foreground) }
 .doorway { max-width: 26rem; margin: 10vh auto; padding: 1rem; --gap: 1.5rem }
 .doorway > header { display: grid; justify-items: center; gap: .6rem; text-align: center }
 .doorway > header > :not(p) { font: 700 1.65rem/1.15 var(--font-heading) }
+.doorway > p { text-align: center }
 .doorway h1, .sign-in h1 { font-size: 1.35rem }
 .sign-in { width: 100%; max-width: 24rem; margin-inline: auto }
 .signed-out { visibility: hidden }
@@ -39,6 +40,7 @@ fieldset[name=code] { display: contents }
 
 /* Parts that several screens use */
 .named { display: inline-flex; align-items: center; gap: .6rem; font-weight: 600 }
+.empty .row { justify-content: center; margin-top: .75rem }
 .short-form { max-width: 28rem }
 .long-form { max-width: 44rem }
 .field-grid { display: grid; grid-template-columns: repeat(auto-fit, minmax(min(14rem, 100%), 1fr)); gap: 1rem; align-items: start }

@@ -1,7 +1,7 @@
 // Scenes run the real main on a simulated network, disk and clock.
-import test_tabs { css }
+import test_tabs { css, open_tab }
 import server/scenarios
-import ./account { signed_in }
+import ./account { sign_in_by_form, signed_in }
 import ./sample_company
 
 // Starts the server and runs a scene. Put any settings that the server needs here, as in "LIMIT=5".
@@ -45,5 +45,15 @@ test "every screen fits a phone" with scenarios, test_tabs {
         expect tab.is_visible("Sign out") and not tab.overflows_horizontally(css("html"))
       }
     }
+  })
+}
+
+test "a visitor who follows a link is told where they are, and signs in to it"
+    with scenarios, test_tabs {
+  play(() => {
+    tab = open_tab("/thanks")
+    expect tab.is_visible("Spare Our Happy Customers")
+    sign_in_by_form(tab, "admin", "a-password")
+    expect tab.is_visible("Customers whose calls helped us win.")
   })
 }

@@ -2,7 +2,7 @@
 // import that file here.
 import calls { CallError }
 import site
-import ./layout { Doorway }
+import ./layout { Branded, Layout }
 import ./account_screen
 import ./agenda_screen
 import ./book_screen
@@ -23,12 +23,17 @@ const config = site.Config {}
 
 // This takes a screen's place if there's no such address, or if a query that the screen awaits is
 // refused.
-view ErrorPage(error: CallError) at else in Doorway {
+view ErrorPage(error: CallError) at else in Layout {
   // If a session has just ended, the layout is already offering a sign-in.
   if error.kind is :signed_out and not Server.session_ended {
-    <SignInForm/>
+    <Branded>
+      <SignInForm/>
+      <p class="muted">"New here? Ask your admin for an invitation."</p>
+    </Branded>
   } else {
-    <h1>{error.message}</h1>
-    <a href="/">"Go to your calls"</a>
+    <div class="empty">
+      <h1>{error.message}</h1>
+      <a href="/">"Go to your calls"</a>
+    </div>
   }
 }

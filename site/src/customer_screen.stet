@@ -29,7 +29,7 @@ view CustomerScreen(id: Text) at "/customers/{id}" in Shell {
       <p>"{@profile.industry} · {@profile.product} · Managed by {@entry.manager}"</p>
     </hgroup>
     if @entry.is_mine {
-      <ManagerButtons entry={@entry} can_delete={@its_calls.is_empty()}/>
+      <div class="row"><ManagerButtons entry={@entry} can_delete={@its_calls.is_empty()}/></div>
     }
   </header>
   if @entry.is_paused {

@@ -28,7 +28,9 @@ pub view Layout(children: view()) {
 }
 
 // Goes around the screens that a visitor can reach.
-pub view Doorway(children: view()) in Layout {
+pub view Doorway(children: view()) in Layout { <Branded>children()</Branded> }
+
+pub view Branded(children: view()) {
   <main class="doorway stack">
     <header>
       <span class="logo"><Icon name={icons.heart_handshake}/></span>
