@@ -1,5 +1,5 @@
 // Joining, signing in, and a user's own account.
-import calls
+import calls { Edit }
 import server/backend { Password, Session, User }
 import ../share/joining { anyone_may_join }
 import ./access
@@ -12,7 +12,7 @@ pub type UserName = records.Name
 
 pub fn name_of(db: State, user_id: Str) -> Text { db.names.get(user_id) else "" }
 
-pub data Me { name: Text, role: Role, may_list_customers: Bool }
+pub data Me { name: UserName, role: Role, may_list_customers: Bool }
 
 export query me(user: User, db: State) -> Me {
   Me {
@@ -20,6 +20,13 @@ export query me(user: User, db: State) -> Me {
     role: roles.with_rank(user.role),
     may_list_customers: access.may_list_customers(user),
   }
+}
+
+// The first admin starts out as "Admin", and an invitation may have misspelled a name.
+export mutation rename(user: User, edit db: State, change: Edit<UserName>) -> UserName {
+  name = change.over(db.names.get(user.id) else panic("every account has a name"))
+  db.names.put(user.id, name)
+  name
 }
 
 // The page calls this twice: the first call mails a code, and the second brings it. Without that, a

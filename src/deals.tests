@@ -16,7 +16,7 @@ test "a salesperson adds, edits, wins, reopens and deletes a deal" with test_tab
     tab.type("Value in dollars", "48000")
     tab.click("Find a reference")
     tab.click("Edit")
-    tab.type("Value in dollars", "52500")
+    tab.type("Value in dollars", "52,500")
     tab.click("Save")
     tab.click("We won")
     tab.click("Mark as won")

@@ -1,5 +1,6 @@
 // A user's own account.
-import ../../src/account
+import editing { Draft }
+import ../../src/account { UserName }
 import ./layout { Field, Shell }
 import ./wording
 
@@ -11,6 +12,7 @@ view AccountScreen() at "/account" in Shell {
   <header>
     <hgroup><h1>"Your account"</h1><p>"{@me.name} · {wording.role(@me.role)}"</p></hgroup>
   </header>
+  <NameForm name={@me.name}/>
   <form
     class="card short-form"
     on.submit={
@@ -38,5 +40,19 @@ view AccountScreen() at "/account" in Shell {
     <p role="status">
       if @is_changed { "Your password has been changed." }
     </p>
+  </form>
+}
+
+view NameForm(name: UserName) {
+  var draft = Draft.of(name)
+
+  <form
+    class="card short-form"
+    edits={edit @draft}
+    key={1}
+    on.submit={await Server.account.rename(form)}
+  >
+    <Field label="Your name" value={edit @draft} required autocomplete="name"/>
+    <button>"Change name"</button>
   </form>
 }
