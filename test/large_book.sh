@@ -1,0 +1,95 @@
+#!/bin/sh
+# Starts the built server, gives one manager 1,000 customers and 3,000 calls, and checks the answers
+# of the queries that read all of them. It prints how long each took.
+exec node --input-type=module <<'END'
+import assert from "node:assert/strict";
+import { spawn } from "node:child_process";
+import { once } from "node:events";
+import { mkdtempSync, rmSync } from "node:fs";
+import { createServer } from "node:net";
+import { tmpdir } from "node:os";
+import { setTimeout as sleep } from "node:timers/promises";
+
+const customerCount = 1000;
+const admin = { email: "admin@example.com", password: "a-long-password" };
+const port = await freePort();
+const folder = mkdtempSync(`${tmpdir()}/large-book-`);
+const settings = { PORT: port, DATA: folder, ADMIN_EMAIL: admin.email, ADMIN_PASSWORD: admin.password };
+const server = spawn(process.env.PROGRAM, { env: { ...process.env, ...settings }, stdio: "ignore", timeout: 300_000 });
+const stopped = once(server, "exit");
+let cookie = "";
+
+try {
+  await waitUntilHealthy();
+  await call("account/sign_in", admin);
+  let next = 0;
+  await Promise.all(Array.from({ length: 16 }, async () => {
+    while (next < customerCount) await addCustomerWithCalls(next++);
+  }));
+
+  const id = await addDeal("One more buyer");
+  assert.equal((await timed("book/list")).length, customerCount);
+  assert.equal((await timed("matching/for_deal", { id, is_next_quarter: false })).suggested.length, customerCount);
+  assert.equal((await timed("agenda/current")).coming_up.length, customerCount);
+  assert.equal((await timed("agenda/history")).length, 2 * customerCount);
+  assert.equal((await timed("thanks/board")).deals_won, 0);
+} finally {
+  server.kill();
+  await stopped;
+  rmSync(folder, { recursive: true });
+}
+
+async function addCustomerWithCalls(number) {
+  const profile = { name: `Customer ${number}`, industry: "Retail", product: "Payroll", limit: 3 };
+  const contact = { name: "Dana", email: "dana@customer.example" };
+  const customer_id = await call("customers/add", { listing: { profile, contact } });
+  const deal_id = await addDeal(`Buyer ${number}`);
+
+  // Tomorrow can still be booked if midnight passes during the run.
+  const day = new Date(Date.now() + 86_400_000).toISOString().slice(0, 10);
+  for (const answer of ["decline", "cancel", "approve"]) {
+    const id = await call("references/request", { deal_id, customer_id, day, topic: "" });
+    const { terms } = await call("references/get", { id });
+    await call(`references/${answer}`, { seen: terms, note: "", ...(answer === "approve" && { day }) });
+  }
+}
+
+function addDeal(buyer) {
+  return call("deals/add", { pitch: { buyer, industry: "Retail", product: "Payroll", value: 100 } });
+}
+
+async function call(name, args = {}) {
+  const reply = await fetch(`http://127.0.0.1:${port}/_calls/${name}`, {
+    method: "POST",
+    headers: { "content-type": "application/json", cookie },
+    body: JSON.stringify(args),
+  });
+  const body = await reply.text();
+  assert.ok(reply.ok, `${name} got ${reply.status} ${body}`);
+  cookie ||= reply.headers.getSetCookie().map((line) => line.split(";")[0]).join("; ");
+  return body && JSON.parse(body);
+}
+
+async function timed(name, args) {
+  const start = Date.now();
+  const result = await call(name, args);
+  console.log(`${name}: ${Date.now() - start} ms`);
+  return result;
+}
+
+async function freePort() {
+  const probe = createServer().listen(0, "127.0.0.1");
+  await once(probe, "listening");
+  const { port } = probe.address();
+  await once(probe.close(), "close");
+  return port;
+}
+
+async function waitUntilHealthy() {
+  for (let tries = 0; tries < 300; tries++) {
+    if (await fetch(`http://127.0.0.1:${port}/healthz`).then((reply) => reply.ok, () => false)) return;
+    await sleep(100);
+  }
+  assert.fail("The server didn't start.");
+}
+END
