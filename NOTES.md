@@ -22,6 +22,7 @@ The brief leaves these open. Each says what the app does today.
 
 ## Other rules
 ### Who sees and does what
+- Anyone can change their own name.
 - Nobody joins without an admin's invitation, and a visitor sees nothing.
 - **Everyone** sees the book without its contact details: each customer's places, rest and wins, with the buyer and value of those wins.
 - **A salesperson** adds deals, requests calls for them and records how they ended. They don't see other people's open or lost deals.
@@ -39,8 +40,9 @@ The brief leaves these open. Each says what the app does today.
 - A request is refused if that quarter is already full, or if the deal already has a waiting, approved or completed call with that customer.
 - The salesperson or the account manager marks a call as completed, on its day or later.
 - A waiting request is declined by the account manager, or canceled by its salesperson.
-- Either can cancel an approved call. Once its day has passed only the account manager can, so that a salesperson can't free a place that was used.
-- The account manager is emailed about a request, and the salesperson about its answer or a new day. A cancellation is emailed to whichever of them didn't make it. No email has contact details.
+- Either of them can cancel an approved call. Once its day has passed only the account manager can, so that a salesperson can't free a place that was used.
+- A call shows only its latest note, so moving or canceling it replaces the one from its approval.
+- The account manager is emailed about a request, and the salesperson about its answer or a new day. A cancellation is emailed to whichever of them didn't make it. No email has contact details or anyone's note.
 
 ### Suggestions
 - Rest is counted from a customer's latest approved or completed call. Someone who has never had one comes first, and someone with a call still to come goes last.
