@@ -1,6 +1,6 @@
 import test_tabs { BrowserTab, css }
 import server/scenarios
-import ./helpers { Office, cancel_call, complete_call, salesperson }
+import ./helpers { Office, add_deal, cancel_call, complete_call, request_call, salesperson }
 import ./main { play }
 
 with scenarios, test_tabs
@@ -47,5 +47,13 @@ test "a customer's page lists only the calls that its reader is part of" {
     expect outline(office.mia.open_tab("/customers/{office.acme}"))
       == "Calls, Later, Dropped, Sooner, Tomorrow, Held, Today"
     expect outline(salesperson("Sue").open_tab("/customers/{office.acme}")) == ""
+  })
+}
+
+test "a manager's request to their own customer is listed once" {
+  play(() => {
+    office = Office()
+    _ = request_call(office.mia, add_deal(office.mia, "Upsell"), office.acme)
+    expect outline(office.mia.open_tab("/")) == "Needs your answer (1), Upsell"
   })
 }

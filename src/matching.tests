@@ -1,5 +1,6 @@
 import test_tabs { css }
 import server/scenarios { wait }
+import ./account { signed_in }
 import ./customers
 import ./helpers { Office, add_customer, add_deal, cancel_call, request_call, seen_by }
 import ./main { play }
@@ -94,5 +95,17 @@ test "if the last place goes while a request is being typed, the form says so an
     tab.type("Day of the call", "2027-04-06")
     tab.click("Send the request")
     expect tab.is_visible("Your request has gone to Mia.")
+  })
+}
+
+test "the day that's proposed is a week away, but stays in the quarter" {
+  play(() => {
+    office = Office()
+    (days_later, proposed) = each((0, "2027-03-08"), (27, "2027-03-31"))
+    deal_id = add_deal(office.sam, "Hooli")
+    wait(days_later * 24h)
+    tab = signed_in("Sam").open_tab("/deals/{deal_id}")
+    tab.click("Request a call with Acme")
+    expect tab.value("Day of the call") == proposed
   })
 }

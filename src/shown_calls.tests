@@ -2,7 +2,7 @@
 import test_tabs { BrowserTab, css }
 import server/scenarios { becomes_true }
 import ./account { signed_in }
-import ./helpers { Office }
+import ./helpers { Office, add_customer, cancel_call, request_call }
 import ./main { play }
 
 with scenarios, test_tabs
@@ -77,5 +77,15 @@ test "a request that's withdrawn while the manager is approving it stays cancele
     sam.click("Yes, cancel it")
     expect becomes_true(10s, () => mia.has_text(css("dialog"), "That call was canceled."))
     expect office.status_of(id) is :canceled
+  })
+}
+
+test "a deal's calls that were called off go below the rest" {
+  play(() => {
+    office = Office()
+    deal_id = office.deal_of(office.approved())
+    cancel_call(office.sam, request_call(office.sam, deal_id, add_customer(office.mia, "Birch")))
+    expect office.sam.open_tab("/deals/{deal_id}").texts(css(".call .badge"))
+      == ["Approved", "Canceled"]
   })
 }

@@ -54,3 +54,15 @@ test "the book and the customer's page show each quarter's places, and roll over
       .ends_with("3 of 4 left Rested 2 days")
   })
 }
+
+test "sorting the book by rest counts someone who was never called as the most rested"
+    with scenarios, test_tabs {
+  play(() => {
+    office = Office()
+    _ = (office.approved("2027-03-01"), add_customer(office.mia, "Aardvark"))
+    wait(48h)
+    tab = office.sam.open_tab("/customers")
+    tab.click("Rest")
+    expect tab.texts(css("tbody td:last-child")) == ["Rested 2 days", "Never called"]
+  })
+}
