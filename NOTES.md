@@ -5,6 +5,8 @@ The brief leaves these open. Each says what the app does today.
 
 - **Which quarter does a call count in?** The calendar quarter of the day that it's booked for, whenever it was approved. There are no fiscal quarters.
 - **What if a customer wants fewer calls than are already booked?** The lower limit is refused until enough calls are canceled. If they've been held already, the manager can pause the customer until the next quarter. A quarter that has ended doesn't stand in the way of a lower limit.
+- **Which limit is a quarter that has ended held to?** The one that the customer had as it ended. No call can be added to it, and a limit that's set later doesn't apply to it.
+- **May a change of time zone bring back a quarter that has ended?** Yes, so that a mistake can be undone, and today's limits then apply to it. If that would put a customer over their limit, the change is refused until enough calls are canceled or the quarter has ended in that zone too.
 - **What is a match?** The same industry and the same product. Customers who share only one are offered after those, product first.
 - **How long does a salesperson keep the contact details?** While their call is approved, and for good once it's completed. Canceling it hides them again.
 - **Who helped win a deal?** Every customer who completed a call for it. Each is credited with its whole value.
@@ -12,7 +14,7 @@ The brief leaves these open. Each says what the app does today.
 
 ## Rules that always hold
 1. Only a customer's account manager approves a call, or moves it to another day. Not even an admin can do it for them.
-2. A customer's approved and completed calls in a quarter never exceed their limit.
+2. In this quarter and every later one, a customer's approved and completed calls never exceed their limit, whatever is done to the time zone. A quarter that has ended gains no calls, so it stays within the limit that it ended with.
 3. A canceled call gives its place back. A request takes no place until it's approved.
 4. A call is completed only after it was approved. One that's completed, declined or canceled never changes again, and no call is ever erased.
 5. A customer's contact details are shown only to their account manager, and to a salesperson who has an approved or completed call with them.

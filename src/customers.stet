@@ -71,7 +71,7 @@ fn check_name_is_free(db: State, id: Str, name: Str) {
 }
 
 fn check_limit_covers_bookings(db: State, id: Str, limit: Int, now: Moment) {
-  quarter = places.quarter_over(db.calls, id, limit, from: quarters.of(db.today(now))) else return
+  quarter = places.quarter_over(db.calls, id, limit, from: db.this_quarter(now)) else return
   booked = places.taken(db.calls, id, quarter)
   fail calls.invalid(
     "{booked} calls are already approved or completed in {quarters.label(quarter)}. Cancel some first, or pause this customer.",

@@ -92,8 +92,8 @@ pub fn booked_by_manager(before: State, after: State, by: Author) -> Bool {
   )
 }
 
-// A limit can be broken by booking a call or by lowering the limit, so it takes this rule and the
-// next.
+// A limit can be broken by booking a call, by lowering the limit, or by going back to a quarter
+// that had a higher one. So it takes this rule and the next two.
 pub fn booked_within_limit(before: State, after: State) -> Bool {
   after.calls.all_new_values(
     before.calls,
@@ -111,8 +111,19 @@ pub fn limit_covers_bookings(before: State, after: State, at: Moment) -> Bool {
     (some(saved), some(edited)) = (was, now) else return true
     limit = edited.profile.limit
     limit >= saved.profile.limit
-      or places.quarter_over(after.calls, id, limit, from: quarters.of(before.today(at))) is none
+      or places.quarter_over(after.calls, id, limit, from: before.this_quarter(at)) is none
   })
+}
+
+pub fn reopened_within_limit(before: State, after: State, at: Moment) -> Bool {
+  if after.time_zone == before.time_zone { return true }
+  quarter = after.this_quarter(at)
+  quarter >= before.this_quarter(at)
+    or after.customers.all()
+      .to_list()
+      .all(
+        ((id, it)) => places.quarter_over(after.calls, id, it.profile.limit, from: quarter) is none
+      )
 }
 
 pub fn calls_keep_their_parties(before: State, after: State) -> Bool {

@@ -27,13 +27,12 @@ fn customer(name: Str, manager_id: Str, limit: Int = 1) -> Customer {
   Customer { profile: listing(name, limit).profile, manager_id }
 }
 
-// Returns everyone whom the rules would let make this edit.
-fn who_may(before: State, make_edit: fn(edit State)) -> List<Text> {
+// Returns everyone whom the rules would let make this edit, just as the day `on` begins in UTC.
+fn who_may(before: State, make_edit: fn(edit State), on: Str = "2027-03-01") -> List<Text> {
   everyone: List<Text> = ["admin", "max", "mia", "sam", "sue"]
   everyone.filter(user_id => {
     var after = copy before
-    var tx =
-      saved_state.fake_tx(user_id, date("2027-03-01").start_of_day(), role_of(user_id).rank())
+    var tx = saved_state.fake_tx(user_id, date(on).start_of_day(), role_of(user_id).rank())
     make_edit(edit after)
     saved_state.run_rules(before, after, edit tx)
     tx.broken_rule is none
@@ -141,6 +140,14 @@ test "a limit isn't lowered below what's booked, unless that quarter has ended" 
   lowered_too_far =
     who_may(before, db => db.customers.put("acme", customer("Acme", "mia", limit: 1)))
   expect lowered_too_far.is_empty() == (day != "2026-12-31")
+}
+
+test "a quarter is brought back only if its calls are within today's limits" {
+  (status, zone) = (each(Status.all), each("Pacific/Honolulu", "Asia/Tokyo"))
+  before = with_calls([call(:completed), call(status)])
+  is_over = status is :approved | :completed and zone == "Pacific/Honolulu"
+  expect who_may(before, db => { db.time_zone = zone }, on: "2027-04-01").join(" ")
+    == if is_over { "" } else { "admin" }
 }
 
 test "thanks are for a completed call on a won deal, by the manager, and stay as they are" {

@@ -38,6 +38,7 @@ pub fn State.deal_of(self, call: Call) -> Deal {
 
 // The date where the company is.
 pub fn State.today(self, now: Moment) -> Date { date_in(@time_zone, now) }
+pub fn State.this_quarter(self, now: Moment) -> Quarter { quarters.of(@today(now)) }
 
 fn date_in(time_zone: Str, now: Moment) -> Date {
   tzdata.load(time_zone)?.to_local(now).date else panic("only a known time zone is saved")
@@ -135,6 +136,12 @@ pub State is saved_state.Stored {
       rules.limit_covers_bookings(before, after, tx.now),
     )
     proved require kept_bookings
+
+    kept_calendar = tx.keeps_rule(
+      "no quarter is brought back in which a customer is over their limit",
+      rules.reopened_within_limit(before, after, tx.now),
+    )
+    proved require kept_calendar
 
     kept_history = tx.keeps_rule(
       "a customer or a deal that has calls isn't removed",
