@@ -48,7 +48,7 @@ export mutation set_paused(user: User, edit db: State, id: Text, is_paused: Bool
 
 export mutation delete(user: User, edit db: State, id: Text, seen: Seen<Profile>) {
   seen.check_unchanged(access.own_customer(db, user, id).profile)
-  if db.calls.count_by(it => it.customer, id) > 0 {
+  if places.was_ever_asked(db.calls, id) {
     fail calls.invalid("A customer with a history of calls can't be deleted. Pause them instead.")
   }
 

@@ -5,6 +5,7 @@ import server/backend { Tx, User }
 import ./access
 import ./account
 import ./call_mail
+import ./places
 import ./records { Call, Deal, Pitch, Stage }
 import ./state { Calls, State }
 
@@ -78,9 +79,11 @@ fn ends_with_deal(call: Call, today: Date) -> Bool {
 
 fn cancel_unneeded_calls(edit saved: Calls, user: User, deal_id: Str, today: Date) {
   claim only_cancels(old saved, saved, deal_id)
+  claim takes_no_place(old saved, saved)
 
   for id in saved.all_with_key(it => it.deal, deal_id).keys() {
     invariant only_cancels(old saved, saved, deal_id)
+    invariant takes_no_place(old saved, saved)
 
     call = saved.get(id) else continue
     if ends_with_deal(call, today) {
@@ -105,6 +108,12 @@ spec fn only_cancels(before: Calls, after: Calls, deal_id: Str) -> Bool {
         and now.status is :canceled
         and now.deal_id == deal_id
         and now.customer_id == was.customer_id)
+  }
+}
+
+spec fn takes_no_place(before: Calls, after: Calls) -> Bool {
+  every customer_id: Text, quarter: Int {
+    places.booked(after, customer_id, quarter) <= places.booked(before, customer_id, quarter)
   }
 }
 

@@ -126,6 +126,15 @@ pub fn reopened_within_limit(before: State, after: State, at: Moment) -> Bool {
       )
 }
 
+// Otherwise a quarter that has ended could be filled up to a limit that was raised since.
+pub fn booked_ahead(before: State, after: State, at: Moment) -> Bool {
+  after.calls.all_new_values(
+    before.calls,
+    call => (call.status is :approved | :completed, call.day),
+    ((is_booked, day)) => not is_booked or day >= after.today(at),
+  )
+}
+
 pub fn calls_keep_their_parties(before: State, after: State) -> Bool {
   keeps_customers = after.customers.all_changes(before.customers, (id, _, now) => {
     now is not none or after.calls.count_by(it => it.customer, id) == 0

@@ -142,6 +142,16 @@ test "a limit isn't lowered below what's booked, unless that quarter has ended" 
   expect lowered_too_far.is_empty() == (day != "2026-12-31")
 }
 
+test "a call is approved for or moved to today or later, though it's completed afterward" {
+  (status, day) =
+    (each(Status.requested, Status.approved), each("2026-12-31", "2027-02-28", "2027-03-01"))
+  expect who_may(with_calls([call(status)]), db => db.calls.put("0", call(:approved, day)))
+      .join(" ")
+    == if day == "2027-03-01" { "mia" } else { "" }
+  expect who_may(with_calls([call(:approved, day)]), db => db.calls.put("0", call(:completed, day)))
+    == ["mia", "sam"]
+}
+
 test "a quarter is brought back only if its calls are within today's limits" {
   (status, zone) = (each(Status.all), each("Pacific/Honolulu", "Asia/Tokyo"))
   before = with_calls([call(:completed), call(status)])

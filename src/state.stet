@@ -8,6 +8,7 @@ import server/private_rows { Private }
 import server/saved_state
 import server/store
 import ../share/quarters { Quarter }
+import ./overbooking
 import ./records { Call, Contact, Customer, Deal, Name, ThankYou }
 import ./roles { Role }
 import ./rules
@@ -38,7 +39,9 @@ pub fn State.deal_of(self, call: Call) -> Deal {
 
 // The date where the company is.
 pub fn State.today(self, now: Moment) -> Date { date_in(@time_zone, now) }
-pub fn State.this_quarter(self, now: Moment) -> Quarter { quarters.of(@today(now)) }
+pub fn State.this_quarter(self, now: Moment) -> Quarter { quarter_in(@time_zone, now) }
+
+pub fn quarter_in(time_zone: Str, now: Moment) -> Quarter { quarters.of(date_in(time_zone, now)) }
 
 fn date_in(time_zone: Str, now: Moment) -> Date {
   tzdata.load(time_zone)?.to_local(now).date else panic("only a known time zone is saved")
@@ -142,6 +145,17 @@ pub State is saved_state.Stored {
       rules.reopened_within_limit(before, after, tx.now),
     )
     proved require kept_calendar
+
+    kept_past = tx.keeps_rule(
+      "no call is booked for a day that has passed",
+      rules.booked_ahead(before, after, tx.now),
+    )
+    proved require kept_past
+
+    // What the last four rules are for. It's proved apart from them, in case they leave a way open.
+    if not tx.skips_proof {
+      proved require overbooking.keeps_limits(before, after, tx.now)
+    }
 
     kept_history = tx.keeps_rule(
       "a customer or a deal that has calls isn't removed",
