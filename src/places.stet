@@ -14,6 +14,11 @@ pub spec fn booked(saved: Calls, customer_id: Text, quarter: Quarter) -> Int {
   saved.rows_with(it => it.place, (customer_id, quarter)).size()
 }
 
+// The claims on what's shown and on what's approved both use this, so those two agree.
+pub spec fn left(saved: Calls, customer_id: Text, limit: Int, quarter: Quarter) -> Int {
+  limit - min(booked(saved, customer_id, quarter), 1 << 50)
+}
+
 // Returns a quarter, `from` or later, in which the customer has more than `limit` calls booked.
 pub fn quarter_over(saved: Calls, customer_id: Str, limit: Int, from: Quarter) -> Quarter? {
   claim if result is none and limit >= 0 {

@@ -62,6 +62,11 @@ export mutation approve(
   day: Date,
   note: Note,
 ) {
+  claim succeeds == can_approve(old db, user, seen.value, day, (old db).today(old tx.now))
+  claim if succeeds {
+    db.calls.row(seen.value.id) is some(saved) and saved.status is :approved and saved.day == day
+  }
+
   today = db.today(tx.now)
   call = call_to(:approve, db, user, seen, today)
   customer = db.customer_of(call)
@@ -69,6 +74,19 @@ export mutation approve(
   check_day(day, today)
   check_room(db, call.customer_id, customer, day)
   save(edit db, edit tx, :approved, seen.value.id, Call { ..call, status: :approved, day, note })
+}
+
+// The rules would all hold if every approval were refused, so this says just which are accepted.
+spec fn can_approve(db: State, user: User, seen: Terms, day: Date, today: Date) -> Bool {
+  call = db.calls.row(seen.id) else return false
+  customer = db.customers.row(call.customer_id) else return false
+  customer.manager_id == user.id
+    and call.status is :requested
+    and seen == shown_calls.terms(db, seen.id, call)
+    and not customer.is_paused
+    and day >= today
+    and quarters.of(day) <= quarters.of(today) + 1
+    and places.left(db.calls, call.customer_id, customer.profile.limit, quarters.of(day)) > 0
 }
 
 export mutation move(
