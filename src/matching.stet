@@ -1,9 +1,12 @@
 // Which customers to suggest for a deal, and in what order.
+import time { Date }
 import unicode
 import server/backend { Now, User }
+import ../share/quarters
 import ./access
 import ./book { Entry }
-import ./records { Pitch, Profile }
+import ./places
+import ./records { Call, Customer, Pitch, Profile }
 import ./state { State }
 import ./workload { Usage }
 
@@ -17,22 +20,97 @@ pub data Match { entry: Entry, fit: Fit, usage: Usage, has_declined: Bool }
 pub data Matches { suggested: List<Match>, spared: List<Match> }
 
 export query for_deal(user: User, db: State, now: Now, id: Text, is_next_quarter: Bool) -> Matches {
-  (pitch, today) = (access.deal(db, user, id).pitch, db.today(now))
-  its_calls = access.calls_for_deal(db, user, id).map(((_, call)) => call)
-
-  var matches = List<Match>()
-  for (customer_id, customer) in access.customers(db, user) {
-    earlier = its_calls.filter(call => call.customer_id == customer_id)
-    if earlier.any(call => not call.is_called_off()) { continue }
-    fit = fit_of(customer.profile, pitch) else continue
-    entry = book.entry(db, user, customer_id, customer, today)
-    usage = if is_next_quarter { entry.workload.next_quarter } else { entry.workload.this_quarter }
-    has_declined = earlier.any(call => call.status is :declined)
-    matches.push(Match { entry, fit, usage, has_declined })
+  claim if db.deals.row(id)?.owner_id == user.id { succeeds }
+  claim if succeeds {
+    db.deals.row(id) is some(deal) and are_suggestions(result.suggested, db, Wanted {
+      deal_id: id,
+      pitch: deal.pitch,
+      today: db.today(now),
+      is_next_quarter,
+    })
   }
 
+  pitch = access.deal(db, user, id).pitch
+  ranked_matches(db, user, Wanted { deal_id: id, pitch, today: db.today(now), is_next_quarter })
+}
+
+// What a salesperson wants a reference for, and when.
+data Wanted { deal_id: Text, pitch: Pitch, today: Date, is_next_quarter: Bool }
+
+fn ranked_matches(db: State, user: User, wanted: Wanted) -> Matches {
+  claim if db.deals.row(wanted.deal_id)?.owner_id == user.id { succeeds }
+  claim if succeeds { are_suggestions(result.suggested, db, wanted) }
+
+  var matches = all_matches(db, user, wanted)
   matches.sort_by(it => unicode.name_key(it.entry.profile.name))
+
+  // This ties what the shortlist goes by to the saved rows.
+  prove every one in matches {
+    is_true_to_the_book(one, db, wanted)
+      and one.is_available() == can_take_a_call(db, one.entry.id, wanted)
+  }
+
   Matches { suggested: shortlist(matches), spared: matches.filter(it => not it.is_available()) }
+}
+
+fn all_matches(db: State, user: User, wanted: Wanted) -> List<Match> {
+  claim if succeeds {
+    every one in result { is_true_to_the_book(one, db, wanted) }
+  }
+
+  claim if succeeds {
+    every id: Text {
+      if is_candidate(db, id, wanted) {
+        any one in result { one.entry.id == id }
+      }
+    }
+  }
+
+  its_calls = access.calls_for_deal(db, user, wanted.deal_id)
+  customers = access.customers(db, user)
+  var matches = List<Match>()
+  for done, (id, customer) in customers {
+    invariant every one in matches { is_true_to_the_book(one, db, wanted) }
+    invariant every i in 0..done {
+      if is_candidate(db, customers[i].0, wanted) {
+        any one in matches { one.entry.id == customers[i].0 }
+      }
+    }
+
+    if match_for(db, user, wanted, its_calls, id, customer) is some(one) { matches.push(one) }
+  }
+
+  matches
+}
+
+// `its_calls` are the deal's.
+fn match_for(
+  db: State,
+  user: User,
+  wanted: Wanted,
+  its_calls: [(Text, Call)],
+  id: Str,
+  customer: Customer,
+) -> Match? {
+  proved require identical(db.customers.row(id), some(customer))
+  proved require are_calls_for(its_calls, db, wanted.deal_id)
+  claim (result is not none) == is_candidate(db, id, wanted)
+  claim if result is some(one) { one.entry.id == id and is_true_to_the_book(one, db, wanted) }
+
+  if its_calls.any(((_, call)) => call.customer_id == id and not call.is_called_off()) {
+    return none
+  }
+
+  fit = try fit_of(customer.profile, wanted.pitch)
+  entry = book.entry(db, user, id, customer, wanted.today)
+  usage = if wanted.is_next_quarter {
+    entry.workload.next_quarter
+  } else {
+    entry.workload.this_quarter
+  }
+
+  has_declined = its_calls.any(((_, call)) => call.customer_id == id and call.status is :declined)
+  Match { entry, fit, usage, has_declined }
 }
 
 fn fit_of(profile: Profile, pitch: Pitch) -> Fit? {
@@ -63,8 +141,79 @@ fn shortlist(matches: [Match]) -> List<Match> {
   })
 }
 
+// ## What the suggestions have to be, in terms of the saved rows
+
+spec fn are_suggestions(suggested: [Match], db: State, wanted: Wanted) -> Bool {
+  are_true = every one in suggested {
+    is_true_to_the_book(one, db, wanted) and can_take_a_call(db, one.entry.id, wanted)
+  }
+
+  miss_nobody = every id: Text {
+    if is_candidate(db, id, wanted) and can_take_a_call(db, id, wanted) {
+      any one in suggested { one.entry.id == id }
+    }
+  }
+
+  are_in_order = every i in 1..suggested.size { may_come_before(suggested[i - 1], suggested[i]) }
+  are_true and miss_nobody and are_in_order
+}
+
+// The customer has something in common with the buyer, and hasn't been asked about this deal.
+spec fn is_candidate(db: State, id: Text, wanted: Wanted) -> Bool {
+  db.customers.row(id) is some(customer)
+    and true_fit(customer.profile, wanted.pitch) is not none
+    and every call_id: Text {
+      if db.calls.row(call_id) is some(call)
+          and call.deal_id == wanted.deal_id
+          and call.customer_id == id {
+        call.status is :declined | :canceled
+      }
+    }
+}
+
+spec fn can_take_a_call(db: State, id: Text, wanted: Wanted) -> Bool {
+  db.customers.row(id) is some(customer)
+    and not customer.is_paused
+    and places.left(db.calls, id, customer.profile.limit, wanted.quarter()) > 0
+}
+
+spec fn is_true_to_the_book(one: Match, db: State, wanted: Wanted) -> Bool {
+  id = one.entry.id
+  is_candidate(db, id, wanted)
+    and db.customers.row(id) is some(customer)
+    and one.entry.profile == customer.profile
+    and one.entry.is_paused == customer.is_paused
+    and true_fit(customer.profile, wanted.pitch) == one.fit
+    and workload.is_usage(one.usage, db.calls, id, customer.profile.limit, wanted.quarter())
+    and workload.is_rest(one.entry.workload.days_rested, db.calls, id, wanted.today)
+}
+
+spec fn Wanted.quarter(self) -> Int {
+  quarters.of(@today) + if @is_next_quarter { 1 } else { 0 }
+}
+
+spec fn true_fit(profile: Profile, pitch: Pitch) -> Fit? {
+  has_industry = unicode.name_key(profile.industry) == unicode.name_key(pitch.industry)
+  if unicode.name_key(profile.product) == unicode.name_key(pitch.product) {
+    if has_industry { :both } else { :product }
+  } else {
+    if has_industry { :industry } else { none }
+  }
+}
+
+spec fn are_calls_for(listed: [(Text, Call)], db: State, deal_id: Text) -> Bool {
+  (every (id, call) in listed {
+    call.deal_id == deal_id and identical(db.calls.row(id), some(call))
+  })
+    and every id: Text {
+      if db.calls.row(id)?.deal_id == deal_id {
+        any one in listed { one.0 == id }
+      }
+    }
+}
+
 spec fn may_come_before(first: Match, second: Match) -> Bool {
-  if first.fit != second.fit { return Int(first.fit) < Int(second.fit) }
+  if first.fit != second.fit { return first.fit is :both or second.fit is :industry }
   match (first.entry.workload.days_rested, second.entry.workload.days_rested) {
     (none, _) => true
     (some(_), none) => false
