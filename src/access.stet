@@ -42,20 +42,26 @@ pub fn check_may_list_customers(user: User) {
 
 // Returns none if the user may not see this customer's contact details.
 pub fn contact(db: State, user: User, customer_id: Str) -> Contact? {
-  // This spells the rule out, so that a slip in one of the helpers can't change it too.
-  claim if result is not none {
-    db.customers.row(customer_id)?.manager_id == user.id or any call_id: Text {
-      db.calls.row(call_id) is some(booked)
-        and booked.customer_id == customer_id
-        and booked.status is :approved | :completed
-        and db.deals.row(booked.deal_id)?.owner_id == user.id
-    }
+  claim if result is not none { may_see_contact(db, user.id, customer_id) }
+  claim if may_see_contact(db, user.id, customer_id) and db.has_contact(customer_id) {
+    result is not none
   }
 
   is_manager = manages(user, try db.customers.get(customer_id))
   if not is_manager and not has_booked_call(db, user, customer_id) { return none }
   stored = try db.contacts.get(customer_id)
   stored.read(private_rows.read_as(customer_id))
+}
+
+// This spells the rule out, so that a slip in one of the helpers can't change it too.
+pub spec fn may_see_contact(db: State, user_id: Text, customer_id: Text) -> Bool {
+  customer = db.customers.row(customer_id) else return false
+  customer.manager_id == user_id or any call_id: Text {
+    db.calls.row(call_id) is some(booked)
+      and booked.customer_id == customer_id
+      and booked.status is :approved | :completed
+      and db.deals.row(booked.deal_id)?.owner_id == user_id
+  }
 }
 
 fn has_booked_call(db: State, user: User, customer_id: Str) -> Bool {

@@ -13,12 +13,31 @@ import server/http
 import server/private_rows
 import server/saved_state
 import ./access
+import ./agenda
+import ./book
+import ./customers
 import ./people
+import ./privacy
+import ./references
 import ./routes
 import ./state { database }
 
 // Only access.contact can look inside a customer's saved contact details.
 claim never uses private_rows.read_as except [access.contact]
+claim never uses private_rows.Private.read_for_index
+
+// Only these can call that, so no mail or other reply has the details. Before you list another,
+// give it a proof in privacy.stet.
+claim never uses access.contact except [
+  agenda.current,
+  agenda.history,
+  book.page,
+  customers.get,
+  customers.update,
+  references.for_deal,
+  references.get,
+  references.with_customer,
+]
 
 fn main() {
   system.private_file_modes()  // so that this machine's other users can't read what it saves

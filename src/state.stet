@@ -37,6 +37,10 @@ pub fn State.deal_of(self, call: Call) -> Deal {
   @deals.get(call.deal_id) else panic("a deal that has calls isn't removed")
 }
 
+pub spec fn State.has_contact(self, customer_id: Text) -> Bool {
+  @contacts.row(customer_id)?.owner == customer_id
+}
+
 // The date where the company is.
 pub fn State.today(self, now: Moment) -> Date { date_in(@time_zone, now) }
 pub fn State.this_quarter(self, now: Moment) -> Quarter { quarter_in(@time_zone, now) }
