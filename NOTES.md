@@ -17,7 +17,7 @@ The brief leaves these open. Each says what the app does today.
 2. In this quarter and every later one, a customer's approved and completed calls never exceed their limit, whatever is done to the time zone. A quarter that has ended gains no calls, so it stays within the limit that it ended with.
 3. A canceled call gives its place back. A request takes no place until it's approved.
 4. A call is completed only after it was approved. One that's completed, declined or canceled never changes again, and no call is ever erased.
-5. A customer's contact details are shown only to their account manager, and to a salesperson who has an approved or completed call with them.
+5. A customer's contact details are shown only to their account manager, and to a salesperson who has an approved or completed call with them. Those people always get them, and they're deleted with the customer.
 6. Only its account manager changes a customer, though an admin can hand one over to another manager.
 7. Only its salesperson changes a deal or requests a call for it, though an admin can record how it ended.
 8. A customer is thanked only for a completed call on a deal that was won, only once for it, and only by their account manager.

@@ -47,6 +47,12 @@ pub fn contact(db: State, user: User, customer_id: Str) -> Contact? {
     result is not none
   }
 
+  // They're that customer's details, as they were saved.
+  claim if result is some(shown) {
+    db.contacts.row(customer_id) is some(saved)
+      and saved == private_rows.Private(customer_id, shown)
+  }
+
   is_manager = manages(user, try db.customers.get(customer_id))
   if not is_manager and not has_booked_call(db, user, customer_id) { return none }
   stored = try db.contacts.get(customer_id)

@@ -27,6 +27,10 @@ export query list(user: User, db: State, now: Now) -> List<Entry> {
 pub data CustomerPage { entry: Entry, contact: Contact? }
 
 export query page(user: User, db: State, now: Now, id: Text) -> CustomerPage {
+  claim if access.may_see_contact(db, user.id, id) and db.has_contact(id) {
+    succeeds and result.contact is not none and result.contact == access.contact(db, user, id)
+  }
+
   CustomerPage {
     entry: entry(db, user, id, access.customer(db, user, id), db.today(now)),
     contact: access.contact(db, user, id),

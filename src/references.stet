@@ -11,6 +11,16 @@ import ./shown_calls { ShownCall, Terms }
 import ./state { State }
 
 export query get(user: User, db: State, now: Now, id: Text) -> ShownCall {
+  // Once a call is approved, its salesperson gets the customer's contact details.
+  claim if db.calls.row(id) is some(call)
+      and call.status is :approved | :completed
+      and db.deals.row(call.deal_id)?.owner_id == user.id
+      and db.has_contact(call.customer_id) {
+    succeeds
+      and result.contact is not none
+      and result.contact == access.contact(db, user, call.customer_id)
+  }
+
   shown_calls.shown(db, user, id, access.call(db, user, id), db.today(now))
 }
 

@@ -41,6 +41,18 @@ pub fn own_contacts(before: State, after: State, by: Author) -> Bool {
   })
 }
 
+// Otherwise a salesperson's call could be approved, and leave them with nobody to get in touch
+// with.
+pub fn contacts_go_with_customers(before: State, after: State) -> Bool {
+  come_and_go = after.customers.all_changes(before.customers, (id, was, now) => {
+    (was is not none and now is not none) or after.contacts.has(id) == (now is not none)
+  })
+
+  come_and_go and after.contacts.all_changes(before.contacts, (id, _, now) => {
+    if after.customers.has(id) { now?.owner == id } else { now is none }
+  })
+}
+
 // An admin may record how a deal ended, as when its salesperson has left.
 pub fn own_deals(before: State, after: State, by: Author) -> Bool {
   after.deals.all_changes(before.deals, (_, was, now) => match (was, now) {

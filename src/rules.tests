@@ -3,7 +3,7 @@
 import server/private_rows { Private }
 import server/saved_state
 import ./helpers { dana, date, listing, pitch }
-import ./records { Call, Customer, Deal, Stage, ThankYou }
+import ./records { Call, Contact, Customer, Deal, Stage, ThankYou }
 import ./roles { Role }
 
 table role_of(user_id: Str) -> Role {
@@ -15,10 +15,19 @@ table role_of(user_id: Str) -> Role {
 // Mia manages Acme, who take one call a quarter. Sam is selling to Globex.
 fn sample() -> State {
   var db = State {}
-  db.customers.insert("acme", customer("Acme", "mia"))
-  db.contacts.insert("acme", Private("acme", dana()))
+  add_to_book(edit db, "acme", customer("Acme", "mia"))
   db.deals.insert("globex", deal("sam"))
   db
+}
+
+fn add_to_book(edit db: State, id: Str, added: Customer) {
+  db.customers.insert(id, added)
+  db.contacts.insert(id, Private(id, dana()))
+}
+
+fn remove_from_book(edit db: State, id: Str) {
+  db.customers.remove(id)
+  db.contacts.remove(id)
 }
 
 fn deal(owner_id: Str) -> Deal { Deal { pitch: pitch("Globex"), owner_id } }
@@ -48,14 +57,22 @@ test "only an admin sets the time zone" {
 }
 
 test "only an account manager lists a customer, and only as their own" {
-  expect who_may(sample(), db => db.customers.put("birch", customer("Birch", "max"))) == ["max"]
-  expect who_may(sample(), db => db.customers.put("birch", customer("Birch", "sam"))).is_empty()
+  expect who_may(sample(), db => add_to_book(edit db, "birch", customer("Birch", "max"))) == ["max"]
+  expect who_may(sample(), db => add_to_book(edit db, "birch", customer("Birch", "sam"))).is_empty()
 }
 
 test "only its account manager changes a customer or its contact" {
   expect who_may(sample(), db => db.customers.put("acme", customer("Acme", "mia", 9))) == ["mia"]
-  expect who_may(sample(), db => db.customers.remove("acme")) == ["mia"]
-  expect who_may(sample(), db => db.contacts.remove("acme")) == ["mia"]
+  expect who_may(sample(), db => remove_from_book(edit db, "acme")) == ["mia"]
+  edited = Private("acme", Contact { ..dana(), phone: "555-0199" })
+  expect who_may(sample(), db => db.contacts.put("acme", edited)) == ["mia"]
+}
+
+test "a customer always has a contact of their own, which is deleted with them" {
+  expect who_may(sample(), db => db.customers.put("birch", customer("Birch", "max"))).is_empty()
+  expect who_may(sample(), db => db.contacts.remove("acme")).is_empty()
+  expect who_may(sample(), db => db.contacts.put("acme", Private("birch", dana()))).is_empty()
+  expect who_may(sample(), db => db.customers.remove("acme")).is_empty()
 }
 
 test "only an admin hands a customer over, and can't change them on the way" {
@@ -115,7 +132,7 @@ test "a call isn't erased or given to another deal, and keeps its customer and i
   expect who_may(before, db => db.calls.remove("0")).is_empty()
   expect who_may(before, db => db.calls.put("0", Call { ..call(:approved), deal_id: "other" }))
     .is_empty()
-  expect who_may(before, db => db.customers.remove("acme")).is_empty()
+  expect who_may(before, db => remove_from_book(edit db, "acme")).is_empty()
   expect who_may(before, db => db.deals.remove("globex")).is_empty()
 }
 

@@ -118,6 +118,12 @@ pub State is saved_state.Stored {
     )
     proved require kept_customers
 
+    kept_contacts = tx.keeps_rule(
+      "a contact is kept for just as long as its customer",
+      rules.contacts_go_with_customers(before, after),
+    )
+    proved require kept_contacts
+
     kept_deals =
       tx.keeps_rule("only its salesperson changes a deal", rules.own_deals(before, after, by))
     proved require kept_deals
