@@ -81,12 +81,17 @@ fn has_booked_call(db: State, user: User, customer_id: Str) -> Bool {
 
 // The deals that the user may see, oldest first. Each comes with its id.
 pub fn deals(db: State, user: User) -> List<(Text, Deal)> {
+  claim roles.is_admin(user.role) or every (_, listed) in result { listed.owner_id == user.id }
+
   if roles.is_admin(user.role) { return db.deals.all().to_list() }
   db.deals.all_with_key(it => it.owner, user.id).to_list()
 }
 
 // Returns a deal that the user may see, and close or reopen.
 pub fn deal(db: State, user: User, id: Str) -> Deal {
+  claim succeeds
+    == (db.deals.row(id) is some(row) and (row.owner_id == user.id or roles.is_admin(user.role)))
+
   if db.deals.get(id) is some(saved) and (owns(user, saved) or roles.is_admin(user.role)) {
     return saved
   }
@@ -123,6 +128,11 @@ pub fn answers_for(db: State, user: User, saved: Call) -> Bool {
 }
 
 pub fn may_see_call(db: State, user: User, saved: Call) -> Bool {
+  claim result
+    == (db.deals.row(saved.deal_id)?.owner_id == user.id
+      or db.customers.row(saved.customer_id)?.manager_id == user.id
+      or roles.is_admin(user.role))
+
   requested(db, user, saved) or answers_for(db, user, saved) or roles.is_admin(user.role)
 }
 

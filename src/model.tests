@@ -8,15 +8,29 @@ import ./records { Stage, Status }
 pub type Person = mia | max | sam | admin
 
 // None of these has summer time.
-pub table Zone | id: Str | hours_ahead: Int {
-  utc | "UTC" | 0
-  honolulu | "Pacific/Honolulu" | -10
-  kiritimati | "Pacific/Kiritimati" | 14
+pub table Zone | id: Str              | hours_ahead: Int {
+  utc          | "UTC"                | 0
+  honolulu     | "Pacific/Honolulu"   | -10
+  kiritimati   | "Pacific/Kiritimati" | 14
 }
 
-pub data Customer { name: Text, industry: Text, manager: Person, limit: Int = 2, is_paused: Bool = false }
+pub data Customer {
+  name: Text,
+  industry: Text,
+  manager: Person,
+  limit: Int = 2,
+  is_paused: Bool = false,
+}
+
 pub data Deal { owner: Person, value: Int, stage: Stage = :open }
-pub data Call { deal: Int, customer: Int, day: Date, status: Status = :requested, is_thanked: Bool = false }
+
+pub data Call {
+  deal: Int,
+  customer: Int,
+  day: Date,
+  status: Status = :requested,
+  is_thanked: Bool = false,
+}
 
 // Every customer has the same product, and every buyer is in retail.
 pub data Model {
@@ -59,7 +73,8 @@ pub fn quarter_of(day: Date) -> Int {
 pub fn Model.today(self) -> Date { @in_days(0) }
 
 pub fn Model.in_days(self, days: Int) -> Date {
-  date("2027-03-01").plus_days((@hours + @zone.hours_ahead).floor_div(24) + days) else panic("a story is short")
+  date("2027-03-01").plus_days((@hours + @zone.hours_ahead).floor_div(24) + days)
+    else panic("a story is short")
 }
 
 fn Call.is_booked(self) -> Bool { @status is :approved | :completed }
@@ -87,9 +102,11 @@ fn Model.allows(self, by: Person, step: Step) -> Bool {
       and not @customers[customer].is_paused
       and @is_bookable(day)
       and @left(customer, quarter_of(day)) > 0
-    :approve(i, _) | :move(i, _) | :decline(i) | :cancel(i) | :complete(i) => @allows_for_call(by, step, @calls[i])
+    :approve(i, _) | :move(i, _) | :decline(i) | :cancel(i) | :complete(i) =>
+      @allows_for_call(by, step, @calls[i])
     :set_stage(deal, _) => @deals[deal].owner == by or by is :admin
-    :thank(customer) => @customers[customer].manager == by and @wins(customer).any(call => not call.is_thanked)
+    :thank(customer) =>
+      @customers[customer].manager == by and @wins(customer).any(call => not call.is_thanked)
     :set_limit(customer, _) | :set_paused(customer, _) => @customers[customer].manager == by
     :hand_over(_, to) => by is :admin and to is not :sam
     :set_zone(_) => by is :admin
@@ -156,7 +173,9 @@ pub fn Model.count(self, customer: Int, quarter: Int, status: Status) -> Int {
 }
 
 pub fn Model.left(self, customer: Int, quarter: Int) -> Int {
-  @customers[customer].limit - @count(customer, quarter, :approved) - @count(customer, quarter, :completed)
+  @customers[customer].limit
+    - @count(customer, quarter, :approved)
+    - @count(customer, quarter, :completed)
 }
 
 pub fn Model.days_rested(self, customer: Int) -> Int? {

@@ -16,3 +16,9 @@ pub fn with_rank(rank: Int) -> Role {
 
 pub fn may_have_customers(rank: Int) -> Bool { rank >= Role.account_manager.rank() }
 pub fn is_admin(rank: Int) -> Bool { rank >= Role.admin.rank() }
+
+// The rules and access.stet both call those two, so a slip in one would get past their proofs.
+claim every role: Role {
+  is_admin(role.rank()) == (role is :admin)
+    and may_have_customers(role.rank()) == (role is not :salesperson)
+}

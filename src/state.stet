@@ -106,10 +106,12 @@ pub State is saved_state.Stored {
     State { time_zone, names: _, customers: _, contacts: _, deals: _, calls: _, thanks: _ } = after
     by = rules.Author { id: tx.user_id, rank: tx.role }
 
-    tx.guard_rule(
+    kept_zone = tx.keeps_rule(
       "only an admin sets the time zone",
       time_zone == before.time_zone or roles.is_admin(by.rank),
     )
+    proved require kept_zone
+
     tx.guard_rule("only an admin sets someone else's name", rules.own_name(before, after, by))
 
     kept_customers = tx.keeps_rule(
