@@ -104,6 +104,28 @@ pub fn booked_by_manager(before: State, after: State, by: Author) -> Bool {
   )
 }
 
+// Calls that were approved before the pause stand.
+pub fn paused_are_spared(before: State, after: State) -> Bool {
+  after.calls.all_new_values(
+    before.calls,
+    call => (call.status, call.customer_id),
+    ((status, customer_id)) => status is not :requested | :approved
+      or before.customers.get(customer_id)?.is_paused == false,
+  )
+}
+
+// Otherwise a salesperson could turn an approved call into one that the manager never approved.
+pub fn approved_buyers_stay(before: State, after: State) -> Bool {
+  after.deals.all_changes(before.deals, (id, was, now) => {
+    (some(saved), some(edited)) = (was, now) else return true
+    edited.pitch.buyer == saved.pitch.buyer
+      or after.calls
+        .all_with_key(it => it.deal, id)
+        .to_list()
+        .all(((_, call)) => call.status is not :approved | :completed)
+  })
+}
+
 // A limit can be broken by booking a call, by lowering the limit, or by going back to a quarter
 // that had a higher one. So it takes this rule and the next two.
 pub fn booked_within_limit(before: State, after: State) -> Bool {
@@ -160,9 +182,10 @@ pub fn calls_keep_their_parties(before: State, after: State) -> Bool {
 }
 
 pub fn thanks_are_earned(before: State, after: State, by: Author) -> Bool {
-  after.thanks.all_changes(before.thanks, (call_id, was, _) => {
+  after.thanks.all_changes(before.thanks, (call_id, was, now) => {
     call = before.calls.get(call_id) else return false
     was is none
+      and now?.by_id == by.id
       and call.status is :completed
       and before.deals.get(call.deal_id)?.stage == :won
       and by.manages(before, call.customer_id)

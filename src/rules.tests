@@ -136,6 +136,25 @@ test "a call isn't erased or given to another deal, and keeps its customer and i
   expect who_may(before, db => db.deals.remove("globex")).is_empty()
 }
 
+test "a paused customer is neither asked nor booked, though their approved calls go on" {
+  var before = with_calls([call(:requested), call(:approved, "2027-04-01")])
+  before.customers.put("acme", Customer { ..customer("Acme", "mia"), is_paused: true })
+  expect who_may(before, db => db.calls.put("new", call(:requested))).is_empty()
+  expect who_may(before, db => db.calls.put("0", call(:approved))).is_empty()
+  expect who_may(before, db => db.calls.put("0", call(:declined))) == ["mia"]
+  expect who_may(before, db => db.calls.put("1", call(:approved))) == ["mia"]
+}
+
+test "a deal's buyer is fixed while it has a booked call, and its value isn't" {
+  status = each(Status.all)
+  before = with_calls([call(status)])
+  renamed = Deal { ..deal("sam"), pitch: pitch("Hooli") }
+  expect who_may(before, db => db.deals.put("globex", renamed)).join(" ")
+    == if status is :approved | :completed { "" } else { "sam" }
+  repriced = Deal { ..deal("sam"), pitch: pitch("Globex", 7) }
+  expect who_may(before, db => db.deals.put("globex", repriced)) == ["sam"]
+}
+
 test "just the approved and completed calls in the same quarter count toward a limit" {
   (status, day) = (each(Status.all), each("2026-03-10", "2026-12-31", "2027-01-01", "2027-04-01"))
   before = with_calls([call(:requested), call(status, day)])
@@ -184,6 +203,7 @@ test "thanks are for a completed call on a won deal, by the manager, and stay as
   card = ThankYou { by_id: "mia", day: date("2027-03-01"), note: "A card" }
   expected = if status is :completed and stage is :won { "mia" } else { "" }
   expect who_may(before, db => db.thanks.put("0", card)).join(" ") == expected
+  expect who_may(before, db => db.thanks.put("0", ThankYou { ..card, by_id: "max" })).is_empty()
 
   before.thanks.put("0", card)
   expect who_may(before, db => db.thanks.put("0", ThankYou { ..card, note: "Again" })).is_empty()

@@ -142,6 +142,16 @@ pub State is saved_state.Stored {
     )
     proved require kept_approvals
 
+    kept_pauses = tx.keeps_rule(
+      "a paused customer is neither asked nor booked",
+      rules.paused_are_spared(before, after),
+    )
+    proved require kept_pauses
+
+    kept_buyers =
+      tx.keeps_rule("an approved call keeps its buyer", rules.approved_buyers_stay(before, after))
+    proved require kept_buyers
+
     kept_limits =
       tx.keeps_rule("no call is booked past a limit", rules.booked_within_limit(before, after))
     proved require kept_limits

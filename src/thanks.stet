@@ -74,7 +74,8 @@ export mutation record(
   thank_you = ThankYou { by_id: user.id, day: db.today(now), note }
   for call_id in call_ids {
     invariant every other: Text {
-      call_ids.has(other) or identical(db.thanks.row(other), (old db.thanks).row(other))
+      (call_ids.has(other) and db.thanks.row(other)?.by_id == user.id)
+        or identical(db.thanks.row(other), (old db.thanks).row(other))
     }
 
     db.thanks.insert(call_id, thank_you)
