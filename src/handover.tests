@@ -61,7 +61,8 @@ test "a manager is made a salesperson only once they have no customers" {
     expect admin.send(demoting) fails e and e.message.starts_with("They still have customers.")
 
     // An invitation gives a role too, and mustn't be a way around that.
-    expect admin.send(Server.people.invite("Mia", "mia@example.com", :salesperson)) fails _
+    expect admin.send(Server.people.invite("Mia", "mia@example.com", :salesperson)) fails e
+      and e.kind is :invalid
     expect mia.send(Server.account.me()).role is :account_manager
 
     admin.send(Server.handover.give(everyone(admin), invited("Max", :account_manager).1))

@@ -64,8 +64,16 @@ test "a few stories have each kind of step both accepted and refused" {
 // are taken by the right person, or few calls would get as far as being thanked for.
 fn story(edit dice: random.Rng) -> List<(Person, Step)> {
   var model = Model {}, steps = List<(Person, Step)>()
+  lingering_steps = one_of(edit dice, [0, 0, story_length / 2])
   for number in 0..story_length {
-    step = if number == 0 { Step.wait(30 * 24 + 6) } else { any_step(edit dice, model) }
+    step = if number == 0 {
+      Step.wait(30 * 24 + 6)
+    } else if number < lingering_steps {
+      lingering_step(edit dice, model)
+    } else {
+      any_step(edit dice, model)
+    }
+
     by = if dice.below(4) == 0 { one_of(edit dice, Person.all) } else { right_person(model, step) }
     steps.push((by, step))
     model = model.after(by, step) else continue
@@ -74,10 +82,22 @@ fn story(edit dice: random.Rng) -> List<(Person, Step)> {
   steps
 }
 
+// These fill Acme's places and change their limit, while the quarter ends and comes back. Steps of
+// every kind seldom do all of that before time moves on.
+fn lingering_step(edit dice: random.Rng, model: Model) -> Step {
+  request = Step.request(dice.below(model.deals.size), 0, model.today())
+  match dice.below(6) {
+    0..=3 => :approve(any_call(edit dice, model, :requested) else return request, model.today())
+    4 => :set_limit(0, one_of(edit dice, [1, 3]))
+    else => :set_zone(if model.zone is :utc { :kiritimati } else { :utc })
+  }
+}
+
 fn any_step(edit dice: random.Rng, model: Model) -> Step {
   (deal, customer) = (dice.below(model.deals.size), one_of(edit dice, [0, 0, 0, 1, 1, 2]))
   day = model.in_days(one_of(edit dice, [-1, 0, 0, 0, 0, 0, 1, 1, 91, 183]))
   request = Step.request(deal, customer, day)
+  if not model.wins(customer).is_empty() and dice.below(6) == 0 { return :thank(customer) }
   match dice.below(32) {
     0..=6 => request
     7..=12 => :approve(any_call(edit dice, model, :requested) else return request, day)
