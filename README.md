@@ -13,28 +13,53 @@ Open http://127.0.0.1:8081 and sign in. Set the company's time zone under Settin
 To check it, run `stet prove --thorough` and `stet test --thorough --scripts`. The tests and `--watch` need Node 22.15 or later, and some tests need Chromium.
 
 ## What's proved
+### The limit
+Nobody has more approved and completed calls than their limit, in this calendar quarter or any later one (src/overbooking.stet). That's true of a new server, and stays true through every change, including one of time zone, and as the days pass. A quarter that has ended gains no calls, so it stays within the limit that it ended with.
+
+- An approval succeeds exactly when the customer's manager approves a waiting request as they saw it, the customer isn't paused, and the day is from today to the end of next quarter, in a quarter that has a place left.
+- The places left that are worked out for the screens are the ones that approval goes by. That the book and the call cards ask about the right customer and day is only tested, as is the split into approved and completed.
+- Canceling an approved call gives exactly one place back.
+
+Working out today's date from the clock and the zone is only tested. If the server's own clock is set back into a quarter that had ended, a limit that was lowered since can be below that quarter's calls. No more could be approved in it.
+
+### What's saved
 These hold for every change that the server can make, and are also checked as each is saved (src/rules.stet):
 - Only a customer's account manager approves a call, or changes an approved call's day.
-- No call is approved or moved so that a customer's approved and completed calls exceed their limit for that calendar quarter.
-- No limit is lowered below what's booked in this quarter or a later one. Working out today's date is only tested.
+- No call is approved or moved so that its quarter is over the limit, or for a day that has passed. No limit is lowered below what's booked in this quarter or a later one, and no change of zone brings back a quarter in which someone is over theirs.
 - A call begins as a request from its deal's salesperson, and is completed only after approval. It never changes once it's completed, declined or canceled, and is never erased.
-- Only its account manager changes a customer, and only its salesperson a deal, except that an admin can change a customer's manager or a deal's outcome.
-- Thanks are recorded only by the account manager, for a completed call on a won deal, and only once for it.
+- No call is requested or approved with a paused customer. A deal's buyer doesn't change while it has an approved or completed call.
+- Only its account manager changes a customer, and only its salesperson a deal, except that an admin can change a customer's manager or a deal's outcome. Only an admin sets the time zone.
+- A customer's contact details are added and deleted with them. A customer or a deal that has calls isn't deleted.
+- Thanks are recorded only by the account manager, in their own name, for a completed call on a won deal, and only once for that call.
 
-These are proved of the functions that decide them:
-- Only one function can open a customer's saved contact details. It gives them only for their manager, or a salesperson with an approved or completed call. That each query asks it about the right person is only tested.
-- Canceling an approved call gives exactly one place back.
-- The suggestions are just the matching customers who aren't paused and have a place left, with the best fit first and then the longest rest. Working out each one's fit, rest and places left is only tested.
+### Contact details
+- Only eight of the server's queries and mutations can open saved contact details, and none of those sends mail (src/main.stet).
+- None of their replies or refusals depends on a customer's details, unless the caller is that customer's manager, or has an approved or completed call with them (src/privacy.stet).
+- Those people do get that customer's details from the customer's page, and a salesperson gets them with their approved or completed call. That the lists of calls have them too is only tested.
 
-The proofs take Stet's store on trust, and say nothing of rows that another release saved.
+It's only tested that saving the details doesn't copy them anywhere else, and that no other reply compares them without opening them. Nothing checks how long a reply takes, or stops a manager from typing a phone number into a note.
+
+### Suggestions
+A salesperson who asks about their deal gets just the customers who share its industry or product, aren't paused, have a place left in the chosen quarter, and have no waiting, approved or completed call for it. The best fit comes first, and then the longest rest. Each one's fit, rest and places left are proved against the saved rows (src/matching.stet). It's only tested that nobody comes twice, how ties are broken, and who is listed as spared or marked as having declined.
+
+### Deals and calls
+The functions in src/access.stet that find deals give one only to its salesperson or an admin. The one that says who may see a call allows just those and the customer's manager. That each query goes through them is only tested.
+
+### What the proofs take on trust
+They trust Stet's store, its sign-in to say who is calling, and its way of comparing names. They say nothing of a request that panics, or of rows that another release saved.
+
+## What's only checked as it's saved
+Only an admin sets someone else's name.
 
 ## What's only tested
-Everything else, including all of the page, who sees which deals and calls, the totals under Thanks, the emails and the accounts. So is the fact that an allowed step is accepted, for which the server is compared with a plain model of the limit. The tests also try races, stale screens, lost replies, crashes and strangers.
+Everything else, including all of the page, the totals under Thanks, the emails and the accounts. So is the fact that an allowed step other than an approval is accepted.
+
+For that, src/story.tests plays made-up stories on both the server and a plain model of the company, with four people, three customers and five deals. The stories take calls through every step, pass time across quarters, change the zone and the limits, close and reopen deals, and pause, thank and hand over customers. Both have to accept the same steps, and agree on places, rest, contacts, calls, suggestions and thanks. Other tests try races, stale screens, lost replies, crashes and strangers.
 
 Each list is sent whole, and not a page at a time. The server is tried with 1,000 customers and 3,000 calls.
 
 ## Reading the code
-- src/ is the server. Begin with records.stet and state.stet for the data, rules.stet for what every change has to keep, and access.stet for who may see and do what. references.stet is the life of a call, and matching.stet makes the suggestions.
+- src/ is the server. Begin with records.stet and state.stet for the data, rules.stet for what every change has to keep, and access.stet for who may see and do what. references.stet is the life of a call, and matching.stet makes the suggestions. overbooking.stet and privacy.stet are only proofs.
 - site/ is the page, with a file for each screen. share/ is what both sides use.
 - The page uses Stet's look, data table, dialogs, menus, comboboxes, toasts, tooltips, avatars and icons. It leaves out tabs, since the choice of quarter only filters one list, and relative_time, since calls have days and not times. Calls, suggestions and thanks are cards and not tables, since each has some prose to read. There are too few commands to need shortcuts.
 
