@@ -33,7 +33,7 @@ These hold for every change that the server can make, and are also checked as ea
 - Thanks are recorded only by the account manager, in their own name, for a completed call on a won deal, and only once for that call.
 
 ### Contact details
-- Only eight of the server's queries and mutations can open saved contact details, and none of those sends mail (src/main.stet).
+- Only eight of the server's queries and mutations can open saved contact details (src/main.stet). The code that sends mail can't.
 - None of their replies or refusals depends on a customer's details, unless the caller is that customer's manager, or has an approved or completed call with them (src/privacy.stet).
 - Those people do get that customer's details from the customer's page, and a salesperson gets them with their approved or completed call. That the lists of calls have them too is only tested.
 
