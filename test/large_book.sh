@@ -1,6 +1,7 @@
 #!/bin/sh
 # Starts the built server, gives one manager 1,000 customers and 3,000 calls, and checks the answers
-# of the queries that read all of them. It prints how long each took.
+# of the queries that read all of them. Then one customer gets 8,000 requests. It prints how long each
+# query took, and fails at five seconds, which is far more than any of them needs.
 exec node --input-type=module <<'END'
 import assert from "node:assert/strict";
 import { spawn } from "node:child_process";
@@ -11,6 +12,7 @@ import { tmpdir } from "node:os";
 import { setTimeout as sleep } from "node:timers/promises";
 
 const customerCount = 1000;
+const favoriteRequestCount = 8000;
 const admin = { email: "admin@example.com", password: "a-long-password" };
 const port = await freePort();
 const folder = mkdtempSync(`${tmpdir()}/large-book-`);
@@ -19,13 +21,13 @@ const server = spawn(process.env.PROGRAM, { env: { ...process.env, ...settings }
 const stopped = once(server, "exit");
 let cookie = "";
 
+// Tomorrow can still be booked if midnight passes during the run.
+const day = new Date(Date.now() + 86_400_000).toISOString().slice(0, 10);
+
 try {
   await waitUntilHealthy();
   await call("account/sign_in", admin);
-  let next = 0;
-  await Promise.all(Array.from({ length: 16 }, async () => {
-    while (next < customerCount) await addCustomerWithCalls(next++);
-  }));
+  await repeat(customerCount, addCustomerWithCalls);
 
   const id = await addDeal("One more buyer");
   assert.equal((await timed("book/list")).length, customerCount);
@@ -33,20 +35,35 @@ try {
   assert.equal((await timed("agenda/current")).coming_up.length, customerCount);
   assert.equal((await timed("agenda/history")).length, 2 * customerCount);
   assert.equal((await timed("thanks/board")).deals_won, 0);
+
+  const favorite = await addCustomer("The favorite");
+  await repeat(favoriteRequestCount, async (number) => {
+    await call("references/request", { deal_id: await addDeal(`Fan ${number}`), customer_id: favorite, day, topic: "" });
+  });
+  assert.equal((await timed("agenda/current")).to_answer.length, favoriteRequestCount);
+  assert.equal((await timed("references/with_customer", { id: favorite })).length, favoriteRequestCount);
 } finally {
   server.kill();
   await stopped;
   rmSync(folder, { recursive: true });
 }
 
-async function addCustomerWithCalls(number) {
-  const profile = { name: `Customer ${number}`, industry: "Retail", product: "Payroll", limit: 3 };
-  const contact = { name: "Dana", email: "dana@customer.example" };
-  const customer_id = await call("customers/add", { listing: { profile, contact } });
-  const deal_id = await addDeal(`Buyer ${number}`);
+async function repeat(count, step) {
+  let next = 0;
+  await Promise.all(Array.from({ length: 16 }, async () => {
+    while (next < count) await step(next++);
+  }));
+}
 
-  // Tomorrow can still be booked if midnight passes during the run.
-  const day = new Date(Date.now() + 86_400_000).toISOString().slice(0, 10);
+function addCustomer(name) {
+  const profile = { name, industry: "Retail", product: "Payroll", limit: 3 };
+  const contact = { name: "Dana", email: "dana@customer.example" };
+  return call("customers/add", { listing: { profile, contact } });
+}
+
+async function addCustomerWithCalls(number) {
+  const customer_id = await addCustomer(`Customer ${number}`);
+  const deal_id = await addDeal(`Buyer ${number}`);
   for (const answer of ["decline", "cancel", "approve"]) {
     const id = await call("references/request", { deal_id, customer_id, day, topic: "" });
     const { terms } = await call("references/get", { id });
@@ -73,7 +90,9 @@ async function call(name, args = {}) {
 async function timed(name, args) {
   const start = Date.now();
   const result = await call(name, args);
-  console.log(`${name}: ${Date.now() - start} ms`);
+  const elapsed = Date.now() - start;
+  console.log(`${name}: ${elapsed} ms`);
+  assert.ok(elapsed < 5000, `${name} is too slow.`);
   return result;
 }
 
