@@ -33,6 +33,44 @@ pub fn terms(db: State, id: Str, call: Call) -> Terms {
 
 // Get the call from access.stet, since this doesn't ask whether the user may see it.
 pub fn shown(db: State, user: User, id: Str, call: Call, today: Date) -> ShownCall {
+  card(db, user, id, call, background(db, user, call.customer_id, today), today)
+}
+
+pub fn all(db: State, user: User, calls: [(Text, Call)], today: Date) -> List<ShownCall> {
+  // Each call is just as it would be by itself, so none gets another customer's contact or places.
+  claim result.size == calls.size
+  claim every i, (id, call) in calls {
+    shown(db, user, id, call, today) returns _
+      and identical(result[i], shown(db, user, id, call, today))
+  }
+
+  var backgrounds = Map<Text, Background>()
+  for (_, call) in calls {
+    invariant every id, known in backgrounds {
+      background(db, user, id, today) returns _
+        and identical(known, background(db, user, id, today))
+    }
+
+    if backgrounds.has(call.customer_id) { continue }
+    backgrounds[call.customer_id] = background(db, user, call.customer_id, today)
+  }
+
+  calls.map(((id, call)) => card(db, user, id, call, backgrounds[call.customer_id], today))
+}
+
+// What's the same on all of a customer's cards. It takes a pass over their calls to work out, so a
+// list does that once for each customer.
+data Background { workload: Workload, contact: Contact? }
+
+fn background(db: State, user: User, customer_id: Str, today: Date) -> Background {
+  customer = db.customers.get(customer_id) else panic("a customer that has calls isn't removed")
+  Background {
+    workload: workload.of(db, customer_id, customer.profile.limit, today),
+    contact: access.contact(db, user, customer_id),
+  }
+}
+
+fn card(db: State, user: User, id: Str, call: Call, known: Background, today: Date) -> ShownCall {
   customer = db.customer_of(call)
   ShownCall {
     terms: terms(db, id, call),
@@ -40,19 +78,15 @@ pub fn shown(db: State, user: User, id: Str, call: Call, today: Date) -> ShownCa
     customer_id: call.customer_id,
     customer: customer.profile.name,
     manager: account.name_of(db, customer.manager_id),
-    workload: workload.of(db, call.customer_id, customer.profile.limit, today),
+    workload: known.workload,
     salesperson: account.name_of(db, db.deal_of(call).owner_id),
     topic: call.topic,
     note: call.note,
     note_by: account.name_of(db, call.note_by_id),
-    contact: if call.is_booked() { access.contact(db, user, call.customer_id) } else { none },
+    contact: if call.is_booked() { known.contact } else { none },
     is_my_request: access.requested(db, user, call),
     actions: CallAction.all.filter(
       action => access.call_refusal(db, user, call, action, today) is none
     ),
   }
-}
-
-pub fn all(db: State, user: User, calls: [(Text, Call)], today: Date) -> List<ShownCall> {
-  calls.map(((id, call)) => shown(db, user, id, call, today))
 }
