@@ -26,6 +26,15 @@ test "a customer can't be listed twice, which would double their limit" {
   })
 }
 
+test "a double space or an invisible character doesn't make a new customer" {
+  play(() => {
+    (_, max) = (add_customer(manager("Mia"), "Acme Corp"), manager("Max"))
+    for name in ["Acme  Corp", "Acme\u{a0}Corp", "Acme Corp\u{200b}"] {
+      expect add_customer(max, name) fails e and e.message == "Acme Corp is already in the book."
+    }
+  })
+}
+
 test "the book lists customers by name" with test_tabs {
   play(() => {
     _ = add_customer(manager("Mia"), "Birch", industry: "Health")
