@@ -32,7 +32,7 @@ The brief leaves these open. Each says what the app does today.
 - **An admin** also invites people, gives roles, sets the time zone, and sees every deal and its calls. They can hand a customer to themselves, and are then that customer's manager.
 
 ### Customers
-- No two customers have the same name. Names, industries and products are compared without regard to case or surrounding spaces.
+- A customer can't be added or renamed to have another's name. Names, industries and products are compared without regard to case, extra spaces or invisible characters.
 - A paused customer isn't suggested, and no call with them can be requested or approved. Calls that were approved already stand.
 - A customer or a deal can be deleted only if no call was ever requested for it.
 - A customer is handed only to an account manager or an admin who can sign in, and their waiting requests go with them. Someone who still has customers can't be made a salesperson.

@@ -40,16 +40,16 @@ These hold for every change that the server can make, and are also checked as ea
 It's only tested that saving the details doesn't copy them anywhere else, and that no other reply compares them without opening them. Nothing checks how long a reply takes, or stops a manager from typing a phone number into a note.
 
 ### Suggestions
-A salesperson who asks about their deal gets just the customers who share its industry or product, aren't paused, have a place left in the chosen quarter, and have no waiting, approved or completed call for it. The best fit comes first, and then the longest rest. Each one's fit, rest and places left are proved against the saved rows (src/matching.stet). It's only tested that nobody comes twice, how ties are broken, and who is listed as spared or marked as having declined.
+A salesperson who asks about their deal gets just the customers who share its industry or product, aren't paused, have a place left in the chosen quarter, and have no waiting, approved or completed call for it. The best fit comes first, and then the longest rest. Each one's fit, rest and places left are proved against the saved rows (src/matching.stet). It's only tested that nobody comes twice, which spellings count as the same, how ties are broken, and who is listed as spared or marked as having declined.
 
 ### Deals and calls
 The functions in src/access.stet that find deals give one only to its salesperson or an admin. The one that says who may see a call allows just those and the customer's manager. That each query goes through them is only tested.
 
 ### What the proofs take on trust
-They trust Stet's store, its sign-in to say who is calling, and its way of comparing names. They say nothing of a request that panics, or of rows that another release saved.
+They trust Stet's store, and its sign-in to say who is calling. They say nothing of a request that panics, or of rows that another release saved.
 
 ## What's only checked as it's saved
-Only an admin sets someone else's name.
+Only an admin sets someone else's name, and no customer is given another's.
 
 ## What's only tested
 Everything else, including all of the page, the totals under Thanks, the emails and the accounts. So is the fact that an allowed step other than an approval is accepted.

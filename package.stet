@@ -9,6 +9,8 @@ limits src/main.stet
   may edit ($DATA or data) including $MORE_DATA
   // A change that called this would be left out of the rules' proofs.
   nobody may use saved_state.Tx.skip_proof
+  // Compare names by spelling.key, which also ignores what a screen doesn't show.
+  only src/spelling may use unicode.name_key
 
 // The sites that the page may load from or send to. It checks each address against this as it runs (stet doc NEEDS, Pages).
 limits site

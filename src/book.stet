@@ -5,6 +5,7 @@ import server/backend { Now, User }
 import ./access
 import ./account
 import ./records { Contact, Customer, Profile }
+import ./spelling
 import ./state { State }
 import ./workload { Workload }
 
@@ -52,10 +53,10 @@ export query categories(user: User, db: State) -> Categories {
 fn distinct(names: [Text]) -> List<Text> {
   var spellings = Map<Text, Text>()
   for name in names {
-    _ = spellings.get_or_insert(unicode.name_key(name), unicode.trim(name))
+    _ = spellings.get_or_insert(spelling.key(name), unicode.trim(name))
   }
 
-  spellings.values().sorted_by(name => unicode.name_key(name))
+  spellings.values().sorted_by(name => spelling.key(name))
 }
 
 pub fn entry(db: State, user: User, id: Str, customer: Customer, today: Date) -> Entry {

@@ -1,12 +1,12 @@
 // What account managers do to the book of customers.
 import calls { Edit, Seen }
-import unicode
 import server/backend { Now, Tx, User }
 import server/private_rows { Private }
 import ../share/quarters
 import ./access
 import ./places
 import ./records { Contact, Customer, Profile }
+import ./spelling
 import ./state { State }
 
 // All that an account manager types about a customer.
@@ -34,7 +34,7 @@ export mutation update(
 ) -> Listing {
   saved = access.own_customer(db, user, id)
   listing = change.over(own_listing(db, user, id))
-  check_name_is_free(db, id, listing.profile.name)
+  if listing.profile.name != saved.profile.name { check_name_is_free(db, id, listing.profile.name) }
   check_limit_covers_bookings(db, id, listing.profile.limit, now)
   db.customers.put(id, Customer { ..saved, profile: listing.profile })
   db.contacts.put(id, Private(id, listing.contact))
@@ -64,10 +64,9 @@ fn own_listing(db: State, user: User, id: Str) -> Listing {
 
 // A customer who was listed twice would have two limits, and could be called twice as often.
 fn check_name_is_free(db: State, id: Str, name: Str) {
-  (other_id, other) = db.customers.find(it => it.name, unicode.name_key(name)) else return
-  if other_id != id {
-    fail calls.invalid("{other.profile.name} is already in the book.", field: "profile.name")
-  }
+  namesakes = db.customers.all_with_key(it => it.name, spelling.key(name)).to_list()
+  (_, other) = namesakes.first_where(((other_id, _)) => other_id != id) else return
+  fail calls.invalid("{other.profile.name} is already in the book.", field: "profile.name")
 }
 
 fn check_limit_covers_bookings(db: State, id: Str, limit: Int, now: Moment) {

@@ -1,12 +1,12 @@
 // Which customers to suggest for a deal, and in what order.
 import time { Date }
-import unicode
 import server/backend { Now, User }
 import ../share/quarters
 import ./access
 import ./book { Entry }
 import ./places
 import ./records { Call, Customer, Pitch, Profile }
+import ./spelling
 import ./state { State }
 import ./workload { Usage }
 
@@ -42,7 +42,7 @@ fn ranked_matches(db: State, user: User, wanted: Wanted) -> Matches {
   claim if succeeds { are_suggestions(result.suggested, db, wanted) }
 
   var matches = all_matches(db, user, wanted)
-  matches.sort_by(it => unicode.name_key(it.entry.profile.name))
+  matches.sort_by(it => spelling.key(it.entry.profile.name))
 
   // This ties what the shortlist goes by to the saved rows.
   prove every one in matches {
@@ -122,7 +122,7 @@ fn fit_of(profile: Profile, pitch: Pitch) -> Fit? {
   }
 }
 
-fn is_same(first: Str, second: Str) -> Bool { unicode.name_key(first) == unicode.name_key(second) }
+fn is_same(first: Str, second: Str) -> Bool { spelling.key(first) == spelling.key(second) }
 
 fn Match.is_available(self) -> Bool { not @entry.is_paused and @usage.left > 0 }
 
@@ -193,8 +193,8 @@ spec fn Wanted.quarter(self) -> Int {
 }
 
 spec fn true_fit(profile: Profile, pitch: Pitch) -> Fit? {
-  has_industry = unicode.name_key(profile.industry) == unicode.name_key(pitch.industry)
-  if unicode.name_key(profile.product) == unicode.name_key(pitch.product) {
+  has_industry = spelling.key(profile.industry) == spelling.key(pitch.industry)
+  if spelling.key(profile.product) == spelling.key(pitch.product) {
     if has_industry { :both } else { :product }
   } else {
     if has_industry { :industry } else { none }

@@ -5,6 +5,7 @@ import ../share/quarters
 import ./places
 import ./records { Call, Status }
 import ./roles
+import ./spelling
 import ./state { State }
 
 // The person who made the change.
@@ -33,6 +34,14 @@ pub fn own_customers(before: State, after: State, by: Author) -> Bool {
     (some(removed), none) => removed.manager_id == by.id
     (none, none) => true
   })
+}
+
+pub fn new_names_are_free(before: State, after: State) -> Bool {
+  after.customers.all_new_values(
+    before.customers,
+    customer => customer.profile.name,
+    name => after.customers.count_by(it => it.name, spelling.key(name)) == 1,
+  )
 }
 
 pub fn own_contacts(before: State, after: State, by: Author) -> Bool {

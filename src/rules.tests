@@ -68,6 +68,15 @@ test "only its account manager changes a customer or its contact" {
   expect who_may(sample(), db => db.contacts.put("acme", edited)) == ["mia"]
 }
 
+test "no customer is added or renamed to have another's name" {
+  expect who_may(sample(), db => add_to_book(edit db, "twin", customer("ACME", "max"))).is_empty()
+
+  var before = sample()
+  add_to_book(edit before, "birch", customer("Birch", "max"))
+  expect who_may(before, db => db.customers.put("birch", customer("ACME", "max"))).is_empty()
+  expect who_may(before, db => db.customers.put("birch", customer("BIRCH", "max"))) == ["max"]
+}
+
 test "a customer always has a contact of their own, which is deleted with them" {
   expect who_may(sample(), db => db.customers.put("birch", customer("Birch", "max"))).is_empty()
   expect who_may(sample(), db => db.contacts.remove("acme")).is_empty()

@@ -77,3 +77,9 @@ test "the forms offer an industry once, however it's typed" (first: Typing, seco
   db = book_of([listing("Acme", industry: first.text()), listing("Birch", industry: second.text())])
   expect book.categories(fake_user("mia"), db).industries.size == 1
 }
+
+test "a customer who is already in the book twice can still be edited, and renamed" {
+  var db = book_of([listing("Acme  Corp"), listing("Acme Corp")])
+  edit_first(edit db, listing("Acme  Corp"), listing("Acme  Corp", limit: 1))
+  edit_first(edit db, listing("Acme  Corp", limit: 1), listing("Acme Corp (old)"))
+}

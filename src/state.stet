@@ -2,7 +2,6 @@
 // each change is synced to a log on disk before the reply is sent.
 import time { Date }
 import tzdata
-import unicode
 import server/members
 import server/private_rows { Private }
 import server/saved_state
@@ -12,6 +11,7 @@ import ./overbooking
 import ./records { Call, Contact, Customer, Deal, Name, ThankYou }
 import ./roles { Role }
 import ./rules
+import ./spelling
 
 pub type State {
   pub time_zone: Text = "UTC",
@@ -55,7 +55,8 @@ pub data CustomerIndexes { name: store.Index<Text>, manager: store.Index<Text> }
 
 pub CustomerIndexes is store.Indexes<Text, Customer> {
   fn add_keys(edit self, _id: Text, customer: Customer) {
-    @name.add_unique(unicode.name_key(customer.profile.name))
+    // With `add_unique`, a book that already had two names with one key wouldn't open.
+    @name.add(spelling.key(customer.profile.name))
     @manager.add(customer.manager_id)
   }
 }
@@ -119,6 +120,8 @@ pub State is saved_state.Stored {
       rules.own_customers(before, after, by) and rules.own_contacts(before, after, by),
     )
     proved require kept_customers
+
+    tx.guard_rule("no customer is given another's name", rules.new_names_are_free(before, after))
 
     kept_contacts = tx.keeps_rule(
       "a contact is kept for just as long as its customer",

@@ -1,11 +1,11 @@
 // The customers who helped win business, and whether they've been thanked.
 import calls { Seen }
 import time { Date }
-import unicode
 import server/backend { Now, User }
 import ./access
 import ./account
 import ./records { Call, Note, ThankYou }
+import ./spelling
 import ./state { State }
 
 pub data Thanked { by_name: Text, day: Date, note: Text }
@@ -45,7 +45,7 @@ export query board(user: User, db: State) -> Board {
     })
   }
 
-  champions.sort_by(it => (-it.value_won, unicode.name_key(it.name)))
+  champions.sort_by(it => (-it.value_won, spelling.key(it.name)))
   Board { champions, deals_won: values.size, value_won: values.values().sum() }
 }
 
