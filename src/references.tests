@@ -142,6 +142,16 @@ test "once a call's day has passed, only the manager can cancel it" {
   })
 }
 
+test "a salesperson can't take back the place of a call that they've just held" {
+  play(() => {
+    office = Office(limit: 1)
+    held = office.approved("2027-03-01")
+    wait(8h)
+    expect cancel_call(office.sam, held) fails e and e.kind is :forbidden
+    expect office.requested() fails e and e.message == acme_is_full
+  })
+}
+
 test "a paused customer is neither asked nor booked" {
   play(() => {
     office = Office()
