@@ -78,11 +78,11 @@ fn ends_with_deal(call: Call, today: Date) -> Bool {
 }
 
 fn cancel_unneeded_calls(edit saved: Calls, user: User, deal_id: Str, today: Date) {
-  claim only_cancels(old saved, saved, deal_id)
+  claim only_cancels(old saved, saved, deal_id, today)
   claim takes_no_place(old saved, saved)
 
   for id in saved.all_with_key(it => it.deal, deal_id).keys() {
-    invariant only_cancels(old saved, saved, deal_id)
+    invariant only_cancels(old saved, saved, deal_id, today)
     invariant takes_no_place(old saved, saved)
 
     call = saved.get(id) else continue
@@ -97,14 +97,14 @@ fn cancel_unneeded_calls(edit saved: Calls, user: User, deal_id: Str, today: Dat
   }
 }
 
-// Each call is as it was, or else it was one of this deal's unfinished calls and is now canceled.
-spec fn only_cancels(before: Calls, after: Calls, deal_id: Str) -> Bool {
+// Each call is as it was, or else it ends with this deal and is now canceled.
+spec fn only_cancels(before: Calls, after: Calls, deal_id: Str, today: Date) -> Bool {
   every id: Text {
     identical(after.row(id), before.row(id))
       or (before.row(id) is some(was)
         and after.row(id) is some(now)
         and was.deal_id == deal_id
-        and was.status is :requested | :approved
+        and ends_with_deal(was, today)
         and now.status is :canceled
         and now.deal_id == deal_id
         and now.customer_id == was.customer_id)

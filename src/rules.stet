@@ -113,6 +113,18 @@ pub fn booked_by_manager(before: State, after: State, by: Author) -> Bool {
   )
 }
 
+// A call whose day has come may have been held. If anyone else could free its place, by whatever
+// step, the customer could be called more often than their limit.
+pub fn used_places_stay(before: State, after: State, by: Author, at: Moment) -> Bool {
+  after.calls.all_changes(before.calls, (_, was, now) => {
+    saved = was else return true
+    saved.status is not :approved | :completed
+      or (now is some(edited) and edited.status is :approved | :completed)
+      or by.manages(before, saved.customer_id)
+      or saved.day > before.today(at)
+  })
+}
+
 // Calls that were approved before the pause stand.
 pub fn paused_are_spared(before: State, after: State) -> Bool {
   after.calls.all_new_values(

@@ -136,6 +136,14 @@ test "only the manager changes a booked call's day, even as it's completed" {
   expect who_may(with_calls([call(:approved)]), db => db.calls.put("0", moved)) == ["mia"]
 }
 
+test "from a call's day on, only the manager frees its place, even if its deal has closed" {
+  day = each("2027-02-28", "2027-03-01", "2027-03-02")
+  var before = with_calls([call(:approved, day)])
+  before.deals.put("globex", Deal { ..deal("sam"), stage: :lost })
+  expect who_may(before, db => db.calls.put("0", call(:canceled, day))).join(" ")
+    == if day == "2027-03-02" { "admin mia sam" } else { "mia" }
+}
+
 test "a call isn't erased or given to another deal, and keeps its customer and its deal" {
   before = with_calls([call(:approved)])
   expect who_may(before, db => db.calls.remove("0")).is_empty()

@@ -145,6 +145,12 @@ pub State is saved_state.Stored {
     )
     proved require kept_approvals
 
+    kept_places = tx.keeps_rule(
+      "only the account manager frees the place of a call whose day has come",
+      rules.used_places_stay(before, after, by, tx.now),
+    )
+    proved require kept_places
+
     kept_pauses = tx.keeps_rule(
       "a paused customer is neither asked nor booked",
       rules.paused_are_spared(before, after),
