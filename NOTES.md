@@ -7,6 +7,7 @@ The brief leaves these open. Each says what the app does today.
 - **What if a customer wants fewer calls than are already booked?** The lower limit is refused until enough calls are canceled. If they've been held already, the manager can pause the customer until the next quarter. A quarter that has ended doesn't stand in the way of a lower limit.
 - **Which limit is a quarter that has ended held to?** The one that the customer had as it ended. No call can be added to it, and a limit that's set later doesn't apply to it.
 - **May a change of time zone bring back a quarter that has ended?** Yes, so that a mistake can be undone, and today's limits then apply to it. If that would put a customer over their limit, the change is refused until enough calls are canceled or the quarter has ended in that zone too.
+- **May a salesperson cancel a call on its day?** No. Calls have no time, so one that was held this morning can't be told from one that fell through. They ask the account manager.
 - **What is a match?** The same industry and the same product. Customers who share only one are offered after those, product first.
 - **How long does a salesperson keep the contact details?** While their call is approved, and for good once it's completed. Canceling it hides them again.
 - **Who helped win a deal?** Every customer who completed a call for it. Each is credited with its whole value.
@@ -15,7 +16,7 @@ The brief leaves these open. Each says what the app does today.
 ## Rules that always hold
 1. Only a customer's account manager approves a call, or moves it to another day. Not even an admin can do it for them.
 2. In this quarter and every later one, a customer's approved and completed calls never exceed their limit, whatever is done to the time zone. A quarter that has ended gains no calls, so it stays within the limit that it ended with.
-3. A canceled call gives its place back. A request takes no place until it's approved.
+3. A canceled call gives its place back. From an approved call's day on, only the account manager can cancel it, since it may have been held. A request takes no place until it's approved.
 4. A call is completed only after it was approved. One that's completed, declined or canceled never changes again, and no call is ever erased.
 5. A customer's contact details are shown only to their account manager, and to a salesperson who has an approved or completed call with them. Those people always get them, and they're deleted with the customer.
 6. Only its account manager changes a customer, though an admin can hand one over to another manager.
@@ -42,7 +43,7 @@ The brief leaves these open. Each says what the app does today.
 - A request is refused if that quarter is already full, or if the deal already has a waiting, approved or completed call with that customer.
 - The salesperson or the account manager marks a call as completed, on its day or later.
 - A waiting request is declined by the account manager, or canceled by its salesperson.
-- Either of them can cancel an approved call. Once its day has passed only the account manager can, so that a salesperson can't free a place that was used.
+- Either of them can cancel an approved call before its day.
 - A call shows only its latest note, so moving or canceling it replaces the one from its approval.
 - The account manager is emailed about a request, and the salesperson about its answer or a new day. A cancellation is emailed to whichever of them didn't make it. No email has contact details or anyone's note.
 

@@ -24,7 +24,7 @@ Working out today's date from the clock and the zone is only tested. If the serv
 
 ### What's saved
 These hold for every change that the server can make, and are also checked as each is saved (src/rules.stet):
-- Only a customer's account manager approves a call, or changes an approved call's day.
+- Only a customer's account manager approves a call, changes an approved call's day, or cancels it once that day has come.
 - No call is approved or moved so that its quarter is over the limit, or for a day that has passed. No limit is lowered below what's booked in this quarter or a later one, and no change of zone brings back a quarter in which someone is over theirs.
 - A call begins as a request from its deal's salesperson, and is completed only after approval. It never changes once it's completed, declined or canceled, and is never erased.
 - No call is requested or approved with a paused customer. A deal's buyer doesn't change while it has an approved or completed call.

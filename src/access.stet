@@ -114,8 +114,8 @@ pub fn owns(user: User, saved: Deal) -> Bool { saved.owner_id == user.id }
 
 pub type CallAction = approve | decline | complete | move | cancel
 
-// When a call is, compared with today.
-type Timing = past | today | future
+// A call is due from the start of its day, and from then on it may have been held.
+type Timing = due | future
 
 // Whether the call is for one of the user's deals.
 pub fn requested(db: State, user: User, saved: Call) -> Bool {
@@ -182,14 +182,7 @@ pub fn call_refusal(db: State, user: User, saved: Call, action: CallAction, toda
       == (saved.status is :requested and db.customers.row(saved.customer_id)?.manager_id == user.id)
   }
 
-  timing: Timing = if saved.day < today {
-    :past
-  } else if saved.day == today {
-    :today
-  } else {
-    :future
-  }
-
+  timing: Timing = if saved.day <= today { :due } else { :future }
   refusal_by_person(
     action,
     timing,
@@ -207,12 +200,12 @@ table refusal_by_person(
   is_manager: Bool,
   is_salesperson: Bool,
 ) -> Str? {
-  :cancel                       | _     | :requested | true | false => "To turn down a request, decline it."
-  _                             | _     | _          | true | _     => none
-  :approve or :decline or :move | _     | _          | _    | _     => "Only this customer's account manager can do that."
-  _                             | _     | _          | _    | false => "Only this call's salesperson or account manager can do that."
-  :cancel                       | :past | :approved  | _    | _     => "Its day has passed, so ask the account manager to cancel it."
-  _                             | _     | _          | _    | _     => none
+  :cancel                       | _    | :requested | true | false => "To turn down a request, decline it."
+  _                             | _    | _          | true | _     => none
+  :approve or :decline or :move | _    | _          | _    | _     => "Only this customer's account manager can do that."
+  _                             | _    | _          | _    | false => "Only this call's salesperson or account manager can do that."
+  :cancel                       | :due | :approved  | _    | _     => "Its day has come, so ask the account manager to cancel it."
+  _                             | _    | _          | _    | _     => none
 }
 
 table refusal_by_status(action: CallAction, timing: Timing, status: Status) -> Str? {

@@ -122,7 +122,7 @@ fn Model.allows_for_call(self, by: Person, step: Step, call: Call) -> Bool {
     (:decline(_), :requested) => manages
     (:cancel(_), :requested) => sells
     (:move(_, day), :approved) => manages and deal.stage is :open and @is_bookable(day)
-    (:cancel(_), :approved) => manages or (sells and call.day >= @today())
+    (:cancel(_), :approved) => manages or (sells and call.day > @today())
     (:complete(_), :approved) => (manages or sells) and call.day <= @today()
     else => false
   }

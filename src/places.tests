@@ -85,7 +85,7 @@ type Step =
   | approve(which: Which, is_april: Bool)
   | move(which: Which, is_april: Bool)
   | complete(which: Which)
-  | cancel(which: Which)
+  | cancel(which: Which, is_by_manager: Bool)
   | set_limit(SmallLimit)
 
 // Each call is its status, and whether it's in April and not today.
@@ -106,7 +106,9 @@ fn Model.after(self, step: Step) -> Model? {
     :approve(i, is_april) if @calls[i].0 is :requested => next.calls[i] = (:approved, is_april)
     :move(i, is_april) if @calls[i].0 is :approved => next.calls[i].1 = is_april
     :complete(i) if @calls[i] == (:approved, false) => next.calls[i].0 = :completed
-    :cancel(i) if @calls[i].0 is :requested | :approved => next.calls[i].0 = :canceled
+    :cancel(i, true) if @calls[i].0 is :approved => next.calls[i].0 = :canceled
+    :cancel(i, false) if @calls[i] is (:requested, _) | (:approved, true) =>
+      next.calls[i].0 = :canceled
     :set_limit(limit) => next.limit = limit
     else => return none
   }
@@ -122,7 +124,7 @@ fn send_step(office: Office, ids: [Text], limit: Int, step: Step) {
     :move(i, is_april) =>
       mia.send(Server.references.move(seen_by(mia, ids[i]), day_for(is_april), ""))
     :complete(i) => complete_call(mia, ids[i])
-    :cancel(i) => cancel_call(office.sam, ids[i])
+    :cancel(i, is_by_manager) => cancel_call(if is_by_manager { mia } else { office.sam }, ids[i])
     :set_limit(wanted) => {
       change = calls.Edit.of(listing("Acme", limit), listing("Acme", wanted))
       _ = mia.send(Server.customers.update(office.acme, change))

@@ -129,15 +129,18 @@ test "a call is completed only once it's approved and its day has come, and that
   })
 }
 
-test "once a call's day has passed, only the manager can cancel it" {
+test "once a call's day has come, only the manager can cancel it" {
   play(() => {
-    office = Office()
-    (waiting, past, current) =
-      (office.requested("2027-03-01"), office.approved("2027-03-01"), office.approved("2027-03-02"))
+    office = Office(limit: 3)
+    (waiting, tomorrow) = (office.requested("2027-03-01"), office.approved("2027-03-03"))
+    due = [office.approved("2027-03-01"), office.approved("2027-03-02")]
     wait(24h)
-    expect cancel_call(office.sam, past) fails e and e.message.starts_with("Its day has passed")
-    cancel_call(office.mia, past)
-    cancel_call(office.sam, current)
+    for id in due {
+      expect cancel_call(office.sam, id) fails e and e.message.starts_with("Its day has come")
+      cancel_call(office.mia, id)
+    }
+
+    cancel_call(office.sam, tomorrow)
     cancel_call(office.sam, waiting)
   })
 }
