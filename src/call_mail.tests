@@ -58,6 +58,20 @@ test "a notice outlasts a mail outage and a restart" {
   })
 }
 
+test "after an outage, the last word on a canceled call isn't that it was approved" {
+  play(() => {
+    office = Office()
+    set_peer("smtp", :down)
+    id = office.approved()
+    wait(20m)
+    cancel_call(office.mia, id)
+    set_peer("smtp", :ok)
+    since = checkpoint()
+    wait(15m)
+    expect last_mail("sam", since)[0].starts_with("Mia canceled")
+  })
+}
+
 test "someone who has left gets no mail" {
   play(() => {
     (office, admin, since) = (Office(), signed_in("admin"), checkpoint())
