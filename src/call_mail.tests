@@ -1,8 +1,9 @@
 import server/scenarios { Checkpoint, checkpoint, kill, last_as_reply, set_peer, start, wait }
 import ./account { signed_in }
+import ./handover
 import ./helpers { Office, approve_call, cancel_call, close_deal, date, seen_by }
 import ./main { play }
-import ./people { id_of }
+import ./people { id_of, invited }
 import ./references
 
 with scenarios
@@ -87,5 +88,60 @@ test "a line break in a buyer's name doesn't stop the mail" {
     _ = office.requested(buyer: "Globex\r\nBcc: eve@example.com")
     expect last_mail("mia", since)[0].starts_with("Sam requested")
     expect last_mail("eve", since).is_empty()
+  })
+}
+
+// ## Whatever happens to a call while its mail waits
+
+type Step = approve | move | decline | cancel | withdraw | complete | hand_over
+
+test "late mail is still true, and goes to someone who can open its call" (steps: [Step; 5]) {
+  set_time_limit(5m)
+  play(() => {
+    (office, admin, (max, max_id)) =
+      (Office(), signed_in("admin"), invited("Max", :account_manager))
+    var manager = copy office.mia
+    set_peer("smtp", :down)
+    id = office.requested("2027-03-01")
+    for number, step in steps {
+      wait(2m)
+      seen = seen_by(admin, id)
+
+      // A step that's out of turn is just refused.
+      _ = match step {
+        :approve => manager.post_call(Server.references.approve(seen, seen.value.day, ""))
+        :move => manager.post_call(Server.references.move(seen, date("2027-03-1{number}"), ""))
+        :decline => manager.post_call(Server.references.decline(seen, ""))
+        :cancel => manager.post_call(Server.references.cancel(seen, ""))
+        :withdraw => office.sam.post_call(Server.references.cancel(seen, ""))
+        :complete => office.sam.post_call(Server.references.complete(seen))
+        :hand_over => admin.post_call(Server.handover.give(handover.everyone(admin), max_id))
+      }
+
+      if step is :hand_over { manager = copy max }
+    }
+
+    wait(1s)
+    since = checkpoint()
+    set_peer("smtp", :ok)
+    wait(15m)
+    call = seen_by(admin, id).value
+    var mail_count = 0
+    for (name, reader) in [("mia", office.mia), ("max", max), ("sam", office.sam)] {
+      for sent in since.outgoing_calls("MAIL {name}@example.com") {
+        news = copy last_as_reply([sent]).body.lines()[0]
+        expect seen_by(reader, id).value == call
+        expect news.ends_with("on Mar {call.day.day}.")
+        expect if call.status is :approved | :completed {
+          news.contains("approved") or news.contains("moved")
+        } else {
+          news.contains(call.status.name)
+        }
+
+        mail_count += 1
+      }
+    }
+
+    expect mail_count == 1
   })
 }
