@@ -46,6 +46,7 @@ The brief leaves these open. Each says what the app does today.
 - Either of them can cancel an approved call before its day.
 - A call shows only its latest note, so moving or canceling it replaces the one from its approval.
 - The account manager is emailed about a request, and the salesperson about its answer or a new day. A cancellation is emailed to whichever of them didn't make it. No email has contact details or anyone's note.
+- An email that's held up is dropped if its news is no longer true. One for the account manager goes to whoever has the customer when it's sent.
 
 ### Suggestions
 - Rest is counted from a customer's latest approved or completed call. Someone who has never had one comes first, and someone with a call still to come goes last.

@@ -2,20 +2,23 @@
 import error
 import json { Json }
 import smtp
+import time { Date }
 import zone
 import server/backend { Tx }
 import server/jobs
 import server/mail
 import ./account
 import ./mail_settings { Mailer }
-import ./records { Call }
+import ./records { Call, Status }
 import ./state { database, State }
 
 pub type Event = requested | approved | moved | declined | canceled
 
+pub Event is Json
+
 // A notice has no contact details and nobody's note, since mail gets forwarded. Its link leads to
-// those.
-data Notice { to_id: Text, call_id: Text, news: Text }
+// those. One that an earlier release saved has no event or day.
+data Notice { to_id: Text, call_id: Text, news: Text, event: Event? = none, day: Date? = none }
 
 Notice is Json { is_saved = true }
 
@@ -34,7 +37,7 @@ pub fn announce(db: State, edit tx: Tx, event: Event, call_id: Str, call: Call) 
   news = "{who} {event.name} a call: {customer.profile.name} with {deal.pitch.buyer} on {day}"
   for to_id in Set.of([customer.manager_id, deal.owner_id]) {
     if to_id != tx.user_id {
-      Notices {}.add(edit tx, to_id, Notice { to_id, call_id, news })
+      Notices {}.add(edit tx, to_id, Notice { to_id, call_id, news, event, day: call.day })
     }
   }
 }
@@ -48,7 +51,8 @@ pub fn send_notices() {
 // If this fails, it's called again later.
 fn send(mailer: Mailer, site_url: Href, job: jobs.Job<Notice>) {
   notice = job.value
-  member = database.members().get(notice.to_id) else return
+  to_id = notice.recipient(database.state()) else return
+  member = database.members().get(to_id) else return
   if member.disabled { return }
 
   address =
@@ -62,4 +66,23 @@ fn send(mailer: Mailer, site_url: Href, job: jobs.Job<Notice>) {
   }
 
   jobs.require_sent(mail.try_send_smtp(mailer.relay, job.idempotency_key, message))
+}
+
+// A notice can wait for days, and be overtaken by a later one. So this returns none if its news is
+// out of date, and a notice for the account manager goes to whoever that is now.
+fn Notice.recipient(self, db: State) -> Text? {
+  call = db.calls.get(@call_id) else panic("a call is never erased")
+  if @event is some(event) and not (still_stands(event, call.status) and @day == call.day) {
+    return none
+  }
+
+  if @to_id == db.deal_of(call).owner_id { @to_id } else { db.customer_of(call).manager_id }
+}
+
+table still_stands(event: Event, status: Status) -> Bool {
+  :requested          | :requested              => true
+  :approved or :moved | :approved or :completed => true
+  :declined           | :declined               => true
+  :canceled           | :canceled               => true
+  _                   | _                       => false
 }
