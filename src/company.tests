@@ -1,6 +1,6 @@
 import tasks
 import test_tabs { css }
-import server/scenarios { wait }
+import server/scenarios { move_clock, wait }
 import ./account { signed_in }
 import ./book
 import ./customers
@@ -90,5 +90,34 @@ test "when a lower limit races with putting the time zone back, just one is save
     expect statuses.count(status => status == 200) == 1
     expect places_shown()
       == if statuses[0] == 200 { "Q2 2027: 1 of 1 left" } else { "Q1 2027: 0 of 2 left" }
+  })
+}
+
+// The server's clock runs into April, Mia lowers Acme's limit, and the clock is put right. Acme
+// then have two calls this quarter, and a limit of one. Returns their id.
+fn lower_a_limit_while_the_clock_is_fast() -> Text {
+  office = Office(limit: 2)
+  _ = (office.approved(), office.approved())
+  move_clock(32 * 24h)
+  _ = signed_in("Mia").send(lowering(office.acme))
+  move_clock(-32 * 24h)
+  office.acme
+}
+
+test "a customer whom a wrong clock left over their limit can still be edited" {
+  play(() => {
+    acme = lower_a_limit_while_the_clock_is_fast()
+    var wanted = listing("Acme", 1)
+    wanted.contact.phone = "555-0199"
+    change = calls.Edit.of(listing("Acme", 1), wanted)
+    expect signed_in("Mia").send(Server.customers.update(acme, change)) == wanted
+  })
+}
+
+test "the book says so if a wrong clock left a customer over their limit" with test_tabs {
+  play(() => {
+    _ = lower_a_limit_while_the_clock_is_fast()
+    expect signed_in("Sam").open_tab("/customers").texts(css(".places"))
+      == ["1 over the limit of 1"]
   })
 }
