@@ -32,6 +32,15 @@ export mutation update(
   id: Text,
   change: Edit<Listing>,
 ) -> Listing {
+  // Whatever else is in the book, its manager's edit is only refused for a new name or a lower
+  // limit.
+  claim if own_listing(old db, user, id) returns was
+      and change.over(was) returns wanted
+      and wanted.profile.name == was.profile.name
+      and wanted.profile.limit >= was.profile.limit {
+    succeeds
+  }
+
   saved = access.own_customer(db, user, id)
   listing = change.over(own_listing(db, user, id))
   if listing.profile.name != saved.profile.name { check_name_is_free(db, id, listing.profile.name) }
