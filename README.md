@@ -20,7 +20,7 @@ Nobody has more approved and completed calls than their limit, in this calendar 
 - The places left that are worked out for the screens are the ones that approval goes by. That the book and the call cards ask about the right customer and day is only tested, as is the split into approved and completed.
 - Canceling an approved call gives exactly one place back.
 
-Working out today's date from the clock and the zone is only tested. If the server's own clock is set back into a quarter that had ended, a limit that was lowered since can be below that quarter's calls. No more could be approved in it.
+Working out today's date from the clock and the zone is only tested. If the server's own clock is set back into a quarter that had ended, a limit that was lowered since can be below that quarter's calls. The book then says that the customer is over their limit, and no more can be approved in that quarter. It's proved that their manager can still make any edit that keeps their name and doesn't lower their limit.
 
 ### What's saved
 These hold for every change that the server can make, and are also checked as each is saved (src/rules.stet):
@@ -52,7 +52,7 @@ They trust Stet's store, and its sign-in to say who is calling. They say nothing
 Only an admin sets someone else's name, and no customer is given another's.
 
 ## What's only tested
-Everything else, including all of the page, the totals under Thanks, the emails and the accounts. So is the fact that an allowed step other than an approval is accepted.
+Everything else, including all of the page, the totals under Thanks, the emails and the accounts. So is the fact that an allowed step is accepted, other than an approval or the edits above.
 
 For that, src/story.tests plays made-up stories on both the server and a plain model of the company, with four people, three customers and five deals. The stories take calls through every step, pass time across quarters, change the zone and the limits, close and reopen deals, and pause, thank and hand over customers. Both have to accept the same steps, and agree on places, rest, contacts, calls, suggestions and thanks. Other tests try races, stale screens, lost replies, crashes and strangers.
 

@@ -43,9 +43,10 @@ export mutation update(
 
   saved = access.own_customer(db, user, id)
   listing = change.over(own_listing(db, user, id))
-  if listing.profile.name != saved.profile.name { check_name_is_free(db, id, listing.profile.name) }
-  check_limit_covers_bookings(db, id, listing.profile.limit, now)
-  db.customers.put(id, Customer { ..saved, profile: listing.profile })
+  profile = listing.profile
+  if profile.name != saved.profile.name { check_name_is_free(db, id, profile.name) }
+  if profile.limit < saved.profile.limit { check_limit_covers_bookings(db, id, profile.limit, now) }
+  db.customers.put(id, Customer { ..saved, profile })
   db.contacts.put(id, Private(id, listing.contact))
   listing
 }

@@ -15,7 +15,12 @@ pub view PlacesMeter(usage: Usage) {
         for place in 0..usage.limit { <i class={kind_of(place, usage)}></i> }
       </span>
     }
-    "{usage.left} of {usage.limit} left"
+    // A customer is only over their limit if the server's clock has been set back.
+    if usage.left < 0 {
+      "{-usage.left} over the limit of {usage.limit}"
+    } else {
+      "{usage.left} of {usage.limit} left"
+    }
   </span>
 }
 
