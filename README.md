@@ -33,11 +33,11 @@ These hold for every change that the server can make, and are also checked as ea
 - Thanks are recorded only by the account manager, in their own name, for a completed call on a won deal, and only once for that call.
 
 ### Contact details
-- Only eight of the server's queries and mutations can open saved contact details (src/main.stet). The code that sends mail can't.
+- Saved contact details can be opened only through eight of the server's queries and mutations (src/main.stet). No code that runs can call one of those from another file, so the code that sends mail can't (package.stet).
 - None of their replies or refusals depends on a customer's details, unless the caller is that customer's manager, or has an approved or completed call with them (src/privacy.stet).
 - Those people do get that customer's details from the customer's page, and a salesperson gets them with their approved or completed call. That the lists of calls have them too is only tested.
 
-It's only tested that saving the details doesn't copy them anywhere else, and that no other reply compares them without opening them. Nothing checks how long a reply takes, or stops a manager from typing a phone number into a note.
+It's only tested that saving the details doesn't copy them anywhere else, that no other export in those files gets them by calling one of the eight, and that no other reply compares them without opening them. Nothing checks how long a reply takes, or stops a manager from typing a phone number into a note.
 
 ### Suggestions
 A salesperson who asks about their deal gets just the customers who share its industry or product, aren't paused, have a place left in the chosen quarter, and have no waiting, approved or completed call for it. The best fit comes first, and then the longest rest. Each one's fit, rest and places left are proved against the saved rows (src/matching.stet). It's only tested that nobody comes twice, which spellings count as the same, how ties are broken, and who is listed as spared or marked as having declined.

@@ -1,4 +1,5 @@
 import calls { Seen }
+import email { Email }
 import server/access_test
 import server/scenarios { TestClient, anonymous }
 import server/two_worlds
@@ -10,6 +11,7 @@ import ./helpers {
 }
 import ./main { play }
 import ./people { id_of, invited }
+import ./records { Contact }
 import ./references
 import ./customers
 import ./thanks
@@ -61,9 +63,12 @@ test "nobody without a booked call can tell anything about a contact" with scena
     _ = worlds.secretly_either(
       owner: mia,
       outsiders: [sam, max, admin],
-      () => mia.post_call(new_phone(office.acme, "555-0111")),
-      () => mia.post_call(new_phone(office.acme, "555-0222")),
+      () => mia.post_call(new_contact(office.acme, "ann")),
+      () => mia.post_call(new_contact(office.acme, "amy")),
     )
+
+    // A right guess mustn't get a different answer from a wrong one.
+    _ = max.post_call(Server.customers.add(with_contact("Guess", "ann")))
 
     // two_worlds can't make up these calls by itself.
     max_id = id_of(admin, "max")
@@ -75,10 +80,15 @@ test "nobody without a booked call can tell anything about a contact" with scena
   })
 }
 
-fn new_phone(acme_id: Str, phone: Str) -> calls.ExportCall<customers.Listing> {
-  var edited = listing("Acme")
-  edited.contact.phone = phone
-  Server.customers.update(acme_id, calls.Edit.of(listing("Acme"), edited))
+fn new_contact(acme_id: Str, person: Str) -> calls.ExportCall<customers.Listing> {
+  Server.customers.update(acme_id, calls.Edit.of(listing("Acme"), with_contact("Acme", person)))
+}
+
+// Every one of the details depends on `person`.
+fn with_contact(customer: Str, person: Str) -> customers.Listing {
+  address = Email.read("{person}@customer.example") else panic("that's an address")
+  contact = Contact { name: person, job_title: person, email: address, phone: person }
+  customers.Listing { ..listing(customer), contact }
 }
 
 test "a colleague can't tell who an open deal is with, or what it's worth" with scenarios {

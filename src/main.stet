@@ -26,8 +26,8 @@ import ./state { database }
 claim never uses private_rows.read_as except [access.contact]
 claim never uses private_rows.Private.read_for_index
 
-// Only these can call that, so no mail or other reply has the details. Before you list another,
-// give it a proof in privacy.stet.
+// Only these can call that, and package.stet keeps other files from calling them. Before you list
+// another, give it a line there and a proof in privacy.stet.
 claim never uses access.contact except [
   agenda.current,
   agenda.history,
