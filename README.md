@@ -45,6 +45,8 @@ A salesperson who asks about their deal gets just the customers who share its in
 ### Deals and calls
 The functions in src/access.stet that find deals give one only to its salesperson or an admin. The one that says who may see a call allows just those and the customer's manager. That each query goes through them is only tested.
 
+Marking a call as completed fails before its day. Closing a deal leaves it with no waiting request, and no approved call after today. That a closed deal then gets no new ones is only tested.
+
 ### What the proofs take on trust
 They trust Stet's store, and its sign-in to say who is calling. They say nothing of a request that panics, or of rows that another release saved.
 

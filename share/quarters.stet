@@ -24,3 +24,15 @@ pub proof fn counts_calendar_quarters(first: Date, second: Date) {
       (first.month <= last_month) == (second.month <= last_month)
     })
 }
+
+pub proof fn the_next_is_one_more(earlier: Date, later: Date) {
+  claim if earlier.month is 3 | 6 | 9
+      and later.year == earlier.year
+      and later.month == earlier.month + 1 {
+    of(later) == of(earlier) + 1
+  }
+
+  claim if earlier.month == 12 and later.year == earlier.year + 1 and later.month == 1 {
+    of(later) == of(earlier) + 1
+  }
+}

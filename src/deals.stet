@@ -59,6 +59,16 @@ export mutation set_stage(
   seen: Seen<Stage>,
   stage: Stage,
 ) {
+  // No customer is left to spend a call on a deal that's over.
+  claim if succeeds and stage is not :open {
+    every call_id: Text {
+      if db.calls.row(call_id) is some(call) and call.deal_id == id {
+        call.status is not :requested
+          and (call.status is not :approved or call.day <= db.today(old tx.now))
+      }
+    }
+  }
+
   saved = access.deal(db, user, id)
   seen.check_unchanged(saved.stage)
   db.deals.put(id, Deal { ..saved, stage })
@@ -80,8 +90,16 @@ fn ends_with_deal(call: Call, today: Date) -> Bool {
 fn cancel_unneeded_calls(edit saved: Calls, user: User, deal_id: Str, today: Date) {
   claim only_cancels(old saved, saved, deal_id, today)
   claim takes_no_place(old saved, saved)
+  claim every id: Text {
+    if saved.row(id) is some(call) and call.deal_id == deal_id { not ends_with_deal(call, today) }
+  }
 
-  for id in saved.all_with_key(it => it.deal, deal_id).keys() {
+  ids = saved.all_with_key(it => it.deal, deal_id).keys()
+  for done, id in ids {
+    invariant every i in 0..done {
+      if saved.row(ids[i]) is some(call) { not ends_with_deal(call, today) }
+    }
+
     invariant only_cancels(old saved, saved, deal_id, today)
     invariant takes_no_place(old saved, saved)
 

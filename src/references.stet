@@ -139,6 +139,13 @@ export mutation cancel(user: User, edit db: State, edit tx: Tx, seen: Seen<Terms
 }
 
 export mutation complete(user: User, edit db: State, now: Now, seen: Seen<Terms>) {
+  // Completing a call gives its salesperson the contact details for good, so it can't be early.
+  claim if succeeds {
+    db.calls.row(seen.value.id) is some(held)
+      and held.status is :completed
+      and held.day <= db.today(now)
+  }
+
   call = call_to(:complete, db, user, seen, db.today(now))
   db.calls.put(seen.value.id, Call { ..call, status: :completed })
 }

@@ -28,6 +28,10 @@ pub data ShownCall {
 }
 
 pub fn terms(db: State, id: Str, call: Call) -> Terms {
+  // An approval and its claim both call this, so only this claim would notice a slip in it.
+  claim result.id == id and result.status == call.status and result.day == call.day
+  claim db.deals.row(call.deal_id)?.pitch == result.pitch
+
   Terms { id, status: call.status, day: call.day, pitch: db.deal_of(call).pitch }
 }
 
