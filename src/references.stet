@@ -146,6 +146,12 @@ export mutation complete(user: User, edit db: State, now: Now, seen: Seen<Terms>
       and held.day <= db.today(now)
   }
 
+  // It keeps the place that it had.
+  claim every customer_id: Text, quarter: Int {
+    places.booked(db.calls, customer_id, quarter)
+      == places.booked(old db.calls, customer_id, quarter)
+  }
+
   call = call_to(:complete, db, user, seen, db.today(now))
   db.calls.put(seen.value.id, Call { ..call, status: :completed })
 }
@@ -169,6 +175,7 @@ fn call_to(action: CallAction, db: State, user: User, seen: Seen<Terms>, today: 
 
 // Saves the call with its note signed, and tells the other side.
 fn save(edit db: State, edit tx: Tx, event: call_mail.Event, id: Str, call: Call) {
+  claim db.calls.row(id) is some(saved) and saved.status == call.status and saved.day == call.day
   claim if call.place() is none
       and (old db.calls).row(id) is some(was)
       and was.place() is some(place)
