@@ -9,9 +9,15 @@ The brief leaves these open. Each says what the app does today.
 - **May a change of time zone bring back a quarter that has ended?** Yes, so that a mistake can be undone, and today's limits then apply to it. If that would put a customer over their limit, the change is refused until enough calls are canceled or the quarter has ended in that zone too.
 - **May a salesperson cancel a call on its day?** No. Calls have no time, so one that was held this morning can't be told from one that fell through. They ask the account manager.
 - **What is a match?** The same industry and the same product. Customers who share only one are offered after those, product first.
-- **How long does a salesperson keep the contact details?** While their call is approved, and for good once it's completed. Canceling it hides them again.
+- **How long does a salesperson keep the contact details?** While their call is approved, and for good once it's completed. Canceling it hides them again. They always see the latest details, even those of a new contact person whom they never spoke to. They can mark a call as completed themselves, and the manager can't undo that. Access could end when the deal closes instead.
 - **Who helped win a deal?** Every customer who completed a call for it. Each is credited with its whole value.
 - **May an account manager sell too?** Yes, and they approve a call with their own customer even if the deal is theirs.
+- **May an admin borrow a customer?** Yes. They can hand one to themselves, read the contact details, approve a call and hand the customer back, and the manager isn't told. The manager could be emailed, or a second admin required.
+- **May two people have the same name?** Yes. A request shows only a name, so a salesperson can take a colleague's to get theirs approved. Names could be unique, or set only by an admin.
+- **What becomes of the customers of a manager who is disabled?** They're still suggested, and their requests wait, with nobody told, until an admin hands them over. Disabling could ask for a new manager.
+- **Do the invitations of an admin who is disabled still work?** Yes, for their week, even one to another address of their own. They're listed under People, and could be withdrawn automatically.
+- **May a paused customer's call be moved?** Yes, by their manager, even from a day that has passed or into next quarter. That could wait until they're resumed.
+- **Is there a limit on requests?** No. One salesperson can send thousands, each of which is emailed to the manager, stays for good, and makes their screens heavier. Waiting requests could be capped for each person.
 
 ## Rules that always hold
 1. Only a customer's account manager approves a call, or moves it to another day. Not even an admin can do it for them.

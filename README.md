@@ -58,7 +58,7 @@ Everything else, including all of the page, the totals under Thanks, the emails 
 
 For that, src/story.tests plays made-up stories on both the server and a plain model of the company, with four people, three customers and five deals. The stories take calls through every step, pass time across quarters, change the zone and the limits, close and reopen deals, and pause, thank and hand over customers. Both have to accept the same steps, and agree on places, rest, contacts, calls, suggestions and thanks. Other tests try races, stale screens, lost replies, crashes and strangers.
 
-Each list is sent whole, and not a page at a time. The server is tried with 1,000 customers and 3,000 calls.
+Each list is sent whole, and not a page at a time. The server is tried with 1,000 customers and 11,000 calls, of which 8,000 are with one customer, and src/growth.tests checks that no list's work grows faster than the calls do.
 
 ## Reading the code
 - src/ is the server. Begin with records.stet and state.stet for the data, rules.stet for what every change has to keep, and access.stet for who may see and do what. references.stet is the life of a call, and matching.stet makes the suggestions. overbooking.stet and privacy.stet are only proofs.
@@ -73,4 +73,4 @@ For a hosting service, run `stet release --verify --target x86_64-linux-gnu` and
 - STET_BEHIND_PROXY=https says that a proxy in front of it handles TLS. With no proxy, as on a local network, set it to `none`. Passwords and cookies then travel unencrypted.
 - DATA is the folder that it saves in, which has to be on a disk that lasts. After the first start, set DATA_THERE=1, so that it won't start empty if that disk is missing. Back it up with `out/backup --from FOLDER --to NEW_FOLDER`, and never with cp.
 - ADMIN_EMAIL and ADMIN_PASSWORD add an admin. Use an address that's yours, since its mail can reset the password. If no admin can sign in, a new address adds another.
-- SMTP is the mail relay's HOST:PORT, and SMTP_LOGIN is user:password@HOST if it needs a login. MAIL_FROM is the sender's address, and SITE_URL is where a mail's links lead.
+- SMTP is the mail relay's HOST:PORT, and SMTP_LOGIN is user:password@HOST if it needs a login. MAIL_FROM is the sender's address, and SITE_URL is where a mail's links lead. Without these, nobody can be invited, and emails about calls wait.
