@@ -58,7 +58,7 @@ Everything else, including all of the page, the totals under Thanks, the emails 
 
 For that, src/story.tests plays made-up stories on both the server and a plain model of the company, with four people, three customers and five deals. The stories take calls through every step, pass time across quarters, change the zone and the limits, close and reopen deals, and pause, thank and hand over customers. Both have to accept the same steps, and agree on places, rest, contacts, calls, suggestions and thanks. Other tests try races, stale screens, lost replies, crashes and strangers.
 
-Each list is sent whole, and not a page at a time. The server is tried with 1,000 customers and 11,000 calls, of which 8,000 are with one customer, and src/growth.tests checks that no list's work grows faster than the calls do.
+Each list is sent whole, and not a page at a time. The server is tried with 1,000 customers and 11,000 calls, of which 8,000 are with one customer, and src/growth.tests checks that the rows that a list reads grow no faster than the calls do.
 
 ## Reading the code
 - src/ is the server. Begin with records.stet and state.stet for the data, rules.stet for what every change has to keep, and access.stet for who may see and do what. references.stet is the life of a call, and matching.stet makes the suggestions. overbooking.stet and privacy.stet are only proofs.
