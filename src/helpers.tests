@@ -2,7 +2,7 @@
 import calls { Seen }
 import email { Email }
 import time { Date }
-import server/scenarios { TestClient }
+import server/scenarios { TestClient, checkpoint, move_clock }
 import ./customers { Listing }
 import ./deals
 import ./people { invited }
@@ -14,6 +14,11 @@ pub fn manager(name: Str) -> TestClient { invited(name, :account_manager).0 }
 pub fn salesperson(name: Str) -> TestClient { invited(name).0 }
 
 pub fn date(text: Str) -> Date { Date.parse(text) else panic("that's a date") }
+
+// Sets the server's clock to that hour in UTC. Whoever signed in 30 days before has to do so again.
+pub fn go_to(day: Str, hour: Int = 9) {
+  move_clock(Duration.from_ms((date(day).start_of_day() + hour * 1h).ms() - checkpoint().at))
+}
 
 pub fn listing(
   name: Str,
