@@ -1,8 +1,9 @@
+import tasks
 import server/scenarios { TestClient, anonymous, checkpoint, wait }
 import ./account { mailed_code, signed_in }
 import ./helpers { go_to }
 import ./main { play }
-import ./people { invited }
+import ./people { id_of, invited }
 import ./reset
 import ./roles { Role }
 
@@ -56,5 +57,80 @@ test "an invitation is that of the admin who last sent it" {
     (hers, mine) = (invite(ada, "new"), invite(me, "new"))
     me.send(Server.people.set_disabled(ada_id, true))
     expect not joins(hers) and joins(mine)
+  })
+}
+
+test "an invitation that's sent or accepted just as its sender is disabled isn't left open" {
+  set_time_limit(3m)
+  play(() => {
+    (me, (ada, ada_id)) = (signed_in("admin"), invited("ada", :admin))
+    racing = [
+      (anonymous(), Server.reset.set_password(invite(ada, "early"), "a-password")),
+      (ada, Server.people.invite("late", "late@example.com", :admin)),
+      (me, Server.people.set_disabled(ada_id, true)),
+    ]
+    replies = simulate(only: [], () => tasks.map_index(3, i => racing[i].0.post_call(racing[i].1)))
+    expect replies[2].status() == 200
+    expect listed(me).join(" ")
+      == if replies[0].status() == 200 { "ada admin early" } else { "ada admin" }
+  })
+}
+
+// ## Whatever becomes of the admins while their invitations wait
+
+type Sender = ada | abe
+type Guest = gus | gwen
+
+type Step =
+  | send(Sender, Guest, Role)
+  | withdraw(Guest)
+  | accept(Guest)
+  | set_disabled(Sender, Bool)
+  | set_role(Sender, Role)
+
+type Standing = unlisted | invited_by(Sender) | joined
+
+test "a link works until it's withdrawn, or its sender is disabled or demoted" (steps: [Step; 8]) {
+  set_time_limit(5m)
+  play(() => {
+    me = signed_in("admin")
+    ids = Sender.all.map(sender => invited(sender.name, :admin).1)
+    var codes = [invite(signed_in("ada"), "gus", :admin), invite(signed_in("abe"), "gwen")]
+    var expected = [Standing.invited_by(:ada), Standing.invited_by(:abe)]
+    for step in steps.list() + Guest.all.map(guest => Step.accept(guest)) {
+      match step {
+        :send(sender, guest, role) => {
+          can_send = me.send(Server.people.list())
+            .any(it => it.id == ids[Int(sender)] and it.role is :admin and not it.is_disabled)
+          if not can_send or expected[Int(guest)] is :joined { continue }
+          codes[Int(guest)] = invite(signed_in(sender.name), guest.name, role)
+          expected[Int(guest)] = :invited_by(sender)
+        }
+        :withdraw(guest) => if expected[Int(guest)] is :invited_by(_) {
+          me.send(Server.people.withdraw(id_of(me, guest.name)))
+          expected[Int(guest)] = :unlisted
+        }
+        :accept(guest) => match expected[Int(guest)] {
+          :unlisted => expect not joins(codes[Int(guest)])
+          :invited_by(_) => {
+            expect joins(codes[Int(guest)])
+            expected[Int(guest)] = :joined
+          }
+          :joined => {}
+        }
+        :set_disabled(sender, is_disabled) =>
+          me.send(Server.people.set_disabled(ids[Int(sender)], is_disabled))
+        :set_role(sender, role) => me.send(Server.people.set_role(ids[Int(sender)], role))
+      }
+
+      if step is :set_disabled(sender, true) | :set_role(sender, :salesperson | :account_manager) {
+        for edit standing in expected {
+          if standing == :invited_by(sender) { standing = :unlisted }
+        }
+      }
+
+      expect Guest.all.map(guest => listed(me).has(guest.name))
+        == expected.map(it => it is not :unlisted)
+    }
   })
 }

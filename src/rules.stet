@@ -1,6 +1,7 @@
 // The rules that `State.rules` holds every change to. Each compares the State before a change with
 // the State after it. They share no test of who may do what with access.stet, so that one slip
 // can't get past both.
+import server/members { Members }
 import ../share/quarters
 import ./places
 import ./records { Call, Status }
@@ -21,6 +22,13 @@ fn Author.owns(self, db: State, deal_id: Str) -> Bool {
 
 pub fn own_name(before: State, after: State, by: Author) -> Bool {
   roles.is_admin(by.rank) or after.names.all_changes(before.names, (id, _, _) => id == by.id)
+}
+
+// Only an admin can invite, disable or demote anyone, so other people's changes skip the walk.
+pub fn inviters_are_admins(after: State, members: Members, by: Author) -> Bool {
+  not roles.is_admin(by.rank) or after.inviters.all().values().all(
+    id => members.get(id) is some(sender) and roles.is_admin(sender.role) and not sender.disabled
+  )
 }
 
 // An admin may change who manages a customer, and nothing else about them.
