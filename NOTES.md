@@ -15,7 +15,7 @@ The brief leaves these open. Each says what the app does today.
 - **May an admin borrow a customer?** Yes. They can hand one to themselves, read the contact details, approve a call and hand the customer back, and the manager isn't told. The manager could be emailed, or a second admin required.
 - **May two people have the same name?** Yes. A request shows only a name, so a salesperson can take a colleague's to get theirs approved. Names could be unique, or set only by an admin.
 - **What becomes of the customers of a manager who is disabled?** They're still suggested, and their requests wait, with nobody told, until an admin hands them over. Disabling could ask for a new manager.
-- **Do the invitations of an admin who is disabled still work?** Yes, for their week, even one to another address of their own. They're listed under People, and could be withdrawn automatically.
+- **What about an admin who was disabled or demoted before senders were recorded?** If any admin is disabled when the server starts, it withdraws the invitations whose sender is unknown. An earlier demotion left no trace, so look through the invitations under People once after upgrading. Their links last a week.
 - **May a paused customer's call be moved?** Yes, by their manager, even from a day that has passed or into next quarter. That could wait until they're resumed.
 - **Is there a limit on requests?** No. One salesperson can send thousands, each of which is emailed to the manager, stays for good, and makes their screens heavier. Waiting requests could be capped for each person.
 
@@ -28,11 +28,13 @@ The brief leaves these open. Each says what the app does today.
 6. Only its account manager changes a customer, though an admin can hand one over to another manager.
 7. Only its salesperson changes a deal or requests a call for it, though an admin can record how it ended.
 8. A customer is thanked only for a completed call on a deal that was won, only once for it, and only by their account manager.
+9. Nobody joins by an invitation from someone who has since been disabled or demoted.
 
 ## Other rules
 ### Who sees and does what
 - Anyone can change their own name.
 - Nobody joins without an admin's invitation, and a visitor sees nothing.
+- An invitation is that of the admin who last sent it. Disabling or demoting an admin withdraws those of theirs that haven't been accepted, and any whose sender is unknown. Enabling or promoting them brings none back. Someone who is only invited as an admin doesn't count as one for this.
 - **Everyone** sees the book without its contact details: each customer's places, rest and wins, with the buyer and value of those wins.
 - **A salesperson** adds deals, requests calls for them and records how they ended. They don't see other people's open or lost deals.
 - **An account manager** also lists customers, and sees every call with them, including its buyer and the deal's value.

@@ -51,7 +51,7 @@ Marking a call as completed fails before its day. Closing a deal leaves it with 
 They trust Stet's store, and its sign-in to say who is calling. They say nothing of a request that panics, or of rows that another release saved.
 
 ## What's only checked as it's saved
-Only an admin sets someone else's name, and no customer is given another's.
+Only an admin sets someone else's name, and no customer is given another's. No admin's change leaves an invitation open whose known sender is disabled or is no longer an admin. That a withdrawn link fails is only tested, as is withdrawing those whose sender is unknown.
 
 ## What's only tested
 Everything else, including all of the page, the totals under Thanks, the emails and the accounts. So is the fact that an allowed step is accepted, other than an approval or the edits above.

@@ -10,17 +10,17 @@ import ./roles { Role }
 with scenarios
 
 // Returns the code in the link that they're mailed.
-fn invite(by: TestClient, name: Str, role: Role = :salesperson) -> Text {
+pub fn invite(by: TestClient, name: Str, role: Role = :salesperson) -> Text {
   since = checkpoint()
   by.send(Server.people.invite(name, "{name}@example.com", role))
   mailed_code(name, since)
 }
 
-fn joins(code: Str) -> Bool {
+pub fn joins(code: Str) -> Bool {
   anonymous().post_call(Server.reset.set_password(code, "a-password")).status() == 200
 }
 
-fn listed(admin: TestClient) -> List<Text> {
+pub fn listed(admin: TestClient) -> List<Text> {
   admin.send(Server.people.list()).map(person => person.email.replace("@example.com", "")).sorted()
 }
 

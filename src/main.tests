@@ -4,8 +4,13 @@ import server/scenarios
 import ./account { sign_in_by_form, signed_in }
 import ./sample_company
 
-// Starts the server and runs a scene. Put any settings that the server needs here, as in "LIMIT=5".
+// Starts the server and runs a scene.
 pub fn play(scene: fn()) {
+  play_with(() => {}, scene)
+}
+
+// Put any settings that the server needs here, as in "LIMIT=5".
+pub fn play_with(before_each_start: concurrent fn(), scene: fn()) {
   settings: [Str] = [
     "ADMIN_EMAIL=admin@example.com",
     "ADMIN_PASSWORD=a-password",
@@ -14,7 +19,10 @@ pub fn play(scene: fn()) {
     "SITE_URL=https://app.example",
   ]
 
-  scenarios.run(main, settings: settings, scene)
+  scenarios.run(() => {
+    before_each_start()
+    main()
+  }, settings: settings, scene)
 }
 
 test "every screen fits a phone" with scenarios, test_tabs {

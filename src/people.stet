@@ -7,9 +7,11 @@ import calls
 import server/backend { After, Staff, Tx }
 import server/members
 import server/password_reset
+import server/rules
 import ./account
 import ./account { UserName }
 import ./account_mail
+import ./invitations
 import ./roles
 import ./roles { Role }
 import ./state { database, State }
@@ -24,6 +26,15 @@ pub fn add_first_admin() {
     Role.admin.rank(),
     (draft, admin) => { draft.state.names.insert(admin.id, "Admin") },
   )
+}
+
+// An earlier release may have disabled an admin, and left their invitations open.
+pub fn catch_up() {
+  database.change(rules.no_caller(), (db, tx) => {
+    for leaver in tx.members.list().items.filter(member => member.disabled) {
+      invitations.withdraw_all_from(edit db, edit tx, leaver.id, members.allowed_by_app())
+    }
+  })
 }
 
 pub data Person {
@@ -67,16 +78,17 @@ Invitation is backend.Change {
   }
 }
 
-// Removes someone who hasn't accepted, which ends their link and frees their address.
 export mutation withdraw(staff: Staff, edit db: State, edit tx: Tx, id: Text) {
-  members.withdraw_invitation(edit tx, id, members.as_staff(staff), database)
-  db.names.remove(id)
-  db.inviters.remove(id)
+  invitations.withdraw(edit db, edit tx, id, members.as_staff(staff))
 }
 
 export mutation set_role(staff: Staff, edit db: State, edit tx: Tx, id: Text, role: Role) {
   if role is :salesperson and db.customers.count_by(it => it.manager, id) > 0 {
     fail calls.invalid("They still have customers. Tick those in the book, and hand them over.")
+  }
+
+  if role is not :admin {
+    invitations.withdraw_all_from(edit db, edit tx, id, members.as_staff(staff))
   }
 
   members.set_role(edit tx, id, role.rank(), members.as_staff(staff), database)
@@ -85,12 +97,13 @@ export mutation set_role(staff: Staff, edit db: State, edit tx: Tx, id: Text, ro
 // For someone who has left. They're signed out and can't sign in, and their rows stay.
 export mutation set_disabled(
   staff: Staff,
-  edit _db: State,
+  edit db: State,
   edit tx: Tx,
   id: Text,
   is_disabled: Bool,
 ) {
   if is_disabled {
+    invitations.withdraw_all_from(edit db, edit tx, id, members.as_staff(staff))
     members.disable(edit tx, id, members.as_staff(staff), database)
   } else {
     members.enable(edit tx, id, members.as_staff(staff), database)

@@ -20,15 +20,23 @@ fn Author.owns(self, db: State, deal_id: Str) -> Bool {
   db.deals.get(deal_id) is some(deal) and deal.owner_id == @id
 }
 
-pub fn own_name(before: State, after: State, by: Author) -> Bool {
-  roles.is_admin(by.rank) or after.names.all_changes(before.names, (id, _, _) => id == by.id)
+// A name may also go with its account, as when the server withdraws an invitation as it starts.
+pub fn own_name(before: State, after: State, members: Members, by: Author) -> Bool {
+  roles.is_admin(by.rank) or after.names.all_changes(before.names, (id, _, now) => {
+    id == by.id or (now is none and members.get(id) is none)
+  })
 }
 
 // Only an admin can invite, disable or demote anyone, so other people's changes skip the walk.
 pub fn inviters_are_admins(after: State, members: Members, by: Author) -> Bool {
-  not roles.is_admin(by.rank) or after.inviters.all().values().all(
-    id => members.get(id) is some(sender) and roles.is_admin(sender.role) and not sender.disabled
-  )
+  not roles.is_admin(by.rank)
+    or after.inviters.all()
+      .values()
+      .all(
+        id => members.get(id) is some(sender)
+          and roles.is_admin(sender.role)
+          and not sender.disabled
+      )
 }
 
 // An admin may change who manages a customer, and nothing else about them.

@@ -1,10 +1,12 @@
 // These tests break each rule in `State.rules` on purpose. The mutations never do, so nothing else
 // would notice if a rule were weakened or removed.
+import server/members
 import server/private_rows { Private }
 import server/saved_state
 import ./helpers { dana, date, listing, pitch }
 import ./records { Call, Contact, Customer, Deal, Stage, ThankYou }
 import ./roles { Role }
+import ./state { database }
 
 table role_of(user_id: Str) -> Role {
   "admin"        => :admin
@@ -40,16 +42,50 @@ fn customer(name: Str, manager_id: Str, limit: Int = 1) -> Customer {
 fn who_may(before: State, make_edit: fn(edit State), on: Str = "2027-03-01") -> List<Text> {
   everyone: List<Text> = ["admin", "max", "mia", "sam", "sue"]
   everyone.filter(user_id => {
-    var after = copy before
-    var tx = saved_state.fake_tx(user_id, date(on).start_of_day(), role_of(user_id).rank())
-    make_edit(edit after)
-    saved_state.run_rules(before, after, edit tx)
-    tx.broken_rule is none
+    var tx = change_by(user_id, on)
+    is_allowed(before, edit tx, make_edit)
   })
+}
+
+// Returns the new account's id.
+fn add_member(edit tx: saved_state.Tx, role: Role, is_disabled: Bool = false) -> Text {
+  id = copy members.add_account(edit tx, "ada", members.no_password(), database).id
+  members.set_role(edit tx, id, role.rank(), members.allowed_by_app(), database)
+  if is_disabled {
+    members.disable(edit tx, id, members.allowed_by_app(), database)
+  }
+
+  id
+}
+
+fn change_by(user_id: Str, on: Str = "2027-03-01") -> saved_state.Tx {
+  saved_state.fake_tx(user_id, date(on).start_of_day(), role_of(user_id).rank())
+}
+
+fn is_allowed(before: State, edit tx: saved_state.Tx, make_edit: fn(edit State)) -> Bool {
+  var after = copy before
+  make_edit(edit after)
+  saved_state.run_rules(before, after, edit tx)
+  tx.broken_rule is none
 }
 
 test "only an admin sets someone else's name" {
   expect who_may(sample(), db => db.names.put("sam", "Sam")) == ["admin", "sam"]
+}
+
+test "only an admin removes the name of someone who still has an account" {
+  var tx = change_by(each("admin", "sam", "")), before = sample()
+  id = add_member(edit tx, :salesperson)
+  before.names.put(id, "Ada")
+  expect is_allowed(before, edit tx, db => db.names.remove(id)) == (tx.user_id == "admin")
+}
+
+test "an invitation is left open only if its sender is an admin who isn't disabled" {
+  (role, is_disabled) = (each(Role.all), each(false, true))
+  var tx = change_by("admin")
+  id = add_member(edit tx, role, is_disabled)
+  expect is_allowed(sample(), edit tx, db => db.inviters.put("gus", id))
+    == (role is :admin and not is_disabled)
 }
 
 test "only an admin sets the time zone" {

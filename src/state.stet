@@ -19,8 +19,8 @@ pub type State {
   // By user id. Show these to others, and not email addresses.
   pub names: store.Table<Text, Name> = store.Table(),
 
-  // The id of the admin who last sent each open invitation, by the invitee's id. One that an earlier
-  // release sent has no row.
+  // The id of the admin who last sent each open invitation, by the invitee's id. One that an
+  // earlier release sent has no row.
   pub inviters: store.Table<Text, Text> = store.Table(),
   pub customers: store.Table<Text, Customer, store.InMemory, CustomerIndexes> = store.Table(),
 
@@ -108,7 +108,17 @@ pub State is saved_state.Stored {
   // also has `stet prove` show that no mutation can break that rule.
   fn rules(before: State, after: State, edit tx: saved_state.Tx) {
     // A new table won't compile until it's listed here, which is the time to give it a rule.
-    State { time_zone, names: _, inviters: _, customers: _, contacts: _, deals: _, calls: _, thanks: _ } = after
+    State {
+      time_zone,
+      names: _,
+      inviters: _,
+      customers: _,
+      contacts: _,
+      deals: _,
+      calls: _,
+      thanks: _,
+    } = after
+
     by = rules.Author { id: tx.user_id, rank: tx.role }
 
     kept_zone = tx.keeps_rule(
@@ -117,7 +127,10 @@ pub State is saved_state.Stored {
     )
     proved require kept_zone
 
-    tx.guard_rule("only an admin sets someone else's name", rules.own_name(before, after, by))
+    tx.guard_rule(
+      "only an admin sets someone else's name",
+      rules.own_name(before, after, tx.members, by),
+    )
 
     tx.guard_rule(
       "an open invitation is from an admin who can sign in",

@@ -1,0 +1,55 @@
+// These start the server on data as an earlier release would have left it.
+import server/rules
+import server/saved_state
+import server/scenarios { start }
+import ./account { signed_in }
+import ./invitations { invite, joins, listed }
+import ./main { play_with }
+import ./people { id_of, invited }
+import ./state { database }
+
+with scenarios
+
+fn play_upgrade(scene: fn()) {
+  play_with(() => empty_new_tables() catch _ { panic("the store opens") }, scene)
+}
+
+fn empty_new_tables() {
+  with saved_state.Store = database.open(state.store_options) {
+    database.change(rules.no_caller(), (db, _) => db.inviters.clear())
+    database.close()
+  }
+}
+
+test "an invitation whose sender is unknown goes when any admin is disabled or demoted" {
+  play_upgrade(() => {
+    (me, (_, ada_id), (_, mia_id)) =
+      (signed_in("admin"), invited("ada", :admin), invited("mia", :account_manager))
+    (kept, lost) = (invite(me, "kept"), invite(me, "lost"))
+    start([])
+    _ = invite(me, "new", :admin)
+
+    // None of these takes away an admin.
+    me.send(Server.people.set_role(mia_id, :salesperson))
+    me.send(Server.people.set_disabled(mia_id, true))
+    me.send(Server.people.set_role(ada_id, :admin))
+    me.send(Server.people.set_disabled(ada_id, false))
+    me.send(Server.people.set_role(id_of(me, "new"), :salesperson))
+    expect joins(kept)
+
+    me.send(
+      each(Server.people.set_disabled(ada_id, true), Server.people.set_role(ada_id, :salesperson))
+    )
+    expect listed(me) == ["ada", "admin", "kept", "mia", "new"] and not joins(lost)
+  })
+}
+
+test "an admin who was disabled before the upgrade can't get back in either" {
+  play_upgrade(() => {
+    me = signed_in("admin")
+    me.send(Server.people.set_disabled(invited("ada", :admin).1, true))
+    code = invite(me, "ada2", :admin)
+    start([])
+    expect listed(me) == ["ada", "admin"] and not joins(code)
+  })
+}
