@@ -1,5 +1,4 @@
 // What becomes of a customer while their account manager is disabled.
-import test_tabs { css }
 import server/scenarios { TestClient }
 import ./account { signed_in }
 import ./handover

@@ -49,6 +49,7 @@ pub data Model {
     Deal { owner: :max, value: 10_000 },
   ],
   calls: List<Call> = [],
+  disabled: List<Person> = [],
 }
 
 pub type Step =
@@ -63,6 +64,7 @@ pub type Step =
   | set_limit(customer: Int, limit: Int)
   | set_paused(customer: Int, is_paused: Bool)
   | hand_over(customer: Int, to: Person)
+  | set_disabled(Person, Bool)
   | set_zone(Zone)
   | wait(hours: Int)
 
@@ -95,11 +97,13 @@ pub fn Model.after(self, by: Person, step: Step) -> Model? {
 }
 
 fn Model.allows(self, by: Person, step: Step) -> Bool {
+  if @disabled.has(by) and step is not :wait(_) { return false }
   match step {
     :request(deal, customer, day) => @deals[deal].owner == by
       and @deals[deal].stage is :open
       and not @was_asked(customer, deal)
       and not @customers[customer].is_paused
+      and not @disabled.has(@customers[customer].manager)
       and @is_bookable(day)
       and @left(customer, quarter_of(day)) > 0
     :approve(i, _) | :move(i, _) | :decline(i) | :cancel(i) | :complete(i) =>
@@ -108,7 +112,8 @@ fn Model.allows(self, by: Person, step: Step) -> Bool {
     :thank(customer) =>
       @customers[customer].manager == by and @wins(customer).any(call => not call.is_thanked)
     :set_limit(customer, _) | :set_paused(customer, _) => @customers[customer].manager == by
-    :hand_over(_, to) => by is :admin and to is not :sam
+    :hand_over(_, to) => by is :admin and to is not :sam and not @disabled.has(to)
+    :set_disabled(person, _) => by is :admin and person != by
     :set_zone(_) => by is :admin
     :wait(_) => true
   }
@@ -157,6 +162,8 @@ fn Model.apply(edit self, step: Step) {
     :set_limit(customer, limit) => @customers[customer].limit = limit
     :set_paused(customer, is_paused) => @customers[customer].is_paused = is_paused
     :hand_over(customer, to) => @customers[customer].manager = to
+    :set_disabled(person, true) => @disabled.push(person)
+    :set_disabled(person, false) => @disabled.retain(other => other != person)
     :set_zone(zone) => @zone = zone
     :wait(hours) => @hours += hours
   }
@@ -192,7 +199,7 @@ pub fn Model.matches(self, deal: Int, quarter: Int) -> (List<Text>, List<Text>) 
   var ranked = List<(Bool, Int, Int, Text)>(), spared = List<Text>()
   for i, customer in @customers {
     if @was_asked(i, deal) { continue }
-    if customer.is_paused or @left(i, quarter) == 0 {
+    if customer.is_paused or @disabled.has(customer.manager) or @left(i, quarter) == 0 {
       spared.push(customer.name)
     } else {
       rest = @days_rested(i) else Int.max_value()

@@ -151,6 +151,15 @@ pub fn paused_are_spared(before: State, after: State) -> Bool {
   )
 }
 
+// Requests that were waiting before the manager was disabled stay.
+pub fn requests_can_be_answered(before: State, after: State, members: Members) -> Bool {
+  after.calls.all_changes(before.calls, (_, was, now) => {
+    (none, some(added)) = (was, now) else return true
+    customer = after.customers.get(added.customer_id) else return false
+    members.get(customer.manager_id)?.disabled != true
+  })
+}
+
 // Otherwise a salesperson could turn an approved call into one that the manager never approved.
 pub fn approved_buyers_stay(before: State, after: State) -> Bool {
   after.deals.all_changes(before.deals, (id, was, now) => {

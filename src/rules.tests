@@ -198,6 +198,14 @@ test "a paused customer is neither asked nor booked, though their approved calls
   expect who_may(before, db => db.calls.put("1", call(:approved))) == ["mia"]
 }
 
+test "a disabled manager's customer gets no new request, though a waiting one can be canceled" {
+  is_disabled = each(false, true)
+  var tx = change_by("sam"), before = with_calls([call(:requested)])
+  before.customers.put("acme", customer("Acme", add_member(edit tx, :account_manager, is_disabled)))
+  expect is_allowed(before, edit tx, db => db.calls.put("0", call(:canceled)))
+  expect is_allowed(before, edit tx, db => db.calls.put("new", call(:requested))) != is_disabled
+}
+
 test "a deal's buyer is fixed while it has a booked call, and its value isn't" {
   status = each(Status.all)
   before = with_calls([call(status)])

@@ -179,6 +179,12 @@ pub State is saved_state.Stored {
     )
     proved require kept_pauses
 
+    kept_managers = tx.keeps_rule(
+      "no call is requested with a customer whose manager is disabled",
+      rules.requests_can_be_answered(before, after, tx.members),
+    )
+    proved require kept_managers
+
     kept_buyers =
       tx.keeps_rule("an approved call keeps its buyer", rules.approved_buyers_stay(before, after))
     proved require kept_buyers

@@ -35,7 +35,11 @@ test "the server agrees with a plain model of the company" (seed: u32) with scen
         real.compare(model, one_of(edit dice, Person.all))
       } else {
         expect real.take_step(model, by, step) fails e
-          and e.kind is :invalid | :forbidden | :not_found
+          and if model.disabled.has(by) {
+            e.kind is :signed_out
+          } else {
+            e.kind is :invalid | :forbidden | :not_found
+          }
       }
     }
 
@@ -55,7 +59,7 @@ test "a few stories have each kind of step both accepted and refused" {
     }
   }
 
-  expect outcomes.size == 13 * 2 - 1  // A wait is never refused.
+  expect outcomes.size == 14 * 2 - 1  // A wait is never refused.
 }
 
 // ## Making up a story
@@ -98,7 +102,11 @@ fn any_step(edit dice: random.Rng, model: Model) -> Step {
   day = model.in_days(one_of(edit dice, [-1, 0, 0, 0, 0, 0, 1, 1, 91, 183]))
   request = Step.request(deal, customer, day)
   if not model.wins(customer).is_empty() and dice.below(6) == 0 { return :thank(customer) }
-  match dice.below(32) {
+  if model.disabled.first() is some(away) and dice.below(6) == 0 {
+    return :set_disabled(away, false)
+  }
+
+  match dice.below(33) {
     0..=6 => request
     7..=12 => :approve(any_call(edit dice, model, :requested) else return request, day)
     13..=14 => :move(any_call(edit dice, model, :approved) else return request, day)
@@ -115,6 +123,7 @@ fn any_step(edit dice: random.Rng, model: Model) -> Step {
     26 => :set_paused(customer, dice.below(3) == 0)
     27 => :hand_over(customer, one_of(edit dice, Person.all))
     28..=30 => :set_zone(one_of(edit dice, Zone.all))
+    31 => :set_disabled(one_of(edit dice, [Person.mia, :mia, :max, :sam, :admin]), true)
     else => :wait(one_of(edit dice, [6, 6, 24, 91 * 24]))
   }
 }
@@ -138,7 +147,7 @@ fn right_person(model: Model, step: Step) -> Person {
     :cancel(i) | :complete(i) => model.deals[model.calls[i].deal].owner
     :approve(i, _) | :move(i, _) | :decline(i) => model.customers[model.calls[i].customer].manager
     :thank(i) | :set_limit(i, _) | :set_paused(i, _) => model.customers[i].manager
-    :hand_over(_, _) | :set_zone(_) | :wait(_) => :admin
+    :hand_over(_, _) | :set_disabled(_, _) | :set_zone(_) | :wait(_) => :admin
   }
 }
 
@@ -154,7 +163,7 @@ data Real {
 
 fn Real.new(model: Model) -> Real {
   _ = (invited("mia", :account_manager), invited("max", :account_manager), invited("sam"))
-  clients = sign_everyone_in()
+  clients = Person.all.map(person => signed_in(person.name))
   Real {
     customer_ids: model.customers.map(
       it => clients[Int(it.manager)].send(Server.customers.add(listing_of(it)))
@@ -163,8 +172,6 @@ fn Real.new(model: Model) -> Real {
     clients,
   }
 }
-
-fn sign_everyone_in() -> List<TestClient> { Person.all.map(person => signed_in(person.name)) }
 
 // Each customer has a different contact, so that a mix-up would show.
 fn listing_of(customer: Customer) -> Listing {
@@ -210,15 +217,29 @@ fn Real.take_step(edit self, model: Model, by: Person, step: Step) {
       seen: List<Assignment> = [Assignment { customer_id: @customer_ids[i], manager_id }]
       client.send(Server.handover.give(Seen.of(seen), id_of(admin, to.name)))
     }
+    :set_disabled(person, is_disabled) => {
+      id = id_of(@clients[Int(Person.admin)], person.name)
+      client.send(Server.people.set_disabled(id, is_disabled))
+      if not is_disabled { @clients[Int(person)] = signed_in(person.name) }
+    }
     :set_zone(zone) => client.send(Server.company.set_time_zone(zone.id))
     :wait(hours) => {
       wait(hours * 1h)
-      @clients = sign_everyone_in()  // Their sessions may have run out.
+
+      // Their sessions may have run out.
+      for person in Person.all.filter(it => not model.disabled.has(it)) {
+        @clients[Int(person)] = signed_in(person.name)
+      }
     }
   }
 }
 
 fn Real.compare(self, model: Model, viewer: Person) {
+  if model.disabled.has(viewer) {
+    expect @clients[Int(viewer)].send(Server.book.list()) fails e and e.kind is :signed_out
+    return
+  }
+
   @compare_book(model, viewer)
   @compare_calls(model, viewer)
   @compare_deals(model, viewer)
