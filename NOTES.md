@@ -14,7 +14,6 @@ The brief leaves these open. Each says what the app does today.
 - **May an account manager sell too?** Yes, and they approve a call with their own customer even if the deal is theirs.
 - **May an admin borrow a customer?** Yes. They can hand one to themselves, read the contact details, approve a call and hand the customer back, and the manager isn't told. The manager could be emailed, or a second admin required.
 - **May two people have the same name?** Yes. A request shows only a name, so a salesperson can take a colleague's to get theirs approved. Names could be unique, or set only by an admin.
-- **What becomes of the customers of a manager who is disabled?** They're still suggested, and their requests wait, with nobody told, until an admin hands them over. Disabling could ask for a new manager.
 - **What about an admin who was disabled or demoted before senders were recorded?** If any admin is disabled when the server starts, it withdraws the invitations whose sender is unknown. An earlier demotion left no trace, so look through the invitations under People once after upgrading. Their links last a week.
 - **May a paused customer's call be moved?** Yes, by their manager, even from a day that has passed or into next quarter. That could wait until they're resumed.
 - **Is there a limit on requests?** No. One salesperson can send thousands, each of which is emailed to the manager, stays for good, and makes their screens heavier. Waiting requests could be capped for each person.
@@ -29,6 +28,7 @@ The brief leaves these open. Each says what the app does today.
 7. Only its salesperson changes a deal or requests a call for it, though an admin can record how it ended.
 8. A customer is thanked only for a completed call on a deal that was won, only once for it, and only by their account manager.
 9. Nobody joins by an invitation from someone who has since been disabled or demoted.
+10. No call is requested with a customer whose manager is disabled.
 
 ## Other rules
 ### Who sees and does what
@@ -43,6 +43,8 @@ The brief leaves these open. Each says what the app does today.
 ### Customers
 - A customer can't be added or renamed to have another's name. Names, industries and products are compared without regard to case, extra spaces or invisible characters.
 - A paused customer isn't suggested, and no call with them can be requested or approved. Calls that were approved already stand.
+- While a customer's manager is disabled, the customer is listed as spared and a new request is refused. The reason given is that they're waiting for a new account manager, even if they're also paused or full. Waiting requests and approved calls stay, and a waiting one says why nobody is answering. A handover, or enabling the manager, ends that.
+- Having customers never prevents disabling. People shows how many a disabled person has to hand over.
 - A customer or a deal can be deleted only if no call was ever requested for it.
 - A customer is handed only to an account manager or an admin who can sign in, and their waiting requests go with them. Someone who still has customers can't be made a salesperson.
 

@@ -27,7 +27,7 @@ These hold for every change that the server can make, and are also checked as ea
 - Only a customer's account manager approves a call, changes an approved call's day, or cancels it once that day has come.
 - No call is approved or moved so that its quarter is over the limit, or for a day that has passed. No limit is lowered below what's booked in this quarter or a later one, and no change of zone brings back a quarter in which someone is over theirs.
 - A call begins as a request from its deal's salesperson, and is completed only after approval. It never changes once it's completed, declined or canceled, and is never erased.
-- No call is requested or approved with a paused customer. A deal's buyer doesn't change while it has an approved or completed call.
+- No call is requested or approved with a paused customer, or requested with one whose manager is disabled. A deal's buyer doesn't change while it has an approved or completed call.
 - Only its account manager changes a customer, and only its salesperson a deal, except that an admin can change a customer's manager or a deal's outcome. Only an admin sets the time zone.
 - A customer's contact details are added and deleted with them. A customer or a deal that has calls isn't deleted.
 - Thanks are recorded only by the account manager, in their own name, for a completed call on a won deal, and only once for that call.
@@ -40,7 +40,7 @@ These hold for every change that the server can make, and are also checked as ea
 It's only tested that saving the details doesn't copy them anywhere else, that no other export in those files gets them by calling one of the eight, and that no other reply compares them without opening them. Nothing checks how long a reply takes, or stops a manager from typing a phone number into a note.
 
 ### Suggestions
-A salesperson who asks about their deal gets just the customers who share its industry or product, aren't paused, have a place left in the chosen quarter, and have no waiting, approved or completed call for it. The best fit comes first, and then the longest rest. Each one's fit, rest and places left are proved against the saved rows (src/matching.stet). It's only tested that nobody comes twice, which spellings count as the same, how ties are broken, and who is listed as spared or marked as having declined.
+A salesperson who asks about their deal gets just the customers who share its industry or product, aren't paused, have a manager whom the roster (below) doesn't list as disabled, have a place left in the chosen quarter, and have no waiting, approved or completed call for it. The best fit comes first, and then the longest rest. Each one's fit, rest and places left are proved against the saved rows (src/matching.stet). It's only tested that nobody comes twice, which spellings count as the same, how ties are broken, and who is listed as spared or marked as having declined.
 
 ### Deals and calls
 The functions in src/access.stet that find deals give one only to its salesperson or an admin. The one that says who may see a call allows just those and the customer's manager. That each query goes through them is only tested.
@@ -53,10 +53,12 @@ They trust Stet's store, and its sign-in to say who is calling. They say nothing
 ## What's only checked as it's saved
 Only an admin sets someone else's name, and no customer is given another's. No admin's change leaves an invitation open whose known sender is disabled or is no longer an admin. That a withdrawn link fails is only tested, as is withdrawing those whose sender is unknown.
 
+The roster is a copy of who is disabled, for the queries to read (src/roster.stet). Each row that's written agrees with its account, and after an admin's change, every account has such a row. That the server fills it in as it starts is only tested.
+
 ## What's only tested
 Everything else, including all of the page, the totals under Thanks, the emails and the accounts. So is the fact that an allowed step is accepted, other than an approval or the edits above.
 
-For that, src/story.tests plays made-up stories on both the server and a plain model of the company, with four people, three customers and five deals. The stories take calls through every step, pass time across quarters, change the zone and the limits, close and reopen deals, and pause, thank and hand over customers. Both have to accept the same steps, and agree on places, rest, contacts, calls, suggestions and thanks. Other tests try races, stale screens, lost replies, crashes and strangers.
+For that, src/story.tests plays made-up stories on both the server and a plain model of the company, with four people, three customers and five deals. The stories take calls through every step, pass time across quarters, change the zone and the limits, close and reopen deals, pause, thank and hand over customers, and disable and enable people. Both have to accept the same steps, and agree on places, rest, contacts, calls, suggestions and thanks. Other tests try races, stale screens, lost replies, crashes and strangers.
 
 Each list is sent whole, and not a page at a time. The server is tried with 1,000 customers and 11,000 calls, of which 8,000 are with one customer, and src/growth.tests checks that the rows that a list reads grow no faster than the calls do.
 

@@ -6,6 +6,7 @@ import ./access
 import ./account_mail
 import ./records
 import ./roles { Role }
+import ./roster
 import ./state { database, State }
 
 pub type UserName = records.Name
@@ -46,6 +47,7 @@ export mutation join(
   account_mail.check_can_send()
   backend.sign_up_with_code(edit session, email, password, code, database, (draft, user) => {
     draft.state.names.insert(user.id, name)
+    roster.refresh(edit draft.state, draft.tx, user.id)
   })
 }
 

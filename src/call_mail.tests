@@ -75,9 +75,12 @@ test "after an outage, the last word on a canceled call isn't that it was approv
 
 test "someone who has left gets no mail" {
   play(() => {
-    (office, admin, since) = (Office(), signed_in("admin"), checkpoint())
+    (office, admin) = (Office(), signed_in("admin"))
+    id = office.requested()
+    wait(20s)
+    since = checkpoint()
     admin.send(Server.people.set_disabled(id_of(admin, "mia"), true))
-    _ = office.requested()
+    cancel_call(office.sam, id)
     expect last_mail("mia", since).is_empty()
   })
 }

@@ -1,11 +1,18 @@
 // What becomes of a customer while their account manager is disabled.
-import server/scenarios { TestClient }
+import calls { Seen }
+import tasks
+import test_tabs { css }
+import server/scenarios { TestClient, wait }
 import ./account { signed_in }
+import ./customers
 import ./handover
-import ./helpers { Office, add_deal, approve_call, go_to, request_call, salesperson }
+import ./helpers {
+  Office, add_customer, add_deal, approve_call, date, go_to, request_call, salesperson,
+}
 import ./main { play }
 import ./matching
 import ./people { id_of, invited }
+import ./references
 
 with scenarios
 
@@ -36,5 +43,53 @@ test "a customer is spared until they're handed over, or their manager is enable
     expect match_counts(sue, deal_id) == (1, 0)
     _ = request_call(sue, deal_id, office.acme)
     approve_call(signed_in(manager), waiting)
+  })
+}
+
+test "the screens say who is waiting for a new manager, until that's over" with test_tabs {
+  play(() => {
+    (office, admin, (_, max_id)) = (Office(), signed_in("admin"), invited("Max", :account_manager))
+    office.mia.send(Server.customers.set_paused(add_customer(office.mia, "Birch"), true))
+    _ = (office.requested(), office.approved())
+    admin.send(Server.people.set_disabled(id_of(admin, "mia"), true))
+    (everyone, agenda) = (admin.open_tab("/people"), office.sam.open_tab("/"))
+    deal = office.sam.open_tab("/deals/{add_deal(office.sam, "Hooli")}", browser: "laptop")
+    statuses = css("tbody tr > :nth-child(4)")
+    expect everyone.texts(statuses)
+      == ["Active", "Active", "Disabled 2 customers to hand over", "Active"]
+    expect deal.texts(css(".spared li"))
+      == [acme_is_waiting, "Birch is waiting for a new account manager."]
+    expect agenda.texts(css(".call .alert"))
+      == ["Nobody can answer this yet, since Mia's account is disabled. {acme_is_waiting}"]
+
+    acme_only = handover.everyone(admin).value.filter(it => it.customer_id == office.acme)
+    admin.send(Server.handover.give(Seen.of(acme_only), max_id))
+    wait(5s)
+    expect everyone.texts(statuses)
+      == ["Active", "Active", "Disabled 1 customer to hand over", "Active"]
+    expect deal.texts(css(".suggestion h3 a")) == ["Acme"]
+      and agenda.count(css(".call .alert")) == 0
+
+    admin.send(Server.people.set_disabled(id_of(admin, "mia"), false))
+    wait(5s)
+    expect everyone.texts(statuses).all(status => status == "Active")
+    expect deal.texts(css(".spared li")) == ["Birch is paused."]
+  })
+}
+
+test "a request that races with disabling the manager is refused, or says why it waits" {
+  set_time_limit(3m)
+  play(() => {
+    (office, admin) = (Office(), signed_in("admin"))
+    (deal_id, mia_id) = (add_deal(office.sam, "Hooli"), id_of(admin, "mia"))
+    replies = simulate(only: [], () => tasks.map_index(2, i => if i == 0 {
+      admin.post_call(Server.people.set_disabled(mia_id, true))
+    } else {
+      office.sam.post_call(Server.references.request(deal_id, office.acme, date("2027-03-10"), ""))
+    }))
+
+    saved = office.sam.send(Server.references.for_deal(deal_id))
+    expect replies[0].status() == 200 and saved.all(call => call.awaits_new_manager)
+    expect saved.is_empty() == replies[1].contains(acme_is_waiting)
   })
 }

@@ -3,6 +3,7 @@
 import server/backend { Tx }
 import server/members { Permission }
 import ./roles
+import ./roster
 import ./state { database, State }
 
 // Removes someone who hasn't accepted, which ends their link and frees their address.
@@ -10,6 +11,7 @@ pub fn withdraw(edit db: State, edit tx: Tx, id: Str, permission: Permission) {
   members.withdraw_invitation(edit tx, id, permission, database)
   db.names.remove(id)
   db.inviters.remove(id)
+  roster.refresh(edit db, tx, id)
 }
 
 // An invitation whose sender is unknown may be any admin's, so it goes too. This does nothing for

@@ -6,6 +6,7 @@ import ./access
 import ./book { Entry }
 import ./places
 import ./records { Call, Customer, Pitch, Profile }
+import ./roster
 import ./spelling
 import ./state { State }
 import ./workload { Usage }
@@ -14,9 +15,9 @@ import ./workload { Usage }
 pub type Fit = both | product | industry
 
 // `usage` is for the quarter in which the call is wanted.
-pub data Match { entry: Entry, fit: Fit, usage: Usage, has_declined: Bool }
+pub data Match { entry: Entry, fit: Fit, usage: Usage, has_declined: Bool, needs_manager: Bool }
 
-// Those who are `spared` would fit, but are paused or have no calls left.
+// Those who are `spared` would fit, but need a new manager, are paused or have no calls left.
 pub data Matches { suggested: List<Match>, spared: List<Match> }
 
 export query for_deal(user: User, db: State, now: Now, id: Text, is_next_quarter: Bool) -> Matches {
@@ -110,7 +111,8 @@ fn match_for(
   }
 
   has_declined = its_calls.any(((_, call)) => call.customer_id == id and call.status is :declined)
-  Match { entry, fit, usage, has_declined }
+  needs_manager = roster.is_disabled(db, customer.manager_id)
+  Match { entry, fit, usage, has_declined, needs_manager }
 }
 
 fn fit_of(profile: Profile, pitch: Pitch) -> Fit? {
@@ -124,7 +126,9 @@ fn fit_of(profile: Profile, pitch: Pitch) -> Fit? {
 
 fn is_same(first: Str, second: Str) -> Bool { spelling.key(first) == spelling.key(second) }
 
-fn Match.is_available(self) -> Bool { not @entry.is_paused and @usage.left > 0 }
+fn Match.is_available(self) -> Bool {
+  not @needs_manager and not @entry.is_paused and @usage.left > 0
+}
 
 // Puts those who can take a call in order. Those who tie stay in the order that they came in.
 fn shortlist(matches: [Match]) -> List<Match> {
@@ -132,8 +136,14 @@ fn shortlist(matches: [Match]) -> List<Match> {
   claim every i in 1..result.size { may_come_before(result[i - 1], result[i]) }
 
   // Nobody who needs sparing is suggested, and nobody else is overlooked.
-  claim every one in result { not one.entry.is_paused and one.usage.left > 0 }
-  claim is_permutation(result, matches.filter(it => not it.entry.is_paused and it.usage.left > 0))
+  claim every one in result {
+    not one.needs_manager and not one.entry.is_paused and one.usage.left > 0
+  }
+
+  claim is_permutation(
+    result,
+    matches.filter(it => not it.needs_manager and not it.entry.is_paused and it.usage.left > 0),
+  )
 
   matches.filter(it => it.is_available()).sorted_by(it => {
     load = it.entry.workload
@@ -173,6 +183,7 @@ spec fn is_candidate(db: State, id: Text, wanted: Wanted) -> Bool {
 
 spec fn can_take_a_call(db: State, id: Text, wanted: Wanted) -> Bool {
   db.customers.row(id) is some(customer)
+    and db.roster.row(customer.manager_id)?.is_disabled != true
     and not customer.is_paused
     and places.left(db.calls, id, customer.profile.limit, wanted.quarter()) > 0
 }
@@ -183,6 +194,7 @@ spec fn is_true_to_the_book(one: Match, db: State, wanted: Wanted) -> Bool {
     and db.customers.row(id) is some(customer)
     and one.entry.profile == customer.profile
     and one.entry.is_paused == customer.is_paused
+    and one.needs_manager == (db.roster.row(customer.manager_id)?.is_disabled == true)
     and true_fit(customer.profile, wanted.pitch) == one.fit
     and workload.is_usage(one.usage, db.calls, id, customer.profile.limit, wanted.quarter())
     and workload.is_rest(one.entry.workload.days_rested, db.calls, id, wanted.today)

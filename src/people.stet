@@ -14,6 +14,7 @@ import ./account_mail
 import ./invitations
 import ./roles
 import ./roles { Role }
+import ./roster
 import ./state { database, State }
 
 // If the role went to whoever joined first, a stranger could take over a new server. If no admin
@@ -24,15 +25,21 @@ pub fn add_first_admin() {
     "ADMIN_PASSWORD",
     database,
     Role.admin.rank(),
-    (draft, admin) => { draft.state.names.insert(admin.id, "Admin") },
+    (draft, admin) => {
+      draft.state.names.insert(admin.id, "Admin")
+      roster.refresh(edit draft.state, draft.tx, admin.id)
+    },
   )
 }
 
-// An earlier release may have disabled an admin, and left their invitations open.
+// Earlier releases kept no roster, and left a disabled admin's invitations open.
 pub fn catch_up() {
   database.change(rules.no_caller(), (db, tx) => {
-    for leaver in tx.members.list().items.filter(member => member.disabled) {
-      invitations.withdraw_all_from(edit db, edit tx, leaver.id, members.allowed_by_app())
+    for member in tx.members.list().items {
+      roster.refresh(edit db, tx, member.id)
+      if member.disabled {
+        invitations.withdraw_all_from(edit db, edit tx, member.id, members.allowed_by_app())
+      }
     }
   })
 }
@@ -44,17 +51,24 @@ pub data Person {
   role: Role,
   is_invited: Bool,
   is_disabled: Bool,
+  customers_to_hand_over: Int,
   may_change: Bool,
 }
 
 export query list(staff: Staff) -> List<Person> {
+  db = database.state()
   database.members().list().items.map(member => Person {
     id: member.id,
-    name: account.name_of(database.state(), member.id),
+    name: account.name_of(db, member.id),
     email: member.name,
     role: roles.with_rank(member.role),
     is_invited: member.invited,
     is_disabled: member.disabled,
+    customers_to_hand_over: if member.disabled {
+      db.customers.count_by(it => it.manager, member.id)
+    } else {
+      0
+    },
     may_change: member.id != staff.id,
   })
 }
@@ -75,6 +89,7 @@ Invitation is backend.Change {
     members.set_role(edit tx, member.id, @role.rank(), members.as_staff(staff), database)
     db.names.put(member.id, @name)
     db.inviters.put(member.id, staff.id)
+    roster.refresh(edit db, tx, member.id)
   }
 }
 
@@ -108,4 +123,6 @@ export mutation set_disabled(
   } else {
     members.enable(edit tx, id, members.as_staff(staff), database)
   }
+
+  roster.refresh(edit db, tx, id)
 }

@@ -18,6 +18,9 @@ pub type CallLimit = Int where 1 <= it <= 99, "Choose a number from 1 to 99."
 pub type Dollars = Int
   where 0 <= it <= 1_000_000_000_000, "Enter whole dollars, from 0 to a trillion."
 
+// What roster.stet copies from someone's account.
+pub data Colleague { is_disabled: Bool }
+
 // What everyone in the company may know about a customer.
 pub data Profile {
   name: Name,

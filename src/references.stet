@@ -52,6 +52,10 @@ export mutation request(
     fail calls.invalid("{customer.profile.name} has already been asked about this deal.")
   }
 
+  if tx.members.get(customer.manager_id)?.disabled == true {
+    fail calls.invalid("{customer.profile.name} is waiting for a new account manager.")
+  }
+
   check_not_paused(customer)
   check_day(day, db.today(tx.now))
   check_room(db, customer_id, customer, day)

@@ -1,10 +1,10 @@
 // The rules that `State.rules` holds every change to. Each compares the State before a change with
 // the State after it. They share no test of who may do what with access.stet, so that one slip
 // can't get past both.
-import server/members { Members }
+import server/members { Member, Members }
 import ../share/quarters
 import ./places
-import ./records { Call, Status }
+import ./records { Call, Colleague, Status }
 import ./roles
 import ./spelling
 import ./state { State }
@@ -38,6 +38,18 @@ pub fn inviters_are_admins(after: State, members: Members, by: Author) -> Bool {
           and not sender.disabled
       )
 }
+
+// An admin may change an account and leave its row alone, so every account is checked then.
+pub fn roster_is_true(before: State, after: State, members: Members, by: Author) -> Bool {
+  wrote_the_truth = after.roster.all_changes(before.roster, (id, _, row) => {
+    row is none or (members.get(id) is some(member) and is_copy(row, member))
+  })
+
+  if not roles.is_admin(by.rank) { return wrote_the_truth }
+  wrote_the_truth and members.list().items.all(it => is_copy(after.roster.get(it.id), it))
+}
+
+fn is_copy(row: Colleague?, member: Member) -> Bool { row?.is_disabled == member.disabled }
 
 // An admin may change who manages a customer, and nothing else about them.
 pub fn own_customers(before: State, after: State, by: Author) -> Bool {

@@ -4,8 +4,9 @@ import server/members
 import server/private_rows { Private }
 import server/saved_state
 import ./helpers { dana, date, listing, pitch }
-import ./records { Call, Contact, Customer, Deal, Stage, ThankYou }
+import ./records { Call, Colleague, Contact, Customer, Deal, Stage, ThankYou }
 import ./roles { Role }
+import ./roster
 import ./state { database }
 
 table role_of(user_id: Str) -> Role {
@@ -77,15 +78,32 @@ test "only an admin removes the name of someone who still has an account" {
   var tx = change_by(each("admin", "sam", "")), before = sample()
   id = add_member(edit tx, :salesperson)
   before.names.put(id, "Ada")
+  roster.refresh(edit before, tx, id)
   expect is_allowed(before, edit tx, db => db.names.remove(id)) == (tx.user_id == "admin")
 }
 
 test "an invitation is left open only if its sender is an admin who isn't disabled" {
   (role, is_disabled) = (each(Role.all), each(false, true))
-  var tx = change_by("admin")
+  var tx = change_by("admin"), before = sample()
   id = add_member(edit tx, role, is_disabled)
-  expect is_allowed(sample(), edit tx, db => db.inviters.put("gus", id))
+  roster.refresh(edit before, tx, id)
+  expect is_allowed(before, edit tx, db => db.inviters.put("gus", id))
     == (role is :admin and not is_disabled)
+}
+
+test "the roster can't say anything else than the accounts do" {
+  (is_disabled, listed) = (each(false, true), each(false, true))
+  var tx = change_by(each("admin", "sam", ""))
+  id = add_member(edit tx, :account_manager, is_disabled)
+  expect is_allowed(sample(), edit tx, db => db.roster.put(id, Colleague { is_disabled: listed }))
+    == (listed == is_disabled)
+}
+
+test "an admin can't disable someone and leave the roster as it was" {
+  var tx = change_by("admin"), before = sample()
+  id = add_member(edit tx, :account_manager, is_disabled: true)
+  before.roster.put(id, Colleague { is_disabled: false })
+  expect not is_allowed(before, edit tx, _ => {})
 }
 
 test "only an admin sets the time zone" {

@@ -4,6 +4,7 @@ import server/backend { User }
 import ./access { CallAction }
 import ./account
 import ./records { Call, Contact, Pitch, Status }
+import ./roster
 import ./state { State }
 import ./workload { Workload }
 
@@ -24,6 +25,7 @@ pub data ShownCall {
   note_by: Text,
   contact: Contact?,
   is_my_request: Bool,
+  awaits_new_manager: Bool,
   actions: List<CallAction>,
 }
 
@@ -89,6 +91,7 @@ fn card(db: State, user: User, id: Str, call: Call, known: Background, today: Da
     note_by: account.name_of(db, call.note_by_id),
     contact: if call.is_booked() { known.contact } else { none },
     is_my_request: access.requested(db, user, call),
+    awaits_new_manager: call.status is :requested and roster.is_disabled(db, customer.manager_id),
     actions: CallAction.all.filter(
       action => access.call_refusal(db, user, call, action, today) is none
     ),

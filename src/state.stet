@@ -8,7 +8,7 @@ import server/saved_state
 import server/store
 import ../share/quarters { Quarter }
 import ./overbooking
-import ./records { Call, Contact, Customer, Deal, Name, ThankYou }
+import ./records { Call, Colleague, Contact, Customer, Deal, Name, ThankYou }
 import ./roles { Role }
 import ./rules
 import ./spelling
@@ -18,6 +18,7 @@ pub type State {
 
   // By user id. Show these to others, and not email addresses.
   pub names: store.Table<Text, Name> = store.Table(),
+  pub roster: store.Table<Text, Colleague> = store.Table(),  // by user id
 
   // The id of the admin who last sent each open invitation, by the invitee's id. One that an
   // earlier release sent has no row.
@@ -111,6 +112,7 @@ pub State is saved_state.Stored {
     State {
       time_zone,
       names: _,
+      roster: _,
       inviters: _,
       customers: _,
       contacts: _,
@@ -135,6 +137,11 @@ pub State is saved_state.Stored {
     tx.guard_rule(
       "an open invitation is from an admin who can sign in",
       rules.inviters_are_admins(after, tx.members, by),
+    )
+
+    tx.guard_rule(
+      "the roster agrees with the accounts",
+      rules.roster_is_true(before, after, tx.members, by),
     )
 
     kept_customers = tx.keeps_rule(

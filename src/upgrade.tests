@@ -3,9 +3,12 @@ import server/rules
 import server/saved_state
 import server/scenarios { start }
 import ./account { signed_in }
+import ./helpers { Office, add_deal }
 import ./invitations { invite, joins, listed }
 import ./main { play_with }
+import ./matching
 import ./people { id_of, invited }
+import ./references
 import ./state { database }
 
 with scenarios
@@ -16,7 +19,11 @@ fn play_upgrade(scene: fn()) {
 
 fn empty_new_tables() {
   with saved_state.Store = database.open(state.store_options) {
-    database.change(rules.no_caller(), (db, _) => db.inviters.clear())
+    database.change(rules.no_caller(), (db, _) => {
+      db.inviters.clear()
+      db.roster.clear()
+    })
+
     database.close()
   }
 }
@@ -51,5 +58,17 @@ test "an admin who was disabled before the upgrade can't get back in either" {
     code = invite(me, "ada2", :admin)
     start([])
     expect listed(me) == ["ada", "admin"] and not joins(code)
+  })
+}
+
+test "the customers of a manager who was disabled before the upgrade are spared" {
+  play_upgrade(() => {
+    (office, admin) = (Office(), signed_in("admin"))
+    id = office.requested()
+    admin.send(Server.people.set_disabled(id_of(admin, "mia"), true))
+    start(["ADMIN_EMAIL={each("admin", "another")}@example.com"])
+    expect office.sam.send(Server.references.get(id)).awaits_new_manager
+    found = office.sam.send(Server.matching.for_deal(add_deal(office.sam, "Hooli"), false))
+    expect found.suggested.is_empty() and found.spared.map(it => it.needs_manager) == [true]
   })
 }

@@ -40,6 +40,11 @@ view CallCard(call: ShownCall, today: Date) {
       if not call.note.is_blank() {
         <p class="prose note"><strong>"{call.note_by}: "</strong>{call.note}</p>
       }
+      if call.awaits_new_manager {
+        <p class="alert warning">
+          "Nobody can answer this yet, since {call.manager}'s account is disabled. {call.customer} is waiting for a new account manager."
+        </p>
+      }
       if call.contact is some(contact) { <ContactDetails contact={contact}/> }
       if call.actions.has(:approve) { <Burden call={call}/> }
     </div>

@@ -53,6 +53,12 @@ view PeopleScreen() at "/people" in Shell {
         "person.name" => <span class="named">
           <Avatar name={row.person.name}/>{row.person.name}
         </span>
+        "status" if row.person.customers_to_hand_over > 0 => <span>
+          "{row.status} "
+          <span class="badge warning">
+            "{row.person.customers_to_hand_over.with_noun("customer", "customers")} to hand over"
+          </span>
+        </span>
         "actions" => if row.person.may_change { <PersonMenu person={row.person}/> }
         else => "{@table.cell_text(row, field)}"
       }

@@ -107,7 +107,9 @@ view Spared(spared: [Match]) {
       for one in spared key one.entry.id {
         <li>
           <a href="/customers/{one.entry.id}">{one.entry.profile.name}</a>
-          if one.entry.is_paused {
+          if one.needs_manager {
+            " is waiting for a new account manager."
+          } else if one.entry.is_paused {
             " is paused."
           } else {
             " has no calls left in {quarters.label(one.usage.quarter)}."
