@@ -1,0 +1,81 @@
+// For how long a call shows its salesperson the customer's contact details.
+import server/scenarios { TestClient }
+import ./account { signed_in }
+import ./agenda
+import ./book
+import ./company
+import ./helpers { Office, add_deal, approve_call, cancel_call, complete_call, go_to, request_call }
+import ./main { play }
+import ./references
+
+with scenarios
+
+// Sam's call with Acme is approved for January 8, which is today. Returns the call's id too.
+fn office_with_call() -> (Office, Text) {
+  go_to("2027-01-08")
+  office = Office()
+  id = office.approved("2027-01-08")
+  (office, id)
+}
+
+// Which of the replies about this call and its customer have any of the contact details.
+fn shown_in(viewer: TestClient, call_id: Str) -> Text {
+  call = viewer.send(Server.references.get(call_id))
+  replies = [
+    ("page", viewer.post_call(Server.book.page(call.customer_id))),
+    ("call", viewer.post_call(Server.references.get(call_id))),
+    ("deal", viewer.post_call(Server.references.for_deal(call.deal_id))),
+    ("customer", viewer.post_call(Server.references.with_customer(call.customer_id))),
+    ("own", viewer.post_call(Server.agenda.current())),
+    ("own", viewer.post_call(Server.agenda.history())),
+  ]
+  details = ["Dana", "CFO", "dana@", "555-0142"]
+  replies.filter(it => details.any(detail => it.1.contains(detail))).map(it => it.0).join(" ")
+}
+
+const everywhere = "page call deal customer own"
+
+test "a call shows the contact through the 30th day after its own, whether or not it's completed" {
+  play(() => {
+    (office, id) = office_with_call()
+    is_completed = each(false, true)
+    if is_completed { complete_call(office.sam, id) }
+    go_to("2027-02-07", hour: 23)
+    (sam, mia) = (signed_in("Sam"), signed_in("Mia"))
+    expect shown_in(sam, id) == everywhere
+
+    go_to("2027-02-08", hour: 0)
+    expect shown_in(sam, id) == ""
+    expect shown_in(mia, id) == "page call customer own"  // The deal isn't hers.
+    if not is_completed { complete_call(sam, id) }
+    expect shown_in(sam, id) == ""
+  })
+}
+
+test "the 30th day ends in the company's time zone" {
+  play(() => {
+    (_, id) = office_with_call()
+    (zone, day, midnight) =
+      each(("Pacific/Honolulu", "2027-02-08", 10), ("Asia/Tokyo", "2027-02-07", 15))
+    signed_in("admin").send(Server.company.set_time_zone(zone))
+    go_to(day, hour: midnight - 1)
+    sam = signed_in("Sam")
+    expect shown_in(sam, id) == everywhere
+    go_to(day, hour: midnight)
+    expect shown_in(sam, id) == ""
+  })
+}
+
+test "a new call shows the contact again, but only while it's approved" {
+  play(() => {
+    (office, first) = office_with_call()
+    go_to("2027-02-08")
+    (sam, mia) = (signed_in("Sam"), signed_in("Mia"))
+    second = request_call(sam, add_deal(sam, "Hooli"), office.acme, "2027-02-10")
+    expect shown_in(sam, first) == "" and shown_in(sam, second) == ""
+    approve_call(mia, second)
+    expect shown_in(sam, second) == everywhere
+    cancel_call(sam, second)
+    expect shown_in(sam, first) == "" and shown_in(sam, second) == ""
+  })
+}
