@@ -41,9 +41,9 @@ pub fn check_may_list_customers(user: User) {
 }
 
 // Returns none if the user may not see this customer's contact details.
-pub fn contact(db: State, user: User, customer_id: Str) -> Contact? {
-  claim if result is not none { may_see_contact(db, user.id, customer_id) }
-  claim if may_see_contact(db, user.id, customer_id) and db.has_contact(customer_id) {
+pub fn contact(db: State, user: User, customer_id: Str, today: Date) -> Contact? {
+  claim if result is not none { may_see_contact(db, user.id, customer_id, today) }
+  claim if may_see_contact(db, user.id, customer_id, today) and db.has_contact(customer_id) {
     result is not none
   }
 
@@ -60,12 +60,13 @@ pub fn contact(db: State, user: User, customer_id: Str) -> Contact? {
 }
 
 // This spells the rule out, so that a slip in one of the helpers can't change it too.
-pub spec fn may_see_contact(db: State, user_id: Text, customer_id: Text) -> Bool {
+pub spec fn may_see_contact(db: State, user_id: Text, customer_id: Text, today: Date) -> Bool {
   customer = db.customers.row(customer_id) else return false
   customer.manager_id == user_id or any call_id: Text {
     db.calls.row(call_id) is some(booked)
       and booked.customer_id == customer_id
       and booked.status is :approved | :completed
+      and Int(today.day_number()) <= Int(booked.day.day_number()) + 30
       and db.deals.row(booked.deal_id)?.owner_id == user_id
   }
 }

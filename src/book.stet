@@ -28,13 +28,16 @@ export query list(user: User, db: State, now: Now) -> List<Entry> {
 pub data CustomerPage { entry: Entry, contact: Contact? }
 
 export query page(user: User, db: State, now: Now, id: Text) -> CustomerPage {
-  claim if access.may_see_contact(db, user.id, id) and db.has_contact(id) {
-    succeeds and result.contact is not none and result.contact == access.contact(db, user, id)
+  claim if access.may_see_contact(db, user.id, id, db.today(now)) and db.has_contact(id) {
+    succeeds
+      and result.contact is not none
+      and result.contact == access.contact(db, user, id, db.today(now))
   }
 
+  today = db.today(now)
   CustomerPage {
-    entry: entry(db, user, id, access.customer(db, user, id), db.today(now)),
-    contact: access.contact(db, user, id),
+    entry: entry(db, user, id, access.customer(db, user, id), today),
+    contact: access.contact(db, user, id, today),
   }
 }
 

@@ -22,7 +22,9 @@ export mutation add(user: User, edit db: State, edit tx: Tx, listing: Listing) -
   id
 }
 
-export query get(user: User, db: State, id: Text) -> Listing { own_listing(db, user, id) }
+export query get(user: User, db: State, now: Now, id: Text) -> Listing {
+  own_listing(db, user, id, now)
+}
 
 // allow(mass-assignment): The account manager types every field of a contact.
 export mutation update(
@@ -34,7 +36,7 @@ export mutation update(
 ) -> Listing {
   // Whatever else is in the book, its manager's edit is only refused for a new name or a lower
   // limit.
-  claim if own_listing(old db, user, id) returns was
+  claim if own_listing(old db, user, id, now) returns was
       and change.over(was) returns wanted
       and wanted.profile.name == was.profile.name
       and wanted.profile.limit >= was.profile.limit {
@@ -42,7 +44,7 @@ export mutation update(
   }
 
   saved = access.own_customer(db, user, id)
-  listing = change.over(own_listing(db, user, id))
+  listing = change.over(own_listing(db, user, id, now))
   profile = listing.profile
   if profile.name != saved.profile.name { check_name_is_free(db, id, profile.name) }
   if profile.limit < saved.profile.limit { check_limit_covers_bookings(db, id, profile.limit, now) }
@@ -66,9 +68,9 @@ export mutation delete(user: User, edit db: State, id: Text, seen: Seen<Profile>
   db.contacts.remove(id)
 }
 
-fn own_listing(db: State, user: User, id: Str) -> Listing {
+fn own_listing(db: State, user: User, id: Str, now: Moment) -> Listing {
   saved = access.own_customer(db, user, id)
-  contact = access.contact(db, user, id) else panic("every customer has a contact")
+  contact = access.contact(db, user, id, db.today(now)) else panic("every customer has a contact")
   Listing { profile: saved.profile, contact }
 }
 

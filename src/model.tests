@@ -212,7 +212,9 @@ pub fn Model.matches(self, deal: Int, quarter: Int) -> (List<Text>, List<Text>) 
 
 pub fn Model.sees_contact(self, viewer: Person, customer: Int) -> Bool {
   @customers[customer].manager == viewer
-    or @calls_with(customer).any(call => call.is_booked() and @deals[call.deal].owner == viewer)
+    or @calls_with(customer).any(
+      call => call.is_booked() and @deals[call.deal].owner == viewer and call.day >= @in_days(-30)
+    )
 }
 
 pub fn Model.is_party(self, viewer: Person, call: Call) -> Bool {

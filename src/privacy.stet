@@ -37,15 +37,15 @@ fn goes_unnoticed<T, E>(db: State, swap: Swap, ask: fn(State) -> T fails E) -> P
 }
 
 pub fn customer_page(db: State, swap: Swap, user: User, now: Now, id: Text) -> ProofOnly<Bool> {
-  claim result or may_see_contact(db, user.id, swap.customer_id)
+  claim result or may_see_contact(db, user.id, swap.customer_id, db.today(now))
 
   goes_unnoticed(db, swap, it => book.page(user, it, now, id))
 }
 
-pub fn customer_form(db: State, swap: Swap, user: User, id: Text) -> ProofOnly<Bool> {
-  claim result or may_see_contact(db, user.id, swap.customer_id)
+pub fn customer_form(db: State, swap: Swap, user: User, now: Now, id: Text) -> ProofOnly<Bool> {
+  claim result or may_see_contact(db, user.id, swap.customer_id, db.today(now))
 
-  goes_unnoticed(db, swap, it => customers.get(user, it, id))
+  goes_unnoticed(db, swap, it => customers.get(user, it, now, id))
 }
 
 pub fn customer_update(
@@ -56,7 +56,7 @@ pub fn customer_update(
   id: Text,
   change: Edit<Listing>,
 ) -> ProofOnly<Bool> {
-  claim result or may_see_contact(db, user.id, swap.customer_id)
+  claim result or may_see_contact(db, user.id, swap.customer_id, db.today(now))
 
   goes_unnoticed(db, swap, it => {
     var draft = copy it
@@ -67,13 +67,13 @@ pub fn customer_update(
 }
 
 pub fn one_call(db: State, swap: Swap, user: User, now: Now, id: Text) -> ProofOnly<Bool> {
-  claim result or may_see_contact(db, user.id, swap.customer_id)
+  claim result or may_see_contact(db, user.id, swap.customer_id, db.today(now))
 
   goes_unnoticed(db, swap, it => references.get(user, it, now, id))
 }
 
 pub fn calls_for_deal(db: State, swap: Swap, user: User, now: Now, id: Text) -> ProofOnly<Bool> {
-  claim result or may_see_contact(db, user.id, swap.customer_id)
+  claim result or may_see_contact(db, user.id, swap.customer_id, db.today(now))
 
   proof if access.calls_for_deal(db, user, id) returns listed and db.today(now) returns today {
     cards_agree(db, swap, user, listed.reversed().sorted_by(((_, it)) => it.is_called_off()), today)
@@ -89,7 +89,7 @@ pub fn calls_with_customer(
   now: Now,
   id: Text,
 ) -> ProofOnly<Bool> {
-  claim result or may_see_contact(db, user.id, swap.customer_id)
+  claim result or may_see_contact(db, user.id, swap.customer_id, db.today(now))
 
   proof if access.calls_with_customer(db, user, id) returns listed and db.today(now) returns today {
     cards_agree(db, swap, user, listed.reversed(), today)
@@ -99,7 +99,7 @@ pub fn calls_with_customer(
 }
 
 pub fn current_agenda(db: State, swap: Swap, user: User, now: Now) -> ProofOnly<Bool> {
-  claim result or may_see_contact(db, user.id, swap.customer_id)
+  claim result or may_see_contact(db, user.id, swap.customer_id, db.today(now))
 
   proof if access.own_calls(db, user) returns listed and db.today(now) returns today {
     cards_agree(db, swap, user, listed.filter(((_, call)) => not call.is_finished()), today)
@@ -109,7 +109,7 @@ pub fn current_agenda(db: State, swap: Swap, user: User, now: Now) -> ProofOnly<
 }
 
 pub fn past_calls(db: State, swap: Swap, user: User, now: Now) -> ProofOnly<Bool> {
-  claim result or may_see_contact(db, user.id, swap.customer_id)
+  claim result or may_see_contact(db, user.id, swap.customer_id, db.today(now))
 
   proof if access.own_calls(db, user) returns listed and db.today(now) returns today {
     cards_agree(db, swap, user, listed.filter(((_, call)) => call.is_finished()).reversed(), today)
@@ -123,6 +123,6 @@ proof fn cards_agree(db: State, swap: Swap, user: User, listed: [(Text, Call)], 
   claim if shown_calls.all(db, user, listed, today) returns before
       and swapped(db, swap) returns other
       and shown_calls.all(other, user, listed, today) returns after {
-    identical(before, after) or may_see_contact(db, user.id, swap.customer_id)
+    identical(before, after) or may_see_contact(db, user.id, swap.customer_id, today)
   }
 }

@@ -11,14 +11,15 @@ import ./shown_calls { ShownCall, Terms }
 import ./state { State }
 
 export query get(user: User, db: State, now: Now, id: Text) -> ShownCall {
-  // Once a call is approved, its salesperson gets the customer's contact details.
+  // Once a call is approved, its salesperson gets the contact details until 30 days after its day.
   claim if db.calls.row(id) is some(call)
       and call.status is :approved | :completed
+      and Int(db.today(now).day_number()) <= Int(call.day.day_number()) + 30
       and db.deals.row(call.deal_id)?.owner_id == user.id
       and db.has_contact(call.customer_id) {
     succeeds
       and result.contact is not none
-      and result.contact == access.contact(db, user, call.customer_id)
+      and result.contact == access.contact(db, user, call.customer_id, db.today(now))
   }
 
   shown_calls.shown(db, user, id, access.call(db, user, id), db.today(now))

@@ -72,7 +72,7 @@ fn background(db: State, user: User, customer_id: Str, today: Date) -> Backgroun
   customer = db.customers.get(customer_id) else panic("a customer that has calls isn't removed")
   Background {
     workload: workload.of(db, customer_id, customer.profile.limit, today),
-    contact: access.contact(db, user, customer_id),
+    contact: access.contact(db, user, customer_id, today),
   }
 }
 

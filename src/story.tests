@@ -124,7 +124,7 @@ fn any_step(edit dice: random.Rng, model: Model) -> Step {
     27 => :hand_over(customer, one_of(edit dice, Person.all))
     28..=30 => :set_zone(one_of(edit dice, Zone.all))
     31 => :set_disabled(one_of(edit dice, [Person.mia, :mia, :max, :sam, :admin]), true)
-    else => :wait(one_of(edit dice, [6, 6, 24, 91 * 24]))
+    else => :wait(one_of(edit dice, [6, 6, 24, 30 * 24, 31 * 24, 91 * 24]))
   }
 }
 
