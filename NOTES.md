@@ -9,7 +9,6 @@ The brief leaves these open. Each says what the app does today.
 - **May a change of time zone bring back a quarter that has ended?** Yes, so that a mistake can be undone, and today's limits then apply to it. If that would put a customer over their limit, the change is refused until enough calls are canceled or the quarter has ended in that zone too.
 - **May a salesperson cancel a call on its day?** No. Calls have no time, so one that was held this morning can't be told from one that fell through. They ask the account manager.
 - **What is a match?** The same industry and the same product. Customers who share only one are offered after those, product first.
-- **How long does a salesperson keep the contact details?** While their call is approved, and for good once it's completed. Canceling it hides them again. They always see the latest details, even those of a new contact person whom they never spoke to. They can mark a call as completed themselves, and the manager can't undo that. Access could end when the deal closes instead.
 - **Who helped win a deal?** Every customer who completed a call for it. Each is credited with its whole value.
 - **May an account manager sell too?** Yes, and they approve a call with their own customer even if the deal is theirs.
 - **May an admin borrow a customer?** Yes. They can hand one to themselves, read the contact details, approve a call and hand the customer back, and the manager isn't told. The manager could be emailed, or a second admin required.
@@ -23,7 +22,7 @@ The brief leaves these open. Each says what the app does today.
 2. In this quarter and every later one, a customer's approved and completed calls never exceed their limit, whatever is done to the time zone. A quarter that has ended gains no calls, so it stays within the limit that it ended with.
 3. A canceled call gives its place back. From an approved call's day on, only the account manager can cancel it, since it may have been held. A request takes no place until it's approved.
 4. A call is completed only after it was approved. One that's completed, declined or canceled never changes again, and no call is ever erased.
-5. A customer's contact details are shown only to their account manager, and to a salesperson who has an approved or completed call with them. Those people always get them, and they're deleted with the customer.
+5. A customer's contact details are shown only to their account manager, and to a salesperson who has an approved or completed call with them whose day is at most 30 days past, in the company's time zone. Those people always get them, and they're deleted with the customer.
 6. Only its account manager changes a customer, though an admin can hand one over to another manager.
 7. Only its salesperson changes a deal or requests a call for it, though an admin can record how it ended.
 8. A customer is thanked only for a completed call on a deal that was won, only once for it, and only by their account manager.
@@ -54,6 +53,7 @@ The brief leaves these open. Each says what the app does today.
 - The salesperson or the account manager marks a call as completed, on its day or later.
 - A waiting request is declined by the account manager, or canceled by its salesperson.
 - Either of them can cancel an approved call before its day.
+- While a salesperson may see a customer's contact details, they get the latest ones, on the customer's page and on each of their approved or completed calls with that customer. Afterward, the customer's page says that it takes a new approved call.
 - A call shows only its latest note, so moving or canceling it replaces the one from its approval.
 - The account manager is emailed about a request, and the salesperson about its answer or a new day. A cancellation is emailed to whichever of them didn't make it. No email has contact details or anyone's note.
 - An email that's held up is dropped if its news is no longer true. One for the account manager goes to whoever has the customer when it's sent.

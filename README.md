@@ -2,7 +2,7 @@
 
 A book of customers who will vouch for the company, which matches them to wavering buyers without wearing out the favorites.
 
-Account managers list customers, each with a limit on calls per quarter. A salesperson adds a deal, sees the matching customers who have rested longest, and requests a call. Once the account manager approves it, the salesperson gets the contact details. When the deal is won, the customer shows up under Thanks. NOTES.md has the rules and the open questions.
+Account managers list customers, each with a limit on calls per quarter. A salesperson adds a deal, sees the matching customers who have rested longest, and requests a call. Once the account manager approves it, the salesperson gets the contact details, until 30 days after the call. When the deal is won, the customer shows up under Thanks. NOTES.md has the rules and the open questions.
 
 ## Starting it
 
@@ -34,8 +34,8 @@ These hold for every change that the server can make, and are also checked as ea
 
 ### Contact details
 - Saved contact details can be opened only through eight of the server's queries and mutations (src/main.stet). No code that runs can call one of those from another file, so the code that sends mail can't (package.stet).
-- None of their replies or refusals depends on a customer's details, unless the caller is that customer's manager, or has an approved or completed call with them (src/privacy.stet).
-- Those people do get that customer's details from the customer's page, and a salesperson gets them with their approved or completed call. That the lists of calls have them too is only tested.
+- None of their replies or refusals depends on a customer's details, unless the caller is that customer's manager, or has an approved or completed call with them whose day is at most 30 days past (src/privacy.stet).
+- Those people do get that customer's details from the customer's page, and a salesperson gets them with such a call. That the lists of calls have them too is only tested, as is working out today's date.
 
 It's only tested that saving the details doesn't copy them anywhere else, that no other export in those files gets them by calling one of the eight, and that no other reply compares them without opening them. Nothing checks how long a reply takes, or stops a manager from typing a phone number into a note.
 

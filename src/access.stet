@@ -4,6 +4,7 @@ import calls
 import time { Date }
 import server/backend { User }
 import server/private_rows
+import ../share/contact_window { contact_days }
 import ./records { Call, Contact, Customer, Deal, Status }
 import ./roles
 import ./state { State }
@@ -54,7 +55,7 @@ pub fn contact(db: State, user: User, customer_id: Str, today: Date) -> Contact?
   }
 
   is_manager = manages(user, try db.customers.get(customer_id))
-  if not is_manager and not has_booked_call(db, user, customer_id) { return none }
+  if not is_manager and not has_recent_call(db, user, customer_id, today) { return none }
   stored = try db.contacts.get(customer_id)
   stored.read(private_rows.read_as(customer_id))
 }
@@ -71,11 +72,17 @@ pub spec fn may_see_contact(db: State, user_id: Text, customer_id: Text, today: 
   }
 }
 
-fn has_booked_call(db: State, user: User, customer_id: Str) -> Bool {
+fn has_recent_call(db: State, user: User, customer_id: Str, today: Date) -> Bool {
+  booked_calls(db, user, customer_id)
+    .any(saved => Int(today.day_number()) - saved.day.day_number() <= contact_days)
+}
+
+// The user's approved and completed calls with this customer, however old.
+pub fn booked_calls(db: State, user: User, customer_id: Str) -> List<Call> {
   db.calls
     .all_with_key(it => it.customer, customer_id)
     .values()
-    .any(saved => saved.is_booked() and requested(db, user, saved))
+    .filter(saved => saved.is_booked() and requested(db, user, saved))
 }
 
 // ## Deals

@@ -24,8 +24,8 @@ export query list(user: User, db: State, now: Now) -> List<Entry> {
   access.customers(db, user).map(((id, customer)) => entry(db, user, id, customer, today))
 }
 
-// `contact` is none for anyone who may not see it.
-pub data CustomerPage { entry: Entry, contact: Contact? }
+// `contact` is none for anyone who may not see it. It has expired if all their calls are too old.
+pub data CustomerPage { entry: Entry, contact: Contact?, has_contact_expired: Bool }
 
 export query page(user: User, db: State, now: Now, id: Text) -> CustomerPage {
   claim if access.may_see_contact(db, user.id, id, db.today(now)) and db.has_contact(id) {
@@ -35,9 +35,11 @@ export query page(user: User, db: State, now: Now, id: Text) -> CustomerPage {
   }
 
   today = db.today(now)
+  contact = access.contact(db, user, id, today)
   CustomerPage {
     entry: entry(db, user, id, access.customer(db, user, id), today),
-    contact: access.contact(db, user, id, today),
+    has_contact_expired: contact is none and not access.booked_calls(db, user, id).is_empty(),
+    contact,
   }
 }
 

@@ -1,10 +1,15 @@
 // For how long a call shows its salesperson the customer's contact details.
-import server/scenarios { TestClient }
+import calls { Edit }
+import test_tabs { css }
+import server/scenarios { TestClient, wait }
 import ./account { signed_in }
 import ./agenda
 import ./book
 import ./company
-import ./helpers { Office, add_deal, approve_call, cancel_call, complete_call, go_to, request_call }
+import ./customers
+import ./helpers {
+  Office, add_deal, approve_call, cancel_call, complete_call, go_to, listing, request_call,
+}
 import ./main { play }
 import ./references
 
@@ -77,5 +82,26 @@ test "a new call shows the contact again, but only while it's approved" {
     expect shown_in(sam, second) == everywhere
     cancel_call(sam, second)
     expect shown_in(sam, first) == "" and shown_in(sam, second) == ""
+  })
+}
+
+test "an open page has the latest contact, and then says that it takes a new call" with test_tabs {
+  play(() => {
+    (office, _) = office_with_call()
+    var with_eli = listing("Acme")
+    with_eli.contact.name = "Eli"
+    _ = office.mia.send(Server.customers.update(office.acme, Edit.of(listing("Acme"), with_eli)))
+    go_to("2027-02-07", hour: 23)
+    address: Text = "/customers/{office.acme}"
+    (sam, admin) = (signed_in("Sam").open_tab(address), signed_in("admin").open_tab(address))
+    expect sam.texts(css(".contact strong")) == ["Eli", "Eli"]
+
+    go_to("2027-02-08", hour: 0)
+    wait(5s)
+    expect sam.count(css(".contact")) == 0
+    expect sam.is_visible(
+      "Your last call was over 30 days ago, so it takes a new approved call to see this."
+    )
+    expect admin.is_visible("You'll see this once Mia approves a call for you.")
   })
 }

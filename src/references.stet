@@ -144,7 +144,7 @@ export mutation cancel(user: User, edit db: State, edit tx: Tx, seen: Seen<Terms
 }
 
 export mutation complete(user: User, edit db: State, now: Now, seen: Seen<Terms>) {
-  // Completing a call gives its salesperson the contact details for good, so it can't be early.
+  // The manager can no longer cancel a call that's completed, so that can't be early.
   claim if succeeds {
     db.calls.row(seen.value.id) is some(held)
       and held.status is :completed

@@ -3,6 +3,7 @@ import calls
 import icons { Icon }
 import router
 import widgets/dialog
+import ../../share/contact_window { contact_days }
 import ../../share/quarters
 import ../../src/book { Entry }
 import ../../src/company
@@ -53,7 +54,12 @@ view CustomerScreen(id: Text) at "/customers/{id}" in Shell {
         <ContactDetails contact={contact}/>
       } else {
         <p class="muted with-icon">
-          <Icon name={icons.lock}/>"You'll see this once {@entry.manager} approves a call for you."
+          <Icon name={icons.lock}/>
+          if @page.has_contact_expired {
+            "Your last call was over {contact_days} days ago, so it takes a new approved call to see this."
+          } else {
+            "You'll see this once {@entry.manager} approves a call for you."
+          }
         </p>
       }
     </div>
