@@ -1,0 +1,58 @@
+import calls { Seen }
+import server/scenarios { Checkpoint, TestClient, checkpoint, last_as_reply, set_peer, wait }
+import ./account { signed_in }
+import ./handover
+import ./helpers { Office, add_customer, go_to, manager }
+import ./main { play }
+import ./people { id_of, invited }
+
+with scenarios
+
+fn hand_over(admin: TestClient, customer_ids: [Text], to: Str) {
+  chosen = handover.everyone(admin).value.filter(it => customer_ids.has(it.customer_id))
+  admin.send(Server.handover.give(Seen.of(chosen), id_of(admin, to)))
+}
+
+// Each mail to them as one line. They're sorted, since mail that's held up comes in any order.
+fn mail_to(name: Str, since: Checkpoint) -> List<Text> {
+  since.outgoing_calls("MAIL {name}@example.com")
+    .map(sent => last_as_reply([sent]).body.lines().filter(line => not line.is_blank()).join(" "))
+    .sorted()
+}
+
+const ending = "See who has them now: https://app.example/customers"
+
+test "a manager hears that their customers were borrowed, even once they're back" {
+  play(() => {
+    go_to("2027-01-08")
+    (office, (ada, _)) = (Office(), invited("Ada", :admin))
+    (birch, cedar) = (add_customer(office.mia, "Birch"), add_customer(manager("Max"), "Cedar"))
+    set_peer("smtp", :down)
+    hand_over(ada, [office.acme, birch, cedar], "ada")
+    hand_over(ada, [office.acme, birch], "mia")
+    wait(20m)
+    since = checkpoint()
+    set_peer("smtp", :ok)
+    wait(15m)
+
+    expect mail_to("mia", since) == [
+      "Ada handed 2 customers to Ada. You lost: - Acme - Birch {ending}",
+      "Ada handed 2 customers to Mia. You gained: - Acme - Birch {ending}",
+    ]
+    expect mail_to("max", since) == ["Ada handed 1 customer to Ada. You lost: - Cedar {ending}"]
+    expect mail_to("ada", since).is_empty()
+  })
+}
+
+test "the new manager hears of a handover, and a disabled one doesn't" {
+  play(() => {
+    go_to("2027-01-08")
+    (office, admin, _) = (Office(), signed_in("admin"), manager("Max"))
+    admin.send(Server.people.set_disabled(id_of(admin, "mia"), true))
+    since = checkpoint()
+    hand_over(admin, [office.acme], "max")
+    wait(20s)
+    expect mail_to("max", since) == ["Admin handed 1 customer to Max. You gained: - Acme {ending}"]
+    expect mail_to("mia", since).is_empty()
+  })
+}
