@@ -56,3 +56,62 @@ test "the new manager hears of a handover, and a disabled one doesn't" {
     expect mail_to("mia", since).is_empty()
   })
 }
+
+// ## Whoever hands over whatever, while the mail is down
+
+type Person = mia | max | ada | abe
+type Customer = acme | birch | cedar
+
+// Ada and Abe are the admins. A customer may be chosen more than once.
+data Handover { is_by_ada: Bool, chosen: [Customer; 3], to: Person }
+
+test "everyone hears once of just what someone else has taken from them or given them" (
+  first_managers: [Person; 3],
+  handovers: [Handover; 3],
+  leaver: Person?,
+) {
+  set_time_limit(5m)
+  play(() => {
+    accounts = Person.all.map(
+      it => invited(it.name, if it is :ada | :abe { :admin } else { :account_manager })
+    )
+    ids = Customer.all.map(it => add_customer(accounts[Int(first_managers[Int(it)])].0, it.name))
+    var managers = first_managers.list(), expected = List<(Person, Text)>()
+    set_peer("smtp", :down)
+    for Handover { is_by_ada, chosen, to } in handovers {
+      by: Person = if is_by_ada { :ada } else { :abe }
+      seen = chosen.map(it => handover.Assignment {
+        customer_id: ids[Int(it)],
+        manager_id: accounts[Int(managers[Int(it)])].1,
+      })
+
+      accounts[Int(by)].0.send(Server.handover.give(Seen.of(seen), accounts[Int(to)].1))
+
+      before = copy managers
+      for customer in chosen { managers[Int(customer)] = to }
+      for reader in Person.all {
+        changed =
+          Customer.all.filter(it => (before[Int(it)] == reader) != (managers[Int(it)] == reader))
+        if changed.is_empty() or reader == by or reader == leaver { continue }
+        news = "{by.name} handed {changed.size.with_noun("customer", "customers")} to {to.name}."
+        listed = changed.map(it => Text("- {it.name}")).join(" ")
+        expected.push(
+          (reader, "{news} You {if reader == to { "gained" } else { "lost" }}: {listed} {ending}")
+        )
+      }
+    }
+
+    if leaver is some(person) {
+      signed_in("admin").send(Server.people.set_disabled(accounts[Int(person)].1, true))
+    }
+
+    wait(1s)
+    since = checkpoint()
+    set_peer("smtp", :ok)
+    wait(15m)
+    for reader in Person.all {
+      expect mail_to(reader.name, since)
+        == expected.filter(it => it.0 == reader).map(it => it.1).sorted()
+    }
+  })
+}
