@@ -11,7 +11,6 @@ The brief leaves these open. Each says what the app does today.
 - **What is a match?** The same industry and the same product. Customers who share only one are offered after those, product first.
 - **Who helped win a deal?** Every customer who completed a call for it. Each is credited with its whole value.
 - **May an account manager sell too?** Yes, and they approve a call with their own customer even if the deal is theirs.
-- **May an admin borrow a customer?** Yes. They can hand one to themselves, read the contact details, approve a call and hand the customer back, and the manager isn't told. The manager could be emailed, or a second admin required.
 - **May two people have the same name?** Yes. A request shows only a name, so a salesperson can take a colleague's to get theirs approved. Names could be unique, or set only by an admin.
 - **What about an admin who was disabled or demoted before senders were recorded?** If any admin is disabled when the server starts, it withdraws the invitations whose sender is unknown. An earlier demotion left no trace, so look through the invitations under People once after upgrading. Their links last a week.
 - **May a paused customer's call be moved?** Yes, by their manager, even from a day that has passed or into next quarter. That could wait until they're resumed.
@@ -46,6 +45,7 @@ The brief leaves these open. Each says what the app does today.
 - Having customers never prevents disabling. People shows how many a disabled person has to hand over.
 - A customer or a deal can be deleted only if no call was ever requested for it.
 - A customer is handed only to an account manager or an admin who can sign in, and their waiting requests go with them. Someone who still has customers can't be made a salesperson.
+- A handover sends one email to each former manager and to the new one, but not to whoever made it, or to someone who is disabled when it's sent. It names the admin, the new manager and the customers that its reader lost or gained, as they were called at the time, and has no contact details. A customer who keeps their manager is left out. It's sent however long it was held up, even if the customers have gone back.
 
 ### Calls
 - A call is requested for, approved for or moved to a day from today until the end of next quarter. "Today" is in the company's time zone, which is UTC until an admin sets it.

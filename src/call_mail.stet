@@ -1,13 +1,11 @@
 // Emails a call's salesperson and account manager about what the other has done to it.
-import error
 import json { Json }
-import smtp
 import time { Date }
 import zone
 import server/backend { Tx }
 import server/jobs
-import server/mail
 import ./account
+import ./colleague_mail
 import ./mail_settings { Mailer }
 import ./records { Call, Status }
 import ./state { database, State }
@@ -52,20 +50,8 @@ pub fn send_notices() {
 fn send(mailer: Mailer, site_url: Href, job: jobs.Job<Notice>) {
   notice = job.value
   to_id = notice.recipient(database.state()) else return
-  member = database.members().get(to_id) else return
-  if member.disabled { return }
-
-  address =
-    smtp.Address.parse_international(member.name) else fail jobs.give_up(error.other("bad address"))
   link: Href = "{site_url}/calls/{notice.call_id}"
-  message = smtp.Mail {
-    sender: smtp.Mailbox { name: "Spare Our Happy Customers", address: mailer.sender },
-    to: [smtp.Mailbox { name: "", address }],
-    subject: notice.news,
-    text: "{notice.news}.\n\n{link}\n",
-  }
-
-  jobs.require_sent(mail.try_send_smtp(mailer.relay, job.idempotency_key, message))
+  colleague_mail.send(mailer, job.idempotency_key, to_id, notice.news, "{notice.news}.\n\n{link}\n")
 }
 
 // A notice can wait for days, and be overtaken by a later one. So this returns none if its news is

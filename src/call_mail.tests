@@ -129,10 +129,15 @@ test "late mail is still true, and goes to someone who can open its call" (steps
     set_peer("smtp", :ok)
     wait(15m)
     call = seen_by(admin, id).value
-    var mail_count = 0
+    var mail_count = 0, handover_mail_count = 0
     for (name, reader) in [("mia", office.mia), ("max", max), ("sam", office.sam)] {
       for sent in since.outgoing_calls("MAIL {name}@example.com") {
         news = copy last_as_reply([sent]).body.lines()[0]
+        if news == "Admin handed 1 customer to Max." {
+          handover_mail_count += 1
+          continue
+        }
+
         expect seen_by(reader, id).value == call
         expect news.ends_with("on Mar {call.day.day}.")
         expect if call.status is :approved | :completed {
@@ -146,5 +151,6 @@ test "late mail is still true, and goes to someone who can open its call" (steps
     }
 
     expect mail_count == 1
+    expect handover_mail_count == if steps.has(:hand_over) { 2 } else { 0 }
   })
 }

@@ -3,6 +3,7 @@ import calls { Seen }
 import server/backend { Staff, Tx }
 import server/members
 import ./account
+import ./handover_mail
 import ./records { Customer }
 import ./roles
 import ./state { database, State }
@@ -36,6 +37,7 @@ export mutation give(
 
   ids = seen.value.map(it => it.customer_id)
   seen.check_unchanged(ids.filter_map(id => assignment(db, id)))
+  handover_mail.announce(db, edit tx, ids, to_id)
   for id in ids {
     invariant every other: Text {
       db.customers.row(other)?.profile == (old db.customers).row(other)?.profile

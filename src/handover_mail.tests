@@ -1,8 +1,11 @@
-import calls { Seen }
-import server/scenarios { Checkpoint, TestClient, checkpoint, last_as_reply, set_peer, wait }
+import calls { Edit, Seen }
+import server/scenarios {
+  Checkpoint, TestClient, checkpoint, kill, last_as_reply, set_peer, start, wait,
+}
 import ./account { signed_in }
+import ./customers
 import ./handover
-import ./helpers { Office, add_customer, go_to, manager }
+import ./helpers { Office, add_customer, go_to, listing, manager }
 import ./main { play }
 import ./people { id_of, invited }
 
@@ -54,6 +57,25 @@ test "the new manager hears of a handover, and a disabled one doesn't" {
     wait(20s)
     expect mail_to("max", since) == ["Admin handed 1 customer to Max. You gained: - Acme {ending}"]
     expect mail_to("mia", since).is_empty()
+  })
+}
+
+test "no outage, restart, odd name or deleted customer stops the mail" {
+  set_time_limit(3m)
+  play(() => {
+    (office, admin) = (Office(), signed_in("admin"))
+    _ = admin.send(Server.account.rename(Edit.of("Admin", "Ada\r\nBcc: eve@example.com")))
+    set_peer("smtp", :down)
+    hand_over(admin, [office.acme], "admin")
+    admin.send(Server.customers.delete(office.acme, Seen.of(listing("Acme").profile)))
+    wait(5 * 24h)
+    kill()
+    set_peer("smtp", :ok)
+    since = checkpoint()
+    start([])
+    wait(15m)
+    expect mail_to("mia", since).map(it => it.ends_with("You lost: - Acme {ending}")) == [true]
+    expect mail_to("eve", since).is_empty()
   })
 }
 

@@ -10,6 +10,7 @@ import ./company
 import ./customers
 import ./deals
 import ./handover
+import ./handover_mail
 import ./matching
 import ./people
 import ./references
@@ -42,6 +43,7 @@ pub fn add(edit router: backend.Router) {
   router.background(() => account_mail.send_codes(database))
   router.background(() => account_mail.send_links(database))
   router.background(() => call_mail.send_notices())
+  router.background(() => handover_mail.send_notices())
 }
 
 // Says who sent each request.
