@@ -1,8 +1,9 @@
 // These read a call's card, and press its buttons.
+import calls { Edit }
 import test_tabs { BrowserTab, css }
 import server/scenarios { becomes_true }
 import ./account { signed_in }
-import ./helpers { Office, add_customer, cancel_call, request_call }
+import ./helpers { Office, add_customer, add_deal, cancel_call, go_to, request_call, salesperson }
 import ./main { play }
 
 with scenarios, test_tabs
@@ -87,5 +88,20 @@ test "a deal's calls that were called off go below the rest" {
     cancel_call(office.sam, request_call(office.sam, deal_id, add_customer(office.mia, "Birch")))
     expect office.sam.open_tab("/deals/{deal_id}").texts(css(".call .badge"))
       == ["Approved", "Canceled"]
+  })
+}
+
+// ## Two salespeople with one name
+
+test "the manager can tell a request from that of a colleague with the same name" {
+  play(() => {
+    go_to("2027-01-08")
+    (office, sue) = (Office(), salesperson("Sue"))
+    expect office.sam.send(Server.account.rename(Edit.of("Sam", "Sue"))) == "Sue"
+    _ = (office.requested(), request_call(sue, add_deal(sue, "Globex"), office.acme))
+    expect office.mia.open_tab("/").texts(css(".call p.muted")) == [
+      "Payroll · $50,000 · Requested by Sue (sam@example.com) · Managed by Mia",
+      "Payroll · $50,000 · Requested by Sue (sue@example.com) · Managed by Mia",
+    ]
   })
 }
