@@ -3,8 +3,12 @@ import calls { Edit }
 import test_tabs { BrowserTab, css }
 import server/scenarios { becomes_true }
 import ./account { signed_in }
-import ./helpers { Office, add_customer, add_deal, cancel_call, go_to, request_call, salesperson }
+import ./helpers {
+  Office, add_customer, add_deal, cancel_call, complete_call, go_to, request_call, salesperson,
+  seen_by,
+}
 import ./main { play }
+import ./references
 
 with scenarios, test_tabs
 
@@ -103,5 +107,36 @@ test "the manager can tell a request from that of a colleague with the same name
       "Payroll · $50,000 · Requested by Sue (sam@example.com) · Managed by Mia",
       "Payroll · $50,000 · Requested by Sue (sue@example.com) · Managed by Mia",
     ]
+  })
+}
+
+test "on every screen, a call at any step names its salesperson only with their address" {
+  play(() => {
+    office = Office(limit: 9)
+    (mia, sam, admin) = (office.mia, office.sam, signed_in("admin"))
+    _ = sam.send(Server.account.rename(Edit.of("Sam", "Zed")))
+    _ = (office.requested(), office.approved())
+    complete_call(sam, office.approved("2027-03-01"))
+    mia.send(Server.references.decline(seen_by(mia, office.requested()), "Not now."))
+    id = office.requested()
+    sam.send(Server.references.cancel(seen_by(sam, id), "Never mind."))
+
+    (customer, call, deal) =
+      (Text("/customers/{office.acme}"), Text("/calls/{id}"), Text("/deals/{office.deal_of(id)}"))
+    screens: List<(scenarios.TestClient, List<Text>)> = [
+      (mia, ["/", "/history", customer, call]),
+      (sam, ["/", "/history", customer, call, deal]),
+      (admin, [customer, call, deal]),
+    ]
+    for (viewer, addresses) in screens {
+      tab = viewer.open_tab("/")
+      for address in addresses {
+        tab.visit(address)
+        shown = tab.texts(css(".call, tbody tr")).join(" ")
+        expect shown.contains("Zed (sam@example.com)")
+        expect not shown.replace("Zed (sam@example.com)", "").contains("Zed")
+        expect not shown.contains("mia@example.com")
+      }
+    }
   })
 }
