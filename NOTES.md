@@ -11,7 +11,6 @@ The brief leaves these open. Each says what the app does today.
 - **What is a match?** The same industry and the same product. Customers who share only one are offered after those, product first.
 - **Who helped win a deal?** Every customer who completed a call for it. Each is credited with its whole value.
 - **May an account manager sell too?** Yes, and they approve a call with their own customer even if the deal is theirs.
-- **May two people have the same name?** Yes. A request shows only a name, so a salesperson can take a colleague's to get theirs approved. Names could be unique, or set only by an admin.
 - **What about an admin who was disabled or demoted before senders were recorded?** If any admin is disabled when the server starts, it withdraws the invitations whose sender is unknown. An earlier demotion left no trace, so look through the invitations under People once after upgrading. Their links last a week.
 - **May a paused customer's call be moved?** Yes, by their manager, even from a day that has passed or into next quarter. That could wait until they're resumed.
 - **Is there a limit on requests?** No. One salesperson can send thousands, each of which is emailed to the manager, stays for good, and makes their screens heavier. Waiting requests could be capped for each person.
@@ -30,7 +29,7 @@ The brief leaves these open. Each says what the app does today.
 
 ## Other rules
 ### Who sees and does what
-- Anyone can change their own name.
+- Anyone can change their own name, even to a colleague's. Wherever a call names its salesperson on a screen, it also shows the address that they sign in with.
 - Nobody joins without an admin's invitation, and a visitor sees nothing.
 - An invitation is that of the admin who last sent it. Disabling or demoting an admin withdraws those of theirs that haven't been accepted, and any whose sender is unknown. Enabling or promoting them brings none back. Someone who is only invited as an admin doesn't count as one for this.
 - **Everyone** sees the book without its contact details: each customer's places, rest and wins, with the buyer and value of those wins.

@@ -53,7 +53,7 @@ They trust Stet's store, and its sign-in to say who is calling. They say nothing
 ## What's only checked as it's saved
 Only an admin sets someone else's name, and no customer is given another's. No admin's change leaves an invitation open whose known sender is disabled or is no longer an admin. That a withdrawn link fails is only tested, as is withdrawing those whose sender is unknown.
 
-The roster is a copy of who is disabled, for the queries to read (src/roster.stet). Each row that's written agrees with its account, and after an admin's change, every account has such a row. That the server fills it in as it starts is only tested.
+The roster is a copy of everyone's address and of who is disabled, for the queries to read (src/roster.stet). Each row that's written agrees with its account, and after an admin's change, every account has such a row. That the server fills it in as it starts is only tested.
 
 ## What's only tested
 Everything else, including all of the page, the totals under Thanks, the emails and the accounts. So is the fact that an allowed step is accepted, other than an approval or the edits above.

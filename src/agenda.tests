@@ -35,8 +35,10 @@ test "each person's calls are grouped by what they have to do" {
 
 test "past calls are those that are over, with the latest first" {
   play(() => {
-    expect busy_office().mia.open_tab("/history").texts(css("tbody tr"))
-      == ["Acme Dropped Sam Mar 9, 2027 Canceled", "Acme Held Sam Mar 1, 2027 Completed"]
+    expect busy_office().mia.open_tab("/history").texts(css("tbody tr")) == [
+      "Acme Dropped Sam (sam@example.com) Mar 9, 2027 Canceled",
+      "Acme Held Sam (sam@example.com) Mar 1, 2027 Completed",
+    ]
     expect salesperson("Sue").open_tab("/history").is_visible("You have no past calls yet.")
   })
 }

@@ -19,7 +19,7 @@ pub type Dollars = Int
   where 0 <= it <= 1_000_000_000_000, "Enter whole dollars, from 0 to a trillion."
 
 // What roster.stet copies from someone's account.
-pub data Colleague { is_disabled: Bool }
+pub data Colleague { email: Text, is_disabled: Bool }
 
 // What everyone in the company may know about a customer.
 pub data Profile {

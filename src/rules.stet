@@ -49,7 +49,9 @@ pub fn roster_is_true(before: State, after: State, members: Members, by: Author)
   wrote_the_truth and members.list().items.all(it => is_copy(after.roster.get(it.id), it))
 }
 
-fn is_copy(row: Colleague?, member: Member) -> Bool { row?.is_disabled == member.disabled }
+fn is_copy(row: Colleague?, member: Member) -> Bool {
+  row?.email == member.name and row?.is_disabled == member.disabled
+}
 
 // An admin may change who manages a customer, and nothing else about them.
 pub fn own_customers(before: State, after: State, by: Author) -> Bool {

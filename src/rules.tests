@@ -92,17 +92,18 @@ test "an invitation is left open only if its sender is an admin who isn't disabl
 }
 
 test "the roster can't say anything else than the accounts do" {
-  (is_disabled, listed) = (each(false, true), each(false, true))
+  is_disabled = each(false, true)
+  listed = Colleague { email: each("ada", "eve"), is_disabled: each(false, true) }
   var tx = change_by(each("admin", "sam", ""))
   id = add_member(edit tx, :account_manager, is_disabled)
-  expect is_allowed(sample(), edit tx, db => db.roster.put(id, Colleague { is_disabled: listed }))
-    == (listed == is_disabled)
+  expect is_allowed(sample(), edit tx, db => db.roster.put(id, listed))
+    == (listed == Colleague { email: "ada", is_disabled })
 }
 
 test "an admin can't disable someone and leave the roster as it was" {
   var tx = change_by("admin"), before = sample()
   id = add_member(edit tx, :account_manager, is_disabled: true)
-  before.roster.put(id, Colleague { is_disabled: false })
+  before.roster.put(id, Colleague { email: "ada", is_disabled: false })
   expect not is_allowed(before, edit tx, _ => {})
 }
 

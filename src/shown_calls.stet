@@ -20,9 +20,11 @@ pub data ShownCall {
   manager: Text,
   workload: Workload,
   salesperson: Text,
+  salesperson_email: Text,
   topic: Text,
   note: Text,
   note_by: Text,
+  is_note_by_salesperson: Bool,
   contact: Contact?,
   is_my_request: Bool,
   awaits_new_manager: Bool,
@@ -77,7 +79,7 @@ fn background(db: State, user: User, customer_id: Str, today: Date) -> Backgroun
 }
 
 fn card(db: State, user: User, id: Str, call: Call, known: Background, today: Date) -> ShownCall {
-  customer = db.customer_of(call)
+  (customer, deal) = (db.customer_of(call), db.deal_of(call))
   ShownCall {
     terms: terms(db, id, call),
     deal_id: call.deal_id,
@@ -85,10 +87,12 @@ fn card(db: State, user: User, id: Str, call: Call, known: Background, today: Da
     customer: customer.profile.name,
     manager: account.name_of(db, customer.manager_id),
     workload: known.workload,
-    salesperson: account.name_of(db, db.deal_of(call).owner_id),
+    salesperson: account.name_of(db, deal.owner_id),
+    salesperson_email: roster.email_of(db, deal.owner_id),
     topic: call.topic,
     note: call.note,
     note_by: account.name_of(db, call.note_by_id),
+    is_note_by_salesperson: call.note_by_id == deal.owner_id,
     contact: if call.is_booked() { known.contact } else { none },
     is_my_request: access.requested(db, user, call),
     awaits_new_manager: call.status is :requested and roster.is_disabled(db, customer.manager_id),

@@ -22,7 +22,7 @@ test "the manager approves a request, and the contact appears on the salesperson
     (mia, sam) =
       (office.mia.open_tab("/calls/{id}"), office.sam.open_tab("/deals/{office.deal_of(id)}"))
     expect sam.texts(css(".call")) == [
-      "Mar 10 Wed Acme with Globex Requested Payroll · $50,000 · Requested by Sam · Managed by Mia Cancel",
+      "Mar 10 Wed Acme with Globex Requested Payroll · $50,000 · Requested by Sam (sam@example.com) · Managed by Mia Cancel",
     ]
     expect buttons(mia) == ["Approve", "Decline"]
     expect buttons(signed_in("admin").open_tab("/calls/{id}")).is_empty()

@@ -16,7 +16,8 @@ import ./spelling
 pub type State {
   pub time_zone: Text = "UTC",
 
-  // By user id. Show these to others, and not email addresses.
+  // By user id. Show these to others, and not email addresses, except that a call has its
+  // salesperson's too.
   pub names: store.Table<Text, Name> = store.Table(),
   pub roster: store.Table<Text, Colleague> = store.Table(),  // by user id
 

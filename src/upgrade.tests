@@ -72,3 +72,12 @@ test "the customers of a manager who was disabled before the upgrade are spared"
     expect found.suggested.is_empty() and found.spared.map(it => it.needs_manager) == [true]
   })
 }
+
+test "a call from before the upgrade has its salesperson's address" {
+  play_upgrade(() => {
+    office = Office()
+    id = office.requested()
+    start([])
+    expect office.mia.send(Server.references.get(id)).salesperson_email == "sam@example.com"
+  })
+}

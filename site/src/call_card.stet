@@ -34,11 +34,12 @@ view CallCard(call: ShownCall, today: Date) {
         <StatusBadge status={@terms.status}/>
       </h3>
       <p class="muted">
-        "{@terms.pitch.product} · {wording.dollars(@terms.pitch.value)} · Requested by {call.salesperson} · Managed by {call.manager}"
+        "{@terms.pitch.product} · {wording.dollars(@terms.pitch.value)} · Requested by {wording.salesperson(call)} · Managed by {call.manager}"
       </p>
       if not call.topic.is_blank() { <p class="prose">{call.topic}</p> }
       if not call.note.is_blank() {
-        <p class="prose note"><strong>"{call.note_by}: "</strong>{call.note}</p>
+        author = if call.is_note_by_salesperson { wording.salesperson(call) } else { call.note_by }
+        <p class="prose note"><strong>"{author}: "</strong>{call.note}</p>
       }
       if call.awaits_new_manager {
         <p class="alert warning">

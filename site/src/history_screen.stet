@@ -20,7 +20,7 @@ fn Row.new(call: ShownCall) -> Row {
     id: terms.id,
     customer: call.customer,
     buyer: terms.pitch.buyer,
-    salesperson: call.salesperson,
+    salesperson: wording.salesperson(call),
     day: terms.day,
     status: terms.status,
   }

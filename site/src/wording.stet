@@ -2,6 +2,7 @@
 import locale
 import ../../src/records { Stage, Status }
 import ../../src/roles { Role }
+import ../../src/shown_calls { ShownCall }
 
 pub table role(of: Role) -> Str {
   :salesperson     => "Salesperson"
@@ -22,6 +23,9 @@ pub table status(of: Status) -> Str {
   :declined  => "Declined"
   :canceled  => "Canceled"
 }
+
+// Anyone can take any name, but not a colleague's address.
+pub fn salesperson(call: ShownCall) -> Text { "{call.salesperson} ({call.salesperson_email})" }
 
 pub fn dollars(amount: Int) -> Text { locale.money(amount, "USD", decimals: 0) }
 
