@@ -73,16 +73,18 @@ pub spec fn may_see_contact(db: State, user_id: Text, customer_id: Text, today: 
 }
 
 fn has_recent_call(db: State, user: User, customer_id: Str, today: Date) -> Bool {
-  booked_calls(db, user, customer_id)
-    .any(saved => Int(today.day_number()) - saved.day.day_number() <= contact_days)
+  db.calls.all_with_key(it => it.customer, customer_id).values().any(saved => {
+    days_past = Int(today.day_number()) - saved.day.day_number()
+    saved.is_booked() and days_past <= contact_days and requested(db, user, saved)
+  })
 }
 
-// The user's approved and completed calls with this customer, however old.
-pub fn booked_calls(db: State, user: User, customer_id: Str) -> List<Call> {
+// Whether the user has an approved or completed call with this customer, however old.
+pub fn has_booked_call(db: State, user: User, customer_id: Str) -> Bool {
   db.calls
     .all_with_key(it => it.customer, customer_id)
     .values()
-    .filter(saved => saved.is_booked() and requested(db, user, saved))
+    .any(saved => saved.is_booked() and requested(db, user, saved))
 }
 
 // ## Deals

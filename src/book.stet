@@ -38,7 +38,7 @@ export query page(user: User, db: State, now: Now, id: Text) -> CustomerPage {
   contact = access.contact(db, user, id, today)
   CustomerPage {
     entry: entry(db, user, id, access.customer(db, user, id), today),
-    has_contact_expired: contact is none and not access.booked_calls(db, user, id).is_empty(),
+    has_contact_expired: contact is none and access.has_booked_call(db, user, id),
     contact,
   }
 }
