@@ -140,3 +140,12 @@ test "on every screen, a call at any step names its salesperson only with their 
     }
   })
 }
+
+test "a name can't turn the address after it backward" {
+  play(() => {
+    office = Office()
+    _ = office.sam.send(Server.account.rename(Edit.of("Sam", "Zoë\u{2067}\u{202E}")))
+    tab = office.mia.open_tab("/calls/{office.requested()}")
+    expect tab.has_text(css(".call"), "Requested by Zoë (sam@example.com)")
+  })
+}

@@ -25,7 +25,15 @@ pub table status(of: Status) -> Str {
 }
 
 // Anyone can take any name, but not a colleague's address.
-pub fn salesperson(call: ShownCall) -> Text { "{call.salesperson} ({call.salesperson_email})" }
+pub fn salesperson(call: ShownCall) -> Text {
+  var name = ""
+  for char in call.salesperson.chars {
+    // These set the direction of the text that follows, and could have the address drawn backward.
+    if char is not '\u{202A}'..='\u{202E}' | '\u{2066}'..='\u{2069}' { name.push_char(char) }
+  }
+
+  "{name} ({call.salesperson_email})"
+}
 
 pub fn dollars(amount: Int) -> Text { locale.money(amount, "USD", decimals: 0) }
 
