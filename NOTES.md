@@ -1,19 +1,10 @@
 # Notes
 
 ## Open questions
-The brief leaves these open. Each says what the app does today.
+Each says what the app does today.
 
-- **Which quarter does a call count in?** The calendar quarter of the day that it's booked for, whenever it was approved. There are no fiscal quarters.
-- **What if a customer wants fewer calls than are already booked?** The lower limit is refused until enough calls are canceled. If they've been held already, the manager can pause the customer until the next quarter. A quarter that has ended doesn't stand in the way of a lower limit.
-- **Which limit is a quarter that has ended held to?** The one that the customer had as it ended. No call can be added to it, and a limit that's set later doesn't apply to it.
-- **May a change of time zone bring back a quarter that has ended?** Yes, so that a mistake can be undone, and today's limits then apply to it. If that would put a customer over their limit, the change is refused until enough calls are canceled or the quarter has ended in that zone too.
-- **May a salesperson cancel a call on its day?** No. Calls have no time, so one that was held this morning can't be told from one that fell through. They ask the account manager.
-- **What is a match?** The same industry and the same product. Customers who share only one are offered after those, product first.
-- **Who helped win a deal?** Every customer who completed a call for it. Each is credited with its whole value.
-- **May an account manager sell too?** Yes, and they approve a call with their own customer even if the deal is theirs.
-- **What about an admin who was disabled or demoted before senders were recorded?** If any admin is disabled when the server starts, it withdraws the invitations whose sender is unknown. An earlier demotion left no trace, so look through the invitations under People once after upgrading. Their links last a week.
-- **May a paused customer's call be moved?** Yes, by their manager, even from a day that has passed or into next quarter. That could wait until they're resumed.
-- **Is there a limit on requests?** No. One salesperson can send thousands, each of which is emailed to the manager, stays for good, and makes their screens heavier. Waiting requests could be capped for each person.
+- **What about an admin who was disabled or demoted before senders were recorded?** If any admin is disabled when the server starts, it withdraws the invitations whose sender is unknown. An earlier demotion, or a disabling that was undone, left no trace in the accounts. So look through the invitations under People once after upgrading. Their links last a week.
+- **Should emails give people's addresses too?** They give only names, as do the screens for a deal's salesperson and a customer's manager. So an admin who takes a colleague's name has that name in a handover's email.
 
 ## Rules that always hold
 1. Only a customer's account manager approves a call, or moves it to another day. Not even an admin can do it for them.
@@ -66,3 +57,16 @@ The brief leaves these open. Each says what the app does today.
 - Values are in whole US dollars.
 - Closing a deal cancels its waiting requests, and its approved calls after today. An approved call for today or earlier stays, since it may have been held. Reopening a deal brings no call back.
 - A deal's buyer can't be changed while it has an approved or completed call, since that's who the customer agreed to talk to.
+
+### Decided by the owner
+- A call counts in the calendar quarter of the day that it's booked for, whenever it was approved. There are no fiscal quarters.
+- A limit below what's already booked is refused until enough calls are canceled. If they've been held, the manager can pause the customer until the next quarter.
+- A quarter that has ended is held to the limit that the customer had as it ended, and doesn't stand in the way of a lower one.
+- A change of time zone may bring back a quarter that has ended, and today's limits then apply to it. If that would put a customer over their limit, the change is refused until enough calls are canceled or the quarter has ended in that zone too.
+- The server's clock is trusted not to go back a quarter.
+- Only the account manager cancels an approved call from its day on, even one that fell through (rule 3).
+- A match has the same industry and the same product. Customers who share only one are offered after those, product first.
+- Every customer who completed a call for a deal that was won is credited with its whole value.
+- An account manager may sell too, and approves a call with their own customer even if the deal is theirs.
+- A paused customer's manager may move their call, even from a day that has passed or into next quarter.
+- Requests aren't capped.

@@ -51,7 +51,9 @@ Marking a call as completed fails before its day. Closing a deal leaves it with 
 They trust Stet's store, and its sign-in to say who is calling. They say nothing of a request that panics, or of rows that another release saved.
 
 ## What's only checked as it's saved
-Only an admin sets someone else's name, and no customer is given another's. No admin's change leaves an invitation open whose known sender is disabled or is no longer an admin. That a withdrawn link fails is only tested, as is withdrawing those whose sender is unknown.
+Only an admin sets someone else's name, or removes it while they have an account. No customer is given another's name.
+
+No admin's change leaves an invitation open whose known sender is disabled or is no longer an admin. That a withdrawn link fails is only tested, as is withdrawing those whose sender is unknown.
 
 The roster is a copy of everyone's address and of who is disabled, for the queries to read (src/roster.stet). Each row that's written agrees with its account, and after an admin's change, every account has such a row. That the server fills it in as it starts is only tested.
 
@@ -76,3 +78,5 @@ For a hosting service, run `stet release --verify --target x86_64-linux-gnu` and
 - DATA is the folder that it saves in, which has to be on a disk that lasts. After the first start, set DATA_THERE=1, so that it won't start empty if that disk is missing. Back it up with `out/backup --from FOLDER --to NEW_FOLDER`, and never with cp.
 - ADMIN_EMAIL and ADMIN_PASSWORD add an admin. Use an address that's yours, since its mail can reset the password. If no admin can sign in, a new address adds another.
 - SMTP is the mail relay's HOST:PORT, and SMTP_LOGIN is user:password@HOST if it needs a login. MAIL_FROM is the sender's address, and SITE_URL is where a mail's links lead. Without these, nobody can be invited, and emails about calls and handovers wait.
+
+Take a backup before upgrading from a release that had no roster, since that release refuses the data once this one has started.
