@@ -3,8 +3,8 @@
 ## Open questions
 Each says what the app does today.
 
-- **What about an admin who was disabled or demoted before senders were recorded?** If any admin is disabled when the server starts, it withdraws the invitations whose sender is unknown. An earlier demotion, or a disabling that was undone, left no trace in the accounts. So look through the invitations under People once after upgrading. Their links last a week.
-- **Should emails give people's addresses too?** They give only names, as do the screens for a deal's salesperson and a customer's manager. So an admin who takes a colleague's name has that name in a handover's email.
+- **Should a refusal also offer an earlier free day?** It only looks after the day that was asked for, so it can say that there's no later free day while an earlier one is free. So can a waiting request.
+- **Should everyone be able to work out the days of a customer's calls?** No refusal or suggestion gives another deal's buyer, salesperson or day. But the next free day less the gap is often the day of a call, as the rest in the book already is.
 
 ## Rules that always hold
 1. Only a customer's account manager approves a call, or moves it to another day. Not even an admin can do it for them.
@@ -17,13 +17,16 @@ Each says what the app does today.
 8. A customer is thanked only for a completed call on a deal that was won, only once for it, and only by their account manager.
 9. Nobody joins by an invitation from someone who has since been disabled or demoted.
 10. No call is requested with a customer whose manager is disabled.
+11. No call is approved for or moved to a day when its customer is away, or nearer than their gap to another of their approved or completed calls.
+12. Only a customer's account manager changes their time off, and never so as to clash with a call that's approved for today or later.
+13. No change by a signed-in person who isn't an admin removes someone else's name.
 
 ## Other rules
 ### Who sees and does what
 - Anyone can change their own name, even to a colleague's. Wherever a call names its salesperson on a screen, it also shows the address that they sign in with.
 - Nobody joins without an admin's invitation, and a visitor sees nothing.
 - An invitation is that of the admin who last sent it. Disabling or demoting an admin withdraws those of theirs that haven't been accepted, and any whose sender is unknown. Enabling or promoting them brings none back. Someone who is only invited as an admin doesn't count as one for this.
-- **Everyone** sees the book without its contact details: each customer's places, rest and wins, with the buyer and value of those wins.
+- **Everyone** sees the book without its contact details: each customer's places, rest, time off and wins, with the buyer and value of those wins.
 - **A salesperson** adds deals, requests calls for them and records how they ended. They don't see other people's open or lost deals.
 - **An account manager** also lists customers, and sees every call with them, including its buyer and the deal's value.
 - **An admin** also invites people, gives roles, sets the time zone, and sees every deal and its calls. They can hand a customer to themselves, and are then that customer's manager.
@@ -37,9 +40,20 @@ Each says what the app does today.
 - A customer is handed only to an account manager or an admin who can sign in, and their waiting requests go with them. Someone who still has customers can't be made a salesperson.
 - A handover sends one email to each former manager and to the new one, but not to whoever made it, or to someone who is disabled when it's sent. It names the admin, the new manager and the customers that its reader lost or gained, as they were called at the time, and has no contact details. A customer who keeps their manager is left out. It's sent however long it was held up, even if the customers have gone back.
 
+### Time off
+- A customer's *gap* is the fewest days from one call to the next, from 0 to 90. It starts at 0, which allows two calls on one day.
+- An *away period* includes its first and last day. Periods may overlap, and can be removed. One that ends before it begins, or before today, is refused. One that has ended isn't shown, but is kept, since a change of time zone can bring its last day back.
+- A larger gap or a new period is refused if it would clash with a call that's approved for today or later, and the refusal gives the earliest such call's day. The manager moves or cancels it first. A gap that's no larger is always accepted.
+- Time off never blocks another edit or a change of time zone. A handover keeps it, and it's deleted with the customer.
+
+### Free days
+- A day is *free* for a customer if it's from today to the end of next quarter, its quarter has a place left, they aren't away, and it's at least the gap from each of their approved or completed calls, earlier or later, in any quarter. The call that's being moved doesn't count, for the gap or for the places.
+- Requesting, approving and moving each need a free day. The refusal gives the first reason of these: the quarter is full, they're away, or it's too near another call. It gives the next free day after the one asked for, or says that there's none, and tells nothing of anyone else's deal. Every other refusal comes first.
+- A waiting request whose day isn't free, or has passed, keeps waiting. Wherever it's shown it says so, and gives the next free day or says that there's none. The approval form starts on the one that it gave as the form was opened.
+
 ### Calls
-- A call is requested for, approved for or moved to a day from today until the end of next quarter. "Today" is in the company's time zone, which is UTC until an admin sets it.
-- A request is refused if that quarter is already full, or if the deal already has a waiting, approved or completed call with that customer.
+- "Today" is in the company's time zone, which is UTC until an admin sets it.
+- A request is refused if the deal already has a waiting, approved or completed call with that customer.
 - The salesperson or the account manager marks a call as completed, on its day or later.
 - A waiting request is declined by the account manager, or canceled by its salesperson.
 - Either of them can cancel an approved call before its day.
@@ -49,6 +63,10 @@ Each says what the app does today.
 - An email that's held up is dropped if its news is no longer true. One for the account manager goes to whoever has the customer when it's sent.
 
 ### Suggestions
+- The salesperson chooses the first and last day that suit the buyer, which start as 7 and 30 days from today. Days that are out of order, past or beyond next quarter are refused.
+- A customer is suggested only with a free day among those. The first one is shown with its quarter's places, and the request form starts on it.
+- A customer with none is listed as spared, with their next free day after those dates, if any. One who is paused or needs a new manager is given that reason instead, and no day.
+- A suggested customer is *spoken for* if their waiting requests in that first free day's quarter, for today or later, are at least as many as its places left. They're marked, and come after everyone who isn't, whatever their fit. They can still be asked.
 - Rest is counted from a customer's latest approved or completed call. Someone who has never had one comes first, and someone with a call still to come goes last.
 - Between two who have rested equally long, the one with fewer waiting requests comes first, and then they go by name.
 - Someone who was declined for a deal keeps their position for it, but is marked, and the next one is highlighted.
@@ -70,3 +88,5 @@ Each says what the app does today.
 - An account manager may sell too, and approves a call with their own customer even if the deal is theirs.
 - A paused customer's manager may move their call, even from a day that has passed or into next quarter.
 - Requests aren't capped.
+- If any admin is disabled when the server starts, it withdraws the invitations whose sender is unknown. A demotion from before senders were recorded, or a disabling that was undone, left no trace, and withdraws none.
+- Emails give only names, as do the screens for a deal's salesperson and a customer's manager.
