@@ -20,10 +20,11 @@ fn Author.owns(self, db: State, deal_id: Str) -> Bool {
   db.deals.get(deal_id) is some(deal) and deal.owner_id == @id
 }
 
-// A name may also go with its account, as when the server withdraws an invitation as it starts.
+// The server withdraws some invitations as it starts, when nobody is signed in. Only a change like
+// that may remove a name along with its account.
 pub fn own_name(before: State, after: State, members: Members, by: Author) -> Bool {
   roles.is_admin(by.rank) or after.names.all_changes(before.names, (id, _, now) => {
-    id == by.id or (now is none and members.get(id) is none)
+    id == by.id or (by.id == "" and now is none and members.get(id) is none)
   })
 }
 

@@ -82,6 +82,14 @@ test "only an admin removes the name of someone who still has an account" {
   expect is_allowed(before, edit tx, db => db.names.remove(id)) == (tx.user_id == "admin")
 }
 
+test "a name whose account has gone is removed only by an admin, or as the server starts" {
+  var before = sample(), at_start = change_by("")
+  before.names.put("gus", "Gus")
+  expect who_may(before, db => db.names.remove("gus")) == ["admin"]
+  expect is_allowed(before, edit at_start, db => db.names.remove("gus"))
+  expect not is_allowed(before, edit at_start, db => db.names.put("gus", "Sam"))
+}
+
 test "an invitation is left open only if its sender is an admin who isn't disabled" {
   (role, is_disabled) = (each(Role.all), each(false, true))
   var tx = change_by("admin"), before = sample()
