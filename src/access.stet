@@ -5,7 +5,7 @@ import time { Date }
 import server/backend { User }
 import server/private_rows
 import ../share/contact_window { contact_days }
-import ./records { Call, Contact, Customer, Deal, Status }
+import ./records { Away, Call, Contact, Customer, Deal, Status }
 import ./roles
 import ./state { State }
 
@@ -24,6 +24,12 @@ pub fn own_customer(db: State, user: User, id: Str) -> Customer {
     fail calls.forbidden("Only this customer's account manager can do that.")
   }
 
+  saved
+}
+
+pub fn own_away(db: State, user: User, id: Str) -> Away {
+  saved = db.away.get(id) else fail calls.not_found("That period has already been removed.")
+  _ = own_customer(db, user, saved.customer_id)
   saved
 }
 

@@ -6,8 +6,8 @@ import server/two_worlds
 import ./account { joined, signed_in }
 import ./handover
 import ./helpers {
-  Office, add_customer, cancel_call, pitch, add_deal, approve_call, close_deal, complete_call, date,
-  listing, manager, request_call, seen_by,
+  Office, add_away, set_gap, add_customer, cancel_call, pitch, add_deal, approve_call, close_deal,
+  complete_call, date, listing, manager, request_call, seen_by,
 }
 import ./main { play }
 import ./people { id_of, invited }
@@ -17,6 +17,7 @@ import ./customers
 import ./thanks
 import ./deals
 import ./company
+import ./time_off
 
 // This fails if a user can see or change what's another's, or use what's only for admins. It finds
 // each export by itself, so only what's meant for everyone is listed.
@@ -154,6 +155,10 @@ fn add_records(user: TestClient, name: Str) {
   approve_call(user, call_id)
   complete_call(user, call_id)
   close_deal(user, to_thank, :won)
+
+  set_gap(user, customer_id, 0)
+  _ = add_away(user, customer_id, "2027-05-01", "2027-05-02")
+  user.send(Server.time_off.remove_away(add_away(user, customer_id, "2027-06-01", "2027-06-02")))
 
   stray = pitch("Stray buyer of {name}")
   user.send(Server.deals.delete(user.send(Server.deals.add(stray)), Seen.of(stray)))

@@ -7,6 +7,7 @@ import ./account
 import ./records { Contact, Customer, Profile }
 import ./spelling
 import ./state { State }
+import ./time_off { TimeOff }
 import ./workload { Workload }
 
 pub data Entry {
@@ -25,7 +26,7 @@ export query list(user: User, db: State, now: Now) -> List<Entry> {
 }
 
 // `contact` is none for anyone who may not see it. It has expired if all their calls are too old.
-pub data CustomerPage { entry: Entry, contact: Contact?, has_contact_expired: Bool }
+pub data CustomerPage { entry: Entry, time_off: TimeOff, contact: Contact?, has_contact_expired: Bool }
 
 export query page(user: User, db: State, now: Now, id: Text) -> CustomerPage {
   claim if access.may_see_contact(db, user.id, id, db.today(now)) and db.has_contact(id) {
@@ -36,8 +37,10 @@ export query page(user: User, db: State, now: Now, id: Text) -> CustomerPage {
 
   today = db.today(now)
   contact = access.contact(db, user, id, today)
+  customer = access.customer(db, user, id)
   CustomerPage {
-    entry: entry(db, user, id, access.customer(db, user, id), today),
+    entry: entry(db, user, id, customer, today),
+    time_off: time_off.of(db, id, customer, today),
     has_contact_expired: contact is none and access.has_booked_call(db, user, id),
     contact,
   }

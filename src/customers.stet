@@ -66,6 +66,7 @@ export mutation delete(user: User, edit db: State, id: Text, seen: Seen<Profile>
 
   db.customers.remove(id)
   db.contacts.remove(id)
+  for away_id in db.away.all_with_key(it => it.customer, id).keys() { db.away.remove(away_id) }
 }
 
 fn own_listing(db: State, user: User, id: Str, now: Moment) -> Listing {

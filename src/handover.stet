@@ -42,6 +42,7 @@ export mutation give(
     invariant every other: Text {
       db.customers.row(other)?.profile == (old db.customers).row(other)?.profile
         and db.customers.row(other)?.is_paused == (old db.customers).row(other)?.is_paused
+        and db.customers.row(other)?.gap == (old db.customers).row(other)?.gap
     }
 
     customer = db.customers.get(id) else panic("the check above has found it")

@@ -1,14 +1,16 @@
 // The people and the steps that scenes share. A scene starts on Monday, March 1, 2027.
-import calls { Seen }
+import calls { Edit, Seen }
 import email { Email }
 import time { Date }
 import server/scenarios { TestClient, checkpoint, move_clock }
+import ./book
 import ./customers { Listing }
 import ./deals
 import ./people { invited }
-import ./records { Contact, Pitch, Profile, Stage, Status }
+import ./records { Contact, Gap, Pitch, Profile, Stage, Status }
 import ./references
 import ./shown_calls { Terms }
+import ./time_off
 
 pub fn manager(name: Str) -> TestClient { invited(name, :account_manager).0 }
 pub fn salesperson(name: Str) -> TestClient { invited(name).0 }
@@ -45,6 +47,16 @@ pub fn add_customer(
   by.send(Server.customers.add(listing(name, limit, industry, product)))
 }
 
+pub fn set_gap(by: TestClient, customer_id: Str, gap: Gap) {
+  was = by.send(Server.book.page(customer_id)).time_off.gap
+  _ = by.send(Server.time_off.set_gap(customer_id, Edit.of(was, gap)))
+}
+
+// Returns the new period's id.
+pub fn add_away(by: TestClient, customer_id: Str, first: Str, last: Str) -> Text {
+  by.send(Server.time_off.add_away(customer_id, date(first), date(last)))
+}
+
 pub fn pitch(buyer: Str, value: Int = 50_000) -> Pitch {
   Pitch { buyer, industry: "Retail", product: "Payroll", value }
 }
@@ -78,6 +90,10 @@ pub fn approve_call(by: TestClient, id: Str) {
   by.send(Server.references.approve(seen, seen.value.day, ""))
 }
 
+pub fn move_call(by: TestClient, id: Str, day: Str) {
+  by.send(Server.references.move(seen_by(by, id), date(day), ""))
+}
+
 pub fn complete_call(by: TestClient, id: Str) {
   by.send(Server.references.complete(seen_by(by, id)))
 }
@@ -92,6 +108,12 @@ pub data Office { mia: TestClient, sam: TestClient, acme: Text }
 pub fn Office.new(limit: Int = 2) -> Office {
   mia = manager("Mia")
   Office { acme: add_customer(mia, "Acme", limit), mia, sam: salesperson("Sam") }
+}
+
+// Goes back to January 8, 2027, and gives Acme a higher limit.
+pub fn Office.in_january(limit: Int = 4) -> Office {
+  go_to("2027-01-08")
+  Office(limit)
 }
 
 // Has Sam add a deal and request a call for it, with Acme by default. Returns the call's id.

@@ -15,6 +15,9 @@ pub type Line = Text where it.char_count() <= 100, "Keep this to 100 characters.
 pub type Note = Text where it.char_count() <= 1_000, "Keep this to 1,000 characters."
 pub type CallLimit = Int where 1 <= it <= 99, "Choose a number from 1 to 99."
 
+// The fewest days from one of a customer's calls to the next.
+pub type Gap = Int where 0 <= it <= 90, "Choose a number from 0 to 90."
+
 pub type Dollars = Int
   where 0 <= it <= 1_000_000_000_000, "Enter whole dollars, from 0 to a trillion."
 
@@ -30,7 +33,10 @@ pub data Profile {
   talking_points: Note = "",
 }
 
-pub data Customer { profile: Profile, manager_id: Text, is_paused: Bool = false }
+pub data Customer { profile: Profile, manager_id: Text, is_paused: Bool = false, gap: Gap = 0 }
+
+// A period when a customer takes no calls. It includes both of its days.
+pub data Away { customer_id: Text, first: Date, last: Date } where first <= last
 
 // The person at a customer who takes the calls.
 pub data Contact { name: Name, job_title: Line = "", email: Email, phone: Line = "" }

@@ -17,6 +17,7 @@ import ./references
 import ./reset
 import ./state { database }
 import ./thanks
+import ./time_off
 
 // To keep one user from filling the server, add `calls_per_tenant` (`stet doc OVERLOAD`).
 pub fn config() -> http.Config {
@@ -39,6 +40,7 @@ pub fn add(edit router: backend.Router) {
   references.add_routes(edit router)
   reset.add_routes(edit router)
   thanks.add_routes(edit router)
+  time_off.add_routes(edit router)
   backend.add_sign_out(edit router, database)
   router.background(() => account_mail.send_codes(database))
   router.background(() => account_mail.send_links(database))

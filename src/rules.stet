@@ -61,10 +61,56 @@ pub fn own_customers(before: State, after: State, by: Author) -> Bool {
     (some(saved), some(edited)) => (saved.manager_id == by.id and edited.manager_id == by.id)
       or (roles.is_admin(by.rank)
         and edited.profile == saved.profile
-        and edited.is_paused == saved.is_paused)
+        and edited.is_paused == saved.is_paused
+        and edited.gap == saved.gap)
     (some(removed), none) => removed.manager_id == by.id
     (none, none) => true
   })
+}
+
+pub fn own_away(before: State, after: State, by: Author) -> Bool {
+  after.away.all_changes(before.away, (_, was, now) => match (was, now) {
+    (some(period), none) | (none, some(period)) => by.manages(before, period.customer_id)
+    (some(_), some(_)) => false
+    (none, none) => true
+  })
+}
+
+// Only what's added is tested, since a change of zone can bring back a call that clashes.
+pub fn time_off_spares_calls(before: State, after: State, at: Moment) -> Bool {
+  gaps_fit = after.customers.all_changes(before.customers, (id, was, now) => {
+    (some(saved), some(edited)) = (was, now) else return true
+    edited.gap <= saved.gap
+      or booked_with(after, id).all(
+        ((call_id, call)) => call.status is not :approved
+          or call.day < after.today(at)
+          or keeps_gap(after, call_id, call, edited.gap)
+      )
+  })
+
+  gaps_fit and after.away.all_changes(before.away, (_, _, now) => {
+    period = now else return true
+    booked_with(after, period.customer_id).all(
+      ((_, call)) => call.status is not :approved
+        or call.day < after.today(at)
+        or call.day < period.first
+        or call.day > period.last
+    )
+  })
+}
+
+fn booked_with(db: State, customer_id: Str) -> List<(Text, Call)> {
+  db.calls.all_with_key(it => it.booked, customer_id).to_list()
+}
+
+// Whether the call is at least `gap` days from each of its customer's other booked calls.
+fn keeps_gap(db: State, id: Str, call: Call, gap: Int) -> Bool {
+  day = Int(call.day.day_number())
+  booked_with(db, call.customer_id).all(
+    ((other_id, other)) => other_id == id
+      or other.day.day_number() <= day - gap
+      or other.day.day_number() >= day + gap
+  )
 }
 
 pub fn new_names_are_free(before: State, after: State) -> Bool {

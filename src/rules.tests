@@ -4,7 +4,7 @@ import server/members
 import server/private_rows { Private }
 import server/saved_state
 import ./helpers { dana, date, listing, pitch }
-import ./records { Call, Colleague, Contact, Customer, Deal, Stage, ThankYou }
+import ./records { Away, Call, Colleague, Contact, Customer, Deal, Gap, Stage, ThankYou }
 import ./roles { Role }
 import ./roster
 import ./state { database }
@@ -296,4 +296,44 @@ test "thanks are for a completed call on a won deal, by the manager, and stay as
   before.thanks.put("0", card)
   expect who_may(before, db => db.thanks.put("0", ThankYou { ..card, note: "Again" })).is_empty()
   expect who_may(before, db => db.thanks.remove("0")).is_empty()
+}
+
+// ## Time off
+
+fn away(first: Str, last: Str) -> Away {
+  Away { customer_id: "acme", first: date(first), last: date(last) }
+}
+
+fn acme_with_gap(gap: Gap, manager_id: Str = "mia") -> Customer {
+  Customer { ..customer("Acme", manager_id, limit: 4), gap }
+}
+
+test "only its account manager changes a customer's time off, even in a handover" {
+  var before = sample()
+  before.customers.put("acme", acme_with_gap(7))
+  before.away.put("may", away("2027-05-01", "2027-05-31"))
+  expect who_may(before, db => db.customers.put("acme", acme_with_gap(8))) == ["mia"]
+  expect who_may(before, db => db.customers.put("acme", acme_with_gap(7, "max"))) == ["admin"]
+  expect who_may(before, db => db.customers.put("acme", acme_with_gap(0, "max"))).is_empty()
+  expect who_may(before, db => db.away.put("june", away("2027-06-01", "2027-06-30"))) == ["mia"]
+  expect who_may(before, db => db.away.remove("may")) == ["mia"]
+  expect who_may(before, db => db.away.put("may", away("2027-05-01", "2027-05-02"))).is_empty()
+}
+
+test "a new period covers no call that's approved for today or later" {
+  (status, day) = (each(Status.all), each("2027-02-28", "2027-03-01", "2027-03-05", "2027-03-06"))
+  period = away(each("2027-02-01", "2027-03-01"), "2027-03-05")
+  is_clash = status is :approved and day is "2027-03-01" | "2027-03-05"
+  expect who_may(with_calls([call(status, day)]), db => db.away.put("new", period)).is_empty()
+    == is_clash
+}
+
+test "a larger gap fits around each call that's approved for today or later" {
+  (status, day) = (each(Status.all), each("2027-02-28", "2027-03-01"))
+  var before = with_calls([call(status, day), call(:completed, "2027-02-20")])
+  before.customers.put("acme", acme_with_gap(each(0, 20)))
+  gap: Gap = each(9, 10)
+  is_larger = before.customers.get("acme")?.gap == 0
+  is_clash = status is :approved and day == "2027-03-01" and gap == 10 and is_larger
+  expect who_may(before, db => db.customers.put("acme", acme_with_gap(gap))).is_empty() == is_clash
 }

@@ -8,7 +8,7 @@ import server/saved_state
 import server/store
 import ../share/quarters { Quarter }
 import ./overbooking
-import ./records { Call, Colleague, Contact, Customer, Deal, Name, ThankYou }
+import ./records { Away, Call, Colleague, Contact, Customer, Deal, Name, ThankYou }
 import ./roles { Role }
 import ./rules
 import ./spelling
@@ -25,6 +25,7 @@ pub type State {
   // earlier release sent has no row.
   pub inviters: store.Table<Text, Text> = store.Table(),
   pub customers: store.Table<Text, Customer, store.InMemory, CustomerIndexes> = store.Table(),
+  pub away: AwayPeriods = store.Table(),
 
   // The key and the owner are both the customer's id. Only `access.contact` can look inside one.
   pub contacts: store.Table<Text, Private<Contact>> = store.Table(),
@@ -67,6 +68,14 @@ pub CustomerIndexes is store.Indexes<Text, Customer> {
   }
 }
 
+pub type AwayPeriods = store.Table<Text, Away, store.InMemory, AwayIndexes>
+
+pub data AwayIndexes { customer: store.Index<Text> }
+
+pub AwayIndexes is store.Indexes<Text, Away> {
+  fn add_keys(edit self, _id: Text, away: Away) { @customer.add(away.customer_id) }
+}
+
 pub data DealIndexes { owner: store.Index<Text> }
 
 pub DealIndexes is store.Indexes<Text, Deal> {
@@ -79,6 +88,7 @@ pub data CallIndexes {
   customer: store.Index<Text>,
   deal: store.Index<Text>,
   place: store.Index<(Text, Quarter)>,
+  booked: store.Index<Text>,  // by customer, since their requests aren't capped and these are
 }
 
 pub CallIndexes is store.Indexes<Text, Call> {
@@ -86,6 +96,7 @@ pub CallIndexes is store.Indexes<Text, Call> {
     @customer.add(call.customer_id)
     @deal.add(call.deal_id)
     if call.place() is some(place) { @place.add(place) }
+    if call.is_booked() { @booked.add(call.customer_id) }
   }
 }
 
@@ -116,6 +127,7 @@ pub State is saved_state.Stored {
       roster: _,
       inviters: _,
       customers: _,
+      away: _,
       contacts: _,
       deals: _,
       calls: _,
@@ -150,6 +162,18 @@ pub State is saved_state.Stored {
       rules.own_customers(before, after, by) and rules.own_contacts(before, after, by),
     )
     proved require kept_customers
+
+    kept_away = tx.keeps_rule(
+      "only its account manager changes when a customer is away",
+      rules.own_away(before, after, by),
+    )
+    proved require kept_away
+
+    kept_time_off = tx.keeps_rule(
+      "no time off is added that clashes with a call that's still to come",
+      rules.time_off_spares_calls(before, after, tx.now),
+    )
+    proved require kept_time_off
 
     tx.guard_rule("no customer is given another's name", rules.new_names_are_free(before, after))
 
