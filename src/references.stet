@@ -2,9 +2,11 @@
 import calls { Seen }
 import time { Date }
 import server/backend { Now, Tx, User }
+import ../share/days
 import ../share/quarters
 import ./access { CallAction }
 import ./call_mail
+import ./free_days
 import ./places
 import ./records { Call, Customer, Note }
 import ./shown_calls { ShownCall, Terms }
@@ -58,8 +60,7 @@ export mutation request(
   }
 
   check_not_paused(customer)
-  check_day(day, db.today(tx.now))
-  check_room(db, customer_id, customer, day)
+  check_free(db, customer_id, customer, day, db.today(tx.now))
 
   id = tx.new_id()
   call = Call { deal_id, customer_id, day, topic }
@@ -86,8 +87,7 @@ export mutation approve(
   call = call_to(:approve, db, user, seen, today)
   customer = db.customer_of(call)
   check_not_paused(customer)
-  check_day(day, today)
-  check_room(db, call.customer_id, customer, day)
+  check_free(db, call.customer_id, customer, day, today)
   save(edit db, edit tx, :approved, seen.value.id, Call { ..call, status: :approved, day, note })
 }
 
@@ -115,13 +115,7 @@ export mutation move(
   today = db.today(tx.now)
   call = call_to(:move, db, user, seen, today)
   if db.deal_of(call).stage is not :open { fail calls.invalid(deal_is_closed) }
-  check_day(day, today)
-
-  // Within a quarter, the call keeps the place that it has.
-  if quarters.of(day) != quarters.of(call.day) {
-    check_room(db, call.customer_id, db.customer_of(call), day)
-  }
-
+  check_free(db, call.customer_id, db.customer_of(call), day, today, moving: seen.value.id)
   save(edit db, edit tx, :moved, seen.value.id, Call { ..call, day, note })
 }
 
@@ -198,23 +192,25 @@ fn check_not_paused(customer: Customer) {
   }
 }
 
-// A call that could be booked in the past could use a place that was left over from an old quarter.
-fn check_day(day: Date, today: Date) {
-  if day < today {
-    fail calls.invalid("That day has passed. Choose today or later.", field: "day")
+// The refusal gives no other call's day, since that may be for someone else's deal.
+fn check_free(
+  db: State,
+  customer_id: Str,
+  customer: Customer,
+  day: Date,
+  today: Date,
+  moving: Str? = none,
+) {
+  diary = free_days.diary(db, customer_id, customer, today, moving)
+  obstacle = diary.obstacle(day) else return
+  name = customer.profile.name
+  why: Text = match obstacle {
+    :passed => fail calls.invalid("That day has passed. Choose today or later.", field: "day")
+    :too_far => fail calls.invalid("Choose a day in this quarter or the next.", field: "day")
+    :full => "{name} has no calls left in {quarters.label(quarters.of(day))}."
+    :away => "{name} is away on that day."
+    :too_near => "{name} needs {customer.gap.with_noun("day", "days")} between calls, and has another too near that day."
   }
 
-  if quarters.of(day) > quarters.of(today) + 1 {
-    fail calls.invalid("Choose a day in this quarter or the next.", field: "day")
-  }
-}
-
-fn check_room(db: State, customer_id: Str, customer: Customer, day: Date) {
-  quarter = quarters.of(day)
-  if places.taken(db.calls, customer_id, quarter) >= customer.profile.limit {
-    fail calls.invalid(
-      "{customer.profile.name} has no calls left in {quarters.label(quarter)}.",
-      field: "day",
-    )
-  }
+  fail calls.invalid("{why} {days.next_free(diary.first_free(day))}", field: "day")
 }

@@ -12,7 +12,7 @@ import ./deals
 
 with scenarios
 
-const acme_is_full = "Acme has no calls left in Q1 2027."
+const acme_is_full = "Acme has no calls left in Q1 2027. The next free day is April 1."
 
 test "only the customer's account manager approves, declines or moves a call" {
   play(() => {

@@ -99,6 +99,22 @@ pub fn time_off_spares_calls(before: State, after: State, at: Moment) -> Bool {
   })
 }
 
+// A call that keeps its day, as when it's completed, isn't tested again.
+pub fn booked_around_time_off(before: State, after: State) -> Bool {
+  after.calls.all_changes(before.calls, (id, was, now) => {
+    call = now else return true
+    if call.status is not :approved | :completed { return true }
+    if was is some(saved) and saved.status is :approved | :completed and saved.day == call.day {
+      return true
+    }
+
+    customer = after.customers.get(call.customer_id) else return false
+    periods = after.away.all_with_key(it => it.customer, call.customer_id).values()
+    periods.all(period => call.day < period.first or call.day > period.last)
+      and keeps_gap(after, id, call, customer.gap)
+  })
+}
+
 fn booked_with(db: State, customer_id: Str) -> List<(Text, Call)> {
   db.calls.all_with_key(it => it.booked, customer_id).to_list()
 }

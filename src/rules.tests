@@ -337,3 +337,21 @@ test "a larger gap fits around each call that's approved for today or later" {
   is_clash = status is :approved and day == "2027-03-01" and gap == 10 and is_larger
   expect who_may(before, db => db.customers.put("acme", acme_with_gap(gap))).is_empty() == is_clash
 }
+
+test "a call isn't approved for or moved to a day when its customer is away" {
+  status = each(Status.requested, Status.approved)
+  day = each("2027-04-30", "2027-05-01", "2027-05-31", "2027-06-01")
+  var before = with_calls([call(status)])
+  before.away.put("may", away("2027-05-01", "2027-05-31"))
+  expect who_may(before, db => db.calls.put("0", call(:approved, day))).is_empty()
+    == day.starts_with("2027-05")
+}
+
+test "a call isn't approved or moved within the gap of another that's approved or completed" {
+  (status, other) = (each(Status.requested, Status.approved), each(Status.all))
+  day = each("2027-03-18", "2027-03-19", "2027-04-14", "2027-04-15")
+  var before = with_calls([call(status), call(other, "2027-04-01")])
+  before.customers.put("acme", acme_with_gap(14))
+  expect who_may(before, db => db.calls.put("0", call(:approved, day))).is_empty()
+    == (other is :approved | :completed and day is "2027-03-19" | "2027-04-14")
+}

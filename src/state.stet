@@ -211,6 +211,12 @@ pub State is saved_state.Stored {
     )
     proved require kept_pauses
 
+    kept_rest = tx.keeps_rule(
+      "no call is booked while its customer is away, or within their gap of another",
+      rules.booked_around_time_off(before, after),
+    )
+    proved require kept_rest
+
     kept_managers = tx.keeps_rule(
       "no call is requested with a customer whose manager is disabled",
       rules.requests_can_be_answered(before, after, tx.members),

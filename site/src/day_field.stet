@@ -1,6 +1,6 @@
 // The field for a call's day, which offers only the days that can be booked.
 import time { Date }
-import ../../share/quarters
+import ../../share/days
 import ./layout { Field }
 
 pub view DayField(initial: Date, today: Date) {
@@ -10,7 +10,7 @@ pub view DayField(initial: Date, today: Date) {
     type="date"
     value={max(initial, today)}
     min={today}
-    max={quarters.last_day(quarters.of(today) + 1)}
+    max={days.last_bookable(today)}
     required
   />
 }

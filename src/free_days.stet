@@ -1,0 +1,64 @@
+// Which days a customer can take a call on.
+import time { Date }
+import ../share/days
+import ../share/quarters { Quarter }
+import ./places
+import ./records { Away, Customer }
+import ./state { State }
+
+// All that decides whether a day is free for one customer. `booked` has their calls' days.
+pub type Diary {
+  today: Date,
+  left_this_quarter: Int,
+  left_next_quarter: Int,
+  away: List<Away>,
+  gap: Int,
+  booked: List<Date>,
+}
+
+// `moving` is the id of a call of theirs that's being moved, which is left out.
+pub fn diary(
+  db: State,
+  customer_id: Str,
+  customer: Customer,
+  today: Date,
+  moving: Str? = none,
+) -> Diary {
+  (limit, quarter) = (customer.profile.limit, quarters.of(today))
+  booked = db.calls.all_with_key(it => it.booked, customer_id).to_list()
+  Diary {
+    today,
+    left_this_quarter: limit - taken_by_others(db, customer_id, quarter, moving),
+    left_next_quarter: limit - taken_by_others(db, customer_id, quarter + 1, moving),
+    away: db.away.all_with_key(it => it.customer, customer_id).values(),
+    gap: customer.gap,
+    booked: booked.filter(((id, _)) => moving != id).map(((_, call)) => call.day),
+  }
+}
+
+fn taken_by_others(db: State, customer_id: Str, quarter: Quarter, moving: Str?) -> Int {
+  has_a_place = moving is some(id)
+    and db.calls.get(id) is some(call)
+    and call.place() == (Text(customer_id), quarter)
+  places.taken(db.calls, customer_id, quarter) - Int(has_a_place)
+}
+
+pub type Obstacle = passed | too_far | full | away | too_near
+
+// Returns the first reason why the day isn't free, or none if it is.
+pub fn Diary.obstacle(self, day: Date) -> Obstacle? {
+  // A call that could be booked in the past could use a place that was left from an old quarter.
+  if day < @today { return :passed }
+  quarters_ahead = quarters.of(day) - quarters.of(@today)
+  if quarters_ahead > 1 { return :too_far }
+  left = if quarters_ahead == 0 { @left_this_quarter } else { @left_next_quarter }
+  if left <= 0 { return :full }
+  if @away.any(period => period.first <= day <= period.last) { return :away }
+  if @booked.any(other => days.apart(day, other) < @gap) { return :too_near }
+  none
+}
+
+// The first free day that's `from` or later.
+pub fn Diary.first_free(self, from: Date) -> Date? {
+  from.through(days.last_bookable(@today)).first_where(day => @obstacle(day) is none)
+}
