@@ -3,7 +3,7 @@ import calls { Seen }
 import server/scenarios { TestClient, wait }
 import ./customers
 import ./helpers {
-  add_deal, approve_call, close_deal, complete_call, date, listing, manager, salesperson, seen_by,
+  add_away, set_gap, add_deal, approve_call, close_deal, complete_call, date, listing, manager, salesperson, seen_by,
 }
 import ./references
 import ./thanks
@@ -68,6 +68,9 @@ pub fn create() -> Company {
   declined = request(sam, deal_id, northfield, "2027-03-09")
   omar.send(Server.references.decline(seen_by(omar, declined), "They have an audit that week."))
   _ = request(sam, add_deal(sam, "Fenwick Cycles", 18_000), harbor, "2027-03-17")
+  set_gap(mia, harbor, 7)
+  _ = add_away(mia, harbor, "2027-03-22", "2027-04-02")
+  _ = add_away(mia, harbor, "2027-12-20", "2028-01-03")
   wait(72h)
   Company { mia, sam, customer_id: harbor, deal_id }
 }

@@ -1,5 +1,6 @@
 // Who sets a customer's time off, and when that's refused.
 import calls { Seen }
+import test_tabs { css }
 import server/scenarios { TestClient }
 import ./account { signed_in }
 import ./book
@@ -150,5 +151,68 @@ test "a customer's periods are deleted with them" {
     expect mia.send(Server.time_off.remove_away(ids[1])) fails e
       and e.message == "That period has already been removed."
     expect shown_to(mia, office.acme) == "0, 2027-02-01 to 2027-02-10"
+  })
+}
+
+// ## The customer's page
+
+test "the manager sets a gap on the customer's page, and each refusal is explained" with test_tabs {
+  play(() => {
+    office = Office.in_january()
+    _ = (office.approved("2027-01-11"), office.approved("2027-01-26"))
+    tab = office.mia.open_tab("/customers/{office.acme}")
+    expect tab.texts(css(".time-off p"))
+      == ["No gap is needed between calls.", "No time away is planned."]
+    tab.click("Change the gap")
+    for (typed, refusal) in [
+      ("91", "Choose a number from 0 to 90."),
+      ("-1", "Choose a number from 0 to 90."),
+      ("16", "approved for January 11"),
+    ] {
+      tab.type("Fewest days from one call to the next", typed)
+      tab.click("Save")
+      expect tab.has_text(css("dialog"), refusal)
+    }
+
+    tab.type("Fewest days from one call to the next", "15")
+    tab.click("Save")
+    expect tab.is_visible("At least 15 days from one call to the next.")
+  })
+}
+
+test "the manager adds and removes a period, which the others can only read" with test_tabs {
+  play(() => {
+    office = Office.in_january()
+    _ = office.approved("2027-03-03")
+    _ = add_away(office.mia, office.acme, "2027-05-01", "2027-05-01")
+    tab = office.mia.open_tab("/customers/{office.acme}")
+    tab.click("Add time away")
+    tab.type("First day", "2027-03-01")
+    tab.type("Last day", "2027-03-03")
+    tab.click("Add")
+    expect tab.has_text(css("dialog"), "A call is approved for March 3.")
+    tab.type("Last day", "2027-03-02")
+    tab.click("Add")
+    for other in [office.sam, manager("Max"), signed_in("admin")] {
+      theirs = other.open_tab("/customers/{office.acme}")
+      expect theirs.texts(css(".time-off li"))
+        == ["Away Mar 1, 2027 to Mar 2, 2027", "Away May 1, 2027"]
+      expect theirs.count(css(".time-off button")) == 0
+    }
+
+    tab.click("Remove May 1, 2027")
+    expect shown_to(office.sam, office.acme) == "0, 2027-03-01 to 2027-03-02"
+  })
+}
+
+test "the server refuses a gap over 90 too" {
+  play(() => {
+    office = Office.in_january()
+    statuses = [91, 90].map(gap => {
+      body = `{"id":"` + office.acme + `","change":{"was":0,"now":` + "{gap}" + "}}"
+      office.mia.post("/_calls/time_off/set_gap", body).status()
+    })
+
+    expect statuses == [400, 200]
   })
 }

@@ -14,6 +14,7 @@ import ./call_card { CallCards }
 import ./contact_details { ContactDetails }
 import ./layout { Shell }
 import ./places_meter { PlacesMeter }
+import ./time_off_card { TimeOffCard }
 import ./wording
 
 view CustomerScreen(id: Text) at "/customers/{id}" in Shell {
@@ -63,6 +64,7 @@ view CustomerScreen(id: Text) at "/customers/{id}" in Shell {
         </p>
       }
     </div>
+    <TimeOffCard entry={@entry} shown={@page.time_off} today={@calendar.today}/>
   </div>
   if not @its_calls.is_empty() {
     <section><h2>"Calls"</h2><CallCards listed={@its_calls} today={@calendar.today}/></section>
