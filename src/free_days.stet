@@ -62,3 +62,8 @@ pub fn Diary.obstacle(self, day: Date) -> Obstacle? {
 pub fn Diary.first_free(self, from: Date) -> Date? {
   from.through(days.last_bookable(@today)).first_where(day => @obstacle(day) is none)
 }
+
+// Every free day, in order.
+pub fn Diary.all_free(self) -> List<Date> {
+  @today.through(days.last_bookable(@today)).filter(day => @obstacle(day) is none)
+}

@@ -3,6 +3,7 @@ import time { Date }
 import server/backend { User }
 import ./access { CallAction }
 import ./account
+import ./free_days
 import ./records { Call, Contact, Pitch, Status }
 import ./roster
 import ./state { State }
@@ -11,6 +12,9 @@ import ./workload { Workload }
 // What a decision about a call rests on. The page passes this back in place of an id, and the
 // mutation refuses if any of it has changed since the person saw it.
 pub data Terms { key id: Text, status: Status, day: Date, pitch: Pitch }
+
+// That a waiting request's day isn't free, and the next one that is.
+pub data Hitch { has_passed: Bool, next_free: Date? }
 
 pub data ShownCall {
   terms: Terms,
@@ -28,6 +32,7 @@ pub data ShownCall {
   contact: Contact?,
   is_my_request: Bool,
   awaits_new_manager: Bool,
+  hitch: Hitch?,
   actions: List<CallAction>,
 }
 
@@ -67,14 +72,20 @@ pub fn all(db: State, user: User, calls: [(Text, Call)], today: Date) -> List<Sh
 }
 
 // What's the same on all of a customer's cards. It takes a pass over their calls to work out, so a
-// list does that once for each customer.
-data Background { workload: Workload, contact: Contact? }
+// list does that once for each customer. Only a waiting request needs the days that are `free`.
+data Background { workload: Workload, contact: Contact?, free: List<Date> }
 
 fn background(db: State, user: User, customer_id: Str, today: Date) -> Background {
   customer = db.customers.get(customer_id) else panic("a customer that has calls isn't removed")
+  load = workload.of(db, customer_id, customer.profile.limit, today)
   Background {
-    workload: workload.of(db, customer_id, customer.profile.limit, today),
+    workload: load,
     contact: access.contact(db, user, customer_id, today),
+    free: if load.waiting > 0 {
+      free_days.diary(db, customer_id, customer, today).all_free()
+    } else {
+      []
+    },
   }
 }
 
@@ -96,8 +107,15 @@ fn card(db: State, user: User, id: Str, call: Call, known: Background, today: Da
     contact: if call.is_booked() { known.contact } else { none },
     is_my_request: access.requested(db, user, call),
     awaits_new_manager: call.status is :requested and roster.is_disabled(db, customer.manager_id),
+    hitch: hitch(call, known.free, today),
     actions: CallAction.all.filter(
       action => access.call_refusal(db, user, call, action, today) is none
     ),
   }
+}
+
+fn hitch(call: Call, free: [Date], today: Date) -> Hitch? {
+  if call.status is not :requested { return none }
+  next_free = free.first_where(day => day >= call.day)
+  if next_free == call.day { none } else { Hitch { has_passed: call.day < today, next_free } }
 }

@@ -4,8 +4,8 @@ import test_tabs { BrowserTab, css }
 import server/scenarios { becomes_true }
 import ./account { signed_in }
 import ./helpers {
-  Office, add_customer, add_deal, cancel_call, complete_call, go_to, request_call, salesperson,
-  seen_by,
+  Office, add_away, approve_call, date, set_gap, add_customer, add_deal, cancel_call, complete_call,
+  go_to, request_call, salesperson, seen_by,
 }
 import ./main { play }
 import ./references
@@ -92,6 +92,63 @@ test "a deal's calls that were called off go below the rest" {
     cancel_call(office.sam, request_call(office.sam, deal_id, add_customer(office.mia, "Birch")))
     expect office.sam.open_tab("/deals/{deal_id}").texts(css(".call .badge"))
       == ["Approved", "Canceled"]
+  })
+}
+
+// ## A request whose day isn't free
+
+test "a request that another call has crowded out says so on every screen, and keeps waiting" {
+  play(() => {
+    (office, sue) = (Office.in_january(), salesperson("Sue"))
+    set_gap(office.mia, office.acme, 14)
+    (his, deal_id) = (office.requested("2027-03-25"), add_deal(sue, "Hooli"))
+    hers = request_call(sue, deal_id, office.acme, "2027-04-01")
+    expect office.mia.open_tab("/").count(css(".hitch")) == 0
+    approve_call(office.mia, his)
+
+    shared: List<Text> = ["/", "/customers/{office.acme}", "/calls/{hers}"]
+    for (viewer, addresses) in [(office.mia, shared), (sue, shared + [Text("/deals/{deal_id}")])] {
+      for address in addresses {
+        expect viewer.open_tab(address).texts(css(".hitch"))
+          == ["April 1 isn't free. The next free day is April 8."]
+      }
+    }
+
+    tab = office.mia.open_tab("/calls/{hers}")
+    tab.click("Approve")
+    expect tab.has_text(css("dialog"), "April 1 isn't free.")
+    expect tab.value("Day of the call") == "2027-04-08"
+    tab.click("Yes, approve it")
+    expect seen_by(sue, hers).value.day == date("2027-04-08") and tab.count(css(".hitch")) == 0
+  })
+}
+
+test "a request says that its day has passed, and if no day is free" {
+  play(() => {
+    office = Office.in_january()
+    id = office.requested("2027-01-15")
+    go_to("2027-01-16")
+    expect office.sam.open_tab("/").texts(css(".hitch"))
+      == ["January 15 has passed. The next free day is January 16."]
+    _ = add_away(office.mia, office.acme, "2027-01-16", "2027-06-30")
+    tab = office.mia.open_tab("/")
+    expect tab.texts(css(".hitch"))
+      == ["January 15 has passed. There's no free day from then to the end of next quarter."]
+    tab.click("Approve")
+    expect tab.value("Day of the call") == "2027-01-16" and office.status_of(id) is :requested
+  })
+}
+
+test "the day in an open approval form stays, if it stops being free" {
+  play(() => {
+    office = Office.in_january(limit: 1)
+    tab = office.mia.open_tab("/calls/{office.requested("2027-01-15")}")
+    tab.click("Approve")
+    _ = office.approved("2027-02-01")
+    expect becomes_true(15s, () => tab.has_text(css("dialog"), "The next free day is April 1."))
+    expect tab.value("Day of the call") == "2027-01-15"
+    tab.click("Yes, approve it")
+    expect tab.has_text(css("dialog"), "Acme has no calls left in Q1 2027.")
   })
 }
 

@@ -7,6 +7,7 @@ import ../../src/records { Note }
 import ../../src/references
 import ../../src/shown_calls { ShownCall }
 import ./day_field { DayField }
+import ./wording
 
 // What's entered in the dialog. Only approving and moving ask for a day.
 data Answer { day: Date?, note: Note = "" }
@@ -73,6 +74,9 @@ pub view CallButtons(call: ShownCall, today: Date) {
 }
 
 view StepDialog(call: ShownCall, step: CallAction, today: Date, on.answer: Answer, on.close) {
+  // This is a copy, so that the day in the form doesn't change just as the manager says yes.
+  var next_free = call.hitch?.next_free
+
   <dialog.Dialog aria-label={question(step)} on.close={on.close()}>
     // allow(unchecked-edit): The saved day is in the Seen that goes with the answer.
     <form on.submit={await on.answer(form)}>
@@ -80,7 +84,12 @@ view StepDialog(call: ShownCall, step: CallAction, today: Date, on.answer: Answe
         <h2>{question(step)}</h2><p>"{call.customer} with {call.terms.pitch.buyer}"</p>
       </hgroup>
       <p>{consequence(step)}</p>
-      if step is :approve | :move { <DayField initial={call.terms.day} today={today}/> }
+      if step is :approve and call.hitch is some(hitch) {
+        <p class="alert warning">{wording.hitch(call.terms.day, hitch)}</p>
+      }
+      if step is :approve | :move {
+        <DayField initial={@next_free else call.terms.day} today={today}/>
+      }
       if step is not :complete {
         <label>"Add a note, if you like" <textarea name="note"></textarea></label>
       }

@@ -46,6 +46,9 @@ view CallCard(call: ShownCall, today: Date) {
           "Nobody can answer this yet, since {call.manager}'s account is disabled. {call.customer} is waiting for a new account manager."
         </p>
       }
+      if call.hitch is some(hitch) {
+        <p class="alert warning hitch">{wording.hitch(@terms.day, hitch)}</p>
+      }
       if call.contact is some(contact) { <ContactDetails contact={contact}/> }
       if call.actions.has(:approve) { <Burden call={call}/> }
     </div>

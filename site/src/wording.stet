@@ -1,8 +1,10 @@
 // The words that several screens use for the same thing.
 import locale
+import time { Date }
+import ../../share/days
 import ../../src/records { Stage, Status }
 import ../../src/roles { Role }
-import ../../src/shown_calls { ShownCall }
+import ../../src/shown_calls { Hitch, ShownCall }
 
 pub table role(of: Role) -> Str {
   :salesperson     => "Salesperson"
@@ -33,6 +35,12 @@ pub fn salesperson(call: ShownCall) -> Text {
   }
 
   "{name} ({call.salesperson_email})"
+}
+
+// Why a request can't be approved for the day that it asks for.
+pub fn hitch(asked: Date, of: Hitch) -> Text {
+  problem = if of.has_passed { "has passed" } else { "isn't free" }
+  "{days.label(asked)} {problem}. {days.next_free(of.next_free)}"
 }
 
 pub fn dollars(amount: Int) -> Text { locale.money(amount, "USD", decimals: 0) }
