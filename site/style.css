@@ -76,6 +76,8 @@ h1 .badge { font-family: var(--font-sans); letter-spacing: 0; vertical-align: mi
 .cards h3 a:hover { text-decoration: underline }
 
 /* Suggestions */
+.buyer-days { display: flex; flex-flow: row wrap; align-items: end; gap: .75rem; margin-bottom: 1rem }
+.buyer-days > div { flex: 1 1 9rem; max-width: 13rem }
 .suggestion.best { border-color: var(--primary-text); background: color-mix(in oklab, var(--selected) 45%, var(--card)) }
 .suggestion .workload { display: grid; gap: .2rem; min-width: 10.5rem }
 .suggestion > button, .call-buttons { margin-inline-start: auto }

@@ -7,10 +7,9 @@ import ./account { signed_in }
 import ./customers
 import ./handover
 import ./helpers {
-  Office, add_customer, add_deal, approve_call, date, go_to, request_call, salesperson,
+  Office, add_customer, add_deal, approve_call, date, go_to, matches, request_call, salesperson,
 }
 import ./main { play }
-import ./matching
 import ./people { id_of, invited }
 import ./references
 
@@ -20,7 +19,7 @@ const acme_is_waiting = "Acme is waiting for a new account manager."
 
 // How many customers are suggested for the deal, and how many are spared.
 fn match_counts(by: TestClient, deal_id: Str) -> (Int, Int) {
-  found = by.send(Server.matching.for_deal(deal_id, false))
+  found = matches(by, deal_id)
   (found.suggested.size, found.spared.size)
 }
 

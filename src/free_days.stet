@@ -67,3 +67,40 @@ pub fn Diary.first_free(self, from: Date) -> Date? {
 pub fn Diary.all_free(self) -> List<Date> {
   @today.through(days.last_bookable(@today)).filter(day => @obstacle(day) is none)
 }
+
+// ## What a free day is, in terms of the saved rows
+
+pub spec fn is_free(db: State, customer_id: Text, day: Date, today: Date) -> Bool {
+  customer = db.customers.row(customer_id) else return false
+  is_at_work = every id: Text {
+    if db.away.row(id) is some(period) and period.customer_id == customer_id {
+      day < period.first or day > period.last
+    }
+  }
+
+  is_rested = every id: Text {
+    if db.calls.row(id) is some(call)
+        and call.customer_id == customer_id
+        and call.status is :approved | :completed {
+      Int(call.day.day_number()) + customer.gap <= day.day_number()
+        or Int(day.day_number()) + customer.gap <= call.day.day_number()
+    }
+  }
+
+  day >= today
+    and quarters.of(day) <= quarters.of(today) + 1
+    and places.left(db.calls, customer_id, customer.profile.limit, quarters.of(day)) > 0
+    and is_at_work
+    and is_rested
+}
+
+// Whether `found` is the first free day that's `from` or later. It's none if there isn't one.
+pub spec fn is_first_free(found: Date?, db: State, customer_id: Text, from: Date, today: Date) -> Bool {
+  is_none_earlier = every day: Date {
+    if day >= from and is_free(db, customer_id, day, today) { found is some(first) and first <= day }
+  }
+
+  is_none_earlier and if found is some(first) {
+    first >= from and is_free(db, customer_id, first, today)
+  }
+}

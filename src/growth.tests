@@ -63,14 +63,15 @@ fn with_calls(count: Int, has_one_customer: Bool, has_one_deal: Bool) -> State {
 }
 
 fn ask(query: Query, user: User, db: State) {
-  now = date("2027-03-01").start_of_day()
+  today = date("2027-03-01")
+  now = today.start_of_day()
   match query {
     :agenda => _ = agenda.current(user, db, now)
     :history => _ = agenda.history(user, db, now)
     :book => _ = book.list(user, db, now)
     :customer_page => _ = book.page(user, db, now, "0")
     :deals => _ = deals.list(user, db)
-    :matches => if user.id == "sam" { _ = matching.for_deal(user, db, now, "0", false) }
+    :matches => if user.id == "sam" { _ = matching.for_deal(user, db, now, "0", today, today) }
     :calls_for_deal => if user.id == "sam" { _ = references.for_deal(user, db, now, "0") }
     :calls_with_customer => _ = references.with_customer(user, db, now, "0")
     :thanks => _ = thanks.board(user, db)

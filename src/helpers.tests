@@ -6,6 +6,7 @@ import server/scenarios { TestClient, checkpoint, move_clock }
 import ./book
 import ./customers { Listing }
 import ./deals
+import ./matching { Matches }
 import ./people { invited }
 import ./records { Contact, Gap, Pitch, Profile, Stage, Status }
 import ./references
@@ -68,6 +69,15 @@ pub fn add_deal(by: TestClient, buyer: Str, value: Int = 50_000) -> Text {
 
 pub fn close_deal(by: TestClient, id: Str, stage: Stage) {
   by.send(Server.deals.set_stage(id, Seen.of(Stage.open), stage))
+}
+
+pub fn matches(
+  by: TestClient,
+  deal_id: Str,
+  first: Str = "2027-03-08",
+  last: Str = "2027-03-31",
+) -> Matches {
+  by.send(Server.matching.for_deal(deal_id, date(first), date(last)))
 }
 
 // Returns the new call's id.

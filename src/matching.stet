@@ -1,10 +1,11 @@
 // Which customers to suggest for a deal, and in what order.
+import calls
 import time { Date }
 import server/backend { Now, User }
 import ../share/quarters
 import ./access
 import ./book { Entry }
-import ./places
+import ./free_days
 import ./records { Call, Customer, Pitch, Profile }
 import ./roster
 import ./spelling
@@ -14,29 +15,66 @@ import ./workload { Usage }
 // What a customer has in common with a buyer. The best comes first.
 pub type Fit = both | product | industry
 
-// `usage` is for the quarter in which the call is wanted.
-pub data Match { entry: Entry, fit: Fit, usage: Usage, has_declined: Bool, needs_manager: Bool }
+// A customer's first free day from the buyer's first day on, and the places in its quarter.
+pub data Opening { day: Date, usage: Usage }
 
-// Those who are `spared` would fit, but need a new manager, are paused or have no calls left.
+pub data Match {
+  entry: Entry,
+  fit: Fit,
+  opening: Opening?,
+  has_declined: Bool,
+  needs_manager: Bool,
+}
+
+// Those who are `spared` would fit, but need a new manager, are paused or aren't free in time.
 pub data Matches { suggested: List<Match>, spared: List<Match> }
 
-export query for_deal(user: User, db: State, now: Now, id: Text, is_next_quarter: Bool) -> Matches {
-  claim if db.deals.row(id)?.owner_id == user.id { succeeds }
+// `first` and `last` are the first and last day that suit the buyer.
+export query for_deal(
+  user: User,
+  db: State,
+  now: Now,
+  id: Text,
+  first: Date,
+  last: Date,
+) -> Matches {
+  claim if db.deals.row(id)?.owner_id == user.id {
+    succeeds
+      == (db.today(now) <= first <= last and quarters.of(last) <= quarters.of(db.today(now)) + 1)
+  }
+
   claim if succeeds {
     db.deals.row(id) is some(deal) and are_suggestions(result.suggested, db, Wanted {
       deal_id: id,
       pitch: deal.pitch,
       today: db.today(now),
-      is_next_quarter,
+      first,
+      last,
     })
   }
 
   pitch = access.deal(db, user, id).pitch
-  ranked_matches(db, user, Wanted { deal_id: id, pitch, today: db.today(now), is_next_quarter })
+  wanted = Wanted { deal_id: id, pitch, today: db.today(now), first, last }
+  check_days(wanted)
+  ranked_matches(db, user, wanted)
 }
 
 // What a salesperson wants a reference for, and when.
-data Wanted { deal_id: Text, pitch: Pitch, today: Date, is_next_quarter: Bool }
+data Wanted { deal_id: Text, pitch: Pitch, today: Date, first: Date, last: Date }
+
+fn check_days(wanted: Wanted) {
+  if wanted.last < wanted.first {
+    fail calls.invalid("The last day can't be before the first.", field: "last")
+  }
+
+  if wanted.first < wanted.today {
+    fail calls.invalid("The first day has passed. Choose today or later.", field: "first")
+  }
+
+  if quarters.of(wanted.last) > quarters.of(wanted.today) + 1 {
+    fail calls.invalid("Choose days in this quarter or the next.", field: "last")
+  }
+}
 
 fn ranked_matches(db: State, user: User, wanted: Wanted) -> Matches {
   claim if db.deals.row(wanted.deal_id)?.owner_id == user.id { succeeds }
@@ -48,10 +86,13 @@ fn ranked_matches(db: State, user: User, wanted: Wanted) -> Matches {
   // This ties what the shortlist goes by to the saved rows.
   prove every one in matches {
     is_true_to_the_book(one, db, wanted)
-      and one.is_available() == can_take_a_call(db, one.entry.id, wanted)
+      and one.is_available(wanted.last) == can_take_a_call(db, one.entry.id, wanted)
   }
 
-  Matches { suggested: shortlist(matches), spared: matches.filter(it => not it.is_available()) }
+  Matches {
+    suggested: shortlist(matches, wanted.last),
+    spared: matches.filter(it => not it.is_available(wanted.last)),
+  }
 }
 
 fn all_matches(db: State, user: User, wanted: Wanted) -> List<Match> {
@@ -104,15 +145,22 @@ fn match_for(
 
   fit = try fit_of(customer.profile, wanted.pitch)
   entry = book.entry(db, user, id, customer, wanted.today)
-  usage = if wanted.is_next_quarter {
-    entry.workload.next_quarter
-  } else {
-    entry.workload.this_quarter
-  }
-
+  opening = opening_of(db, entry, customer, wanted)
   has_declined = its_calls.any(((_, call)) => call.customer_id == id and call.status is :declined)
   needs_manager = roster.is_disabled(db, customer.manager_id)
-  Match { entry, fit, usage, has_declined, needs_manager }
+  Match { entry, fit, opening, has_declined, needs_manager }
+}
+
+fn opening_of(db: State, entry: Entry, customer: Customer, wanted: Wanted) -> Opening? {
+  day = try free_days.diary(db, entry.id, customer, wanted.today).first_free(wanted.first)
+  load = entry.workload
+  usage = if quarters.of(day) == load.this_quarter.quarter {
+    load.this_quarter
+  } else {
+    load.next_quarter
+  }
+
+  Opening { day, usage }
 }
 
 fn fit_of(profile: Profile, pitch: Pitch) -> Fit? {
@@ -126,26 +174,34 @@ fn fit_of(profile: Profile, pitch: Pitch) -> Fit? {
 
 fn is_same(first: Str, second: Str) -> Bool { spelling.key(first) == spelling.key(second) }
 
-fn Match.is_available(self) -> Bool {
-  not @needs_manager and not @entry.is_paused and @usage.left > 0
+fn Match.is_available(self, last: Date) -> Bool {
+  not @needs_manager and not @entry.is_paused and @opening is some(open) and open.day <= last
 }
 
 // Puts those who can take a call in order. Those who tie stay in the order that they came in.
-fn shortlist(matches: [Match]) -> List<Match> {
+fn shortlist(matches: [Match], last: Date) -> List<Match> {
   // A better fit comes first, and then whoever has rested longer.
   claim every i in 1..result.size { may_come_before(result[i - 1], result[i]) }
 
   // Nobody who needs sparing is suggested, and nobody else is overlooked.
   claim every one in result {
-    not one.needs_manager and not one.entry.is_paused and one.usage.left > 0
+    not one.needs_manager
+      and not one.entry.is_paused
+      and one.opening is some(open)
+      and open.day <= last
   }
 
   claim is_permutation(
     result,
-    matches.filter(it => not it.needs_manager and not it.entry.is_paused and it.usage.left > 0),
+    matches.filter(
+      it => not it.needs_manager
+        and not it.entry.is_paused
+        and it.opening is some(open)
+        and open.day <= last
+    ),
   )
 
-  matches.filter(it => it.is_available()).sorted_by(it => {
+  matches.filter(it => it.is_available(last)).sorted_by(it => {
     load = it.entry.workload
     (Int(it.fit), load.days_rested is not none, -(load.days_rested else 0), load.waiting)
   })
@@ -185,7 +241,9 @@ spec fn can_take_a_call(db: State, id: Text, wanted: Wanted) -> Bool {
   db.customers.row(id) is some(customer)
     and db.roster.row(customer.manager_id)?.is_disabled != true
     and not customer.is_paused
-    and places.left(db.calls, id, customer.profile.limit, wanted.quarter()) > 0
+    and any day: Date {
+      wanted.first <= day <= wanted.last and free_days.is_free(db, id, day, wanted.today)
+    }
 }
 
 spec fn is_true_to_the_book(one: Match, db: State, wanted: Wanted) -> Bool {
@@ -196,12 +254,15 @@ spec fn is_true_to_the_book(one: Match, db: State, wanted: Wanted) -> Bool {
     and one.entry.is_paused == customer.is_paused
     and one.needs_manager == (db.roster.row(customer.manager_id)?.is_disabled == true)
     and true_fit(customer.profile, wanted.pitch) == one.fit
-    and workload.is_usage(one.usage, db.calls, id, customer.profile.limit, wanted.quarter())
+    and is_opening(one.opening, db, id, customer.profile.limit, wanted)
     and workload.is_rest(one.entry.workload.days_rested, db.calls, id, wanted.today)
 }
 
-spec fn Wanted.quarter(self) -> Int {
-  quarters.of(@today) + if @is_next_quarter { 1 } else { 0 }
+spec fn is_opening(shown: Opening?, db: State, id: Text, limit: Int, wanted: Wanted) -> Bool {
+  free_days.is_first_free(shown?.day, db, id, wanted.first, wanted.today)
+    and if shown is some(open) {
+      workload.is_usage(open.usage, db.calls, id, limit, quarters.of(open.day))
+    }
 }
 
 spec fn true_fit(profile: Profile, pitch: Pitch) -> Fit? {

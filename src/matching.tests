@@ -1,8 +1,11 @@
-import test_tabs { css }
+import test_tabs { BrowserTab, css }
 import server/scenarios { wait }
 import ./account { signed_in }
 import ./customers
-import ./helpers { Office, add_customer, add_deal, cancel_call, request_call, seen_by }
+import ./helpers {
+  Office, add_away, add_customer, add_deal, cancel_call, complete_call, go_to, matches, set_gap,
+  request_call, seen_by,
+}
 import ./main { play }
 import ./references
 
@@ -31,10 +34,10 @@ test "the best fits come first, and among them whoever has rested longest" {
     expect tab.texts(css(suggested_names))
       == ["elm", "Fir", "Cedar", "Birch", "Acme", "Alder", "Zinnia", "Aspen"]
     expect tab.texts(css(".suggestion .workload"))[2..6] == [
-      "Never called 2 of 2 left 1 request waiting",
-      "Rested 3 days 1 of 2 left",
-      "Rested 1 day 1 of 2 left",
-      "Has a call in 29 days 2 of 2 left",
+      "Never called Free on March 11 Q1 2027: 2 of 2 left 1 request waiting",
+      "Rested 3 days Free on March 11 Q1 2027: 1 of 2 left",
+      "Rested 1 day Free on March 11 Q1 2027: 1 of 2 left",
+      "Has a call in 29 days Free on March 11 Q1 2027: 2 of 2 left",
     ]
     expect tab.texts(css(".suggestion .badge"))[5..]
       == ["Same industry and product", "Same product", "Same industry"]
@@ -48,9 +51,8 @@ test "those who are full or paused are spared, and the full ones are back next q
     office.mia.send(Server.customers.set_paused(add_customer(office.mia, "Birch"), true))
     tab = office.sam.open_tab("/deals/{add_deal(office.sam, "Hooli")}")
     expect tab.is_visible("Nobody else with this industry or product can take a call then.")
-    expect tab.texts(css(".spared li"))
-      == ["Acme has no calls left in Q1 2027.", "Birch is paused."]
-    tab.click("Next quarter")
+    expect tab.texts(css(".spared li")) == ["Acme isn't free until April 1.", "Birch is paused."]
+    choose_days(tab, "2027-04-01", "2027-06-30")
     expect tab.texts(css(suggested_names)) == ["Acme"]
     tab.click("Request a call with Acme")
     expect tab.value("Day of the call") == "2027-04-01"
@@ -62,9 +64,9 @@ test "a customer who has been asked about a deal isn't suggested for it, until t
     office = Office()
     deal_id = add_deal(office.sam, "Hooli")
     id = request_call(office.sam, deal_id, office.acme)
-    expect office.sam.send(Server.matching.for_deal(deal_id, false)).suggested.is_empty()
+    expect matches(office.sam, deal_id).suggested.is_empty()
     cancel_call(office.sam, id)
-    expect office.sam.send(Server.matching.for_deal(deal_id, false)).suggested.size == 1
+    expect matches(office.sam, deal_id).suggested.size == 1
   })
 }
 
@@ -98,14 +100,101 @@ test "if the last place goes while a request is being typed, the form says so an
   })
 }
 
-test "the day that's proposed is a week away, but stays in the quarter" {
+test "the day that's proposed is a week away, even if that's in the next quarter" {
   play(() => {
     office = Office()
-    (days_later, proposed) = each((0, "2027-03-08"), (27, "2027-03-31"))
+    (days_later, proposed) = each((0, "2027-03-08"), (27, "2027-04-04"))
     deal_id = add_deal(office.sam, "Hooli")
     wait(days_later * 24h)
     tab = signed_in("Sam").open_tab("/deals/{deal_id}")
     tab.click("Request a call with Acme")
     expect tab.value("Day of the call") == proposed
+  })
+}
+
+// ## The days that suit the buyer
+
+fn choose_days(tab: BrowserTab, first: Str, last: Str) {
+  tab.type("Buyer's first day", first)
+  tab.type("Buyer's last day", last)
+  tab.click("Find who's free")
+}
+
+fn buyers_days(tab: BrowserTab) -> Text {
+  "{tab.value("Buyer's first day")} to {tab.value("Buyer's last day")}"
+}
+
+test "a customer is suggested with their first free day, or else spared until their next" {
+  play(() => {
+    office = Office.in_january()
+    (mia, sam) = (office.mia, office.sam)
+    (birch, cedar) = (add_customer(mia, "Birch", limit: 4), add_customer(mia, "Cedar", limit: 1))
+    _ = add_away(mia, office.acme, "2027-01-08", "2027-01-31")
+    set_gap(mia, birch, 14)
+    for id in [birch, cedar] {
+      complete_call(sam, office.approved("2027-01-08", customer_id: id))
+    }
+
+    tab = sam.open_tab("/deals/{add_deal(sam, "Hooli")}")
+    expect buyers_days(tab) == "2027-01-15 to 2027-02-07"
+    expect tab.texts(css("{suggested_names}, .free-day"))
+      == ["Acme", "Free on February 1", "Birch", "Free on January 22"]
+    expect tab.texts(css(".spared li")) == ["Cedar isn't free until April 1."]
+
+    choose_days(tab, "2027-01-08", "2027-01-21")
+    expect tab.count(css(".suggestion")) == 0
+      and tab.texts(css(".spared li")) == [
+        "Acme isn't free until February 1.",
+        "Birch isn't free until January 22.",
+        "Cedar isn't free until April 1.",
+      ]
+    choose_days(tab, "2027-01-08", "2027-01-22")
+    expect tab.texts(css(suggested_names)) == ["Birch"]
+
+    choose_days(tab, "2027-03-29", "2027-04-02")
+    tab.reload()
+    expect buyers_days(tab) == "2027-03-29 to 2027-04-02"
+    expect tab.texts(css("{suggested_names}, .workload > span")) == [
+      "Acme", "Free on March 29", "Q1 2027: 4 of 4 left",
+      "Birch", "Free on March 29", "Q1 2027: 3 of 4 left",
+      "Cedar", "Free on April 1", "Q2 2027: 1 of 1 left",
+    ]
+    tab.click("Request a call with Cedar")
+    expect tab.value("Day of the call") == "2027-04-01"
+  })
+}
+
+test "someone with no free day at all is spared, and a pause comes first as the reason" {
+  play(() => {
+    office = Office.in_january()
+    _ = add_away(office.mia, office.acme, "2027-01-08", "2027-06-30")
+    address = "/deals/{add_deal(office.sam, "Hooli")}"
+    expect office.sam.open_tab(address).texts(css(".spared li"))
+      == ["Acme has no free day from then to the end of next quarter."]
+    go_to("2027-04-01")
+    wait(2s)  // The date that the server shares among tabs may be a second old.
+    sam = signed_in("Sam")
+    expect sam.open_tab(address).texts(css(".spared li")) == ["Acme isn't free until July 1."]
+    signed_in("Mia").send(Server.customers.set_paused(office.acme, true))
+    expect sam.open_tab(address).texts(css(".spared li")) == ["Acme is paused."]
+  })
+}
+
+test "days that are out of order, past or beyond next quarter are refused, and can be corrected" {
+  play(() => {
+    office = Office.in_january()
+    deal_id = add_deal(office.sam, "Hooli")
+    (first, last, refusal) = each(
+      ("2027-02-02", "2027-02-01", "The last day can't be before the first."),
+      ("2027-01-07", "2027-02-01", "The first day has passed. Choose today or later."),
+      ("2027-02-01", "2027-07-01", "Choose days in this quarter or the next."),
+    )
+    expect matches(office.sam, deal_id, first, last) fails e and e.message == refusal
+
+    tab = office.sam.open_tab("/deals/{deal_id}?first={first}&last={last}")
+    expect tab.is_visible(refusal) and tab.is_visible("We won")
+    expect tab.count(css(".suggestion")) == 0
+    choose_days(tab, "2027-01-08", "2027-06-30")
+    expect tab.texts(css(suggested_names)) == ["Acme"] and not tab.is_visible(refusal)
   })
 }

@@ -194,20 +194,34 @@ pub fn Model.waiting(self, customer: Int) -> Int {
   @calls_with(customer).count(call => call.status is :requested)
 }
 
-// The names of those who are suggested for the deal, and of those who are spared.
-pub fn Model.matches(self, deal: Int, quarter: Int) -> (List<Text>, List<Text>) {
-  var ranked = List<(Bool, Int, Int, Text)>(), spared = List<Text>()
+fn Model.is_free(self, customer: Int, day: Date) -> Bool {
+  @is_bookable(day) and @left(customer, quarter_of(day)) > 0
+}
+
+pub fn Model.first_free(self, customer: Int, from: Date) -> Date? {
+  from.through(@in_days(200)).first_where(day => @is_free(customer, day))
+}
+
+// A customer's first free day, and the places that are left in its quarter.
+pub data Offer { name: Text, day: Date?, left: Int? }
+
+// Those who are suggested for the deal, and those who are spared.
+pub fn Model.matches(self, deal: Int, first: Date, last: Date) -> (List<Offer>, List<Offer>) {
+  var ranked = List<((Bool, Int, Int, Text), Offer)>(), spared = List<Offer>()
   for i, customer in @customers {
     if @was_asked(i, deal) { continue }
-    if customer.is_paused or @disabled.has(customer.manager) or @left(i, quarter) == 0 {
-      spared.push(customer.name)
+    day = @first_free(i, first)
+    offer = Offer { name: customer.name, day, left: day.map(it => @left(i, quarter_of(it))) }
+    has_a_day = first.through(last).any(it => @is_free(i, it))
+    if customer.is_paused or @disabled.has(customer.manager) or not has_a_day {
+      spared.push(offer)
     } else {
       rest = @days_rested(i) else Int.max_value()
-      ranked.push((customer.industry != "Retail", -rest, @waiting(i), customer.name))
+      ranked.push(((customer.industry != "Retail", -rest, @waiting(i), customer.name), offer))
     }
   }
 
-  (ranked.sorted().map(it => it.3), spared.sorted())
+  (ranked.sorted_by(it => it.0).map(it => it.1), spared.sorted_by(it => it.name[..]))
 }
 
 pub fn Model.sees_contact(self, viewer: Person, customer: Int) -> Bool {

@@ -69,7 +69,7 @@ test "an industry and a product match, however they're typed" (first: Typing, se
 
   pitch = Pitch { buyer: "Globex", industry: second.text(), product: second.text(), value: 1 }
   db.deals.insert("globex", Deal { pitch, owner_id: "sam" })
-  found = matching.for_deal(fake_user("sam"), db, now, "globex", false)
+  found = matching.for_deal(fake_user("sam"), db, now, "globex", db.today(now), db.today(now))
   expect found.suggested.map(it => it.fit) == [:both]
 }
 

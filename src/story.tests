@@ -13,7 +13,7 @@ import ./handover { Assignment }
 import ./helpers { add_deal, listing, seen_by }
 import ./main { play }
 import ./matching
-import ./model { Customer, Model, Person, Step, Zone, quarter_of }
+import ./model { Customer, Model, Offer, Person, Step, Zone, quarter_of }
 import ./people { id_of, invited }
 import ./records { Stage, Status }
 import ./references
@@ -299,15 +299,21 @@ fn Real.compare_deals(self, model: Model, viewer: Person) {
     expect visible.first_where(it => it.id == @deal_ids[i])?.stage
       == if deal.owner == viewer or viewer is :admin { some(deal.stage) } else { none }
     if deal.owner != viewer { continue }
-    for is_next in [false, true] {
-      found = client.send(Server.matching.for_deal(@deal_ids[i], is_next))
-      expect (names(found.suggested), names(found.spared))
-        == model.matches(i, quarter_of(model.today()) + Int(is_next))
+    for (from, to) in [(0, 1), (7, 90)] {
+      (first, last) = (model.in_days(from), model.in_days(to))
+      found = client.send(Server.matching.for_deal(@deal_ids[i], first, last))
+      expect (offers(found.suggested), offers(found.spared)) == model.matches(i, first, last)
     }
   }
 }
 
-fn names(matches: [matching.Match]) -> List<Text> { matches.map(it => Text(it.entry.profile.name)) }
+fn offers(matches: [matching.Match]) -> List<Offer> {
+  matches.map(it => Offer {
+    name: it.entry.profile.name,
+    day: it.opening?.day,
+    left: it.opening?.usage.left,
+  })
+}
 
 fn Real.compare_thanks(self, model: Model, viewer: Person) {
   board = @clients[Int(viewer)].send(Server.thanks.board())

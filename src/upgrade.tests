@@ -3,10 +3,9 @@ import server/rules
 import server/saved_state
 import server/scenarios { start }
 import ./account { signed_in }
-import ./helpers { Office, add_deal }
+import ./helpers { Office, add_deal, matches }
 import ./invitations { invite, joins, listed }
 import ./main { play_with }
-import ./matching
 import ./people { id_of, invited }
 import ./references
 import ./state { database }
@@ -68,7 +67,7 @@ test "the customers of a manager who was disabled before the upgrade are spared"
     admin.send(Server.people.set_disabled(id_of(admin, "mia"), true))
     start(["ADMIN_EMAIL={each("admin", "another")}@example.com"])
     expect office.sam.send(Server.references.get(id)).awaits_new_manager
-    found = office.sam.send(Server.matching.for_deal(add_deal(office.sam, "Hooli"), false))
+    found = matches(office.sam, add_deal(office.sam, "Hooli"))
     expect found.suggested.is_empty() and found.spared.map(it => it.needs_manager) == [true]
   })
 }

@@ -31,7 +31,7 @@ try {
 
   const id = await addDeal("One more buyer");
   assert.equal((await timed("book/list")).length, customerCount);
-  assert.equal((await timed("matching/for_deal", { id, is_next_quarter: false })).suggested.length, customerCount);
+  assert.equal((await timed("matching/for_deal", { id, first: day, last: day })).suggested.length, customerCount);
   assert.equal((await timed("agenda/current")).coming_up.length, customerCount);
   assert.equal((await timed("agenda/history")).length, 2 * customerCount);
   assert.equal((await timed("thanks/board")).deals_won, 0);

@@ -2,10 +2,10 @@
 import calls
 import icons { Icon }
 import router
+import time { Date }
 import widgets/dialog
 import ../../src/company
 import ../../src/deals { ShownDeal }
-import ../../src/matching
 import ../../src/records { Stage }
 import ../../src/references
 import ./badges { StageBadge }
@@ -15,10 +15,9 @@ import ./layout { Shell }
 import ./suggestions { Suggestions }
 import ./wording
 
-view DealScreen(id: Text, edit next_quarter: Bool = false) at "/deals/{id}" in Shell {
+view DealScreen(id: Text, edit first: Date? = none, edit last: Date? = none) at "/deals/{id}" in Shell {
   live deal = await Server.deals.get(id)
   live its_calls = await Server.references.for_deal(id)
-  live matches = await Server.matching.for_deal(id, @next_quarter)
   live calendar = await Server.company.calendar()
   live pitch = @deal.pitch
   live can_request = @deal.is_mine and @deal.stage is :open
@@ -46,9 +45,9 @@ view DealScreen(id: Text, edit next_quarter: Bool = false) at "/deals/{id}" in S
   if @can_request {
     <Suggestions
       deal_id={id}
-      matches={@matches}
       today={@calendar.today}
-      is_next_quarter={edit @next_quarter}
+      chosen_first={edit @first}
+      chosen_last={edit @last}
     />
   }
 }

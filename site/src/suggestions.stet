@@ -4,27 +4,31 @@ import icons { Icon }
 import time { Date }
 import widgets/dialog
 import widgets/toasts
+import ../../share/days
 import ../../share/quarters
-import ../../src/matching { Fit, Match, Matches }
+import ../../src/matching { Fit, Match, Opening }
 import ../../src/references
 import ./day_field { DayField }
+import ./layout { Field }
 import ./places_meter { PlacesMeter }
 import ./wording
 
 const shown_at_first = 5
 
-pub view Suggestions(deal_id: Text, matches: Matches, today: Date, edit is_next_quarter: Bool) {
-  var shows_all = false
-  live count = if @shows_all {
-    matches.suggested.size
-  } else {
-    min(matches.suggested.size, shown_at_first)
-  }
+pub view Suggestions(deal_id: Text, today: Date, edit chosen_first: Date?, edit chosen_last: Date?) {
+  live first = @chosen_first else days_after(today, 7)
+  live last = @chosen_last else days_after(today, 30)
 
-  live best = matches.suggested.find_where(offer => not offer.has_declined)
+  // This isn't awaited, so that days that are refused don't take the whole screen with them.
+  live matches = Server.matching.for_deal(deal_id, @first, @last)
 
   // This is a copy, so that the dialog stays to explain if the customer fills up meanwhile.
   var chosen: Match? = none
+
+  fn choose_days(first_day: Date, last_day: Date) {
+    @chosen_first = first_day
+    @chosen_last = last_day
+  }
 
   <section>
     <header>
@@ -32,32 +36,57 @@ pub view Suggestions(deal_id: Text, matches: Matches, today: Date, edit is_next_
         <h2>"Who to ask"</h2>
         <p>"The closest matches come first, and then whoever has rested longest."</p>
       </hgroup>
-      <div class="segmented" role="group" aria-label="When the call would be">
-        <button aria-pressed={not @is_next_quarter} on.click={@is_next_quarter = false}>
-          "This quarter"
-        </button>
-        <button aria-pressed={@is_next_quarter} on.click={@is_next_quarter = true}>
-          "Next quarter"
-        </button>
-      </div>
     </header>
-    if matches.suggested.is_empty() {
-      <p class="empty">"Nobody else with this industry or product can take a call then."</p>
-    } else {
-      <ol class="cards suggestions">
-        for i, offer in matches.suggested[..@count] key offer.entry.id {
-          <Suggestion offer={offer} is_best={@best == i} on.choose={@chosen = offer}/>
-        }
-      </ol>
+    <form
+      class="buyer-days"
+      aria-label="The days that suit the buyer"
+      on.submit={
+        choose_days(form)
+        form.reset()
+      }
+    >
+      <Field label="Buyer's first day" name="first_day" type="date" value={@first} min={today} max={days.last_bookable(today)} required/>
+      <Field label="Buyer's last day" name="last_day" type="date" value={@last} min={today} max={days.last_bookable(today)} required/>
+      <button>"Find who's free"</button>
+    </form>
+    if @matches.failure is some(refusal) {
+      <p class="alert danger" role="alert">{refusal.message}</p>
+    } else if @matches is some(found) {
+      <Shortlist suggested={found.suggested} on.choose={@chosen = value}/>
+      if not found.spared.is_empty() { <Spared spared={found.spared}/> }
     }
-    if @count < matches.suggested.size {
-      <button on.click={@shows_all = true}>"Show {matches.suggested.size - @count} more"</button>
-    }
-    if not matches.spared.is_empty() { <Spared spared={matches.spared}/> }
   </section>
   if @chosen is some(offer) {
     <RequestDialog deal_id={deal_id} offer={offer} today={today} on.close={@chosen = none}/>
   }
+}
+
+fn days_after(today: Date, count: Int) -> Date {
+  today.plus_days(count) else panic("the calendar doesn't end that soon")
+}
+
+view Shortlist(suggested: [Match], on.choose: Match) {
+  var shows_all = false
+  live count = if @shows_all { suggested.size } else { min(suggested.size, shown_at_first) }
+  live best = suggested.find_where(offer => not offer.has_declined)
+
+  if suggested.is_empty() {
+    <p class="empty">"Nobody else with this industry or product can take a call then."</p>
+  } else {
+    <ol class="cards suggestions">
+      for i, offer in suggested[..@count] key offer.entry.id {
+        <Suggestion offer={offer} is_best={@best == i} on.choose={on.choose(offer)}/>
+      }
+    </ol>
+  }
+  if @count < suggested.size {
+    <button on.click={@shows_all = true}>"Show {suggested.size - @count} more"</button>
+  }
+}
+
+// Only someone who is spared has none.
+fn opening_of(offer: Match) -> Opening {
+  offer.opening else panic("a suggested customer has a free day")
 }
 
 table fit_label(fit: Fit) -> Str {
@@ -69,6 +98,7 @@ table fit_label(fit: Fit) -> Str {
 view Suggestion(offer: Match, is_best: Bool, on.choose) {
   live profile = offer.entry.profile
   live load = offer.entry.workload
+  live opening = opening_of(offer)
 
   <li class="card suggestion" class.best={is_best}>
     <Avatar name={@profile.name}/>
@@ -85,7 +115,8 @@ view Suggestion(offer: Match, is_best: Bool, on.choose) {
     </div>
     <div class="workload">
       <strong>{wording.rest(@load.days_rested)}</strong>
-      <PlacesMeter usage={offer.usage}/>
+      <span class="free-day">"Free on {days.label(@opening.day)}"</span>
+      <span>"{quarters.label(@opening.usage.quarter)}: " <PlacesMeter usage={@opening.usage}/></span>
       if @load.waiting > 0 {
         <small class="muted">"{@load.waiting.with_noun("request", "requests")} waiting"</small>
       }
@@ -111,8 +142,10 @@ view Spared(spared: [Match]) {
             " is waiting for a new account manager."
           } else if one.entry.is_paused {
             " is paused."
+          } else if one.opening is some(opening) {
+            " isn't free until {days.label(opening.day)}."
           } else {
-            " has no calls left in {quarters.label(one.usage.quarter)}."
+            " has no free day from then to the end of next quarter."
           }
         </li>
       }
@@ -134,7 +167,7 @@ view RequestDialog(deal_id: Text, offer: Match, today: Date, on.close) {
         <h2>"A call with {offer.entry.profile.name}"</h2>
         <p>"You'll get their contact details once {offer.entry.manager} approves."</p>
       </hgroup>
-      <DayField initial={day_to_propose(offer.usage.quarter, today)} today={today}/>
+      <DayField initial={opening_of(offer).day} today={today}/>
       <label>"What does the buyer want to know?" <textarea name="topic"></textarea></label>
       <footer>
         <button type="button" on.click={on.close()}>"Cancel"</button>
@@ -142,10 +175,4 @@ view RequestDialog(deal_id: Text, offer: Match, today: Date, on.close) {
       </footer>
     </form>
   </dialog.Dialog>
-}
-
-// That's a week from today, or the day in the quarter that's nearest to it.
-fn day_to_propose(quarter: quarters.Quarter, today: Date) -> Date {
-  in_a_week = today.plus_days(7) else today
-  min(max(in_a_week, quarters.first_day(quarter)), quarters.last_day(quarter))
 }
