@@ -15,8 +15,9 @@ import ./workload { Usage }
 // What a customer has in common with a buyer. The best comes first.
 pub type Fit = both | product | industry
 
-// A customer's first free day from the buyer's first day on, and the places in its quarter.
-pub data Opening { day: Date, usage: Usage }
+// A customer's first free day from the buyer's first day on, and the places in its quarter. They're
+// spoken for if the requests that are waiting could fill those.
+pub data Opening { day: Date, usage: Usage, is_spoken_for: Bool }
 
 pub data Match {
   entry: Entry,
@@ -160,7 +161,21 @@ fn opening_of(db: State, entry: Entry, customer: Customer, wanted: Wanted) -> Op
     load.next_quarter
   }
 
-  Opening { day, usage }
+  Opening {
+    day,
+    usage,
+    is_spoken_for: waiting_in(db, entry.id, usage.quarter, wanted.today) >= usage.left,
+  }
+}
+
+// A request whose day has passed doesn't count.
+fn waiting_in(db: State, customer_id: Str, quarter: Int, today: Date) -> Int {
+  db.calls
+    .all_with_key(it => it.customer, customer_id)
+    .values()
+    .count(
+      call => call.status is :requested and call.day >= today and quarters.of(call.day) == quarter
+    )
 }
 
 fn fit_of(profile: Profile, pitch: Pitch) -> Fit? {
@@ -180,7 +195,7 @@ fn Match.is_available(self, last: Date) -> Bool {
 
 // Puts those who can take a call in order. Those who tie stay in the order that they came in.
 fn shortlist(matches: [Match], last: Date) -> List<Match> {
-  // A better fit comes first, and then whoever has rested longer.
+  // Those who are spoken for go last. Then a better fit comes first, and then a longer rest.
   claim every i in 1..result.size { may_come_before(result[i - 1], result[i]) }
 
   // Nobody who needs sparing is suggested, and nobody else is overlooked.
@@ -203,7 +218,13 @@ fn shortlist(matches: [Match], last: Date) -> List<Match> {
 
   matches.filter(it => it.is_available(last)).sorted_by(it => {
     load = it.entry.workload
-    (Int(it.fit), load.days_rested is not none, -(load.days_rested else 0), load.waiting)
+    (
+      it.opening?.is_spoken_for == true,
+      Int(it.fit),
+      load.days_rested is not none,
+      -(load.days_rested else 0),
+      load.waiting,
+    )
   })
 }
 
@@ -286,6 +307,10 @@ spec fn are_calls_for(listed: [(Text, Call)], db: State, deal_id: Text) -> Bool 
 }
 
 spec fn may_come_before(first: Match, second: Match) -> Bool {
+  if first.opening?.is_spoken_for != second.opening?.is_spoken_for {
+    return second.opening?.is_spoken_for == true
+  }
+
   if first.fit != second.fit { return first.fit is :both or second.fit is :industry }
   match (first.entry.workload.days_rested, second.entry.workload.days_rested) {
     (none, _) => true

@@ -198,3 +198,51 @@ test "days that are out of order, past or beyond next quarter are refused, and c
     expect tab.texts(css(suggested_names)) == ["Acme"] and not tab.is_visible(refusal)
   })
 }
+
+// ## Customers who are spoken for
+
+test "deals in a row are spread over the customers who have room, until their requests' day passes" {
+  play(() => {
+    office = Office.in_january(limit: 1)
+    (mia, sam) = (office.mia, office.sam)
+    birch = add_customer(mia, "Birch", limit: 3)
+    _ = add_customer(mia, "Cedar", limit: 4, industry: "Health")
+    complete_call(sam, office.approved("2027-01-08", customer_id: birch))
+    for name in ["Acme", "Birch", "Birch", "Cedar"] {
+      deal_id = add_deal(sam, "Globex")
+      best = matches(sam, deal_id, "2027-01-15", "2027-02-07").suggested[0].entry
+      expect best.profile.name == name
+      _ = request_call(sam, deal_id, best.id, "2027-01-15")
+    }
+
+    tab = sam.open_tab("/deals/{add_deal(sam, "Hooli")}")
+    expect tab.texts(css(".suggestion h3")) == [
+      "Cedar Same product",
+      "Acme Same industry and product Spoken for",
+      "Birch Same industry and product Spoken for",
+    ]
+
+    go_to("2027-01-16")
+    wait(5s)
+    expect tab.texts(css(suggested_names)) == ["Acme", "Birch", "Cedar"]
+    expect not tab.is_visible("Spoken for")
+    tab.visit("/")
+    expect tab.texts(css(".hitch")).map(it => it[..])
+      == ["January 15 has passed. The next free day is January 16."; 4]
+  })
+}
+
+test "only the first free day's quarter counts, and someone who is spoken for can still be asked" {
+  play(() => {
+    office = Office.in_january(limit: 1)
+    _ = office.requested("2027-01-08")
+    tab = office.sam.open_tab("/deals/{add_deal(office.sam, "Hooli")}")
+    choose_days(tab, "2027-04-01", "2027-04-02")
+    expect tab.count(css(".suggestion")) == 1 and not tab.is_visible("Spoken for")
+    choose_days(tab, "2027-03-31", "2027-04-02")
+    expect tab.is_visible("Spoken for")
+    tab.click("Request a call with Acme")
+    tab.click("Send the request")
+    expect tab.is_visible("Your request has gone to Mia.")
+  })
+}

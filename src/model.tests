@@ -202,22 +202,28 @@ pub fn Model.first_free(self, customer: Int, from: Date) -> Date? {
   from.through(@in_days(200)).first_where(day => @is_free(customer, day))
 }
 
+fn Model.is_spoken_for(self, customer: Int, quarter: Int) -> Bool {
+  to_come = @calls_with(customer).filter(call => call.status is :requested and call.day >= @today())
+  to_come.count(call => quarter_of(call.day) == quarter) >= @left(customer, quarter)
+}
+
 // A customer's first free day, and the places that are left in its quarter.
-pub data Offer { name: Text, day: Date?, left: Int? }
+pub data Offer { name: Text, day: Date?, left: Int?, is_spoken_for: Bool }
 
 // Those who are suggested for the deal, and those who are spared.
 pub fn Model.matches(self, deal: Int, first: Date, last: Date) -> (List<Offer>, List<Offer>) {
-  var ranked = List<((Bool, Int, Int, Text), Offer)>(), spared = List<Offer>()
+  var ranked = List<((Bool, Bool, Int, Int, Text), Offer)>(), spared = List<Offer>()
   for i, customer in @customers {
     if @was_asked(i, deal) { continue }
     day = @first_free(i, first)
-    offer = Offer { name: customer.name, day, left: day.map(it => @left(i, quarter_of(it))) }
+    offer = Offer { name: customer.name, day, left: day.map(it => @left(i, quarter_of(it))), is_spoken_for: day is some(free) and @is_spoken_for(i, quarter_of(free)) }
     has_a_day = first.through(last).any(it => @is_free(i, it))
     if customer.is_paused or @disabled.has(customer.manager) or not has_a_day {
       spared.push(offer)
     } else {
       rest = @days_rested(i) else Int.max_value()
-      ranked.push(((customer.industry != "Retail", -rest, @waiting(i), customer.name), offer))
+      rank = (offer.is_spoken_for, customer.industry != "Retail", -rest, @waiting(i), customer.name)
+      ranked.push((rank, offer))
     }
   }
 

@@ -312,6 +312,7 @@ fn offers(matches: [matching.Match]) -> List<Offer> {
     name: it.entry.profile.name,
     day: it.opening?.day,
     left: it.opening?.usage.left,
+    is_spoken_for: it.opening?.is_spoken_for == true,
   })
 }
 

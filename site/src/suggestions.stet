@@ -34,7 +34,7 @@ pub view Suggestions(deal_id: Text, today: Date, edit chosen_first: Date?, edit 
     <header>
       <hgroup>
         <h2>"Who to ask"</h2>
-        <p>"The closest matches come first, and then whoever has rested longest."</p>
+        <p>"The closest matches come first, and then whoever has rested longest. Anyone with a request waiting for each place is spoken for, and goes last."</p>
       </hgroup>
     </header>
     <form
@@ -106,6 +106,7 @@ view Suggestion(offer: Match, is_best: Bool, on.choose) {
       <h3>
         <a href="/customers/{offer.entry.id}">{@profile.name}</a>
         <span class="badge" class.success={offer.fit is :both}>{fit_label(offer.fit)}</span>
+        if @opening.is_spoken_for { <span class="badge warning">"Spoken for"</span> }
         if offer.has_declined { <span class="badge warning">"Declined for this deal"</span> }
       </h3>
       <p class="muted">
