@@ -1,9 +1,12 @@
 // These start the server on data as an earlier release would have left it.
+import calls { Edit }
 import server/rules
 import server/saved_state
 import server/scenarios { start }
 import ./account { signed_in }
-import ./helpers { Office, add_deal, matches }
+import ./book
+import ./customers
+import ./helpers { Office, add_deal, listing, matches, move_call, set_gap }
 import ./invitations { invite, joins, listed }
 import ./main { play_with }
 import ./people { id_of, invited }
@@ -78,5 +81,24 @@ test "a call from before the upgrade has its salesperson's address" {
     id = office.requested()
     start([])
     expect office.mia.send(Server.references.get(id)).salesperson_email == "sam@example.com"
+  })
+}
+
+test "two calls on one day from before there were gaps both stay, and block only a gap" {
+  play_upgrade(() => {
+    office = Office.in_january()
+    (mia, acme) = (office.mia, office.acme)
+    ids = [office.approved("2027-01-20"), office.approved("2027-01-20")]
+    start([])
+    shown = mia.send(Server.book.page(acme)).time_off
+    expect shown.gap == 0 and shown.away.is_empty()
+    expect ids.all(id => office.status_of(id) is :approved)
+
+    var wanted = listing("Acme", 4)
+    wanted.profile.talking_points = "Support"
+    expect mia.send(Server.customers.update(acme, Edit.of(listing("Acme", 4), wanted))) == wanted
+    expect set_gap(mia, acme, 1) fails e and e.message.contains("January 20")
+    move_call(mia, ids[1], "2027-01-21")
+    set_gap(mia, acme, 1)
   })
 }
