@@ -1,5 +1,5 @@
 // A plain model of the company, written from NOTES.md, for story.tests to compare the server with.
-// It shares types with the server, and no logic. Customers, deals and calls go by their positions.
+// It shares types with the server, and no logic. Each row goes by its position.
 import time { Date }
 import ./helpers { date }
 import ./records { Stage, Status }
@@ -20,7 +20,10 @@ pub data Customer {
   manager: Person,
   limit: Int = 2,
   is_paused: Bool = false,
+  gap: Int = 0,
 }
+
+pub data Away { customer: Int, first: Date, last: Date, is_removed: Bool = false }
 
 pub data Deal { owner: Person, value: Int, stage: Stage = :open }
 
@@ -49,6 +52,7 @@ pub data Model {
     Deal { owner: :max, value: 10_000 },
   ],
   calls: List<Call> = [],
+  away: List<Away> = [],
   disabled: List<Person> = [],
 }
 
@@ -63,6 +67,9 @@ pub type Step =
   | thank(customer: Int)
   | set_limit(customer: Int, limit: Int)
   | set_paused(customer: Int, is_paused: Bool)
+  | set_gap(customer: Int, gap: Int)
+  | add_away(customer: Int, first: Date, last: Date)
+  | remove_away(period: Int)
   | hand_over(customer: Int, to: Person)
   | set_disabled(Person, Bool)
   | set_zone(Zone)
@@ -85,7 +92,10 @@ fn Call.is_booked(self) -> Bool { @status is :approved | :completed }
 
 // Takes the step, and returns none if it isn't allowed or leaves a customer over their limit.
 pub fn Model.after(self, by: Person, step: Step) -> Model? {
-  if not @allows(by, step) { return none }
+  if not @allows(by, step) or (@wanted_day(step) is some((day, free)) and free != day) {
+    return none
+  }
+
   var next = copy self
   next.apply(step)
   is_overbooked = next.calls.any(call => {
@@ -96,7 +106,23 @@ pub fn Model.after(self, by: Person, step: Step) -> Model? {
   if is_overbooked { none } else { next }
 }
 
-fn Model.allows(self, by: Person, step: Step) -> Bool {
+// The day that a step asks for, and the first free day from then on.
+pub fn Model.wanted_day(self, step: Step) -> (Date, Date?)? {
+  match step {
+    :request(_, customer, day) => (day, @first_free(customer, day))
+    :approve(i, day) | :move(i, day) => (day, @without(i).first_free(@calls[i].customer, day))
+    else => none
+  }
+}
+
+fn Model.without(self, call: Int) -> Model {
+  var rest = copy self
+  _ = rest.calls.remove(call)
+  rest
+}
+
+// Whether nothing stands in the step's way, apart from a limit or a day that isn't free.
+pub fn Model.allows(self, by: Person, step: Step) -> Bool {
   if @disabled.has(by) and step is not :wait(_) { return false }
   match step {
     :request(deal, customer, day) => @deals[deal].owner == by
@@ -105,13 +131,19 @@ fn Model.allows(self, by: Person, step: Step) -> Bool {
       and not @customers[customer].is_paused
       and not @disabled.has(@customers[customer].manager)
       and @is_bookable(day)
-      and @left(customer, quarter_of(day)) > 0
     :approve(i, _) | :move(i, _) | :decline(i) | :cancel(i) | :complete(i) =>
       @allows_for_call(by, step, @calls[i])
     :set_stage(deal, _) => @deals[deal].owner == by or by is :admin
     :thank(customer) =>
       @customers[customer].manager == by and @wins(customer).any(call => not call.is_thanked)
     :set_limit(customer, _) | :set_paused(customer, _) => @customers[customer].manager == by
+    :set_gap(customer, gap) => @customers[customer].manager == by
+      and (gap <= @customers[customer].gap
+        or @to_come(customer).all(i => @without(i).keeps_gap(customer, @calls[i].day, gap)))
+    :add_away(customer, first, last) => @customers[customer].manager == by
+      and first.through(last).any(day => day >= @today())
+      and not @to_come(customer).any(i => first.through(last).has(@calls[i].day))
+    :remove_away(i) => @customers[@away[i].customer].manager == by and not @away[i].is_removed
     :hand_over(_, to) => by is :admin and to is not :sam and not @disabled.has(to)
     :set_disabled(person, _) => by is :admin and person != by
     :set_zone(_) => by is :admin
@@ -135,6 +167,19 @@ fn Model.allows_for_call(self, by: Person, step: Step, call: Call) -> Bool {
 
 fn Model.is_bookable(self, day: Date) -> Bool {
   day >= @today() and quarter_of(day) <= quarter_of(@today()) + 1
+}
+
+// The customer's calls that are approved for today or later.
+fn Model.to_come(self, customer: Int) -> List<Int> {
+  List.filled_by(@calls.size, i => Int(i)).filter(
+    i => @calls[i].customer == customer and @calls[i].status is :approved and @calls[i].day >= @today()
+  )
+}
+
+fn Model.keeps_gap(self, customer: Int, day: Date, gap: Int) -> Bool {
+  @calls_with(customer).filter(call => call.is_booked()).all(
+    call => min(day, call.day).plus_days(gap) is some(rested) and rested <= max(day, call.day)
+  )
 }
 
 fn Model.was_asked(self, customer: Int, deal: Int) -> Bool {
@@ -161,6 +206,9 @@ fn Model.apply(edit self, step: Step) {
     }
     :set_limit(customer, limit) => @customers[customer].limit = limit
     :set_paused(customer, is_paused) => @customers[customer].is_paused = is_paused
+    :set_gap(customer, gap) => @customers[customer].gap = gap
+    :add_away(customer, first, last) => @away.push(Away { customer, first, last })
+    :remove_away(i) => @away[i].is_removed = true
     :hand_over(customer, to) => @customers[customer].manager = to
     :set_disabled(person, true) => @disabled.push(person)
     :set_disabled(person, false) => @disabled.retain(other => other != person)
@@ -194,8 +242,17 @@ pub fn Model.waiting(self, customer: Int) -> Int {
   @calls_with(customer).count(call => call.status is :requested)
 }
 
+// The periods that haven't ended, in order.
+pub fn Model.periods(self, customer: Int) -> List<(Date, Date)> {
+  theirs = @away.filter(it => it.customer == customer and not it.is_removed and it.last >= @today())
+  theirs.map(it => (it.first, it.last)).sorted()
+}
+
 fn Model.is_free(self, customer: Int, day: Date) -> Bool {
-  @is_bookable(day) and @left(customer, quarter_of(day)) > 0
+  @is_bookable(day)
+    and @left(customer, quarter_of(day)) > 0
+    and @periods(customer).all(((first, last)) => day < first or last < day)
+    and @keeps_gap(customer, day, @customers[customer].gap)
 }
 
 pub fn Model.first_free(self, customer: Int, from: Date) -> Date? {

@@ -3,6 +3,7 @@
 import calls { Edit, Seen }
 import random
 import server/scenarios { TestClient, wait }
+import ../share/days
 import ./account { signed_in }
 import ./agenda
 import ./book
@@ -15,13 +16,14 @@ import ./main { play }
 import ./matching
 import ./model { Customer, Model, Offer, Person, Step, Zone, quarter_of }
 import ./people { id_of, invited }
-import ./records { Stage, Status }
+import ./records { Gap, Stage, Status }
 import ./references
 import ./shown_calls
 import ./thanks
+import ./time_off
 import ./workload { Usage, Workload }
 
-const story_length = 80
+const story_length = 92
 
 test "the server agrees with a plain model of the company" (seed: u32) with scenarios {
   set_time_limit(10m)
@@ -39,12 +41,22 @@ test "the server agrees with a plain model of the company" (seed: u32) with scen
             e.kind is :signed_out
           } else {
             e.kind is :invalid | :forbidden | :not_found
+              and gives_next_free(e.message, model, by, step)
           }
       }
     }
 
     for viewer in Person.all { real.compare(model, viewer) }
   })
+}
+
+// A refusal tells of the next free day just when nothing else is wrong with the step.
+fn gives_next_free(refusal: Str, model: Model, by: Person, step: Step) -> Bool {
+  if model.allows(by, step) and model.wanted_day(step) is some((_, free)) {
+    refusal.ends_with(days.next_free(free))
+  } else {
+    not refusal.contains("free day")
+  }
 }
 
 // Otherwise the test above could pass on stories in which nothing happens.
@@ -59,7 +71,7 @@ test "a few stories have each kind of step both accepted and refused" {
     }
   }
 
-  expect outcomes.size == 14 * 2 - 1  // A wait is never refused.
+  expect outcomes.size == 17 * 2 - 1  // A wait is never refused.
 }
 
 // ## Making up a story
@@ -106,7 +118,7 @@ fn any_step(edit dice: random.Rng, model: Model) -> Step {
     return :set_disabled(away, false)
   }
 
-  match dice.below(33) {
+  match dice.below(38) {
     0..=6 => request
     7..=12 => :approve(any_call(edit dice, model, :requested) else return request, day)
     13..=14 => :move(any_call(edit dice, model, :approved) else return request, day)
@@ -124,6 +136,9 @@ fn any_step(edit dice: random.Rng, model: Model) -> Step {
     27 => :hand_over(customer, one_of(edit dice, Person.all))
     28..=30 => :set_zone(one_of(edit dice, Zone.all))
     31 => :set_disabled(one_of(edit dice, [Person.mia, :mia, :max, :sam, :admin]), true)
+    32..=33 => :set_gap(customer, one_of(edit dice, [0, 1, 2, 90]))
+    34..=35 => :add_away(customer, day, model.in_days(one_of(edit dice, [-1, 0, 1, 1, 30, 200])))
+    36 => if model.away.is_empty() { request } else { :remove_away(dice.below(model.away.size)) }
     else => :wait(one_of(edit dice, [6, 6, 24, 30 * 24, 31 * 24, 91 * 24]))
   }
 }
@@ -146,7 +161,9 @@ fn right_person(model: Model, step: Step) -> Person {
     :request(deal, _, _) | :set_stage(deal, _) => model.deals[deal].owner
     :cancel(i) | :complete(i) => model.deals[model.calls[i].deal].owner
     :approve(i, _) | :move(i, _) | :decline(i) => model.customers[model.calls[i].customer].manager
-    :thank(i) | :set_limit(i, _) | :set_paused(i, _) => model.customers[i].manager
+    :thank(i) | :set_limit(i, _) | :set_paused(i, _) | :set_gap(i, _) | :add_away(i, _, _) =>
+      model.customers[i].manager
+    :remove_away(i) => model.customers[model.away[i].customer].manager
     :hand_over(_, _) | :set_disabled(_, _) | :set_zone(_) | :wait(_) => :admin
   }
 }
@@ -159,6 +176,7 @@ data Real {
   customer_ids: List<Text>,
   deal_ids: List<Text>,
   call_ids: List<Text> = [],
+  away_ids: List<Text> = [],
 }
 
 fn Real.new(model: Model) -> Real {
@@ -211,6 +229,13 @@ fn Real.take_step(edit self, model: Model, by: Person, step: Step) {
     }
     :set_paused(i, is_paused) =>
       client.send(Server.customers.set_paused(@customer_ids[i], is_paused))
+    :set_gap(i, gap) => {
+      change = Edit.of(Gap(model.customers[i].gap), Gap(gap))
+      _ = client.send(Server.time_off.set_gap(@customer_ids[i], change))
+    }
+    :add_away(i, first, last) =>
+      @away_ids.push(client.send(Server.time_off.add_away(@customer_ids[i], first, last)))
+    :remove_away(i) => client.send(Server.time_off.remove_away(@away_ids[i]))
     :hand_over(i, to) => {
       admin = @clients[Int(Person.admin)]
       manager_id = id_of(admin, model.customers[i].manager.name)
@@ -251,6 +276,8 @@ fn Real.compare_book(self, model: Model, viewer: Person) {
     page = @clients[Int(viewer)].send(Server.book.page(@customer_ids[i]))
     expect page.entry.manager.lower_ascii() == customer.manager.name
     expect page.entry.is_paused == customer.is_paused
+    expect page.time_off.gap == customer.gap
+    expect page.time_off.away.map(it => (it.first, it.last)) == model.periods(i)
     expect page.contact
       == if model.sees_contact(viewer, i) { some(listing_of(customer).contact) } else { none }
     expect page.entry.workload == Workload {
@@ -287,6 +314,14 @@ fn Real.compare_calls(self, model: Model, viewer: Person) {
     expect visible.count(it => it.terms.id == @call_ids[i]) == Int(is_party or viewer is :admin)
     shown = visible.first_where(it => it.terms.id == @call_ids[i]) else continue
     expect (shown.terms.status, shown.terms.day) == (call.status, call.day)
+    next_free = model.first_free(call.customer, call.day)
+    expect shown.hitch
+      == if call.status is :requested and next_free != call.day {
+        some(shown_calls.Hitch { has_passed: call.day < model.today(), next_free })
+      } else {
+        none
+      }
+
     expect (shown.contact is not none)
       == (call.status is :approved | :completed and model.sees_contact(viewer, call.customer))
   }
