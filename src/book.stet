@@ -26,7 +26,12 @@ export query list(user: User, db: State, now: Now) -> List<Entry> {
 }
 
 // `contact` is none for anyone who may not see it. It has expired if all their calls are too old.
-pub data CustomerPage { entry: Entry, time_off: TimeOff, contact: Contact?, has_contact_expired: Bool }
+pub data CustomerPage {
+  entry: Entry,
+  time_off: TimeOff,
+  contact: Contact?,
+  has_contact_expired: Bool,
+}
 
 export query page(user: User, db: State, now: Now, id: Text) -> CustomerPage {
   claim if access.may_see_contact(db, user.id, id, db.today(now)) and db.has_contact(id) {

@@ -95,12 +95,19 @@ pub spec fn is_free(db: State, customer_id: Text, day: Date, today: Date) -> Boo
 }
 
 // Whether `found` is the first free day that's `from` or later. It's none if there isn't one.
-pub spec fn is_first_free(found: Date?, db: State, customer_id: Text, from: Date, today: Date) -> Bool {
+pub spec fn is_first_free(
+  found: Date?,
+  db: State,
+  customer_id: Text,
+  from: Date,
+  today: Date,
+) -> Bool {
   is_none_earlier = every day: Date {
-    if day >= from and is_free(db, customer_id, day, today) { found is some(first) and first <= day }
+    if day >= from and is_free(db, customer_id, day, today) {
+      found is some(first) and first <= day
+    }
   }
 
-  is_none_earlier and if found is some(first) {
-    first >= from and is_free(db, customer_id, first, today)
-  }
+  is_none_earlier
+    and if found is some(first) { first >= from and is_free(db, customer_id, first, today) }
 }

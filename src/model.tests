@@ -171,15 +171,19 @@ fn Model.is_bookable(self, day: Date) -> Bool {
 
 // The customer's calls that are approved for today or later.
 fn Model.to_come(self, customer: Int) -> List<Int> {
-  List.filled_by(@calls.size, i => Int(i)).filter(
-    i => @calls[i].customer == customer and @calls[i].status is :approved and @calls[i].day >= @today()
-  )
+  List
+    .filled_by(@calls.size, i => Int(i))
+    .filter(
+      i => @calls[i].customer == customer
+        and @calls[i].status is :approved
+        and @calls[i].day >= @today()
+    )
 }
 
 fn Model.keeps_gap(self, customer: Int, day: Date, gap: Int) -> Bool {
-  @calls_with(customer).filter(call => call.is_booked()).all(
-    call => min(day, call.day).plus_days(gap) is some(rested) and rested <= max(day, call.day)
-  )
+  @calls_with(customer)
+    .filter(call => call.is_booked())
+    .all(call => min(day, call.day).plus_days(gap) is some(rested) and rested <= max(day, call.day))
 }
 
 fn Model.was_asked(self, customer: Int, deal: Int) -> Bool {
@@ -273,7 +277,13 @@ pub fn Model.matches(self, deal: Int, first: Date, last: Date) -> (List<Offer>, 
   for i, customer in @customers {
     if @was_asked(i, deal) { continue }
     day = @first_free(i, first)
-    offer = Offer { name: customer.name, day, left: day.map(it => @left(i, quarter_of(it))), is_spoken_for: day is some(free) and @is_spoken_for(i, quarter_of(free)) }
+    offer = Offer {
+      name: customer.name,
+      day,
+      left: day.map(it => @left(i, quarter_of(it))),
+      is_spoken_for: day is some(free) and @is_spoken_for(i, quarter_of(free)),
+    }
+
     has_a_day = first.through(last).any(it => @is_free(i, it))
     if customer.is_paused or @disabled.has(customer.manager) or not has_a_day {
       spared.push(offer)

@@ -3,7 +3,8 @@ import calls { Seen }
 import server/scenarios { TestClient, wait }
 import ./customers
 import ./helpers {
-  add_away, set_gap, add_deal, approve_call, close_deal, complete_call, date, listing, manager, salesperson, seen_by,
+  add_away, set_gap, add_deal, approve_call, close_deal, complete_call, date, listing, manager,
+  salesperson, seen_by,
 }
 import ./references
 import ./thanks

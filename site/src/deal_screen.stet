@@ -15,7 +15,11 @@ import ./layout { Shell }
 import ./suggestions { Suggestions }
 import ./wording
 
-view DealScreen(id: Text, edit first: Date? = none, edit last: Date? = none) at "/deals/{id}" in Shell {
+view DealScreen(
+  id: Text,
+  edit first: Date? = none,
+  edit last: Date? = none,
+) at "/deals/{id}" in Shell {
   live deal = await Server.deals.get(id)
   live its_calls = await Server.references.for_deal(id)
   live calendar = await Server.company.calendar()

@@ -15,7 +15,12 @@ import ./wording
 
 const shown_at_first = 5
 
-pub view Suggestions(deal_id: Text, today: Date, edit chosen_first: Date?, edit chosen_last: Date?) {
+pub view Suggestions(
+  deal_id: Text,
+  today: Date,
+  edit chosen_first: Date?,
+  edit chosen_last: Date?,
+) {
   live first = @chosen_first else days_after(today, 7)
   live last = @chosen_last else days_after(today, 30)
 
@@ -34,7 +39,9 @@ pub view Suggestions(deal_id: Text, today: Date, edit chosen_first: Date?, edit 
     <header>
       <hgroup>
         <h2>"Who to ask"</h2>
-        <p>"The closest matches come first, and then whoever has rested longest. Anyone with a request waiting for each place is spoken for, and goes last."</p>
+        <p>
+          "The closest matches come first, and then whoever has rested longest. Anyone with a request waiting for each place is spoken for, and goes last."
+        </p>
       </hgroup>
     </header>
     <form
@@ -45,8 +52,24 @@ pub view Suggestions(deal_id: Text, today: Date, edit chosen_first: Date?, edit 
         form.reset()
       }
     >
-      <Field label="Buyer's first day" name="first_day" type="date" value={@first} min={today} max={days.last_bookable(today)} required/>
-      <Field label="Buyer's last day" name="last_day" type="date" value={@last} min={today} max={days.last_bookable(today)} required/>
+      <Field
+        label="Buyer's first day"
+        name="first_day"
+        type="date"
+        value={@first}
+        min={today}
+        max={days.last_bookable(today)}
+        required
+      />
+      <Field
+        label="Buyer's last day"
+        name="last_day"
+        type="date"
+        value={@last}
+        min={today}
+        max={days.last_bookable(today)}
+        required
+      />
       <button>"Find who's free"</button>
     </form>
     if @matches.failure is some(refusal) {
@@ -117,7 +140,9 @@ view Suggestion(offer: Match, is_best: Bool, on.choose) {
     <div class="workload">
       <strong>{wording.rest(@load.days_rested)}</strong>
       <span class="free-day">"Free on {days.label(@opening.day)}"</span>
-      <span>"{quarters.label(@opening.usage.quarter)}: " <PlacesMeter usage={@opening.usage}/></span>
+      <span>
+        "{quarters.label(@opening.usage.quarter)}: " <PlacesMeter usage={@opening.usage}/>
+      </span>
       if @load.waiting > 0 {
         <small class="muted">"{@load.waiting.with_noun("request", "requests")} waiting"</small>
       }

@@ -49,7 +49,9 @@ pub view TimeOffCard(entry: Entry, shown: TimeOff, today: Date) {
   if @is_changing_gap {
     <GapDialog entry={entry} gap={shown.gap} on.close={@is_changing_gap = false}/>
   }
-  if @is_adding { <AwayDialog entry={entry} today={today} on.close={@is_adding = false}/> }
+  if @is_adding {
+    <AwayDialog entry={entry} today={today} on.close={@is_adding = false}/>
+  }
 }
 
 fn dates(period: Period) -> Text {
