@@ -7,7 +7,13 @@ import ./quarters
 pub fn apart(one: Date, other: Date) -> Int { (Int(one.day_number()) - other.day_number()).abs() }
 
 // Calls are booked until the end of next quarter.
-pub fn last_bookable(today: Date) -> Date { quarters.last_day(quarters.of(today) + 1) }
+pub fn last_bookable(today: Date) -> Date {
+  claim every day: Date {
+    (day <= result) == (quarters.of(day) <= quarters.of(today) + 1)
+  }
+
+  quarters.last_day(quarters.of(today) + 1)
+}
 
 // Such as "February 8". That's enough for a day that's less than a year ahead.
 pub fn label(day: Date) -> Text { zone.format("%B %-d", day.start_of_day()) }

@@ -66,7 +66,14 @@ export mutation delete(user: User, edit db: State, id: Text, seen: Seen<Profile>
 
   db.customers.remove(id)
   db.contacts.remove(id)
-  for away_id in db.away.all_with_key(it => it.customer, id).keys() { db.away.remove(away_id) }
+  for away_id in db.away.all_with_key(it => it.customer, id).keys() {
+    invariant every other: Text {
+      identical(db.away.row(other), (old db.away).row(other))
+        or (db.away.row(other) is none and (old db.away).row(other)?.customer_id == id)
+    }
+
+    db.away.remove(away_id)
+  }
 }
 
 fn own_listing(db: State, user: User, id: Str, now: Moment) -> Listing {

@@ -153,6 +153,23 @@ fn match_for(
 }
 
 fn opening_of(db: State, entry: Entry, customer: Customer, wanted: Wanted) -> Opening? {
+  proved require identical(db.customers.row(entry.id), some(customer))
+  proved require workload.is_usage(
+    entry.workload.this_quarter,
+    db.calls,
+    entry.id,
+    customer.profile.limit,
+    quarters.of(wanted.today),
+  )
+  proved require workload.is_usage(
+    entry.workload.next_quarter,
+    db.calls,
+    entry.id,
+    customer.profile.limit,
+    quarters.of(wanted.today) + 1,
+  )
+  claim is_opening(result, db, entry.id, customer.profile.limit, wanted)
+
   day = try free_days.diary(db, entry.id, customer, wanted.today).first_free(wanted.first)
   load = entry.workload
   usage = if quarters.of(day) == load.this_quarter.quarter {
@@ -263,7 +280,7 @@ spec fn can_take_a_call(db: State, id: Text, wanted: Wanted) -> Bool {
     and db.roster.row(customer.manager_id)?.is_disabled != true
     and not customer.is_paused
     and any day: Date {
-      wanted.first <= day <= wanted.last and free_days.is_free(db, id, day, wanted.today)
+      wanted.first <= day <= wanted.last and free_days.is_free(db, id, day, wanted.today, none)
     }
 }
 

@@ -99,9 +99,7 @@ spec fn can_approve(db: State, user: User, seen: Terms, day: Date, today: Date) 
     and call.status is :requested
     and seen == shown_calls.terms(db, seen.id, call)
     and not customer.is_paused
-    and day >= today
-    and quarters.of(day) <= quarters.of(today) + 1
-    and places.left(db.calls, call.customer_id, customer.profile.limit, quarters.of(day)) > 0
+    and free_days.is_free(db, call.customer_id, day, today, none)
 }
 
 export mutation move(
@@ -201,6 +199,9 @@ fn check_free(
   today: Date,
   moving: Str? = none,
 ) {
+  proved require identical(db.customers.row(customer_id), some(customer))
+  claim succeeds == free_days.is_free(db, customer_id, day, today, moving)
+
   diary = free_days.diary(db, customer_id, customer, today, moving)
   obstacle = diary.obstacle(day) else return
   name = customer.profile.name

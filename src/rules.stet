@@ -1,13 +1,14 @@
 // The rules that `State.rules` holds every change to. Each compares the State before a change with
 // the State after it. They share no test of who may do what with access.stet, so that one slip
 // can't get past both.
+import time { Date }
 import server/members { Member, Members }
 import ../share/quarters
 import ./places
-import ./records { Call, Colleague, Status }
+import ./records { Away, Call, Colleague, Status }
 import ./roles
 import ./spelling
-import ./state { State }
+import ./state { AwayPeriods, Calls, State }
 
 // The person who made the change.
 pub data Author { id: Text, rank: Int }
@@ -80,23 +81,43 @@ pub fn own_away(before: State, after: State, by: Author) -> Bool {
 pub fn time_off_spares_calls(before: State, after: State, at: Moment) -> Bool {
   gaps_fit = after.customers.all_changes(before.customers, (id, was, now) => {
     (some(saved), some(edited)) = (was, now) else return true
-    edited.gap <= saved.gap
-      or booked_with(after, id).all(
-        ((call_id, call)) => call.status is not :approved
-          or call.day < after.today(at)
-          or keeps_gap(after, call_id, call, edited.gap)
-      )
+    edited.gap <= saved.gap or gap_fits(after.calls, id, edited.gap, after.today(at))
   })
 
   gaps_fit and after.away.all_changes(before.away, (_, _, now) => {
     period = now else return true
-    booked_with(after, period.customer_id).all(
-      ((_, call)) => call.status is not :approved
-        or call.day < after.today(at)
-        or call.day < period.first
-        or call.day > period.last
-    )
+    today = after.today(at)
+    after.calls
+      .all_with_key(it => it.booked, period.customer_id)
+      .values()
+      .all(call => call.status is not :approved or call.day < today or is_outside(period, call))
   })
+}
+
+fn gap_fits(saved: Calls, customer_id: Str, gap: Int, today: Date) -> Bool {
+  claim result == every id: Text, other_id: Text {
+    if saved.row(id) is some(call)
+        and saved.row(other_id) is some(other)
+        and id != other_id
+        and call.customer_id == customer_id
+        and other.customer_id == customer_id
+        and call.status is :approved
+        and other.status is :approved | :completed
+        and call.day >= today {
+      are_apart(call, other, gap)
+    }
+  }
+
+  booked = saved.all_with_key(it => it.booked, customer_id).to_list()
+  prove every (id, call) in booked {
+    identical(saved.row(id), some(call)) and call.customer_id == customer_id and call.is_booked()
+  }
+
+  booked.all(
+    ((id, call)) => call.status is not :approved
+      or call.day < today
+      or booked.all(((other_id, other)) => other_id == id or are_apart(call, other, gap))
+  )
 }
 
 // A call that keeps its day, as when it's completed, isn't tested again.
@@ -109,24 +130,41 @@ pub fn booked_around_time_off(before: State, after: State) -> Bool {
     }
 
     customer = after.customers.get(call.customer_id) else return false
-    periods = after.away.all_with_key(it => it.customer, call.customer_id).values()
-    periods.all(period => call.day < period.first or call.day > period.last)
-      and keeps_gap(after, id, call, customer.gap)
+    misses_periods(after.away, call) and keeps_gap(after.calls, id, call, customer.gap)
   })
 }
 
-fn booked_with(db: State, customer_id: Str) -> List<(Text, Call)> {
-  db.calls.all_with_key(it => it.booked, customer_id).to_list()
+fn misses_periods(away: AwayPeriods, call: Call) -> Bool {
+  claim result == every id: Text {
+    if away.row(id) is some(period) and period.customer_id == call.customer_id {
+      is_outside(period, call)
+    }
+  }
+
+  away.all_with_key(it => it.customer, call.customer_id).values().all(it => is_outside(it, call))
 }
 
-// Whether the call is at least `gap` days from each of its customer's other booked calls.
-fn keeps_gap(db: State, id: Str, call: Call, gap: Int) -> Bool {
-  day = Int(call.day.day_number())
-  booked_with(db, call.customer_id).all(
-    ((other_id, other)) => other_id == id
-      or other.day.day_number() <= day - gap
-      or other.day.day_number() >= day + gap
-  )
+fn keeps_gap(saved: Calls, id: Str, call: Call, gap: Int) -> Bool {
+  claim result == every other_id: Text {
+    if saved.row(other_id) is some(other)
+        and other_id != id
+        and other.customer_id == call.customer_id
+        and other.status is :approved | :completed {
+      are_apart(call, other, gap)
+    }
+  }
+
+  booked = saved.all_with_key(it => it.booked, call.customer_id).to_list()
+  booked.all(((other_id, other)) => other_id == id or are_apart(call, other, gap))
+}
+
+fn is_outside(period: Away, call: Call) -> Bool {
+  call.day < period.first or call.day > period.last
+}
+
+fn are_apart(one: Call, other: Call, gap: Int) -> Bool {
+  days_later = Int(other.day.day_number()) - one.day.day_number()
+  days_later >= gap or -days_later >= gap
 }
 
 pub fn new_names_are_free(before: State, after: State) -> Bool {

@@ -4,6 +4,7 @@ import time { Date }
 import server/backend { Now, Tx, User }
 import ../share/days
 import ./access
+import ./free_days
 import ./records { Away, Call, Customer, Gap }
 import ./state { State }
 
@@ -66,19 +67,44 @@ export mutation remove_away(user: User, edit db: State, id: Text) {
 }
 
 fn check_calls_keep_gap(db: State, customer_id: Str, gap: Int, today: Date) {
-  booked = db.calls.all_with_key(it => it.booked, customer_id).to_list()
-  clashes = booked.filter(
-    ((id, call)) => is_to_come(call, today)
-      and booked.any(
-        ((other_id, other)) => other_id != id and days.apart(call.day, other.day) < gap
-      )
-  )
+  claim fails == any id: Text {
+    db.calls.row(id) is some(call)
+      and call.customer_id == customer_id
+      and call.status is :approved
+      and call.day >= today
+      and is_near_another(db, id, call, gap)
+  }
 
-  (_, call) = clashes.min_by(((_, it)) => it.day) else return
-  fail calls.invalid(
-    "The call that's approved for {days.label(call.day)} is less than {gap.with_noun("day", "days")} from another. Move or cancel it first."
-  )
+  booked = db.calls.all_with_key(it => it.booked, customer_id).to_list()
+  in_order = booked.sorted_by(((_, it)) => it.day)
+  for done, (id, call) in in_order {
+    invariant every (earlier_id, earlier) in in_order[..done] {
+      not is_to_come(earlier, today) or not is_near_another(db, earlier_id, earlier, gap)
+    }
+
+    if is_to_come(call, today) and is_crowded(db, id, call, gap) {
+      fail calls.invalid(
+        "The call that's approved for {days.label(call.day)} is less than {gap.with_noun("day", "days")} from another. Move or cancel it first."
+      )
+    }
+  }
+}
+
+fn is_crowded(db: State, id: Str, call: Call, gap: Int) -> Bool {
+  claim result == is_near_another(db, id, call, gap)
+
+  free_days.booked_days(db, call.customer_id, id).any(other => days.apart(call.day, other) < gap)
 }
 
 // Only these stand in the way of time off, since the rest have been held or should have been.
 fn is_to_come(call: Call, today: Date) -> Bool { call.status is :approved and call.day >= today }
+
+spec fn is_near_another(db: State, id: Text, call: Call, gap: Int) -> Bool {
+  any other_id: Text {
+    db.calls.row(other_id) is some(other)
+      and other_id != id
+      and other.customer_id == call.customer_id
+      and other.status is :approved | :completed
+      and -gap < Int(call.day.day_number()) - other.day.day_number() < gap
+  }
+}
