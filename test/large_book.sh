@@ -1,7 +1,8 @@
 #!/bin/sh
 # Starts the built server, gives one manager 1,000 customers and 3,000 calls, and checks the answers
-# of the queries that read all of them. Then one customer gets 8,000 requests. It prints how long each
-# query took, and fails at five seconds, which is far more than any of them needs.
+# of the queries that read all of them. Then one customer gets 8,000 requests, and is away in 2,000
+# periods. It prints how long each query took, and fails at five seconds, which is far more than any
+# of them needs.
 exec node --input-type=module <<'END'
 import assert from "node:assert/strict";
 import { spawn } from "node:child_process";
@@ -13,6 +14,7 @@ import { setTimeout as sleep } from "node:timers/promises";
 
 const customerCount = 1000;
 const favoriteRequestCount = 8000;
+const periodCount = 2000;
 const admin = { email: "admin@example.com", password: "a-long-password" };
 const port = await freePort();
 const folder = mkdtempSync(`${tmpdir()}/large-book-`);
@@ -22,7 +24,7 @@ const stopped = once(server, "exit");
 let cookie = "";
 
 // Tomorrow can still be booked if midnight passes during the run.
-const day = new Date(Date.now() + 86_400_000).toISOString().slice(0, 10);
+const day = inDays(1);
 
 try {
   await waitUntilHealthy();
@@ -42,10 +44,24 @@ try {
   });
   assert.equal((await timed("agenda/current")).to_answer.length, favoriteRequestCount);
   assert.equal((await timed("references/with_customer", { id: favorite })).length, favoriteRequestCount);
+
+  // These leave no day free, so that every search goes to the end.
+  await repeat(periodCount, (number) => {
+    const first = inDays(number % 200);
+    return call("time_off/add_away", { customer_id: favorite, first, last: inDays(number % 200 + 1) });
+  });
+  await timed("time_off/set_gap", { id: favorite, change: { was: 0, now: 90 } });
+  assert.equal((await timed("book/page", { id: favorite })).time_off.away.length, periodCount);
+  assert.ok((await timed("agenda/current")).to_answer.every(({ hitch }) => hitch && !hitch.next_free));
+  assert.equal((await timed("matching/for_deal", { id, first: day, last: day })).spared.length, 1);
 } finally {
   server.kill();
   await stopped;
   rmSync(folder, { recursive: true });
+}
+
+function inDays(count) {
+  return new Date(Date.now() + count * 86_400_000).toISOString().slice(0, 10);
 }
 
 async function repeat(count, step) {
