@@ -78,8 +78,9 @@ h1 .badge { font-family: var(--font-sans); letter-spacing: 0; vertical-align: mi
 /* Suggestions */
 .buyer-days { display: flex; flex-flow: row wrap; align-items: end; gap: .75rem; margin-bottom: 1rem }
 .buyer-days > div { flex: 1 1 9rem; max-width: 13rem }
+.buyer-days > button { align-self: end }
 .suggestion.best { border-color: var(--primary-text); background: color-mix(in oklab, var(--selected) 45%, var(--card)) }
-.suggestion .workload { display: grid; gap: .2rem; min-width: 10.5rem }
+.suggestion .workload { display: grid; gap: .2rem; min-width: 12rem }
 .suggestion > button, .call-buttons { margin-inline-start: auto }
 .spared { padding: 1rem; border-radius: var(--radius); background: var(--muted) }
 .spared h3 { font: 600 .95rem var(--font-sans) }

@@ -149,6 +149,7 @@ test "a customer is suggested with their first free day, or else spared until th
         "Cedar isn't free until April 1.",
       ]
     choose_days(tab, "2027-01-08", "2027-01-22")
+    expect buyers_days(tab) == "2027-01-08 to 2027-01-22"
     expect tab.texts(css(suggested_names)) == ["Birch"]
 
     choose_days(tab, "2027-03-29", "2027-04-02")
