@@ -47,6 +47,10 @@ export mutation request(
   day: Date,
   topic: Note,
 ) -> Text {
+  claim if succeeds {
+    free_days.is_free(old db, customer_id, day, (old db).today(old tx.now), none)
+  }
+
   deal = access.own_deal(db, user, deal_id)
   customer = access.customer(db, user, customer_id)
   if deal.stage is not :open { fail calls.invalid(deal_is_closed) }
@@ -110,6 +114,11 @@ export mutation move(
   day: Date,
   note: Note,
 ) {
+  claim if succeeds {
+    (old db.calls).row(seen.value.id) is some(was)
+      and free_days.is_free(old db, was.customer_id, day, (old db).today(old tx.now), seen.value.id)
+  }
+
   today = db.today(tx.now)
   call = call_to(:move, db, user, seen, today)
   if db.deal_of(call).stage is not :open { fail calls.invalid(deal_is_closed) }

@@ -7,6 +7,7 @@ import server/private_rows { Private }
 import server/saved_state
 import server/store
 import ../share/quarters { Quarter }
+import ./disturbance
 import ./overbooking
 import ./records { Away, Call, Colleague, Contact, Customer, Deal, Name, ThankYou }
 import ./roles { Role }
@@ -216,6 +217,12 @@ pub State is saved_state.Stored {
       rules.booked_around_time_off(before, after),
     )
     proved require kept_rest
+
+    // What the rules about time off are for. It's proved apart from them, in case they leave a way
+    // open.
+    if not tx.skips_proof {
+      proved require disturbance.disturbs_nobody(before, after, tx.now)
+    }
 
     kept_managers = tx.keeps_rule(
       "no call is requested with a customer whose manager is disabled",
