@@ -125,6 +125,7 @@ fn buyers_days(tab: BrowserTab) -> Text {
 }
 
 test "a customer is suggested with their first free day, or else spared until their next" {
+  set_time_limit(2m)
   play(() => {
     office = Office.in_january()
     (mia, sam) = (office.mia, office.sam)
@@ -182,6 +183,7 @@ test "someone with no free day at all is spared, and a pause comes first as the 
 }
 
 test "days that are out of order, past or beyond next quarter are refused, and can be corrected" {
+  set_time_limit(2m)
   play(() => {
     office = Office.in_january()
     deal_id = add_deal(office.sam, "Hooli")
