@@ -2,7 +2,7 @@
 
 A book of customers who will vouch for the company, which matches them to wavering buyers without wearing out the favorites.
 
-Account managers list customers, each with a limit on calls per quarter. A salesperson adds a deal, sees the matching customers who have rested longest, and requests a call. Once the account manager approves it, the salesperson gets the contact details, until 30 days after the call. When the deal is won, the customer shows up under Thanks. NOTES.md has the rules and the open questions.
+Account managers list customers, each with a limit on calls per quarter and any time off. A salesperson adds a deal, sees the matching customers who are free when the buyer is and have rested longest, and requests a call. Once the account manager approves it, the salesperson gets the contact details, until 30 days after the call. When the deal is won, the customer shows up under Thanks. NOTES.md has the rules and the open questions.
 
 ## Starting it
 
@@ -16,16 +16,25 @@ To check it, run `stet prove --thorough` and `stet test --thorough --scripts`. T
 ### The limit
 Nobody has more approved and completed calls than their limit, in this calendar quarter or any later one (src/overbooking.stet). That's true of a new server, and stays true through every change, including one of time zone, and as the days pass. A quarter that has ended gains no calls, so it stays within the limit that it ended with.
 
-- An approval succeeds exactly when the customer's manager approves a waiting request as they saw it, the customer isn't paused, and the day is from today to the end of next quarter, in a quarter that has a place left.
+- An approval succeeds exactly when the customer's manager approves a waiting request as they saw it, the customer isn't paused, and the day is free (below).
 - The places left that are worked out for the screens are the ones that approval goes by. That the book and the call cards ask about the right customer and day is only tested, as is the split into approved and completed.
 - Canceling an approved call gives exactly one place back.
 
 Working out today's date from the clock and the zone is only tested. If the server's own clock is set back into a quarter that had ended, a limit that was lowered since can be below that quarter's calls. The book then says that the customer is over their limit, and no more can be approved in that quarter. It's proved that their manager can still make any edit that keeps their name and doesn't lower their limit.
 
+### Time off and free days
+No change puts a call that's approved for today or later in its customer's time away, or nearer than their gap to another of their approved or completed calls, whether it's the call or the time off that changes (src/disturbance.stet). A change of time zone can bring back yesterday's call, which may clash with time off that was added since.
+
+A request, an approval or a move succeeds only for a free day: one from today to the end of next quarter, in a quarter that has a place left, when the customer isn't away, and at least their gap from each of their other approved or completed calls (src/free_days.stet).
+
+The search for the next free day finds the first one, or none only if there isn't one. That a refusal gives that day, what a waiting request says about its own, and which call's day is given when time off is refused, are only tested.
+
 ### What's saved
 These hold for every change that the server can make, and are also checked as each is saved (src/rules.stet):
 - Only a customer's account manager approves a call, changes an approved call's day, or cancels it once that day has come.
 - No call is approved or moved so that its quarter is over the limit, or for a day that has passed. No limit is lowered below what's booked in this quarter or a later one, and no change of zone brings back a quarter in which someone is over theirs.
+- No call is approved for or moved to a day when its customer is away, or nearer than their gap to another of their approved or completed calls.
+- Only its account manager changes a customer's gap or away periods. No gap is raised, and no period is added, so as to clash with a call that's approved for today or later.
 - A call begins as a request from its deal's salesperson, and is completed only after approval. It never changes once it's completed, declined or canceled, and is never erased.
 - No call is requested or approved with a paused customer, or requested with one whose manager is disabled. A deal's buyer doesn't change while it has an approved or completed call.
 - Only its account manager changes a customer, and only its salesperson a deal, except that an admin can change a customer's manager or a deal's outcome. Only an admin sets the time zone.
@@ -40,7 +49,7 @@ These hold for every change that the server can make, and are also checked as ea
 It's only tested that saving the details doesn't copy them anywhere else, that no other export in those files gets them by calling one of the eight, and that no other reply compares them without opening them. Nothing checks how long a reply takes, or stops a manager from typing a phone number into a note.
 
 ### Suggestions
-A salesperson who asks about their deal gets just the customers who share its industry or product, aren't paused, have a manager whom the roster (below) doesn't list as disabled, have a place left in the chosen quarter, and have no waiting, approved or completed call for it. The best fit comes first, and then the longest rest. Each one's fit, rest and places left are proved against the saved rows (src/matching.stet). It's only tested that nobody comes twice, which spellings count as the same, how ties are broken, and who is listed as spared or marked as having declined.
+A salesperson who asks about their deal is refused just if the buyer's days are out of order, past or beyond next quarter. Otherwise they get just the customers who share its industry or product, aren't paused, have a manager whom the roster (below) doesn't list as disabled, have a free day among the buyer's, and have no waiting, approved or completed call for it. Those who are marked as spoken for come last. Within each group the best fit comes first, and then the longest rest. Each one's fit, rest, first free day and places left in its quarter are proved against the saved rows (src/matching.stet). It's only tested that nobody comes twice, which spellings count as the same, how ties are broken, who is marked as spoken for or as having declined, and who is listed as spared and until when.
 
 ### Deals and calls
 The functions in src/access.stet that find deals give one only to its salesperson or an admin. The one that says who may see a call allows just those and the customer's manager. That each query goes through them is only tested.
@@ -51,7 +60,7 @@ Marking a call as completed fails before its day. Closing a deal leaves it with 
 They trust Stet's store, and its sign-in to say who is calling. They say nothing of a request that panics, or of rows that another release saved.
 
 ## What's only checked as it's saved
-Only an admin sets someone else's name, or removes it while they have an account. No customer is given another's name.
+Only an admin sets or removes someone else's name, except that a change with nobody signed in, as when the server starts, may remove one whose account has gone. No customer is given another's name.
 
 No admin's change leaves an invitation open whose known sender is disabled or is no longer an admin. That a withdrawn link fails is only tested, as is withdrawing those whose sender is unknown.
 
@@ -60,14 +69,14 @@ The roster is a copy of everyone's address and of who is disabled, for the queri
 ## What's only tested
 Everything else, including all of the page, the totals under Thanks, the emails and the accounts. So is the fact that an allowed step is accepted, other than an approval or the edits above.
 
-For that, src/story.tests plays made-up stories on both the server and a plain model of the company, with four people, three customers and five deals. The stories take calls through every step, pass time across quarters, change the zone and the limits, close and reopen deals, pause, thank and hand over customers, and disable and enable people. Both have to accept the same steps, and agree on places, rest, contacts, calls, suggestions and thanks. Other tests try races, stale screens, lost replies, crashes and strangers.
+For that, src/story.tests plays made-up stories on both the server and a plain model of the company, with four people, three customers and five deals. The stories take calls through every step, pass time across quarters, change the zone, the limits and time off, close and reopen deals, pause, thank and hand over customers, and disable and enable people. Both have to accept the same steps, and agree on places, rest, time off, next free days, contacts, calls, suggestions and thanks. Other tests try races, stale screens, lost replies, crashes and strangers.
 
-Each list is sent whole, and not a page at a time. The server is tried with 1,000 customers and 11,000 calls, of which 8,000 are with one customer, and src/growth.tests checks that the rows that a list reads grow no faster than the calls do.
+Each list is sent whole, and not a page at a time. The server is tried with 1,000 customers and 11,000 calls, of which 8,000 are with one customer who has 2,000 away periods, and src/growth.tests checks that the rows that a list reads grow no faster than the calls do.
 
 ## Reading the code
-- src/ is the server. Begin with records.stet and state.stet for the data, rules.stet for what every change has to keep, and access.stet for who may see and do what. references.stet is the life of a call, and matching.stet makes the suggestions. overbooking.stet and privacy.stet are only proofs.
+- src/ is the server. Begin with records.stet and state.stet for the data, rules.stet for what every change has to keep, and access.stet for who may see and do what. references.stet is the life of a call, free_days.stet says when one can be, and matching.stet makes the suggestions. overbooking.stet, disturbance.stet and privacy.stet are only proofs.
 - site/ is the page, with a file for each screen. share/ is what both sides use.
-- The page uses Stet's look, data table, dialogs, menus, comboboxes, toasts, tooltips, avatars and icons. It leaves out tabs, since the choice of quarter only filters one list, and relative_time, since calls have days and not times. Calls, suggestions and thanks are cards and not tables, since each has some prose to read. There are too few commands to need shortcuts.
+- The page uses Stet's look, data table, dialogs, menus, comboboxes, toasts, tooltips, avatars and icons. It leaves out relative_time, since calls have days and not times, and range_slider, since the buyer's days are exact dates. Calls, suggestions and thanks are cards and not tables, since each has some prose to read, and away periods are a list, since each is one line with nothing to sort by. There are too few commands to need shortcuts.
 
 ## Putting it online
 Stet's pages are experimental.
@@ -79,4 +88,4 @@ For a hosting service, run `stet release --verify --target x86_64-linux-gnu` and
 - ADMIN_EMAIL and ADMIN_PASSWORD add an admin. Use an address that's yours, since its mail can reset the password. If no admin can sign in, a new address adds another.
 - SMTP is the mail relay's HOST:PORT, and SMTP_LOGIN is user:password@HOST if it needs a login. MAIL_FROM is the sender's address, and SITE_URL is where a mail's links lead. Without these, nobody can be invited, and emails about calls and handovers wait.
 
-Take a backup before upgrading from a release that had no roster, since that release refuses the data once this one has started.
+Take a backup before upgrading from a release that had no time off, since that release refuses the data once this one has started.
