@@ -10,6 +10,7 @@ import ./helpers {
   complete_call, date, listing, manager, request_call, seen_by,
 }
 import ./main { play }
+import ./matching
 import ./people { id_of, invited }
 import ./records { Contact }
 import ./references
@@ -42,14 +43,16 @@ test "each route keeps users apart" with scenarios {
 test "only an admin can tell the email address of a colleague who has no calls" with scenarios {
   set_time_limit(5m)
   two_worlds.run(play, worlds => {
-    (admin, (bo, _)) = (signed_in("admin"), invited("bo"))
+    (admin, (bo, _), stranger) = (signed_in("admin"), invited("bo"), anonymous())
     _ = worlds.secretly_either(
       owner: admin,
-      outsiders: [bo, anonymous()],
+      outsiders: [bo, stranger],
       () => admin.post_call(Server.people.invite("Ann", "ann@example.com", :salesperson)),
       () => admin.post_call(Server.people.invite("Ann", "amy@example.com", :salesperson)),
     )
     try_handover(bo)
+    deal_id = add_deal(bo, "Hooli")
+    for outsider in [bo, stranger] { try_matching(outsider, deal_id) }
   })
 }
 
@@ -77,6 +80,9 @@ test "nobody without a booked call can tell anything about a contact" with scena
       _ = outsider.post_call(Server.company.set_time_zone("UTC"))
       _ = outsider.post_call(Server.customers.delete(office.acme, Seen.of(listing("Acme").profile)))
       _ = outsider.post_call(Server.handover.give(Seen.of(List<handover.Assignment>()), max_id))
+      name = outsider.send(Server.account.me()).name
+      _ = outsider.post_call(Server.account.rename(calls.Edit.of(name, "ann")))
+      try_matching(outsider, add_deal(outsider, "Hooli"))
     }
   })
 }
@@ -110,12 +116,18 @@ test "a colleague can't tell who an open deal is with, or what it's worth" with 
     })
 
     try_handover(max)
+    for deal_id in [held, waiting, add_deal(max, "Umbrella")] { try_matching(max, deal_id) }
   })
 }
 
 // two_worlds can't make up this call by itself. It compares the replies.
 fn try_handover(outsider: TestClient) {
   _ = outsider.post_call(Server.handover.give(handover.everyone(outsider), "nobody"))
+}
+
+// There are too many pairs of days for two_worlds to try them all, so this asks about every day.
+fn try_matching(outsider: TestClient, deal_id: Str) {
+  _ = outsider.post_call(Server.matching.for_deal(deal_id, date("2027-03-01"), date("2027-06-30")))
 }
 
 // This is called for each of two users, on one server. Each is an account manager, since they can
