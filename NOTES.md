@@ -3,8 +3,7 @@
 ## Open questions
 Each says what the app does today.
 
-- **Should a refusal also offer an earlier free day?** It only looks after the day that was asked for, so it can say that there's no later free day while an earlier one is free. So can a waiting request.
-- **Should everyone be able to work out the days of a customer's calls?** No refusal or suggestion gives another deal's buyer, salesperson or day. But the next free day less the gap is often the day of a call, as the rest in the book already is.
+- **Should everyone be able to find a customer by their contact?** The search looks only in the contact details that the searcher may see (rule 5). Otherwise it would show them the person's name, and let them guess the address and number a character at a time. So when Dana rings a colleague who isn't her account manager and has no recent call with her, even an admin, their search doesn't find her.
 
 ## Rules that always hold
 1. Only a customer's account manager approves a call, or moves it to another day. Not even an admin can do it for them.
@@ -20,6 +19,8 @@ Each says what the app does today.
 11. No call is approved for or moved to a day when its customer is away, or nearer than their gap to another of their approved or completed calls.
 12. Only a customer's account manager changes their time off, and never so as to clash with a call that's approved for today or later.
 13. No change by a signed-in person who isn't an admin removes someone else's name.
+14. A search lists each customer once, and always finds one whose own name, industry, product and manager have all of its words.
+15. No customer is found by contact details that have since been replaced.
 
 ## Other rules
 ### Who sees and does what
@@ -39,6 +40,12 @@ Each says what the app does today.
 - A customer or a deal can be deleted only if no call was ever requested for it.
 - A customer is handed only to an account manager or an admin who can sign in, and their waiting requests go with them. Someone who still has customers can't be made a salesperson.
 - A handover sends one email to each former manager and to the new one, but not to whoever made it, or to someone who is disabled when it's sent. It names the admin, the new manager and the customers that its reader lost or gained, as they were called at the time, and has no contact details. A customer who keeps their manager is left out. It's sent however long it was held up, even if the customers have gone back.
+
+### Searching the customers
+- Each word that's typed has to be part of the customer's name, industry, product or manager, or of their contact's name, email address or phone number, whatever its case or accents. The job title isn't searched. Paused customers are found too.
+- A contact is searched only for someone who may see it (rule 5). For anyone else, the results don't depend on it.
+- A phone number is found as it was written, and as its digits run together. So "4155550142" finds (415) 555-0142, but "415-555-0142" doesn't.
+- If any of the words is in the contact, that person's name is shown under the customer's, even if the word is in the customer's own columns too.
 
 ### Time off
 - A customer's *gap* is the fewest days from one call to the next, from 0 to 90. It starts at 0, which allows two calls on one day.
@@ -90,3 +97,5 @@ Each says what the app does today.
 - Requests aren't capped.
 - If any admin is disabled when the server starts, it withdraws the invitations whose sender is unknown. A demotion from before senders were recorded, or a disabling that was undone, left no trace, and withdraws none.
 - Emails give only names, as do the screens for a deal's salesperson and a customer's manager.
+- The next free day only looks forward, so there may be no later one while an earlier day is free.
+- It's fine that the next free day can hint at the day of another call.
