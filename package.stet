@@ -10,7 +10,7 @@ limits src/main.stet
   // A change that called this would be left out of the rules' proofs.
   nobody may use saved_state.Tx.skip_proof
   // These may open contact details (src/main.stet), and would pass them to any code that called them.
-  only src/privacy may use src/agenda.current, src/agenda.history, src/book.page
+  only src/privacy may use src/agenda.current, src/agenda.history, src/book.contacts, src/book.page
   only src/privacy may use src/customers.get, src/customers.update
   only src/privacy may use src/references.for_deal, src/references.get, src/references.with_customer
   // Compare names by spelling.key, which also ignores what a screen doesn't show.

@@ -25,6 +25,18 @@ export query list(user: User, db: State, now: Now) -> List<Entry> {
   access.customers(db, user).map(((id, customer)) => entry(db, user, id, customer, today))
 }
 
+// The contact details that the user may see, by customer id, for the search to look in. They aren't
+// in an Entry, since suggestions have those too.
+export query contacts(user: User, db: State, now: Now) -> Map<Text, Contact> {
+  today = db.today(now)
+  var visible = Map<Text, Contact>()
+  for (id, _) in access.customers(db, user) {
+    visible[id] = access.contact(db, user, id, today) else continue
+  }
+
+  visible
+}
+
 // `contact` is none for anyone who may not see it. It has expired if all their calls are too old.
 pub data CustomerPage {
   entry: Entry,

@@ -28,6 +28,7 @@ fn shown_in(viewer: TestClient, call_id: Str) -> Text {
   call = viewer.send(Server.references.get(call_id))
   replies = [
     ("page", viewer.post_call(Server.book.page(call.customer_id))),
+    ("search", viewer.post_call(Server.book.contacts())),
     ("call", viewer.post_call(Server.references.get(call_id))),
     ("deal", viewer.post_call(Server.references.for_deal(call.deal_id))),
     ("customer", viewer.post_call(Server.references.with_customer(call.customer_id))),
@@ -38,7 +39,7 @@ fn shown_in(viewer: TestClient, call_id: Str) -> Text {
   replies.filter(it => details.any(detail => it.1.contains(detail))).map(it => it.0).join(" ")
 }
 
-const everywhere = "page call deal customer own"
+const everywhere = "page search call deal customer own"
 
 test "a call shows the contact through the 30th day after its own, whether or not it's completed" {
   play(() => {
@@ -51,7 +52,7 @@ test "a call shows the contact through the 30th day after its own, whether or no
 
     go_to("2027-02-08", hour: 0)
     expect shown_in(sam, id) == ""
-    expect shown_in(mia, id) == "page call customer own"  // The deal isn't hers.
+    expect shown_in(mia, id) == "page search call customer own"  // The deal isn't hers.
     if not is_completed { complete_call(sam, id) }
     expect shown_in(sam, id) == ""
   })

@@ -17,6 +17,7 @@ type Query =
   | agenda
   | history
   | book
+  | contacts
   | customer_page
   | deals
   | matches
@@ -69,6 +70,7 @@ fn ask(query: Query, user: User, db: State) {
     :agenda => _ = agenda.current(user, db, now)
     :history => _ = agenda.history(user, db, now)
     :book => _ = book.list(user, db, now)
+    :contacts => _ = book.contacts(user, db, now)
     :customer_page => _ = book.page(user, db, now, "0")
     :deals => _ = deals.list(user, db)
     :matches => if user.id == "sam" { _ = matching.for_deal(user, db, now, "0", today, today) }

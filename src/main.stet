@@ -31,6 +31,7 @@ claim never uses private_rows.Private.read_for_index
 claim never uses access.contact except [
   agenda.current,
   agenda.history,
+  book.contacts,
   book.page,
   customers.get,
   customers.update,

@@ -42,6 +42,12 @@ pub fn customer_page(db: State, swap: Swap, user: User, now: Now, id: Text) -> P
   goes_unnoticed(db, swap, it => book.page(user, it, now, id))
 }
 
+pub fn contacts_to_search(db: State, swap: Swap, user: User, now: Now) -> ProofOnly<Bool> {
+  claim result or may_see_contact(db, user.id, swap.customer_id, db.today(now))
+
+  goes_unnoticed(db, swap, it => book.contacts(user, it, now))
+}
+
 pub fn customer_form(db: State, swap: Swap, user: User, now: Now, id: Text) -> ProofOnly<Bool> {
   claim result or may_see_contact(db, user.id, swap.customer_id, db.today(now))
 

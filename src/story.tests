@@ -272,6 +272,7 @@ fn Real.compare(self, model: Model, viewer: Person) {
 }
 
 fn Real.compare_book(self, model: Model, viewer: Person) {
+  searched = @clients[Int(viewer)].send(Server.book.contacts())
   for i, customer in model.customers {
     page = @clients[Int(viewer)].send(Server.book.page(@customer_ids[i]))
     expect page.entry.manager.lower_ascii() == customer.manager.name
@@ -280,6 +281,7 @@ fn Real.compare_book(self, model: Model, viewer: Person) {
     expect page.time_off.away.map(it => (it.first, it.last)) == model.periods(i)
     expect page.contact
       == if model.sees_contact(viewer, i) { some(listing_of(customer).contact) } else { none }
+    expect searched.get(@customer_ids[i]) == page.contact
     expect page.entry.workload == Workload {
       this_quarter: usage(model, i, quarter_of(model.today())),
       next_quarter: usage(model, i, quarter_of(model.today()) + 1),
