@@ -49,6 +49,7 @@ fieldset[name=code] { display: contents }
 .columns > .card { align-content: start; --gap: .6rem }
 .stats { margin-bottom: 1.75rem }
 td .named { padding-block: .3rem; vertical-align: middle }
+.found-contact { display: block; max-width: 20rem; font-weight: 400; white-space: normal; overflow-wrap: anywhere }
 
 .contact { display: flex; flex-wrap: wrap; gap: .35rem 1.25rem; font-style: normal; overflow-wrap: anywhere }
 .contact > *, .with-icon { display: flex; align-items: center; gap: .45rem }

@@ -2,39 +2,55 @@
 import avatar { Avatar }
 import fields
 import icons { Icon }
-import extra/data_table { DataTable }
+import text_search
+import extra/data_table { DataTable, Query }
 import ../../src/account
 import ../../src/book { Entry }
+import ../../src/records { Contact }
 import ./handover_dialog { HandoverDialog }
 import ./layout { Shell }
 import ./places_meter { PlacesMeter }
 import ./wording
 
-// `left` and `rest` are what those two columns sort by.
-data Row { entry: Entry, left: Int, rest: Int }
+// `left` and `rest` are what those two columns sort by. The contact's fields are empty for anyone
+// who may not see it.
+data Row { entry: Entry, left: Int, rest: Int, contact_name: Text, contact_text: Text }
 
 Row is fields.Fields
 
-fn Row.new(entry: Entry) -> Row {
+fn Row.new(entry: Entry, contact: Contact?) -> Row {
   Row {
     entry,
     left: if entry.is_paused { 0 } else { entry.workload.this_quarter.left },
     rest: entry.workload.days_rested else Int.max_value(),
+    contact_name: contact?.name else "",
+    contact_text: contact.map(searched_text) else "",
   }
+}
+
+// What the search reads of a contact. A word has no spaces, so it can't match across two parts.
+fn searched_text(contact: Contact) -> Text {
+  var digits = ""
+  for byte in text_search.fold(contact.phone).bytes {  // Folding turns digits such as ３ into 3.
+    if byte.is_digit() { digits.push(byte) }
+  }
+
+  "{contact.name} {contact.email} {contact.phone} {digits}"
 }
 
 view BookScreen() at "/customers" in Shell {
   live me = await Server.account.me()
   live entries = await Server.book.list()
+  live contacts = await Server.book.contacts()
   live columns = [
-    data_table.column("entry.profile.name", "Customer"),
+    data_table.column("entry.profile.name", "Customer", also_shows: ["contact_text"]),
     data_table.column("entry.profile.industry", "Industry", filter: true),
     data_table.column("entry.profile.product", "Product", filter: true),
     data_table.column("entry.manager", "Manager", filter: true),
     data_table.column("left", "This quarter", searchable: false),
     data_table.column("rest", "Rest", searchable: false),
   ]
-  live rows = @entries.map(entry => Row(entry))
+  live rows = @entries.map(entry => Row(entry, @contacts.get(entry.id)))
   live table = data_table.table(
     @rows,
     row => row.entry.id,
@@ -42,7 +58,23 @@ view BookScreen() at "/customers" in Shell {
     default_sort: "entry.profile.name",
     selectable: @me.role is :admin,
   )
+
+  // The table also finds a word such as 415.555.0142 as a plain number, and doesn't say where. So
+  // this asks it which of the rows on this page it would find without their contacts.
+  live without_contacts = data_table.table(
+    @table.page.map(row => Row(row.record.entry, none)),
+    row => row.entry.id,
+    @table.all_columns,
+    Query { search: @table.shown_query.search },
+  )
+  live found_anyway = Set.of(@without_contacts.matching_rows().map(row => row.entry.id))
+  live words = @table.shown_query.search_words()
   var is_handing_over = false
+
+  fn is_found_in_contact(row: Row) -> Bool {
+    @words.any(word => text_search.contains(row.contact_text, word))
+      or not @found_anyway.has(row.entry.id)
+  }
 
   <title>"Customers"</title>
   <header>
@@ -61,7 +93,13 @@ view BookScreen() at "/customers" in Shell {
     view cell(row, field) {
       match field {
         "entry.profile.name" => <a class="row-link named" href="/customers/{row.entry.id}">
-          <Avatar name={row.entry.profile.name}/><span>{row.entry.profile.name}</span>
+          <Avatar name={row.entry.profile.name}/>
+          <span>
+            {row.entry.profile.name}
+            if is_found_in_contact(row) {
+              <small class="found-contact">{row.contact_name}</small>
+            }
+          </span>
         </a>
         "left" if row.entry.is_paused => <span class="badge warning">"Paused"</span>
         "left" => <PlacesMeter usage={row.entry.workload.this_quarter}/>
