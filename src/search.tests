@@ -1,11 +1,18 @@
 // Searching the book of customers, by their own columns and by their contacts.
 import calls { Edit }
 import email { Email }
+import random
 import test_tabs { BrowserTab, css }
-import server/scenarios { TestClient, becomes_true }
+import server/scenarios { TestClient, becomes_true, wait }
+import ./account { signed_in }
 import ./customers { Listing }
-import ./helpers { add_deal, approve_call, go_to, listing, manager, request_call, salesperson }
+import ./handover
+import ./helpers {
+  add_customer, add_deal, approve_call, cancel_call, go_to, listing, manager, request_call,
+  salesperson,
+}
 import ./main { play }
+import ./people { id_of, invited }
 import ./records { Contact }
 
 with scenarios, test_tabs
@@ -149,5 +156,146 @@ test "on a phone, a salesperson finds the customer of their approved call, and o
     expect tab.is_visible("Eli Stone") and not tab.overflows_horizontally(css("html"))
     tab.click(css("tbody tr"))
     expect tab.address() == "/customers/{book.cedar}"
+  })
+}
+
+// ## Whose contacts are searched
+
+test "a search tells nothing of a contact that the searcher may not see" {
+  play(() => {
+    (book, sam) = (Book(), salesperson("Sam"))
+    _ = request_call(sam, add_deal(sam, "Globex"), book.acme, "2027-01-15")
+    for outsider in [sam, manager("Max"), signed_in("admin")] {
+      tab = outsider.open_tab("/customers")
+      for word in ["dana", "@north", "0142"] { expect search(tab, word).is_empty() }
+      expect search(tab, "a") == ["Acme", "Birch", "Cedar"]
+      received = tab.received_text()
+      expect received.contains("Acme")
+      for detail in ["Reyes", "north.example", "555-0142"] { expect not received.contains(detail) }
+    }
+  })
+}
+
+test "a salesperson's open search finds a contact only while their call shows it" {
+  play(() => {
+    (book, sam) = (Book(), salesperson("Sam"))
+    id = request_call(sam, add_deal(sam, "Globex"), book.birch, "2027-01-08")
+    tab = sam.open_tab("/customers")
+    expect search(tab, "dana").is_empty()
+    approve_call(book.mia, id)
+    expect becomes_true(15s, () => rows(tab) == ["Birch Dana Muñoz"])
+    cancel_call(book.mia, id)
+    expect becomes_true(15s, () => rows(tab).is_empty())
+
+    approve_call(book.mia, request_call(sam, add_deal(sam, "Hooli"), book.acme, "2027-01-08"))
+    go_to("2027-02-07", hour: 23)
+    later = signed_in("Sam").open_tab("/customers")
+    expect search(later, "dana") == ["Acme Dana Reyes"]
+    go_to("2027-02-08", hour: 0)
+    wait(5s)
+    expect rows(later).is_empty() and search(later, "acme") == ["Acme"]
+  })
+}
+
+// ## The rest of the table
+
+test "filters and sorting work on what's found" {
+  play(() => {
+    tab = Book().mia.open_tab("/customers")
+    _ = search(tab, "dana")
+    tab.click("Industry")
+    expect rows(tab) == ["Birch Dana Muñoz", "Acme Dana Reyes"]
+    tab.click("Filter by Industry")
+    tab.click(css("label", showing: "Health"))
+    expect rows(tab) == ["Birch Dana Muñoz"]
+  })
+}
+
+test "each page of what's found shows the names, and only where they're the reason" {
+  play(() => {
+    mia = manager("Mia")
+    names = List.filled_by(30, i => Text("Shop {i + 10}"))
+    for name in names { _ = add_customer(mia, name) }
+    with_dana = names.map(name => Text("{name} Dana Reyes"))
+    tab = mia.open_tab("/customers")
+    expect search(tab, "dana") == with_dana[..25]
+    tab.click("Next page")
+    expect rows(tab) == with_dana[25..]
+    tab.type("Rows per page", "50")
+    expect rows(tab) == with_dana and search(tab, "shop") == names
+  })
+}
+
+test "an admin ticks what's found and hands it over, and then only its new manager finds it" {
+  play(() => {
+    (book, admin, (max, _)) = (Book(), signed_in("admin"), invited("Max", :account_manager))
+    admin.send(Server.handover.give(handover.everyone(admin), id_of(admin, "admin")))
+    tab = admin.open_tab("/customers")
+    expect search(tab, "north") == ["Acme Dana Reyes", "Cedar Eli Stone"]
+    tab.click(css("thead input"))
+    tab.click("Hand over…")
+    tab.type("New account manager", "Max (max@example.com)")
+    tab.click("Hand over")
+
+    expect rows(tab).is_empty() and search(tab, "dana") == ["Birch Dana Muñoz"]
+    expect search(max.open_tab("/customers"), ".example") == ["Acme Dana Reyes", "Cedar Eli Stone"]
+    expect search(book.mia.open_tab("/customers"), ".example").is_empty()
+  })
+}
+
+// ## A plain model
+
+// The texts are in lower case and without accents. `contact` is empty if Mia may not see it.
+data Plain { name: Text, own: List<Text>, person: Text, contact: List<Text> }
+
+const plain_book: List<Plain> = [
+  Plain {
+    name: "Acme",
+    own: ["acme", "retail", "payroll", "mia"],
+    person: "Dana Reyes",
+    contact: ["dana reyes", "dana@north.example", "(415) 555-0142", "4155550142"],
+  },
+  Plain {
+    name: "Birch",
+    own: ["birch", "health", "payroll", "mia"],
+    person: "Dana Muñoz",
+    contact: ["dana munoz", "dm@south.example", "020 7946 0958", "02079460958"],
+  },
+  Plain {
+    name: "Cedar",
+    own: ["cedar", "retail", "payroll", "mia"],
+    person: "Eli Stone",
+    contact: ["eli stone", "eli@north.example"],
+  },
+  Plain { name: "Dune", own: ["dune", "retail", "payroll", "max"], person: "", contact: [] },
+]
+
+fn plain_search(typed: Str) -> List<Text> {
+  words = typed.words().list()
+  plain_book
+    .filter(it => words.all(word => (it.own + it.contact).any(text => text.contains(word))))
+    .map(it => {
+      is_in_contact = words.any(word => it.contact.any(text => text.contains(word)))
+      if is_in_contact { Text("{it.name} {it.person}") } else { it.name }
+    })
+}
+
+test "the search agrees with a plain model, on pieces of what's in the book" (seed: u32) {
+  set_time_limit(3m)
+  play(() => {
+    (book, _) = (Book(), add_customer(manager("Max"), "Dune"))
+    tab = book.mia.open_tab("/customers")
+    texts = plain_book.flat_map(it => it.own + it.contact) + [Text("cfo"), Text("controller")]
+    var dice = random.new(seed)
+    for _ in 0..20 {
+      var typed = ""
+      for _ in 0..=dice.below(3) {
+        text = texts[dice.below(texts.size)]
+        start = dice.below(text.size)
+        typed.add("{text[start..].first_bytes(1 + dice.below(5))} ")
+      }
+
+      expect search(tab, typed) == plain_search(typed)
+    }
   })
 }
