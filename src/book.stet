@@ -2,6 +2,7 @@
 import time { Date }
 import unicode
 import server/backend { Now, User }
+import server/private_rows { Private }
 import ./access
 import ./account
 import ./records { Contact, Customer, Profile }
@@ -25,16 +26,30 @@ export query list(user: User, db: State, now: Now) -> List<Entry> {
   access.customers(db, user).map(((id, customer)) => entry(db, user, id, customer, today))
 }
 
-// The contact details that the user may see, by customer id, for the search to look in. They aren't
-// in an Entry, since suggestions have those too.
-export query contacts(user: User, db: State, now: Now) -> Map<Text, Contact> {
-  today = db.today(now)
-  var visible = Map<Text, Contact>()
-  for (id, _) in access.customers(db, user) {
-    visible[id] = access.contact(db, user, id, today) else continue
+pub data CustomerContact { customer_id: Text, contact: Contact }
+
+// The contact details that the user may see, for the search to look in. They aren't in an Entry,
+// since suggestions have those too.
+export query contacts(user: User, db: State, now: Now) -> List<CustomerContact> {
+  // Whoever may see a contact can search it.
+  claim succeeds and every id: Text {
+    if access.may_see_contact(db, user.id, id, db.today(now)) and db.has_contact(id) {
+      any sent in result { sent.customer_id == id }
+    }
   }
 
-  visible
+  // Each is that customer's, as it's saved now, so none has been replaced.
+  claim succeeds and every sent in result {
+    access.may_see_contact(db, user.id, sent.customer_id, db.today(now))
+      and db.contacts.row(sent.customer_id) == some(Private(sent.customer_id, sent.contact))
+  }
+
+  today = db.today(now)
+  access.customers(db, user).filter_map(((id, _)) => contact_of(db, user, id, today))
+}
+
+pub fn contact_of(db: State, user: User, id: Str, today: Date) -> CustomerContact? {
+  CustomerContact { customer_id: id, contact: try access.contact(db, user, id, today) }
 }
 
 // `contact` is none for anyone who may not see it. It has expired if all their calls are too old.

@@ -45,6 +45,18 @@ pub fn customer_page(db: State, swap: Swap, user: User, now: Now, id: Text) -> P
 pub fn contacts_to_search(db: State, swap: Swap, user: User, now: Now) -> ProofOnly<Bool> {
   claim result or may_see_contact(db, user.id, swap.customer_id, db.today(now))
 
+  proof if access.customers(db, user) returns listed
+      and db.today(now) returns today
+      and swapped(db, swap) returns other
+      and book.contacts(user, db, now) returns _
+      and book.contacts(user, other, now) returns _
+      and not may_see_contact(db, user.id, swap.customer_id, today) {
+    prove identical(
+      listed.filter_map(((id, _)) => book.contact_of(db, user, id, today)),
+      listed.filter_map(((id, _)) => book.contact_of(other, user, id, today)),
+    )
+  }
+
   goes_unnoticed(db, swap, it => book.contacts(user, it, now))
 }
 

@@ -281,7 +281,7 @@ fn Real.compare_book(self, model: Model, viewer: Person) {
     expect page.time_off.away.map(it => (it.first, it.last)) == model.periods(i)
     expect page.contact
       == if model.sees_contact(viewer, i) { some(listing_of(customer).contact) } else { none }
-    expect searched.get(@customer_ids[i]) == page.contact
+    expect searched.first_where(it => it.customer_id == @customer_ids[i])?.contact == page.contact
     expect page.entry.workload == Workload {
       this_quarter: usage(model, i, quarter_of(model.today())),
       next_quarter: usage(model, i, quarter_of(model.today()) + 1),

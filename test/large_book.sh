@@ -33,7 +33,7 @@ try {
 
   const id = await addDeal("One more buyer");
   assert.equal((await timed("book/list")).length, customerCount);
-  assert.equal(Object.keys(await timed("book/contacts")).length, customerCount);
+  assert.equal((await timed("book/contacts")).length, customerCount);
   assert.equal((await timed("matching/for_deal", { id, first: day, last: day })).suggested.length, customerCount);
   assert.equal((await timed("agenda/current")).coming_up.length, customerCount);
   assert.equal((await timed("agenda/history")).length, 2 * customerCount);
@@ -44,7 +44,7 @@ try {
     await call("references/request", { deal_id: await addDeal(`Fan ${number}`), customer_id: favorite, day, topic: "" });
   });
   assert.equal((await timed("agenda/current")).to_answer.length, favoriteRequestCount);
-  assert.equal((await timed("book/contacts"))[favorite].name, "Dana");
+  assert.equal((await timed("book/contacts")).length, customerCount + 1);
   assert.equal((await timed("references/with_customer", { id: favorite })).length, favoriteRequestCount);
 
   // These leave no day free, so that every search goes to the end.

@@ -50,7 +50,8 @@ view BookScreen() at "/customers" in Shell {
     data_table.column("left", "This quarter", searchable: false),
     data_table.column("rest", "Rest", searchable: false),
   ]
-  live rows = @entries.map(entry => Row(entry, @contacts.get(entry.id)))
+  live contact_by_id = Map.of(@contacts, it => (it.customer_id, it.contact))
+  live rows = @entries.map(entry => Row(entry, @contact_by_id.get(entry.id)))
   live table = data_table.table(
     @rows,
     row => row.entry.id,
