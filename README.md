@@ -2,7 +2,7 @@
 
 A book of customers who will vouch for the company, which matches them to wavering buyers without wearing out the favorites.
 
-Account managers list customers, each with a limit on calls per quarter and any time off. A salesperson adds a deal, sees the matching customers who are free when the buyer is and have rested longest, and requests a call. Once the account manager approves it, the salesperson gets the contact details, until 30 days after the call. When the deal is won, the customer shows up under Thanks. NOTES.md has the rules and the open questions.
+Account managers list customers, each with a limit on calls per quarter and any time off. A salesperson adds a deal, sees the matching customers who are free when the buyer is and have rested longest, and requests a call. Once the account manager approves it, the salesperson gets the contact details, until 30 days after the call. When the deal is won, the customer shows up under Thanks. The search on Customers also finds a customer by their contact's name, address or number, for those who may see them. NOTES.md has the rules and the open questions.
 
 ## Starting it
 
@@ -42,11 +42,12 @@ These hold for every change that the server can make, and are also checked as ea
 - Thanks are recorded only by the account manager, in their own name, for a completed call on a won deal, and only once for that call.
 
 ### Contact details
-- Saved contact details can be opened only through eight of the server's queries and mutations (src/main.stet). No code that runs can call one of those from another file, so the code that sends mail can't (package.stet).
+- Saved contact details can be opened only through nine of the server's queries and mutations (src/main.stet). No code that runs can call one of those from another file, so the code that sends mail can't (package.stet).
 - None of their replies or refusals depends on a customer's details, unless the caller is that customer's manager, or has an approved or completed call with them whose day is at most 30 days past (src/privacy.stet).
 - Those people do get that customer's details from the customer's page, and a salesperson gets them with such a call. That the lists of calls have them too is only tested, as is working out today's date.
+- For the search on Customers, those people are sent that customer's details as they're saved now, and never ones that have been replaced (src/book.stet). The searching is done in the page, and is only tested, against a plain model too (src/search.tests). That includes that each customer is still found by their own columns, is listed once, and stops being found by old details on a page that's already open.
 
-It's only tested that saving the details doesn't copy them anywhere else, that no other export in those files gets them by calling one of the eight, and that no other reply compares them without opening them. Nothing checks how long a reply takes, or stops a manager from typing a phone number into a note.
+It's only tested that saving the details doesn't copy them anywhere else, that no other export in those files gets them by calling one of the nine, and that no other reply compares them without opening them. Nothing checks how long a reply takes, or stops a manager from typing a phone number into a note.
 
 ### Suggestions
 A salesperson who asks about their deal is refused just if the buyer's days are out of order, past or beyond next quarter. Otherwise they get just the customers who share its industry or product, aren't paused, have a manager whom the roster (below) doesn't list as disabled, have a free day among the buyer's, and have no waiting, approved or completed call for it. Those who are marked as spoken for come last. Within each group the best fit comes first, and then the longest rest. Each one's fit, rest, first free day and places left in its quarter are proved against the saved rows (src/matching.stet). It's only tested that nobody comes twice, which spellings count as the same, how ties are broken, who is marked as spoken for or as having declined, and who is listed as spared and until when.
