@@ -13,21 +13,26 @@ Open http://127.0.0.1:8081 and sign in. Set the company's time zone under Settin
 To check it, run `stet prove --thorough` and `stet test --thorough --scripts`. The tests and `--watch` need Node 22.15 or later, and some tests need Chromium.
 
 ## What's proved
-### The limit
-Nobody has more approved and completed calls than their limit, in this calendar quarter or any later one (src/overbooking.stet). That's true of a new server, and stays true through every change, including one of time zone, and as the days pass. A quarter that has ended gains no calls, so it stays within the limit that it ended with.
+The proofs are about the server. Keep three things in mind for all of them:
+- They go by what's saved. That an edit saves what was typed, such as a lower limit, time off or new contact details, is only tested.
+- They go by today's date in the company's time zone, and working that out is only tested. An admin's change of zone can bring back yesterday, even if a quarter ended with it. The rules then treat that day as today again.
+- They trust Stet's store, and its sign-in to say who is calling. They say nothing of a request that panics, or of rows that another release saved.
 
-- An approval succeeds exactly when the customer's manager approves a waiting request as they saw it, the customer isn't paused, and the day is free (below).
-- The places left that are worked out for the screens are the ones that approval goes by. That the book and the call cards ask about the right customer and day is only tested, as is the split into approved and completed.
+### The limit
+Nobody has more approved and completed calls than their limit, in this calendar quarter or any later one (src/overbooking.stet). That's true of a new server, and stays true through every change, including one of time zone, and as the days pass. A quarter that has ended gains no calls, unless a change of zone brings it back, and then today's limit applies to it.
+
+- An approval succeeds exactly when it's from the customer's manager, the request is waiting and hasn't changed since they saw it, the customer isn't paused, and the day is free (below).
+- The screens and approvals count the places left in the same way. It's only tested that the book and the call cards show the count for the right customer and quarter, and split it correctly into approved and completed.
 - Canceling an approved call gives exactly one place back.
 
-Working out today's date from the clock and the zone is only tested. If the server's own clock is set back into a quarter that had ended, a limit that was lowered since can be below that quarter's calls. The book then says that the customer is over their limit, and no more can be approved in that quarter. It's proved that their manager can still make any edit that keeps their name and doesn't lower their limit.
+If the server's own clock is set back into a quarter that had ended, a customer whose limit was lowered since can be over it. The book then says so, and no more can be approved in that quarter. It's proved that being over the limit blocks no edit that keeps their name and doesn't lower the limit.
 
 ### Time off and free days
-No change puts a call that's approved for today or later in its customer's time away, or nearer than their gap to another of their approved or completed calls, whether it's the call or the time off that changes (src/disturbance.stet). A change of time zone can bring back yesterday's call, which may clash with time off that was added since.
+A customer's *gap* is the fewest days from one of their calls to the next. No change puts a call that's approved for today or later in their time away, or nearer than the gap to another of their approved or completed calls, whether it's the call or the time off that changes (src/disturbance.stet). The exception is yesterday's call that a change of zone brings back, which may clash with time off that was added since.
 
 A request, an approval or a move succeeds only for a free day: one from today to the end of next quarter, in a quarter that has a place left, when the customer isn't away, and at least their gap from each of their other approved or completed calls (src/free_days.stet).
 
-The search for the next free day finds the first one, or none only if there isn't one. That a refusal gives that day, what a waiting request says about its own, and which call's day is given when time off is refused, are only tested.
+Looking for the next free day always finds the first one, if there is one. The days that messages give are only tested: the next free day in a refusal or on a waiting request, and the clashing call's day when time off is refused.
 
 ### What's saved
 These hold for every change that the server can make, and are also checked as each is saved (src/rules.stet):
@@ -35,30 +40,32 @@ These hold for every change that the server can make, and are also checked as ea
 - No call is approved or moved so that its quarter is over the limit, or for a day that has passed. No limit is lowered below what's booked in this quarter or a later one, and no change of zone brings back a quarter in which someone is over theirs.
 - No call is approved for or moved to a day when its customer is away, or nearer than their gap to another of their approved or completed calls.
 - Only its account manager changes a customer's gap or away periods. No gap is raised, and no period is added, so as to clash with a call that's approved for today or later.
-- A call begins as a request from its deal's salesperson, and is completed only after approval. It never changes once it's completed, declined or canceled, and is never erased.
+- A call begins as a request from its deal's salesperson, and is completed only after approval. It never changes once it's completed, declined or canceled, and is never erased. But it shows its deal's buyer and value as they are now.
 - No call is requested or approved with a paused customer, or requested with one whose manager is disabled. A deal's buyer doesn't change while it has an approved or completed call.
 - Only its account manager changes a customer, and only its salesperson a deal, except that an admin can change a customer's manager or a deal's outcome. Only an admin sets the time zone.
 - A customer's contact details are added and deleted with them. A customer or a deal that has calls isn't deleted.
 - Thanks are recorded only by the account manager, in their own name, for a completed call on a won deal, and only once for that call.
 
 ### Contact details
-- Saved contact details can be opened only through nine of the server's queries and mutations (src/main.stet). No code that runs can call one of those from another file, so the code that sends mail can't (package.stet).
-- None of their replies or refusals depends on a customer's details, unless the caller is that customer's manager, or has an approved or completed call with them whose day is at most 30 days past (src/privacy.stet).
-- Those people do get that customer's details from the customer's page, and a salesperson gets them with such a call. That the lists of calls have them too is only tested, as is working out today's date.
-- For the search on Customers, those people are sent that customer's details as they're saved now, and never ones that have been replaced (src/book.stet). The searching is done in the page, and is only tested, against a plain model too (src/search.tests). That includes that each customer is still found by their own columns, is listed once, and stops being found by old details on a page that's already open.
+- Only nine of the server's queries and mutations can read saved contact details (src/main.stet). The server's other files, such as those that send mail, can't call those nine (package.stet).
+- None of their replies or refusals depends on a customer's details, unless the caller is that customer's manager, or has an approved or completed call with them whose day is at most 30 days past (src/privacy.stet). An admin can make themselves the manager, by a handover.
+- Those people do get that customer's details from the customer's page, and a salesperson gets them with such a call. That the lists of calls have them too is only tested.
+- For the search on Customers, those people are sent the details that are saved now (src/book.stet). The page does the searching, so it's only tested that the right customers are found, that each is listed once, and that nobody is found by details that have been replaced (src/search.tests).
 
-It's only tested that saving the details doesn't copy them anywhere else, that no other export in those files gets them by calling one of the nine, and that no other reply compares them without opening them. Nothing checks how long a reply takes, or stops a manager from typing a phone number into a note.
+It's only tested that the details don't get out in another way: by being copied elsewhere as they're saved, by another query or mutation in the same file calling one of the nine, or by a reply that says whether they match a guess. Nothing checks how long a reply takes, or stops a manager from typing a phone number into a note.
 
 ### Suggestions
-A salesperson who asks about their deal is refused just if the buyer's days are out of order, past or beyond next quarter. Otherwise they get just the customers who share its industry or product, aren't paused, have a manager whom the roster (below) doesn't list as disabled, have a free day among the buyer's, and have no waiting, approved or completed call for it. Those who are marked as spoken for come last. Within each group the best fit comes first, and then the longest rest. Each one's fit, rest, first free day and places left in its quarter are proved against the saved rows (src/matching.stet). It's only tested that nobody comes twice, which spellings count as the same, how ties are broken, who is marked as spoken for or as having declined, and who is listed as spared and until when.
+A salesperson gets suggestions for their deal unless the buyer's days are out of order, past or beyond next quarter (src/matching.stet).
+- A customer is suggested exactly when they share the deal's industry or product, aren't paused, have a free day among the buyer's, have no waiting, approved or completed call for that deal, and have a manager whom the roster (below) doesn't list as disabled.
+- The best fit comes first, and then the longest rest, except that those who are marked as *spoken for* come last. That mark is for a customer whose waiting requests could fill their places.
+- Each one's fit, rest, first free day and places left in that day's quarter agree with what's saved.
+
+It's only tested that nobody comes twice, which spellings count as the same, how ties are broken, who is marked as spoken for or as having declined, and who is listed as spared and until when.
 
 ### Deals and calls
-The functions in src/access.stet that find deals give one only to its salesperson or an admin. The one that says who may see a call allows just those and the customer's manager. That each query goes through them is only tested.
+The check on opening or listing deals allows only a deal's salesperson or an admin. The check on opening a call allows just those and the customer's manager (src/access.stet). That the screens keep to those checks is only tested, and there are two exceptions on purpose: a call shows its buyer, product and value to the customer's manager, and Thanks shows everyone the buyer and value of each win that a customer helped with.
 
 Marking a call as completed fails before its day. Closing a deal leaves it with no waiting request, and no approved call after today. That a closed deal then gets no new ones is only tested.
-
-### What the proofs take on trust
-They trust Stet's store, and its sign-in to say who is calling. They say nothing of a request that panics, or of rows that another release saved.
 
 ## What's only checked as it's saved
 Only an admin sets or removes someone else's name, except that a change with nobody signed in, as when the server starts, may remove one whose account has gone. No customer is given another's name.
@@ -68,7 +75,7 @@ No admin's change leaves an invitation open whose known sender is disabled or is
 The roster is a copy of everyone's address and of who is disabled, for the queries to read (src/roster.stet). Each row that's written agrees with its account, and after an admin's change, every account has such a row. That the server fills it in as it starts is only tested.
 
 ## What's only tested
-Everything else, including all of the page, the totals under Thanks, the emails and the accounts. So is the fact that an allowed step is accepted, other than an approval or the edits above.
+Everything else, including all of the page, the totals under Thanks, the emails and the accounts. So is the fact that an allowed change is accepted, other than an approval.
 
 For that, src/story.tests plays made-up stories on both the server and a plain model of the company, with four people, three customers and five deals. The stories take calls through every step, pass time across quarters, change the zone, the limits and time off, close and reopen deals, pause, thank and hand over customers, and disable and enable people. Both have to accept the same steps, and agree on places, rest, time off, next free days, contacts, calls, suggestions and thanks. Other tests try races, stale screens, lost replies, crashes and strangers.
 
