@@ -27,3 +27,33 @@ I saw each of these, and each could be what you want.
 - **Should a change of time zone undo the start of a day?** A call is approved for March 2. At 09:00 UTC that day an admin sets the zone to Pacific/Pago_Pago, where it's March 1. Sam can then cancel it and free its place, though it may have been held (rule 3). The same change can bring back yesterday's approved call inside an away period that was added since, and its card gives no warning.
 - **Should a call keep the buyer and value that it had?** Mia declines a call with Initech, and Sam changes that deal's buyer to Rival. Her declined call now names Rival, whom she was never asked about. He can also change a won deal's value, which changes what Thanks credits the customer with.
 - **Should a number be found as a phone shows it?** For the saved number +1 (415) 555-0142, "14155550142" finds the customer, but "+14155550142" finds nobody. That follows NOTES.md, as does its own example of "415-555-0142", but someone who pastes a caller's number will think that they aren't in the book.
+
+## January 8, 2027, again, at aa18f12
+
+### What I tried
+I looked where the review above didn't, and didn't try its findings again.
+- **Accounts and mail:** invitations that were resent, expired or disabled, odd addresses, ADMIN_EMAIL set to a member or an invitee, a changed password, a relay that refuses one reader, and a start with no mail settings.
+- **Saved data:** an upgrade from the build at b8065e5, killed with mail waiting, and then going back to it. Also a second server on the same folder, and an emptied data file. Nothing was lost without a warning.
+- **The page, in Chromium:** Deals, Past calls, Settings and the forms, with double clicks, two edits at once, a reload while typing, Back after signing out, other locales and zones, odd amounts, and long names on a phone. In a scene, I left dialogs open as a quarter ended.
+- **A large book, in Chromium:** 3,000 customers, 1,500 calls and 30 open tabs. The slowest screen took 1.2 seconds, and a handover of all 3,000 was mailed in full.
+- **Not tried:** the Dockerfile and out/backup, since `stet deploy docker` needs a tool that this machine lacks.
+
+I found two small bugs, both on the page. Neither loses data or gets past the server's rules.
+
+### Bugs
+1. **A salesperson can still make his call read as a colleague's.**
+   - Input: Sam renames himself "(moc.elpmaxe@eus) euS yb detseuqeR". He adds a $50,000 deal whose product is "Payroll" followed by the invisible character U+202E, and requests a call with Acme, which is still suggested. Mia opens Calls.
+   - Right answer: the card shows sam@example.com so that she can read it. NOTES.md says that wherever a call names its salesperson, "it also shows the address that they sign in with". The same character in a name is already made harmless.
+   - What it did: in Chromium, the card read "Payroll· (moc.elpmaxe@mas) Requested by Sue (sue@example.com) yb detseuqeR · 000,05$ ·". It looks odd, but the only name and address that read forward are Sue's, and approving it would give Sam the contact details.
+   - Another way: he takes the name "Sue (sue@example.com)" followed by 75 em spaces (U+2003). In a window 1,280 pixels wide, Mia's Past calls gave the salesperson as "Sue (sue@example.com)", with his own address out of sight unless she scrolled sideways. A card does show his, two lines below Sue's.
+
+2. **On an open deal, the suggestions freeze once the buyer's first day has passed.**
+   - Input: on January 8, Sam chooses January 8 as the buyer's first and last day, and is offered Acme and Birch. He leaves the page open until it's January 9. Mia then pauses Acme, and he requests a call with Birch. I ended the day by a change of zone in Chromium, and saw the list freeze at a plain midnight in a scene.
+   - Right answer: the refusal takes the place of the list, as it does after a reload. NOTES.md says that days that are past are refused, and that a paused customer isn't suggested.
+   - What it did: a notice with a Dismiss button said "The first day has passed", but the list stayed. It went on offering both as "Free on January 8", even with Acme paused and his request to Birch shown just above.
+
+### For the owner to decide
+I saw each of these, and each could be what you want.
+- **Should a request outlive its salesperson?** An admin disables Sam while his request waits. Neither Mia's card nor her approval form says that he has left, and her approval takes one of the customer's places for a call that he can't arrange. Only Mia's canceling it, or an admin's closing the deal, would give that back.
+- **Should a waiting request say that its customer is paused?** Mia pauses Acme while Sam's request waits. Their cards don't mention it, and once its day has passed, both say "The next free day is March 5". Approving it for that day is refused. A request does say why it waits if the manager is disabled.
+- **Should a held-up email name the buyer as it is now?** While the mail is down, Sam requests a call for Initech, and changes the buyer to Rival. Mia is then mailed "Sam requested a call: Acme with Initech", though the request that she can approve is for Rival.
