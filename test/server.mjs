@@ -9,12 +9,12 @@ import { setTimeout as sleep } from "node:timers/promises";
 
 export const password = "a-long-password";
 
-// Runs `steps` against a new server, whose only account is admin@example.com.
+// Runs `steps` against a new server, whose only account is admin@example.com. It prints its mail.
 export async function withServer(steps) {
   const port = await freePort();
   const url = `http://127.0.0.1:${port}`;
   const folder = mkdtempSync(`${tmpdir()}/book-`);
-  const settings = { PORT: port, DATA: folder, ADMIN_EMAIL: "admin@example.com", ADMIN_PASSWORD: password };
+  const settings = { PORT: port, DATA: folder, ADMIN_EMAIL: "admin@example.com", ADMIN_PASSWORD: password, SMTP: "log" };
   const server = spawn(process.env.PROGRAM, { env: { ...process.env, ...settings }, timeout: 300_000 });
   const stopped = once(server, "exit");
   let printed = "";
