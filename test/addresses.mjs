@@ -10,7 +10,7 @@ const override = "\u202e";
 
 await withServer((server) => withTab(async (tab) => {
   const office = await openOffice(server, tab);
-  for (const check of [overrideInTheDeal, paddedName]) {
+  for (const check of [overrideInTheDeal, paddedName, rightToLeftNames, anythingTyped]) {
     await check(office).then(() => console.log(`${check.name}: ok`), (error) => {
       console.error(`${check.name}: ${error.message}`);
       process.exitCode = 1;
@@ -37,6 +37,64 @@ async function paddedName(office) {
       assert.ok(asRead(row).includes(address), `The address can't be read in: ${asRead(row)}`);
     }
   }
+}
+
+// Each is read from the right, so its last mark is on the left, and its Latin word still reads forward.
+async function rightToLeftNames(office) {
+  for (const word of ["שרה", "سارة"]) {
+    const { id } = await office.request({ name: `${word} Levi!`, product: word, buyer: word });
+    await office.cancel(id, word);
+    const [card] = await office.look(`/calls/${id}`, 1280);
+    const [row] = (await office.look("/history", 1280)).filter((call) => placesOf(word, call).length > 0);
+    const drawn = `!Levi ${[...word].reverse().join("")} (${address})`;
+    for (const call of [card, row]) assert.ok(asRead(call).includes(drawn), asRead(call));
+    assert.ok(asRead(card).includes("$50,000 · Requested by"), asRead(card));
+  }
+}
+
+// Wherever Sam's name is, on any screen and at any width, all of his address is in view, reads
+// forward, and begins within a few lines of it.
+async function anythingTyped(office) {
+  const typed = troublemaker();
+  for (let round = 0; round < 12; round++) {
+    const { id, customer_id, deal_id } = await office.request({
+      name: `Zed${typed(97)}`,
+      manager: typed(100),
+      customer: typed(90),
+      buyer: typed(100),
+      product: typed(50),
+      topic: typed(1000),
+    });
+    await check("/");
+    await office.cancel(id, typed(1000));
+    await check("/history");
+    await check([`/calls/${id}`, `/customers/${customer_id}`, `/deals/${deal_id}`][round % 3]);
+
+    async function check(path) {
+      for (const call of await office.look(path, 360, 700, 900, 1280)) {
+        const [names, addresses] = [placesOf("Zed", call), placesOf(address, call)];
+        const where = `on ${path}, in round ${round}.`;
+        assert.ok(names.length > 0 && addresses.length === names.length, `A name has no address ${where}`);
+        for (const [i, letters] of addresses.entries()) {
+          assert.ok(letters.every((it) => it.isSeen), `The address is out of view ${where}`);
+          assert.equal(asRead(letters), address, `The address doesn't read forward ${where}`);
+          assert.ok(Math.abs(letters[0].y - names[i][0].y) < 80, `The address is far from the name ${where}`);
+        }
+      }
+    }
+  }
+}
+
+// Returns a function that makes up a text of at most that many characters, the same on every run.
+function troublemaker() {
+  const directions = "\u202a\u202b\u202c\u202d\u202e\u2066\u2067\u2068\u2069\u200f\u061cשس1";
+  const paragraphs = "\n\r\u001c\u0085\u2028\u2029";
+  const padding = " \t\n\u00a0\u2003\u2028\u2800\u3000\u3164\u0301\ufdfd\u2e3bWש";
+  let seed = 1;
+  const below = (count) => (seed = (seed * 48_271) % 2_147_483_647) % count;
+  const oneOf = (choices) => choices[below(choices.length)];
+  const marks = () => Array.from({ length: below(5) }, () => oneOf(directions + paragraphs)).join("");
+  return (size) => `x${marks()}${oneOf(padding).repeat(oneOf([0, size / 3, size - 11, size - 11]))}x${marks()}${oneOf(directions)}`;
 }
 
 // ## Mia, the admin, manages the customers and looks at the page. Sam sells.
@@ -112,6 +170,12 @@ function measure(selector) {
     }
     return letters;
   });
+}
+
+// The letters of each place where a call has `text`.
+function placesOf(text, letters) {
+  const starts = [...letters.map((it) => it.text).join("").matchAll(text)].map((found) => found.index);
+  return starts.map((start) => letters.slice(start, start + text.length));
 }
 
 // The letters that are in view, a line at a time and from left to right.
