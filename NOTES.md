@@ -24,7 +24,7 @@ Each says what the app does today.
 
 ## Other rules
 ### Who sees and does what
-- Anyone can change their own name, even to a colleague's. Wherever a call names its salesperson on a screen, it also shows the address that they sign in with.
+- Anyone can change their own name, even to a colleague's. Wherever a call names its salesperson on a screen, it also shows the address that they sign in with. Whatever anyone has typed, that reads forward and stays in view next to the name, which is cut off after two lines. A name in Arabic or Hebrew reads from the right.
 - Nobody joins without an admin's invitation, and a visitor sees nothing.
 - An invitation is that of the admin who last sent it. Disabling or demoting an admin withdraws those of theirs that haven't been accepted, and any whose sender is unknown. Enabling or promoting them brings none back. Someone who is only invited as an admin doesn't count as one for this.
 - **Everyone** sees the book without its contact details: each customer's places, rest, time off and wins, with the buyer and value of those wins.

@@ -101,6 +101,19 @@ h1 .badge { font-family: var(--font-sans); letter-spacing: 0; vertical-align: mi
 .called-off { background: none; box-shadow: none; color: var(--muted-foreground) }
 .called-off .day-tile { background: var(--muted); color: inherit }
 
+/* A browser works out the direction of an inline block's text apart from its neighbors', even if it
+   has the marks that end a plain <bdi>. The name gets two lines, so the address stays next to it. */
+.call bdi, .salesperson, .salesperson bdi { display: inline-block; max-width: 100%; vertical-align: bottom }
+.salesperson { white-space: normal; overflow-wrap: anywhere }
+.salesperson .name { max-height: 2lh; overflow: hidden }
+
+/* These wrap, so that what's typed in one can't push another column out of view. */
+td.typed { white-space: normal; overflow-wrap: anywhere }
+td .salesperson { min-width: 10rem }
+
+/* Accents can be piled on a letter until they cover the lines above and below it. */
+.call :is(h3, bdi:not(.name), .prose), td.typed { overflow: clip; overflow-clip-margin: 3px }
+
 /* Thanks */
 .wins { display: grid; gap: .3rem; margin: .3rem 0 0; padding: 0; list-style: none }
 .wins li { display: flex; gap: .5rem; margin: 0 }

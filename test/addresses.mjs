@@ -71,7 +71,7 @@ async function anythingTyped(office) {
     await check([`/calls/${id}`, `/customers/${customer_id}`, `/deals/${deal_id}`][round % 3]);
 
     async function check(path) {
-      for (const call of await office.look(path, 360, 700, 900, 1280)) {
+      for (const call of await office.look(path, 360, 700, 1000, 1280)) {
         const [names, addresses] = [placesOf("Zed", call), placesOf(address, call)];
         const where = `on ${path}, in round ${round}.`;
         assert.ok(names.length > 0 && addresses.length === names.length, `A name has no address ${where}`);

@@ -7,6 +7,7 @@ import ./badges { StatusBadge }
 import ./call_buttons { CallButtons }
 import ./contact_details { ContactDetails }
 import ./places_meter { PlacesMeter }
+import ./salesperson { Salesperson }
 import ./wording
 
 pub view CallCards(listed: [ShownCall], today: Date) {
@@ -34,12 +35,24 @@ view CallCard(call: ShownCall, today: Date) {
         <StatusBadge status={@terms.status}/>
       </h3>
       <p class="muted">
-        "{@terms.pitch.product} · {wording.dollars(@terms.pitch.value)} · Requested by {wording.salesperson(call)} · Managed by {call.manager}"
+        <bdi>{@terms.pitch.product}</bdi>
+        " · {wording.dollars(@terms.pitch.value)} · Requested by "
+        <Salesperson name={call.salesperson} address={call.salesperson_email}/>
+        " · Managed by {call.manager}"
       </p>
       if not call.topic.is_blank() { <p class="prose">{call.topic}</p> }
       if not call.note.is_blank() {
-        author = if call.is_note_by_salesperson { wording.salesperson(call) } else { call.note_by }
-        <p class="prose note"><strong>"{author}: "</strong>{call.note}</p>
+        <p class="prose note">
+          <strong>
+            if call.is_note_by_salesperson {
+              <Salesperson name={call.salesperson} address={call.salesperson_email}/>
+            } else {
+              {call.note_by}
+            }
+            ": "
+          </strong>
+          {call.note}
+        </p>
       }
       if call.awaits_new_manager {
         <p class="alert warning">

@@ -8,9 +8,20 @@ import ../../src/records { Status }
 import ../../src/shown_calls { ShownCall }
 import ./badges { StatusBadge }
 import ./layout { Shell }
+import ./salesperson { Salesperson }
 import ./wording
 
-data Row { id: Text, customer: Text, buyer: Text, salesperson: Text, day: Date, status: Status }
+// `salesperson` is what that column searches and sorts by.
+data Row {
+  id: Text,
+  customer: Text,
+  buyer: Text,
+  salesperson: Text,
+  name: Text,
+  address: Text,
+  day: Date,
+  status: Status,
+}
 
 Row is fields.Fields
 
@@ -20,7 +31,9 @@ fn Row.new(call: ShownCall) -> Row {
     id: terms.id,
     customer: call.customer,
     buyer: terms.pitch.buyer,
-    salesperson: wording.salesperson(call),
+    salesperson: "{salesperson.without_direction_marks(call.salesperson)} ({call.salesperson_email})",
+    name: call.salesperson,
+    address: call.salesperson_email,
     day: terms.day,
     status: terms.status,
   }
@@ -32,9 +45,9 @@ view HistoryScreen() at "/history" in Shell {
     status => data_table.FilterOption { value: status.name, label: wording.status(status) }
   )
   live columns = [
-    data_table.column("customer", "Customer", filter: true),
-    data_table.column("buyer", "Buyer"),
-    data_table.column("salesperson", "Salesperson"),
+    data_table.column("customer", "Customer", filter: true, cell_class: "typed"),
+    data_table.column("buyer", "Buyer", cell_class: "typed"),
+    data_table.column("salesperson", "Salesperson", cell_class: "typed"),
     data_table.column("day", "Day"),
     data_table.column("status", "Outcome", options: @outcomes),
   ]
@@ -47,10 +60,11 @@ view HistoryScreen() at "/history" in Shell {
       <h1>"Past calls"</h1><p>"Those of yours that were completed, declined or canceled."</p>
     </hgroup>
   </header>
-  <DataTable table={@table} label="Past calls" empty="You have no past calls yet.">
+  <DataTable table={@table} class="in-pane" label="Past calls" empty="You have no past calls yet.">
     view cell(row, field) {
       match field {
         "customer" => <a class="row-link named" href="/calls/{row.id}">{row.customer}</a>
+        "salesperson" => <Salesperson name={row.name} address={row.address}/>
         "day" => "{locale.date(row.day)}"
         "status" => <StatusBadge status={row.status}/>
         else => "{@table.cell_text(row, field)}"

@@ -4,7 +4,7 @@ import time { Date }
 import ../../share/days
 import ../../src/records { Stage, Status }
 import ../../src/roles { Role }
-import ../../src/shown_calls { Hitch, ShownCall }
+import ../../src/shown_calls { Hitch }
 
 pub table role(of: Role) -> Str {
   :salesperson     => "Salesperson"
@@ -24,17 +24,6 @@ pub table status(of: Status) -> Str {
   :completed => "Completed"
   :declined  => "Declined"
   :canceled  => "Canceled"
-}
-
-// Anyone can take any name, but not a colleague's address.
-pub fn salesperson(call: ShownCall) -> Text {
-  var name = ""
-  for char in call.salesperson.chars {
-    // These set the direction of the text that follows, and could have the address drawn backward.
-    if char is not '\u{202A}'..='\u{202E}' | '\u{2066}'..='\u{2069}' { name.push_char(char) }
-  }
-
-  "{name} ({call.salesperson_email})"
 }
 
 // Why a request can't be approved for the day that it asks for.
