@@ -1,10 +1,12 @@
 // The Industry and Product filters on Customers.
 import test_tabs { BrowserTab, css }
+import unicode
 import server/scenarios
 import ./account { signed_in }
 import ./book
 import ./helpers { add_customer, manager }
 import ./main { play }
+import ./spelling { Typing }
 
 with scenarios, test_tabs
 
@@ -36,5 +38,48 @@ test "a filter has one choice for all spellings, and an admin hands over everyon
     tab.type("New account manager", "Max (max@example.com)")
     tab.click("Hand over")
     expect max.send(Server.book.list()).map(it => it.manager) == ["Max", "Max", "Max", "Mia"]
+  })
+}
+
+test "the choices are those of the forms, and each lists just its customers, however it's typed" (
+  first: Typing,
+  second: Typing,
+  is_product: Bool,
+) {
+  set_time_limit(3m)
+
+  // Each group is one choice. The first has nothing that can be seen.
+  groups: List<List<Text>> = [
+    ["\u{ad}", "\u{200e}"],
+    ["50%, or: more"],
+    ["cafe bar"],
+    [first.text(), second.text(), "Café Bar"],
+  ]
+  play(() => {
+    mia = manager("Mia")
+    for number, spellings in groups {
+      for i, typed in spellings {
+        (industry, product) = if is_product {
+          ("Retail", typed[..])
+        } else {
+          (typed[..], "Payroll")
+        }
+
+        _ = add_customer(mia, "Shop {number}{i}", industry: industry, product: product)
+      }
+    }
+
+    known = mia.send(Server.book.categories())
+    offered = if is_product { known.products } else { known.industries }
+    tab = mia.open_tab("/customers")
+    choices = open_filter(tab, if is_product { "Product" } else { "Industry" })
+    expect choices.size == groups.size
+    for number, spellings in groups {
+      expect unicode.words(choices[number]) == unicode.words("{offered[number]} {spellings.size}")
+      choice = css("[popover] label:nth-of-type({number + 1})")
+      tab.click(choice)
+      expect names(tab) == List.filled_by(spellings.size, i => Text("Shop {number}{i}"))
+      tab.click(choice)
+    }
   })
 }

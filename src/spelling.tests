@@ -10,7 +10,7 @@ import ./records { Customer, Deal, Pitch }
 import ./state { State }
 
 // What typing or pasting can leave in a name.
-table Gap    | text: Str {
+pub table Gap    | text: Str {
   space      | " "
   two_spaces | "  "
   tab        | "\t"
@@ -18,7 +18,7 @@ table Gap    | text: Str {
   narrow     | "\u{202f}"
 }
 
-table Unseen      | text: Str {
+pub table Unseen      | text: Str {
   nothing         | ""
   zero_width      | "\u{200b}"
   soft_hyphen     | "\u{ad}"
@@ -26,10 +26,10 @@ table Unseen      | text: Str {
   byte_order_mark | "\u{feff}"
 }
 
-data Typing { gap: Gap, unseen: Unseen, is_padded: Bool, is_upper: Bool, has_loose_accent: Bool }
+pub data Typing { gap: Gap, unseen: Unseen, is_padded: Bool, is_upper: Bool, has_loose_accent: Bool }
 
 // One way to type "café bar".
-fn Typing.text(self) -> Text {
+pub fn Typing.text(self) -> Text {
   (gap, unseen) = (@gap.text, @unseen.text)
   padding = if @is_padded { gap } else { "" }
   accented = if @has_loose_accent { "e\u{301}" } else { "é" }
