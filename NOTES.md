@@ -34,6 +34,7 @@ Each says what the app does today.
 
 ### Customers
 - A customer can't be added or renamed to have another's name. Names, industries and products are compared without regard to case, extra spaces or invisible characters.
+- The Industry and Product filters have one choice for all the spellings that count as the same, which counts and lists all of those customers. Like the forms, it has the spelling of whichever was added first. Each row shows its own.
 - A paused customer isn't suggested, and no call with them can be requested or approved. Calls that were approved already stand.
 - While a customer's manager is disabled, the customer is listed as spared and a new request is refused. The reason given is that they're waiting for a new account manager, even if they're also paused or full. Waiting requests and approved calls stay, and a waiting one says why nobody is answering. A handover, or enabling the manager, ends that.
 - Having customers never prevents disabling. People shows how many a disabled person has to hand over.

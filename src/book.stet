@@ -1,8 +1,8 @@
 // The book of customers, as everyone in the company reads it.
 import time { Date }
-import unicode
 import server/backend { Now, User }
 import server/private_rows { Private }
+import ../share/choices { Spelling }
 import ./access
 import ./account
 import ./records { Contact, Customer, Profile }
@@ -14,6 +14,8 @@ import ./workload { Workload }
 pub data Entry {
   key id: Text,
   profile: Profile,
+  industry: Spelling,
+  product: Spelling,
   manager_id: Text,
   manager: Text,
   is_mine: Bool,
@@ -89,20 +91,17 @@ export query categories(user: User, db: State) -> Categories {
   }
 }
 
-// Returns the first spelling of each name, in alphabetical order.
-fn distinct(names: [Text]) -> List<Text> {
-  var spellings = Map<Text, Text>()
-  for name in names {
-    _ = spellings.get_or_insert(spelling.key(name), unicode.trim(name))
-  }
+fn distinct(names: [Text]) -> List<Text> { choices.distinct(names.map(spelled)).map(it => it.text) }
 
-  spellings.values().sorted_by(name => spelling.key(name))
-}
+// The page's table can't filter by an empty key, which a text with nothing visible would have.
+fn spelled(text: Str) -> Spelling { Spelling { key: "={spelling.key(text)}", text } }
 
 pub fn entry(db: State, user: User, id: Str, customer: Customer, today: Date) -> Entry {
   Entry {
     id,
     profile: customer.profile,
+    industry: spelled(customer.profile.industry),
+    product: spelled(customer.profile.product),
     manager_id: customer.manager_id,
     manager: account.name_of(db, customer.manager_id),
     is_mine: access.manages(user, customer),

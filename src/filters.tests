@@ -1,10 +1,12 @@
 // The Industry and Product filters on Customers.
+import calls { Edit }
 import test_tabs { BrowserTab, css }
 import unicode
-import server/scenarios
+import server/scenarios { becomes_true }
 import ./account { signed_in }
 import ./book
-import ./helpers { add_customer, manager }
+import ./customers
+import ./helpers { add_customer, listing, manager }
 import ./main { play }
 import ./spelling { Typing }
 
@@ -81,5 +83,28 @@ test "the choices are those of the forms, and each lists just its customers, how
       expect names(tab) == List.filled_by(spellings.size, i => Text("Shop {number}{i}"))
       tab.click(choice)
     }
+  })
+}
+
+test "a customer is still shown and found as they were typed, and a filter outlasts its spelling" {
+  play(() => {
+    mia = manager("Mia")
+    acme = add_customer(mia, "Acme", industry: "Fußball")
+    _ = (
+      add_customer(mia, "Birch", industry: "FUSSBALL"),
+      add_customer(mia, "Cedar", industry: "ＩＴ™"),
+    )
+    tab = mia.open_tab("/customers")
+    expect tab.texts(css("tbody td:nth-child(2)")) == ["Fußball", "FUSSBALL", "ＩＴ™"]
+    tab.type("Search", "ＩＴ™")
+    expect names(tab) == ["Cedar"]
+    tab.type("Search", "")
+
+    expect open_filter(tab, "Industry") == ["Fußball 2", "ＩＴ™ 1"]
+    tab.click(css("label", text: "Fußball 2"))
+    change = Edit.of(listing("Acme", industry: "Fußball"), listing("Acme", industry: "Health"))
+    _ = mia.send(Server.customers.update(acme, change))
+    expect becomes_true(15s, () => names(tab) == ["Birch"])
+    expect tab.texts(css("[popover] label")) == ["FUSSBALL 1", "Health 1", "ＩＴ™ 1"]
   })
 }

@@ -10,15 +10,15 @@ import ./records { Customer, Deal, Pitch }
 import ./state { State }
 
 // What typing or pasting can leave in a name.
-pub table Gap    | text: Str {
-  space      | " "
-  two_spaces | "  "
-  tab        | "\t"
-  no_break   | "\u{a0}"
-  narrow     | "\u{202f}"
+pub table Gap | text: Str {
+  space       | " "
+  two_spaces  | "  "
+  tab         | "\t"
+  no_break    | "\u{a0}"
+  narrow      | "\u{202f}"
 }
 
-pub table Unseen      | text: Str {
+pub table Unseen  | text: Str {
   nothing         | ""
   zero_width      | "\u{200b}"
   soft_hyphen     | "\u{ad}"
@@ -26,7 +26,13 @@ pub table Unseen      | text: Str {
   byte_order_mark | "\u{feff}"
 }
 
-pub data Typing { gap: Gap, unseen: Unseen, is_padded: Bool, is_upper: Bool, has_loose_accent: Bool }
+pub data Typing {
+  gap: Gap,
+  unseen: Unseen,
+  is_padded: Bool,
+  is_upper: Bool,
+  has_loose_accent: Bool,
+}
 
 // One way to type "café bar".
 pub fn Typing.text(self) -> Text {

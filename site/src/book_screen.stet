@@ -4,6 +4,7 @@ import fields
 import icons { Icon }
 import text_search
 import extra/data_table { DataTable, Query }
+import ../../share/choices { Spelling }
 import ../../src/account
 import ../../src/book { Entry }
 import ../../src/records { Contact }
@@ -38,14 +39,23 @@ fn searched_text(contact: Contact) -> Text {
   "{contact.name} {contact.email} {contact.phone} {digits}"
 }
 
+// The filter goes by a spelling's key, and the search by its text.
+fn category_column(field: Str, label: Str, spellings: [Spelling]) -> data_table.Column {
+  options =
+    choices.distinct(spellings).map(it => data_table.FilterOption { value: it.key, label: it.text })
+  data_table.column("{field}.key", label, options: options, searchable: false, also_shows: [
+    "{field}.text",
+  ])
+}
+
 view BookScreen() at "/customers" in Shell {
   live me = await Server.account.me()
   live entries = await Server.book.list()
   live contacts = await Server.book.contacts()
   live columns = [
     data_table.column("entry.profile.name", "Customer", also_shows: ["contact_text"]),
-    data_table.column("entry.profile.industry", "Industry", filter: true),
-    data_table.column("entry.profile.product", "Product", filter: true),
+    category_column("entry.industry", "Industry", @entries.map(entry => entry.industry)),
+    category_column("entry.product", "Product", @entries.map(entry => entry.product)),
     data_table.column("entry.manager", "Manager", filter: true),
     data_table.column("left", "This quarter", searchable: false),
     data_table.column("rest", "Rest", searchable: false),
@@ -102,6 +112,8 @@ view BookScreen() at "/customers" in Shell {
             }
           </span>
         </a>
+        "entry.industry.key" => "{row.entry.industry.text}"
+        "entry.product.key" => "{row.entry.product.text}"
         "left" if row.entry.is_paused => <span class="badge warning">"Paused"</span>
         "left" => <PlacesMeter usage={row.entry.workload.this_quarter}/>
         "rest" => "{wording.rest(row.entry.workload.days_rested)}"
