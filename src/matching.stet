@@ -54,6 +54,13 @@ export query for_deal(
     })
   }
 
+  // The buyer is in neither list.
+  claim if succeeds {
+    db.deals.row(id) is some(deal)
+      and leaves_out(result.suggested, deal.pitch.buyer)
+      and leaves_out(result.spared, deal.pitch.buyer)
+  }
+
   pitch = access.deal(db, user, id).pitch
   wanted = Wanted { deal_id: id, pitch, today: db.today(now), first, last }
   check_days(wanted)
@@ -80,6 +87,7 @@ fn check_days(wanted: Wanted) {
 fn ranked_matches(db: State, user: User, wanted: Wanted) -> Matches {
   claim if db.deals.row(wanted.deal_id)?.owner_id == user.id { succeeds }
   claim if succeeds { are_suggestions(result.suggested, db, wanted) }
+  claim if succeeds { leaves_out(result.spared, wanted.pitch.buyer) }
 
   var matches = all_matches(db, user, wanted)
   matches.sort_by(it => spelling.key(it.entry.profile.name))
@@ -262,10 +270,16 @@ spec fn are_suggestions(suggested: [Match], db: State, wanted: Wanted) -> Bool {
   are_true and miss_nobody and are_in_order
 }
 
-// The customer has something in common with the buyer, and hasn't been asked about this deal.
+spec fn leaves_out(listed: [Match], name: Text) -> Bool {
+  every one in listed { spelling.key(one.entry.profile.name) != spelling.key(name) }
+}
+
+// The customer has something in common with the buyer, isn't the buyer, and hasn't been asked about
+// this deal.
 spec fn is_candidate(db: State, id: Text, wanted: Wanted) -> Bool {
   db.customers.row(id) is some(customer)
     and true_fit(customer.profile, wanted.pitch) is not none
+    and spelling.key(customer.profile.name) != spelling.key(wanted.pitch.buyer)
     and every call_id: Text {
       if db.calls.row(call_id) is some(call)
           and call.deal_id == wanted.deal_id

@@ -25,7 +25,7 @@ pub data Customer {
 
 pub data Away { customer: Int, first: Date, last: Date, is_removed: Bool = false }
 
-pub data Deal { owner: Person, value: Int, stage: Stage = :open }
+pub data Deal { owner: Person, value: Int, stage: Stage = :open, buyer: Text = "Globex" }
 
 pub data Call {
   deal: Int,
@@ -64,6 +64,7 @@ pub type Step =
   | cancel(call: Int)
   | complete(call: Int)
   | set_stage(deal: Int, stage: Stage)
+  | set_buyer(deal: Int, buyer: Text)
   | thank(customer: Int)
   | set_limit(customer: Int, limit: Int)
   | set_paused(customer: Int, is_paused: Bool)
@@ -127,6 +128,7 @@ pub fn Model.allows(self, by: Person, step: Step) -> Bool {
   match step {
     :request(deal, customer, day) => @deals[deal].owner == by
       and @deals[deal].stage is :open
+      and not @is_buyer(customer, deal)
       and not @was_asked(customer, deal)
       and not @customers[customer].is_paused
       and not @disabled.has(@customers[customer].manager)
@@ -134,6 +136,9 @@ pub fn Model.allows(self, by: Person, step: Step) -> Bool {
     :approve(i, _) | :move(i, _) | :decline(i) | :cancel(i) | :complete(i) =>
       @allows_for_call(by, step, @calls[i])
     :set_stage(deal, _) => @deals[deal].owner == by or by is :admin
+    :set_buyer(deal, buyer) => @deals[deal].owner == by
+      and (@deals[deal].buyer == buyer
+        or not @calls.any(call => call.deal == deal and call.is_booked()))
     :thank(customer) =>
       @customers[customer].manager == by and @wins(customer).any(call => not call.is_thanked)
     :set_limit(customer, _) | :set_paused(customer, _) => @customers[customer].manager == by
@@ -186,6 +191,10 @@ fn Model.keeps_gap(self, customer: Int, day: Date, gap: Int) -> Bool {
     .all(call => min(day, call.day).plus_days(gap) is some(rested) and rested <= max(day, call.day))
 }
 
+fn Model.is_buyer(self, customer: Int, deal: Int) -> Bool {
+  @customers[customer].name.equals_no_case_ascii(@deals[deal].buyer.trim())
+}
+
 fn Model.was_asked(self, customer: Int, deal: Int) -> Bool {
   @calls_with(customer).any(call => call.deal == deal and call.status is not :declined | :canceled)
 }
@@ -205,6 +214,7 @@ fn Model.apply(edit self, step: Step) {
         if call.deal == deal and stage is not :open and is_to_come { call.status = :canceled }
       }
     }
+    :set_buyer(deal, buyer) => @deals[deal].buyer = buyer
     :thank(customer) => for i in 0..@calls.size {
       if @calls[i].customer == customer and @is_win(@calls[i]) { @calls[i].is_thanked = true }
     }
@@ -275,7 +285,7 @@ pub data Offer { name: Text, day: Date?, left: Int?, is_spoken_for: Bool }
 pub fn Model.matches(self, deal: Int, first: Date, last: Date) -> (List<Offer>, List<Offer>) {
   var ranked = List<((Bool, Bool, Int, Int, Text), Offer)>(), spared = List<Offer>()
   for i, customer in @customers {
-    if @was_asked(i, deal) { continue }
+    if @is_buyer(i, deal) or @was_asked(i, deal) { continue }
     day = @first_free(i, first)
     offer = Offer {
       name: customer.name,

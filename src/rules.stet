@@ -275,6 +275,16 @@ pub fn requests_can_be_answered(before: State, after: State, members: Members) -
   })
 }
 
+// A call stays if the names come to match later.
+pub fn buyer_is_not_asked(before: State, after: State) -> Bool {
+  after.calls.all_changes(before.calls, (_, was, now) => {
+    (none, some(added)) = (was, now) else return true
+    customer = after.customers.get(added.customer_id) else return false
+    deal = after.deals.get(added.deal_id) else return false
+    spelling.key(customer.profile.name) != spelling.key(deal.pitch.buyer)
+  })
+}
+
 // Otherwise a salesperson could turn an approved call into one that the manager never approved.
 pub fn approved_buyers_stay(before: State, after: State) -> Bool {
   after.deals.all_changes(before.deals, (id, was, now) => {

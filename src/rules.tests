@@ -233,6 +233,15 @@ test "a disabled manager's customer gets no new request, though a waiting one ca
   expect is_allowed(before, edit tx, db => db.calls.put("new", call(:requested))) != is_disabled
 }
 
+test "the buyer gets no new request, though one that's waiting goes on" {
+  buyer = each("Acme", " ACME ", "Acme Inc")
+  var before = with_calls([call(:requested)])
+  before.deals.put("globex", Deal { ..deal("sam"), pitch: pitch(buyer) })
+  expect who_may(before, db => db.calls.put("new", call(:requested))).join(" ")
+    == if buyer == "Acme Inc" { "sam" } else { "" }
+  expect who_may(before, db => db.calls.put("0", call(:approved))) == ["mia"]
+}
+
 test "a deal's buyer is fixed while it has a booked call, and its value isn't" {
   status = each(Status.all)
   before = with_calls([call(status)])

@@ -79,6 +79,13 @@ test "an industry and a product match, however they're typed" (first: Typing, se
   expect found.suggested.map(it => it.fit) == [:both]
 }
 
+test "the buyer isn't suggested, however it's typed" (first: Typing, second: Typing) {
+  var db = book_of([listing(first.text()), listing("cafe bar"), listing("café bar inc")])
+  db.deals.insert("cafe", Deal { pitch: helpers.pitch(second.text()), owner_id: "sam" })
+  found = matching.for_deal(fake_user("sam"), db, now, "cafe", db.today(now), db.today(now))
+  expect found.suggested.map(it => it.entry.id) == ["1", "2"] and found.spared.is_empty()
+}
+
 test "the forms offer an industry once, however it's typed" (first: Typing, second: Typing) {
   db = book_of([listing("Acme", industry: first.text()), listing("Birch", industry: second.text())])
   expect book.categories(fake_user("mia"), db).industries.size == 1

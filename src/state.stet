@@ -230,6 +230,12 @@ pub State is saved_state.Stored {
     )
     proved require kept_managers
 
+    kept_references = tx.keeps_rule(
+      "no call is requested with a customer who has the name of its deal's buyer",
+      rules.buyer_is_not_asked(before, after),
+    )
+    proved require kept_references
+
     kept_buyers =
       tx.keeps_rule("an approved call keeps its buyer", rules.approved_buyers_stay(before, after))
     proved require kept_buyers

@@ -11,7 +11,7 @@ import ./company
 import ./customers { Listing }
 import ./deals
 import ./handover { Assignment }
-import ./helpers { add_deal, listing, seen_by }
+import ./helpers { add_deal, listing, pitch, seen_by }
 import ./main { play }
 import ./matching
 import ./model { Customer, Model, Offer, Person, Step, Zone, quarter_of }
@@ -71,7 +71,7 @@ test "a few stories have each kind of step both accepted and refused" {
     }
   }
 
-  expect outcomes.size == 17 * 2 - 1  // A wait is never refused.
+  expect outcomes.size == 18 * 2 - 1  // A wait is never refused.
 }
 
 // ## Making up a story
@@ -118,7 +118,7 @@ fn any_step(edit dice: random.Rng, model: Model) -> Step {
     return :set_disabled(away, false)
   }
 
-  match dice.below(38) {
+  match dice.below(40) {
     0..=6 => request
     7..=12 => :approve(any_call(edit dice, model, :requested) else return request, day)
     13..=14 => :move(any_call(edit dice, model, :approved) else return request, day)
@@ -139,6 +139,7 @@ fn any_step(edit dice: random.Rng, model: Model) -> Step {
     32..=33 => :set_gap(customer, one_of(edit dice, [0, 1, 2, 90]))
     34..=35 => :add_away(customer, day, model.in_days(one_of(edit dice, [-1, 0, 1, 1, 30, 200])))
     36 => if model.away.is_empty() { request } else { :remove_away(dice.below(model.away.size)) }
+    37..=38 => :set_buyer(deal, one_of(edit dice, [" ACME ", "Acme Inc", "birch"]))
     else => :wait(one_of(edit dice, [6, 6, 24, 30 * 24, 31 * 24, 91 * 24]))
   }
 }
@@ -158,7 +159,7 @@ fn one_of<T: Copy + Owned>(edit dice: random.Rng, choices: [T]) -> T {
 
 fn right_person(model: Model, step: Step) -> Person {
   match step {
-    :request(deal, _, _) | :set_stage(deal, _) => model.deals[deal].owner
+    :request(deal, _, _) | :set_stage(deal, _) | :set_buyer(deal, _) => model.deals[deal].owner
     :cancel(i) | :complete(i) => model.deals[model.calls[i].deal].owner
     :approve(i, _) | :move(i, _) | :decline(i) => model.customers[model.calls[i].customer].manager
     :thank(i) | :set_limit(i, _) | :set_paused(i, _) | :set_gap(i, _) | :add_away(i, _, _) =>
@@ -186,7 +187,7 @@ fn Real.new(model: Model) -> Real {
     customer_ids: model.customers.map(
       it => clients[Int(it.manager)].send(Server.customers.add(listing_of(it)))
     ),
-    deal_ids: model.deals.map(it => add_deal(clients[Int(it.owner)], "Globex", it.value)),
+    deal_ids: model.deals.map(it => add_deal(clients[Int(it.owner)], it.buyer, it.value)),
     clients,
   }
 }
@@ -216,6 +217,11 @@ fn Real.take_step(edit self, model: Model, by: Person, step: Step) {
     :complete(i) => client.send(Server.references.complete(@seen(i)))
     :set_stage(i, stage) =>
       client.send(Server.deals.set_stage(@deal_ids[i], Seen.of(model.deals[i].stage), stage))
+    :set_buyer(i, buyer) => {
+      deal = model.deals[i]
+      change = Edit.of(pitch(deal.buyer, deal.value), pitch(buyer, deal.value))
+      _ = client.send(Server.deals.update(@deal_ids[i], change))
+    }
     :thank(i) => {
       champions = client.send(Server.thanks.board()).champions
       owed = champions.filter(it => it.id == @customer_ids[i]).flat_map(it => it.owed)
