@@ -21,6 +21,7 @@ Each says what the app does today.
 13. No change by a signed-in person who isn't an admin removes someone else's name.
 14. A search lists each customer once, and always finds one whose own name, industry, product and manager have all of its words.
 15. No customer is found by contact details that have since been replaced.
+16. No call is requested with a customer who has the name of that deal's buyer.
 
 ## Other rules
 ### Who sees and does what
@@ -62,6 +63,7 @@ Each says what the app does today.
 ### Calls
 - "Today" is in the company's time zone, which is UTC until an admin sets it.
 - A request is refused if the deal already has a waiting, approved or completed call with that customer.
+- A request for a customer with the buyer's name (rule 16) says that they're the buyer, whatever else is wrong with it, unless the deal has closed. The two are compared as customers' names are. A call goes on as usual if the names come to match later, and neither edit is refused for that.
 - The salesperson or the account manager marks a call as completed, on its day or later.
 - A waiting request is declined by the account manager, or canceled by its salesperson.
 - Either of them can cancel an approved call before its day.
@@ -72,6 +74,7 @@ Each says what the app does today.
 
 ### Suggestions
 - The salesperson chooses the first and last day that suit the buyer, which start as 7 and 30 days from today. Days that are out of order, past or beyond next quarter are refused.
+- A customer with the buyer's name is neither suggested nor listed as spared for that deal.
 - A customer is suggested only with a free day among those. The first one is shown with its quarter's places, and the request form starts on it.
 - A customer with none is listed as spared, with their next free day after those dates, if any. One who is paused or needs a new manager is given that reason instead, and no day.
 - A suggested customer is *spoken for* if their waiting requests in that first free day's quarter, for today or later, are at least as many as its places left. They're marked, and come after everyone who isn't, whatever their fit. They can still be asked.

@@ -153,6 +153,8 @@ fn match_for(
   }
 
   fit = try fit_of(customer.profile, wanted.pitch)
+  if is_same(customer.profile.name, wanted.pitch.buyer) { return none }
+
   entry = book.entry(db, user, id, customer, wanted.today)
   opening = opening_of(db, entry, customer, wanted)
   has_declined = its_calls.any(((_, call)) => call.customer_id == id and call.status is :declined)

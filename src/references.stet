@@ -10,6 +10,7 @@ import ./free_days
 import ./places
 import ./records { Call, Customer, Note }
 import ./shown_calls { ShownCall, Terms }
+import ./spelling
 import ./state { State }
 
 export query get(user: User, db: State, now: Now, id: Text) -> ShownCall {
@@ -54,6 +55,12 @@ export mutation request(
   deal = access.own_deal(db, user, deal_id)
   customer = access.customer(db, user, customer_id)
   if deal.stage is not :open { fail calls.invalid(deal_is_closed) }
+  if spelling.key(customer.profile.name) == spelling.key(deal.pitch.buyer) {
+    fail calls.invalid(
+      "{customer.profile.name} is this deal's buyer, and can't be its own reference."
+    )
+  }
+
   if access.calls_for_deal(db, user, deal_id)
       .any(((_, call)) => call.customer_id == customer_id and not call.is_called_off()) {
     fail calls.invalid("{customer.profile.name} has already been asked about this deal.")
