@@ -36,17 +36,20 @@ fn acme() -> Listing {
   listed("Acme", "Retail", "Dana Reyes", "CFO", "dana@north.example", "(415) 555-0142")
 }
 
+fn birch() -> Listing {
+  listed("Birch", "Health", "Dana Muñoz", "Controller", "dm@south.example", "020 7946 0958")
+}
+
 // Mia manages all three customers.
 data Book { mia: TestClient, acme: Text, birch: Text, cedar: Text }
 
 fn Book.new() -> Book {
   go_to("2027-01-08")
   mia = manager("Mia")
-  birch = listed("Birch", "Health", "Dana Muñoz", "Controller", "dm@south.example", "020 7946 0958")
   cedar = listed("Cedar", "Retail", "Eli Stone", "CFO", "eli@north.example", "")
   Book {
     cedar: mia.send(Server.customers.add(cedar)),
-    birch: mia.send(Server.customers.add(birch)),
+    birch: mia.send(Server.customers.add(birch())),
     acme: mia.send(Server.customers.add(acme())),
     mia,
   }
@@ -95,7 +98,29 @@ test "a phone number is found as it was written, and as its digits run together"
     }
 
     expect search(tab, "031234") == ["Dune Kei Sato"]
-    expect search(tab, "5550143").is_empty() and search(tab, "415-555-0142").is_empty()
+    expect search(tab, "5550143").is_empty()
+  })
+}
+
+test "a phone number is found however it's punctuated, by those who may see it" {
+  play(() => {
+    (book, sam) = (Book(), salesperson("Sam"))
+    with_eli = listed("Birch", "Retail", "Eli Stone", "", "eli@south.example", "+1 (212) 555-0199")
+    _ = book.mia.send(Server.customers.update(book.birch, Edit.of(birch(), with_eli)))
+    (mia, outsider) = (book.mia.open_tab("/customers"), sam.open_tab("/customers"))
+    for (typed, found) in [
+      ("415-555-0142", "Acme Dana Reyes"),
+      ("(415)555-0142", "Acme Dana Reyes"),
+      ("415/555.0142", "Acme Dana Reyes"),
+      ("retail 415-555-0142", "Acme Dana Reyes"),
+      ("+12125550199", "Birch Eli Stone"),
+      ("212-555-0199", "Birch Eli Stone"),
+      ("415-555-0143", ""),
+      ("+14155550142", ""),
+    ] {
+      expect search(mia, typed).join(", ") == found
+      expect search(outsider, typed).is_empty()
+    }
   })
 }
 
