@@ -270,8 +270,9 @@ test "an admin ticks what's found and hands it over, and then only its new manag
 
 // ## A plain model
 
-// The texts are in lower case and without accents. `contact` is empty if Mia may not see it.
-data Plain { name: Text, own: List<Text>, person: Text, contact: List<Text> }
+// The texts are in lower case and without accents. `contact` is empty if Mia may not see it, and so
+// are the number's `digits`.
+data Plain { name: Text, own: List<Text>, person: Text, contact: List<Text>, digits: Text = "" }
 
 const plain_book: List<Plain> = [
   Plain {
@@ -279,12 +280,14 @@ const plain_book: List<Plain> = [
     own: ["acme", "retail", "payroll", "mia"],
     person: "Dana Reyes",
     contact: ["dana reyes", "dana@north.example", "(415) 555-0142", "4155550142"],
+    digits: "4155550142",
   },
   Plain {
     name: "Birch",
     own: ["birch", "health", "payroll", "mia"],
     person: "Dana Muñoz",
     contact: ["dana munoz", "dm@south.example", "020 7946 0958", "02079460958"],
+    digits: "02079460958",
   },
   Plain {
     name: "Cedar",
@@ -295,13 +298,20 @@ const plain_book: List<Plain> = [
   Plain { name: "Dune", own: ["dune", "retail", "payroll", "max"], person: "", contact: [] },
 ]
 
+fn Plain.contact_has(self, word: Str) -> Bool {
+  var bare: Text = word
+  for mark in ["+", "-", ".", "/", "(", ")"] { bare = bare.replace(mark, "") }
+  @contact.any(text => text.contains(word)) or (bare != "" and @digits.contains(bare))
+}
+
 fn plain_search(typed: Str) -> List<Text> {
   words = typed.words().list()
   plain_book
-    .filter(it => words.all(word => (it.own + it.contact).any(text => text.contains(word))))
+    .filter(
+      it => words.all(word => it.own.any(text => text.contains(word)) or it.contact_has(word))
+    )
     .map(it => {
-      is_in_contact = words.any(word => it.contact.any(text => text.contains(word)))
-      if is_in_contact { Text("{it.name} {it.person}") } else { it.name }
+      if words.any(word => it.contact_has(word)) { Text("{it.name} {it.person}") } else { it.name }
     })
 }
 
@@ -320,6 +330,27 @@ test "the search agrees with a plain model, on pieces of what's in the book" (se
         typed.add("{text[start..].first_bytes(1 + dice.below(5))} ")
       }
 
+      expect search(tab, typed) == plain_search(typed)
+    }
+  })
+}
+
+test "the search agrees with a plain model, on numbers with any punctuation" (seed: u32) {
+  set_time_limit(3m)
+  play(() => {
+    (book, _) = (Book(), add_customer(manager("Max"), "Dune"))
+    tab = book.mia.open_tab("/customers")
+    var dice = random.new(seed)
+    for _ in 0..8 {
+      // These are Acme's, Birch's, and Dune's, which Mia may not see.
+      number = ["4155550142", "02079460958", "5550142"][dice.below(3)]
+      var typed = ""
+      for digit in number[dice.below(number.size)..].first_bytes(1 + dice.below(6)).chars {
+        marks = ["", "", "", "", "+", "-", ".", "/", "(", ")", " ", " - ", " / ", "x", "_"]
+        typed.add("{marks[dice.below(marks.size)]}{digit}")
+      }
+
+      typed.add(["", "", ")", " retail", " +", " ."][dice.below(6)])
       expect search(tab, typed) == plain_search(typed)
     }
   })
