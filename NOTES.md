@@ -46,7 +46,7 @@ Each says what the app does today.
 ### Searching the customers
 - Each word that's typed has to be part of the customer's name, industry, product or manager, or of their contact's name, email address or phone number, whatever its case or accents. The job title isn't searched. Paused customers are found too.
 - A contact is searched only for someone who may see it (rule 5). For anyone else, the results don't depend on it.
-- A phone number is found as it was written, and as its digits run together. So "4155550142" finds (415) 555-0142, but "415-555-0142" doesn't. A word that reads as a number with thousands separators, such as "415.555.0142", is also looked for without them, as in the other columns.
+- A phone number is found as it was written, and as its digits run together. A word that has a digit, and otherwise only digits and the marks + - . / ( ), is also looked for in those by its digits alone. So "4155550142" and "415-555-0142" both find (415) 555-0142. A word that reads as a number with thousands separators, such as "1,000", is also looked for without them, in every column.
 - If any of the words is in the contact, that person's name is shown under the customer's, even if the word is in the customer's own columns too.
 
 ### Time off

@@ -15,28 +15,69 @@ import ./wording
 
 // `left` and `rest` are what those two columns sort by. The contact's fields are empty for anyone
 // who may not see it.
-data Row { entry: Entry, left: Int, rest: Int, contact_name: Text, contact_text: Text }
+data Row {
+  entry: Entry,
+  left: Int,
+  rest: Int,
+  contact_name: Text,
+  contact_text: Text,
+  phone_digits: Text,
+}
 
 Row is fields.Fields
 
 fn Row.new(entry: Entry, contact: Contact?) -> Row {
+  // Folding turns digits such as ３ into 3.
+  phone_digits = digits_of(text_search.fold(contact?.phone else ""))
   Row {
     entry,
     left: if entry.is_paused { 0 } else { entry.workload.this_quarter.left },
     rest: entry.workload.days_rested else Int.max_value(),
     contact_name: contact?.name else "",
-    contact_text: contact.map(searched_text) else "",
+
+    // A word has no spaces, so it can't match across two parts.
+    contact_text: contact.map(it => Text("{it.name} {it.email} {it.phone} {phone_digits}")) else "",
+    phone_digits,
   }
 }
 
-// What the search reads of a contact. A word has no spaces, so it can't match across two parts.
-fn searched_text(contact: Contact) -> Text {
+fn digits_of(text: Str) -> Text {
   var digits = ""
-  for byte in text_search.fold(contact.phone).bytes {  // Folding turns digits such as ３ into 3.
+  for byte in text.bytes {
     if byte.is_digit() { digits.push(byte) }
   }
 
-  "{contact.name} {contact.email} {contact.phone} {digits}"
+  digits
+}
+
+const number_characters = ascii_set("0123456789+-./()")
+
+// Digits alone don't count, since the table finds those by itself.
+fn is_punctuated(word: Str) -> Bool {
+  word.bytes.all(byte => number_characters.has(byte)) and digits_of(word) != word
+}
+
+// The table looks for a word as it was typed. So if the phone number has the digits of one of these
+// `parts`, that part is added to the row's text.
+fn Row.with_number_as(self, parts: [Text]) -> Row {
+  var row = copy self
+  for part in parts {
+    digits = digits_of(part)
+    if digits.is_empty() {
+      // A word such as "-" has to be in the row itself, and not just in a part that's added.
+      if not @has_word(part) { return copy self }
+    } else if @phone_digits.contains(digits) {
+      row.contact_text.add(" {part}")
+    }
+  }
+
+  row
+}
+
+fn Row.has_word(self, word: Str) -> Bool {
+  profile = @entry.profile
+  texts: [Str] = [profile.name, profile.industry, profile.product, @entry.manager, @contact_text]
+  texts.any(text => text_search.contains(text, word))
 }
 
 // The filter goes by a spelling's key, and the search by its text.
@@ -62,12 +103,19 @@ view BookScreen() at "/customers" in Shell {
   ]
   live contact_by_id = Map.of(@contacts, it => (it.customer_id, it.contact))
   live rows = @entries.map(entry => Row(entry, @contact_by_id.get(entry.id)))
+  var query = Query {}
+
+  // These are kept apart from the table, so that typing any other word doesn't rebuild the rows.
+  live punctuated = @query.search_words().filter(word => is_punctuated(word))
+  live searched_rows = @rows.map(row => row.with_number_as(@punctuated))
   live table = data_table.table(
-    @rows,
+    @searched_rows,
     row => row.entry.id,
     @columns,
+    @query,
     default_sort: "entry.profile.name",
     selectable: @me.role is :admin,
+    on.query: @query = value,
   )
 
   // The table also finds a word such as 415.555.0142 as a plain number, and doesn't say where. So
