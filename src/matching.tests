@@ -1,5 +1,5 @@
 import test_tabs { BrowserTab, css }
-import server/scenarios { wait }
+import server/scenarios { becomes_true, wait }
 import ./account { signed_in }
 import ./customers
 import ./helpers {
@@ -199,6 +199,31 @@ test "days that are out of order, past or beyond next quarter are refused, and c
     expect tab.count(css(".suggestion")) == 0
     choose_days(tab, "2027-01-08", "2027-06-30")
     expect tab.texts(css(suggested_names)) == ["Acme"] and not tab.is_visible(refusal)
+  })
+}
+
+test "overnight, the refusal takes the list's place, and new days bring back one that keeps up" {
+  set_time_limit(2m)
+  play(() => {
+    office = Office.in_january(limit: 2)
+    (birch, _) = (add_customer(office.mia, "Birch"), add_customer(office.mia, "Cedar"))
+    tab = office.sam.open_tab("/deals/{add_deal(office.sam, "Hooli")}")
+    choose_days(tab, "2027-01-08", "2027-01-08")
+    expect tab.texts(css(suggested_names)) == ["Acme", "Birch", "Cedar"]
+
+    go_to("2027-01-09", hour: 0)
+    wait(5s)
+    expect tab.count(css(".suggestion, .spared, .empty")) == 0
+    office.mia.send(Server.customers.set_paused(office.acme, true))
+    wait(5s)
+    expect tab.count(css(".suggestion, .spared, .empty")) == 0 and not tab.is_visible("Dismiss")
+    expect tab.texts(css("main .alert")) == ["The first day has passed. Choose today or later."]
+
+    choose_days(tab, "2027-01-09", "2027-01-09")
+    expect tab.texts(css("{suggested_names}, .free-day, .spared li, main .alert"))
+      == ["Birch", "Free on January 9", "Cedar", "Free on January 9", "Acme is paused."]
+    office.mia.send(Server.customers.set_paused(birch, true))
+    expect becomes_true(15s, () => tab.texts(css(suggested_names)) == ["Cedar"])
   })
 }
 
