@@ -1,6 +1,7 @@
 import test_tabs { BrowserTab, css }
 import server/scenarios { becomes_true, wait }
 import ./account { signed_in }
+import ./company
 import ./customers
 import ./helpers {
   Office, add_away, add_customer, add_deal, cancel_call, complete_call, go_to, matches, set_gap,
@@ -224,6 +225,47 @@ test "overnight, the refusal takes the list's place, and new days bring back one
       == ["Birch", "Free on January 9", "Cedar", "Free on January 9", "Acme is paused."]
     office.mia.send(Server.customers.set_paused(birch, true))
     expect becomes_true(15s, () => tab.texts(css(suggested_names)) == ["Cedar"])
+  })
+}
+
+type Happening = next_day | zone_behind | zone_ahead | pause | resume | booking
+
+// It starts on April 1 in UTC, so a zone that's behind brings back a day and a quarter.
+test "a deal that's left open shows what a new tab does, whatever happens" (
+  happenings: [Happening; 5],
+  first: u8,
+  last: u8,
+) {
+  set_time_limit(3m)
+  play(() => {
+    go_to("2027-04-01", hour: 5)
+    (office, admin) = (Office(limit: 5), signed_in("admin"))
+    days = ["2027-03-31", "2027-04-01", "2027-04-02", "2027-07-01"]
+    address =
+      "/deals/{add_deal(office.sam, "Hooli")}?first={days[first % 3]}&last={days[1 + last % 3]}"
+    tab = office.sam.open_tab(address)
+    var today = 1
+    for happening in happenings {
+      match happening {
+        :next_day => {
+          today += 1
+          go_to("2027-04-0{today}", hour: 5)
+        }
+        :zone_behind => admin.send(Server.company.set_time_zone("Pacific/Honolulu"))
+        :zone_ahead => admin.send(Server.company.set_time_zone("UTC"))
+        :pause | :resume =>
+          office.mia.send(Server.customers.set_paused(office.acme, happening is :pause))
+        :booking => {
+          office.mia.send(Server.customers.set_paused(office.acme, false))
+          _ = office.approved("2027-04-20")
+        }
+      }
+
+      wait(5s)
+      fresh = office.sam.open_tab(address)
+      expect tab.screen() == fresh.screen()
+      fresh.close()
+    }
   })
 }
 
