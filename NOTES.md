@@ -73,7 +73,7 @@ Each says what the app does today.
 - An email that's held up is dropped if its news is no longer true. One for the account manager goes to whoever has the customer when it's sent.
 
 ### Suggestions
-- The salesperson chooses the first and last day that suit the buyer, which start as 7 and 30 days from today. Days that are out of order, past or beyond next quarter are refused.
+- The salesperson chooses the first and last day that suit the buyer, which start as 7 and 30 days from today. Days that are out of order, past or beyond next quarter are refused. The refusal takes the place of the suggested and spared customers, even on a page that was opened while the days were acceptable.
 - A customer with the buyer's name is neither suggested nor listed as spared for that deal.
 - A customer is suggested only with a free day among those. The first one is shown with its quarter's places, and the request form starts on it.
 - A customer with none is listed as spared, with their next free day after those dates, if any. One who is paused or needs a new manager is given that reason instead, and no day.

@@ -1,5 +1,4 @@
 // Which customers to suggest for a deal, and in what order.
-import calls
 import time { Date }
 import server/backend { Now, User }
 import ../share/quarters
@@ -28,7 +27,9 @@ pub data Match {
 }
 
 // Those who are `spared` would fit, but need a new manager, are paused or aren't free in time.
-pub data Matches { suggested: List<Match>, spared: List<Match> }
+// `refusal` says what's wrong with the buyer's days. Those can go wrong while a page is open, and a
+// query that failed then would leave its last answer on the screen.
+pub data Matches { suggested: List<Match>, spared: List<Match>, refusal: Text? = none }
 
 // `first` and `last` are the first and last day that suit the buyer.
 export query for_deal(
@@ -41,10 +42,15 @@ export query for_deal(
 ) -> Matches {
   claim if db.deals.row(id)?.owner_id == user.id {
     succeeds
-      == (db.today(now) <= first <= last and quarters.of(last) <= quarters.of(db.today(now)) + 1)
+      and (result.refusal is none)
+        == (db.today(now) <= first <= last and quarters.of(last) <= quarters.of(db.today(now)) + 1)
   }
 
-  claim if succeeds {
+  claim if succeeds and result.refusal is not none {
+    result.suggested.is_empty() and result.spared.is_empty()
+  }
+
+  claim if succeeds and result.refusal is none {
     db.deals.row(id) is some(deal) and are_suggestions(result.suggested, db, Wanted {
       deal_id: id,
       pitch: deal.pitch,
@@ -63,30 +69,32 @@ export query for_deal(
 
   pitch = access.deal(db, user, id).pitch
   wanted = Wanted { deal_id: id, pitch, today: db.today(now), first, last }
-  check_days(wanted)
+  if refusal_of_days(wanted) is some(refusal) {
+    return Matches { suggested: [], spared: [], refusal }
+  }
+
   ranked_matches(db, user, wanted)
 }
 
 // What a salesperson wants a reference for, and when.
 data Wanted { deal_id: Text, pitch: Pitch, today: Date, first: Date, last: Date }
 
-fn check_days(wanted: Wanted) {
-  if wanted.last < wanted.first {
-    fail calls.invalid("The last day can't be before the first.", field: "last")
-  }
-
-  if wanted.first < wanted.today {
-    fail calls.invalid("The first day has passed. Choose today or later.", field: "first")
-  }
-
+fn refusal_of_days(wanted: Wanted) -> Text? {
+  if wanted.last < wanted.first { return "The last day can't be before the first." }
+  if wanted.first < wanted.today { return "The first day has passed. Choose today or later." }
   if quarters.of(wanted.last) > quarters.of(wanted.today) + 1 {
-    fail calls.invalid("Choose days in this quarter or the next.", field: "last")
+    return "Choose days in this quarter or the next."
   }
+
+  none
 }
 
 fn ranked_matches(db: State, user: User, wanted: Wanted) -> Matches {
   claim if db.deals.row(wanted.deal_id)?.owner_id == user.id { succeeds }
-  claim if succeeds { are_suggestions(result.suggested, db, wanted) }
+  claim if succeeds {
+    result.refusal is none and are_suggestions(result.suggested, db, wanted)
+  }
+
   claim if succeeds { leaves_out(result.spared, wanted.pitch.buyer) }
 
   var matches = all_matches(db, user, wanted)

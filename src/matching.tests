@@ -193,7 +193,8 @@ test "days that are out of order, past or beyond next quarter are refused, and c
       ("2027-01-07", "2027-02-01", "The first day has passed. Choose today or later."),
       ("2027-02-01", "2027-07-01", "Choose days in this quarter or the next."),
     )
-    expect matches(office.sam, deal_id, first, last) fails e and e.message == refusal
+    answer = matches(office.sam, deal_id, first, last)
+    expect answer.refusal == refusal and answer.suggested.is_empty() and answer.spared.is_empty()
 
     tab = office.sam.open_tab("/deals/{deal_id}?first={first}&last={last}")
     expect tab.is_visible(refusal) and tab.is_visible("We won")

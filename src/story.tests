@@ -345,6 +345,7 @@ fn Real.compare_deals(self, model: Model, viewer: Person) {
     for (from, to) in [(0, 1), (7, 90)] {
       (first, last) = (model.in_days(from), model.in_days(to))
       found = client.send(Server.matching.for_deal(@deal_ids[i], first, last))
+      expect found.refusal is none
       expect (offers(found.suggested), offers(found.spared)) == model.matches(i, first, last)
     }
   }

@@ -24,7 +24,7 @@ pub view Suggestions(
   live first = @chosen_first else days_after(today, 7)
   live last = @chosen_last else days_after(today, 30)
 
-  // This isn't awaited, so that days that are refused don't take the whole screen with them.
+  // This isn't awaited, so that the rest of the screen doesn't wait for it, or fail with it.
   live matches = Server.matching.for_deal(deal_id, @first, @last)
 
   // This is a copy, so that the dialog stays to explain if the customer fills up meanwhile.
@@ -72,8 +72,10 @@ pub view Suggestions(
       />
       <button>"Find who's free"</button>
     </form>
-    if @matches.failure is some(refusal) {
-      <p class="alert danger" role="alert">{refusal.message}</p>
+    if @matches.failure is some(failure) {
+      <p class="alert danger" role="alert">{failure.message}</p>
+    } else if @matches?.refusal is some(refusal) {
+      <p class="alert danger" role="alert">{refusal}</p>
     } else if @matches is some(found) {
       <Shortlist suggested={found.suggested} on.choose={@chosen = value}/>
       if not found.spared.is_empty() { <Spared spared={found.spared}/> }
