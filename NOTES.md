@@ -1,9 +1,7 @@
 # Notes
 
 ## Open questions
-Each says what the app does today.
-
-- **Should everyone be able to find a customer by their contact?** The search looks only in the contact details that the searcher may see (rule 5). Otherwise it would show them the person's name, and let them guess the address and number a character at a time. So when Dana rings a colleague who isn't her account manager and has no recent call with her, even an admin, their search doesn't find her.
+There are none.
 
 ## Rules that always hold
 1. Only a customer's account manager approves a call, or moves it to another day. Not even an admin can do it for them.
@@ -22,6 +20,7 @@ Each says what the app does today.
 14. A search lists each customer once, and always finds one whose own name, industry, product and manager have all of its words.
 15. No customer is found by contact details that have since been replaced.
 16. No call is requested with a customer who has the name of that deal's buyer.
+17. A search never depends on contact details that the searcher may not see (rule 5).
 
 ## Other rules
 ### Who sees and does what
@@ -45,7 +44,6 @@ Each says what the app does today.
 
 ### Searching the customers
 - Each word that's typed has to be part of the customer's name, industry, product or manager, or of their contact's name, email address or phone number, whatever its case or accents. The job title isn't searched. Paused customers are found too.
-- A contact is searched only for someone who may see it (rule 5). For anyone else, the results don't depend on it.
 - A phone number is found as it was written, and as its digits run together. A word that has a digit, and otherwise only digits and the marks + - . / ( ), is also looked for in those by its digits alone. So "4155550142" and "415-555-0142" both find (415) 555-0142. A word that reads as a number with thousands separators, such as "1,000", is also looked for without them, in every column.
 - If any of the words is in the contact, that person's name is shown under the customer's, even if the word is in the customer's own columns too.
 
@@ -103,3 +101,7 @@ Each says what the app does today.
 - Emails give only names, as do the screens for a deal's salesperson and a customer's manager.
 - The next free day only looks forward, so there may be no later one while an earlier day is free.
 - It's fine that the next free day can hint at the day of another call.
+- A colleague who may not see a contact can't find the customer by it, even an admin (rule 17).
+- An email about a call is given up after about three days, and names the buyer as it was. The call itself shows its deal's latest buyer and value.
+- A change of time zone can bring back yesterday.
+- A waiting request doesn't say that its customer is paused, or that its salesperson is disabled.

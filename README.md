@@ -2,7 +2,12 @@
 
 A book of customers who will vouch for the company, which matches them to wavering buyers without wearing out the favorites.
 
-Account managers list customers, each with a limit on calls per quarter and any time off. A salesperson adds a deal, sees the matching customers who are free when the buyer is and have rested longest, and requests a call. Once the account manager approves it, the salesperson gets the contact details, until 30 days after the call. When the deal is won, the customer shows up under Thanks. The search on Customers also finds a customer by their contact's name, address or number, for those who may see them. NOTES.md has the rules and the open questions.
+Account managers list customers, each with a limit on calls per quarter and any time off. A salesperson adds a deal, sees the matching customers who are free when the buyer is and have rested longest, and requests a call. Once the account manager approves it, the salesperson gets the contact details, until 30 days after the call. When the deal is won, the customer shows up under Thanks. The search on Customers also finds a customer by their contact's name, address or number, for those who may see them. NOTES.md has the rules.
+
+The app doesn't guess at these:
+- **Buyers' names.** A customer is kept from being its own reference only if it has the buyer's name, apart from case, extra spaces and invisible characters. " ACME " is Acme, but "Acme Inc" isn't, so Acme can be suggested and asked for that deal.
+- **Country codes.** A phone number is found however it's punctuated, but no country code or leading zero is added or dropped. "+14155550142" doesn't find (415) 555-0142, so search for the last digits.
+- **Accented domains.** An address is searched only as the customer's page shows it. If dana@müller.example is shown as dana@xn--mller-kva.example, "müller" doesn't find it.
 
 ## Starting it
 
@@ -41,7 +46,7 @@ These hold for every change that the server can make, and are also checked as ea
 - No call is approved for or moved to a day when its customer is away, or nearer than their gap to another of their approved or completed calls.
 - Only its account manager changes a customer's gap or away periods. No gap is raised, and no period is added, so as to clash with a call that's approved for today or later.
 - A call begins as a request from its deal's salesperson, and is completed only after approval. It never changes once it's completed, declined or canceled, and is never erased. But it shows its deal's buyer and value as they are now.
-- No call is requested or approved with a paused customer, or requested with one whose manager is disabled. A deal's buyer doesn't change while it has an approved or completed call.
+- No call is requested or approved with a paused customer, or requested with one whose manager is disabled or who has the name of that deal's buyer. Which spellings count as one name is only tested. A deal's buyer doesn't change while it has an approved or completed call.
 - Only its account manager changes a customer, and only its salesperson a deal, except that an admin can change a customer's manager or a deal's outcome. Only an admin sets the time zone.
 - A customer's contact details are added and deleted with them. A customer or a deal that has calls isn't deleted.
 - Thanks are recorded only by the account manager, in their own name, for a completed call on a won deal, and only once for that call.
@@ -55,12 +60,13 @@ These hold for every change that the server can make, and are also checked as ea
 It's only tested that the details don't get out in another way: by being copied elsewhere as they're saved, by another query or mutation in the same file calling one of the nine, or by a reply that says whether they match a guess. Nothing checks how long a reply takes, or stops a manager from typing a phone number into a note.
 
 ### Suggestions
-A salesperson gets suggestions for their deal unless the buyer's days are out of order, past or beyond next quarter (src/matching.stet).
-- A customer is suggested exactly when they share the deal's industry or product, aren't paused, have a free day among the buyer's, have no waiting, approved or completed call for that deal, and have a manager whom the roster (below) doesn't list as disabled.
+A salesperson gets suggestions for their deal unless the buyer's days are out of order, past or beyond next quarter, and then the answer has a refusal and no customers (src/matching.stet).
+- A customer is suggested exactly when they share the deal's industry or product, don't have the buyer's name, aren't paused, have a free day among the buyer's, have no waiting, approved or completed call for that deal, and have a manager whom the roster (below) doesn't list as disabled.
+- A customer with the buyer's name isn't listed as spared either.
 - The best fit comes first, and then the longest rest, except that those who are marked as *spoken for* come last. That mark is for a customer whose waiting requests could fill their places.
 - Each one's fit, rest, first free day and places left in that day's quarter agree with what's saved.
 
-It's only tested that nobody comes twice, which spellings count as the same, how ties are broken, who is marked as spoken for or as having declined, and who is listed as spared and until when.
+It's only tested that nobody comes twice, which spellings count as the same, how ties are broken, who is marked as spoken for or as having declined, who else is listed as spared and until when, and that an open page keeps up with the answer.
 
 ### Deals and calls
 The check on opening or listing deals allows only a deal's salesperson or an admin. The check on opening a call allows just those and the customer's manager (src/access.stet). That the screens keep to those checks is only tested, and there are two exceptions on purpose: a call shows its buyer, product and value to the customer's manager, and Thanks shows everyone the buyer and value of each win that a customer helped with.
@@ -77,7 +83,9 @@ The roster is a copy of everyone's address and of who is disabled, for the queri
 ## What's only tested
 Everything else, including all of the page, the totals under Thanks, the emails and the accounts. So is the fact that an allowed change is accepted, other than an approval.
 
-For that, src/story.tests plays made-up stories on both the server and a plain model of the company, with four people, three customers and five deals. The stories take calls through every step, pass time across quarters, change the zone, the limits and time off, close and reopen deals, pause, thank and hand over customers, and disable and enable people. Both have to accept the same steps, and agree on places, rest, time off, next free days, contacts, calls, suggestions and thanks. Other tests try races, stale screens, lost replies, crashes and strangers.
+For that, src/story.tests plays made-up stories on both the server and a plain model of the company, with four people, three customers and five deals. The stories take calls through every step, pass time across quarters, change the zone, the limits and time off, close and reopen deals and change their buyers, pause, thank and hand over customers, and disable and enable people. Both have to accept the same steps, and agree on places, rest, time off, next free days, contacts, calls, suggestions and thanks. Other tests try races, stale screens, lost replies, crashes and strangers.
+
+That a salesperson's address reads forward and stays in view is tested in Chromium alone, by where each letter is drawn (test/addresses.mjs). It tries made-up text in each field that a call shows, at four widths.
 
 Each list is sent whole, and not a page at a time. The server is tried with 1,000 customers and 11,000 calls, of which 8,000 are with one customer who has 2,000 away periods, and src/growth.tests checks that the rows that a list reads grow no faster than the calls do.
 
