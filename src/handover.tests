@@ -69,3 +69,14 @@ test "a manager is made a salesperson only once they have no customers" {
     admin.send(demoting)
   })
 }
+
+test "a manager's name can't turn their address backward among the choices" with test_tabs {
+  play(() => {
+    _ = Office().mia.send(Server.account.rename(calls.Edit.of("Mia", "Max\u{2067}\u{202E}")))
+    tab = signed_in("admin").open_tab("/customers")
+    tab.click(css("thead input"))
+    tab.click("Hand over…")
+    tab.type("New account manager", people.id_of(signed_in("admin"), "Mia"))
+    expect tab.texts(css("dialog select")) == ["Max (mia@example.com)"]
+  })
+}
