@@ -3,6 +3,7 @@ import calls
 import widgets/dialog
 import ../../src/book { Entry }
 import ../../src/handover { Assignment }
+import ./wording
 
 pub view HandoverDialog(chosen: [Entry], on.done, on.close) {
   live managers = Server.handover.managers()
@@ -25,7 +26,9 @@ pub view HandoverDialog(chosen: [Entry], on.done, on.close) {
         <select name="to_id" required>
           <option value="">"Choose someone"</option>
           for manager in @managers else [] {
-            <option value={manager.id}>"{manager.name} ({manager.email})"</option>
+            <option value={manager.id}>
+              "{wording.without_direction_marks(manager.name)} ({manager.email})"
+            </option>
           }
         </select>
       </label>

@@ -31,7 +31,7 @@ fn Row.new(call: ShownCall) -> Row {
     id: terms.id,
     customer: call.customer,
     buyer: terms.pitch.buyer,
-    salesperson: "{salesperson.without_direction_marks(call.salesperson)} ({call.salesperson_email})",
+    salesperson: "{wording.without_direction_marks(call.salesperson)} ({call.salesperson_email})",
     name: call.salesperson,
     address: call.salesperson_email,
     day: terms.day,

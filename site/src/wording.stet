@@ -26,6 +26,16 @@ pub table status(of: Status) -> Str {
   :canceled  => "Canceled"
 }
 
+// These could have a name, or an address that follows it, drawn backward.
+pub fn without_direction_marks(name: Str) -> Text {
+  var plain = ""
+  for char in name.chars {
+    if char is not '\u{202A}'..='\u{202E}' | '\u{2066}'..='\u{2069}' { plain.push_char(char) }
+  }
+
+  plain
+}
+
 // Why a request can't be approved for the day that it asks for.
 pub fn hitch(asked: Date, of: Hitch) -> Text {
   problem = if of.has_passed { "has passed" } else { "isn't free" }
