@@ -1,8 +1,9 @@
 // Scenes get their users from `joined`, `signed_in` and `join_by_form`, and from people.tests.
-import test_tabs { BrowserTab, open_tab }
+import test_tabs { BrowserTab, css, open_tab }
 import server/scenarios {
   Checkpoint, Reply, TestClient, anonymous, as_user, becomes_true, checkpoint, last_as_reply,
 }
+import ./helpers { go_to }
 import ./main { play }
 import ./people { invited }
 
@@ -78,6 +79,34 @@ test "nobody joins without the code that was mailed to their address" with scena
     refusal = if anyone_may_join { "That code is wrong" } else { "You need an invitation" }
     expect post_join("bo", code).contains(refusal)
     expect anonymous().send(Server.account.sign_in("bo@example.com", "a-password")) fails _
+  })
+}
+
+test "a visitor can sign in or ask for a new password, and isn't offered an account"
+    with scenarios, test_tabs {
+  play(() => {
+    tab = open_tab("/")
+    expect tab.texts(css("a, button")) == ["Sign in", "Forgot your password?"]
+    expect tab.is_visible("New here? Ask your admin for an invitation.")
+  })
+}
+
+test "what's typed is hidden when a session ends, and is back after signing in"
+    with scenarios, test_tabs {
+  play(() => {
+    go_to("2027-01-08")
+    sam = joined("Sam")
+    tab = sam.open_tab("/deals")
+    tab.click("Add a deal")
+    tab.type("Buyer's company", "Hooli")
+    expect sam.post("/_calls/sign_out", "").status() == 204
+    expect becomes_true(1m, () => tab.is_visible("Your session has ended."))
+
+    // The form is covered by the sign-in, which `screen` allows for and `is_visible` doesn't.
+    expect not tab.screen().contains("Buyer's company")
+
+    sign_in_by_form(tab, "sam", "a-password")
+    expect tab.screen().contains("Buyer's company") and tab.value("Buyer's company") == "Hooli"
   })
 }
 

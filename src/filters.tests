@@ -6,7 +6,7 @@ import server/scenarios { becomes_true }
 import ./account { signed_in }
 import ./book
 import ./customers
-import ./helpers { add_customer, listing, manager }
+import ./helpers { add_customer, go_to, listing, manager }
 import ./main { play }
 import ./spelling { Typing }
 
@@ -40,6 +40,27 @@ test "a filter has one choice for all spellings, and an admin hands over everyon
     tab.type("New account manager", "Max (max@example.com)")
     tab.click("Hand over")
     expect max.send(Server.book.list()).map(it => it.manager) == ["Max", "Max", "Max", "Mia"]
+  })
+}
+
+test "an industry sorts by what it counts as, and that isn't searched" {
+  play(() => {
+    go_to("2027-01-08")
+    mia = manager("Mia")
+    for (name, industry) in [
+      ("Acme", "retail"), ("Birch", " Retail"), ("Cedar", "Travel"), ("Delta", "health"),
+    ] {
+      _ = add_customer(mia, name, industry: industry)
+    }
+
+    tab = mia.open_tab("/customers")
+    tab.click("Industry")
+    expect names(tab) == ["Delta", "Acme", "Birch", "Cedar"]
+    tab.click("Industry")
+    expect names(tab) == ["Cedar", "Acme", "Birch", "Delta"]
+    expect open_filter(tab, "Industry") == ["health 1", "retail 2", "Travel 1"]
+    tab.type("Search", "=")
+    expect names(tab).is_empty()
   })
 }
 

@@ -8,6 +8,7 @@ import ./helpers {
   request_call, seen_by,
 }
 import ./main { play }
+import ./people { invited }
 import ./references
 
 with scenarios, test_tabs
@@ -180,6 +181,46 @@ test "someone with no free day at all is spared, and a pause comes first as the 
     expect sam.open_tab(address).texts(css(".spared li")) == ["Acme isn't free until July 1."]
     signed_in("Mia").send(Server.customers.set_paused(office.acme, true))
     expect sam.open_tab(address).texts(css(".spared li")) == ["Acme is paused."]
+  })
+}
+
+test "those who are spared go by name, each with the first reason that applies" {
+  play(() => {
+    (office, (max, max_id)) = (Office.in_january(limit: 2), invited("Max", :account_manager))
+    mia = office.mia
+    _ = add_away(mia, office.acme, "2027-01-08", "2027-02-28")
+    for (its_manager, name) in [(max, "Delta"), (mia, "cedar")] {
+      id = add_customer(its_manager, name)
+      _ = add_away(its_manager, id, "2027-01-08", "2027-02-28")
+      its_manager.send(Server.customers.set_paused(id, true))
+    }
+
+    _ = add_away(mia, add_customer(mia, "Birch"), "2027-01-08", "2027-06-30")
+    signed_in("admin").send(Server.people.set_disabled(max_id, true))
+
+    tab = office.sam.open_tab("/deals/{add_deal(office.sam, "Hooli")}")
+    expect tab.count(css(".suggestion")) == 0
+    expect tab.texts(css(".spared li")) == [
+      "Acme isn't free until March 1.",
+      "Birch has no free day from then to the end of next quarter.",
+      "cedar is paused.",
+      "Delta is waiting for a new account manager.",
+    ]
+  })
+}
+
+test "if two things are wrong with the buyer's days, only the first is given" {
+  play(() => {
+    office = Office.in_january(limit: 2)
+    deal_id = add_deal(office.sam, "Hooli")
+    for (first, last, refusal) in [
+      ("2027-01-07", "2027-01-06", "The last day can't be before the first."),
+      ("2027-07-02", "2027-07-01", "The last day can't be before the first."),
+      ("2027-01-07", "2027-07-01", "The first day has passed. Choose today or later."),
+    ] {
+      tab = office.sam.open_tab("/deals/{deal_id}?first={first}&last={last}")
+      expect tab.texts(css("main .alert")) == [refusal]
+    }
   })
 }
 

@@ -3,12 +3,13 @@ import server/scenarios { wait }
 import ./account { signed_in }
 import ./book
 import ./helpers {
-  Office, approve_call, cancel_call, close_deal, complete_call, dana, date, listing, manager, pitch,
-  request_call, salesperson, seen_by,
+  Office, add_deal, approve_call, cancel_call, close_deal, complete_call, dana, date, listing,
+  manager, pitch, request_call, salesperson, seen_by,
 }
 import ./main { play }
 import ./customers
 import ./deals
+import ./people { id_of }
 
 with scenarios
 
@@ -173,6 +174,27 @@ test "a customer is asked about a deal again only if the first call was called o
       and e.message == "Acme has already been asked about this deal."
     office.mia.send(Server.references.decline(seen_by(office.mia, id), "Try April."))
     _ = request_call(office.sam, office.deal_of(id), office.acme, "2027-04-05")
+  })
+}
+
+test "a request with several things wrong is refused for the first of them" {
+  play(() => {
+    (office, admin) = (Office.in_january(limit: 2), signed_in("admin"))
+    (sam, acme, yesterday) = (office.sam, office.acme, "2027-01-07")
+    (initech, hooli) = (office.deal_of(office.requested(buyer: "Initech")), add_deal(sam, "Hooli"))
+    office.mia.send(Server.customers.set_paused(acme, true))
+    admin.send(Server.people.set_disabled(id_of(admin, "mia"), true))
+    expect request_call(sam, hooli, acme, yesterday) fails e
+      and e.message == "Acme is waiting for a new account manager."
+    expect request_call(sam, initech, acme, yesterday) fails e
+      and e.message == "Acme has already been asked about this deal."
+
+    _ = sam.send(Server.deals.update(initech, Edit.of(pitch("Initech"), pitch("acme"))))
+    expect request_call(sam, initech, acme, yesterday) fails e
+      and e.message == "Acme is this deal's buyer, and can't be its own reference."
+    close_deal(sam, initech, :lost)
+    expect request_call(sam, initech, acme, yesterday) fails e
+      and e.message == "This deal has closed, so it needs no more calls."
   })
 }
 

@@ -124,6 +124,29 @@ test "a phone number is found however it's punctuated, by those who may see it" 
   })
 }
 
+test "a punctuated word may be in a customer's name, their number or both" {
+  play(() => {
+    go_to("2027-01-08")
+    freight = listed("24/7 Freight", "Retail", "Kei Sato", "", "kei@east.example", "555-2470")
+    (mia, sam) = (manager("Mia"), salesperson("Sam"))
+    _ = mia.send(Server.customers.add(freight))
+    (hers, his) = (mia.open_tab("/customers"), sam.open_tab("/customers"))
+    for word in ["24/7", "24-7"] { expect search(hers, word) == ["24/7 Freight Kei Sato"] }
+    expect search(hers, "/") == ["24/7 Freight"]
+    for word in ["24/7", "/"] { expect search(his, word) == ["24/7 Freight"] }
+    expect search(his, "24-7").is_empty()
+  })
+}
+
+test "a number is found with any dashes or digits, but a mark by itself has to be in the row" {
+  play(() => {
+    tab = Book().mia.open_tab("/customers")
+    expect search(tab, "415–555–0142") == ["Acme Dana Reyes"]
+    expect search(tab, "７９４６-０９５８") == ["Birch Dana Muñoz"]
+    expect search(tab, "7946-0958 -").is_empty()
+  })
+}
+
 test "a word isn't found across two of the details" {
   play(() => {
     tab = Book().mia.open_tab("/customers")
@@ -151,6 +174,28 @@ test "a number that's typed with separators shows the name only if it was found 
     tab = book.mia.open_tab("/customers")
     expect search(tab, "415.555.0142") == ["Acme Dana Reyes"]
     expect search(tab, "1,000") == ["Studio 1000"]
+  })
+}
+
+test "a word with a comma is also found as a plain number, and in the customer's columns first" {
+  play(() => {
+    mia = manager("Mia")
+    for name in ["Shop 1000", "Shop 1.5", "Shop 15", "Shop 0.250", "Shop 2000.5"] {
+      phone = "1000 1.5 0.250 2000.5"
+      _ = mia.send(Server.customers.add(listed(name, "Retail", "Kei", "", "k@east.example", phone)))
+    }
+
+    tab = mia.open_tab("/customers")
+    for (word, own) in [
+      ("1,000", "Shop 1000"),
+      ("1,5", "Shop 1.5"),
+      ("0,250", "Shop 0.250"),
+      ("2,000.5", "Shop 2000.5"),
+      ("2.000,5", "Shop 2000.5"),
+    ] {
+      found = search(tab, word)
+      expect found.size == 5 and found.filter(row => not row.ends_with(" Kei")) == [own]
+    }
   })
 }
 
@@ -233,6 +278,24 @@ test "filters and sorting work on what's found" {
     tab.click("Filter by Industry")
     tab.click(css("label", showing: "Health"))
     expect rows(tab) == ["Birch Dana Muñoz"]
+  })
+}
+
+test "while a number is typed, a filter keeps every choice and counts what's found" {
+  play(() => {
+    tab = Book().mia.open_tab("/customers")
+    _ = search(tab, "415-555-0142")
+    tab.click("Filter by Industry")
+    expect tab.texts(css("[popover] label")) == ["Health 0", "Retail 1"]
+  })
+}
+
+test "a column that's hidden is still searched" {
+  play(() => {
+    tab = Book().mia.open_tab("/customers")
+    tab.click("Columns")
+    tab.click(css("[popover] label", text: "Industry"))
+    expect not tab.is_visible("Health") and search(tab, "health") == ["Birch"]
   })
 }
 

@@ -4,10 +4,11 @@ import test_tabs { BrowserTab, css }
 import server/scenarios { becomes_true }
 import ./account { signed_in }
 import ./helpers {
-  Office, add_away, approve_call, date, set_gap, add_customer, add_deal, cancel_call, complete_call,
-  go_to, request_call, salesperson, seen_by,
+  Office, add_away, approve_call, date, set_gap, add_customer, add_deal, cancel_call, close_deal,
+  complete_call, go_to, request_call, salesperson, seen_by,
 }
 import ./main { play }
+import ./people { invited }
 import ./references
 
 with scenarios, test_tabs
@@ -194,6 +195,33 @@ test "on every screen, a call at any step names its salesperson only with their 
         expect not shown.replace("Zed (sam@example.com)", "").contains("Zed")
         expect not shown.contains("mia@example.com")
       }
+    }
+  })
+}
+
+test "a note has an address only if it's the salesperson's, and past calls go by name and address" {
+  play(() => {
+    (office, sue, (ada, _)) =
+      (Office.in_january(limit: 2), salesperson("Sue"), invited("Ada", :admin))
+    _ = office.sam.send(Server.account.rename(Edit.of("Sam", "Zed")))
+    (his, her_deal) = (office.requested("2027-01-21"), add_deal(sue, "Hooli"))
+    hers = request_call(sue, her_deal, office.acme, "2027-01-20")
+    close_deal(office.sam, office.deal_of(his), :lost)
+    close_deal(ada, her_deal, :lost)
+
+    tab = office.mia.open_tab("/calls/{his}")
+    expect tab.texts(css(".note")) == ["Zed (sam@example.com): The deal has closed."]
+    tab.visit("/calls/{hers}")
+    expect tab.texts(css(".note")) == ["Ada: The deal has closed."]
+
+    tab.visit("/history")
+    salespeople = css("tbody .salesperson")
+    expect tab.texts(salespeople) == ["Zed (sam@example.com)", "Sue (sue@example.com)"]
+    tab.click("Salesperson")
+    expect tab.texts(salespeople) == ["Sue (sue@example.com)", "Zed (sam@example.com)"]
+    for word in ["sam@", "zed"] {
+      tab.type("Search", word)
+      expect tab.texts(salespeople) == ["Zed (sam@example.com)"]
     }
   })
 }
