@@ -2,91 +2,45 @@
 import avatar { Avatar }
 import fields
 import icons { Icon }
-import text_search
 import extra/data_table { DataTable, Query }
 import ../../share/choices { Spelling }
 import ../../src/account
 import ../../src/book { Entry }
 import ../../src/records { Contact }
+import ./book_search { Searchable }
 import ./handover_dialog { HandoverDialog }
 import ./layout { Shell }
 import ./places_meter { PlacesMeter }
 import ./wording
 
-// `left` and `rest` are what those two columns sort by. The contact's fields are empty for anyone
-// who may not see it.
+// `left` and `rest` are what those two columns sort by, and `search_text` is all that the table
+// searches.
 data Row {
   entry: Entry,
   left: Int,
   rest: Int,
   contact_name: Text,
-  contact_text: Text,
-  phone_digits: Text,
+  searchable: Searchable,
+  search_text: Text = "",
 }
 
 Row is fields.Fields
 
 fn Row.new(entry: Entry, contact: Contact?) -> Row {
-  // Folding turns digits such as ３ into 3.
-  phone_digits = digits_of(text_search.fold(contact?.phone else ""))
   Row {
     entry,
     left: if entry.is_paused { 0 } else { entry.workload.this_quarter.left },
     rest: entry.workload.days_rested else Int.max_value(),
     contact_name: contact?.name else "",
-
-    // A word has no spaces, so it can't match across two parts.
-    contact_text: contact.map(it => Text("{it.name} {it.email} {it.phone} {phone_digits}")) else "",
-    phone_digits,
+    searchable: Searchable(entry, contact),
   }
 }
 
-fn digits_of(text: Str) -> Text {
-  var digits = ""
-  for byte in text.bytes {
-    if byte.is_digit() { digits.push(byte) }
-  }
-
-  digits
-}
-
-const number_characters = ascii_set("0123456789+-./()")
-
-// Digits alone don't count, since the table finds those by itself.
-fn is_punctuated(word: Str) -> Bool {
-  word.bytes.all(byte => number_characters.has(byte)) and digits_of(word) != word
-}
-
-// The table looks for a word as it was typed. So if the phone number has the digits of one of these
-// `parts`, that part is added to the row's text.
-fn Row.with_number_as(self, parts: [Text]) -> Row {
-  var row = copy self
-  for part in parts {
-    digits = digits_of(part)
-    if digits.is_empty() {
-      // A word such as "-" has to be in the row itself, and not just in a part that's added.
-      if not @has_word(part) { return copy self }
-    } else if @phone_digits.contains(digits) {
-      row.contact_text.add(" {part}")
-    }
-  }
-
-  row
-}
-
-fn Row.has_word(self, word: Str) -> Bool {
-  profile = @entry.profile
-  texts: [Str] = [profile.name, profile.industry, profile.product, @entry.manager, @contact_text]
-  texts.any(text => text_search.contains(text, word))
-}
-
-// The filter goes by a spelling's key, and the search by its text.
+// The filter goes by a spelling's key.
 fn category_column(field: Str, label: Str, spellings: [Spelling]) -> data_table.Column {
   options =
     choices.distinct(spellings).map(it => data_table.FilterOption { value: it.key, label: it.text })
-  data_table.column("{field}.key", label, options: options, searchable: false, also_shows: [
-    "{field}.text",
-  ])
+  data_table.column("{field}.key", label, options: options, searchable: false)
 }
 
 view BookScreen() at "/customers" in Shell {
@@ -94,10 +48,12 @@ view BookScreen() at "/customers" in Shell {
   live entries = await Server.book.list()
   live contacts = await Server.book.contacts()
   live columns = [
-    data_table.column("entry.profile.name", "Customer", also_shows: ["contact_text"]),
+    data_table.column("entry.profile.name", "Customer", searchable: false, also_shows: [
+      "search_text",
+    ]),
     category_column("entry.industry", "Industry", @entries.map(entry => entry.industry)),
     category_column("entry.product", "Product", @entries.map(entry => entry.product)),
-    data_table.column("entry.manager", "Manager", filter: true),
+    data_table.column("entry.manager", "Manager", filter: true, searchable: false),
     data_table.column("left", "This quarter", searchable: false),
     data_table.column("rest", "Rest", searchable: false),
   ]
@@ -105,9 +61,10 @@ view BookScreen() at "/customers" in Shell {
   live rows = @entries.map(entry => Row(entry, @contact_by_id.get(entry.id)))
   var query = Query {}
 
-  // These are kept apart from the table, so that typing any other word doesn't rebuild the rows.
-  live punctuated = @query.search_words().filter(word => is_punctuated(word))
-  live searched_rows = @rows.map(row => row.with_number_as(@punctuated))
+  // These are kept apart from the query, so that typing any other word doesn't rebuild the rows.
+  live punctuated = book_search.punctuated_words(@query)
+  live searched_rows =
+    @rows.map(row => Row { ..row, search_text: row.searchable.text_for_table(@punctuated) })
   live table = data_table.table(
     @searched_rows,
     row => row.entry.id,
@@ -117,23 +74,8 @@ view BookScreen() at "/customers" in Shell {
     selectable: @me.role is :admin,
     on.query: @query = value,
   )
-
-  // The table also finds a word such as 415.555.0142 as a plain number, and doesn't say where. So
-  // this asks it which of the rows on this page it would find without their contacts.
-  live without_contacts = data_table.table(
-    @table.page.map(row => Row(row.record.entry, none)),
-    row => row.entry.id,
-    @table.all_columns,
-    Query { search: @table.shown_query.search },
-  )
-  live found_anyway = Set.of(@without_contacts.matching_rows().map(row => row.entry.id))
-  live words = @table.shown_query.search_words()
+  live words = book_search.words(@table.shown_query)
   var is_handing_over = false
-
-  fn is_found_in_contact(row: Row) -> Bool {
-    @words.any(word => text_search.contains(row.contact_text, word))
-      or not @found_anyway.has(row.entry.id)
-  }
 
   <title>"Customers"</title>
   <header>
@@ -155,7 +97,7 @@ view BookScreen() at "/customers" in Shell {
           <Avatar name={row.entry.profile.name}/>
           <span>
             {row.entry.profile.name}
-            if is_found_in_contact(row) {
+            if row.searchable.is_found_by_contact(@words) {
               <small class="found-contact">{row.contact_name}</small>
             }
           </span>
