@@ -36,7 +36,6 @@ nav .badge { background: var(--primary); color: var(--primary-foreground) }
 .sign-in-again[open] { display: grid; gap: 1rem }
 .sign-in-again > .row { order: -1 }
 .sign-in-again::backdrop { background: var(--background) }
-fieldset[name=code] { display: contents }
 
 /* Parts that several screens use */
 .named { display: inline-flex; align-items: center; gap: .6rem; font-weight: 600 }

@@ -3,11 +3,11 @@ import email { Email }
 import server/access_test
 import server/scenarios { TestClient, anonymous }
 import server/two_worlds
-import ./account { joined, signed_in }
+import ./account { signed_in }
 import ./handover
 import ./helpers {
   Office, add_away, set_gap, add_customer, cancel_call, pitch, add_deal, approve_call, close_deal,
-  complete_call, date, listing, manager, request_call, seen_by,
+  complete_call, date, listing, manager, request_call, salesperson, seen_by,
 }
 import ./main { play }
 import ./matching
@@ -25,7 +25,6 @@ import ./time_off
 test "each route keeps users apart" with scenarios {
   set_time_limit(5m)
   access_test.run(play, set_up_users, [
-    :shared("/_calls/account/join"),
     :shared("/_calls/reset/*"),
     :shared("/_calls/book/*"),
     :shared("/_calls/thanks/board"),
@@ -133,7 +132,7 @@ fn try_matching(outsider: TestClient, deal_id: Str) {
 // This is called for each of two users, on one server. Each is an account manager, since they can
 // do all that a salesperson can too. (`Customer` is the test's own word for such a user.)
 fn set_up_users(name: Str) -> access_test.Customer {
-  (user, signed_out, admin) = (manager(name), joined("old-{name}"), signed_in("admin"))
+  (user, signed_out, admin) = (manager(name), salesperson("old-{name}"), signed_in("admin"))
   expect signed_out.post("/_calls/sign_out", "").status() == 204
   (leaver, leaver_id) = invited("left-{name}", :admin)
   add_records(user, name)

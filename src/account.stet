@@ -1,12 +1,9 @@
-// Joining, signing in, and a user's own account.
+// Signing in, and a user's own account. Accounts are made in people.stet, by invitation.
 import calls { Edit }
 import server/backend { Password, Session, User }
-import ../share/joining { anyone_may_join }
 import ./access
-import ./account_mail
 import ./records
 import ./roles { Role }
-import ./roster
 import ./state { database, State }
 
 pub type UserName = records.Name
@@ -28,27 +25,6 @@ export mutation rename(user: User, edit db: State, change: Edit<UserName>) -> Us
   name = change.over(db.names.get(user.id) else panic("every account has a name"))
   db.names.put(user.id, name)
   name
-}
-
-// The page calls this twice: the first call mails a code, and the second brings it. Without that, a
-// stranger could take someone's address, and be given their records by staff who go by it. The
-// function that's passed last runs in the transaction that adds the user. It can refuse them or
-// save rows.
-export mutation join(
-  edit session: Session,
-  name: UserName,
-  email: Text,
-  password: Password,
-  code: Text?,
-) by anyone {
-  safe to repeat
-
-  if not anyone_may_join { fail calls.forbidden("You need an invitation to join.") }
-  account_mail.check_can_send()
-  backend.sign_up_with_code(edit session, email, password, code, database, (draft, user) => {
-    draft.state.names.insert(user.id, name)
-    roster.refresh(edit draft.state, draft.tx, user.id)
-  })
 }
 
 export mutation sign_in(edit session: Session, email: Text, password: Password) by anyone {

@@ -1,54 +1,24 @@
-// Scenes get their users from `joined`, `signed_in` and `join_by_form`, and from people.tests.
 import test_tabs { BrowserTab, css, open_tab }
 import server/scenarios {
-  Checkpoint, Reply, TestClient, anonymous, as_user, becomes_true, checkpoint, last_as_reply,
+  Checkpoint, TestClient, anonymous, as_user, becomes_true, checkpoint, last_as_reply, wait,
 }
-import ./helpers { go_to }
+import ./helpers { go_to, salesperson }
 import ./main { play }
-import ./people { invited }
+import ./people
+import ./reset
 
-// `Server.FILE.NAME(…)` makes the call that the page would. A client's `send` sends it and returns
-// the result, or fails as it would on the page. `post_call` returns the whole reply.
-pub fn joined(name: Str) -> TestClient {
-  if not anyone_may_join { return invited(name).0 }
-  since = checkpoint()
-  _ = post_join(name, none)
-  as_user(name).with_login(post_join(name, mailed_code(name, since)))
-}
-
-fn post_join(name: Str, code: Text?) -> Reply {
-  anonymous().post_call(Server.account.join(name, "{name}@example.com", "a-password", code))
-}
-
-// Returns the code in the newest mail to them, which starts with that or with a link that ends in
-// it.
+// Returns the code in the link that their newest mail starts with.
 pub fn mailed_code(name: Str, since: Checkpoint) -> Text {
   to_them: Text = "MAIL {name.lower_ascii()}@example.com"
   expect becomes_true(20s, () => not since.outgoing_calls(to_them).is_empty())
   line = copy last_as_reply(since.outgoing_calls(to_them)).body.lines()[0]
-  Text(line.cut('#').1 else line)
+  Text(line.cut('#').1 else panic("that mail has no link"))
 }
 
 // The settings in `play` add an admin, who is `signed_in("admin")`.
 pub fn signed_in(name: Str) -> TestClient {
   signing_in = Server.account.sign_in("{name}@example.com", "a-password")
   as_user(name).with_login(anonymous().post_call(signing_in))
-}
-
-pub fn join_by_form(tab: BrowserTab, name: Str) {
-  if not anyone_may_join {
-    _ = invited(name)
-    return sign_in_by_form(tab, name, "a-password")
-  }
-
-  tab.click("Create an account")
-  tab.type("Email", "{name}@example.com")
-  tab.type("Name", name)
-  tab.type("Password", "a-password")
-  since = checkpoint()
-  tab.click("Join")
-  tab.type("Code", mailed_code(name, since))
-  tab.click("Join")
 }
 
 pub fn sign_in_by_form(tab: BrowserTab, name: Str, password: Str) {
@@ -59,7 +29,7 @@ pub fn sign_in_by_form(tab: BrowserTab, name: Str, password: Str) {
 
 test "signing in takes the right password, which its owner can change" with scenarios, test_tabs {
   play(() => {
-    (_, tab) = (joined("ann"), open_tab("/"))
+    (_, tab) = (salesperson("ann"), open_tab("/"))
     sign_in_by_form(tab, "ann", "a-wrong-one")
     expect tab.is_visible("Those details don't match an account.")
     sign_in_by_form(tab, "ann", "a-password")
@@ -71,14 +41,21 @@ test "signing in takes the right password, which its owner can change" with scen
   })
 }
 
-test "nobody joins without the code that was mailed to their address" with scenarios {
+test "a stranger can't join, by asking to or by choosing a password" with scenarios {
   play(() => {
-    since = checkpoint()
-    _ = post_join("ann", none)
-    code = if anyone_may_join { mailed_code("ann", since) } else { "" }
-    refusal = if anyone_may_join { "That code is wrong" } else { "You need an invitation" }
-    expect post_join("bo", code).contains(refusal)
-    expect anonymous().send(Server.account.sign_in("bo@example.com", "a-password")) fails _
+    (stranger, since) = (anonymous(), checkpoint())
+    joining = `{"name":"Bo","email":"bo@example.com","password":"a-password"}`
+    reply = stranger.post("/_calls/account/join", joining)
+    expect reply.status() == 400 and reply.contains("out_of_date")  // There's no such export.
+    expect stranger.send(Server.people.invite("Bo", "bo@example.com", :salesperson)) fails e
+      and e.kind is :signed_out
+    stranger.send(Server.reset.send_link("bo@example.com"))
+    expect stranger.send(Server.reset.set_password("a-guess", "a-password")) fails _
+
+    wait(20s)
+    expect since.outgoing_calls("MAIL bo@example.com").is_empty()
+    expect stranger.send(Server.account.sign_in("bo@example.com", "a-password")) fails _
+    expect signed_in("admin").send(Server.people.list()).map(it => it.name) == ["Admin"]
   })
 }
 
@@ -95,7 +72,7 @@ test "what's typed is hidden when a session ends, and is back after signing in"
     with scenarios, test_tabs {
   play(() => {
     go_to("2027-01-08")
-    sam = joined("Sam")
+    sam = salesperson("Sam")
     tab = sam.open_tab("/deals")
     tab.click("Add a deal")
     tab.type("Buyer's company", "Hooli")

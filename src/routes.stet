@@ -42,7 +42,6 @@ pub fn add(edit router: backend.Router) {
   thanks.add_routes(edit router)
   time_off.add_routes(edit router)
   backend.add_sign_out(edit router, database)
-  router.background(() => account_mail.send_codes(database))
   router.background(() => account_mail.send_links(database))
   router.background(() => call_mail.send_notices())
   router.background(() => handover_mail.send_notices())
