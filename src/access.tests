@@ -3,15 +3,16 @@ import email { Email }
 import server/access_test
 import server/scenarios { TestClient, anonymous }
 import server/two_worlds
-import ./account { signed_in }
+import ./account
 import ./handover
 import ./helpers {
-  Office, add_away, set_gap, add_customer, cancel_call, pitch, add_deal, approve_call, close_deal,
-  complete_call, date, listing, manager, request_call, salesperson, seen_by,
+  Account, Office, add_away, add_customer, add_deal, approve_call, cancel_call, close_deal,
+  complete_call, date, listing, manager, new_account, pitch, request_call, salesperson, seen_by,
+  set_gap, signed_in,
 }
 import ./main { play }
 import ./matching
-import ./people { id_of, invited }
+import ./people
 import ./records { Contact }
 import ./references
 import ./customers
@@ -42,16 +43,17 @@ test "each route keeps users apart" with scenarios {
 test "only an admin can tell the email address of a colleague who has no calls" with scenarios {
   set_time_limit(5m)
   two_worlds.run(play, worlds => {
-    (admin, (bo, _), stranger) = (signed_in("admin"), invited("bo"), anonymous())
+    (admin, bo) = (signed_in("admin"), salesperson("bo"))
+    outsiders = [bo.client, anonymous()]
     _ = worlds.secretly_either(
-      owner: admin,
-      outsiders: [bo, stranger],
+      owner: admin.client,
+      outsiders: outsiders,
       () => admin.post_call(Server.people.invite("Ann", "ann@example.com", :salesperson)),
       () => admin.post_call(Server.people.invite("Ann", "amy@example.com", :salesperson)),
     )
     try_handover(bo)
     deal_id = add_deal(bo, "Hooli")
-    for outsider in [bo, stranger] { try_matching(outsider, deal_id) }
+    for outsider in outsiders { try_matching(outsider, deal_id) }
   })
 }
 
@@ -64,8 +66,8 @@ test "nobody without a booked call can tell anything about a contact" with scena
     _ = office.approved(customer_id: add_customer(mia, "Birch"))
     cancel_call(mia, office.approved())
     _ = worlds.secretly_either(
-      owner: mia,
-      outsiders: [sam, max, admin],
+      owner: mia.client,
+      outsiders: [sam.client, max.client, admin.client],
       () => mia.post_call(new_contact(office.acme, "ann")),
       () => mia.post_call(new_contact(office.acme, "amy")),
     )
@@ -74,14 +76,13 @@ test "nobody without a booked call can tell anything about a contact" with scena
     _ = max.post_call(Server.customers.add(with_contact("Guess", "ann")))
 
     // two_worlds can't make up these calls by itself.
-    max_id = id_of(admin, "max")
     for outsider in [sam, max, admin] {
       _ = outsider.post_call(Server.company.set_time_zone("UTC"))
       _ = outsider.post_call(Server.customers.delete(office.acme, Seen.of(listing("Acme").profile)))
-      _ = outsider.post_call(Server.handover.give(Seen.of(List<handover.Assignment>()), max_id))
+      _ = outsider.post_call(Server.handover.give(Seen.of(List<handover.Assignment>()), max.id))
       name = outsider.send(Server.account.me()).name
       _ = outsider.post_call(Server.account.rename(calls.Edit.of(name, "ann")))
-      try_matching(outsider, add_deal(outsider, "Hooli"))
+      try_matching(outsider.client, add_deal(outsider, "Hooli"))
     }
   })
 }
@@ -105,7 +106,7 @@ test "a colleague can't tell who an open deal is with, or what it's worth" with 
     complete_call(office.sam, id)
     approve_call(office.mia, request_call(max, add_deal(max, "Hooli"), office.acme))
     (held, waiting) = (office.deal_of(id), office.deal_of(office.requested()))
-    _ = worlds.secretly(owner: office.sam, outsiders: [max], () => {
+    _ = worlds.secretly(owner: office.sam.client, outsiders: [max.client], () => {
       _ = office.sam.send(
         Server.deals.update(held, calls.Edit.of(pitch("Globex"), pitch("Globex", 7)))
       )
@@ -115,12 +116,12 @@ test "a colleague can't tell who an open deal is with, or what it's worth" with 
     })
 
     try_handover(max)
-    for deal_id in [held, waiting, add_deal(max, "Umbrella")] { try_matching(max, deal_id) }
+    for deal_id in [held, waiting, add_deal(max, "Umbrella")] { try_matching(max.client, deal_id) }
   })
 }
 
 // two_worlds can't make up this call by itself. It compares the replies.
-fn try_handover(outsider: TestClient) {
+fn try_handover(outsider: Account) {
   _ = outsider.post_call(Server.handover.give(handover.everyone(outsider), "nobody"))
 }
 
@@ -133,24 +134,24 @@ fn try_matching(outsider: TestClient, deal_id: Str) {
 // do all that a salesperson can too. (`Customer` is the test's own word for such a user.)
 fn set_up_users(name: Str) -> access_test.Customer {
   (user, signed_out, admin) = (manager(name), salesperson("old-{name}"), signed_in("admin"))
-  expect signed_out.post("/_calls/sign_out", "").status() == 204
-  (leaver, leaver_id) = invited("left-{name}", :admin)
+  expect signed_out.client.post("/_calls/sign_out", "").status() == 204
+  leaver = new_account("left-{name}", :admin)
   add_records(user, name)
 
   access_test.Customer {
-    people: [user],
-    staff: [copy admin],
+    people: [user.client],
+    staff: [copy admin.client],
     staff_only: [
       "/_calls/people/*", "/_calls/handover/*", "/_calls/company/time_zones",
       "/_calls/company/set_time_zone",
     ],
-    refused: [(signed_out, "/_calls/account/me")],
-    leavers: [(leaver, admin.new_call(Server.people.set_disabled(leaver_id, true)))],
+    refused: [(signed_out.client, "/_calls/account/me")],
+    leavers: [(leaver.client, admin.client.new_call(Server.people.set_disabled(leaver.id, true)))],
   }
 }
 
 // Leaves a record for each export to work on, and sends the calls that the test can't make up.
-fn add_records(user: TestClient, name: Str) {
+fn add_records(user: Account, name: Str) {
   customer_id = add_customer(user, "Customer of {name}", limit: 9)
   deal_ids =
     ["Waiting", "Booked", "Held", "New"].map(kind => add_deal(user, "{kind} buyer of {name}"))

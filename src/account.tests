@@ -1,31 +1,9 @@
-import test_tabs { BrowserTab, css, open_tab }
-import server/scenarios {
-  Checkpoint, TestClient, anonymous, as_user, becomes_true, checkpoint, last_as_reply, wait,
-}
-import ./helpers { go_to, salesperson }
+import test_tabs { css, open_tab }
+import server/scenarios { anonymous, becomes_true, checkpoint, wait }
+import ./helpers { go_to, salesperson, sign_in_by_form, signed_in }
 import ./main { play }
 import ./people
 import ./reset
-
-// Returns the code in the link that their newest mail starts with.
-pub fn mailed_code(name: Str, since: Checkpoint) -> Text {
-  to_them: Text = "MAIL {name.lower_ascii()}@example.com"
-  expect becomes_true(20s, () => not since.outgoing_calls(to_them).is_empty())
-  line = copy last_as_reply(since.outgoing_calls(to_them)).body.lines()[0]
-  Text(line.cut('#').1 else panic("that mail has no link"))
-}
-
-// The settings in `play` add an admin, who is `signed_in("admin")`.
-pub fn signed_in(name: Str) -> TestClient {
-  signing_in = Server.account.sign_in("{name}@example.com", "a-password")
-  as_user(name).with_login(anonymous().post_call(signing_in))
-}
-
-pub fn sign_in_by_form(tab: BrowserTab, name: Str, password: Str) {
-  tab.type("Email", "{name}@example.com")
-  tab.type("Password", password)
-  tab.click("Sign in")
-}
 
 test "signing in takes the right password, which its owner can change" with scenarios, test_tabs {
   play(() => {
@@ -76,7 +54,7 @@ test "what's typed is hidden when a session ends, and is back after signing in"
     tab = sam.open_tab("/deals")
     tab.click("Add a deal")
     tab.type("Buyer's company", "Hooli")
-    expect sam.post("/_calls/sign_out", "").status() == 204
+    expect sam.client.post("/_calls/sign_out", "").status() == 204
     expect becomes_true(1m, () => tab.is_visible("Your session has ended."))
 
     // The form is covered by the sign-in, which `screen` allows for and `is_visible` doesn't.

@@ -1,9 +1,10 @@
 import server/scenarios { Checkpoint, checkpoint, kill, last_as_reply, set_peer, start, wait }
-import ./account { signed_in }
 import ./handover
-import ./helpers { Office, approve_call, cancel_call, close_deal, date, seen_by }
+import ./helpers {
+  Office, approve_call, cancel_call, close_deal, date, manager, seen_by, signed_in,
+}
 import ./main { play }
-import ./people { id_of, invited }
+import ./people
 import ./references
 
 with scenarios
@@ -79,7 +80,7 @@ test "someone who has left gets no mail" {
     id = office.requested()
     wait(20s)
     since = checkpoint()
-    admin.send(Server.people.set_disabled(id_of(admin, "mia"), true))
+    admin.send(Server.people.set_disabled(office.mia.id, true))
     cancel_call(office.sam, id)
     expect last_mail("mia", since).is_empty()
   })
@@ -101,9 +102,8 @@ type Step = approve | move | decline | cancel | withdraw | complete | hand_over
 test "late mail is still true, and goes to someone who can open its call" (steps: [Step; 5]) {
   set_time_limit(5m)
   play(() => {
-    (office, admin, (max, max_id)) =
-      (Office(), signed_in("admin"), invited("Max", :account_manager))
-    var manager = copy office.mia
+    (office, admin, max) = (Office(), signed_in("admin"), manager("Max"))
+    var its_manager = copy office.mia
     set_peer("smtp", :down)
     id = office.requested("2027-03-01")
     for number, step in steps {
@@ -112,16 +112,16 @@ test "late mail is still true, and goes to someone who can open its call" (steps
 
       // A step that's out of turn is just refused.
       _ = match step {
-        :approve => manager.post_call(Server.references.approve(seen, seen.value.day, ""))
-        :move => manager.post_call(Server.references.move(seen, date("2027-03-1{number}"), ""))
-        :decline => manager.post_call(Server.references.decline(seen, ""))
-        :cancel => manager.post_call(Server.references.cancel(seen, ""))
+        :approve => its_manager.post_call(Server.references.approve(seen, seen.value.day, ""))
+        :move => its_manager.post_call(Server.references.move(seen, date("2027-03-1{number}"), ""))
+        :decline => its_manager.post_call(Server.references.decline(seen, ""))
+        :cancel => its_manager.post_call(Server.references.cancel(seen, ""))
         :withdraw => office.sam.post_call(Server.references.cancel(seen, ""))
         :complete => office.sam.post_call(Server.references.complete(seen))
-        :hand_over => admin.post_call(Server.handover.give(handover.everyone(admin), max_id))
+        :hand_over => admin.post_call(Server.handover.give(handover.everyone(admin), max.id))
       }
 
-      if step is :hand_over { manager = copy max }
+      if step is :hand_over { its_manager = copy max }
     }
 
     wait(1s)

@@ -1,10 +1,9 @@
 import tasks
 import test_tabs { css }
 import server/scenarios { move_clock, wait }
-import ./account { signed_in }
 import ./book
 import ./customers
-import ./helpers { Office, cancel_call, listing, manager }
+import ./helpers { Office, cancel_call, listing, manager, signed_in }
 import ./main { play }
 
 with scenarios

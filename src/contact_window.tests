@@ -1,14 +1,14 @@
 // For how long a call shows its salesperson the customer's contact details.
 import calls { Edit }
 import test_tabs { css }
-import server/scenarios { TestClient, wait }
-import ./account { signed_in }
+import server/scenarios { wait }
 import ./agenda
 import ./book
 import ./company
 import ./customers
 import ./helpers {
-  Office, add_deal, approve_call, cancel_call, complete_call, go_to, listing, request_call,
+  Account, Office, add_deal, approve_call, cancel_call, complete_call, go_to, listing, request_call,
+  signed_in,
 }
 import ./main { play }
 import ./references
@@ -24,7 +24,7 @@ fn office_with_call() -> (Office, Text) {
 }
 
 // Which of the replies about this call and its customer have any of the contact details.
-fn shown_in(viewer: TestClient, call_id: Str) -> Text {
+fn shown_in(viewer: Account, call_id: Str) -> Text {
   call = viewer.send(Server.references.get(call_id))
   replies = [
     ("page", viewer.post_call(Server.book.page(call.customer_id))),

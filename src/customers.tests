@@ -1,8 +1,7 @@
 import test_tabs { css }
 import server/scenarios { anonymous }
-import ./account { signed_in }
 import ./book
-import ./helpers { add_customer, listing, manager, salesperson }
+import ./helpers { add_customer, listing, manager, salesperson, signed_in }
 import ./main { play }
 
 with scenarios

@@ -1,7 +1,6 @@
 import test_tabs { css }
 import server/scenarios
-import ./account { signed_in }
-import ./helpers { add_deal, close_deal, manager, pitch, salesperson }
+import ./helpers { add_deal, close_deal, manager, pitch, salesperson, signed_in }
 import ./main { play }
 
 with scenarios

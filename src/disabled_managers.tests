@@ -2,15 +2,15 @@
 import calls { Seen }
 import tasks
 import test_tabs { css }
-import server/scenarios { TestClient, wait }
-import ./account { signed_in }
+import server/scenarios { wait }
 import ./customers
 import ./handover
 import ./helpers {
-  Office, add_customer, add_deal, approve_call, date, go_to, matches, request_call, salesperson,
+  Account, Office, add_customer, add_deal, approve_call, date, go_to, manager, matches,
+  request_call, salesperson, signed_in,
 }
 import ./main { play }
-import ./people { id_of, invited }
+import ./people
 import ./references
 
 with scenarios
@@ -18,7 +18,7 @@ with scenarios
 const acme_is_waiting = "Acme is waiting for a new account manager."
 
 // How many customers are suggested for the deal, and how many are spared.
-fn match_counts(by: TestClient, deal_id: Str) -> (Int, Int) {
+fn match_counts(by: Account, deal_id: Str) -> (Int, Int) {
   found = matches(by, deal_id)
   (found.suggested.size, found.spared.size)
 }
@@ -27,30 +27,30 @@ test "a customer is spared until they're handed over, or their manager is enable
   play(() => {
     go_to("2027-01-08")
     (office, admin, sue) = (Office(), signed_in("admin"), salesperson("Sue"))
-    (mia_id, max_id) = (id_of(admin, "mia"), invited("Max", :account_manager).1)
+    (mia, max) = (office.mia, manager("Max"))
     (waiting, booked, deal_id) = (office.requested(), office.approved(), add_deal(sue, "Hooli"))
-    admin.send(Server.people.set_disabled(mia_id, true))
+    admin.send(Server.people.set_disabled(mia.id, true))
     expect request_call(sue, deal_id, office.acme) fails e and e.message == acme_is_waiting
     expect match_counts(sue, deal_id) == (0, 1)
     expect office.status_of(waiting) is :requested and office.status_of(booked) is :approved
 
-    (ending, manager) = each(
-      (Server.handover.give(handover.everyone(admin), max_id), "Max"),
-      (Server.people.set_disabled(mia_id, false), "Mia"),
+    (ending, in_charge) = each(
+      (Server.handover.give(handover.everyone(admin), max.id), "Max"),
+      (Server.people.set_disabled(mia.id, false), "Mia"),
     )
     admin.send(ending)
     expect match_counts(sue, deal_id) == (1, 0)
     _ = request_call(sue, deal_id, office.acme)
-    approve_call(signed_in(manager), waiting)
+    approve_call(signed_in(in_charge), waiting)
   })
 }
 
 test "the screens say who is waiting for a new manager, until that's over" with test_tabs {
   play(() => {
-    (office, admin, (_, max_id)) = (Office(), signed_in("admin"), invited("Max", :account_manager))
+    (office, admin, max) = (Office(), signed_in("admin"), manager("Max"))
     office.mia.send(Server.customers.set_paused(add_customer(office.mia, "Birch"), true))
     _ = (office.requested(), office.approved())
-    admin.send(Server.people.set_disabled(id_of(admin, "mia"), true))
+    admin.send(Server.people.set_disabled(office.mia.id, true))
     (everyone, agenda) = (admin.open_tab("/people"), office.sam.open_tab("/"))
     deal = office.sam.open_tab("/deals/{add_deal(office.sam, "Hooli")}", browser: "laptop")
     statuses = css("tbody tr > :nth-child(4)")
@@ -62,14 +62,14 @@ test "the screens say who is waiting for a new manager, until that's over" with 
       == ["Nobody can answer this yet, since Mia's account is disabled. {acme_is_waiting}"]
 
     acme_only = handover.everyone(admin).value.filter(it => it.customer_id == office.acme)
-    admin.send(Server.handover.give(Seen.of(acme_only), max_id))
+    admin.send(Server.handover.give(Seen.of(acme_only), max.id))
     wait(5s)
     expect everyone.texts(statuses)
       == ["Active", "Active", "Disabled 1 customer to hand over", "Active"]
     expect deal.texts(css(".suggestion h3 a")) == ["Acme"]
       and agenda.count(css(".call .alert")) == 0
 
-    admin.send(Server.people.set_disabled(id_of(admin, "mia"), false))
+    admin.send(Server.people.set_disabled(office.mia.id, false))
     wait(5s)
     expect everyone.texts(statuses).all(status => status == "Active")
     expect deal.texts(css(".spared li")) == ["Birch is paused."]
@@ -80,9 +80,9 @@ test "a request that races with disabling the manager is refused, or says why it
   set_time_limit(3m)
   play(() => {
     (office, admin) = (Office(), signed_in("admin"))
-    (deal_id, mia_id) = (add_deal(office.sam, "Hooli"), id_of(admin, "mia"))
+    deal_id = add_deal(office.sam, "Hooli")
     replies = simulate(only: [], () => tasks.map_index(2, i => if i == 0 {
-      admin.post_call(Server.people.set_disabled(mia_id, true))
+      admin.post_call(Server.people.set_disabled(office.mia.id, true))
     } else {
       office.sam.post_call(Server.references.request(deal_id, office.acme, date("2027-03-10"), ""))
     }))

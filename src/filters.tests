@@ -3,10 +3,9 @@ import calls { Edit }
 import test_tabs { BrowserTab, css }
 import unicode
 import server/scenarios { becomes_true }
-import ./account { signed_in }
 import ./book
 import ./customers
-import ./helpers { add_customer, go_to, listing, manager }
+import ./helpers { add_customer, go_to, listing, manager, signed_in }
 import ./main { play }
 import ./spelling { Typing }
 

@@ -1,11 +1,10 @@
 // Requesting, approving and moving each need a free day. Each scene begins on January 8, 2027.
 import tasks
 import server/scenarios
-import ./account { signed_in }
 import ./customers
 import ./helpers {
   Office, add_away, add_deal, approve_call, cancel_call, complete_call, date, go_to, move_call,
-  request_call, salesperson, seen_by, set_gap,
+  request_call, salesperson, seen_by, set_gap, signed_in,
 }
 import ./main { play }
 import ./references

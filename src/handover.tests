@@ -1,23 +1,25 @@
 import test_tabs { css }
-import server/scenarios { TestClient }
-import ./account { signed_in }
+import server/scenarios
+import ./account
 import ./book
-import ./helpers { Office, add_customer, approve_call, dana, seen_by }
+import ./helpers {
+  Account, Office, add_customer, approve_call, dana, manager, salesperson, seen_by, signed_in,
+}
 import ./main { play }
-import ./people { invited }
+import ./people
 import ./references
 
 with scenarios
 
 // Every customer in the book, with the manager that they have now.
-pub fn everyone(admin: TestClient) -> Seen<List<Assignment>> {
+pub fn everyone(admin: Account) -> Seen<List<Assignment>> {
   entries = admin.send(Server.book.list())
   Seen.of(entries.map(entry => Assignment { customer_id: entry.id, manager_id: entry.manager_id }))
 }
 
 test "a customer's requests and contact go with them to their new manager" with test_tabs {
   play(() => {
-    (office, (max, _)) = (Office(), invited("Max", :account_manager))
+    (office, max) = (Office(), manager("Max"))
     _ = add_customer(office.mia, "Birch")
     id = office.requested()
     seen = seen_by(office.mia, id)
@@ -39,14 +41,13 @@ test "a customer's requests and contact go with them to their new manager" with 
 test "only an admin hands over, only to a manager who can sign in, and not from a stale screen" {
   play(() => {
     (_, admin) = (Office(), signed_in("admin"))
-    ((max, max_id), (_, sue_id)) = (invited("Max", :account_manager), invited("Sue"))
-    (_, gone_id) = invited("Gus", :account_manager)
-    admin.send(Server.people.set_disabled(gone_id, true))
-    for id in [sue_id, gone_id, "nobody"] {
+    (max, sue, gone) = (manager("Max"), salesperson("Sue"), manager("Gus"))
+    admin.send(Server.people.set_disabled(gone.id, true))
+    for id in [sue.id, gone.id, "nobody"] {
       expect admin.send(Server.handover.give(everyone(admin), id)) fails e and e.field == "to_id"
     }
 
-    to_max = Server.handover.give(everyone(admin), max_id)
+    to_max = Server.handover.give(everyone(admin), max.id)
     expect max.send(to_max) fails e and e.kind is :forbidden
     admin.send(to_max)
     expect admin.send(to_max) fails e and e.code == "changed_elsewhere"
@@ -55,9 +56,9 @@ test "only an admin hands over, only to a manager who can sign in, and not from 
 
 test "a manager is made a salesperson only once they have no customers" {
   play(() => {
-    (admin, (mia, mia_id)) = (signed_in("admin"), invited("Mia", :account_manager))
+    (admin, mia) = (signed_in("admin"), manager("Mia"))
     _ = add_customer(mia, "Acme")
-    demoting = Server.people.set_role(mia_id, :salesperson)
+    demoting = Server.people.set_role(mia.id, :salesperson)
     expect admin.send(demoting) fails e and e.message.starts_with("They still have customers.")
 
     // An invitation gives a role too, and mustn't be a way around that.
@@ -65,18 +66,19 @@ test "a manager is made a salesperson only once they have no customers" {
       and e.kind is :invalid
     expect mia.send(Server.account.me()).role is :account_manager
 
-    admin.send(Server.handover.give(everyone(admin), invited("Max", :account_manager).1))
+    admin.send(Server.handover.give(everyone(admin), manager("Max").id))
     admin.send(demoting)
   })
 }
 
 test "a manager's name can't turn their address backward among the choices" with test_tabs {
   play(() => {
-    _ = Office().mia.send(Server.account.rename(calls.Edit.of("Mia", "Max\u{2067}\u{202E}")))
+    mia = Office().mia
+    _ = mia.send(Server.account.rename(calls.Edit.of("Mia", "Max\u{2067}\u{202E}")))
     tab = signed_in("admin").open_tab("/customers")
     tab.click(css("thead input"))
     tab.click("Hand over…")
-    tab.type("New account manager", people.id_of(signed_in("admin"), "Mia"))
+    tab.type("New account manager", mia.id)
     expect tab.texts(css("dialog select")) == ["Max (mia@example.com)"]
   })
 }

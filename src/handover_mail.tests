@@ -1,19 +1,19 @@
 import calls { Edit, Seen }
-import server/scenarios {
-  Checkpoint, TestClient, checkpoint, kill, last_as_reply, set_peer, start, wait,
-}
-import ./account { signed_in }
+import server/scenarios { Checkpoint, checkpoint, kill, last_as_reply, set_peer, start, wait }
+import ./account
 import ./customers
 import ./handover
-import ./helpers { Office, add_customer, go_to, listing, manager }
+import ./helpers {
+  Account, Office, add_customer, go_to, id_of, listing, manager, new_account, signed_in,
+}
 import ./main { play }
-import ./people { id_of, invited }
+import ./people
 
 with scenarios
 
-fn hand_over(admin: TestClient, customer_ids: [Text], to: Str) {
+fn hand_over(admin: Account, customer_ids: [Text], to: Str) {
   chosen = handover.everyone(admin).value.filter(it => customer_ids.has(it.customer_id))
-  admin.send(Server.handover.give(Seen.of(chosen), id_of(admin, to)))
+  admin.send(Server.handover.give(Seen.of(chosen), id_of(to)))
 }
 
 // Each mail to them as one line. They're sorted, since mail that's held up comes in any order.
@@ -28,7 +28,7 @@ const ending = "See who has them now: https://app.example/customers"
 test "a manager hears that their customers were borrowed, even once they're back" {
   play(() => {
     go_to("2027-01-08")
-    (office, (ada, _)) = (Office(), invited("Ada", :admin))
+    (office, ada) = (Office(), new_account("Ada", :admin))
     (birch, cedar) = (add_customer(office.mia, "Birch"), add_customer(manager("Max"), "Cedar"))
     set_peer("smtp", :down)
     hand_over(ada, [office.acme, birch, cedar], "ada")
@@ -51,7 +51,7 @@ test "the new manager hears of a handover, and a disabled one doesn't" {
   play(() => {
     go_to("2027-01-08")
     (office, admin, _) = (Office(), signed_in("admin"), manager("Max"))
-    admin.send(Server.people.set_disabled(id_of(admin, "mia"), true))
+    admin.send(Server.people.set_disabled(office.mia.id, true))
     since = checkpoint()
     hand_over(admin, [office.acme], "max")
     wait(20s)
@@ -95,19 +95,19 @@ test "everyone hears once of just what someone else has taken from them or given
   set_time_limit(5m)
   play(() => {
     accounts = Person.all.map(
-      it => invited(it.name, if it is :ada | :abe { :admin } else { :account_manager })
+      it => new_account(it.name, if it is :ada | :abe { :admin } else { :account_manager })
     )
-    ids = Customer.all.map(it => add_customer(accounts[Int(first_managers[Int(it)])].0, it.name))
+    ids = Customer.all.map(it => add_customer(accounts[Int(first_managers[Int(it)])], it.name))
     var managers = first_managers.list(), expected = List<(Person, Text)>()
     set_peer("smtp", :down)
     for Handover { is_by_ada, chosen, to } in handovers {
       by: Person = if is_by_ada { :ada } else { :abe }
       seen = chosen.map(it => handover.Assignment {
         customer_id: ids[Int(it)],
-        manager_id: accounts[Int(managers[Int(it)])].1,
+        manager_id: accounts[Int(managers[Int(it)])].id,
       })
 
-      accounts[Int(by)].0.send(Server.handover.give(Seen.of(seen), accounts[Int(to)].1))
+      accounts[Int(by)].send(Server.handover.give(Seen.of(seen), accounts[Int(to)].id))
 
       before = copy managers
       for customer in chosen { managers[Int(customer)] = to }
@@ -124,7 +124,7 @@ test "everyone hears once of just what someone else has taken from them or given
     }
 
     if leaver is some(person) {
-      signed_in("admin").send(Server.people.set_disabled(accounts[Int(person)].1, true))
+      signed_in("admin").send(Server.people.set_disabled(accounts[Int(person)].id, true))
     }
 
     wait(1s)

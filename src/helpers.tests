@@ -1,20 +1,97 @@
 // The people and the steps that scenes share. A scene starts on Monday, March 1, 2027.
-import calls { Edit, Seen }
+import calls { Edit, ExportCall, Seen }
 import email { Email }
+import test_tabs { BrowserTab }
 import time { Date }
-import server/scenarios { TestClient, checkpoint, move_clock }
+import server/scenarios {
+  Checkpoint, Reply, TestClient, anonymous, as_user, becomes_true, checkpoint, last_as_reply,
+  move_clock, stored_rows,
+}
+import ./account
 import ./book
 import ./customers { Listing }
 import ./deals
 import ./matching { Matches }
-import ./people { invited }
+import ./people
 import ./records { Contact, Gap, Pitch, Profile, Stage, Status }
 import ./references
+import ./reset
+import ./roles { Role }
 import ./shown_calls { Terms }
 import ./time_off
 
-pub fn manager(name: Str) -> TestClient { invited(name, :account_manager).0 }
-pub fn salesperson(name: Str) -> TestClient { invited(name).0 }
+// ## People
+
+// Someone who is signed in. `Server.FILE.NAME(…)` makes the call that their page would.
+pub data Account { id: Text, client: TestClient }
+
+// Returns the call's result, or fails as it would on the page.
+pub fn Account.send<T: Owned>(self, call: ExportCall<T>) -> T { @client.send(call) }
+
+// Returns the whole reply.
+pub fn Account.post_call<T: Owned>(self, call: ExportCall<T>) -> Reply { @client.post_call(call) }
+
+pub fn Account.open_tab(self, address: Str, browser: Str = "") -> BrowserTab {
+  @client.open_tab(address, browser)
+}
+
+pub fn salesperson(name: Str) -> Account { new_account(name, :salesperson) }
+pub fn manager(name: Str) -> Account { new_account(name, :account_manager) }
+
+// The first admin invites them, and they accept.
+pub fn new_account(name: Str, role: Role) -> Account {
+  expect joins(invite(signed_in("admin"), name, role))
+  signed_in(name)
+}
+
+// The settings in `play` add the first admin, who is `signed_in("admin")`.
+pub fn signed_in(name: Str) -> Account {
+  reply = anonymous().post_call(Server.account.sign_in(address_of(name), "a-password"))
+  Account { id: id_of(name), client: as_user(name).with_login(reply) }
+}
+
+pub fn sign_in_by_form(tab: BrowserTab, name: Str, password: Str) {
+  tab.type("Email", address_of(name))
+  tab.type("Password", password)
+  tab.click("Sign in")
+}
+
+// This reads the store, so it also works for someone who can't sign in.
+pub fn id_of(name: Str) -> Text {
+  row = stored_rows("roster").first_where(it => it.value.contains("\"{address_of(name)}\""))
+  row?.key else panic("they have no account")
+}
+
+fn address_of(name: Str) -> Text { "{name.lower_ascii()}@example.com" }
+
+// Returns the code in the link that they're mailed.
+pub fn invite(by: Account, name: Str, role: Role = :salesperson) -> Text {
+  since = checkpoint()
+  by.send(Server.people.invite(name, address_of(name), role))
+  mailed_code(name, since)
+}
+
+// Follows an invitation's link, and returns whether that worked.
+pub fn joins(code: Str) -> Bool {
+  anonymous().post_call(Server.reset.set_password(code, "a-password")).status() == 200
+}
+
+// Everyone under People, by the first part of their address.
+pub fn people_listed(admin: Account) -> List<Text> {
+  admin.send(Server.people.list()).map(person => person.email.replace("@example.com", "")).sorted()
+}
+
+// ## Mail
+
+// Returns the code in the link that their newest mail starts with.
+pub fn mailed_code(name: Str, since: Checkpoint) -> Text {
+  to_them: Text = "MAIL {address_of(name)}"
+  expect becomes_true(20s, () => not since.outgoing_calls(to_them).is_empty())
+  line = copy last_as_reply(since.outgoing_calls(to_them)).body.lines()[0]
+  Text(line.cut('#').1 else panic("that mail has no link"))
+}
+
+// ## Days
 
 pub fn date(text: Str) -> Date { Date.parse(text) else panic("that's a date") }
 
@@ -22,6 +99,8 @@ pub fn date(text: Str) -> Date { Date.parse(text) else panic("that's a date") }
 pub fn go_to(day: Str, hour: Int = 9) {
   move_clock(Duration.from_ms((date(day).start_of_day() + hour * 1h).ms() - checkpoint().at))
 }
+
+// ## Customers
 
 pub fn listing(
   name: Str,
@@ -39,7 +118,7 @@ pub fn dana() -> Contact {
 
 // Returns the new customer's id.
 pub fn add_customer(
-  by: TestClient,
+  by: Account,
   name: Str,
   limit: Int = 2,
   industry: Str = "Retail",
@@ -48,31 +127,33 @@ pub fn add_customer(
   by.send(Server.customers.add(listing(name, limit, industry, product)))
 }
 
-pub fn set_gap(by: TestClient, customer_id: Str, gap: Gap) {
+pub fn set_gap(by: Account, customer_id: Str, gap: Gap) {
   was = by.send(Server.book.page(customer_id)).time_off.gap
   _ = by.send(Server.time_off.set_gap(customer_id, Edit.of(was, gap)))
 }
 
 // Returns the new period's id.
-pub fn add_away(by: TestClient, customer_id: Str, first: Str, last: Str) -> Text {
+pub fn add_away(by: Account, customer_id: Str, first: Str, last: Str) -> Text {
   by.send(Server.time_off.add_away(customer_id, date(first), date(last)))
 }
+
+// ## Deals
 
 pub fn pitch(buyer: Str, value: Int = 50_000) -> Pitch {
   Pitch { buyer, industry: "Retail", product: "Payroll", value }
 }
 
 // Returns the new deal's id.
-pub fn add_deal(by: TestClient, buyer: Str, value: Int = 50_000) -> Text {
+pub fn add_deal(by: Account, buyer: Str, value: Int = 50_000) -> Text {
   by.send(Server.deals.add(pitch(buyer, value)))
 }
 
-pub fn close_deal(by: TestClient, id: Str, stage: Stage) {
+pub fn close_deal(by: Account, id: Str, stage: Stage) {
   by.send(Server.deals.set_stage(id, Seen.of(Stage.open), stage))
 }
 
 pub fn matches(
-  by: TestClient,
+  by: Account,
   deal_id: Str,
   first: Str = "2027-03-08",
   last: Str = "2027-03-31",
@@ -80,40 +161,35 @@ pub fn matches(
   by.send(Server.matching.for_deal(deal_id, date(first), date(last)))
 }
 
+// ## Calls
+
 // Returns the new call's id.
-pub fn request_call(
-  by: TestClient,
-  deal_id: Str,
-  customer_id: Str,
-  day: Str = "2027-03-10",
-) -> Text {
+pub fn request_call(by: Account, deal_id: Str, customer_id: Str, day: Str = "2027-03-10") -> Text {
   by.send(Server.references.request(deal_id, customer_id, date(day), ""))
 }
 
 // The call as this person's screen would show it now.
-pub fn seen_by(viewer: TestClient, call_id: Str) -> Seen<Terms> {
+pub fn seen_by(viewer: Account, call_id: Str) -> Seen<Terms> {
   Seen.of(viewer.send(Server.references.get(call_id)).terms)
 }
 
-pub fn approve_call(by: TestClient, id: Str) {
+pub fn approve_call(by: Account, id: Str) {
   seen = seen_by(by, id)
   by.send(Server.references.approve(seen, seen.value.day, ""))
 }
 
-pub fn move_call(by: TestClient, id: Str, day: Str) {
+pub fn move_call(by: Account, id: Str, day: Str) {
   by.send(Server.references.move(seen_by(by, id), date(day), ""))
 }
 
-pub fn complete_call(by: TestClient, id: Str) {
-  by.send(Server.references.complete(seen_by(by, id)))
-}
+pub fn complete_call(by: Account, id: Str) { by.send(Server.references.complete(seen_by(by, id))) }
 
-pub fn cancel_call(by: TestClient, id: Str) {
-  by.send(Server.references.cancel(seen_by(by, id), ""))
-}
+pub fn cancel_call(by: Account, id: Str) { by.send(Server.references.cancel(seen_by(by, id), "")) }
+
+// ## An office to start from
 
 // Mia manages the customer Acme, and Sam sells.
-pub data Office { mia: TestClient, sam: TestClient, acme: Text }
+pub data Office { mia: Account, sam: Account, acme: Text }
 
 pub fn Office.new(limit: Int = 2) -> Office {
   mia = manager("Mia")

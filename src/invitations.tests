@@ -1,42 +1,26 @@
 import tasks
-import server/scenarios { TestClient, anonymous, checkpoint, wait }
-import ./account { mailed_code, signed_in }
-import ./helpers { go_to }
+import server/scenarios { anonymous, checkpoint, wait }
+import ./helpers { go_to, id_of, invite, joins, new_account, people_listed, signed_in }
 import ./main { play }
-import ./people { id_of, invited }
+import ./people
 import ./reset
 import ./roles { Role }
 
 with scenarios
 
-// Returns the code in the link that they're mailed.
-pub fn invite(by: TestClient, name: Str, role: Role = :salesperson) -> Text {
-  since = checkpoint()
-  by.send(Server.people.invite(name, "{name}@example.com", role))
-  mailed_code(name, since)
-}
-
-pub fn joins(code: Str) -> Bool {
-  anonymous().post_call(Server.reset.set_password(code, "a-password")).status() == 200
-}
-
-pub fn listed(admin: TestClient) -> List<Text> {
-  admin.send(Server.people.list()).map(person => person.email.replace("@example.com", "")).sorted()
-}
-
 test "an admin who is disabled or demoted can't get back in by their own invitation" {
   play(() => {
     go_to("2027-01-08")
-    (me, (ada, ada_id)) = (signed_in("admin"), invited("ada", :admin))
+    (me, ada) = (signed_in("admin"), new_account("ada", :admin))
     (hers, mine) = (invite(ada, "ada2", :admin), invite(me, "new"))
     removing_and_restoring = each(
-      [Server.people.set_disabled(ada_id, true), Server.people.set_disabled(ada_id, false)],
-      [Server.people.set_role(ada_id, :account_manager), Server.people.set_role(ada_id, :admin)],
+      [Server.people.set_disabled(ada.id, true), Server.people.set_disabled(ada.id, false)],
+      [Server.people.set_role(ada.id, :account_manager), Server.people.set_role(ada.id, :admin)],
     )
 
     for step in removing_and_restoring {
       me.send(step)
-      expect listed(me) == ["ada", "admin", "new"]
+      expect people_listed(me) == ["ada", "admin", "new"]
       expect not joins(hers)
 
       wait(11m)  // Nobody is mailed two links within ten minutes.
@@ -53,9 +37,9 @@ test "an admin who is disabled or demoted can't get back in by their own invitat
 test "an invitation is that of the admin who last sent it" {
   play(() => {
     go_to("2027-01-08")
-    (me, (ada, ada_id)) = (signed_in("admin"), invited("ada", :admin))
+    (me, ada) = (signed_in("admin"), new_account("ada", :admin))
     (hers, mine) = (invite(ada, "new"), invite(me, "new"))
-    me.send(Server.people.set_disabled(ada_id, true))
+    me.send(Server.people.set_disabled(ada.id, true))
     expect not joins(hers) and joins(mine)
   })
 }
@@ -63,15 +47,15 @@ test "an invitation is that of the admin who last sent it" {
 test "an invitation that's sent or accepted just as its sender is disabled isn't left open" {
   set_time_limit(3m)
   play(() => {
-    (me, (ada, ada_id)) = (signed_in("admin"), invited("ada", :admin))
+    (me, ada) = (signed_in("admin"), new_account("ada", :admin))
     racing = [
       (anonymous(), Server.reset.set_password(invite(ada, "early"), "a-password")),
-      (ada, Server.people.invite("late", "late@example.com", :admin)),
-      (me, Server.people.set_disabled(ada_id, true)),
+      (ada.client, Server.people.invite("late", "late@example.com", :admin)),
+      (me.client, Server.people.set_disabled(ada.id, true)),
     ]
     replies = simulate(only: [], () => tasks.map_index(3, i => racing[i].0.post_call(racing[i].1)))
     expect replies[2].status() == 200
-    expect listed(me).join(" ")
+    expect people_listed(me).join(" ")
       == if replies[0].status() == 200 { "ada admin early" } else { "ada admin" }
   })
 }
@@ -94,7 +78,7 @@ test "a link works until it's withdrawn, or its sender is disabled or demoted" (
   set_time_limit(5m)
   play(() => {
     me = signed_in("admin")
-    ids = Sender.all.map(sender => invited(sender.name, :admin).1)
+    ids = Sender.all.map(sender => new_account(sender.name, :admin).id)
     var codes = [invite(signed_in("ada"), "gus", :admin), invite(signed_in("abe"), "gwen")]
     var expected = [Standing.invited_by(:ada), Standing.invited_by(:abe)]
     for step in steps.list() + Guest.all.map(guest => Step.accept(guest)) {
@@ -107,7 +91,7 @@ test "a link works until it's withdrawn, or its sender is disabled or demoted" (
           expected[Int(guest)] = :invited_by(sender)
         }
         :withdraw(guest) => if expected[Int(guest)] is :invited_by(_) {
-          me.send(Server.people.withdraw(id_of(me, guest.name)))
+          me.send(Server.people.withdraw(id_of(guest.name)))
           expected[Int(guest)] = :unlisted
         }
         :accept(guest) => match expected[Int(guest)] {
@@ -129,7 +113,7 @@ test "a link works until it's withdrawn, or its sender is disabled or demoted" (
         }
       }
 
-      expect Guest.all.map(guest => listed(me).has(guest.name))
+      expect Guest.all.map(guest => people_listed(me).has(guest.name))
         == expected.map(it => it is not :unlisted)
     }
   })

@@ -1,7 +1,7 @@
 // Scenes run the real main on a simulated network, disk and clock.
 import test_tabs { css, open_tab }
 import server/scenarios
-import ./account { sign_in_by_form, signed_in }
+import ./helpers { Account, sign_in_by_form, signed_in }
 import ./sample_company
 
 // Starts the server and runs a scene.
@@ -29,7 +29,7 @@ test "every screen fits a phone" with scenarios, test_tabs {
   set_time_limit(3m)
   play(() => {
     company = sample_company.create()
-    screens: List<(scenarios.TestClient, List<Text>)> = [
+    screens: List<(Account, List<Text>)> = [
       (
         company.mia,
         [

@@ -1,14 +1,13 @@
 import test_tabs { BrowserTab, css }
 import server/scenarios { becomes_true, wait }
-import ./account { signed_in }
 import ./company
 import ./customers
 import ./helpers {
-  Office, add_away, add_customer, add_deal, cancel_call, complete_call, go_to, matches, set_gap,
-  request_call, seen_by,
+  Office, add_away, add_customer, add_deal, cancel_call, complete_call, go_to, manager, matches,
+  request_call, seen_by, set_gap, signed_in,
 }
 import ./main { play }
-import ./people { invited }
+import ./people
 import ./references
 
 with scenarios, test_tabs
@@ -186,7 +185,7 @@ test "someone with no free day at all is spared, and a pause comes first as the 
 
 test "those who are spared go by name, each with the first reason that applies" {
   play(() => {
-    (office, (max, max_id)) = (Office.in_january(limit: 2), invited("Max", :account_manager))
+    (office, max) = (Office.in_january(limit: 2), manager("Max"))
     mia = office.mia
     _ = add_away(mia, office.acme, "2027-01-08", "2027-02-28")
     for (its_manager, name) in [(max, "Delta"), (mia, "cedar")] {
@@ -196,7 +195,7 @@ test "those who are spared go by name, each with the first reason that applies" 
     }
 
     _ = add_away(mia, add_customer(mia, "Birch"), "2027-01-08", "2027-06-30")
-    signed_in("admin").send(Server.people.set_disabled(max_id, true))
+    signed_in("admin").send(Server.people.set_disabled(max.id, true))
 
     tab = office.sam.open_tab("/deals/{add_deal(office.sam, "Hooli")}")
     expect tab.count(css(".suggestion")) == 0

@@ -1,24 +1,7 @@
 import test_tabs { css }
-import server/scenarios { TestClient, anonymous, checkpoint }
-import ./account { mailed_code, signed_in }
+import server/scenarios { checkpoint }
+import ./helpers { joins, mailed_code, manager, new_account, salesperson, signed_in }
 import ./main { play }
-import ./people
-import ./reset
-import ./roles { Role }
-
-// Returns someone whom the admin has invited, and their account's id.
-pub fn invited(name: Str, role: Role = :salesperson) -> (TestClient, Text) {
-  (admin, since) = (signed_in("admin"), checkpoint())
-  admin.send(Server.people.invite(name, "{name.lower_ascii()}@example.com", role))
-  anonymous().send(Server.reset.set_password(mailed_code(name, since), "a-password"))
-  (signed_in(name), id_of(admin, name))
-}
-
-pub fn id_of(staff: TestClient, name: Str) -> Text {
-  everyone = staff.send(Server.people.list())
-  copy (everyone.first_where(it => it.email.equals_no_case_ascii("{name}@example.com"))
-    else panic("not listed")).id
-}
 
 test "an admin invites someone as an admin, demotes them, and disables them"
     with scenarios, test_tabs {
@@ -30,7 +13,7 @@ test "an admin invites someone as an admin, demotes them, and disables them"
     office.type("Their email", "ann@example.com")
     office.type("Their role", "Admin")
     office.click("Invite")
-    anonymous().send(Server.reset.set_password(mailed_code("ann", since), "a-password"))
+    expect joins(mailed_code("ann", since))
 
     ann = signed_in("ann")
     expect ann.send(Server.people.list()).size == 2
@@ -46,19 +29,19 @@ test "an admin invites someone as an admin, demotes them, and disables them"
 
 test "only an admin can invite, promote or disable someone" with scenarios {
   play(() => {
-    ((ann, ann_id), (_, bo_id)) = (invited("ann", :account_manager), invited("bo"))
+    (ann, bo) = (manager("ann"), salesperson("bo"))
     inviting = Server.people.invite("cy", "cy@example.com", :salesperson)
     expect ann.send(inviting) fails e and e.kind is :forbidden
-    expect ann.send(Server.people.set_role(ann_id, :admin)) fails e and e.kind is :forbidden
-    expect ann.send(Server.people.set_disabled(bo_id, true)) fails e and e.kind is :forbidden
+    expect ann.send(Server.people.set_role(ann.id, :admin)) fails e and e.kind is :forbidden
+    expect ann.send(Server.people.set_disabled(bo.id, true)) fails e and e.kind is :forbidden
   })
 }
 
 test "an admin can disable another, even the first, but not themselves" with scenarios {
   play(() => {
-    ((ann, ann_id), first) = (invited("ann", :admin), signed_in("admin"))
-    ann.send(Server.people.set_disabled(id_of(ann, "admin"), true))
+    (ann, first) = (new_account("ann", :admin), signed_in("admin"))
+    ann.send(Server.people.set_disabled(first.id, true))
     expect first.send(Server.people.list()) fails e and e.kind is :signed_out
-    expect ann.send(Server.people.set_disabled(ann_id, true)) fails e and e.kind is :forbidden
+    expect ann.send(Server.people.set_disabled(ann.id, true)) fails e and e.kind is :forbidden
   })
 }

@@ -52,7 +52,7 @@ test "an approval takes one place, even if the server crashes or its disk fails"
   play(() => {
     office = Office(limit: 1)
     (first, second) = (approval(office, office.requested()), office.requested())
-    same_call = office.mia.with_header("idempotency-key", "first")
+    same_call = office.mia.client.with_header("idempotency-key", "first")
     _ = simulate(() => same_call.post_call(first))
     same_call.send(first)
     kill()

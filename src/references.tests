@@ -1,15 +1,14 @@
 import calls { Edit }
 import server/scenarios { wait }
-import ./account { signed_in }
 import ./book
 import ./helpers {
   Office, add_deal, approve_call, cancel_call, close_deal, complete_call, dana, date, listing,
-  manager, pitch, request_call, salesperson, seen_by,
+  manager, pitch, request_call, salesperson, seen_by, signed_in,
 }
 import ./main { play }
 import ./customers
 import ./deals
-import ./people { id_of }
+import ./people
 
 with scenarios
 
@@ -183,7 +182,7 @@ test "a request with several things wrong is refused for the first of them" {
     (sam, acme, yesterday) = (office.sam, office.acme, "2027-01-07")
     (initech, hooli) = (office.deal_of(office.requested(buyer: "Initech")), add_deal(sam, "Hooli"))
     office.mia.send(Server.customers.set_paused(acme, true))
-    admin.send(Server.people.set_disabled(id_of(admin, "mia"), true))
+    admin.send(Server.people.set_disabled(office.mia.id, true))
     expect request_call(sam, hooli, acme, yesterday) fails e
       and e.message == "Acme is waiting for a new account manager."
     expect request_call(sam, initech, acme, yesterday) fails e

@@ -1,15 +1,15 @@
 // A company that has used the app for a while, for tests of whole screens and for screenshots.
 import calls { Seen }
-import server/scenarios { TestClient, wait }
+import server/scenarios { wait }
 import ./customers
 import ./helpers {
-  add_away, set_gap, add_deal, approve_call, close_deal, complete_call, date, listing, manager,
-  salesperson, seen_by,
+  Account, add_away, add_deal, approve_call, close_deal, complete_call, date, listing, manager,
+  salesperson, seen_by, set_gap,
 }
 import ./references
 import ./thanks
 
-pub data Company { mia: TestClient, sam: TestClient, customer_id: Text, deal_id: Text }
+pub data Company { mia: Account, sam: Account, customer_id: Text, deal_id: Text }
 
 pub fn create() -> Company {
   (mia, omar, sam) = (manager("Mia"), manager("Omar"), salesperson("Sam"))
@@ -77,7 +77,7 @@ pub fn create() -> Company {
 }
 
 fn customer(
-  by: TestClient,
+  by: Account,
   name: Str,
   limit: Int,
   industry: Str,
@@ -89,7 +89,7 @@ fn customer(
   by.send(Server.customers.add(new))
 }
 
-fn request(by: TestClient, deal_id: Str, customer_id: Str, day: Str) -> Text {
+fn request(by: Account, deal_id: Str, customer_id: Str, day: Str) -> Text {
   topic = "Their CFO wants to hear how long the switch really took."
   by.send(Server.references.request(deal_id, customer_id, date(day), topic))
 }

@@ -3,16 +3,14 @@ import calls { Edit }
 import email { Email }
 import random
 import test_tabs { BrowserTab, css }
-import server/scenarios { TestClient, becomes_true, wait }
-import ./account { signed_in }
+import server/scenarios { becomes_true, wait }
 import ./customers { Listing }
 import ./handover
 import ./helpers {
-  add_customer, add_deal, approve_call, cancel_call, go_to, listing, manager, request_call,
-  salesperson,
+  Account, add_customer, add_deal, approve_call, cancel_call, go_to, listing, manager, request_call,
+  salesperson, signed_in,
 }
 import ./main { play }
-import ./people { id_of, invited }
 import ./records { Contact }
 
 with scenarios, test_tabs
@@ -41,7 +39,7 @@ fn birch() -> Listing {
 }
 
 // Mia manages all three customers.
-data Book { mia: TestClient, acme: Text, birch: Text, cedar: Text }
+data Book { mia: Account, acme: Text, birch: Text, cedar: Text }
 
 fn Book.new() -> Book {
   go_to("2027-01-08")
@@ -316,8 +314,8 @@ test "each page of what's found shows the names, and only where they're the reas
 
 test "an admin ticks what's found and hands it over, and then only its new manager finds it" {
   play(() => {
-    (book, admin, (max, _)) = (Book(), signed_in("admin"), invited("Max", :account_manager))
-    admin.send(Server.handover.give(handover.everyone(admin), id_of(admin, "admin")))
+    (book, admin, max) = (Book(), signed_in("admin"), manager("Max"))
+    admin.send(Server.handover.give(handover.everyone(admin), admin.id))
     tab = admin.open_tab("/customers")
     expect search(tab, "north") == ["Acme Dana Reyes", "Cedar Eli Stone"]
     tab.click(css("thead input"))

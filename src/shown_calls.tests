@@ -2,13 +2,12 @@
 import calls { Edit }
 import test_tabs { BrowserTab, css }
 import server/scenarios { becomes_true }
-import ./account { signed_in }
+import ./account
 import ./helpers {
-  Office, add_away, approve_call, date, set_gap, add_customer, add_deal, cancel_call, close_deal,
-  complete_call, go_to, request_call, salesperson, seen_by,
+  Account, Office, add_away, add_customer, add_deal, approve_call, cancel_call, close_deal,
+  complete_call, date, go_to, new_account, request_call, salesperson, seen_by, set_gap, signed_in,
 }
 import ./main { play }
-import ./people { invited }
 import ./references
 
 with scenarios, test_tabs
@@ -181,7 +180,7 @@ test "on every screen, a call at any step names its salesperson only with their 
 
     (customer, call, deal) =
       (Text("/customers/{office.acme}"), Text("/calls/{id}"), Text("/deals/{office.deal_of(id)}"))
-    screens: List<(scenarios.TestClient, List<Text>)> = [
+    screens: List<(Account, List<Text>)> = [
       (mia, ["/", "/history", customer, call]),
       (sam, ["/", "/history", customer, call, deal]),
       (admin, [customer, call, deal]),
@@ -201,8 +200,8 @@ test "on every screen, a call at any step names its salesperson only with their 
 
 test "a note has an address only if it's the salesperson's, and past calls go by name and address" {
   play(() => {
-    (office, sue, (ada, _)) =
-      (Office.in_january(limit: 2), salesperson("Sue"), invited("Ada", :admin))
+    (office, sue, ada) =
+      (Office.in_january(limit: 2), salesperson("Sue"), new_account("Ada", :admin))
     _ = office.sam.send(Server.account.rename(Edit.of("Sam", "Zed")))
     (his, her_deal) = (office.requested("2027-01-21"), add_deal(sue, "Hooli"))
     hers = request_call(sue, her_deal, office.acme, "2027-01-20")

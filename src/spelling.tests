@@ -4,7 +4,7 @@ import server/backend { fake_user }
 import server/private_rows { Private }
 import ./book
 import ./customers { Listing }
-import ./helpers { date, listing }
+import ./helpers { listing }
 import ./matching
 import ./records { Customer, Deal, Pitch }
 import ./state { State }

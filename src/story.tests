@@ -2,20 +2,19 @@
 // the same steps, and show each person the same things.
 import calls { Edit, Seen }
 import random
-import server/scenarios { TestClient, wait }
+import server/scenarios { wait }
 import ../share/days
-import ./account { signed_in }
 import ./agenda
 import ./book
 import ./company
 import ./customers { Listing }
 import ./deals
 import ./handover { Assignment }
-import ./helpers { add_deal, listing, pitch, seen_by }
+import ./helpers { Account, add_deal, listing, manager, pitch, salesperson, seen_by, signed_in }
 import ./main { play }
 import ./matching
 import ./model { Customer, Model, Offer, Person, Step, Zone, quarter_of }
-import ./people { id_of, invited }
+import ./people
 import ./records { Gap, Stage, Status }
 import ./references
 import ./shown_calls
@@ -173,7 +172,7 @@ fn right_person(model: Model, step: Step) -> Person {
 
 // Each person's client, and the server's ids for what the model knows by position.
 data Real {
-  clients: List<TestClient>,
+  clients: List<Account>,
   customer_ids: List<Text>,
   deal_ids: List<Text>,
   call_ids: List<Text> = [],
@@ -181,7 +180,7 @@ data Real {
 }
 
 fn Real.new(model: Model) -> Real {
-  _ = (invited("mia", :account_manager), invited("max", :account_manager), invited("sam"))
+  _ = (manager("mia"), manager("max"), salesperson("sam"))
   clients = Person.all.map(person => signed_in(person.name))
   Real {
     customer_ids: model.customers.map(
@@ -243,14 +242,12 @@ fn Real.take_step(edit self, model: Model, by: Person, step: Step) {
       @away_ids.push(client.send(Server.time_off.add_away(@customer_ids[i], first, last)))
     :remove_away(i) => client.send(Server.time_off.remove_away(@away_ids[i]))
     :hand_over(i, to) => {
-      admin = @clients[Int(Person.admin)]
-      manager_id = id_of(admin, model.customers[i].manager.name)
+      manager_id = @clients[Int(model.customers[i].manager)].id
       seen: List<Assignment> = [Assignment { customer_id: @customer_ids[i], manager_id }]
-      client.send(Server.handover.give(Seen.of(seen), id_of(admin, to.name)))
+      client.send(Server.handover.give(Seen.of(seen), @clients[Int(to)].id))
     }
     :set_disabled(person, is_disabled) => {
-      id = id_of(@clients[Int(Person.admin)], person.name)
-      client.send(Server.people.set_disabled(id, is_disabled))
+      client.send(Server.people.set_disabled(@clients[Int(person)].id, is_disabled))
       if not is_disabled { @clients[Int(person)] = signed_in(person.name) }
     }
     :set_zone(zone) => client.send(Server.company.set_time_zone(zone.id))

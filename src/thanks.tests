@@ -1,9 +1,9 @@
 import test_tabs { css }
 import server/scenarios
-import ./account { signed_in }
 import ./deals
 import ./helpers {
   Office, add_customer, add_deal, approve_call, close_deal, complete_call, manager, request_call,
+  signed_in,
 }
 import ./main { play }
 import ./records { Stage }

@@ -1,23 +1,21 @@
 // Who sets a customer's time off, and when that's refused.
 import calls { Seen }
 import test_tabs { css }
-import server/scenarios { TestClient }
-import ./account { signed_in }
+import server/scenarios
 import ./book
 import ./company
 import ./customers
 import ./handover
 import ./helpers {
-  Office, add_away, add_customer, cancel_call, complete_call, go_to, listing, manager, move_call,
-  set_gap,
+  Account, Office, add_away, add_customer, cancel_call, complete_call, go_to, listing, manager,
+  move_call, set_gap, signed_in,
 }
 import ./main { play }
-import ./people { id_of, invited }
 
 with scenarios
 
 // The gap and the periods, as this person is shown them.
-fn shown_to(viewer: TestClient, customer_id: Str) -> Text {
+fn shown_to(viewer: Account, customer_id: Str) -> Text {
   shown = viewer.send(Server.book.page(customer_id)).time_off
   "{shown.gap}" + shown.away.map(it => ", {it.first} to {it.last}").join("")
 }
@@ -127,15 +125,14 @@ test "time off blocks no change of zone and no edit, even if that brings back a 
 
 test "a handover keeps time off, and gives it to the new manager" {
   play(() => {
-    (office, admin, (max, max_id)) =
-      (Office.in_january(), signed_in("admin"), invited("Max", :account_manager))
+    (office, admin, max) = (Office.in_january(), signed_in("admin"), manager("Max"))
     (mia, acme) = (office.mia, office.acme)
     set_gap(mia, acme, 14)
     id = add_away(mia, acme, "2027-02-01", "2027-02-10")
     seen: List<handover.Assignment> = [
-      handover.Assignment { customer_id: acme, manager_id: id_of(admin, "mia") },
+      handover.Assignment { customer_id: acme, manager_id: mia.id },
     ]
-    admin.send(Server.handover.give(Seen.of(seen), max_id))
+    admin.send(Server.handover.give(Seen.of(seen), max.id))
     expect shown_to(max, acme) == "14, 2027-02-01 to 2027-02-10"
     expect mia.send(Server.time_off.remove_away(id)) fails e and e.kind is :forbidden
     max.send(Server.time_off.remove_away(id))
@@ -210,7 +207,7 @@ test "the server refuses a gap over 90 too" {
     office = Office.in_january()
     statuses = [91, 90].map(gap => {
       body = `{"id":"` + office.acme + `","change":{"was":0,"now":` + "{gap}" + "}}"
-      office.mia.post("/_calls/time_off/set_gap", body).status()
+      office.mia.client.post("/_calls/time_off/set_gap", body).status()
     })
 
     expect statuses == [400, 200]

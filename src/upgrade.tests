@@ -3,13 +3,14 @@ import calls { Edit }
 import server/rules
 import server/saved_state
 import server/scenarios { start }
-import ./account { signed_in }
 import ./book
 import ./customers
-import ./helpers { Office, add_deal, listing, matches, move_call, set_gap }
-import ./invitations { invite, joins, listed }
+import ./helpers {
+  Office, add_deal, id_of, invite, joins, listing, manager, matches, move_call, new_account,
+  people_listed, set_gap, signed_in,
+}
 import ./main { play_with }
-import ./people { id_of, invited }
+import ./people
 import ./references
 import ./state { database }
 
@@ -32,34 +33,33 @@ fn empty_new_tables() {
 
 test "an invitation whose sender is unknown goes when any admin is disabled or demoted" {
   play_upgrade(() => {
-    (me, (_, ada_id), (_, mia_id)) =
-      (signed_in("admin"), invited("ada", :admin), invited("mia", :account_manager))
+    (me, ada, mia) = (signed_in("admin"), new_account("ada", :admin), manager("mia"))
     (kept, lost) = (invite(me, "kept"), invite(me, "lost"))
     start([])
     _ = invite(me, "new", :admin)
 
     // None of these takes away an admin.
-    me.send(Server.people.set_role(mia_id, :salesperson))
-    me.send(Server.people.set_disabled(mia_id, true))
-    me.send(Server.people.set_role(ada_id, :admin))
-    me.send(Server.people.set_disabled(ada_id, false))
-    me.send(Server.people.set_role(id_of(me, "new"), :salesperson))
+    me.send(Server.people.set_role(mia.id, :salesperson))
+    me.send(Server.people.set_disabled(mia.id, true))
+    me.send(Server.people.set_role(ada.id, :admin))
+    me.send(Server.people.set_disabled(ada.id, false))
+    me.send(Server.people.set_role(id_of("new"), :salesperson))
     expect joins(kept)
 
     me.send(
-      each(Server.people.set_disabled(ada_id, true), Server.people.set_role(ada_id, :salesperson))
+      each(Server.people.set_disabled(ada.id, true), Server.people.set_role(ada.id, :salesperson))
     )
-    expect listed(me) == ["ada", "admin", "kept", "mia", "new"] and not joins(lost)
+    expect people_listed(me) == ["ada", "admin", "kept", "mia", "new"] and not joins(lost)
   })
 }
 
 test "an admin who was disabled before the upgrade can't get back in either" {
   play_upgrade(() => {
     me = signed_in("admin")
-    me.send(Server.people.set_disabled(invited("ada", :admin).1, true))
+    me.send(Server.people.set_disabled(new_account("ada", :admin).id, true))
     code = invite(me, "ada2", :admin)
     start([])
-    expect listed(me) == ["ada", "admin"] and not joins(code)
+    expect people_listed(me) == ["ada", "admin"] and not joins(code)
   })
 }
 
@@ -67,7 +67,7 @@ test "the customers of a manager who was disabled before the upgrade are spared"
   play_upgrade(() => {
     (office, admin) = (Office(), signed_in("admin"))
     id = office.requested()
-    admin.send(Server.people.set_disabled(id_of(admin, "mia"), true))
+    admin.send(Server.people.set_disabled(office.mia.id, true))
     start(["ADMIN_EMAIL={each("admin", "another")}@example.com"])
     expect office.sam.send(Server.references.get(id)).awaits_new_manager
     found = matches(office.sam, add_deal(office.sam, "Hooli"))

@@ -1,7 +1,6 @@
 import test_tabs { css }
 import server/scenarios { wait }
-import ./account { signed_in }
-import ./helpers { Office, add_customer, cancel_call, complete_call, date }
+import ./helpers { Office, add_customer, cancel_call, complete_call, date, signed_in }
 import ./main { play }
 import ./records { Status }
 
