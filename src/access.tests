@@ -4,11 +4,10 @@ import server/access_test
 import server/scenarios { TestClient, anonymous }
 import server/two_worlds
 import ./account
-import ./handover
 import ./helpers {
   Account, Office, add_away, add_customer, add_deal, approve_call, cancel_call, close_deal,
-  complete_call, date, listing, manager, new_account, pitch, request_call, salesperson, seen_by,
-  set_gap, signed_in,
+  complete_call, date, handover_of, listing, manager, new_account, pitch, request_call, salesperson,
+  seen_by, set_gap, signed_in,
 }
 import ./main { play }
 import ./matching
@@ -51,7 +50,7 @@ test "only an admin can tell the email address of a colleague who has no calls" 
       () => admin.post_call(Server.people.invite("Ann", "ann@example.com", :salesperson)),
       () => admin.post_call(Server.people.invite("Ann", "amy@example.com", :salesperson)),
     )
-    try_handover(bo)
+    try_handover(bo, [])
     deal_id = add_deal(bo, "Hooli")
     for outsider in outsiders { try_matching(outsider, deal_id) }
   })
@@ -79,7 +78,7 @@ test "nobody without a booked call can tell anything about a contact" with scena
     for outsider in [sam, max, admin] {
       _ = outsider.post_call(Server.company.set_time_zone("UTC"))
       _ = outsider.post_call(Server.customers.delete(office.acme, Seen.of(listing("Acme").profile)))
-      _ = outsider.post_call(Server.handover.give(Seen.of(List<handover.Assignment>()), max.id))
+      _ = outsider.post_call(handover_of(outsider, [], max.id))
       name = outsider.send(Server.account.me()).name
       _ = outsider.post_call(Server.account.rename(calls.Edit.of(name, "ann")))
       try_matching(outsider.client, add_deal(outsider, "Hooli"))
@@ -115,14 +114,14 @@ test "a colleague can't tell who an open deal is with, or what it's worth" with 
       )
     })
 
-    try_handover(max)
+    try_handover(max, [office.acme])
     for deal_id in [held, waiting, add_deal(max, "Umbrella")] { try_matching(max.client, deal_id) }
   })
 }
 
 // two_worlds can't make up this call by itself. It compares the replies.
-fn try_handover(outsider: Account) {
-  _ = outsider.post_call(Server.handover.give(handover.everyone(outsider), "nobody"))
+fn try_handover(outsider: Account, customer_ids: [Text]) {
+  _ = outsider.post_call(handover_of(outsider, customer_ids, "nobody"))
 }
 
 // There are too many pairs of days for two_worlds to try them all, so this asks about every day.

@@ -1,7 +1,6 @@
 import server/scenarios { Checkpoint, checkpoint, kill, last_as_reply, set_peer, start, wait }
-import ./handover
 import ./helpers {
-  Office, approve_call, cancel_call, close_deal, date, manager, seen_by, signed_in,
+  Office, approve_call, cancel_call, close_deal, date, handover_of, manager, seen_by, signed_in,
 }
 import ./main { play }
 import ./people
@@ -118,7 +117,7 @@ test "late mail is still true, and goes to someone who can open its call" (steps
         :cancel => its_manager.post_call(Server.references.cancel(seen, ""))
         :withdraw => office.sam.post_call(Server.references.cancel(seen, ""))
         :complete => office.sam.post_call(Server.references.complete(seen))
-        :hand_over => admin.post_call(Server.handover.give(handover.everyone(admin), max.id))
+        :hand_over => admin.post_call(handover_of(admin, [office.acme], max.id))
       }
 
       if step is :hand_over { its_manager = copy max }

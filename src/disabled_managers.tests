@@ -1,13 +1,11 @@
 // What becomes of a customer while their account manager is disabled.
-import calls { Seen }
 import tasks
 import test_tabs { css }
 import server/scenarios { wait }
 import ./customers
-import ./handover
 import ./helpers {
-  Account, Office, add_customer, add_deal, approve_call, date, go_to, manager, matches,
-  request_call, salesperson, signed_in,
+  Account, Office, add_customer, add_deal, approve_call, date, go_to, hand_over, handover_of,
+  manager, matches, request_call, salesperson, signed_in,
 }
 import ./main { play }
 import ./people
@@ -35,7 +33,7 @@ test "a customer is spared until they're handed over, or their manager is enable
     expect office.status_of(waiting) is :requested and office.status_of(booked) is :approved
 
     (ending, in_charge) = each(
-      (Server.handover.give(handover.everyone(admin), max.id), "Max"),
+      (handover_of(admin, [office.acme], max.id), "Max"),
       (Server.people.set_disabled(mia.id, false), "Mia"),
     )
     admin.send(ending)
@@ -61,8 +59,7 @@ test "the screens say who is waiting for a new manager, until that's over" with 
     expect agenda.texts(css(".call .alert"))
       == ["Nobody can answer this yet, since Mia's account is disabled. {acme_is_waiting}"]
 
-    acme_only = handover.everyone(admin).value.filter(it => it.customer_id == office.acme)
-    admin.send(Server.handover.give(Seen.of(acme_only), max.id))
+    hand_over(admin, [office.acme], max)
     wait(5s)
     expect everyone.texts(statuses)
       == ["Active", "Active", "Disabled 1 customer to hand over", "Active"]

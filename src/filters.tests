@@ -5,7 +5,7 @@ import unicode
 import server/scenarios { becomes_true }
 import ./book
 import ./customers
-import ./helpers { add_customer, go_to, listing, manager, signed_in }
+import ./helpers { add_customer, go_to, hand_over_by_form, listing, manager, signed_in }
 import ./main { play }
 import ./spelling { Typing }
 
@@ -35,9 +35,7 @@ test "a filter has one choice for all spellings, and an admin hands over everyon
     expect names(tab) == ["Acme", "Birch", "Cedar"]
 
     tab.click(css("thead input"))
-    tab.click("Hand over…")
-    tab.type("New account manager", "Max (max@example.com)")
-    tab.click("Hand over")
+    hand_over_by_form(tab, "Max (max@example.com)")
     expect max.send(Server.book.list()).map(it => it.manager) == ["Max", "Max", "Max", "Mia"]
   })
 }

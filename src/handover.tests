@@ -3,19 +3,14 @@ import server/scenarios
 import ./account
 import ./book
 import ./helpers {
-  Account, Office, add_customer, approve_call, dana, manager, salesperson, seen_by, signed_in,
+  Office, add_customer, approve_call, dana, hand_over, hand_over_by_form, handover_of, manager,
+  salesperson, seen_by, signed_in,
 }
 import ./main { play }
 import ./people
 import ./references
 
 with scenarios
-
-// Every customer in the book, with the manager that they have now.
-pub fn everyone(admin: Account) -> Seen<List<Assignment>> {
-  entries = admin.send(Server.book.list())
-  Seen.of(entries.map(entry => Assignment { customer_id: entry.id, manager_id: entry.manager_id }))
-}
 
 test "a customer's requests and contact go with them to their new manager" with test_tabs {
   play(() => {
@@ -25,9 +20,7 @@ test "a customer's requests and contact go with them to their new manager" with 
     seen = seen_by(office.mia, id)
     tab = signed_in("admin").open_tab("/customers")
     tab.click(css("tbody tr:first-child input"))
-    tab.click("Hand over…")
-    tab.type("New account manager", "Max (max@example.com)")
-    tab.click("Hand over")
+    hand_over_by_form(tab, "Max (max@example.com)")
 
     expect max.send(Server.book.list()).map(entry => entry.manager) == ["Max", "Mia"]
     expect office.mia.send(Server.references.approve(seen, seen.value.day, "")) fails e
@@ -40,14 +33,14 @@ test "a customer's requests and contact go with them to their new manager" with 
 
 test "only an admin hands over, only to a manager who can sign in, and not from a stale screen" {
   play(() => {
-    (_, admin) = (Office(), signed_in("admin"))
+    (acme, admin) = (Office().acme, signed_in("admin"))
     (max, sue, gone) = (manager("Max"), salesperson("Sue"), manager("Gus"))
     admin.send(Server.people.set_disabled(gone.id, true))
     for id in [sue.id, gone.id, "nobody"] {
-      expect admin.send(Server.handover.give(everyone(admin), id)) fails e and e.field == "to_id"
+      expect admin.send(handover_of(admin, [acme], id)) fails e and e.field == "to_id"
     }
 
-    to_max = Server.handover.give(everyone(admin), max.id)
+    to_max = handover_of(admin, [acme], max.id)
     expect max.send(to_max) fails e and e.kind is :forbidden
     admin.send(to_max)
     expect admin.send(to_max) fails e and e.code == "changed_elsewhere"
@@ -57,7 +50,7 @@ test "only an admin hands over, only to a manager who can sign in, and not from 
 test "a manager is made a salesperson only once they have no customers" {
   play(() => {
     (admin, mia) = (signed_in("admin"), manager("Mia"))
-    _ = add_customer(mia, "Acme")
+    acme = add_customer(mia, "Acme")
     demoting = Server.people.set_role(mia.id, :salesperson)
     expect admin.send(demoting) fails e and e.message.starts_with("They still have customers.")
 
@@ -66,7 +59,7 @@ test "a manager is made a salesperson only once they have no customers" {
       and e.kind is :invalid
     expect mia.send(Server.account.me()).role is :account_manager
 
-    admin.send(Server.handover.give(everyone(admin), manager("Max").id))
+    hand_over(admin, [acme], manager("Max"))
     admin.send(demoting)
   })
 }

@@ -4,17 +4,12 @@ import ./account
 import ./customers
 import ./handover
 import ./helpers {
-  Account, Office, add_customer, go_to, id_of, listing, manager, new_account, signed_in,
+  Office, add_customer, go_to, hand_over, listing, manager, new_account, signed_in,
 }
 import ./main { play }
 import ./people
 
 with scenarios
-
-fn hand_over(admin: Account, customer_ids: [Text], to: Str) {
-  chosen = handover.everyone(admin).value.filter(it => customer_ids.has(it.customer_id))
-  admin.send(Server.handover.give(Seen.of(chosen), id_of(to)))
-}
 
 // Each mail to them as one line. They're sorted, since mail that's held up comes in any order.
 fn mail_to(name: Str, since: Checkpoint) -> List<Text> {
@@ -31,8 +26,8 @@ test "a manager hears that their customers were borrowed, even once they're back
     (office, ada) = (Office(), new_account("Ada", :admin))
     (birch, cedar) = (add_customer(office.mia, "Birch"), add_customer(manager("Max"), "Cedar"))
     set_peer("smtp", :down)
-    hand_over(ada, [office.acme, birch, cedar], "ada")
-    hand_over(ada, [office.acme, birch], "mia")
+    hand_over(ada, [office.acme, birch, cedar], ada)
+    hand_over(ada, [office.acme, birch], office.mia)
     wait(20m)
     since = checkpoint()
     set_peer("smtp", :ok)
@@ -50,10 +45,10 @@ test "a manager hears that their customers were borrowed, even once they're back
 test "the new manager hears of a handover, and a disabled one doesn't" {
   play(() => {
     go_to("2027-01-08")
-    (office, admin, _) = (Office(), signed_in("admin"), manager("Max"))
+    (office, admin, max) = (Office(), signed_in("admin"), manager("Max"))
     admin.send(Server.people.set_disabled(office.mia.id, true))
     since = checkpoint()
-    hand_over(admin, [office.acme], "max")
+    hand_over(admin, [office.acme], max)
     wait(20s)
     expect mail_to("max", since) == ["Admin handed 1 customer to Max. You gained: - Acme {ending}"]
     expect mail_to("mia", since).is_empty()
@@ -66,7 +61,7 @@ test "no outage, restart, odd name or deleted customer stops the mail" {
     (office, admin) = (Office(), signed_in("admin"))
     _ = admin.send(Server.account.rename(Edit.of("Admin", "Ada\r\nBcc: eve@example.com")))
     set_peer("smtp", :down)
-    hand_over(admin, [office.acme], "admin")
+    hand_over(admin, [office.acme], admin)
     admin.send(Server.customers.delete(office.acme, Seen.of(listing("Acme").profile)))
     wait(5 * 24h)
     kill()
@@ -102,6 +97,8 @@ test "everyone hears once of just what someone else has taken from them or given
     set_peer("smtp", :down)
     for Handover { is_by_ada, chosen, to } in handovers {
       by: Person = if is_by_ada { :ada } else { :abe }
+
+      // Unlike `hand_over`, this repeats a customer who is chosen twice.
       seen = chosen.map(it => handover.Assignment {
         customer_id: ids[Int(it)],
         manager_id: accounts[Int(managers[Int(it)])].id,

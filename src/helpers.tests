@@ -11,6 +11,7 @@ import ./account
 import ./book
 import ./customers { Listing }
 import ./deals
+import ./handover { Assignment }
 import ./matching { Matches }
 import ./people
 import ./records { Contact, Gap, Pitch, Profile, Stage, Status }
@@ -135,6 +136,24 @@ pub fn set_gap(by: Account, customer_id: Str, gap: Gap) {
 // Returns the new period's id.
 pub fn add_away(by: Account, customer_id: Str, first: Str, last: Str) -> Text {
   by.send(Server.time_off.add_away(customer_id, date(first), date(last)))
+}
+
+// The call that gives these customers to `to_id`, from the managers that `viewer` now sees.
+pub fn handover_of(viewer: Account, customer_ids: [Text], to_id: Str) -> ExportCall<()> {
+  chosen = viewer.send(Server.book.list()).filter(entry => customer_ids.has(entry.id))
+  seen = chosen.map(entry => Assignment { customer_id: entry.id, manager_id: entry.manager_id })
+  Server.handover.give(Seen.of(seen), to_id)
+}
+
+pub fn hand_over(by: Account, customer_ids: [Text], to: Account) {
+  by.send(handover_of(by, customer_ids, to.id))
+}
+
+// Hands over the rows that are ticked on Customers. `to` is the choice's label.
+pub fn hand_over_by_form(tab: BrowserTab, to: Str) {
+  tab.click("Hand over…")
+  tab.type("New account manager", to)
+  tab.click("Hand over")
 }
 
 // ## Deals

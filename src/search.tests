@@ -5,10 +5,9 @@ import random
 import test_tabs { BrowserTab, css }
 import server/scenarios { becomes_true, wait }
 import ./customers { Listing }
-import ./handover
 import ./helpers {
-  Account, add_customer, add_deal, approve_call, cancel_call, go_to, listing, manager, request_call,
-  salesperson, signed_in,
+  Account, add_customer, add_deal, approve_call, cancel_call, go_to, hand_over, hand_over_by_form,
+  listing, manager, request_call, salesperson, signed_in,
 }
 import ./main { play }
 import ./records { Contact }
@@ -315,13 +314,11 @@ test "each page of what's found shows the names, and only where they're the reas
 test "an admin ticks what's found and hands it over, and then only its new manager finds it" {
   play(() => {
     (book, admin, max) = (Book(), signed_in("admin"), manager("Max"))
-    admin.send(Server.handover.give(handover.everyone(admin), admin.id))
+    hand_over(admin, [book.acme, book.birch, book.cedar], admin)
     tab = admin.open_tab("/customers")
     expect search(tab, "north") == ["Acme Dana Reyes", "Cedar Eli Stone"]
     tab.click(css("thead input"))
-    tab.click("Hand over…")
-    tab.type("New account manager", "Max (max@example.com)")
-    tab.click("Hand over")
+    hand_over_by_form(tab, "Max (max@example.com)")
 
     expect rows(tab).is_empty() and search(tab, "dana") == ["Birch Dana Muñoz"]
     expect search(max.open_tab("/customers"), ".example") == ["Acme Dana Reyes", "Cedar Eli Stone"]

@@ -9,8 +9,9 @@ import ./book
 import ./company
 import ./customers { Listing }
 import ./deals
-import ./handover { Assignment }
-import ./helpers { Account, add_deal, listing, manager, pitch, salesperson, seen_by, signed_in }
+import ./helpers {
+  Account, add_deal, handover_of, listing, manager, pitch, salesperson, seen_by, signed_in,
+}
 import ./main { play }
 import ./matching
 import ./model { Customer, Model, Offer, Person, Step, Zone, quarter_of }
@@ -241,11 +242,9 @@ fn Real.take_step(edit self, model: Model, by: Person, step: Step) {
     :add_away(i, first, last) =>
       @away_ids.push(client.send(Server.time_off.add_away(@customer_ids[i], first, last)))
     :remove_away(i) => client.send(Server.time_off.remove_away(@away_ids[i]))
-    :hand_over(i, to) => {
-      manager_id = @clients[Int(model.customers[i].manager)].id
-      seen: List<Assignment> = [Assignment { customer_id: @customer_ids[i], manager_id }]
-      client.send(Server.handover.give(Seen.of(seen), @clients[Int(to)].id))
-    }
+    :hand_over(i, to) => client.send(
+      handover_of(@clients[Int(Person.admin)], [@customer_ids[i]], @clients[Int(to)].id)
+    )
     :set_disabled(person, is_disabled) => {
       client.send(Server.people.set_disabled(@clients[Int(person)].id, is_disabled))
       if not is_disabled { @clients[Int(person)] = signed_in(person.name) }

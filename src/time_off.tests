@@ -5,10 +5,9 @@ import server/scenarios
 import ./book
 import ./company
 import ./customers
-import ./handover
 import ./helpers {
-  Account, Office, add_away, add_customer, cancel_call, complete_call, go_to, listing, manager,
-  move_call, set_gap, signed_in,
+  Account, Office, add_away, add_customer, cancel_call, complete_call, go_to, hand_over, listing,
+  manager, move_call, set_gap, signed_in,
 }
 import ./main { play }
 
@@ -129,10 +128,7 @@ test "a handover keeps time off, and gives it to the new manager" {
     (mia, acme) = (office.mia, office.acme)
     set_gap(mia, acme, 14)
     id = add_away(mia, acme, "2027-02-01", "2027-02-10")
-    seen: List<handover.Assignment> = [
-      handover.Assignment { customer_id: acme, manager_id: mia.id },
-    ]
-    admin.send(Server.handover.give(Seen.of(seen), max.id))
+    hand_over(admin, [acme], max)
     expect shown_to(max, acme) == "14, 2027-02-01 to 2027-02-10"
     expect mia.send(Server.time_off.remove_away(id)) fails e and e.kind is :forbidden
     max.send(Server.time_off.remove_away(id))
