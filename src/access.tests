@@ -1,13 +1,12 @@
 import calls { Seen }
-import email { Email }
 import server/access_test
 import server/scenarios { TestClient, anonymous }
 import server/two_worlds
 import ./account
 import ./helpers {
   Account, Office, add_away, add_customer, add_deal, approve_call, cancel_call, close_deal,
-  complete_call, date, handover_of, listing, manager, new_account, pitch, request_call, salesperson,
-  seen_by, set_gap, signed_in,
+  complete_call, contact_of, date, handover_of, listing, manager, new_account, pitch, request_call,
+  salesperson, seen_by, set_gap, signed_in,
 }
 import ./main { play }
 import ./matching
@@ -72,7 +71,7 @@ test "nobody without a booked call can tell anything about a contact" with scena
     )
 
     // A right guess mustn't get a different answer from a wrong one.
-    _ = max.post_call(Server.customers.add(with_contact("Guess", "ann")))
+    _ = max.post_call(Server.customers.add(listing("Guess", contact: details_of("ann"))))
 
     // two_worlds can't make up these calls by itself.
     for outsider in [sam, max, admin] {
@@ -87,14 +86,13 @@ test "nobody without a booked call can tell anything about a contact" with scena
 }
 
 fn new_contact(acme_id: Str, person: Str) -> calls.ExportCall<customers.Listing> {
-  Server.customers.update(acme_id, calls.Edit.of(listing("Acme"), with_contact("Acme", person)))
+  wanted = listing("Acme", contact: details_of(person))
+  Server.customers.update(acme_id, calls.Edit.of(listing("Acme"), wanted))
 }
 
 // Every one of the details depends on `person`.
-fn with_contact(customer: Str, person: Str) -> customers.Listing {
-  address = Email.read("{person}@customer.example") else panic("that's an address")
-  contact = Contact { name: person, job_title: person, email: address, phone: person }
-  customers.Listing { ..listing(customer), contact }
+fn details_of(person: Str) -> Contact {
+  contact_of(person, person, "{person}@customer.example", person)
 }
 
 test "a colleague can't tell who an open deal is with, or what it's worth" with scenarios {

@@ -1,6 +1,6 @@
 import test_tabs { css, open_tab }
-import server/scenarios { anonymous, becomes_true, checkpoint, wait }
-import ./helpers { go_to, salesperson, sign_in_by_form, signed_in }
+import server/scenarios { anonymous, becomes_true, checkpoint }
+import ./helpers { go_to, mail_to, salesperson, sign_in_by_form, signed_in }
 import ./main { play }
 import ./people
 import ./reset
@@ -30,8 +30,7 @@ test "a stranger can't join, by asking to or by choosing a password" with scenar
     stranger.send(Server.reset.send_link("bo@example.com"))
     expect stranger.send(Server.reset.set_password("a-guess", "a-password")) fails _
 
-    wait(20s)
-    expect since.outgoing_calls("MAIL bo@example.com").is_empty()
+    expect mail_to("bo", since).is_empty()
     expect stranger.send(Server.account.sign_in("bo@example.com", "a-password")) fails _
     expect signed_in("admin").send(Server.people.list()).map(it => it.name) == ["Admin"]
   })

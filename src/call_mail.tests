@@ -1,6 +1,7 @@
-import server/scenarios { Checkpoint, checkpoint, kill, last_as_reply, set_peer, start, wait }
+import server/scenarios { Checkpoint, checkpoint, kill, set_peer, start, wait }
 import ./helpers {
-  Office, approve_call, cancel_call, close_deal, date, handover_of, manager, seen_by, signed_in,
+  Office, approve_call, cancel_call, close_deal, date, handover_of, mail_to, manager, seen_by,
+  signed_in,
 }
 import ./main { play }
 import ./people
@@ -8,29 +9,28 @@ import ./references
 
 with scenarios
 
-// Returns the lines of the newest mail to them that aren't blank.
-fn last_mail(name: Str, since: Checkpoint) -> List<Text> {
-  wait(20s)
-  sent = since.outgoing_calls("MAIL {name}@example.com")
-  if sent.is_empty() { return [] }
-  last_as_reply(sent).body.lines().filter(line => not line.is_blank()).map(line => Text(line))
+// The first line of their newest mail.
+fn latest_news(name: Str, since: Checkpoint) -> Text {
+  news_in(mail_to(name, since).last() else "")
 }
+
+fn news_in(mail: Str) -> Text { mail.cut('\n').0 }
 
 test "each side hears what the other did, with a link and no contact details" {
   play(() => {
     (office, since) = (Office(), checkpoint())
     id = office.requested()
     link = "https://app.example/calls/{id}"
-    expect last_mail("mia", since) == ["Sam requested a call: Acme with Globex on Mar 10.", link]
-    expect last_mail("sam", since).is_empty()
+    expect mail_to("mia", since) == ["Sam requested a call: Acme with Globex on Mar 10.\n{link}"]
+    expect mail_to("sam", since).is_empty()
     approve_call(office.mia, id)
-    expect last_mail("sam", since) == ["Mia approved a call: Acme with Globex on Mar 10.", link]
+    expect mail_to("sam", since) == ["Mia approved a call: Acme with Globex on Mar 10.\n{link}"]
     office.mia.send(Server.references.move(seen_by(office.mia, id), date("2027-03-12"), ""))
-    expect last_mail("sam", since)[0] == "Mia moved a call: Acme with Globex on Mar 12."
+    expect latest_news("sam", since) == "Mia moved a call: Acme with Globex on Mar 12."
     cancel_call(office.sam, id)
-    expect last_mail("mia", since)[0].starts_with("Sam canceled")
+    expect latest_news("mia", since).starts_with("Sam canceled")
     office.mia.send(Server.references.decline(seen_by(office.mia, office.requested()), ""))
-    expect last_mail("sam", since)[0].starts_with("Mia declined")
+    expect latest_news("sam", since).starts_with("Mia declined")
   })
 }
 
@@ -40,7 +40,7 @@ test "the manager hears of a call that's canceled because its deal closed" {
     id = office.approved()
     wait(20s)
     close_deal(office.sam, office.deal_of(id), :won)
-    expect last_mail("mia", since)[0] == "Sam canceled a call: Acme with Globex on Mar 10."
+    expect latest_news("mia", since) == "Sam canceled a call: Acme with Globex on Mar 10."
   })
 }
 
@@ -55,7 +55,7 @@ test "a notice outlasts a mail outage and a restart" {
     since = checkpoint()
     start([])
     wait(15m)
-    expect last_mail("mia", since)[0].starts_with("Sam requested")
+    expect latest_news("mia", since).starts_with("Sam requested")
   })
 }
 
@@ -69,7 +69,7 @@ test "after an outage, the last word on a canceled call isn't that it was approv
     set_peer("smtp", :ok)
     since = checkpoint()
     wait(15m)
-    expect last_mail("sam", since)[0].starts_with("Mia canceled")
+    expect latest_news("sam", since).starts_with("Mia canceled")
   })
 }
 
@@ -81,7 +81,7 @@ test "someone who has left gets no mail" {
     since = checkpoint()
     admin.send(Server.people.set_disabled(office.mia.id, true))
     cancel_call(office.sam, id)
-    expect last_mail("mia", since).is_empty()
+    expect mail_to("mia", since).is_empty()
   })
 }
 
@@ -89,8 +89,8 @@ test "a line break in a buyer's name doesn't stop the mail" {
   play(() => {
     (office, since) = (Office(), checkpoint())
     _ = office.requested(buyer: "Globex\r\nBcc: eve@example.com")
-    expect last_mail("mia", since)[0].starts_with("Sam requested")
-    expect last_mail("eve", since).is_empty()
+    expect latest_news("mia", since).starts_with("Sam requested")
+    expect mail_to("eve", since).is_empty()
   })
 }
 
@@ -130,8 +130,7 @@ test "late mail is still true, and goes to someone who can open its call" (steps
     call = seen_by(admin, id).value
     var mail_count = 0, handover_mail_count = 0
     for (name, reader) in [("mia", office.mia), ("max", max), ("sam", office.sam)] {
-      for sent in since.outgoing_calls("MAIL {name}@example.com") {
-        news = copy last_as_reply([sent]).body.lines()[0]
+      for news in mail_to(name, since).map(news_in) {
         if news == "Admin handed 1 customer to Max." {
           handover_mail_count += 1
           continue

@@ -5,13 +5,11 @@ import unicode
 import server/scenarios { becomes_true }
 import ./book
 import ./customers
-import ./helpers { add_customer, go_to, hand_over_by_form, listing, manager, signed_in }
+import ./helpers { add_customer, book_rows, go_to, hand_over_by_form, listing, manager, signed_in }
 import ./main { play }
 import ./spelling { Typing }
 
 with scenarios, test_tabs
-
-fn names(tab: BrowserTab) -> List<Text> { tab.texts(css("tbody .named > :last-child")) }
 
 // Opens a filter, and returns each of its choices with its count.
 fn open_filter(tab: BrowserTab, column: Str) -> List<Text> {
@@ -32,7 +30,7 @@ test "a filter has one choice for all spellings, and an admin hands over everyon
     expect open_filter(tab, column) == [other, wanted]
     tab.click(css("label", text: wanted))
     tab.press("escape")
-    expect names(tab) == ["Acme", "Birch", "Cedar"]
+    expect book_rows(tab) == ["Acme", "Birch", "Cedar"]
 
     tab.click(css("thead input"))
     hand_over_by_form(tab, "Max (max@example.com)")
@@ -52,12 +50,12 @@ test "an industry sorts by what it counts as, and that isn't searched" {
 
     tab = mia.open_tab("/customers")
     tab.click("Industry")
-    expect names(tab) == ["Delta", "Acme", "Birch", "Cedar"]
+    expect book_rows(tab) == ["Delta", "Acme", "Birch", "Cedar"]
     tab.click("Industry")
-    expect names(tab) == ["Cedar", "Acme", "Birch", "Delta"]
+    expect book_rows(tab) == ["Cedar", "Acme", "Birch", "Delta"]
     expect open_filter(tab, "Industry") == ["health 1", "retail 2", "Travel 1"]
     tab.type("Search", "=")
-    expect names(tab).is_empty()
+    expect book_rows(tab).is_empty()
   })
 }
 
@@ -98,7 +96,7 @@ test "the choices are those of the forms, and each lists just its customers, how
       expect unicode.words(choices[number]) == unicode.words("{offered[number]} {spellings.size}")
       choice = css("[popover] label:nth-of-type({number + 1})")
       tab.click(choice)
-      expect names(tab) == List.filled_by(spellings.size, i => Text("Shop {number}{i}"))
+      expect book_rows(tab) == List.filled_by(spellings.size, i => Text("Shop {number}{i}"))
       tab.click(choice)
     }
   })
@@ -115,14 +113,14 @@ test "a customer is still shown and found as they were typed, and a filter outla
     tab = mia.open_tab("/customers")
     expect tab.texts(css("tbody td:nth-child(2)")) == ["Fußball", "FUSSBALL", "ＩＴ™"]
     tab.type("Search", "ＩＴ™")
-    expect names(tab) == ["Cedar"]
+    expect book_rows(tab) == ["Cedar"]
     tab.type("Search", "")
 
     expect open_filter(tab, "Industry") == ["Fußball 2", "ＩＴ™ 1"]
     tab.click(css("label", text: "Fußball 2"))
     change = Edit.of(listing("Acme", industry: "Fußball"), listing("Acme", industry: "Health"))
     _ = mia.send(Server.customers.update(acme, change))
-    expect becomes_true(15s, () => names(tab) == ["Birch"])
+    expect becomes_true(15s, () => book_rows(tab) == ["Birch"])
     expect tab.texts(css("[popover] label")) == ["FUSSBALL 1", "Health 1", "ＩＴ™ 1"]
   })
 }

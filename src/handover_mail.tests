@@ -1,22 +1,15 @@
 import calls { Edit, Seen }
-import server/scenarios { Checkpoint, checkpoint, kill, last_as_reply, set_peer, start, wait }
+import server/scenarios { checkpoint, kill, set_peer, start, wait }
 import ./account
 import ./customers
 import ./handover
 import ./helpers {
-  Office, add_customer, go_to, hand_over, listing, manager, new_account, signed_in,
+  Office, add_customer, go_to, hand_over, listing, mail_to, manager, new_account, signed_in,
 }
 import ./main { play }
 import ./people
 
 with scenarios
-
-// Each mail to them as one line. They're sorted, since mail that's held up comes in any order.
-fn mail_to(name: Str, since: Checkpoint) -> List<Text> {
-  since.outgoing_calls("MAIL {name}@example.com")
-    .map(sent => last_as_reply([sent]).body.lines().filter(line => not line.is_blank()).join(" "))
-    .sorted()
-}
 
 const ending = "See who has them now: https://app.example/customers"
 
@@ -33,11 +26,12 @@ test "a manager hears that their customers were borrowed, even once they're back
     set_peer("smtp", :ok)
     wait(15m)
 
-    expect mail_to("mia", since) == [
-      "Ada handed 2 customers to Ada. You lost: - Acme - Birch {ending}",
-      "Ada handed 2 customers to Mia. You gained: - Acme - Birch {ending}",
+    // Mail that's held up comes in any order.
+    expect mail_to("mia", since).sorted() == [
+      "Ada handed 2 customers to Ada.\nYou lost:\n- Acme\n- Birch\n{ending}",
+      "Ada handed 2 customers to Mia.\nYou gained:\n- Acme\n- Birch\n{ending}",
     ]
-    expect mail_to("max", since) == ["Ada handed 1 customer to Ada. You lost: - Cedar {ending}"]
+    expect mail_to("max", since) == ["Ada handed 1 customer to Ada.\nYou lost:\n- Cedar\n{ending}"]
     expect mail_to("ada", since).is_empty()
   })
 }
@@ -49,8 +43,8 @@ test "the new manager hears of a handover, and a disabled one doesn't" {
     admin.send(Server.people.set_disabled(office.mia.id, true))
     since = checkpoint()
     hand_over(admin, [office.acme], max)
-    wait(20s)
-    expect mail_to("max", since) == ["Admin handed 1 customer to Max. You gained: - Acme {ending}"]
+    expect mail_to("max", since)
+      == ["Admin handed 1 customer to Max.\nYou gained:\n- Acme\n{ending}"]
     expect mail_to("mia", since).is_empty()
   })
 }
@@ -69,7 +63,7 @@ test "no outage, restart, odd name or deleted customer stops the mail" {
     since = checkpoint()
     start([])
     wait(15m)
-    expect mail_to("mia", since).map(it => it.ends_with("You lost: - Acme {ending}")) == [true]
+    expect mail_to("mia", since).map(it => it.ends_with("You lost:\n- Acme\n{ending}")) == [true]
     expect mail_to("eve", since).is_empty()
   })
 }
@@ -113,9 +107,12 @@ test "everyone hears once of just what someone else has taken from them or given
           Customer.all.filter(it => (before[Int(it)] == reader) != (managers[Int(it)] == reader))
         if changed.is_empty() or reader == by or reader == leaver { continue }
         news = "{by.name} handed {changed.size.with_noun("customer", "customers")} to {to.name}."
-        listed = changed.map(it => Text("- {it.name}")).join(" ")
+        listed = changed.map(it => Text("- {it.name}")).join("\n")
         expected.push(
-          (reader, "{news} You {if reader == to { "gained" } else { "lost" }}: {listed} {ending}")
+          (
+            reader,
+            "{news}\nYou {if reader == to { "gained" } else { "lost" }}:\n{listed}\n{ending}",
+          )
         )
       }
     }
@@ -129,7 +126,7 @@ test "everyone hears once of just what someone else has taken from them or given
     set_peer("smtp", :ok)
     wait(15m)
     for reader in Person.all {
-      expect mail_to(reader.name, since)
+      expect mail_to(reader.name, since).sorted()
         == expected.filter(it => it.0 == reader).map(it => it.1).sorted()
     }
   })

@@ -1,11 +1,11 @@
 // The people and the steps that scenes share. A scene starts on Monday, March 1, 2027.
 import calls { Edit, ExportCall, Seen }
 import email { Email }
-import test_tabs { BrowserTab }
+import test_tabs { BrowserTab, css }
 import time { Date }
 import server/scenarios {
   Checkpoint, Reply, TestClient, anonymous, as_user, becomes_true, checkpoint, last_as_reply,
-  move_clock, stored_rows,
+  move_clock, stored_rows, wait,
 }
 import ./account
 import ./book
@@ -84,12 +84,22 @@ pub fn people_listed(admin: Account) -> List<Text> {
 
 // ## Mail
 
-// Returns the code in the link that their newest mail starts with.
+// Lets the mail go out, and returns each one to them with no blank lines. The newest comes last.
+pub fn mail_to(name: Str, since: Checkpoint) -> List<Text> {
+  wait(20s)
+  sent_to(name, since)
+}
+
+// Returns the code in the link that their newest mail starts with, as soon as there is one.
 pub fn mailed_code(name: Str, since: Checkpoint) -> Text {
-  to_them: Text = "MAIL {address_of(name)}"
-  expect becomes_true(20s, () => not since.outgoing_calls(to_them).is_empty())
-  line = copy last_as_reply(since.outgoing_calls(to_them)).body.lines()[0]
-  Text(line.cut('#').1 else panic("that mail has no link"))
+  expect becomes_true(20s, () => not sent_to(name, since).is_empty())
+  link = sent_to(name, since).last()?.lines()[0] else panic("there's a mail")
+  Text(link.cut('#').1 else panic("that mail has no link"))
+}
+
+fn sent_to(name: Str, since: Checkpoint) -> List<Text> {
+  since.outgoing_calls("MAIL {address_of(name)}")
+    .map(sent => last_as_reply([sent]).body.lines().filter(line => not line.is_blank()).join("\n"))
 }
 
 // ## Days
@@ -108,13 +118,17 @@ pub fn listing(
   limit: Int = 2,
   industry: Str = "Retail",
   product: Str = "Payroll",
+  contact: Contact = dana(),
 ) -> Listing {
-  Listing { profile: Profile { name, industry, product, limit }, contact: dana() }
+  Listing { profile: Profile { name, industry, product, limit }, contact }
+}
+
+pub fn contact_of(name: Str, job_title: Str, address: Str, phone: Str) -> Contact {
+  Contact { name, job_title, email: Email.read(address) else panic("that's an address"), phone }
 }
 
 pub fn dana() -> Contact {
-  address = Email.read("dana@customer.example") else panic("that's an address")
-  Contact { name: "Dana Reyes", job_title: "CFO", email: address, phone: "555-0142" }
+  contact_of("Dana Reyes", "CFO", "dana@customer.example", "555-0142")
 }
 
 // Returns the new customer's id.
@@ -127,6 +141,9 @@ pub fn add_customer(
 ) -> Text {
   by.send(Server.customers.add(listing(name, limit, industry, product)))
 }
+
+// Each row on Customers: the customer's name, followed by their contact's if that's shown.
+pub fn book_rows(tab: BrowserTab) -> List<Text> { tab.texts(css("tbody .named > :last-child")) }
 
 pub fn set_gap(by: Account, customer_id: Str, gap: Gap) {
   was = by.send(Server.book.page(customer_id)).time_off.gap

@@ -1,6 +1,6 @@
 import tasks
 import server/scenarios { anonymous, checkpoint, wait }
-import ./helpers { go_to, id_of, invite, joins, new_account, people_listed, signed_in }
+import ./helpers { go_to, id_of, invite, joins, mail_to, new_account, people_listed, signed_in }
 import ./main { play }
 import ./people
 import ./reset
@@ -26,8 +26,7 @@ test "an admin who is disabled or demoted can't get back in by their own invitat
       wait(11m)  // Nobody is mailed two links within ten minutes.
       since = checkpoint()
       anonymous().send(Server.reset.send_link("ada2@example.com"))
-      wait(20s)
-      expect since.outgoing_calls("MAIL ada2@example.com").is_empty()
+      expect mail_to("ada2", since).is_empty()
     }
 
     expect joins(mine)

@@ -5,7 +5,7 @@ import server/scenarios { becomes_true, checkpoint, wait }
 import ./customers
 import ./deals
 import ./helpers {
-  Office, add_customer, add_deal, approve_call, complete_call, listing, move_call, pitch,
+  Office, add_customer, add_deal, approve_call, complete_call, listing, mail_to, move_call, pitch,
   request_call, seen_by,
 }
 import ./main { play }
@@ -41,8 +41,7 @@ test "a request for the buyer is refused for that reason, and nobody is emailed"
     (deal_id, since) = (add_deal(office.sam, " ACME "), checkpoint())
     expect request_call(office.sam, deal_id, office.acme, "2027-01-20") fails e
       and e.message == is_buyer
-    wait(20s)
-    expect since.outgoing_calls("MAIL mia@example.com").is_empty()
+    expect mail_to("mia", since).is_empty()
     expect office.sam.send(Server.references.for_deal(deal_id)).is_empty()
   })
 }

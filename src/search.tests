@@ -1,40 +1,27 @@
 // Searching the book of customers, by their own columns and by their contacts.
 import calls { Edit }
-import email { Email }
 import random
 import test_tabs { BrowserTab, css }
 import server/scenarios { becomes_true, wait }
 import ./customers { Listing }
 import ./helpers {
-  Account, add_customer, add_deal, approve_call, cancel_call, go_to, hand_over, hand_over_by_form,
-  listing, manager, request_call, salesperson, signed_in,
+  Account, add_customer, add_deal, approve_call, book_rows, cancel_call, contact_of, go_to,
+  hand_over, hand_over_by_form, listing, manager, request_call, salesperson, signed_in,
 }
 import ./main { play }
-import ./records { Contact }
 
 with scenarios, test_tabs
 
-fn listed(
-  customer: Str,
-  industry: Str,
-  name: Str,
-  job_title: Str,
-  address: Str,
-  phone: Str,
-) -> Listing {
-  email = Email.read(address) else panic("that's an address")
-  Listing {
-    ..listing(customer, industry: industry),
-    contact: Contact { name, job_title, email, phone },
-  }
-}
-
 fn acme() -> Listing {
-  listed("Acme", "Retail", "Dana Reyes", "CFO", "dana@north.example", "(415) 555-0142")
+  listing("Acme", contact: contact_of("Dana Reyes", "CFO", "dana@north.example", "(415) 555-0142"))
 }
 
 fn birch() -> Listing {
-  listed("Birch", "Health", "Dana Muñoz", "Controller", "dm@south.example", "020 7946 0958")
+  listing(
+    "Birch",
+    industry: "Health",
+    contact: contact_of("Dana Muñoz", "Controller", "dm@south.example", "020 7946 0958"),
+  )
 }
 
 // Mia manages all three customers.
@@ -43,7 +30,7 @@ data Book { mia: Account, acme: Text, birch: Text, cedar: Text }
 fn Book.new() -> Book {
   go_to("2027-01-08")
   mia = manager("Mia")
-  cedar = listed("Cedar", "Retail", "Eli Stone", "CFO", "eli@north.example", "")
+  cedar = listing("Cedar", contact: contact_of("Eli Stone", "CFO", "eli@north.example", ""))
   Book {
     cedar: mia.send(Server.customers.add(cedar)),
     birch: mia.send(Server.customers.add(birch())),
@@ -52,12 +39,9 @@ fn Book.new() -> Book {
   }
 }
 
-// Each row's customer, followed by the contact's name if that's shown.
-fn rows(tab: BrowserTab) -> List<Text> { tab.texts(css("tbody .named > :last-child")) }
-
 fn search(tab: BrowserTab, words: Str) -> List<Text> {
   tab.type("Search", words)
-  rows(tab)
+  book_rows(tab)
 }
 
 test "a customer is found by their contact's name, whatever its case or accents" {
@@ -83,7 +67,7 @@ test "a customer is found by their contact's address, but not by their job title
 test "a phone number is found as it was written, and as its digits run together" {
   play(() => {
     book = Book()
-    dune = listed("Dune", "Retail", "Kei Sato", "", "kei@east.example", "０３-１２３４")
+    dune = listing("Dune", contact: contact_of("Kei Sato", "", "kei@east.example", "０３-１２３４"))
     _ = book.mia.send(Server.customers.add(dune))
     tab = book.mia.open_tab("/customers")
     for number in ["555-0142", "4155550142", "0142", "(415)"] {
@@ -102,7 +86,10 @@ test "a phone number is found as it was written, and as its digits run together"
 test "a phone number is found however it's punctuated, by those who may see it" {
   play(() => {
     (book, sam) = (Book(), salesperson("Sam"))
-    with_eli = listed("Birch", "Retail", "Eli Stone", "", "eli@south.example", "+1 (212) 555-0199")
+    with_eli = listing(
+      "Birch",
+      contact: contact_of("Eli Stone", "", "eli@south.example", "+1 (212) 555-0199"),
+    )
     _ = book.mia.send(Server.customers.update(book.birch, Edit.of(birch(), with_eli)))
     (mia, outsider) = (book.mia.open_tab("/customers"), sam.open_tab("/customers"))
     for (typed, found) in [
@@ -124,7 +111,8 @@ test "a phone number is found however it's punctuated, by those who may see it" 
 test "a punctuated word may be in a customer's name, their number or both" {
   play(() => {
     go_to("2027-01-08")
-    freight = listed("24/7 Freight", "Retail", "Kei Sato", "", "kei@east.example", "555-2470")
+    freight =
+      listing("24/7 Freight", contact: contact_of("Kei Sato", "", "kei@east.example", "555-2470"))
     (mia, sam) = (manager("Mia"), salesperson("Sam"))
     _ = mia.send(Server.customers.add(freight))
     (hers, his) = (mia.open_tab("/customers"), sam.open_tab("/customers"))
@@ -179,7 +167,9 @@ test "a word with a comma is also found as a plain number, and in the customer's
     mia = manager("Mia")
     for name in ["Shop 1000", "Shop 1.5", "Shop 15", "Shop 0.250", "Shop 2000.5"] {
       phone = "1000 1.5 0.250 2000.5"
-      _ = mia.send(Server.customers.add(listed(name, "Retail", "Kei", "", "k@east.example", phone)))
+      _ = mia.send(
+        Server.customers.add(listing(name, contact: contact_of("Kei", "", "k@east.example", phone)))
+      )
     }
 
     tab = mia.open_tab("/customers")
@@ -201,9 +191,9 @@ test "an open search goes by the latest details, and finds a paused customer" {
     book = Book()
     tab = book.mia.open_tab("/customers")
     expect search(tab, "reyes") == ["Acme Dana Reyes"]
-    with_farah = listed("Acme", "Retail", "Farah Khan", "CFO", "fk@north.example", "")
+    with_farah = listing("Acme", contact: contact_of("Farah Khan", "CFO", "fk@north.example", ""))
     _ = book.mia.send(Server.customers.update(book.acme, Edit.of(acme(), with_farah)))
-    expect becomes_true(15s, () => rows(tab).is_empty())
+    expect becomes_true(15s, () => book_rows(tab).is_empty())
 
     book.mia.send(Server.customers.set_paused(book.acme, true))
     expect search(tab, "farah") == ["Acme Farah Khan"]
@@ -250,9 +240,9 @@ test "a salesperson's open search finds a contact only while their call shows it
     tab = sam.open_tab("/customers")
     expect search(tab, "dana").is_empty()
     approve_call(book.mia, id)
-    expect becomes_true(15s, () => rows(tab) == ["Birch Dana Muñoz"])
+    expect becomes_true(15s, () => book_rows(tab) == ["Birch Dana Muñoz"])
     cancel_call(book.mia, id)
-    expect becomes_true(15s, () => rows(tab).is_empty())
+    expect becomes_true(15s, () => book_rows(tab).is_empty())
 
     approve_call(book.mia, request_call(sam, add_deal(sam, "Hooli"), book.acme, "2027-01-08"))
     go_to("2027-02-07", hour: 23)
@@ -260,7 +250,7 @@ test "a salesperson's open search finds a contact only while their call shows it
     expect search(later, "dana") == ["Acme Dana Reyes"]
     go_to("2027-02-08", hour: 0)
     wait(5s)
-    expect rows(later).is_empty() and search(later, "acme") == ["Acme"]
+    expect book_rows(later).is_empty() and search(later, "acme") == ["Acme"]
   })
 }
 
@@ -271,10 +261,10 @@ test "filters and sorting work on what's found" {
     tab = Book().mia.open_tab("/customers")
     _ = search(tab, "dana")
     tab.click("Industry")
-    expect rows(tab) == ["Birch Dana Muñoz", "Acme Dana Reyes"]
+    expect book_rows(tab) == ["Birch Dana Muñoz", "Acme Dana Reyes"]
     tab.click("Filter by Industry")
     tab.click(css("label", showing: "Health"))
-    expect rows(tab) == ["Birch Dana Muñoz"]
+    expect book_rows(tab) == ["Birch Dana Muñoz"]
   })
 }
 
@@ -305,9 +295,9 @@ test "each page of what's found shows the names, and only where they're the reas
     tab = mia.open_tab("/customers")
     expect search(tab, "dana") == with_dana[..25]
     tab.click("Next page")
-    expect rows(tab) == with_dana[25..]
+    expect book_rows(tab) == with_dana[25..]
     tab.type("Rows per page", "50")
-    expect rows(tab) == with_dana and search(tab, "shop") == names
+    expect book_rows(tab) == with_dana and search(tab, "shop") == names
   })
 }
 
@@ -320,7 +310,7 @@ test "an admin ticks what's found and hands it over, and then only its new manag
     tab.click(css("thead input"))
     hand_over_by_form(tab, "Max (max@example.com)")
 
-    expect rows(tab).is_empty() and search(tab, "dana") == ["Birch Dana Muñoz"]
+    expect book_rows(tab).is_empty() and search(tab, "dana") == ["Birch Dana Muñoz"]
     expect search(max.open_tab("/customers"), ".example") == ["Acme Dana Reyes", "Cedar Eli Stone"]
     expect search(book.mia.open_tab("/customers"), ".example").is_empty()
   })
