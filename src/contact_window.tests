@@ -17,8 +17,7 @@ with scenarios
 
 // Sam's call with Acme is approved for January 8, which is today. Returns the call's id too.
 fn office_with_call() -> (Office, Text) {
-  go_to("2027-01-08")
-  office = Office()
+  office = Office.in_january()
   id = office.approved("2027-01-08")
   (office, id)
 }

@@ -4,8 +4,8 @@ import test_tabs { css }
 import server/scenarios { wait }
 import ./customers
 import ./helpers {
-  Account, Office, add_customer, add_deal, approve_call, date, go_to, hand_over, handover_of,
-  manager, matches, request_call, salesperson, signed_in,
+  Account, Office, add_customer, add_deal, approve_call, date, hand_over, handover_of, manager,
+  matches, request_call, salesperson, signed_in,
 }
 import ./main { play }
 import ./people
@@ -23,8 +23,7 @@ fn match_counts(by: Account, deal_id: Str) -> (Int, Int) {
 
 test "a customer is spared until they're handed over, or their manager is enabled" {
   play(() => {
-    go_to("2027-01-08")
-    (office, admin, sue) = (Office(), signed_in("admin"), salesperson("Sue"))
+    (office, admin, sue) = (Office.in_january(), signed_in("admin"), salesperson("Sue"))
     (mia, max) = (office.mia, manager("Max"))
     (waiting, booked, deal_id) = (office.requested(), office.approved(), add_deal(sue, "Hooli"))
     admin.send(Server.people.set_disabled(mia.id, true))

@@ -16,7 +16,7 @@ const too_near = "Acme needs 14 days between calls, and has another too near tha
 const is_away = "Acme is away on that day."
 
 fn office_with_gap() -> Office {
-  office = Office.in_january()
+  office = Office.in_january(limit: 4)
   set_gap(office.mia, office.acme, 14)
   office
 }

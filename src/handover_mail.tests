@@ -4,7 +4,7 @@ import ./account
 import ./customers
 import ./handover
 import ./helpers {
-  Office, add_customer, go_to, hand_over, listing, mail_to, manager, new_account, signed_in,
+  Office, add_customer, hand_over, listing, mail_to, manager, new_account, signed_in,
 }
 import ./main { play }
 import ./people
@@ -15,8 +15,7 @@ const ending = "See who has them now: https://app.example/customers"
 
 test "a manager hears that their customers were borrowed, even once they're back" {
   play(() => {
-    go_to("2027-01-08")
-    (office, ada) = (Office(), new_account("Ada", :admin))
+    (office, ada) = (Office.in_january(), new_account("Ada", :admin))
     (birch, cedar) = (add_customer(office.mia, "Birch"), add_customer(manager("Max"), "Cedar"))
     set_peer("smtp", :down)
     hand_over(ada, [office.acme, birch, cedar], ada)
@@ -38,8 +37,7 @@ test "a manager hears that their customers were borrowed, even once they're back
 
 test "the new manager hears of a handover, and a disabled one doesn't" {
   play(() => {
-    go_to("2027-01-08")
-    (office, admin, max) = (Office(), signed_in("admin"), manager("Max"))
+    (office, admin, max) = (Office.in_january(), signed_in("admin"), manager("Max"))
     admin.send(Server.people.set_disabled(office.mia.id, true))
     since = checkpoint()
     hand_over(admin, [office.acme], max)

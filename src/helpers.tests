@@ -232,8 +232,8 @@ pub fn Office.new(limit: Int = 2) -> Office {
   Office { acme: add_customer(mia, "Acme", limit), mia, sam: salesperson("Sam") }
 }
 
-// Goes back to January 8, 2027, and gives Acme a higher limit.
-pub fn Office.in_january(limit: Int = 4) -> Office {
+// The same office, on January 8, 2027.
+pub fn Office.in_january(limit: Int = 2) -> Office {
   go_to("2027-01-08")
   Office(limit)
 }

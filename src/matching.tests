@@ -128,7 +128,7 @@ fn buyers_days(tab: BrowserTab) -> Text {
 test "a customer is suggested with their first free day, or else spared until their next" {
   set_time_limit(2m)
   play(() => {
-    office = Office.in_january()
+    office = Office.in_january(limit: 4)
     (mia, sam) = (office.mia, office.sam)
     (birch, cedar) = (add_customer(mia, "Birch", limit: 4), add_customer(mia, "Cedar", limit: 1))
     _ = add_away(mia, office.acme, "2027-01-08", "2027-01-31")
@@ -185,7 +185,7 @@ test "someone with no free day at all is spared, and a pause comes first as the 
 
 test "those who are spared go by name, each with the first reason that applies" {
   play(() => {
-    (office, max) = (Office.in_january(limit: 2), manager("Max"))
+    (office, max) = (Office.in_january(), manager("Max"))
     mia = office.mia
     _ = add_away(mia, office.acme, "2027-01-08", "2027-02-28")
     for (its_manager, name) in [(max, "Delta"), (mia, "cedar")] {
@@ -210,7 +210,7 @@ test "those who are spared go by name, each with the first reason that applies" 
 
 test "if two things are wrong with the buyer's days, only the first is given" {
   play(() => {
-    office = Office.in_january(limit: 2)
+    office = Office.in_january()
     deal_id = add_deal(office.sam, "Hooli")
     for (first, last, refusal) in [
       ("2027-01-07", "2027-01-06", "The last day can't be before the first."),
@@ -247,7 +247,7 @@ test "days that are out of order, past or beyond next quarter are refused, and c
 test "overnight, the refusal takes the list's place, and new days bring back one that keeps up" {
   set_time_limit(2m)
   play(() => {
-    office = Office.in_january(limit: 2)
+    office = Office.in_january()
     (birch, _) = (add_customer(office.mia, "Birch"), add_customer(office.mia, "Cedar"))
     tab = office.sam.open_tab("/deals/{add_deal(office.sam, "Hooli")}")
     choose_days(tab, "2027-01-08", "2027-01-08")

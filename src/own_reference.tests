@@ -17,7 +17,7 @@ const is_buyer = "Acme is this deal's buyer, and can't be its own reference."
 
 test "the buyer is neither suggested nor spared, though a customer with a similar name is" {
   play(() => {
-    office = Office.in_january(limit: 2)
+    office = Office.in_january()
     _ = (add_customer(office.mia, "Birch"), add_customer(office.mia, "Cedar"))
     tab = office.sam.open_tab("/deals/{add_deal(office.sam, " ACME ")}")
     for is_paused in [true, false] {
@@ -36,7 +36,7 @@ test "the buyer is neither suggested nor spared, though a customer with a simila
 
 test "a request for the buyer is refused for that reason, and nobody is emailed" {
   play(() => {
-    office = Office.in_january(limit: 2)
+    office = Office.in_january()
     office.mia.send(Server.customers.set_paused(office.acme, each(false, true)))
     (deal_id, since) = (add_deal(office.sam, " ACME "), checkpoint())
     expect request_call(office.sam, deal_id, office.acme, "2027-01-20") fails e
@@ -63,7 +63,7 @@ test "a request is refused if the customer takes the buyer's name while it's bei
 
 test "a request goes on as usual if the names come to match later" {
   play(() => {
-    office = Office.in_january(limit: 2)
+    office = Office.in_january()
     (mia, sam) = (office.mia, office.sam)
     id = office.requested("2027-01-20", buyer: "Initech")
     if each(true, false) {

@@ -178,7 +178,7 @@ test "a customer is asked about a deal again only if the first call was called o
 
 test "a request with several things wrong is refused for the first of them" {
   play(() => {
-    (office, admin) = (Office.in_january(limit: 2), signed_in("admin"))
+    (office, admin) = (Office.in_january(), signed_in("admin"))
     (sam, acme, yesterday) = (office.sam, office.acme, "2027-01-07")
     (initech, hooli) = (office.deal_of(office.requested(buyer: "Initech")), add_deal(sam, "Hooli"))
     office.mia.send(Server.customers.set_paused(acme, true))

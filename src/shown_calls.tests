@@ -156,8 +156,7 @@ test "the day in an open approval form stays, if it stops being free" {
 
 test "the manager can tell a request from that of a colleague with the same name" {
   play(() => {
-    go_to("2027-01-08")
-    (office, sue) = (Office(), salesperson("Sue"))
+    (office, sue) = (Office.in_january(), salesperson("Sue"))
     expect office.sam.send(Server.account.rename(Edit.of("Sam", "Sue"))) == "Sue"
     _ = (office.requested(), request_call(sue, add_deal(sue, "Globex"), office.acme))
     expect office.mia.open_tab("/").texts(css(".call p.muted")) == [
@@ -200,8 +199,7 @@ test "on every screen, a call at any step names its salesperson only with their 
 
 test "a note has an address only if it's the salesperson's, and past calls go by name and address" {
   play(() => {
-    (office, sue, ada) =
-      (Office.in_january(limit: 2), salesperson("Sue"), new_account("Ada", :admin))
+    (office, sue, ada) = (Office.in_january(), salesperson("Sue"), new_account("Ada", :admin))
     _ = office.sam.send(Server.account.rename(Edit.of("Sam", "Zed")))
     (his, her_deal) = (office.requested("2027-01-21"), add_deal(sue, "Hooli"))
     hers = request_call(sue, her_deal, office.acme, "2027-01-20")

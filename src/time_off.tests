@@ -58,7 +58,7 @@ test "a period can't end before it begins or before today, and isn't shown once 
 
 test "a period can't cover an approved call, until that's moved" {
   play(() => {
-    office = Office.in_january()
+    office = Office.in_january(limit: 4)
     (mia, acme) = (office.mia, office.acme)
     (_, id) = (office.approved("2027-03-20"), office.approved("2027-03-03"))
     for (first, last) in [("03-01", "03-03"), ("03-03", "03-03"), ("03-03", "03-31")] {
@@ -73,7 +73,7 @@ test "a period can't cover an approved call, until that's moved" {
 
 test "a gap can't grow past the days between an approved call and another" {
   play(() => {
-    office = Office.in_january()
+    office = Office.in_january(limit: 4)
     (mia, acme) = (office.mia, office.acme)
     ids = [office.approved("2027-01-26"), office.approved("2027-01-11")]
     expect set_gap(mia, acme, 16) fails e
@@ -91,7 +91,7 @@ test "a gap can't grow past the days between an approved call and another" {
 
 test "no other call stands in the way of time off" {
   play(() => {
-    office = Office.in_january()
+    office = Office.in_january(limit: 4)
     (mia, acme) = (office.mia, office.acme)
     _ = (office.approved("2027-01-08"), office.requested("2027-01-10"))
     _ = office.approved("2027-01-10", customer_id: add_customer(mia, "Birch"))
@@ -105,7 +105,7 @@ test "no other call stands in the way of time off" {
 
 test "time off blocks no change of zone and no edit, even if that brings back a clash" {
   play(() => {
-    office = Office.in_january()
+    office = Office.in_january(limit: 4)
     (mia, acme) = (office.mia, office.acme)
     (id, _) = (office.approved("2027-01-08"), office.approved("2027-01-08"))
     go_to("2027-01-09", hour: 1)
@@ -151,7 +151,7 @@ test "a customer's periods are deleted with them" {
 
 test "the manager sets a gap on the customer's page, and each refusal is explained" with test_tabs {
   play(() => {
-    office = Office.in_january()
+    office = Office.in_january(limit: 4)
     _ = (office.approved("2027-01-11"), office.approved("2027-01-26"))
     tab = office.mia.open_tab("/customers/{office.acme}")
     expect tab.texts(css(".time-off p"))

@@ -86,7 +86,7 @@ test "a call from before the upgrade has its salesperson's address" {
 
 test "two calls on one day from before there were gaps both stay, and block only a gap" {
   play_upgrade(() => {
-    office = Office.in_january()
+    office = Office.in_january(limit: 4)
     (mia, acme) = (office.mia, office.acme)
     ids = [office.approved("2027-01-20"), office.approved("2027-01-20")]
     start([])
