@@ -4,6 +4,7 @@ import server/backend { Now, User }
 import ../share/quarters
 import ./access
 import ./book { Entry }
+import ./exclusions
 import ./free_days
 import ./records { Call, Customer, Pitch, Profile }
 import ./roster
@@ -156,12 +157,8 @@ fn match_for(
   claim (result is not none) == is_candidate(db, id, wanted)
   claim if result is some(one) { one.entry.id == id and is_true_to_the_book(one, db, wanted) }
 
-  if its_calls.any(((_, call)) => call.customer_id == id and not call.is_called_off()) {
-    return none
-  }
-
   fit = try fit_of(customer.profile, wanted.pitch)
-  if is_same(customer.profile.name, wanted.pitch.buyer) { return none }
+  if exclusions.of(id, customer, wanted.pitch, its_calls) is not none { return none }
 
   entry = book.entry(db, user, id, customer, wanted.today)
   opening = opening_of(db, entry, customer, wanted)
@@ -214,15 +211,14 @@ fn waiting_in(db: State, customer_id: Str, quarter: Int, today: Date) -> Int {
 }
 
 fn fit_of(profile: Profile, pitch: Pitch) -> Fit? {
-  match (is_same(profile.product, pitch.product), is_same(profile.industry, pitch.industry)) {
+  has_product = spelling.is_same(profile.product, pitch.product)
+  match (has_product, spelling.is_same(profile.industry, pitch.industry)) {
     (true, true) => :both
     (true, false) => :product
     (false, true) => :industry
     (false, false) => none
   }
 }
-
-fn is_same(first: Str, second: Str) -> Bool { spelling.key(first) == spelling.key(second) }
 
 fn Match.is_available(self, last: Date) -> Bool {
   not @needs_manager and not @entry.is_paused and @opening is some(open) and open.day <= last

@@ -6,11 +6,11 @@ import ../share/days
 import ../share/quarters
 import ./access { CallAction }
 import ./call_mail
+import ./exclusions
 import ./free_days
 import ./places
 import ./records { Call, Customer, Note }
 import ./shown_calls { ShownCall, Terms }
-import ./spelling
 import ./state { State }
 
 export query get(user: User, db: State, now: Now, id: Text) -> ShownCall {
@@ -55,19 +55,18 @@ export mutation request(
   deal = access.own_deal(db, user, deal_id)
   customer = access.customer(db, user, customer_id)
   if deal.stage is not :open { fail calls.invalid(deal_is_closed) }
-  if spelling.key(customer.profile.name) == spelling.key(deal.pitch.buyer) {
-    fail calls.invalid(
-      "{customer.profile.name} is this deal's buyer, and can't be its own reference."
-    )
-  }
 
-  if access.calls_for_deal(db, user, deal_id)
-      .any(((_, call)) => call.customer_id == customer_id and not call.is_called_off()) {
-    fail calls.invalid("{customer.profile.name} has already been asked about this deal.")
+  name = customer.profile.name
+  its_calls = access.calls_for_deal(db, user, deal_id)
+  if exclusions.of(customer_id, customer, deal.pitch, its_calls) is some(exclusion) {
+    fail calls.invalid(match exclusion {
+      :is_buyer => "{name} is this deal's buyer, and can't be its own reference."
+      :already_asked => "{name} has already been asked about this deal."
+    })
   }
 
   if tx.members.get(customer.manager_id)?.disabled == true {
-    fail calls.invalid("{customer.profile.name} is waiting for a new account manager.")
+    fail calls.invalid("{name} is waiting for a new account manager.")
   }
 
   check_not_paused(customer)

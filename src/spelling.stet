@@ -7,3 +7,5 @@ pub fn key(name: Str) -> Text {
   visible = unicode.split_where(name, unicode.is_default_ignorable).join("")
   unicode.name_key(unicode.words(visible).join(" "))
 }
+
+pub fn is_same(first: Str, second: Str) -> Bool { key(first) == key(second) }
