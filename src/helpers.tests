@@ -12,7 +12,7 @@ import ./book
 import ./customers { Listing }
 import ./deals
 import ./handover { Assignment }
-import ./matching { Matches }
+import ./matching { Answer, Matches }
 import ./people
 import ./records { Contact, Gap, Pitch, Profile, Stage, Status }
 import ./references
@@ -194,7 +194,14 @@ pub fn matches(
   first: Str = "2027-03-08",
   last: Str = "2027-03-31",
 ) -> Matches {
-  by.send(Server.matching.for_deal(deal_id, date(first), date(last)))
+  matches_in(by.send(Server.matching.for_deal(deal_id, date(first), date(last))))
+}
+
+pub fn matches_in(answer: Answer) -> Matches {
+  match answer {
+    :found(found) => found
+    :refused(why) => panic("the buyer's days were refused: {why}")
+  }
 }
 
 // ## Calls

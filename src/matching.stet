@@ -19,18 +19,18 @@ pub type Fit = both | product | industry
 // spoken for if the requests that are waiting could fill those.
 pub data Opening { day: Date, usage: Usage, is_spoken_for: Bool }
 
-pub data Match {
-  entry: Entry,
-  fit: Fit,
-  opening: Opening?,
-  has_declined: Bool,
-  needs_manager: Bool,
-}
+pub data Suggested { entry: Entry, fit: Fit, opening: Opening, has_declined: Bool }
 
-// Those who are `spared` would fit, but need a new manager, are paused or aren't free in time.
-// `refusal` says what's wrong with the buyer's days. Those can go wrong while a page is open, and a
+// Why a customer who would fit is spared. They're given the first of these that applies.
+pub type Reason = needs_manager | paused | not_free_until(Date) | no_free_day
+
+pub data Spared { key id: Text, name: Text, reason: Reason }
+
+pub data Matches { suggested: List<Suggested>, spared: List<Spared> }
+
+// A refusal says what's wrong with the buyer's days. Those can go wrong while a page is open, and a
 // query that failed then would leave its last answer on the screen.
-pub data Matches { suggested: List<Match>, spared: List<Match>, refusal: Text? = none }
+pub type Answer = found(Matches) | refused(Text)
 
 // `first` and `last` are the first and last day that suit the buyer.
 export query for_deal(
@@ -40,19 +40,15 @@ export query for_deal(
   id: Text,
   first: Date,
   last: Date,
-) -> Matches {
+) -> Answer {
   claim if db.deals.row(id)?.owner_id == user.id {
     succeeds
-      and (result.refusal is none)
+      and (result is :found(_))
         == (db.today(now) <= first <= last and quarters.of(last) <= quarters.of(db.today(now)) + 1)
   }
 
-  claim if succeeds and result.refusal is not none {
-    result.suggested.is_empty() and result.spared.is_empty()
-  }
-
-  claim if succeeds and result.refusal is none {
-    db.deals.row(id) is some(deal) and are_suggestions(result.suggested, db, Wanted {
+  claim if succeeds and result is :found(matches) {
+    db.deals.row(id) is some(deal) and are_matches(matches, db, Wanted {
       deal_id: id,
       pitch: deal.pitch,
       today: db.today(now),
@@ -62,19 +58,14 @@ export query for_deal(
   }
 
   // The buyer is in neither list.
-  claim if succeeds {
-    db.deals.row(id) is some(deal)
-      and leaves_out(result.suggested, deal.pitch.buyer)
-      and leaves_out(result.spared, deal.pitch.buyer)
+  claim if succeeds and result is :found(matches) {
+    db.deals.row(id) is some(deal) and leaves_out(matches, deal.pitch.buyer)
   }
 
   pitch = access.deal(db, user, id).pitch
   wanted = Wanted { deal_id: id, pitch, today: db.today(now), first, last }
-  if refusal_of_days(wanted) is some(refusal) {
-    return Matches { suggested: [], spared: [], refusal }
-  }
-
-  ranked_matches(db, user, wanted)
+  if refusal_of_days(wanted) is some(refusal) { return :refused(refusal) }
+  :found(ranked_matches(db, user, wanted))
 }
 
 // What a salesperson wants a reference for, and when.
@@ -92,58 +83,46 @@ fn refusal_of_days(wanted: Wanted) -> Text? {
 
 fn ranked_matches(db: State, user: User, wanted: Wanted) -> Matches {
   claim if db.deals.row(wanted.deal_id)?.owner_id == user.id { succeeds }
-  claim if succeeds {
-    result.refusal is none and are_suggestions(result.suggested, db, wanted)
-  }
-
-  claim if succeeds { leaves_out(result.spared, wanted.pitch.buyer) }
+  claim if succeeds { are_matches(result, db, wanted) }
 
   var matches = all_matches(db, user, wanted)
-  matches.sort_by(it => spelling.key(it.entry.profile.name))
+  matches.suggested.sort_by(it => spelling.key(it.entry.profile.name))
+  matches.spared.sort_by(it => spelling.key(it.name))
+  prove are_true_to_the_book(matches, db, wanted) and miss_nobody(matches, db, wanted)
 
-  // This ties what the shortlist goes by to the saved rows.
-  prove every one in matches {
-    is_true_to_the_book(one, db, wanted)
-      and one.is_available(wanted.last) == can_take_a_call(db, one.entry.id, wanted)
-  }
+  matches.suggested = best_first(matches.suggested)
+  prove are_true_to_the_book(matches, db, wanted) and miss_nobody(matches, db, wanted)
 
-  Matches {
-    suggested: shortlist(matches, wanted.last),
-    spared: matches.filter(it => not it.is_available(wanted.last)),
-  }
+  matches
 }
 
-fn all_matches(db: State, user: User, wanted: Wanted) -> List<Match> {
+fn all_matches(db: State, user: User, wanted: Wanted) -> Matches {
   claim if succeeds {
-    every one in result { is_true_to_the_book(one, db, wanted) }
-  }
-
-  claim if succeeds {
-    every id: Text {
-      if is_candidate(db, id, wanted) {
-        any one in result { one.entry.id == id }
-      }
-    }
+    are_true_to_the_book(result, db, wanted) and miss_nobody(result, db, wanted)
   }
 
   its_calls = access.calls_for_deal(db, user, wanted.deal_id)
   customers = access.customers(db, user)
-  var matches = List<Match>()
+  var matches = Matches { suggested: [], spared: [] }
   for done, (id, customer) in customers {
-    invariant every one in matches { is_true_to_the_book(one, db, wanted) }
+    invariant are_true_to_the_book(matches, db, wanted)
     invariant every i in 0..done {
-      if is_candidate(db, customers[i].0, wanted) {
-        any one in matches { one.entry.id == customers[i].0 }
-      }
+      if is_candidate(db, customers[i].0, wanted) { is_listed(matches, db, customers[i].0, wanted) }
     }
 
-    if match_for(db, user, wanted, its_calls, id, customer) is some(one) { matches.push(one) }
+    match match_for(db, user, wanted, its_calls, id, customer) {
+      some(:suggested(one)) => matches.suggested.push(one)
+      some(:spared(one)) => matches.spared.push(one)
+      none => {}
+    }
   }
 
   matches
 }
 
-// `its_calls` are the deal's.
+type Match = suggested(Suggested) | spared(Spared)
+
+// Returns none if the customer belongs in neither list. `its_calls` are the deal's.
 fn match_for(
   db: State,
   user: User,
@@ -155,16 +134,28 @@ fn match_for(
   proved require identical(db.customers.row(id), some(customer))
   proved require are_calls_for(its_calls, db, wanted.deal_id)
   claim (result is not none) == is_candidate(db, id, wanted)
-  claim if result is some(one) { one.entry.id == id and is_true_to_the_book(one, db, wanted) }
+  claim if result is some(:suggested(one)) {
+    one.entry.id == id and is_rightly_suggested(one, db, wanted)
+  }
+
+  claim if result is some(:spared(one)) { one.id == id and is_rightly_spared(one, db, wanted) }
 
   fit = try fit_of(customer.profile, wanted.pitch)
   if exclusions.of(id, customer, wanted.pitch, its_calls) is not none { return none }
 
+  if roster.is_disabled(db, customer.manager_id) { return spare(id, customer, :needs_manager) }
+  if customer.is_paused { return spare(id, customer, :paused) }
+
   entry = book.entry(db, user, id, customer, wanted.today)
-  opening = opening_of(db, entry, customer, wanted)
+  opening = opening_of(db, entry, customer, wanted) else return spare(id, customer, :no_free_day)
+  if opening.day > wanted.last { return spare(id, customer, :not_free_until(opening.day)) }
+
   has_declined = its_calls.any(((_, call)) => call.customer_id == id and call.status is :declined)
-  needs_manager = roster.is_disabled(db, customer.manager_id)
-  Match { entry, fit, opening, has_declined, needs_manager }
+  :suggested(Suggested { entry, fit, opening, has_declined })
+}
+
+fn spare(id: Str, customer: Customer, reason: Reason) -> Match {
+  :spared(Spared { id, name: customer.profile.name, reason })
 }
 
 fn opening_of(db: State, entry: Entry, customer: Customer, wanted: Wanted) -> Opening? {
@@ -220,37 +211,16 @@ fn fit_of(profile: Profile, pitch: Pitch) -> Fit? {
   }
 }
 
-fn Match.is_available(self, last: Date) -> Bool {
-  not @needs_manager and not @entry.is_paused and @opening is some(open) and open.day <= last
-}
-
-// Puts those who can take a call in order. Those who tie stay in the order that they came in.
-fn shortlist(matches: [Match], last: Date) -> List<Match> {
+// Those who tie stay in the order that they came in.
+fn best_first(suggested: [Suggested]) -> List<Suggested> {
   // Those who are spoken for go last. Then a better fit comes first, and then a longer rest.
   claim every i in 1..result.size { may_come_before(result[i - 1], result[i]) }
+  claim is_permutation(result, suggested)
 
-  // Nobody who needs sparing is suggested, and nobody else is overlooked.
-  claim every one in result {
-    not one.needs_manager
-      and not one.entry.is_paused
-      and one.opening is some(open)
-      and open.day <= last
-  }
-
-  claim is_permutation(
-    result,
-    matches.filter(
-      it => not it.needs_manager
-        and not it.entry.is_paused
-        and it.opening is some(open)
-        and open.day <= last
-    ),
-  )
-
-  matches.filter(it => it.is_available(last)).sorted_by(it => {
+  suggested.sorted_by(it => {
     load = it.entry.workload
     (
-      it.opening?.is_spoken_for == true,
+      it.opening.is_spoken_for,
       Int(it.fit),
       load.days_rested is not none,
       -(load.days_rested else 0),
@@ -259,25 +229,36 @@ fn shortlist(matches: [Match], last: Date) -> List<Match> {
   })
 }
 
-// ## What the suggestions have to be, in terms of the saved rows
+// ## What the matches have to be, in terms of the saved rows
 
-spec fn are_suggestions(suggested: [Match], db: State, wanted: Wanted) -> Bool {
-  are_true = every one in suggested {
-    is_true_to_the_book(one, db, wanted) and can_take_a_call(db, one.entry.id, wanted)
-  }
-
-  miss_nobody = every id: Text {
-    if is_candidate(db, id, wanted) and can_take_a_call(db, id, wanted) {
-      any one in suggested { one.entry.id == id }
-    }
-  }
-
+spec fn are_matches(matches: Matches, db: State, wanted: Wanted) -> Bool {
+  suggested = matches.suggested
   are_in_order = every i in 1..suggested.size { may_come_before(suggested[i - 1], suggested[i]) }
-  are_true and miss_nobody and are_in_order
+  are_true_to_the_book(matches, db, wanted) and miss_nobody(matches, db, wanted) and are_in_order
 }
 
-spec fn leaves_out(listed: [Match], name: Text) -> Bool {
-  every one in listed { spelling.key(one.entry.profile.name) != spelling.key(name) }
+spec fn are_true_to_the_book(matches: Matches, db: State, wanted: Wanted) -> Bool {
+  (every one in matches.suggested { is_rightly_suggested(one, db, wanted) })
+    and every one in matches.spared { is_rightly_spared(one, db, wanted) }
+}
+
+spec fn miss_nobody(matches: Matches, db: State, wanted: Wanted) -> Bool {
+  every id: Text {
+    if is_candidate(db, id, wanted) { is_listed(matches, db, id, wanted) }
+  }
+}
+
+spec fn is_listed(matches: Matches, db: State, id: Text, wanted: Wanted) -> Bool {
+  if can_take_a_call(db, id, wanted) {
+    any one in matches.suggested { one.entry.id == id }
+  } else {
+    any one in matches.spared { one.id == id }
+  }
+}
+
+spec fn leaves_out(matches: Matches, name: Text) -> Bool {
+  (every one in matches.suggested { spelling.key(one.entry.profile.name) != spelling.key(name) })
+    and every one in matches.spared { spelling.key(one.name) != spelling.key(name) }
 }
 
 // The customer has something in common with the buyer, isn't the buyer, and hasn't been asked about
@@ -304,16 +285,35 @@ spec fn can_take_a_call(db: State, id: Text, wanted: Wanted) -> Bool {
     }
 }
 
-spec fn is_true_to_the_book(one: Match, db: State, wanted: Wanted) -> Bool {
+spec fn is_rightly_suggested(one: Suggested, db: State, wanted: Wanted) -> Bool {
   id = one.entry.id
   is_candidate(db, id, wanted)
+    and can_take_a_call(db, id, wanted)
     and db.customers.row(id) is some(customer)
     and one.entry.profile == customer.profile
     and one.entry.is_paused == customer.is_paused
-    and one.needs_manager == (db.roster.row(customer.manager_id)?.is_disabled == true)
     and true_fit(customer.profile, wanted.pitch) == one.fit
     and is_opening(one.opening, db, id, customer.profile.limit, wanted)
     and workload.is_rest(one.entry.workload.days_rested, db.calls, id, wanted.today)
+}
+
+spec fn is_rightly_spared(one: Spared, db: State, wanted: Wanted) -> Bool {
+  customer = db.customers.row(one.id) else return false
+  needs_manager = db.roster.row(customer.manager_id)?.is_disabled == true
+  takes_calls = not needs_manager and not customer.is_paused
+  is_the_reason = match one.reason {
+    :needs_manager => needs_manager
+    :paused => customer.is_paused and not needs_manager
+    :not_free_until(day) =>
+      takes_calls and free_days.is_first_free(day, db, one.id, wanted.first, wanted.today)
+    :no_free_day =>
+      takes_calls and free_days.is_first_free(none, db, one.id, wanted.first, wanted.today)
+  }
+
+  is_candidate(db, one.id, wanted)
+    and not can_take_a_call(db, one.id, wanted)
+    and one.name == customer.profile.name
+    and is_the_reason
 }
 
 spec fn is_opening(shown: Opening?, db: State, id: Text, limit: Int, wanted: Wanted) -> Bool {
@@ -343,9 +343,9 @@ spec fn are_calls_for(listed: [(Text, Call)], db: State, deal_id: Text) -> Bool 
     }
 }
 
-spec fn may_come_before(first: Match, second: Match) -> Bool {
-  if first.opening?.is_spoken_for != second.opening?.is_spoken_for {
-    return second.opening?.is_spoken_for == true
+spec fn may_come_before(first: Suggested, second: Suggested) -> Bool {
+  if first.opening.is_spoken_for != second.opening.is_spoken_for {
+    return second.opening.is_spoken_for
   }
 
   if first.fit != second.fit { return first.fit is :both or second.fit is :industry }

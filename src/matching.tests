@@ -3,8 +3,8 @@ import server/scenarios { becomes_true, wait }
 import ./company
 import ./customers
 import ./helpers {
-  Office, add_away, add_customer, add_deal, cancel_call, complete_call, go_to, manager, matches,
-  request_call, seen_by, set_gap, signed_in,
+  Office, add_away, add_customer, add_deal, cancel_call, complete_call, date, go_to, manager,
+  matches, request_call, seen_by, set_gap, signed_in,
 }
 import ./main { play }
 import ./people
@@ -233,8 +233,8 @@ test "days that are out of order, past or beyond next quarter are refused, and c
       ("2027-01-07", "2027-02-01", "The first day has passed. Choose today or later."),
       ("2027-02-01", "2027-07-01", "Choose days in this quarter or the next."),
     )
-    answer = matches(office.sam, deal_id, first, last)
-    expect answer.refusal == refusal and answer.suggested.is_empty() and answer.spared.is_empty()
+    answer = office.sam.send(Server.matching.for_deal(deal_id, date(first), date(last)))
+    expect answer == :refused(refusal)
 
     tab = office.sam.open_tab("/deals/{deal_id}?first={first}&last={last}")
     expect tab.is_visible(refusal) and tab.is_visible("We won")

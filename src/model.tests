@@ -2,6 +2,7 @@
 // It shares types with the server, and no logic. Each row goes by its position.
 import time { Date }
 import ./helpers { add_away, date, hand_over, set_gap }
+import ./matching { Reason }
 import ./records { Stage, Status }
 
 // Mia and Max are account managers, and Sam is a salesperson.
@@ -279,32 +280,41 @@ fn Model.is_spoken_for(self, customer: Int, quarter: Int) -> Bool {
 }
 
 // A customer's first free day, and the places that are left in its quarter.
-pub data Offer { name: Text, day: Date?, left: Int?, is_spoken_for: Bool }
+pub data Offer { name: Text, day: Date, left: Int, is_spoken_for: Bool }
 
-// Those who are suggested for the deal, and those who are spared.
-pub fn Model.matches(self, deal: Int, first: Date, last: Date) -> (List<Offer>, List<Offer>) {
-  var ranked = List<((Bool, Bool, Int, Int, Text), Offer)>(), spared = List<Offer>()
+// Those who are suggested for the deal, and the names of those who are spared, with the reason.
+pub fn Model.matches(
+  self,
+  deal: Int,
+  first: Date,
+  last: Date,
+) -> (List<Offer>, List<(Text, Reason)>) {
+  var ranked = List<((Bool, Bool, Int, Int, Text), Offer)>(), spared = List<(Text, Reason)>()
   for i, customer in @customers {
     if @is_buyer(i, deal) or @was_asked(i, deal) { continue }
-    day = @first_free(i, first)
-    offer = Offer {
-      name: customer.name,
-      day,
-      left: day.map(it => @left(i, quarter_of(it))),
-      is_spoken_for: day is some(free) and @is_spoken_for(i, quarter_of(free)),
-    }
+    if @disabled.has(customer.manager) {
+      spared.push((customer.name, :needs_manager))
+    } else if customer.is_paused {
+      spared.push((customer.name, :paused))
+    } else if first.through(last).first_where(it => @is_free(i, it)) is some(day) {
+      offer = Offer {
+        name: customer.name,
+        day,
+        left: @left(i, quarter_of(day)),
+        is_spoken_for: @is_spoken_for(i, quarter_of(day)),
+      }
 
-    has_a_day = first.through(last).any(it => @is_free(i, it))
-    if customer.is_paused or @disabled.has(customer.manager) or not has_a_day {
-      spared.push(offer)
-    } else {
       rest = @days_rested(i) else Int.max_value()
       rank = (offer.is_spoken_for, customer.industry != "Retail", -rest, @waiting(i), customer.name)
       ranked.push((rank, offer))
+    } else if @first_free(i, last) is some(later) {
+      spared.push((customer.name, :not_free_until(later)))
+    } else {
+      spared.push((customer.name, :no_free_day))
     }
   }
 
-  (ranked.sorted_by(it => it.0).map(it => it.1), spared.sorted_by(it => it.name[..]))
+  (ranked.sorted_by(it => it.0).map(it => it.1), spared.sorted_by(it => it.0[..]))
 }
 
 pub fn Model.sees_contact(self, viewer: Person, customer: Int) -> Bool {

@@ -4,7 +4,7 @@ import server/backend { fake_user }
 import server/private_rows { Private }
 import ./book
 import ./customers { Listing }
-import ./helpers { listing }
+import ./helpers { listing, matches_in }
 import ./matching
 import ./records { Customer, Deal, Pitch }
 import ./state { State }
@@ -60,6 +60,10 @@ fn edit_first(edit db: State, was: Listing, wanted: Listing) {
   _ = customers.update(fake_user("mia"), edit db, now, "0", Edit.of(was, wanted))
 }
 
+fn matches_today(db: State, deal_id: Str) -> matching.Matches {
+  matches_in(matching.for_deal(fake_user("sam"), db, now, deal_id, db.today(now), db.today(now)))
+}
+
 test "a customer's name is taken, however it's typed" (first: Typing, second: Typing) {
   var db = book_of([listing("Acme"), listing(first.text())])
   expect edit_first(edit db, listing("Acme"), listing(second.text())) fails calls.CallError(e)
@@ -75,14 +79,14 @@ test "an industry and a product match, however they're typed" (first: Typing, se
 
   pitch = Pitch { buyer: "Globex", industry: second.text(), product: second.text(), value: 1 }
   db.deals.insert("globex", Deal { pitch, owner_id: "sam" })
-  found = matching.for_deal(fake_user("sam"), db, now, "globex", db.today(now), db.today(now))
+  found = matches_today(db, "globex")
   expect found.suggested.map(it => it.fit) == [:both]
 }
 
 test "the buyer isn't suggested, however it's typed" (first: Typing, second: Typing) {
   var db = book_of([listing(first.text()), listing("cafe bar"), listing("café bar inc")])
   db.deals.insert("cafe", Deal { pitch: helpers.pitch(second.text()), owner_id: "sam" })
-  found = matching.for_deal(fake_user("sam"), db, now, "cafe", db.today(now), db.today(now))
+  found = matches_today(db, "cafe")
   expect found.suggested.map(it => it.entry.id) == ["1", "2"] and found.spared.is_empty()
 }
 

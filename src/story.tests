@@ -10,7 +10,8 @@ import ./company
 import ./customers { Listing }
 import ./deals
 import ./helpers {
-  Account, add_deal, handover_of, listing, manager, pitch, salesperson, seen_by, signed_in,
+  Account, add_deal, handover_of, listing, manager, matches_in, pitch, salesperson, seen_by,
+  signed_in,
 }
 import ./main { play }
 import ./matching
@@ -340,19 +341,19 @@ fn Real.compare_deals(self, model: Model, viewer: Person) {
     if deal.owner != viewer { continue }
     for (from, to) in [(0, 1), (7, 90)] {
       (first, last) = (model.in_days(from), model.in_days(to))
-      found = client.send(Server.matching.for_deal(@deal_ids[i], first, last))
-      expect found.refusal is none
-      expect (offers(found.suggested), offers(found.spared)) == model.matches(i, first, last)
+      found = matches_in(client.send(Server.matching.for_deal(@deal_ids[i], first, last)))
+      spared = found.spared.map(it => (it.name, it.reason))
+      expect (offers(found.suggested), spared) == model.matches(i, first, last)
     }
   }
 }
 
-fn offers(matches: [matching.Match]) -> List<Offer> {
-  matches.map(it => Offer {
+fn offers(suggested: [matching.Suggested]) -> List<Offer> {
+  suggested.map(it => Offer {
     name: it.entry.profile.name,
-    day: it.opening?.day,
-    left: it.opening?.usage.left,
-    is_spoken_for: it.opening?.is_spoken_for == true,
+    day: it.opening.day,
+    left: it.opening.usage.left,
+    is_spoken_for: it.opening.is_spoken_for,
   })
 }
 

@@ -71,7 +71,7 @@ test "the customers of a manager who was disabled before the upgrade are spared"
     start(["ADMIN_EMAIL={each("admin", "another")}@example.com"])
     expect office.sam.send(Server.references.get(id)).awaits_new_manager
     found = matches(office.sam, add_deal(office.sam, "Hooli"))
-    expect found.suggested.is_empty() and found.spared.map(it => it.needs_manager) == [true]
+    expect found.suggested.is_empty() and found.spared.map(it => it.reason) == [:needs_manager]
   })
 }
 

@@ -24,7 +24,7 @@ await withServer(async ({ url }) => {
   const id = await addDeal("One more buyer");
   assert.equal((await timed("book/list")).length, customerCount);
   assert.equal((await timed("book/contacts")).length, customerCount);
-  assert.equal((await timed("matching/for_deal", { id, first: day, last: day })).suggested.length, customerCount);
+  assert.equal((await timed("matching/for_deal", { id, first: day, last: day })).found.suggested.length, customerCount);
   assert.equal((await timed("agenda/current")).coming_up.length, customerCount);
   assert.equal((await timed("agenda/history")).length, 2 * customerCount);
   assert.equal((await timed("thanks/board")).deals_won, 0);
@@ -45,7 +45,7 @@ await withServer(async ({ url }) => {
   await timed("time_off/set_gap", { id: favorite, change: { was: 0, now: 90 } });
   assert.equal((await timed("book/page", { id: favorite })).time_off.away.length, periodCount);
   assert.ok((await timed("agenda/current")).to_answer.every(({ hitch }) => hitch && !hitch.next_free));
-  assert.equal((await timed("matching/for_deal", { id, first: day, last: day })).spared.length, 1);
+  assert.equal((await timed("matching/for_deal", { id, first: day, last: day })).found.spared.length, 1);
 });
 
 async function repeat(count, step) {

@@ -6,7 +6,7 @@ import widgets/dialog
 import widgets/toasts
 import ../../share/days
 import ../../share/quarters
-import ../../src/matching { Fit, Match, Opening }
+import ../../src/matching { Fit, Reason, Spared, Suggested }
 import ../../src/references
 import ./day_field { DayField }
 import ./layout { Field }
@@ -25,10 +25,10 @@ pub view Suggestions(
   live last = @chosen_last else days_after(today, 30)
 
   // This isn't awaited, so that the rest of the screen doesn't wait for it, or fail with it.
-  live matches = Server.matching.for_deal(deal_id, @first, @last)
+  live answer = Server.matching.for_deal(deal_id, @first, @last)
 
   // This is a copy, so that the dialog stays to explain if the customer fills up meanwhile.
-  var chosen: Match? = none
+  var chosen: Suggested? = none
 
   fn choose_days(first_day: Date, last_day: Date) {
     @chosen_first = first_day
@@ -72,13 +72,13 @@ pub view Suggestions(
       />
       <button>"Find who's free"</button>
     </form>
-    if @matches.failure is some(failure) {
+    if @answer.failure is some(failure) {
       <p class="alert danger" role="alert">{failure.message}</p>
-    } else if @matches?.refusal is some(refusal) {
+    } else if @answer is some(:refused(refusal)) {
       <p class="alert danger" role="alert">{refusal}</p>
-    } else if @matches is some(found) {
-      <Shortlist suggested={found.suggested} on.choose={@chosen = value}/>
-      if not found.spared.is_empty() { <Spared spared={found.spared}/> }
+    } else if @answer is some(:found(matches)) {
+      <Shortlist suggested={matches.suggested} on.choose={@chosen = value}/>
+      if not matches.spared.is_empty() { <SparedList spared={matches.spared}/> }
     }
   </section>
   if @chosen is some(offer) {
@@ -90,7 +90,7 @@ fn days_after(today: Date, count: Int) -> Date {
   today.plus_days(count) else panic("the calendar doesn't end that soon")
 }
 
-view Shortlist(suggested: [Match], on.choose: Match) {
+view Shortlist(suggested: [Suggested], on.choose: Suggested) {
   var shows_all = false
   live count = if @shows_all { suggested.size } else { min(suggested.size, shown_at_first) }
   live best = suggested.find_where(offer => not offer.has_declined)
@@ -109,21 +109,16 @@ view Shortlist(suggested: [Match], on.choose: Match) {
   }
 }
 
-// Only someone who is spared has none.
-fn opening_of(offer: Match) -> Opening {
-  offer.opening else panic("a suggested customer has a free day")
-}
-
 table fit_label(fit: Fit) -> Str {
   :both     => "Same industry and product"
   :product  => "Same product"
   :industry => "Same industry"
 }
 
-view Suggestion(offer: Match, is_best: Bool, on.choose) {
+view Suggestion(offer: Suggested, is_best: Bool, on.choose) {
   live profile = offer.entry.profile
   live load = offer.entry.workload
-  live opening = opening_of(offer)
+  live opening = offer.opening
 
   <li class="card suggestion" class.best={is_best}>
     <Avatar name={@profile.name}/>
@@ -159,29 +154,27 @@ view Suggestion(offer: Match, is_best: Bool, on.choose) {
   </li>
 }
 
-view Spared(spared: [Match]) {
+fn why_spared(reason: Reason) -> Text {
+  match reason {
+    :needs_manager => "is waiting for a new account manager"
+    :paused => "is paused"
+    :not_free_until(day) => "isn't free until {days.label(day)}"
+    :no_free_day => "has no free day from then to the end of next quarter"
+  }
+}
+
+view SparedList(spared: [Spared]) {
   <div class="spared">
     <h3 class="with-icon"><Icon name={icons.coffee}/>"Being spared"</h3>
     <ul>
-      for one in spared key one.entry.id {
-        <li>
-          <a href="/customers/{one.entry.id}">{one.entry.profile.name}</a>
-          if one.needs_manager {
-            " is waiting for a new account manager."
-          } else if one.entry.is_paused {
-            " is paused."
-          } else if one.opening is some(opening) {
-            " isn't free until {days.label(opening.day)}."
-          } else {
-            " has no free day from then to the end of next quarter."
-          }
-        </li>
+      for one in spared {
+        <li><a href="/customers/{one.id}">{one.name}</a>" {why_spared(one.reason)}."</li>
       }
     </ul>
   </div>
 }
 
-view RequestDialog(deal_id: Text, offer: Match, today: Date, on.close) {
+view RequestDialog(deal_id: Text, offer: Suggested, today: Date, on.close) {
   <dialog.Dialog aria-label="Request" on.close={on.close()}>
     <form
       on.submit={
@@ -195,7 +188,7 @@ view RequestDialog(deal_id: Text, offer: Match, today: Date, on.close) {
         <h2>"A call with {offer.entry.profile.name}"</h2>
         <p>"You'll get their contact details once {offer.entry.manager} approves."</p>
       </hgroup>
-      <DayField initial={opening_of(offer).day} today={today}/>
+      <DayField initial={offer.opening.day} today={today}/>
       <label>"What does the buyer want to know?" <textarea name="topic"></textarea></label>
       <footer>
         <button type="button" on.click={on.close()}>"Cancel"</button>
