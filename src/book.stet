@@ -1,8 +1,8 @@
 // The book of customers, as everyone in the company reads it.
 import time { Date }
+import unicode
 import server/backend { Now, User }
 import server/private_rows { Private }
-import ../share/choices { Spelling }
 import ./access
 import ./account
 import ./records { Contact, Customer, Profile }
@@ -11,11 +11,12 @@ import ./state { State }
 import ./time_off { TimeOff }
 import ./workload { Workload }
 
+// The two keys say which of the `Categories` the customer is in, however those were typed.
 pub data Entry {
   key id: Text,
   profile: Profile,
-  industry: Spelling,
-  product: Spelling,
+  industry_key: Text,
+  product_key: Text,
   manager_id: Text,
   manager: Text,
   is_mine: Bool,
@@ -80,28 +81,37 @@ export query page(user: User, db: State, now: Now, id: Text) -> CustomerPage {
   }
 }
 
-pub data Categories { industries: List<Text>, products: List<Text> }
+// An industry or a product. It stands for all the spellings that have this key.
+pub data Choice { key: Text, label: Text }
 
-// The forms offer these, so that a deal and a customer are likely to use the same words.
+pub data Categories { industries: List<Choice>, products: List<Choice> }
+
+// The filters offer these. So do the forms, so that a deal and a customer are likely to use the
+// same words.
 export query categories(user: User, db: State) -> Categories {
   profiles = access.customers(db, user).map(((_, customer)) => customer.profile)
   Categories {
-    industries: distinct(profiles.map(profile => profile.industry)),
-    products: distinct(profiles.map(profile => profile.product)),
+    industries: choices(profiles.map(profile => profile.industry)),
+    products: choices(profiles.map(profile => profile.product)),
   }
 }
 
-fn distinct(names: [Text]) -> List<Text> { choices.distinct(names.map(spelled)).map(it => it.text) }
+// Each is labeled with its first spelling, and they're in alphabetical order.
+fn choices(spellings: [Text]) -> List<Choice> {
+  var labels = Map<Text, Text>()
+  for typed in Set.of(spellings) {
+    _ = labels.get_or_insert(spelling.key(typed), unicode.trim(typed))
+  }
 
-// The page's table can't filter by an empty key, which a text with nothing visible would have.
-fn spelled(text: Str) -> Spelling { Spelling { key: "={spelling.key(text)}", text } }
+  labels.map((key, label) => Choice { key, label }).sorted_by(it => it.key[..])
+}
 
 pub fn entry(db: State, user: User, id: Str, customer: Customer, today: Date) -> Entry {
   Entry {
     id,
     profile: customer.profile,
-    industry: spelled(customer.profile.industry),
-    product: spelled(customer.profile.product),
+    industry_key: spelling.key(customer.profile.industry),
+    product_key: spelling.key(customer.profile.product),
     manager_id: customer.manager_id,
     manager: account.name_of(db, customer.manager_id),
     is_mine: access.manages(user, customer),

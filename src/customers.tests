@@ -109,6 +109,6 @@ test "the forms offer each industry once, however it was typed" {
     _ = add_customer(mia, "Acme", industry: "Retail ")
     _ = add_customer(mia, "Birch", industry: "retail")
     _ = add_customer(mia, "Cedar", industry: "health")
-    expect mia.send(Server.book.categories()).industries == ["health", "Retail"]
+    expect mia.send(Server.book.categories()).industries.map(it => it.label) == ["health", "Retail"]
   })
 }

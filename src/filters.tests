@@ -93,7 +93,8 @@ test "the choices are those of the forms, and each lists just its customers, how
     choices = open_filter(tab, if is_product { "Product" } else { "Industry" })
     expect choices.size == groups.size
     for number, spellings in groups {
-      expect unicode.words(choices[number]) == unicode.words("{offered[number]} {spellings.size}")
+      expect unicode.words(choices[number])
+        == unicode.words("{offered[number].label} {spellings.size}")
       choice = css("[popover] label:nth-of-type({number + 1})")
       tab.click(choice)
       expect book_rows(tab) == List.filled_by(spellings.size, i => Text("Shop {number}{i}"))

@@ -3,9 +3,8 @@ import avatar { Avatar }
 import fields
 import icons { Icon }
 import extra/data_table { DataTable, Query }
-import ../../share/choices { Spelling }
 import ../../src/account
-import ../../src/book { Entry }
+import ../../src/book { Choice, Entry }
 import ../../src/records { Contact }
 import ./book_search { Searchable }
 import ./handover_dialog { HandoverDialog }
@@ -13,10 +12,12 @@ import ./layout { Shell }
 import ./places_meter { PlacesMeter }
 import ./wording
 
-// `left` and `rest` are what those two columns sort by, and `search_text` is all that the table
-// searches.
+// The four fields after `entry` are what their columns sort and filter by, and `search_text` is all
+// that the table searches.
 data Row {
   entry: Entry,
+  industry: Text,
+  product: Text,
   left: Int,
   rest: Int,
   contact_name: Text,
@@ -29,6 +30,8 @@ Row is fields.Fields
 fn Row.new(entry: Entry, contact: Contact?) -> Row {
   Row {
     entry,
+    industry: filter_value(entry.industry_key),
+    product: filter_value(entry.product_key),
     left: if entry.is_paused { 0 } else { entry.workload.this_quarter.left },
     rest: entry.workload.days_rested else Int.max_value(),
     contact_name: contact?.name else "",
@@ -36,23 +39,26 @@ fn Row.new(entry: Entry, contact: Contact?) -> Row {
   }
 }
 
-// The filter goes by a spelling's key.
-fn category_column(field: Str, label: Str, spellings: [Spelling]) -> data_table.Column {
+// The table can't filter by an empty value, and a spelling with nothing visible has an empty key.
+fn filter_value(key: Str) -> Text { "={key}" }
+
+fn category_column(field: Str, label: Str, choices: [Choice]) -> data_table.Column {
   options =
-    choices.distinct(spellings).map(it => data_table.FilterOption { value: it.key, label: it.text })
-  data_table.column("{field}.key", label, options: options, searchable: false)
+    choices.map(it => data_table.FilterOption { value: filter_value(it.key), label: it.label })
+  data_table.column(field, label, options: options, searchable: false)
 }
 
 view BookScreen() at "/customers" in Shell {
   live me = await Server.account.me()
   live entries = await Server.book.list()
   live contacts = await Server.book.contacts()
+  live categories = await Server.book.categories()
   live columns = [
     data_table.column("entry.profile.name", "Customer", searchable: false, also_shows: [
       "search_text",
     ]),
-    category_column("entry.industry", "Industry", @entries.map(entry => entry.industry)),
-    category_column("entry.product", "Product", @entries.map(entry => entry.product)),
+    category_column("industry", "Industry", @categories.industries),
+    category_column("product", "Product", @categories.products),
     data_table.column("entry.manager", "Manager", filter: true, searchable: false),
     data_table.column("left", "This quarter", searchable: false),
     data_table.column("rest", "Rest", searchable: false),
@@ -102,8 +108,8 @@ view BookScreen() at "/customers" in Shell {
             }
           </span>
         </a>
-        "entry.industry.key" => "{row.entry.industry.text}"
-        "entry.product.key" => "{row.entry.product.text}"
+        "industry" => "{row.entry.profile.industry}"
+        "product" => "{row.entry.profile.product}"
         "left" if row.entry.is_paused => <span class="badge warning">"Paused"</span>
         "left" => <PlacesMeter usage={row.entry.workload.this_quarter}/>
         "rest" => "{wording.rest(row.entry.workload.days_rested)}"

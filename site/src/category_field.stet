@@ -2,9 +2,10 @@
 import editing { Draft }
 import text_search
 import widgets/combobox
+import ../../src/book { Choice }
 import ../../src/records { Category }
 
-pub view CategoryField(label: Str, known: [Text], edit choice: Draft<Category>) {
+pub view CategoryField(label: Str, known: [Choice], edit choice: Draft<Category>) {
   live typed = @choice.text()
 
   <div>
@@ -12,7 +13,7 @@ pub view CategoryField(label: Str, known: [Text], edit choice: Draft<Category>) 
       {label}
       <combobox.Combobox
         text={@typed}
-        options={known.filter(name => text_search.contains(name, @typed))}
+        options={known.map(it => it.label).filter(name => text_search.contains(name, @typed))}
         no_options=""
         form-part={edit @choice}
         on.input={editing.enter(edit @choice, value)}
