@@ -4,11 +4,20 @@ import server/backend { Password, Session, User }
 import ./access
 import ./records
 import ./roles { Role }
+import ./roster
 import ./state { database, State }
 
 pub type UserName = records.Name
 
 pub fn name_of(db: State, user_id: Str) -> Text { db.names.get(user_id) else "" }
+
+// Anyone can take any name, but not the address that a colleague signs in with. So a screen shows
+// both where it matters who someone is.
+pub data NameAndAddress { name: Text, address: Text }
+
+pub fn name_and_address(db: State, user_id: Str) -> NameAndAddress {
+  NameAndAddress { name: name_of(db, user_id), address: roster.email_of(db, user_id) }
+}
 
 pub data Me { name: UserName, role: Role, may_list_customers: Bool }
 

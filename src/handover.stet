@@ -2,13 +2,13 @@
 import calls { Seen }
 import server/backend { Staff, Tx }
 import server/members
-import ./account
+import ./account { NameAndAddress }
 import ./handover_mail
 import ./records { Customer }
 import ./roles
 import ./state { database, State }
 
-pub data Manager { key id: Text, name: Text, email: Text }
+pub data Manager { key id: Text, person: NameAndAddress }
 
 // A customer, and the manager that the admin saw them with.
 pub data Assignment { customer_id: Text, manager_id: Text }
@@ -17,11 +17,10 @@ export query managers(_staff: Staff) -> List<Manager> {
   able = database.members().list().items.filter(member => can_take_customers(member))
   listed = able.map(member => Manager {
     id: member.id,
-    name: account.name_of(database.state(), member.id),
-    email: member.name,
+    person: account.name_and_address(database.state(), member.id),
   })
 
-  listed.sorted_by(manager => manager.name[..])
+  listed.sorted_by(manager => manager.person.name[..])
 }
 
 export mutation give(

@@ -2,7 +2,7 @@
 import time { Date }
 import server/backend { User }
 import ./access { CallAction }
-import ./account
+import ./account { NameAndAddress }
 import ./free_days
 import ./records { Call, Contact, Pitch, Status }
 import ./roster
@@ -23,8 +23,7 @@ pub data ShownCall {
   customer: Text,
   manager: Text,
   workload: Workload,
-  salesperson: Text,
-  salesperson_email: Text,
+  salesperson: NameAndAddress,
   topic: Text,
   note: Text,
   note_by: Text,
@@ -98,8 +97,7 @@ fn card(db: State, user: User, id: Str, call: Call, known: Background, today: Da
     customer: customer.profile.name,
     manager: account.name_of(db, customer.manager_id),
     workload: known.workload,
-    salesperson: account.name_of(db, deal.owner_id),
-    salesperson_email: roster.email_of(db, deal.owner_id),
+    salesperson: account.name_and_address(db, deal.owner_id),
     topic: call.topic,
     note: call.note,
     note_by: account.name_of(db, call.note_by_id),

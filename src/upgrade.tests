@@ -80,7 +80,7 @@ test "a call from before the upgrade has its salesperson's address" {
     office = Office()
     id = office.requested()
     start([])
-    expect office.mia.send(Server.references.get(id)).salesperson_email == "sam@example.com"
+    expect office.mia.send(Server.references.get(id)).salesperson.address == "sam@example.com"
   })
 }
 

@@ -37,7 +37,7 @@ view CallCard(call: ShownCall, today: Date) {
       <p class="muted">
         <bdi>{@terms.pitch.product}</bdi>
         " · {wording.dollars(@terms.pitch.value)} · Requested by "
-        <Salesperson name={call.salesperson} address={call.salesperson_email}/>
+        <Salesperson person={call.salesperson}/>
         " · Managed by {call.manager}"
       </p>
       if not call.topic.is_blank() { <p class="prose">{call.topic}</p> }
@@ -45,7 +45,7 @@ view CallCard(call: ShownCall, today: Date) {
         <p class="prose note">
           <strong>
             if call.is_note_by_salesperson {
-              <Salesperson name={call.salesperson} address={call.salesperson_email}/>
+              <Salesperson person={call.salesperson}/>
             } else {
               {call.note_by}
             }

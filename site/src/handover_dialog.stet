@@ -26,9 +26,7 @@ pub view HandoverDialog(chosen: [Entry], on.done, on.close) {
         <select name="to_id" required>
           <option value="">"Choose someone"</option>
           for manager in @managers else [] {
-            <option value={manager.id}>
-              "{wording.without_direction_marks(manager.name)} ({manager.email})"
-            </option>
+            <option value={manager.id}>{wording.person(manager.person)}</option>
           }
         </select>
       </label>

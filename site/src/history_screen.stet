@@ -3,6 +3,7 @@ import fields
 import locale
 import time { Date }
 import extra/data_table { DataTable }
+import ../../src/account { NameAndAddress }
 import ../../src/agenda
 import ../../src/records { Status }
 import ../../src/shown_calls { ShownCall }
@@ -11,14 +12,13 @@ import ./layout { Shell }
 import ./salesperson { Salesperson }
 import ./wording
 
-// `salesperson` is what that column searches and sorts by.
+// `salesperson_text` is what that column searches and sorts by.
 data Row {
   id: Text,
   customer: Text,
   buyer: Text,
-  salesperson: Text,
-  name: Text,
-  address: Text,
+  salesperson: NameAndAddress,
+  salesperson_text: Text,
   day: Date,
   status: Status,
 }
@@ -31,9 +31,8 @@ fn Row.new(call: ShownCall) -> Row {
     id: terms.id,
     customer: call.customer,
     buyer: terms.pitch.buyer,
-    salesperson: "{wording.without_direction_marks(call.salesperson)} ({call.salesperson_email})",
-    name: call.salesperson,
-    address: call.salesperson_email,
+    salesperson: call.salesperson,
+    salesperson_text: wording.person(call.salesperson),
     day: terms.day,
     status: terms.status,
   }
@@ -47,7 +46,7 @@ view HistoryScreen() at "/history" in Shell {
   live columns = [
     data_table.column("customer", "Customer", filter: true, cell_class: "typed"),
     data_table.column("buyer", "Buyer", cell_class: "typed"),
-    data_table.column("salesperson", "Salesperson", cell_class: "typed"),
+    data_table.column("salesperson_text", "Salesperson", cell_class: "typed"),
     data_table.column("day", "Day"),
     data_table.column("status", "Outcome", options: @outcomes),
   ]
@@ -64,7 +63,7 @@ view HistoryScreen() at "/history" in Shell {
     view cell(row, field) {
       match field {
         "customer" => <a class="row-link named" href="/calls/{row.id}">{row.customer}</a>
-        "salesperson" => <Salesperson name={row.name} address={row.address}/>
+        "salesperson_text" => <Salesperson person={row.salesperson}/>
         "day" => "{locale.date(row.day)}"
         "status" => <StatusBadge status={row.status}/>
         else => "{@table.cell_text(row, field)}"

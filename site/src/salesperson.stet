@@ -1,11 +1,12 @@
-// A call's salesperson. Anyone can take any name, but not a colleague's address, so it has both.
+// A call's salesperson, by name and address.
+import ../../src/account { NameAndAddress }
 import ./wording
 
 // Each is drawn in a box of its own, which nothing that's typed in or around it can turn backward.
-pub view Salesperson(name: Str, address: Str) {
+pub view Salesperson(person: NameAndAddress) {
   <span class="salesperson">
-    <bdi class="name">{wording.without_direction_marks(name)}</bdi>
+    <bdi class="name">{wording.without_direction_marks(person.name)}</bdi>
     " "
-    <bdi dir="ltr">"({address})"</bdi>
+    <bdi dir="ltr">"({person.address})"</bdi>
   </span>
 }

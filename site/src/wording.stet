@@ -2,6 +2,7 @@
 import locale
 import time { Date }
 import ../../share/days
+import ../../src/account { NameAndAddress }
 import ../../src/records { Stage, Status }
 import ../../src/roles { Role }
 import ../../src/shown_calls { Hitch }
@@ -25,6 +26,9 @@ pub table status(of: Status) -> Str {
   :declined  => "Declined"
   :canceled  => "Canceled"
 }
+
+// For where only plain text will do. A call's salesperson is drawn by the `Salesperson` view.
+pub fn person(of: NameAndAddress) -> Text { "{without_direction_marks(of.name)} ({of.address})" }
 
 // These could have a name, or an address that follows it, drawn backward.
 pub fn without_direction_marks(name: Str) -> Text {
