@@ -118,12 +118,13 @@ pub State is saved_state.Stored {
   keeps_jobs = true
   staff_role = Role.admin.rank()  // The lowest rank for an export that takes `Staff`.
 
-  // This runs after every change, and if a rule is broken, nothing is saved. Each `proved require`
-  // also has `stet prove` show that no mutation can break that rule.
+  // This runs after every change, and if a rule is broken, nothing is saved. A `guard_rule` is only
+  // checked then. A `keeps_rule` also has `stet prove` show that no change can break it, by the
+  // `proved require` that follows. rules.stet has their code, under the same headings.
   fn rules(before: State, after: State, edit tx: saved_state.Tx) {
     // A new table won't compile until it's listed here, which is the time to give it a rule.
     State {
-      time_zone,
+      time_zone: _,
       names: _,
       roster: _,
       inviters: _,
@@ -137,11 +138,11 @@ pub State is saved_state.Stored {
 
     by = rules.Author { id: tx.user_id, rank: tx.role }
 
-    kept_zone = tx.keeps_rule(
-      "only an admin sets the time zone",
-      time_zone == before.time_zone or roles.is_admin(by.rank),
-    )
-    proved require kept_zone
+    // ## The company and its people
+
+    admin_sets_zone =
+      tx.keeps_rule("only an admin sets the time zone", rules.admin_sets_zone(before, after, by))
+    proved require admin_sets_zone
 
     tx.guard_rule(
       "only an admin sets someone else's name",
@@ -158,125 +159,137 @@ pub State is saved_state.Stored {
       rules.roster_is_true(before, after, tx.members, by),
     )
 
-    kept_customers = tx.keeps_rule(
+    // ## Customers
+
+    own_customers_and_contacts = tx.keeps_rule(
       "only its account manager changes a customer",
       rules.own_customers(before, after, by) and rules.own_contacts(before, after, by),
     )
-    proved require kept_customers
+    proved require own_customers_and_contacts
 
-    kept_away = tx.keeps_rule(
-      "only its account manager changes when a customer is away",
-      rules.own_away(before, after, by),
-    )
-    proved require kept_away
-
-    kept_time_off = tx.keeps_rule(
-      "no time off is added that clashes with a call that's still to come",
-      rules.time_off_spares_calls(before, after, tx.now),
-    )
-    proved require kept_time_off
-
-    tx.guard_rule("no customer is given another's name", rules.new_names_are_free(before, after))
-
-    kept_contacts = tx.keeps_rule(
+    contacts_go_with_customers = tx.keeps_rule(
       "a contact is kept for just as long as its customer",
       rules.contacts_go_with_customers(before, after),
     )
-    proved require kept_contacts
+    proved require contacts_go_with_customers
 
-    kept_deals =
+    tx.guard_rule("no customer is given another's name", rules.new_names_are_free(before, after))
+
+    // ## Deals
+
+    own_deals =
       tx.keeps_rule("only its salesperson changes a deal", rules.own_deals(before, after, by))
-    proved require kept_deals
+    proved require own_deals
 
-    kept_steps = tx.keeps_rule(
+    approved_buyers_stay =
+      tx.keeps_rule("an approved call keeps its buyer", rules.approved_buyers_stay(before, after))
+    proved require approved_buyers_stay
+
+    // ## Calls
+
+    calls_in_order = tx.keeps_rule(
       "a call goes by steps, each taken by the right person",
       rules.calls_in_order(before, after, by),
     )
-    proved require kept_steps
+    proved require calls_in_order
 
-    kept_approvals = tx.keeps_rule(
+    booked_by_manager = tx.keeps_rule(
       "only a customer's account manager approves a call",
       rules.booked_by_manager(before, after, by),
     )
-    proved require kept_approvals
+    proved require booked_by_manager
 
-    kept_places = tx.keeps_rule(
+    used_places_stay = tx.keeps_rule(
       "only the account manager frees the place of a call whose day has come",
       rules.used_places_stay(before, after, by, tx.now),
     )
-    proved require kept_places
+    proved require used_places_stay
 
-    kept_pauses = tx.keeps_rule(
-      "a paused customer is neither asked nor booked",
-      rules.paused_are_spared(before, after),
-    )
-    proved require kept_pauses
-
-    kept_rest = tx.keeps_rule(
-      "no call is booked while its customer is away, or within their gap of another",
-      rules.booked_around_time_off(before, after),
-    )
-    proved require kept_rest
-
-    // What the rules about time off are for. It's proved apart from them, in case they leave a way
-    // open.
-    if not tx.skips_proof {
-      proved require disturbance.disturbs_nobody(before, after, tx.now)
-    }
-
-    kept_managers = tx.keeps_rule(
-      "no call is requested with a customer whose manager is disabled",
-      rules.requests_can_be_answered(before, after, tx.members),
-    )
-    proved require kept_managers
-
-    kept_references = tx.keeps_rule(
-      "no call is requested with a customer who has the name of its deal's buyer",
-      rules.buyer_is_not_asked(before, after),
-    )
-    proved require kept_references
-
-    kept_buyers =
-      tx.keeps_rule("an approved call keeps its buyer", rules.approved_buyers_stay(before, after))
-    proved require kept_buyers
-
-    kept_limits =
-      tx.keeps_rule("no call is booked past a limit", rules.booked_within_limit(before, after))
-    proved require kept_limits
-
-    kept_bookings = tx.keeps_rule(
-      "no limit is lowered below what's booked",
-      rules.limit_covers_bookings(before, after, tx.now),
-    )
-    proved require kept_bookings
-
-    kept_calendar = tx.keeps_rule(
-      "no quarter is brought back in which a customer is over their limit",
-      rules.reopened_within_limit(before, after, tx.now),
-    )
-    proved require kept_calendar
-
-    kept_past = tx.keeps_rule(
-      "no call is booked for a day that has passed",
-      rules.booked_ahead(before, after, tx.now),
-    )
-    proved require kept_past
-
-    // What the last four rules are for. It's proved apart from them, in case they leave a way open.
-    if not tx.skips_proof {
-      proved require overbooking.keeps_limits(before, after, tx.now)
-    }
-
-    kept_history = tx.keeps_rule(
+    calls_keep_their_parties = tx.keeps_rule(
       "a customer or a deal that has calls isn't removed",
       rules.calls_keep_their_parties(before, after),
     )
-    proved require kept_history
+    proved require calls_keep_their_parties
 
-    kept_thanks = tx.keeps_rule(
+    // ## Who is asked
+
+    paused_are_spared = tx.keeps_rule(
+      "a paused customer is neither asked nor booked",
+      rules.paused_are_spared(before, after),
+    )
+    proved require paused_are_spared
+
+    requests_can_be_answered = tx.keeps_rule(
+      "no call is requested with a customer whose manager is disabled",
+      rules.requests_can_be_answered(before, after, tx.members),
+    )
+    proved require requests_can_be_answered
+
+    buyer_is_not_asked = tx.keeps_rule(
+      "no call is requested with a customer who has the name of its deal's buyer",
+      rules.buyer_is_not_asked(before, after),
+    )
+    proved require buyer_is_not_asked
+
+    // ## Limits
+
+    booked_within_limit =
+      tx.keeps_rule("no call is booked past a limit", rules.booked_within_limit(before, after))
+    proved require booked_within_limit
+
+    limit_covers_bookings = tx.keeps_rule(
+      "no limit is lowered below what's booked",
+      rules.limit_covers_bookings(before, after, tx.now),
+    )
+    proved require limit_covers_bookings
+
+    reopened_within_limit = tx.keeps_rule(
+      "no quarter is brought back in which a customer is over their limit",
+      rules.reopened_within_limit(before, after, tx.now),
+    )
+    proved require reopened_within_limit
+
+    booked_ahead = tx.keeps_rule(
+      "no call is booked for a day that has passed",
+      rules.booked_ahead(before, after, tx.now),
+    )
+    proved require booked_ahead
+
+    // ## Time off
+
+    own_away = tx.keeps_rule(
+      "only its account manager changes when a customer is away",
+      rules.own_away(before, after, by),
+    )
+    proved require own_away
+
+    time_off_spares_calls = tx.keeps_rule(
+      "no time off is added that clashes with a call that's still to come",
+      rules.time_off_spares_calls(before, after, tx.now),
+    )
+    proved require time_off_spares_calls
+
+    booked_around_time_off = tx.keeps_rule(
+      "no call is booked while its customer is away, or within their gap of another",
+      rules.booked_around_time_off(before, after),
+    )
+    proved require booked_around_time_off
+
+    // ## Thanks
+
+    thanks_are_earned = tx.keeps_rule(
       "a manager thanks a customer once for each win",
       rules.thanks_are_earned(before, after, by),
     )
-    proved require kept_thanks
+    proved require thanks_are_earned
+
+    // ## What the rules about limits and time off are for
+
+    // These two never run, and are proved in case those rules leave a way open. The `if` leaves out
+    // the tests that break a rule on purpose. package.stet lets no real change skip its proof.
+    if not tx.skips_proof {
+      proved require overbooking.keeps_limits(before, after, tx.now)
+      proved require disturbance.disturbs_nobody(before, after, tx.now)
+    }
   }
 }
