@@ -1,7 +1,7 @@
-// A plain model of the company, written from NOTES.md, for story.tests to compare the server with.
-// It shares types with the server, and no logic. Each row goes by its position.
+// A plain model of the company, written from NOTES.md and README.md, for story.tests to compare
+// the server with. It shares types with the server, and no logic. Each row goes by its position.
 import time { Date }
-import ./helpers { add_away, date, hand_over, set_gap }
+import ./helpers { date }
 import ./matching { Reason }
 import ./records { Stage, Status }
 

@@ -3,7 +3,6 @@
 // can't get past both.
 import time { Date }
 import server/members { Member, Members }
-import ../share/quarters
 import ./places
 import ./records { Away, Call, Colleague, Status }
 import ./roles
