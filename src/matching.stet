@@ -85,6 +85,7 @@ fn ranked_matches(db: State, user: User, wanted: Wanted) -> Matches {
   claim if db.deals.row(wanted.deal_id)?.owner_id == user.id { succeeds }
   claim if succeeds { are_matches(result, db, wanted) }
 
+  // The two steps tell the prover that neither sort adds or loses anyone.
   var matches = all_matches(db, user, wanted)
   matches.suggested.sort_by(it => spelling.key(it.entry.profile.name))
   matches.spared.sort_by(it => spelling.key(it.name))
@@ -97,6 +98,7 @@ fn ranked_matches(db: State, user: User, wanted: Wanted) -> Matches {
 }
 
 fn all_matches(db: State, user: User, wanted: Wanted) -> Matches {
+  claim if db.deals.row(wanted.deal_id)?.owner_id == user.id { succeeds }
   claim if succeeds {
     are_true_to_the_book(result, db, wanted) and miss_nobody(result, db, wanted)
   }
